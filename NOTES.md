@@ -1,0 +1,13 @@
+# Notes
+
+## Open questions
+- SPEC.md doesn't say what to do with a reading that's marked present but can't be real, such as a NaN. It's treated as missing, and counted. Refusing its batch would let one broken sensor hold back the estimates of all the others.
+- SPEC.md speaks of daily noise, but not of seasons. The filter follows a tilt and a rate, so a wall that sways with the seasons can be flagged as drifting, unless the caller corrects the readings for temperature first.
+
+## Rules that must always hold
+1. When a reading is missing, its sensor's prediction is carried forward, and the junk in the gap has no effect.
+2. One sensor's readings never alter another's estimates.
+3. The estimates are exactly those of a plain version that runs each filter by itself.
+4. The estimates are the same however the readings are split into batches, and whether or not the tracker was saved and restored on the way. A batch that's refused changes nothing.
+5. No reading and no outage can turn an estimate into a NaN or an infinity, or a variance negative.
+6. A wall is only called steady, or drifting, if its whole band says so, and a sensor that has gone silent is never called steady.
