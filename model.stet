@@ -1,0 +1,76 @@
+// What a filter assumes about its sensor, and what it remembers.
+//
+// Each wall has a tilt and a rate. In each step the tilt moves by the rate, both wander a little at
+// random, and the sensor may report the tilt plus noise.
+
+// The bounds on these two keep every product of variances far inside an F64's range, however long
+// the interval or the outage.
+pub type Amount = F64 where 0.0 <= it <= 1e12
+pub type PositiveAmount = F64 where 1e-12 <= it <= 1e12
+
+// The time from one row of readings to the next.
+pub type Interval = Duration where it > 0s
+
+pub const year = 8766h
+
+// Describes one sensor and its wall. The defaults are for tilts in mm/m, but any unit will do.
+pub data Settings {
+  // The standard deviation of one reading's error.
+  noise: PositiveAmount = 0.1,
+  // A reading further than this from zero can't be real, and is rejected.
+  range: PositiveAmount = 500.0,
+  // The standard deviation of a year's random settling, which is on top of the drift.
+  tilt_wander: Amount = 0.01,
+  // The standard deviation of a year's change in the yearly rate. With more, the filter notices a
+  // change sooner, and its bands are wider.
+  rate_wander: Amount = 0.05,
+  // The standard deviation of the yearly rate before any reading. With 0, it starts out certain.
+  initial_rate_spread: Amount = 10.0,
+}
+
+// One sensor's Kalman filter. Its unit of time is the step.
+pub data Filter {
+  tilt: F64,
+  rate: F64,
+  tilt_variance: F64,
+  covariance: F64,
+  rate_variance: F64,
+  // This is tilt_variance * rate_variance - covariance^2. Carrying it along lets the variances be
+  // updated with no subtraction, so rounding can't make one negative after a long outage.
+  determinant: F64,
+  // The step of the last reading that was used. Steps count from 1, so 0 means that none was.
+  last_heard: Int,
+  // How many readings were marked present but were out of range, or not numbers.
+  rejected: Int,
+
+  // These come from the settings, and never change.
+  range: F64,
+  noise_variance: F64,
+  tilt_wander_variance: F64,
+  rate_wander_variance: F64,
+}
+
+// Returns a filter that only knows that the tilt is somewhere in the sensor's range.
+pub fn Filter.new(settings: Settings, interval: Interval) -> Filter {
+  years = in_years(interval)
+  tilt_variance = square(settings.range)
+  rate_variance = square(settings.initial_rate_spread * years)
+  Filter {
+    tilt: 0.0,
+    rate: 0.0,
+    tilt_variance,
+    covariance: 0.0,
+    rate_variance,
+    determinant: tilt_variance * rate_variance,
+    last_heard: 0,
+    rejected: 0,
+    range: settings.range,
+    noise_variance: square(settings.noise),
+    tilt_wander_variance: square(settings.tilt_wander) * years,
+    rate_wander_variance: square(settings.rate_wander * years) * years,
+  }
+}
+
+pub fn in_years(time: Duration) -> F64 { time.float_seconds() / year.float_seconds() }
+
+fn square(x: F64) -> F64 { x * x }
