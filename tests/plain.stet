@@ -36,3 +36,19 @@ fn correct(edit f: Filter, value: F64) {
   f.covariance *= shrink
   f.determinant *= shrink
 }
+
+// Runs one sensor's filter from the first step through all the rows, which have `width` readings.
+pub fn run(edit filter: Filter, sensor: Size, width: Size, values: [F64], present: [Bool]) {
+  for row in 0..values.size / width {
+    at = row * width + sensor
+    step(edit filter, if present[at] { values[at] } else { none }, row + 1)
+  }
+}
+
+// Returns all of a filter's bits, to compare. `==` on floats would take -0.0 for 0.0.
+pub fn bits(f: Filter) -> List<u64> {
+  state = [f.tilt, f.rate, f.tilt_variance, f.covariance, f.rate_variance, f.determinant]
+  settings = [f.range, f.noise_variance, f.tilt_wander_variance, f.rate_wander_variance]
+  counts = [f.last_heard, f.rejected]
+  state.map(x => x.bits()) + settings.map(x => x.bits()) + counts.map(n => u64(n))
+}

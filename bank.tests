@@ -1,0 +1,69 @@
+import random
+import ./model { Amount, Interval, PositiveAmount, Settings }
+import ./tests/plain
+import ./tests/samples { Readings, any_readings, any_settings }
+
+fn run_bank(filters: [Filter], readings: Readings) -> List<Filter> {
+  var bank = Bank.of(filters)
+  for row in 0..readings.values.size / bank.size {
+    (start, end) = (row * bank.size, (row + 1) * bank.size)
+    bank.step(readings.values[start..end], readings.present[start..end], row + 1)
+  }
+
+  bank.filters()
+}
+
+fn expect_same_as_plain(filters: [Filter], readings: Readings) {
+  stepped = run_bank(filters, readings)
+  expect stepped.size == filters.size
+  for sensor, start in filters {
+    var filter = start
+    plain.run(edit filter, sensor, filters.size, readings.values, readings.present)
+    expect plain.bits(stepped[sensor]) == plain.bits(filter)
+  }
+}
+
+test "every lane agrees with the plain version, whatever the number of sensors" (seed: u32) {
+  var rng = random.new(seed)
+  for size in 1..=2 * lanes + 1 {
+    filters = List.filled_by(size, _ => Filter(any_settings(edit rng), 240h))
+    expect_same_as_plain(filters, any_readings(edit rng, size * 12))
+  }
+}
+
+test "every mask of a block agrees with the plain version" {
+  var rng = random.new(1)
+  filters = List.filled_by(lanes, _ => Filter(any_settings(edit rng), 1h))
+  present = List.filled_by(lanes << lanes, i => ((i / lanes) >> (i % lanes)) & 1 == 1)
+  values = present.map(is_present => if is_present { rng.normal() } else { F64.nan() })
+  expect_same_as_plain(filters, Readings { values, present })
+}
+
+test "the most extreme settings, readings and gaps keep a filter's numbers sound" {
+  var filters = List<Filter>()
+  intervals: [Interval; 3] = [1us, 1h, 300_000_000h]
+  positives: [PositiveAmount; 2] = [1e-12, 1e12]
+  amounts: [Amount; 3] = [0.0, 1e-12, 1e12]
+  for i in 0..3 * 4 * 27 {
+    settings = Settings {
+      noise: positives[i % 2],
+      range: positives[i / 2 % 2],
+      tilt_wander: amounts[i / 4 % 3],
+      rate_wander: amounts[i / 12 % 3],
+      initial_rate_spread: amounts[i / 36 % 3],
+    }
+
+    filters.push(Filter(settings, intervals[i / 108]))
+  }
+
+  var bank = Bank.of(filters)
+  for now in 1..=300 {
+    values = filters.map(f => if now % 2 == 0 { f.range } else { -f.range })
+    bank.step(values, List.filled(bank.size, now % 100 < 4), now)
+    for f in bank.filters() {
+      expect f.tilt.is_finite() and f.rate.is_finite() and f.rejected == 0
+      spreads = [f.tilt_variance, f.covariance, f.rate_variance, f.determinant]
+      expect spreads.all(x => 0.0 <= x < 1e100)
+    }
+  }
+}

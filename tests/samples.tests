@@ -1,0 +1,35 @@
+// Random sensors and readings, for the other tests.
+import random { Rng }
+import ../model { Settings }
+
+// Rows of readings, one after another.
+pub data Readings { values: List<F64>, present: List<Bool> }
+
+pub fn any_settings(edit rng: Rng) -> Settings {
+  Settings {
+    noise: 0.01 + rng.float(),
+    range: F64(rng.between(5, 10)),
+    tilt_wander: rng.float(),
+    rate_wander: rng.float(),
+    initial_rate_spread: 20.0 * rng.float(),
+  }
+}
+
+// Some of these are in a sensor's range, or right on its edge.
+pub fn any_junk(edit rng: Rng) -> F64 {
+  junk = [F64.nan(), F64.infinity(), -F64.infinity(), F64.max_value(), -999.0, 7.0, -7.0, -0.0]
+  if rng.chance(0.7) { junk[rng.below(junk.size)] } else { F64.from_bits(rng.next()) }
+}
+
+// Returns good readings, gaps, and junk that's marked present, in shares that vary by the call.
+pub fn any_readings(edit rng: Rng, count: Size) -> Readings {
+  share_present = rng.float() * 1.2
+  Readings {
+    values: List.filled_by(count, _ => if rng.chance(0.2) {
+      any_junk(edit rng)
+    } else {
+      rng.normal()
+    }),
+    present: List.filled_by(count, _ => rng.float() < share_present),
+  }
+}
