@@ -27,9 +27,15 @@ pub type Bank { blocks: List<Block> = [], pub readonly size: Size = 0 }
   where blocks.size == (size + lanes - 1) / lanes
 
 pub fn Bank.of(filters: [Filter]) -> Bank {
-  var blocks = List.filled((filters.size + lanes - 1) / lanes, Block {})
-  for i, filter in filters { blocks[i / lanes].set(i % lanes, filter) }
-  Bank { blocks, size: filters.size }
+  var bank = Bank {}
+  for filter in filters { bank.push(filter) }
+  bank
+}
+
+pub fn Bank.push(edit self, filter: Filter) {
+  if @size % lanes == 0 { @blocks.push(Block {}) }
+  @blocks[@size / lanes].set(@size % lanes, filter)
+  @size += 1
 }
 
 pub fn Bank.get(self, i: Int) -> Filter {

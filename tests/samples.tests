@@ -5,6 +5,10 @@ import ../model { Settings }
 // Rows of readings, one after another.
 pub data Readings { values: List<F64>, present: List<Bool> }
 
+pub fn Readings.optionals(self) -> List<F64?> {
+  List.filled_by(@values.size, i => if @present[i] { some(@values[i]) } else { none })
+}
+
 pub fn any_settings(edit rng: Rng) -> Settings {
   Settings {
     noise: 0.01 + rng.float(),

@@ -1,0 +1,33 @@
+// What a filter says about its wall, in a conservator's units.
+import ./model { Filter, Interval, PositiveAmount }
+
+// A wall is looked at thousands of times, so a band of two would raise false alarms often.
+const default_sigmas = 3.0
+
+// An estimated number, and the standard deviation of its error.
+pub data Band { value: F64, sigma: F64 }
+
+pub fn Band.low(self, sigmas: PositiveAmount = default_sigmas) -> F64 { @value - sigmas * @sigma }
+
+pub fn Band.high(self, sigmas: PositiveAmount = default_sigmas) -> F64 { @value + sigmas * @sigma }
+
+pub data Estimate {
+  // In the readings' unit.
+  tilt: Band,
+  // In the readings' unit per year.
+  rate: Band,
+  // How long the prediction has been carried forward. It's 0s if the last step had a reading.
+  silence: Duration,
+}
+
+// Returns none if the filter has had no reading, since its tilt of 0 would then be made up.
+pub fn of_filter(filter: Filter, now: Size, interval: Interval) -> Estimate? {
+  if filter.last_heard == 0 { return none }
+
+  years = model.in_years(interval)
+  Estimate {
+    tilt: Band { value: filter.tilt, sigma: filter.tilt_variance.sqrt() },
+    rate: Band { value: filter.rate / years, sigma: filter.rate_variance.sqrt() / years },
+    silence: interval * (now - filter.last_heard),
+  }
+}

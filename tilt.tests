@@ -1,0 +1,143 @@
+import random { Rng }
+import ./tests/plain
+import ./tests/samples { any_junk, any_readings, any_settings }
+
+fn Tracker.bits(self) -> List<List<u64>> { @bank.filters().map(plain.bits) }
+
+fn Tracker.known(self, sensor: Int) -> Estimate { @estimate(sensor) else panic("no estimate") }
+
+fn any_tracker(edit rng: Rng, sensors: Size) -> Tracker {
+  var tracker = Tracker(0, interval: 240h)
+  for _ in 0..sensors { _ = tracker.add_sensor(any_settings(edit rng)) }
+  tracker
+}
+
+type Few = Int where 0 <= it <= 5
+type Call = add_sensors(Few) | step | feed(Few) | skip(Few)
+type Calls = List<Call> where it.size <= 20
+
+test "any mix of calls agrees with plain filters run one by one" (calls: Calls, seed: u32) {
+  var rng = random.new(seed), tracker = Tracker(3, interval: 240h)
+  var filters = List.filled(3, Filter(Settings {}, 240h)), now = 0
+  for call in calls {
+    width = filters.size
+    var readings = List<F64?>()
+    match call {
+      :add_sensors(count) => for _ in 0..count {
+        settings = any_settings(edit rng)
+        expect tracker.add_sensor(settings) == filters.size
+        filters.push(Filter(settings, 240h))
+      }
+      :step => {
+        readings = any_readings(edit rng, width).optionals()
+        tracker.step(readings)
+      }
+      :feed(rows) => {
+        batch = any_readings(edit rng, rows * width)
+        readings = batch.optionals()
+        tracker.feed(batch.values, batch.present)
+      }
+      :skip(rows) => {
+        readings.grow_by(rows * width, none)
+        tracker.skip(rows)
+      }
+    }
+
+    for i, reading in readings {
+      plain.step(edit filters[i % width], reading, now + i / width + 1)
+    }
+
+    now += readings.size / width
+    expect tracker.steps == now and tracker.sensor_count() == filters.size
+    expect tracker.bits() == filters.map(plain.bits)
+  }
+}
+
+test "the junk in a gap has no effect" (seed: u32) {
+  var rng = random.new(seed)
+  var clean = any_tracker(edit rng, 11), dirty = copy clean
+  batch = any_readings(edit rng, 11 * 20)
+  clean.feed(batch.optionals().map(r => r else 0.0), batch.present)
+  dirty.feed(batch.optionals().map(r => r else any_junk(edit rng)), batch.present)
+  expect clean.bits() == dirty.bits()
+}
+
+test "a sensor gets the same estimate among others as it does alone" (seed: u32) {
+  var rng = random.new(seed)
+  var crowd = Tracker(11), alone = Tracker(1)
+  sensor = rng.below(11)
+  for _ in 0..20 {
+    row = any_readings(edit rng, 11).optionals()
+    crowd.step(row)
+    alone.step([row[sensor]])
+    expect crowd.bits()[sensor] == alone.bits()[0]
+    expect crowd.estimate(sensor) == alone.estimate(0)
+  }
+}
+
+test "in a gap the tilt follows the rate, and the bands widen" {
+  var tracker = Tracker(1, interval: 6h)
+  for i in 1..=1461 { tracker.step([12.0 + 0.5 * F64(i) / 1461.0]) }
+  before = tracker.known(0)
+  expect before.tilt.value.is_near(12.5, 1e-4) and before.rate.value.is_near(0.5, 1e-3)
+  expect before.silence == 0s
+
+  tracker.skip(1461)
+  after = tracker.known(0)
+  expect after.tilt.value.is_near(before.tilt.value + before.rate.value, 1e-9)
+  expect after.rate.value == before.rate.value and after.silence == 8766h
+  expect after.tilt.sigma > before.tilt.sigma and after.rate.sigma > before.rate.sigma
+}
+
+test "a sensor has no estimate until its first usable reading" {
+  var tracker = Tracker(2)
+  tracker.step([none, F64.nan()])
+  tracker.step([none, -999.0])
+  expect tracker.estimate(0) is none and tracker.estimate(1) is none
+  expect tracker.rejected_count(0) == 0 and tracker.rejected_count(1) == 2
+
+  tracker.step([none, 70.0])
+  first = tracker.known(1)
+  expect first.tilt.low().is_near(69.7, 1e-4) and first.tilt.high(1.0).is_near(70.1, 1e-4)
+  expect first.rate.sigma.is_near(10.0, 1e-4)
+}
+
+test "readings that aren't whole rows are refused, and change nothing" {
+  var tracker = Tracker(2)
+  expect tracker.feed([1.0; 3], [true; 3]) fails WrongShape { sensors: 2, values: 3, flags: 3 }
+  expect tracker.feed([1.0; 4], [true; 2]) fails WrongShape { sensors: 2, values: 4, flags: 2 }
+  expect tracker.step([none; 4]) fails WrongShape { sensors: 2, values: 4, flags: 4 }
+  expect tracker.steps == 0 and tracker.bits() == Tracker(2).bits()
+
+  var empty = Tracker(0)
+  expect empty.feed([], []) succeeds
+  expect empty.feed([1.0], [true]) fails WrongShape { .. }
+}
+
+test "the bands are as wide as the real errors, for walls that move as the settings say" {
+  settings = Settings { noise: 0.2, tilt_wander: 0.05, rate_wander: 0.3, initial_rate_spread: 1.0 }
+  (sensors, years) = (1000, 1.0 / 36.0)
+  var rng = random.new(7), tracker = Tracker(sensors, settings, 8766h / 36)
+  var tilts = List.filled_by(sensors, _ => 20.0 * rng.normal())
+  var rates = List.filled_by(sensors, _ => rng.normal())
+  for _ in 0..72 {
+    for i in 0..sensors {
+      tilts[i] += rates[i] * years + 0.05 * years.sqrt() * rng.normal()
+      rates[i] += 0.3 * years.sqrt() * rng.normal()
+    }
+
+    values = tilts.map(tilt => tilt + 0.2 * rng.normal())
+    tracker.feed(values, values.map(_ => rng.chance(0.7)))
+  }
+
+  // An error's square, in sigmas, averages 1. The mean of 1,000 has a standard deviation of 0.045.
+  var tilt_sum = 0.0, rate_sum = 0.0
+  for i in 0..sensors {
+    found = tracker.known(i)
+    tilt_sum += ((found.tilt.value - tilts[i]) / found.tilt.sigma).powi(2)
+    rate_sum += ((found.rate.value - rates[i]) / found.rate.sigma).powi(2)
+  }
+
+  expect 0.87 < tilt_sum / F64(sensors) < 1.13
+  expect 0.87 < rate_sum / F64(sensors) < 1.13
+}
