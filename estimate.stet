@@ -2,7 +2,7 @@
 import ./model { Filter, Interval, PositiveAmount }
 
 // A wall is looked at thousands of times, so a band of two would raise false alarms often.
-const default_sigmas = 3.0
+pub const default_sigmas = 3.0
 
 // An estimated number, and the standard deviation of its error.
 pub data Band { value: F64, sigma: F64 }

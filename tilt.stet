@@ -2,6 +2,7 @@
 
 pub module
 
+import ./alarm
 import ./bank { Bank }
 import ./estimate
 import ./model { Filter }
@@ -12,6 +13,8 @@ pub type PositiveAmount = model.PositiveAmount
 pub type Interval = model.Interval
 pub type Estimate = estimate.Estimate
 pub type Band = estimate.Band
+pub type Alarm = alarm.Alarm
+pub type Verdict = alarm.Verdict
 
 // The readings weren't whole rows, with one value and one flag for each sensor.
 pub data WrongShape { sensors: Size, values: Size, flags: Size }
@@ -88,6 +91,12 @@ pub fn Tracker.estimate(self, sensor: Int) -> Estimate? {
   require 0 <= sensor < @sensor_count()
 
   estimate.of_filter(@bank.get(sensor), @steps, @interval)
+}
+
+pub fn Tracker.verdict(self, sensor: Int, limits: Alarm = Alarm {}) -> Verdict {
+  require 0 <= sensor < @sensor_count()
+
+  limits.verdict(@estimate(sensor))
 }
 
 // Counts a sensor's readings that were marked present, but were outside its range or not numbers.

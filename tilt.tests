@@ -141,3 +141,19 @@ test "the bands are as wide as the real errors, for walls that move as the setti
   expect 0.87 < tilt_sum / F64(sensors) < 1.13
   expect 0.87 < rate_sum / F64(sensors) < 1.13
 }
+
+test "a year of noisy readings sorts still, leaning, dead and new sensors" {
+  var rng = random.new(3), tracker = Tracker(4)
+  for hour in 0..8766 {
+    lean = 0.3 * F64(hour) / 8766.0
+    row = [2.0, 2.0 + lean, 2.0 - lean, 2.0].map(tilt => tilt + 0.1 * rng.normal())
+    tracker.feed(row, [true, true, true, hour < 8500])
+  }
+
+  _ = tracker.add_sensor()
+  expect tracker.verdict(4) == :silent
+  tracker.step([none, none, none, none, 1.0])
+  verdicts = List.filled_by(5, sensor => tracker.verdict(sensor))
+  expect verdicts == [:steady, :drifting, :drifting, :silent, :unsure]
+  expect tracker.verdict(1, Alarm { max_rate: 1.0 }) == :steady
+}

@@ -1,0 +1,50 @@
+// Decides which walls to worry about.
+import ./estimate { Estimate, default_sigmas }
+import ./model { Amount, PositiveAmount }
+
+pub data Alarm {
+  // The fastest drift in either direction that's no worry, in the readings' unit per year.
+  max_rate: Amount = 0.1,
+  // How far the rate's band reaches on each side, in standard deviations.
+  sigmas: PositiveAmount = default_sigmas,
+  // How long a sensor can go without a reading and still vouch for its wall.
+  max_silence: Duration = 168h,
+}
+
+pub type Verdict =
+  // The rate's whole band is within the limit.
+  | steady
+  // The band is partly within the limit, and partly beyond it.
+  | unsure
+  // The whole band is beyond the limit.
+  | drifting
+  // The sensor has had no reading for too long, or never had one.
+  | silent
+
+pub fn Alarm.verdict(self, estimate: Estimate?) -> Verdict {
+  // Any rate that's in the band of a steady wall is safe, and its sensor was heard from lately.
+  claim if result is :steady {
+    estimate is some(e) and e.silence <= @max_silence and every rate: F64 {
+      if e.rate.low(@sigmas) <= rate <= e.rate.high(@sigmas) { rate.abs() <= @max_rate }
+    }
+  }
+
+  // No rate that's in the band of a drifting wall is safe.
+  claim if result is :drifting {
+    estimate is some(e) and every rate: F64 {
+      if e.rate.low(@sigmas) <= rate <= e.rate.high(@sigmas) { rate.abs() > @max_rate }
+    }
+  }
+
+  // A band that's all beyond the limit is always flagged, even if its sensor has since died.
+  claim if estimate is some(e)
+      and (e.rate.low(@sigmas) > @max_rate or e.rate.high(@sigmas) < -@max_rate) {
+    result is :drifting
+  }
+
+  found = estimate else return :silent
+  (low, high) = (found.rate.low(@sigmas), found.rate.high(@sigmas))
+  if low > @max_rate or high < -@max_rate { return :drifting }
+  if found.silence > @max_silence { return :silent }
+  if -@max_rate <= low and high <= @max_rate { :steady } else { :unsure }
+}
