@@ -6,6 +6,7 @@ import ./alarm
 import ./bank { Bank }
 import ./estimate
 import ./model { Filter }
+import ./snapshot { Snapshot }
 
 pub type Settings = model.Settings
 pub type Amount = model.Amount
@@ -15,6 +16,7 @@ pub type Estimate = estimate.Estimate
 pub type Band = estimate.Band
 pub type Alarm = alarm.Alarm
 pub type Verdict = alarm.Verdict
+pub type RestoreError = snapshot.RestoreError
 
 // The readings weren't whole rows, with one value and one flag for each sensor.
 pub data WrongShape { sensors: Size, values: Size, flags: Size }
@@ -105,6 +107,17 @@ pub fn Tracker.rejected_count(self, sensor: Int) -> Int {
   require 0 <= sensor < @sensor_count()
 
   @bank.get(sensor).rejected
+}
+
+// Returns the whole state, settings included, for the caller to keep wherever it likes.
+pub fn Tracker.save(self) -> List<u8> {
+  snapshot.encode(Snapshot { interval: @interval, steps: @steps, filters: @bank.filters() })
+}
+
+// Returns a tracker that goes on exactly as the one that was saved would have.
+pub fn Tracker.restore(saved: [u8]) -> Tracker fails RestoreError {
+  state = snapshot.decode(saved)
+  Tracker { bank: Bank.of(state.filters), interval: state.interval, steps: state.steps }
 }
 
 fn Tracker.advance(edit self, values: [F64], present: [Bool]) {

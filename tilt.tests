@@ -13,7 +13,7 @@ fn any_tracker(edit rng: Rng, sensors: Size) -> Tracker {
 }
 
 type Few = Int where 0 <= it <= 5
-type Call = add_sensors(Few) | step | feed(Few) | skip(Few)
+type Call = add_sensors(Few) | step | feed(Few) | skip(Few) | restart
 type Calls = List<Call> where it.size <= 20
 
 test "any mix of calls agrees with plain filters run one by one" (calls: Calls, seed: u32) {
@@ -41,6 +41,7 @@ test "any mix of calls agrees with plain filters run one by one" (calls: Calls, 
         readings.grow_by(rows * width, none)
         tracker.skip(rows)
       }
+      :restart => tracker = Tracker.restore(tracker.save())
     }
 
     for i, reading in readings {
@@ -49,6 +50,7 @@ test "any mix of calls agrees with plain filters run one by one" (calls: Calls, 
 
     now += readings.size / width
     expect tracker.steps == now and tracker.sensor_count() == filters.size
+    expect tracker.interval == 240h
     expect tracker.bits() == filters.map(plain.bits)
   }
 }
@@ -157,3 +159,16 @@ test "a year of noisy readings sorts still, leaning, dead and new sensors" {
   expect verdicts == [:steady, :drifting, :drifting, :silent, :unsure]
   expect tracker.verdict(1, Alarm { max_rate: 1.0 }) == :steady
 }
+
+test "a tracker can be restored whatever its settings" (
+  settings: Settings,
+  interval: Interval,
+  readings: List<F64?>,
+) {
+  var tracker = Tracker(1, settings, interval)
+  for reading in readings { tracker.step([reading]) }
+  restored = Tracker.restore(tracker.save())
+  expect restored.bits() == tracker.bits() and restored.estimate(0) == tracker.estimate(0)
+}
+
+expect Tracker.restore(Tracker(0).save()).sensor_count() == 0
