@@ -1,8 +1,8 @@
 // What a filter says about its wall, in a conservator's units.
 import ./model { Filter, Interval, PositiveAmount }
 
-// A wall is looked at thousands of times, so a band of two would raise false alarms often.
-pub const default_sigmas = 3.0
+// Hundreds of walls are each looked at thousands of times, so a band of three raises false alarms.
+pub const default_sigmas = 4.0
 
 // An estimated number, and the standard deviation of its error.
 pub data Band { value: F64, sigma: F64 }

@@ -23,9 +23,10 @@ pub data Settings {
   tilt_wander: Amount = 0.01,
   // The standard deviation of a year's change in the yearly rate. With more, the filter notices a
   // change sooner, and its bands are wider.
-  rate_wander: Amount = 0.05,
-  // The standard deviation of the yearly rate before any reading. With 0, it starts out certain.
-  initial_rate_spread: Amount = 10.0,
+  rate_wander: Amount = 0.03,
+  // The standard deviation of the yearly rate before any reading. With more, the first weeks' noise
+  // is more easily taken for drift. With less, a fast drift is underestimated for longer.
+  initial_rate_spread: Amount = 1.0,
 }
 
 // One sensor's Kalman filter. Its unit of time is the step.

@@ -100,8 +100,8 @@ test "a sensor has no estimate until its first usable reading" {
 
   tracker.step([none, 70.0])
   first = tracker.known(1)
-  expect first.tilt.low().is_near(69.7, 1e-4) and first.tilt.high(1.0).is_near(70.1, 1e-4)
-  expect first.rate.sigma.is_near(10.0, 1e-4)
+  expect first.tilt.low().is_near(69.6, 1e-4) and first.tilt.high(1.0).is_near(70.1, 1e-4)
+  expect first.rate.sigma.is_near(1.0, 1e-4)
 }
 
 test "readings that aren't whole rows are refused, and change nothing" {
@@ -172,3 +172,17 @@ test "a tracker can be restored whatever its settings" (
 }
 
 expect Tracker.restore(Tracker(0).save()).sensor_count() == 0
+
+test "in the first month, the defaults flag a fast drift and none of 500 still walls" {
+  var rng = random.new(5), tracker = Tracker(501)
+  for hour in 0..30 * 24 {
+    var row = List.filled_by(501, _ => 0.1 * rng.normal())
+    row[500] += 50.0 * F64(hour) / 8766.0
+    tracker.feed(row, [true; 501])
+    if hour % 24 == 23 {
+      flagged = List.filled_by(501, i => i).filter(i => tracker.verdict(i) is :drifting)
+      expect flagged.all(i => i == 500)
+      expect hour < 7 * 24 or flagged == [500]
+    }
+  }
+}
