@@ -13,30 +13,30 @@ fn run_bank(filters: [Filter], readings: Readings) -> List<Filter> {
   bank.filters()
 }
 
-fn expect_same_as_plain(filters: [Filter], readings: Readings) {
-  stepped = run_bank(filters, readings)
-  expect stepped.size == filters.size
-  for sensor, start in filters {
-    var filter = start
-    plain.run(edit filter, sensor, filters.size, readings.values, readings.present)
-    expect plain.bits(stepped[sensor]) == plain.bits(filter)
+fn expect_same_as_plain(sensors: [Settings], interval: Interval, readings: Readings) {
+  stepped = run_bank(sensors.map(settings => Filter(settings, interval)), readings)
+  expect stepped.size == sensors.size
+  for sensor, settings in sensors {
+    var filter = plain.Filter(settings, interval)
+    plain.run(edit filter, sensor, sensors.size, readings.values, readings.present)
+    expect samples.bits(stepped[sensor]) == plain.bits(filter)
   }
 }
 
 test "every lane agrees with the plain version, whatever the number of sensors" (seed: u32) {
   var rng = random.new(seed)
   for size in 1..=2 * lanes + 1 {
-    filters = List.filled_by(size, _ => Filter(any_settings(edit rng), 240h))
-    expect_same_as_plain(filters, any_readings(edit rng, size * 12))
+    sensors = List.filled_by(size, _ => any_settings(edit rng))
+    expect_same_as_plain(sensors, 240h, any_readings(edit rng, size * 12))
   }
 }
 
 test "every mask of a block agrees with the plain version" {
   var rng = random.new(1)
-  filters = List.filled_by(lanes, _ => Filter(any_settings(edit rng), 1h))
+  sensors = List.filled_by(lanes, _ => any_settings(edit rng))
   present = List.filled_by(lanes << lanes, i => ((i / lanes) >> (i % lanes)) & 1 == 1)
   values = present.map(is_present => if is_present { rng.normal() } else { F64.nan() })
-  expect_same_as_plain(filters, Readings { values, present })
+  expect_same_as_plain(sensors, 1h, Readings { values, present })
 }
 
 test "the most extreme settings, readings and gaps keep a filter's numbers sound" {

@@ -2,7 +2,7 @@ import random { Rng }
 import ./tests/plain
 import ./tests/samples { any_junk, any_readings, any_settings }
 
-fn Tracker.bits(self) -> List<List<u64>> { @bank.filters().map(plain.bits) }
+fn Tracker.bits(self) -> List<List<u64>> { @bank.filters().map(samples.bits) }
 
 fn Tracker.known(self, sensor: Int) -> Estimate { @estimate(sensor) else panic("no estimate") }
 
@@ -18,7 +18,7 @@ type Calls = List<Call> where it.size <= 20
 
 test "any mix of calls agrees with plain filters run one by one" (calls: Calls, seed: u32) {
   var rng = random.new(seed), tracker = Tracker(3, interval: 240h)
-  var filters = List.filled(3, Filter(Settings {}, 240h)), now = 0
+  var filters = List.filled(3, plain.Filter(Settings {}, 240h)), now = 0
   for call in calls {
     width = filters.size
     var readings = List<F64?>()
@@ -26,7 +26,7 @@ test "any mix of calls agrees with plain filters run one by one" (calls: Calls, 
       :add_sensors(count) => for _ in 0..count {
         settings = any_settings(edit rng)
         expect tracker.add_sensor(settings) == filters.size
-        filters.push(Filter(settings, 240h))
+        filters.push(plain.Filter(settings, 240h))
       }
       :step => {
         readings = any_readings(edit rng, width).optionals()
@@ -52,6 +52,9 @@ test "any mix of calls agrees with plain filters run one by one" (calls: Calls, 
     expect tracker.steps == now and tracker.sensor_count() == filters.size
     expect tracker.interval == 240h
     expect tracker.bits() == filters.map(plain.bits)
+    for sensor, filter in filters {
+      expect tracker.estimate(sensor) == plain.estimate(filter, now, 240h)
+    }
   }
 }
 
@@ -168,6 +171,7 @@ test "a tracker can be restored whatever its settings" (
   var tracker = Tracker(1, settings, interval)
   for reading in readings { tracker.step([reading]) }
   restored = Tracker.restore(tracker.save())
+  expect restored.bank.filters() == tracker.bank.filters()
   expect restored.bits() == tracker.bits() and restored.estimate(0) == tracker.estimate(0)
 }
 

@@ -1,6 +1,38 @@
 // The plain version, which runs one filter by itself. The package has to agree with it to the last
 // bit, so don't share this arithmetic with the package, or change its order in just one of them.
-import ../model { Filter }
+import ../tilt { Band, Estimate, Interval, Settings }
+
+const seconds_per_year = 365.25 * 86_400.0
+
+// model.stet says what the fields mean.
+pub data Filter {
+  tilt: F64 = 0.0,
+  rate: F64 = 0.0,
+  tilt_variance: F64,
+  covariance: F64 = 0.0,
+  rate_variance: F64,
+  determinant: F64,
+  last_heard: Int = 0,
+  rejected: Int = 0,
+  range: F64,
+  noise_variance: F64,
+  tilt_wander_variance: F64,
+  rate_wander_variance: F64,
+}
+
+pub fn Filter.new(settings: Settings, interval: Interval) -> Filter {
+  years = interval.float_seconds() / seconds_per_year
+  (rate_spread, rate_wander) = (settings.initial_rate_spread * years, settings.rate_wander * years)
+  Filter {
+    tilt_variance: settings.range * settings.range,
+    rate_variance: rate_spread * rate_spread,
+    determinant: (settings.range * settings.range) * (rate_spread * rate_spread),
+    range: settings.range,
+    noise_variance: settings.noise * settings.noise,
+    tilt_wander_variance: settings.tilt_wander * settings.tilt_wander * years,
+    rate_wander_variance: rate_wander * rate_wander * years,
+  }
+}
 
 // Takes step number `now`, in which the sensor may have given a reading.
 pub fn step(edit filter: Filter, reading: F64?, now: Int) {
@@ -45,10 +77,19 @@ pub fn run(edit filter: Filter, sensor: Size, width: Size, values: [F64], presen
   }
 }
 
-// Returns all of a filter's bits, to compare. `==` on floats would take -0.0 for 0.0.
+pub fn estimate(f: Filter, now: Int, interval: Interval) -> Estimate? {
+  if f.last_heard == 0 { return none }
+
+  years = interval.float_seconds() / seconds_per_year
+  Estimate {
+    tilt: Band { value: f.tilt, sigma: f.tilt_variance.sqrt() },
+    rate: Band { value: f.rate / years, sigma: f.rate_variance.sqrt() / years },
+    silence: interval * (now - f.last_heard),
+  }
+}
+
+// Returns the bits of a filter's state, to compare. `==` on floats would take -0.0 for 0.0.
 pub fn bits(f: Filter) -> List<u64> {
   state = [f.tilt, f.rate, f.tilt_variance, f.covariance, f.rate_variance, f.determinant]
-  settings = [f.range, f.noise_variance, f.tilt_wander_variance, f.rate_wander_variance]
-  counts = [f.last_heard, f.rejected]
-  state.map(x => x.bits()) + settings.map(x => x.bits()) + counts.map(n => u64(n))
+  state.map(x => x.bits()) + [u64(f.last_heard), u64(f.rejected)]
 }

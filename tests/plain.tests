@@ -1,6 +1,5 @@
 // Checks that the plain version is a Kalman filter, since everything else is compared with it.
 import random
-import ../model { Filter, Settings }
 
 type Matrix = [[F64; 2]; 2]
 
