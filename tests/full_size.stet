@@ -1,8 +1,8 @@
 // Compares the built package with the plain version, on all five years of the demo's readings.
-// The other tests run vector code a lane at a time, so only this runs the real instructions.
+// test/full_size.sh builds and runs it.
 import tilt { Settings, Tracker }
 import ../demo/building { Building, sensor_count, total_hours }
-import ../tests/plain
+import ./plain
 
 fn main() -> u8 {
   var site = Building(seed: 1173)

@@ -1,0 +1,16 @@
+#!/bin/sh
+# Runs the real vector instructions, with AVX-512 and without, and then the demo. The other tests
+# get development builds, which run vector code a lane at a time.
+set -e
+out=$(mktemp -d)
+trap 'rm -rf "$out"' EXIT
+
+stet build tests/full_size.stet -o "$out/widest"
+"$out/widest"
+stet build tests/full_size.stet --no-avx512 -o "$out/avx2"
+"$out/avx2"
+
+stet build demo/main.stet -o "$out/demo"
+"$out/demo" > "$out/report"
+grep ' 6 drifting' "$out/report"
+grep 'inside its band for 500 of 500 walls' "$out/report"
