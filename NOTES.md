@@ -11,3 +11,10 @@
 4. The estimates are the same however the readings are split into batches, and whether or not the tracker was saved and restored on the way. A batch that's refused changes nothing.
 5. No reading and no outage can turn an estimate into a NaN or an infinity, or a variance negative.
 6. A wall is only called steady, or drifting, if its whole band says so, and a sensor that has gone silent is never called steady.
+
+## Other rules
+- A year is 365.25 days.
+- A reading exactly at the edge of its sensor's range is used.
+- A sensor's settings and the tracker's interval are fixed once they're given, and are saved with the state. An Alarm isn't saved.
+- Settings go up to 1e12, and `noise`, `range` and `sigmas` are at least 1e-12, so that the variances can't overflow or vanish.
+- A tracker with no sensors takes an empty batch as no steps, and an empty row as one.

@@ -1,2 +1,73 @@
 # tilt
-A Stet package that turns noisy, gappy readings from wall sensors into estimates of a building's tilt.
+A Stet package that turns noisy, gappy readings from wall sensors into each wall's tilt and rate of drift, with uncertainty bands. Each sensor has its own Kalman filter, and SIMD steps eight of them at a time.
+
+## Using it
+In your project, run `stet add PATH/TO/THIS/FOLDER heritage/tilt`.
+
+```stet
+import heritage/tilt { Settings, Tracker }
+
+fn main() {
+  // Three sensors that are read every hour, in mm/m.
+  var tracker = Tracker(3, Settings { noise: 0.05 }, interval: 1h)
+
+  // One hour's readings, as they arrive. The second sensor gave none.
+  tracker.step([4.02, none, -1.37])
+
+  // Two more hours in a batch. A value whose flag is false is ignored.
+  tracker.feed([3.98, -999.0, -1.41, 4.05, 0.66, -1.35], [true, false, true, true, true, true])
+
+  // The logger was off for a day.
+  tracker.skip(24)
+
+  // Keep these bytes anywhere, and carry on from them later.
+  saved = tracker.save()
+  tracker = Tracker.restore(saved)
+
+  for sensor in 0..tracker.sensor_count() {
+    found = tracker.estimate(sensor) else continue  // It has never given a reading.
+    Console.print("{sensor}: {found.tilt.low().to_fixed(2)} to {found.tilt.high().to_fixed(2)} mm/m")
+    Console.print("   {found.rate.value.to_fixed(2)} mm/m a year, {tracker.verdict(sensor)}")
+  }
+}
+```
+
+Each row is one interval after the last, so give a step to every interval, even one with no readings. `add_sensor(settings)` adds a sensor with its own settings at any time. A reading that's NaN or outside the sensor's `range` is treated as missing, and `rejected_count(sensor)` counts those.
+
+| Setting | Default | Meaning |
+|-|-|-|
+| `noise` | 0.1 | The standard deviation of a reading's error |
+| `range` | 500 | How far from zero a real reading can be. Junk inside it is believed, so keep it tight |
+| `tilt_wander` | 0.01 | The standard deviation of a year's random settling |
+| `rate_wander` | 0.03 | The same for a year's change in the rate. More reacts sooner, with wider bands |
+| `initial_rate_spread` | 1 | The same for the yearly rate, before any reading |
+
+A band reaches four standard deviations each way, or as many as you pass to `low` and `high`. It's only as honest as the settings. The filter averages out a daily swing, but takes a seasonal one for drift, so correct the readings for temperature first.
+
+`verdict(sensor, Alarm { max_rate: 0.1, sigmas: 4.0, max_silence: 168h })`, whose defaults those are, returns the first of these that fits:
+
+| Verdict | When |
+|-|-|
+| `drifting` | The rate's whole band is beyond `max_rate`, in either direction |
+| `silent` | The sensor has had no usable reading for over `max_silence`, or ever |
+| `steady` | The whole band is within `max_rate` |
+| `unsure` | The band straddles the limit, as it does for the first few months |
+
+## The demo
+    stet build demo/main.stet -o tmp/demo && tmp/demo
+
+It invents five years of hourly readings for 500 sensors, with outages, a power cut and junk, and finds the six walls that lean. On one core of a Xeon, it runs in about 0.3 s. Filtering the 21.9 million readings takes about 35 ms of that with AVX-512, or 55 ms with AVX2, where the plain version takes 280 ms.
+
+## What's proved, and what's tested
+Proved:
+- `step` and `feed` refuse exactly the input that has the wrong shape, and then change nothing. Otherwise the count of steps goes up by one for each row.
+- Given an estimate, an Alarm only says `steady` if the rate's whole band is within the limit and the silence isn't too long. It says `drifting` if the band lies wholly beyond the limit, and never if any of it is within. Working out the estimate and its band is only tested.
+
+Only tested:
+- The filters agree to the last bit with the plain version in tests/plain.stet, for any mix of single rows, batches, skips, new sensors and restores. Optimized builds are compared with it on all of the demo's data.
+- Junk in a gap has no effect, and one sensor's readings never alter another's estimates.
+- The plain version agrees with the textbook's Kalman filter, and the bands match the real errors of simulated walls.
+- Extreme settings and readings leave every number finite, and no variance negative.
+- `restore` refuses saved bytes with a flipped bit or a missing end.
+
+Checked at run time: a sensor's number, and the ranges of the settings, where a mistake panics. For a setting from outside, `Amount.of(x)` and `PositiveAmount.of(x)` return none if it's out of range.
