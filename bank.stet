@@ -4,9 +4,12 @@ import ./model { Filter }
 // Eight F64s fill one AVX-512 vector, or two of AVX2's.
 const lanes = 8
 
+// How far ahead a batch is fetched from memory.
+const rows_ahead = 4
+
 type Lane = Int where 0 <= it < lanes
 
-// The fields of eight Filters.
+// The fields of eight Filters that change as they step.
 type Block {
   tilt: [F64; lanes] = [0.0; lanes],
   rate: [F64; lanes] = [0.0; lanes],
@@ -16,126 +19,187 @@ type Block {
   determinant: [F64; lanes] = [0.0; lanes],
   last_heard: [Int; lanes] = [0; lanes],
   rejected: [Int; lanes] = [0; lanes],
-  range: [F64; lanes] = [0.0; lanes],
-  noise_variance: [F64; lanes] = [0.0; lanes],
-  tilt_wander_variance: [F64; lanes] = [0.0; lanes],
-  rate_wander_variance: [F64; lanes] = [0.0; lanes],
 }
 
-// The last block may have spare lanes, which never get a reading.
-pub type Bank { blocks: List<Block> = [], pub readonly size: Size = 0 }
-  where blocks.size == (size + lanes - 1) / lanes
+// Their other fields, which come from the settings.
+type Tuning {
+  range: [F64; lanes],
+  noise_variance: [F64; lanes],
+  tilt_wander_variance: [F64; lanes],
+  rate_wander_variance: [F64; lanes],
+}
+
+// The last block may have spare lanes, which are stepped like the others, and never looked at.
+//
+// Each block has the tuning with its own number, or the last one if there are too few. So sensors
+// with the same settings share one, and 500 of them fit in the processor's nearest cache.
+pub type Bank { blocks: List<Block> = [], tunings: List<Tuning> = [], pub readonly size: Size = 0 }
+  where blocks.size == (size + lanes - 1) / lanes,
+    min(blocks.size, 1) <= tunings.size <= blocks.size
 
 pub fn Bank.of(filters: [Filter]) -> Bank {
   var bank = Bank {}
+  bank.blocks.reserve_exact(filters.size.ceil_div(lanes))
   for filter in filters { bank.push(filter) }
   bank
 }
 
 pub fn Bank.push(edit self, filter: Filter) {
-  if @size % lanes == 0 { @blocks.push(Block {}) }
-  @blocks[@size / lanes].set(@size % lanes, filter)
+  (i, k) = (@size / lanes, @size % lanes)
+  if @size == 0 {
+    @tunings.push(Tuning.of(filter))
+  } else if not tuning_of(@tunings, i).suits(k, filter) {
+    @tunings.grow_to(i + 1, tuning_of(@tunings, i))
+    @tunings[i].set_from(k, filter)
+  }
+
+  if k == 0 { @blocks.push(Block {}) }
+  @blocks[i].set_from(k, filter)
   @size += 1
 }
 
 pub fn Bank.get(self, i: Int) -> Filter {
   require 0 <= i < @size
 
-  @blocks[i / lanes].get(i % lanes)
+  (block, tuning, k) = (@blocks[i / lanes], tuning_of(@tunings, i / lanes), i % lanes)
+  Filter {
+    tilt: block.tilt[k],
+    rate: block.rate[k],
+    tilt_variance: block.tilt_variance[k],
+    covariance: block.covariance[k],
+    rate_variance: block.rate_variance[k],
+    determinant: block.determinant[k],
+    last_heard: block.last_heard[k],
+    rejected: block.rejected[k],
+    range: tuning.range[k],
+    noise_variance: tuning.noise_variance[k],
+    tilt_wander_variance: tuning.tilt_wander_variance[k],
+    rate_wander_variance: tuning.rate_wander_variance[k],
+  }
 }
 
 pub fn Bank.filters(self) -> List<Filter> { List.filled_by(@size, i => @get(i)) }
 
-// Takes step number `now` in every filter.
-pub fn Bank.step(edit self, values: [F64], present: [Bool], now: Int) {
-  require values.size == @size, present.size == @size
+inline fn tuning_of(tunings: [Tuning], block: Size) -> read Tuning {
+  tunings[min(block, tunings.size - 1)]
+}
 
-  full = @size / lanes
-  split = full * lanes
-  step_blocks(edit @blocks[..full], values[..split], present[..split], now)
-  if split == @size { return }
+// Takes a step for each row of `values`, after the `steps` that have been taken already.
+pub fn Bank.feed(edit self, values: [F64], present: [Bool], steps: Size) {
+  require values.size == present.size
 
-  var last_values = [0.0; lanes], last_present = [false; lanes]
-  last_values[..@size - split].copy_from(values[split..])
-  last_present[..@size - split].copy_from(present[split..])
-  step_blocks(edit @blocks[full..], last_values, last_present, now)
+  if @size == 0 { return }
+  feed_blocks(edit @blocks[..], @tunings, values, present, @size, steps)
 }
 
 // Taking one step in every block is faster than keeping one block in registers for several steps.
 // The blocks don't wait for each other's divisions, and the readings are read in order.
-simd fn step_blocks(edit blocks: [Block], values: [F64], present: [Bool], now: Int) {
-  require values.size == blocks.size * lanes, present.size == values.size
+simd fn feed_blocks(
+  edit blocks: [Block],
+  tunings: [Tuning],
+  values: [F64],
+  present: [Bool],
+  width: Size,
+  steps: Size,
+) {
+  require values.size == present.size, tunings.size > 0, width > 0
 
-  for i in 0..blocks.size {
-    at = i * lanes
-    blocks[i].step(values[at..at + lanes], present[at..at + lanes], now)
+  var now = steps
+  for start in 0..values.size by width {
+    now += 1
+
+    // Spare lanes run on into the next row, so only the end of the batch needs padding.
+    whole = min(blocks.size, (values.size - start) / lanes)
+    for i in 0..whole {
+      at = start + i * lanes
+      values.prefetch(at + rows_ahead * width)
+      present.prefetch(at + rows_ahead * width)
+      blocks[i].step(tuning_of(tunings, i), values[at..at + lanes], present[at..at + lanes], now)
+    }
+
+    if whole < blocks.size {
+      at = start + whole * lanes
+      var last_values = [0.0; lanes], last_present = [false; lanes]
+      for k in 0..lanes {
+        if at + k >= values.size { break }
+        (last_values[k], last_present[k]) = (values[at + k], present[at + k])
+      }
+
+      blocks[whole].step(tuning_of(tunings, whole), last_values, last_present, now)
+    }
   }
 }
 
 // tests/plain.stet has the same arithmetic in the same order, and is easier to read.
-inline fn Block.step(edit self, values: [F64], present: [Bool], now: Int) {
+inline fn Block.step(edit self, tuning: Tuning, values: [F64], present: [Bool], now: Int) {
   require values.size == lanes, present.size == lanes
+
+  // Flags that are as wide as the readings stay in one mask, with no shuffling.
+  var flags = [0; lanes]
+  for k in 0..lanes { flags[k] = Int(present[k]) }
 
   for k in 0..lanes {
     // Predict.
     tilt = @tilt[k] + @rate[k]
     covariance = @covariance[k] + @rate_variance[k]
-    tilt_variance = @tilt_variance[k] + @covariance[k] + covariance + @tilt_wander_variance[k]
-    rate_variance = @rate_variance[k] + @rate_wander_variance[k]
+    tilt_variance = @tilt_variance[k] + @covariance[k] + covariance + tuning.tilt_wander_variance[k]
+    rate_variance = @rate_variance[k] + tuning.rate_wander_variance[k]
     determinant = @determinant[k]
-      + @tilt_wander_variance[k] * @rate_variance[k]
-      + @rate_wander_variance[k] * tilt_variance
+      + tuning.tilt_wander_variance[k] * @rate_variance[k]
+      + tuning.rate_wander_variance[k] * tilt_variance
 
     // Every lane works out a correction, even from junk, and the mask chooses which ones keep it.
     // Multiplying by the mask wouldn't do, since 0 times a NaN is a NaN.
-    is_in_range = values[k].abs() <= @range[k]
-    is_used = present[k] & is_in_range
-    precision = 1.0 / (tilt_variance + @noise_variance[k])
+    is_used = (flags[k] != 0) & (values[k].abs() <= tuning.range[k])
+    precision = 1.0 / (tilt_variance + tuning.noise_variance[k])
     pull = (values[k] - tilt) * precision
-    corrected_rate_variance = (rate_variance * @noise_variance[k] + determinant) * precision
-    shrink = if is_used { @noise_variance[k] * precision } else { 1.0 }
+    corrected_rate_variance = (rate_variance * tuning.noise_variance[k] + determinant) * precision
+    shrink = tuning.noise_variance[k] * precision
 
     @tilt[k] = if is_used { tilt + tilt_variance * pull } else { tilt }
     @rate[k] = if is_used { @rate[k] + covariance * pull } else { @rate[k] }
     @rate_variance[k] = if is_used { corrected_rate_variance } else { rate_variance }
-    @tilt_variance[k] = tilt_variance * shrink
-    @covariance[k] = covariance * shrink
-    @determinant[k] = determinant * shrink
+    @tilt_variance[k] = if is_used { tilt_variance * shrink } else { tilt_variance }
+    @covariance[k] = if is_used { covariance * shrink } else { covariance }
+    @determinant[k] = if is_used { determinant * shrink } else { determinant }
     @last_heard[k] = if is_used { now } else { @last_heard[k] }
 
     // This never wraps, since it's at most the number of steps.
-    @rejected[k] = @rejected[k] +% Int(present[k] & (not is_in_range))
+    @rejected[k] = @rejected[k] +% (if is_used { 0 } else { flags[k] })
   }
 }
 
-fn Block.get(self, k: Lane) -> Filter {
-  Filter {
-    tilt: @tilt[k],
-    rate: @rate[k],
-    tilt_variance: @tilt_variance[k],
-    covariance: @covariance[k],
-    rate_variance: @rate_variance[k],
-    determinant: @determinant[k],
-    last_heard: @last_heard[k],
-    rejected: @rejected[k],
-    range: @range[k],
-    noise_variance: @noise_variance[k],
-    tilt_wander_variance: @tilt_wander_variance[k],
-    rate_wander_variance: @rate_wander_variance[k],
+// Sets the lane `first`, and the spare ones after it.
+fn Block.set_from(edit self, first: Lane, filter: Filter) {
+  @tilt[first..].fill(filter.tilt)
+  @rate[first..].fill(filter.rate)
+  @tilt_variance[first..].fill(filter.tilt_variance)
+  @covariance[first..].fill(filter.covariance)
+  @rate_variance[first..].fill(filter.rate_variance)
+  @determinant[first..].fill(filter.determinant)
+  @last_heard[first..].fill(filter.last_heard)
+  @rejected[first..].fill(filter.rejected)
+}
+
+fn Tuning.of(filter: Filter) -> Tuning {
+  Tuning {
+    range: [filter.range; lanes],
+    noise_variance: [filter.noise_variance; lanes],
+    tilt_wander_variance: [filter.tilt_wander_variance; lanes],
+    rate_wander_variance: [filter.rate_wander_variance; lanes],
   }
 }
 
-fn Block.set(edit self, k: Lane, filter: Filter) {
-  @tilt[k] = filter.tilt
-  @rate[k] = filter.rate
-  @tilt_variance[k] = filter.tilt_variance
-  @covariance[k] = filter.covariance
-  @rate_variance[k] = filter.rate_variance
-  @determinant[k] = filter.determinant
-  @last_heard[k] = filter.last_heard
-  @rejected[k] = filter.rejected
-  @range[k] = filter.range
-  @noise_variance[k] = filter.noise_variance
-  @tilt_wander_variance[k] = filter.tilt_wander_variance
-  @rate_wander_variance[k] = filter.rate_wander_variance
+fn Tuning.suits(self, k: Lane, filter: Filter) -> Bool {
+  @range[k].bits() == filter.range.bits()
+    and @noise_variance[k].bits() == filter.noise_variance.bits()
+    and @tilt_wander_variance[k].bits() == filter.tilt_wander_variance.bits()
+    and @rate_wander_variance[k].bits() == filter.rate_wander_variance.bits()
+}
+
+fn Tuning.set_from(edit self, first: Lane, filter: Filter) {
+  @range[first..].fill(filter.range)
+  @noise_variance[first..].fill(filter.noise_variance)
+  @tilt_wander_variance[first..].fill(filter.tilt_wander_variance)
+  @rate_wander_variance[first..].fill(filter.rate_wander_variance)
 }

@@ -5,11 +5,7 @@ import ./tests/samples { Readings, any_readings, any_settings }
 
 fn run_bank(filters: [Filter], readings: Readings) -> List<Filter> {
   var bank = Bank.of(filters)
-  for row in 0..readings.values.size / bank.size {
-    (start, end) = (row * bank.size, (row + 1) * bank.size)
-    bank.step(readings.values[start..end], readings.present[start..end], row + 1)
-  }
-
+  bank.feed(readings.values, readings.present, 0)
   bank.filters()
 }
 
@@ -30,6 +26,17 @@ test "every lane agrees with the plain version, whatever the number of sensors" 
     expect_same_as_plain(sensors, 240h, any_readings(edit rng, size * 12))
   }
 }
+
+test "sensors keep their own settings when runs of them share a tuning" (seed: u32) {
+  var rng = random.new(seed), sensors = List<Settings>()
+  kinds = [any_settings(edit rng), any_settings(edit rng)]
+  for _ in 0..4 { sensors.grow_by(rng.between(1, 20), kinds[rng.below(2)]) }
+  filters = sensors.map(settings => Filter(settings, 240h))
+  expect Bank.of(filters).filters() == filters
+  expect_same_as_plain(sensors, 240h, any_readings(edit rng, sensors.size * 3))
+}
+
+expect Bank.of(List.filled(100, Filter(Settings {}, 1h))).tunings.size == 1
 
 test "every mask of a block agrees with the plain version" {
   var rng = random.new(1)
@@ -59,7 +66,7 @@ test "the most extreme settings, readings and gaps keep a filter's numbers sound
   var bank = Bank.of(filters)
   for now in 1..=300 {
     values = filters.map(f => if now % 2 == 0 { f.range } else { -f.range })
-    bank.step(values, List.filled(bank.size, now % 100 < 4), now)
+    bank.feed(values, List.filled(bank.size, now % 100 < 4), now - 1)
     for f in bank.filters() {
       expect f.tilt.is_finite() and f.rate.is_finite() and f.rejected == 0
       spreads = [f.tilt_variance, f.covariance, f.rate_variance, f.determinant]

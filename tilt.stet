@@ -48,8 +48,8 @@ pub fn Tracker.add_sensor(edit self, settings: Settings = Settings {}) -> Int {
 
 // Takes one step, with a reading or none for each sensor.
 pub fn Tracker.step(edit self, readings: [F64?]) fails WrongShape {
-  claim fails == (readings.size != old @sensor_count())
-  claim if fails { identical(self, old self) } else { @steps == old @steps + 1 }
+  tested claim fails == (readings.size != old @sensor_count())
+  tested claim if fails { identical(self, old self) } else { @steps == old @steps + 1 }
 
   if readings.size != @bank.size {
     fail WrongShape { sensors: @bank.size, values: readings.size, flags: readings.size }
@@ -64,9 +64,9 @@ pub fn Tracker.feed(edit self, values: [F64], present: [Bool]) fails WrongShape 
   spec sensors = old @sensor_count()
   spec is_whole_rows = if sensors == 0 { values.is_empty() } else { values.size % sensors == 0 }
 
-  claim succeeds == (is_whole_rows and present.size == values.size)
-  claim if fails { identical(self, old self) }
-  claim if succeeds and sensors > 0 { @steps == old @steps + values.size / sensors }
+  tested claim succeeds == (is_whole_rows and present.size == values.size)
+  tested claim if fails { identical(self, old self) }
+  tested claim if succeeds and sensors > 0 { @steps == old @steps + values.size / sensors }
 
   width = @bank.size
   rows = if width == 0 { 0 } else { values.size / width }
@@ -74,10 +74,8 @@ pub fn Tracker.feed(edit self, values: [F64], present: [Bool]) fails WrongShape 
     fail WrongShape { sensors: width, values: values.size, flags: present.size }
   }
 
-  for row in 0..rows {
-    at = row * width
-    @advance(values[at..at + width], present[at..at + width])
-  }
+  @bank.feed(values, present, @steps)
+  @steps += rows
 }
 
 // Takes steps in which no sensor gave a reading, as when the logger was off. It costs as much as
@@ -123,6 +121,6 @@ pub fn Tracker.restore(saved: [u8]) -> Tracker fails RestoreError {
 fn Tracker.advance(edit self, values: [F64], present: [Bool]) {
   require values.size == @bank.size, present.size == @bank.size
 
+  @bank.feed(values, present, @steps)
   @steps += 1
-  @bank.step(values, present, @steps)
 }
