@@ -2,27 +2,27 @@
 import ./model { Filter }
 
 // Eight F64s fill one AVX-512 vector, or two of AVX2's.
-const lanes = 8
+pub const lanes = 8
 
 // How far ahead a batch is fetched from memory.
 const rows_ahead = 4
 
-type Lane = Int where 0 <= it < lanes
+pub type Lane = Int where 0 <= it < lanes
 
 // The fields of eight Filters that change as they step.
-type Block {
-  tilt: [F64; lanes] = [0.0; lanes],
-  rate: [F64; lanes] = [0.0; lanes],
-  tilt_variance: [F64; lanes] = [0.0; lanes],
-  covariance: [F64; lanes] = [0.0; lanes],
-  rate_variance: [F64; lanes] = [0.0; lanes],
-  determinant: [F64; lanes] = [0.0; lanes],
-  last_heard: [Int; lanes] = [0; lanes],
-  rejected: [Int; lanes] = [0; lanes],
+pub data Block {
+  tilt: [F64; lanes],
+  rate: [F64; lanes],
+  tilt_variance: [F64; lanes],
+  covariance: [F64; lanes],
+  rate_variance: [F64; lanes],
+  determinant: [F64; lanes],
+  last_heard: [Int; lanes],
+  rejected: [Int; lanes],
 }
 
 // Their other fields, which come from the settings.
-type Tuning {
+pub data Tuning {
   range: [F64; lanes],
   noise_variance: [F64; lanes],
   tilt_wander_variance: [F64; lanes],
@@ -31,9 +31,14 @@ type Tuning {
 
 // The last block may have spare lanes, which are stepped like the others, and never looked at.
 //
-// Each block has the tuning with its own number, or the last one if there are too few. So sensors
-// with the same settings share one, and 500 of them fit in the processor's nearest cache.
-pub type Bank { blocks: List<Block> = [], tunings: List<Tuning> = [], pub readonly size: Size = 0 }
+// Each block has the tuning with its own number. If the tunings run out, the last one is the same
+// in every lane, and serves the rest. That lets 500 like sensors fit in the processor's nearest
+// cache.
+pub type Bank {
+  pub readonly blocks: List<Block> = [],
+  pub readonly tunings: List<Tuning> = [],
+  pub readonly size: Size = 0,
+}
   where blocks.size == (size + lanes - 1) / lanes,
     min(blocks.size, 1) <= tunings.size <= blocks.size
 
@@ -46,15 +51,14 @@ pub fn Bank.of(filters: [Filter]) -> Bank {
 
 pub fn Bank.push(edit self, filter: Filter) {
   (i, k) = (@size / lanes, @size % lanes)
-  if @size == 0 {
-    @tunings.push(Tuning.of(filter))
-  } else if not tuning_of(@tunings, i).suits(k, filter) {
-    @tunings.grow_to(i + 1, tuning_of(@tunings, i))
+  if @size == 0 { @tunings.push(Tuning.of(filter)) }
+  shared = tuning_of(@tunings, i)
+  if not (if k == 0 { shared == Tuning.of(filter) } else { shared.suits(k, filter) }) {
+    @tunings.grow_to(i + 1, shared)
     @tunings[i].set_from(k, filter)
   }
 
-  if k == 0 { @blocks.push(Block {}) }
-  @blocks[i].set_from(k, filter)
+  if k == 0 { @blocks.push(Block.of(filter)) } else { @blocks[i].set(k, filter) }
   @size += 1
 }
 
@@ -169,16 +173,28 @@ inline fn Block.step(edit self, tuning: Tuning, values: [F64], present: [Bool], 
   }
 }
 
-// Sets the lane `first`, and the spare ones after it.
-fn Block.set_from(edit self, first: Lane, filter: Filter) {
-  @tilt[first..].fill(filter.tilt)
-  @rate[first..].fill(filter.rate)
-  @tilt_variance[first..].fill(filter.tilt_variance)
-  @covariance[first..].fill(filter.covariance)
-  @rate_variance[first..].fill(filter.rate_variance)
-  @determinant[first..].fill(filter.determinant)
-  @last_heard[first..].fill(filter.last_heard)
-  @rejected[first..].fill(filter.rejected)
+fn Block.of(filter: Filter) -> Block {
+  Block {
+    tilt: [filter.tilt; lanes],
+    rate: [filter.rate; lanes],
+    tilt_variance: [filter.tilt_variance; lanes],
+    covariance: [filter.covariance; lanes],
+    rate_variance: [filter.rate_variance; lanes],
+    determinant: [filter.determinant; lanes],
+    last_heard: [filter.last_heard; lanes],
+    rejected: [filter.rejected; lanes],
+  }
+}
+
+fn Block.set(edit self, k: Lane, filter: Filter) {
+  @tilt[k] = filter.tilt
+  @rate[k] = filter.rate
+  @tilt_variance[k] = filter.tilt_variance
+  @covariance[k] = filter.covariance
+  @rate_variance[k] = filter.rate_variance
+  @determinant[k] = filter.determinant
+  @last_heard[k] = filter.last_heard
+  @rejected[k] = filter.rejected
 }
 
 fn Tuning.of(filter: Filter) -> Tuning {
@@ -191,12 +207,13 @@ fn Tuning.of(filter: Filter) -> Tuning {
 }
 
 fn Tuning.suits(self, k: Lane, filter: Filter) -> Bool {
-  @range[k].bits() == filter.range.bits()
-    and @noise_variance[k].bits() == filter.noise_variance.bits()
-    and @tilt_wander_variance[k].bits() == filter.tilt_wander_variance.bits()
-    and @rate_wander_variance[k].bits() == filter.rate_wander_variance.bits()
+  @range[k] == filter.range
+    and @noise_variance[k] == filter.noise_variance
+    and @tilt_wander_variance[k] == filter.tilt_wander_variance
+    and @rate_wander_variance[k] == filter.rate_wander_variance
 }
 
+// Sets the lane `first`, and the spare ones after it.
 fn Tuning.set_from(edit self, first: Lane, filter: Filter) {
   @range[first..].fill(filter.range)
   @noise_variance[first..].fill(filter.noise_variance)

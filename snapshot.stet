@@ -1,8 +1,20 @@
-// A tracker's state as bytes. It lists whole filters, so it doesn't depend on the number of lanes.
+// A tracker's state as bytes. After a tag, they're all little-endian words of 64 bits:
+// - the interval in microseconds, and the counts of steps, sensors and settings
+// - a column for each of the first eight fields of a Filter, with a word for each sensor
+// - a column for each of the other four, with a word for each of the settings. Any sensors beyond
+//   those have the same settings as the last of them.
+//
+// A checksum goes at the end, since a flipped bit in a float would otherwise still read as a
+// number, and bend that sensor's estimates for years.
 import bytes { Bytes }
 import crc
+import ./bank { Bank, Lane, lanes }
 import ./model { Filter, Interval }
 
+const tag = "tilt v2\n"
+const header_size = 8 + 4 * 8
+
+// The first version saved this in Stet's own format, which never starts with the tag.
 pub data Snapshot { interval: Interval, steps: Size, filters: List<Filter> }
 Snapshot is Bytes
 
@@ -17,12 +29,63 @@ RestoreError is Shown {
   }
 }
 
-// A checksum goes at the end, since a flipped bit in a float would otherwise still read as a
-// number, and bend that sensor's estimates for years.
-pub fn encode(snapshot: Snapshot) -> List<u8> {
-  var out = bytes.encode(snapshot)
-  out.put_le32(crc.crc32(0, out))
+pub fn encode(interval: Interval, steps: Size, filters: Bank) -> List<u8> {
+  settings = min(filters.size, filters.tunings.size * lanes)
+  size = header_size + 8 * (8 * filters.size + 4 * settings)
+  var out = List.filled(size + 4, u8(0))
+  out[..tag.size].copy_from(tag)
+  for i, n in [interval.micros(), steps, filters.size, settings] {
+    out.store_le64(tag.size + 8 * i, u64(n))
+  }
+
+  write_columns(edit out[header_size..size], filters, settings)
+  out.store_le32(size, crc.crc32(0, out[..size]))
   out
+}
+
+simd fn write_columns(edit out: [u8], filters: Bank, settings: Size) {
+  (blocks, tunings, size) = (filters.blocks[..], filters.tunings[..], 8 * filters.size)
+  write_column(edit out.chunk(0, size), blocks, (block, k) => block.tilt[k].bits())
+  write_column(edit out.chunk(1, size), blocks, (block, k) => block.rate[k].bits())
+  write_column(edit out.chunk(2, size), blocks, (block, k) => block.tilt_variance[k].bits())
+  write_column(edit out.chunk(3, size), blocks, (block, k) => block.covariance[k].bits())
+  write_column(edit out.chunk(4, size), blocks, (block, k) => block.rate_variance[k].bits())
+  write_column(edit out.chunk(5, size), blocks, (block, k) => block.determinant[k].bits())
+  write_column(edit out.chunk(6, size), blocks, (block, k) => u64.wrap(block.last_heard[k]))
+  write_column(edit out.chunk(7, size), blocks, (block, k) => u64.wrap(block.rejected[k]))
+
+  edit rest = out[8 * size..]
+  write_column(edit rest.chunk(0, 8 * settings), tunings, (tuning, k) => tuning.range[k].bits())
+  write_column(
+    edit rest.chunk(1, 8 * settings),
+    tunings,
+    (tuning, k) => tuning.noise_variance[k].bits(),
+  )
+  write_column(
+    edit rest.chunk(2, 8 * settings),
+    tunings,
+    (tuning, k) => tuning.tilt_wander_variance[k].bits(),
+  )
+  write_column(
+    edit rest.chunk(3, 8 * settings),
+    tunings,
+    (tuning, k) => tuning.rate_wander_variance[k].bits(),
+  )
+}
+
+inline fn write_column<T: Plain>(edit out: [u8], groups: [T], word: fn(T, Lane) -> u64) {
+  require out.size <= groups.size * lanes * 8
+
+  whole = out.size / (8 * lanes)
+  for i in 0..whole {
+    var words = [u64(0); lanes]
+    for k in 0..lanes { words[k] = word(groups[i], k) }
+    for k in 0..lanes { out.store_le64(8 * (i * lanes + k), words[k]) }
+  }
+
+  for k in 0..out.size / 8 % lanes {
+    out.store_le64(8 * (whole * lanes + k), word(groups[whole], k))
+  }
 }
 
 pub fn decode(saved: [u8]) -> Snapshot fails RestoreError {
@@ -30,10 +93,44 @@ pub fn decode(saved: [u8]) -> Snapshot fails RestoreError {
   body = saved[..saved.size - 4]
   if crc.crc32(0, body) != checksum { fail :damaged }
 
-  snapshot = bytes.try_decode<Snapshot>(body) else fail :not_a_tracker
+  found = if body.starts_with(tag) { read_columns(body) } else { bytes.try_decode<Snapshot>(body) }
+  snapshot = found else fail :not_a_tracker
   if not snapshot.filters.all(f => is_plausible(f, snapshot.steps)) { fail :not_a_tracker }
   snapshot
 }
+
+fn read_columns(body: [u8]) -> Snapshot? {
+  interval = try Interval.of(try Duration.checked_from_micros(try body.le_i64(tag.size)))
+  steps = try Size.of(try body.le_i64(tag.size + 8))
+  sensors = try Size.of(try body.le_i64(tag.size + 16))
+  settings = try Size.of(try body.le_i64(tag.size + 24))
+  if not (min(sensors, 1) <= settings <= sensors) { return none }
+
+  columns = body[header_size..]
+  if columns.size % 8 != 0 or columns.size / 8 != 8 * sensors + 4 * settings { return none }
+
+  filters = List.filled_by(sensors, i => {
+    shared = 8 * sensors + min(i, settings - 1)
+    Filter {
+      tilt: float_at(columns, i),
+      rate: float_at(columns, sensors + i),
+      tilt_variance: float_at(columns, 2 * sensors + i),
+      covariance: float_at(columns, 3 * sensors + i),
+      rate_variance: float_at(columns, 4 * sensors + i),
+      determinant: float_at(columns, 5 * sensors + i),
+      last_heard: Int.wrap(columns.load_le64(8 * (6 * sensors + i))),
+      rejected: Int.wrap(columns.load_le64(8 * (7 * sensors + i))),
+      range: float_at(columns, shared),
+      noise_variance: float_at(columns, shared + settings),
+      tilt_wander_variance: float_at(columns, shared + 2 * settings),
+      rate_wander_variance: float_at(columns, shared + 3 * settings),
+    }
+  })
+
+  Snapshot { interval, steps, filters }
+}
+
+fn float_at(columns: [u8], word: Int) -> F64 { F64.from_bits(columns.load_le64(8 * word)) }
 
 fn is_plausible(f: Filter, steps: Size) -> Bool {
   spreads = [f.tilt_variance, f.covariance, f.rate_variance, f.determinant]

@@ -1,11 +1,39 @@
+import random
 import ./model { Settings }
+import ./tests/samples { any_readings, any_settings }
 
-fn with_filter(filter: Filter) -> List<u8> {
-  encode(Snapshot { interval: 1h, steps: 5, filters: [filter] })
+fn with_filter(filter: Filter) -> List<u8> { encode(1h, 5, Bank.of([filter])) }
+
+// This is how the first version saved it.
+fn with_filter_as_before(filter: Filter) -> List<u8> {
+  with_checksum(bytes.encode(Snapshot { interval: 1h, steps: 5, filters: [filter] }))
+}
+
+fn with_checksum(take body: List<u8>) -> List<u8> {
+  body.put_le32(crc.crc32(0, body))
+  body
+}
+
+test "what was encoded is decoded, however the settings are shared" (seed: u32) {
+  var rng = random.new(seed), filters = List<Filter>()
+  kinds = [any_settings(edit rng), any_settings(edit rng)]
+  for _ in 0..rng.below(4) {
+    filters.grow_by(rng.between(1, 20), Filter(kinds[rng.below(2)], 2h))
+  }
+
+  var stepped = Bank.of(filters)
+  readings = any_readings(edit rng, 3 * filters.size)
+  stepped.feed(readings.values, readings.present, 0)
+  expected = Snapshot { interval: 2h, steps: 3, filters: stepped.filters() }
+  expect decode(encode(2h, 3, stepped)) == expected
+
+  // Nothing of the spare lanes is saved.
+  expect encode(2h, 3, Bank.of(expected.filters)) == encode(2h, 3, stepped)
 }
 
 test "a flipped bit or a missing end is noticed anywhere" {
-  saved = with_filter(Filter(Settings {}, 1h))
+  filter = Filter(Settings {}, 1h)
+  saved = each(with_filter(filter), with_filter_as_before(filter))
   expect decode(saved) succeeds
   for at in 0..saved.size {
     expect decode(saved[..at]) fails :damaged
@@ -18,9 +46,24 @@ test "a flipped bit or a missing end is noticed anywhere" {
 }
 
 test "a good checksum on something else is refused" {
-  var other = copy "a shopping list".bytes
-  other.put_le32(crc.crc32(0, other))
-  expect decode(other) fails :not_a_tracker
+  expect decode(with_checksum(copy "a shopping list".bytes)) fails :not_a_tracker
+}
+
+test "a good checksum on the wrong size, or on an impossible header, is refused" {
+  saved = encode(1h, 5, Bank.of(List.filled(9, Filter(Settings {}, 1h))))
+  body = saved[..saved.size - 4]
+  for size in 0..body.size {
+    expect decode(with_checksum(body[..size])) fails :not_a_tracker
+  }
+
+  expect decode(with_checksum(body + [0])) fails :not_a_tracker
+
+  // The words are the interval, and the counts of steps, sensors and settings.
+  for (word, n) in [(0, 0), (0, -1), (1, -1), (2, 0), (2, 10), (2, 1 << 56), (3, 0), (3, 1 << 61)] {
+    var changed = copy body
+    changed.store_le64(tag.size + 8 * word, u64.wrap(n))
+    expect decode(with_checksum(changed)) fails :not_a_tracker
+  }
 }
 
 test "a filter that no tracker could hold is refused" {
@@ -34,5 +77,8 @@ test "a filter that no tracker could hold is refused" {
     Filter { ..good, rejected: -1 },
   ]
 
-  for filter in bad { expect decode(with_filter(filter)) fails :not_a_tracker }
+  for filter in bad {
+    expect decode(with_filter(filter)) fails :not_a_tracker
+    expect decode(with_filter_as_before(filter)) fails :not_a_tracker
+  }
 }

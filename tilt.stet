@@ -6,7 +6,7 @@ import ./alarm
 import ./bank { Bank }
 import ./estimate
 import ./model { Filter }
-import ./snapshot { Snapshot }
+import ./snapshot
 
 pub type Settings = model.Settings
 pub type Amount = model.Amount
@@ -108,9 +108,7 @@ pub fn Tracker.rejected_count(self, sensor: Int) -> Int {
 }
 
 // Returns the whole state, settings included, for the caller to keep wherever it likes.
-pub fn Tracker.save(self) -> List<u8> {
-  snapshot.encode(Snapshot { interval: @interval, steps: @steps, filters: @bank.filters() })
-}
+pub fn Tracker.save(self) -> List<u8> { snapshot.encode(@interval, @steps, @bank) }
 
 // Returns a tracker that goes on exactly as the one that was saved would have.
 pub fn Tracker.restore(saved: [u8]) -> Tracker fails RestoreError {

@@ -1,3 +1,4 @@
+import codec
 import random { Rng }
 import ./tests/plain
 import ./tests/samples { any_junk, any_readings, any_settings }
@@ -173,6 +174,23 @@ test "a tracker can be restored whatever its settings" (
   restored = Tracker.restore(tracker.save())
   expect restored.bank.filters() == tracker.bank.filters()
   expect restored.bits() == tracker.bits() and restored.estimate(0) == tracker.estimate(0)
+}
+
+test "a tracker that the first version saved is restored" {
+  saved = codec.from_base64(concat([
+    "g5oVpUsBnaIMPAIMCDUg5DK+QEFOO104nqCf9a63uw724l5H2pIGABFA4g08noKXX3I+4hvft+bmTlQ9",
+    "4nxZY1RVj/g+4nHaXlCS0xo+4r/ByZaRT2s/4nwUrkfheoQ/AAPixABZP8hvnz7i/FKC/Ndvnz7iAAAA",
+    "AABAf0Dix1vkkyn897/iDTyegpdfcj7iG9+35uZOVD3iKmqO1tApLr7iZZTpm5Jrfz7iuEHXnOb6zz/i",
+    "AAAAAAAA0D8BAuK8H36vpXqfPuJZCSUEmXCfPuIAAAAAAAA0QBwA2HUHBQOkAVs+",
+  ]))
+
+  var tracker = Tracker(1, interval: 6h)
+  _ = tracker.add_sensor(Settings { noise: 0.5, range: 20.0 })
+  tracker.step([4.0, 21.0])
+  tracker.step([4.25, -1.5])
+  tracker.step([4.5, none])
+  restored = Tracker.restore(saved else panic("it's base64"))
+  expect restored.save() == tracker.save() and restored.estimate(1) == tracker.estimate(1)
 }
 
 expect Tracker.restore(Tracker(0).save()).sensor_count() == 0
