@@ -7,6 +7,10 @@ pub const lanes = 8
 // How far ahead a batch is fetched from memory.
 const rows_ahead = 4
 
+// A large batch is shared among the cores, in strips of this many blocks.
+const strip_size = 16
+const min_for_threads = 10_000
+
 pub type Lane = Int where 0 <= it < lanes
 
 // The fields of eight Filters that change as they step.
@@ -93,13 +97,29 @@ pub fn Bank.feed(edit self, values: [F64], present: [Bool], steps: Size) {
   require values.size == present.size
 
   if @size == 0 { return }
-  feed_blocks(edit @blocks[..], @tunings, values, present, @size, steps)
+  if @blocks.size <= strip_size or values.size < min_for_threads or values.size == @size {
+    feed_blocks(edit @blocks[..], 0, @tunings, values, present, @size, steps)
+    return
+  }
+
+  (tunings, width) = (@tunings[..], @size)
+  @blocks.parallel_chunks(strip_size, (first, edit strip) => {
+    // A core fetches past the end of what it's working on. In the list, that would take the next
+    // strip's blocks from their own core in every row, and more than double the time.
+    var own = [strip[0]; strip_size]
+    own[..strip.size].copy_from(strip)
+    feed_blocks(edit own[..strip.size], first, tunings, values, present, width, steps)
+    strip.copy_from(own[..strip.size])
+  })
 }
 
+// Feeds the blocks that start at number `first` their part of each row.
+//
 // Taking one step in every block is faster than keeping one block in registers for several steps.
 // The blocks don't wait for each other's divisions, and the readings are read in order.
 simd fn feed_blocks(
   edit blocks: [Block],
+  first: Size,
   tunings: [Tuning],
   values: [F64],
   present: [Bool],
@@ -109,7 +129,7 @@ simd fn feed_blocks(
   require values.size == present.size, tunings.size > 0, width > 0
 
   var now = steps
-  for start in 0..values.size by width {
+  for start in first * lanes..values.size by width {
     now += 1
 
     // Spare lanes run on into the next row, so only the end of the batch needs padding.
@@ -118,7 +138,12 @@ simd fn feed_blocks(
       at = start + i * lanes
       values.prefetch(at + rows_ahead * width)
       present.prefetch(at + rows_ahead * width)
-      blocks[i].step(tuning_of(tunings, i), values[at..at + lanes], present[at..at + lanes], now)
+      blocks[i].step(
+        tuning_of(tunings, first + i),
+        values[at..at + lanes],
+        present[at..at + lanes],
+        now,
+      )
     }
 
     if whole < blocks.size {
@@ -129,7 +154,7 @@ simd fn feed_blocks(
         (last_values[k], last_present[k]) = (values[at + k], present[at + k])
       }
 
-      blocks[whole].step(tuning_of(tunings, whole), last_values, last_present, now)
+      blocks[whole].step(tuning_of(tunings, first + whole), last_values, last_present, now)
     }
   }
 }

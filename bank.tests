@@ -38,6 +38,13 @@ test "sensors keep their own settings when runs of them share a tuning" (seed: u
 
 expect Bank.of(List.filled(100, Filter(Settings {}, 1h))).tunings.size == 1
 
+test "a batch that's cut into strips agrees with the plain version" {
+  var rng = random.new(2)
+  size = strip_size * lanes + each(1, lanes, strip_size * lanes + 3)
+  sensors = List.filled_by(size, _ => any_settings(edit rng))
+  expect_same_as_plain(sensors, 240h, any_readings(edit rng, min_for_threads.round_up(size)))
+}
+
 test "every mask of a block agrees with the plain version" {
   var rng = random.new(1)
   sensors = List.filled_by(lanes, _ => any_settings(edit rng))
