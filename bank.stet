@@ -11,6 +11,14 @@ const rows_ahead = 4
 const strip_size = 16
 const min_for_threads = 10_000
 
+// A single row is fetched this many readings ahead, and unpacked `lead` blocks ahead into a ring.
+const readings_ahead = 256
+const lead = 4
+const ring_size = 8
+
+// No reading has these bits. They're a NaN's, but `bits()` gives one other pattern for every NaN.
+const missing = ~u64(0)
+
 pub type Lane = Int where 0 <= it < lanes
 
 // The fields of eight Filters that change as they step.
@@ -21,7 +29,7 @@ pub data Block {
   covariance: [F64; lanes],
   rate_variance: [F64; lanes],
   determinant: [F64; lanes],
-  last_heard: [Int; lanes],
+  last_heard: [Size; lanes],
   rejected: [Int; lanes],
 }
 
@@ -92,6 +100,51 @@ inline fn tuning_of(tunings: [Tuning], block: Size) -> read Tuning {
   tunings[min(block, tunings.size - 1)]
 }
 
+// Takes step number `now`, with a reading or none for each filter.
+pub fn Bank.step(edit self, readings: [F64?], now: Size) {
+  require readings.size == @size
+
+  if @size == 0 { return }
+  step_blocks(edit @blocks[..], @tunings, readings, now)
+}
+
+// Vectors can't load optionals, so each block's readings are first copied out one by one. Doing
+// that a few blocks ahead overlaps it with the arithmetic, and no load has to wait for the copies.
+simd fn step_blocks(edit blocks: [Block], tunings: [Tuning], readings: [F64?], now: Size) {
+  require blocks.size == (readings.size + lanes - 1) / lanes, tunings.size > 0
+
+  var ring = [[missing; lanes]; ring_size]
+  for i in 0..blocks.size + lead {
+    at = i * lanes
+    if at + lanes <= readings.size {
+      readings.prefetch(at + readings_ahead)
+      readings.prefetch(at + readings_ahead + lanes / 2)
+      for k in 0..lanes { ring[i % ring_size][k] = word_of(readings[at + k]) }
+    } else if at < readings.size {
+      for k in 0..lanes {
+        if at + k >= readings.size { break }
+        ring[i % ring_size][k] = word_of(readings[at + k])
+      }
+    }
+
+    if i < lead { continue }
+    ready = i - lead
+    var values = [0.0; lanes], flags = [0; lanes]
+    for k in 0..lanes {
+      word = ring[ready % ring_size][k]
+      values[k] = F64.from_bits(word)
+      flags[k] = if word == missing { 0 } else { 1 }
+    }
+
+    blocks[ready].step(tuning_of(tunings, ready), values, flags, now)
+  }
+}
+
+// Choosing between integers takes no branch, which would be mispredicted at each dropout.
+inline fn word_of(reading: F64?) -> u64 {
+  if reading is some(x) { x.bits() } else { missing }
+}
+
 // Takes a step for each row of `values`, after the `steps` that have been taken already.
 pub fn Bank.feed(edit self, values: [F64], present: [Bool], steps: Size) {
   require values.size == present.size
@@ -128,7 +181,7 @@ simd fn feed_blocks(
 ) {
   require values.size == present.size, tunings.size > 0, width > 0
 
-  var now = steps
+  var now: Size = steps
   for start in first * lanes..values.size by width {
     now += 1
 
@@ -138,12 +191,8 @@ simd fn feed_blocks(
       at = start + i * lanes
       values.prefetch(at + rows_ahead * width)
       present.prefetch(at + rows_ahead * width)
-      blocks[i].step(
-        tuning_of(tunings, first + i),
-        values[at..at + lanes],
-        present[at..at + lanes],
-        now,
-      )
+      flags = widen(present[at..at + lanes])
+      blocks[i].step(tuning_of(tunings, first + i), values[at..at + lanes], flags, now)
     }
 
     if whole < blocks.size {
@@ -154,18 +203,25 @@ simd fn feed_blocks(
         (last_values[k], last_present[k]) = (values[at + k], present[at + k])
       }
 
-      blocks[whole].step(tuning_of(tunings, first + whole), last_values, last_present, now)
+      blocks[whole].step(tuning_of(tunings, first + whole), last_values, widen(last_present), now)
     }
   }
 }
 
-// tests/plain.stet has the same arithmetic in the same order, and is easier to read.
-inline fn Block.step(edit self, tuning: Tuning, values: [F64], present: [Bool], now: Int) {
-  require values.size == lanes, present.size == lanes
+// Flags that are as wide as the readings stay in one mask, with no shuffling.
+inline fn widen(present: [Bool]) -> [Int; lanes] {
+  require present.size == lanes
 
-  // Flags that are as wide as the readings stay in one mask, with no shuffling.
   var flags = [0; lanes]
   for k in 0..lanes { flags[k] = Int(present[k]) }
+  flags
+}
+
+// A flag is 1 if its lane has a reading, and 0 if not.
+//
+// tests/plain.stet has the same arithmetic in the same order, and is easier to read.
+inline fn Block.step(edit self, tuning: Tuning, values: [F64], flags: [Int; lanes], now: Size) {
+  require values.size == lanes
 
   for k in 0..lanes {
     // Predict.
@@ -206,7 +262,7 @@ fn Block.of(filter: Filter) -> Block {
     covariance: [filter.covariance; lanes],
     rate_variance: [filter.rate_variance; lanes],
     determinant: [filter.determinant; lanes],
-    last_heard: [filter.last_heard; lanes],
+    last_heard: [Size(filter.last_heard); lanes],
     rejected: [filter.rejected; lanes],
   }
 }

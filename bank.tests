@@ -9,13 +9,21 @@ fn run_bank(filters: [Filter], readings: Readings) -> List<Filter> {
   bank.filters()
 }
 
+fn run_bank_by_row(filters: [Filter], readings: Readings) -> List<Filter> {
+  var bank = Bank.of(filters)
+  for i, row in readings.optionals().chunks(bank.size).list() { bank.step(row, i + 1) }
+  bank.filters()
+}
+
 fn expect_same_as_plain(sensors: [Settings], interval: Interval, readings: Readings) {
-  stepped = run_bank(sensors.map(settings => Filter(settings, interval)), readings)
+  filters = sensors.map(settings => Filter(settings, interval))
+  (stepped, by_row) = (run_bank(filters, readings), run_bank_by_row(filters, readings))
   expect stepped.size == sensors.size
   for sensor, settings in sensors {
     var filter = plain.Filter(settings, interval)
     plain.run(edit filter, sensor, sensors.size, readings.values, readings.present)
     expect samples.bits(stepped[sensor]) == plain.bits(filter)
+    expect samples.bits(by_row[sensor]) == plain.bits(filter)
   }
 }
 
@@ -44,6 +52,9 @@ test "a batch that's cut into strips agrees with the plain version" {
   sensors = List.filled_by(size, _ => any_settings(edit rng))
   expect_same_as_plain(sensors, 240h, any_readings(edit rng, min_for_threads.round_up(size)))
 }
+
+// A reading with those very bits is still a reading, to be rejected.
+expect word_of(F64.from_bits(missing)) != missing
 
 test "every mask of a block agrees with the plain version" {
   var rng = random.new(1)

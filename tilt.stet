@@ -55,7 +55,8 @@ pub fn Tracker.step(edit self, readings: [F64?]) fails WrongShape {
     fail WrongShape { sensors: @bank.size, values: readings.size, flags: readings.size }
   }
 
-  @advance(readings.map(r => r else F64.nan()), readings.map(r => r is not none))
+  @steps += 1
+  @bank.step(readings, @steps)
 }
 
 // Takes a step for each row of `values`, oldest first. A row has a value for each sensor, and
@@ -83,7 +84,10 @@ pub fn Tracker.feed(edit self, values: [F64], present: [Bool]) fails WrongShape 
 pub fn Tracker.skip(edit self, steps: Size) {
   values = List.filled(@bank.size, F64.nan())
   present = List.filled(@bank.size, false)
-  for _ in 0..steps { @advance(values, present) }
+  for _ in 0..steps {
+    @bank.feed(values, present, @steps)
+    @steps += 1
+  }
 }
 
 // Returns a sensor's estimate as of the last step, or none if it has never given a usable reading.
@@ -114,11 +118,4 @@ pub fn Tracker.save(self) -> List<u8> { snapshot.encode(@interval, @steps, @bank
 pub fn Tracker.restore(saved: [u8]) -> Tracker fails RestoreError {
   state = snapshot.decode(saved)
   Tracker { bank: Bank.of(state.filters), interval: state.interval, steps: state.steps }
-}
-
-fn Tracker.advance(edit self, values: [F64], present: [Bool]) {
-  require values.size == @bank.size, present.size == @bank.size
-
-  @bank.feed(values, present, @steps)
-  @steps += 1
 }
