@@ -121,10 +121,9 @@ simd fn step_blocks(edit blocks: [Block], tunings: [Tuning], readings: [F64?], n
       readings.prefetch(at + readings_ahead + lanes / 2)
       for k in 0..lanes { ring[i % ring_size][k] = word_of(readings[at + k]) }
     } else if at < readings.size {
-      for k in 0..lanes {
-        if at + k >= readings.size { break }
-        ring[i % ring_size][k] = word_of(readings[at + k])
-      }
+      var words = [missing; lanes]
+      for j in 0..readings.size - at { set_lane(edit words, j, word_of(readings[at + j])) }
+      ring[i % ring_size] = words
     }
 
     if i < lead { continue }
@@ -197,14 +196,21 @@ simd fn feed_blocks(
 
     if whole < blocks.size {
       at = start + whole * lanes
-      var last_values = [0.0; lanes], last_present = [false; lanes]
-      for k in 0..lanes {
-        if at + k >= values.size { break }
-        (last_values[k], last_present[k]) = (values[at + k], present[at + k])
+      var last_values = [0.0; lanes], flags = [0; lanes]
+      for j in 0..values.size - at {
+        set_lane(edit last_values, j, values[at + j])
+        set_lane(edit flags, j, Int(present[at + j]))
       }
 
-      blocks[whole].step(tuning_of(tunings, first + whole), last_values, widen(last_present), now)
+      blocks[whole].step(tuning_of(tunings, first + whole), last_values, flags, now)
     }
+  }
+}
+
+// This keeps the row in a register. Loading a vector that was just stored a lane at a time stalls.
+inline fn set_lane<T: Plain>(edit row: [T; lanes], lane: Int, value: T) {
+  for k in 0..lanes {
+    row[k] = if k == lane { value } else { row[k] }
   }
 }
 

@@ -1,5 +1,5 @@
 // What a filter says about its wall, in a conservator's units.
-import ./model { Filter, Interval, PositiveAmount }
+import ./model { PositiveAmount }
 
 // Hundreds of walls are each looked at thousands of times, so a band of three raises false alarms.
 pub const default_sigmas = 4.0
@@ -18,16 +18,4 @@ pub data Estimate {
   rate: Band,
   // How long the prediction has been carried forward. It's 0s if the last step had a reading.
   silence: Duration,
-}
-
-// Returns none if the filter has had no reading, since its tilt of 0 would then be made up.
-pub fn of_filter(filter: Filter, now: Size, interval: Interval) -> Estimate? {
-  if filter.last_heard == 0 { return none }
-
-  years = model.in_years(interval)
-  Estimate {
-    tilt: Band { value: filter.tilt, sigma: filter.tilt_variance.sqrt() },
-    rate: Band { value: filter.rate / years, sigma: filter.rate_variance.sqrt() / years },
-    silence: interval * (now - filter.last_heard),
-  }
 }

@@ -3,9 +3,10 @@
 pub module
 
 import ./alarm
-import ./bank { Bank }
+import ./bank { Bank, lanes }
 import ./estimate
 import ./model { Filter }
+import ./readout { Readout }
 import ./snapshot
 
 pub type Settings = model.Settings
@@ -28,14 +29,20 @@ WrongShape is Shown {
 }
 
 // A filter for each sensor. Sensors are numbered from 0, and time moves one interval in each step.
-pub type Tracker { bank: Bank, pub readonly interval: Interval, pub readonly steps: Size = 0 }
+pub type Tracker {
+  bank: Bank,
+  // Each method that steps the bank has to update this.
+  readout: Readout,
+  pub readonly interval: Interval,
+  pub readonly steps: Size,
+} where readout.size() == bank.blocks.size * lanes
 
 pub fn Tracker.new(
   sensors: Size,
   settings: Settings = Settings {},
   interval: Interval = 1h,
 ) -> Tracker {
-  Tracker { bank: Bank.of(List.filled(sensors, Filter(settings, interval))), interval }
+  Tracker.of(Bank.of(List.filled(sensors, Filter(settings, interval))), interval, 0)
 }
 
 pub fn Tracker.sensor_count(self) -> Size { @bank.size }
@@ -43,6 +50,8 @@ pub fn Tracker.sensor_count(self) -> Size { @bank.size }
 // Adds a sensor at the end of each later row, and returns its number.
 pub fn Tracker.add_sensor(edit self, settings: Settings = Settings {}) -> Int {
   @bank.push(Filter(settings, @interval))
+  @readout.grow_to(@bank.blocks.size * lanes)
+  @readout.forget(@bank.size - 1)
   @bank.size - 1
 }
 
@@ -57,6 +66,7 @@ pub fn Tracker.step(edit self, readings: [F64?]) fails WrongShape {
 
   @steps += 1
   @bank.step(readings, @steps)
+  @update_readout()
 }
 
 // Takes a step for each row of `values`, oldest first. A row has a value for each sensor, and
@@ -77,6 +87,7 @@ pub fn Tracker.feed(edit self, values: [F64], present: [Bool]) fails WrongShape 
 
   @bank.feed(values, present, @steps)
   @steps += rows
+  @update_readout()
 }
 
 // Takes steps in which no sensor gave a reading, as when the logger was off. It costs as much as
@@ -88,19 +99,21 @@ pub fn Tracker.skip(edit self, steps: Size) {
     @bank.feed(values, present, @steps)
     @steps += 1
   }
+
+  @update_readout()
 }
 
 // Returns a sensor's estimate as of the last step, or none if it has never given a usable reading.
-pub fn Tracker.estimate(self, sensor: Int) -> Estimate? {
+pub inline fn Tracker.estimate(self, sensor: Int) -> Estimate? {
   require 0 <= sensor < @sensor_count()
 
-  estimate.of_filter(@bank.get(sensor), @steps, @interval)
+  @readout.estimate(sensor)
 }
 
-pub fn Tracker.verdict(self, sensor: Int, limits: Alarm = Alarm {}) -> Verdict {
+pub inline fn Tracker.verdict(self, sensor: Int, limits: Alarm = Alarm {}) -> Verdict {
   require 0 <= sensor < @sensor_count()
 
-  limits.verdict(@estimate(sensor))
+  @readout.verdict_by(limits, sensor)
 }
 
 // Counts a sensor's readings that were marked present, but were outside its range or not numbers.
@@ -117,5 +130,11 @@ pub fn Tracker.save(self) -> List<u8> { snapshot.encode(@interval, @steps, @bank
 // Returns a tracker that goes on exactly as the one that was saved would have.
 pub fn Tracker.restore(saved: [u8]) -> Tracker fails RestoreError {
   state = snapshot.decode(saved)
-  Tracker { bank: Bank.of(state.filters), interval: state.interval, steps: state.steps }
+  Tracker.of(Bank.of(state.filters), state.interval, state.steps)
 }
+
+fn Tracker.of(take filters: Bank, interval: Interval, steps: Size) -> Tracker {
+  Tracker { readout: Readout.of(filters.blocks, steps, interval), bank: filters, interval, steps }
+}
+
+fn Tracker.update_readout(edit self) { @readout.update(@bank.blocks, @steps) }

@@ -55,6 +55,7 @@ test "any mix of calls agrees with plain filters run one by one" (calls: Calls, 
     expect tracker.bits() == filters.map(plain.bits)
     for sensor, filter in filters {
       expect tracker.estimate(sensor) == plain.estimate(filter, now, 240h)
+      expect tracker.verdict(sensor) == Alarm {}.verdict(plain.estimate(filter, now, 240h))
     }
   }
 }
@@ -106,6 +107,16 @@ test "a sensor has no estimate until its first usable reading" {
   first = tracker.known(1)
   expect first.tilt.low().is_near(69.6, 1e-4) and first.tilt.high(1.0).is_near(70.1, 1e-4)
   expect first.rate.sigma.is_near(1.0, 1e-4)
+}
+
+test "a new sensor has nothing of the readings that its lane saw while it was spare" {
+  var tracker = Tracker(2)
+  tracker.feed([1.0, F64.nan()].repeat(8), [true; 16])
+  for sensor in 2..4 {
+    expect tracker.add_sensor() == sensor
+    expect tracker.estimate(sensor) is none and tracker.verdict(sensor) == :silent
+    expect tracker.bits()[sensor] == Tracker(1).bits()[0]
+  }
 }
 
 test "readings that aren't whole rows are refused, and change nothing" {

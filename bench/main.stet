@@ -1,6 +1,6 @@
 // Times the package on five years of the demo's readings, as an ordinary caller would use it.
 // It takes the names of the ways to time, and with none, it times the three of the tuning ticket.
-import tilt { Alarm, Settings, Tracker }
+import tilt { Alarm, Settings, Tracker, Verdict }
 import ../demo/building { Batch, Building, sensor_count, total_hours }
 
 const repeats = 10
@@ -8,7 +8,11 @@ const repeats = 10
 // Adds up all that was read, so that no work can be dropped, and two builds can be compared.
 data Totals { numbers: F64 = 0.0, silence: Int = 0, verdicts: Int = 0, saved_bytes: Int = 0 }
 
-fn Totals.read(edit self, tracker: Tracker, alarm: Alarm = Alarm {}) {
+fn Totals.read(edit self, tracker: Tracker) {
+  @read_with(tracker, sensor => tracker.verdict(sensor))
+}
+
+fn Totals.read_with(edit self, tracker: Tracker, verdict: fn(Int) -> Verdict) {
   var numbers = 0.0, silence = 0, verdicts = 0
   for sensor in 0..tracker.sensor_count() {
     if tracker.estimate(sensor) is some(found) {
@@ -16,7 +20,7 @@ fn Totals.read(edit self, tracker: Tracker, alarm: Alarm = Alarm {}) {
       silence +%= found.silence.micros()
     }
 
-    verdicts += Int(tracker.verdict(sensor, alarm))
+    verdicts += Int(verdict(sensor))
   }
 
   @numbers += numbers
@@ -44,11 +48,15 @@ fn by_day(batch: Batch, take tracker: Tracker) -> Totals {
   totals
 }
 
-fn by_row(readings: [F64?], width: Size, alarm: Alarm = Alarm {}) -> Totals {
+fn by_row(readings: [F64?], width: Size, own_alarm: Alarm? = none) -> Totals {
   var tracker = Tracker(width), totals = Totals {}
   for start in 0..readings.size by width {
     tracker.step(readings[start..start + width])
-    totals.read(tracker, alarm)
+    if own_alarm is some(alarm) {
+      totals.read_with(tracker, sensor => tracker.verdict(sensor, alarm))
+    } else {
+      totals.read(tracker)
+    }
   }
 
   totals

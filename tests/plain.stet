@@ -93,3 +93,10 @@ pub fn bits(f: Filter) -> List<u64> {
   state = [f.tilt, f.rate, f.tilt_variance, f.covariance, f.rate_variance, f.determinant]
   state.map(x => x.bits()) + [u64(f.last_heard), u64(f.rejected)]
 }
+
+// The same for an estimate, where `==` would also fail on a NaN.
+pub fn estimate_bits(found: Estimate?) -> [u64; 5]? {
+  e = try found
+  (tilt, rate, silence) = (e.tilt, e.rate, u64(e.silence.micros()))
+  [tilt.value.bits(), tilt.sigma.bits(), rate.value.bits(), rate.sigma.bits(), silence]
+}

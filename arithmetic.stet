@@ -1,0 +1,57 @@
+// Square roots and quotients from fused multiply-adds, with the very bits of `sqrt` and `/`.
+//
+// A processor has one slow divider for both of those, which is all that an estimate waits for,
+// while its multipliers stand idle. Each function here says when its answer can't be trusted.
+
+// Between these, nothing below overflows or loses bits to underflow.
+pub const smallest = 1e-200
+pub const largest = 1e200
+
+// A number to divide by, with its reciprocal to twice the usual precision.
+pub type Divisor { pub readonly value: F64, high: F64, low: F64 }
+
+pub fn Divisor.new(value: F64) -> Divisor {
+  high = 1.0 / value
+  Divisor { value, high, low: high.mul_add(-value, 1.0) / value }
+}
+
+// Returns `x / value`, if the result's size is from `smallest` to `largest`, and the divisor's is
+// from 1e-50 to 1e50.
+//
+// The guess is one of the two floats around the true quotient, so its remainder is exact, and by
+// Markstein's theorem, one correction then rounds it properly.
+pub inline fn Divisor.divide(self, x: F64) -> F64 {
+  guess = x.mul_add(@high, x * @low)
+  guess.mul_add(-@value, x).mul_add(@high, guess)
+}
+
+// Returns a root, and whether it's sure to be `x.sqrt()`. About one in 10,000 isn't.
+pub inline fn square_root(x: F64) -> (F64, Bool) {
+  (rough, slope) = rough_root(x)
+  root = correct(rough, slope, x)
+
+  // With too steep a slope, a correction overshoots the true root. If even that rounds back to
+  // where it started, so does the true root.
+  (root, (correct(root, slope, x) == root) & (x >= smallest))
+}
+
+// Returns the root and half its reciprocal, both too high by 5e-11 to 2e-10 of themselves.
+inline fn rough_root(x: F64) -> (F64, F64) {
+  // Halving the exponent gives the reciprocal root to within 3.5%. Only a negative x wraps.
+  guess = F64.from_bits(0x5fe6_eb50_c7b5_37a9 -% (x.bits() >> 1))
+
+  // Three rounds of Newton's method would fall up to 4e-11 short, so the last one aims high.
+  var root = x * guess, slope = 0.5 * guess
+  (root, slope) = refine(root, slope, 0.5)
+  (root, slope) = refine(root, slope, 0.5)
+  refine(root, slope, 0.5 + 1e-10)
+}
+
+inline fn refine(root: F64, slope: F64, aim: F64) -> (F64, F64) {
+  error = root.mul_add(-slope, aim)
+  (root.mul_add(error, root), slope.mul_add(error, slope))
+}
+
+inline fn correct(root: F64, slope: F64, x: F64) -> F64 {
+  root.mul_add(-root, x).mul_add(slope, root)
+}

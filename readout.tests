@@ -1,0 +1,71 @@
+import random { Rng }
+import ./bank { Bank }
+import ./model { Filter, Settings }
+import ./tests/plain
+
+// Returns 0, an infinity, a NaN or any float at all now and then, and otherwise one near `usual`.
+fn any_size(edit rng: Rng, usual: F64) -> F64 {
+  odd = [0.0, 5e-324, 1e-300, 1e300, F64.infinity(), F64.nan(), F64.from_bits(rng.next() >> 1)]
+  if rng.chance(0.05) { odd[rng.below(odd.size)] } else { usual * rng.float() }
+}
+
+fn any_filter(edit rng: Rng, now: Size, interval: Interval) -> Filter {
+  years = model.in_years(interval)
+  gap = [0, rng.below(400), rng.below(now + 1), now][rng.below(4)]
+  Filter {
+    ..Filter(Settings {}, interval),
+    tilt: rng.normal(),
+    rate: any_size(edit rng, 0.3 * years) * rng.normal().sign(),
+    tilt_variance: any_size(edit rng, 1.0),
+    rate_variance: any_size(edit rng, 0.001 * years * years),
+    last_heard: max(now - gap, 0),
+  }
+}
+
+fn plain_estimate(f: Filter, now: Size, interval: Interval) -> Estimate? {
+  same = plain.Filter {
+    ..plain.Filter(Settings {}, interval),
+    tilt: f.tilt,
+    rate: f.rate,
+    tilt_variance: f.tilt_variance,
+    rate_variance: f.rate_variance,
+    last_heard: f.last_heard,
+  }
+
+  plain.estimate(same, now, interval)
+}
+
+test "any filters give the plain version's estimates, and Alarm's verdicts" (seed: u32) {
+  var rng = random.new(seed)
+  intervals: [Interval; 4] = [1us, 1h, 240h, 300_000_000h]
+  nows: [Size; 3] = [1, 1000, 1 << 56]
+  for interval in intervals {
+    now = nows[rng.below(3)]
+    filters = List.filled_by(rng.below(60), _ => any_filter(edit rng, now, interval))
+    readout = Readout.of(Bank.of(filters).blocks, now, interval)
+    for i, filter in filters {
+      expected = plain_estimate(filter, now, interval)
+      expect plain.estimate_bits(readout.estimate(i)) == plain.estimate_bits(expected)
+      for limits in [
+        Alarm {},
+        Alarm { max_rate: 0.2 },
+        Alarm { sigmas: 1.0 },
+        Alarm { max_silence: 0s },
+      ] {
+        expect readout.verdict_by(limits, i) == limits.verdict(expected)
+      }
+    }
+  }
+}
+
+test "the usual verdict is Alarm's at the very edges of the limits" {
+  sigma = each(0.0, 0.01, 0.025, 0.3, F64.infinity(), F64.nan())
+  silence = each(0s, 168h, 168h + 1us)
+  for edge in [0.1 + 4.0 * sigma, 0.1 - 4.0 * sigma, -0.1 + 4.0 * sigma, -0.1 - 4.0 * sigma] {
+    for value in [edge.nextafter(-9.0), edge, edge.nextafter(9.0)] {
+      band = Band { value, sigma }
+      expected = Alarm {}.verdict(Estimate { tilt: band, rate: band, silence })
+      expect usual_verdict(value, sigma, silence) == Int(expected)
+    }
+  }
+}
