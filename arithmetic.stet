@@ -25,9 +25,9 @@ pub inline fn Divisor.divide(self, x: F64) -> F64 {
   guess.mul_add(-@value, x).mul_add(@high, guess)
 }
 
-// Returns a root, and whether it's sure to be `x.sqrt()`. About one in 10,000 isn't.
-pub inline fn square_root(x: F64) -> (F64, Bool) {
-  (rough, slope) = rough_root(x)
+// Takes what `rough_root(x)` returned. Returns a root, and whether it's sure to be `x.sqrt()`,
+// which about one in 10,000 isn't.
+pub inline fn exact_root(x: F64, rough: F64, slope: F64) -> (F64, Bool) {
   root = correct(rough, slope, x)
 
   // With too steep a slope, a correction overshoots the true root. If even that rounds back to
@@ -36,7 +36,7 @@ pub inline fn square_root(x: F64) -> (F64, Bool) {
 }
 
 // Returns the root and half its reciprocal, both too high by 5e-11 to 2e-10 of themselves.
-inline fn rough_root(x: F64) -> (F64, F64) {
+pub inline fn rough_root(x: F64) -> (F64, F64) {
   // Halving the exponent gives the reciprocal root to within 3.5%. Only a negative x wraps.
   guess = F64.from_bits(0x5fe6_eb50_c7b5_37a9 -% (x.bits() >> 1))
 

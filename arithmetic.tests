@@ -33,6 +33,11 @@ test "a quotient that's all but halfway between two floats is rounded properly" 
   }
 }
 
+fn square_root(x: F64) -> (F64, Bool) {
+  (rough, slope) = rough_root(x)
+  exact_root(x, rough, slope)
+}
+
 fn expect_right_if_sure(x: F64) {
   (root, is_sure) = square_root(x)
   expect not is_sure or root.bits() == x.sqrt().bits()

@@ -7,10 +7,9 @@ import ./bank { Block, lanes }
 import ./estimate { Band, Estimate }
 import ./model { Interval }
 
-// How many blocks ahead the roots are taken, so that the rest doesn't wait for them.
-const lead = 3
-
 type Row = [F64; lanes]
+
+const zeros = [0.0; lanes]
 
 // A Verdict's position, since vectors can't hold variants.
 type VerdictCode = u8 where it < 4
@@ -95,77 +94,73 @@ pub inline fn Readout.verdict_by(self, limits: Alarm, i: Int) -> Verdict {
 pub simd fn Readout.update(edit self, blocks: [Block], now: Size) {
   require @size() == blocks.size * lanes
 
-  // The last block goes straight to the divider. That's the sooner done for a small tracker, and
-  // the rates of its spare lanes may be 0, which the quick way can't vouch for.
+  // The last block goes straight to the divider. That's sooner done for a small tracker, and its
+  // spare lanes may have rates of 0, which the quick way can't vouch for.
   if blocks.is_empty() { return }
   last = blocks.size - 1
-  @fill_slowly(blocks[last], last * lanes, now)
+  @fill(blocks[last], last * lanes, now, Figures.slowly(blocks[last], @years))
   if last == 0 { return }
 
-  for i in 0..last + lead {
-    if i < last { @take_roots(blocks[i], i * lanes) }
-    if i >= lead { @fill_from_roots(blocks[i - lead], (i - lead) * lanes, now) }
+  // The roots are started a block ahead, so that the rest doesn't wait for them.
+  var roots = Roots.of(blocks[0])
+  for i in 0..last {
+    next = Roots.of(blocks[i + 1])
+    @fill(blocks[i], i * lanes, now, Figures.quickly(blocks[i], @years, roots))
+    roots = next
   }
 }
 
-inline fn Readout.fill_slowly(edit self, block: Block, at: Size, now: Size) {
-  require at + lanes <= @size()
+// One of a block's roots goes to the divider and the other to the multipliers, to keep both busy.
+type Roots { of_rate_variance: Row = zeros, rough: Row = zeros, slope: Row = zeros }
 
-  var rate = [0.0; lanes], sigma = [0.0; lanes]
+inline fn Roots.of(block: Block) -> Roots {
+  var roots = Roots {}
   for k in 0..lanes {
-    rate[k] = block.rate[k] / @years.value
-    sigma[k] = block.rate_variance[k].sqrt() / @years.value
-    @tilt_sigma[at + k] = block.tilt_variance[k].sqrt()
+    roots.of_rate_variance[k] = block.rate_variance[k].sqrt()
+    (roots.rough[k], roots.slope[k]) = arithmetic.rough_root(block.tilt_variance[k])
   }
 
-  @fill(block, at, now, rate, sigma)
+  roots
 }
 
-// Sets both sigmas, but leaves the rate's in units of a step. One root goes to the divider and the
-// other to the multipliers, which keeps both busy.
-inline fn Readout.take_roots(edit self, block: Block, at: Size) {
-  require at + lanes <= @size()
+// The parts of a block's estimates that take a root or a division.
+type Figures { tilt_sigma: Row = zeros, rate: Row = zeros, rate_sigma: Row = zeros }
 
-  var sure: u8 = 0
+inline fn Figures.slowly(block: Block, years: Divisor) -> Figures {
+  var out = Figures {}
   for k in 0..lanes {
-    @rate_sigma[at + k] = block.rate_variance[k].sqrt()
-    (root, is_sure) = arithmetic.square_root(block.tilt_variance[k])
-    @tilt_sigma[at + k] = root
+    out.rate[k] = block.rate[k] / years.value
+    out.rate_sigma[k] = block.rate_variance[k].sqrt() / years.value
+    out.tilt_sigma[k] = block.tilt_variance[k].sqrt()
+  }
+
+  out
+}
+
+// Returns the same bits as `slowly`, which it falls back on if it isn't sure of every lane.
+inline fn Figures.quickly(block: Block, years: Divisor, roots: Roots) -> Figures {
+  var out = Figures {}, sure: u8 = 0
+  for k in 0..lanes {
+    (root, is_exact) = arithmetic.exact_root(block.tilt_variance[k], roots.rough[k], roots.slope[k])
+    out.tilt_sigma[k] = root
+    out.rate[k] = years.divide(block.rate[k])
+    out.rate_sigma[k] = years.divide(roots.of_rate_variance[k])
+
+    // A sigma is never too small, since it comes from 0 or the root of a float.
+    speed = out.rate[k].abs()
+    is_sure = is_exact & (speed >= smallest) & (speed + out.rate_sigma[k] <= largest)
     sure |= if is_sure { u8(1) << k } else { 0 }
   }
 
   if sure != 0xff {
     hint.cold_path()
-    for k in 0..lanes { @tilt_sigma[at + k] = block.tilt_variance[k].sqrt() }
+    out = Figures.slowly(block, years)
   }
+
+  out
 }
 
-inline fn Readout.fill_from_roots(edit self, block: Block, at: Size, now: Size) {
-  require at + lanes <= @size()
-
-  var rate = [0.0; lanes], sigma = [0.0; lanes], sure: u8 = 0
-  for k in 0..lanes {
-    rate[k] = @years.divide(block.rate[k])
-    sigma[k] = @years.divide(@rate_sigma[at + k])
-
-    // A sigma is never too small, since it's either 0 or the root of a float.
-    is_sure = (rate[k].abs() >= smallest) & (rate[k].abs() + sigma[k] <= largest)
-    sure |= if is_sure { u8(1) << k } else { 0 }
-  }
-
-  if sure != 0xff {
-    hint.cold_path()
-    for k in 0..lanes {
-      rate[k] = block.rate[k] / @years.value
-      sigma[k] = @rate_sigma[at + k] / @years.value
-    }
-  }
-
-  @fill(block, at, now, rate, sigma)
-}
-
-// Sets every column but `tilt_sigma`, given the yearly rate and its sigma.
-inline fn Readout.fill(edit self, block: Block, at: Size, now: Size, rate: Row, sigma: Row) {
+inline fn Readout.fill(edit self, block: Block, at: Size, now: Size, figures: Figures) {
   require at + lanes <= @size()
 
   var codes = [0; lanes]
@@ -174,12 +169,13 @@ inline fn Readout.fill(edit self, block: Block, at: Size, now: Size, rate: Row, 
     gap = now - block.last_heard[k]
     time = (min(gap, @max_gap) *% @micros) * 1us
     silence = if block.last_heard[k] == 0 { unheard } else { time }
-    code = usual_verdict(rate[k], sigma[k], silence)
+    code = usual_verdict(figures.rate[k], figures.rate_sigma[k], silence)
     codes[k] = if block.last_heard[k] == 0 { Int(Verdict.silent) } else { code }
 
     @tilt[at + k] = block.tilt[k]
-    @rate[at + k] = rate[k]
-    @rate_sigma[at + k] = sigma[k]
+    @tilt_sigma[at + k] = figures.tilt_sigma[k]
+    @rate[at + k] = figures.rate[k]
+    @rate_sigma[at + k] = figures.rate_sigma[k]
     @silence[at + k] = silence
   }
 
