@@ -54,6 +54,11 @@ pub type Bank {
   where blocks.size == (size + lanes - 1) / lanes,
     min(blocks.size, 1) <= tunings.size <= blocks.size
 
+pub fn Bank.filled(size: Size, filter: Filter) -> Bank {
+  blocks = List.filled((size + lanes - 1) / lanes, Block.of(filter))
+  Bank { blocks, tunings: List.filled(min(size, 1), Tuning.of(filter)), size }
+}
+
 pub fn Bank.of(filters: [Filter]) -> Bank {
   var bank = Bank {}
   bank.blocks.reserve_exact(filters.size.ceil_div(lanes))

@@ -44,7 +44,11 @@ test "sensors keep their own settings when runs of them share a tuning" (seed: u
   expect_same_as_plain(sensors, 240h, any_readings(edit rng, sensors.size * 3))
 }
 
-expect Bank.of(List.filled(100, Filter(Settings {}, 1h))).tunings.size == 1
+test "like sensors share one tuning, however the bank was made" {
+  (size, filter) = (each(0, 1, lanes, 100), Filter(Settings {}, 1h))
+  expect Bank.filled(size, filter) == Bank.of(List.filled(size, filter))
+  expect Bank.filled(size, filter).tunings.size <= 1
+}
 
 test "a batch that's cut into strips agrees with the plain version" {
   var rng = random.new(2)

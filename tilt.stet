@@ -42,7 +42,7 @@ pub fn Tracker.new(
   settings: Settings = Settings {},
   interval: Interval = 1h,
 ) -> Tracker {
-  Tracker.of(Bank.of(List.filled(sensors, Filter(settings, interval))), interval, 0)
+  Tracker.of(Bank.filled(sensors, Filter(settings, interval)), interval, 0)
 }
 
 pub fn Tracker.sensor_count(self) -> Size { @bank.size }
