@@ -1,7 +1,7 @@
 // Square roots and quotients from fused multiply-adds, with the very bits of `sqrt` and `/`.
 //
-// A processor has one slow divider for both of those, which is all that an estimate waits for,
-// while its multipliers stand idle. Each function here says when its answer can't be trusted.
+// A processor has one slow divider for both of those, and its multipliers stand idle meanwhile.
+// Each function here says when its answer can't be trusted.
 
 // Between these, nothing below overflows or loses bits to underflow.
 pub const smallest = 1e-200

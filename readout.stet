@@ -182,8 +182,13 @@ inline fn Readout.fill(edit self, block: Block, at: Size, now: Size, figures: Fi
   for k in 0..lanes { @verdict[at + k] = u8(codes[k]) }
 }
 
-// This has to agree with `Alarm.verdict`. It takes no branches, and needs a sigma of 0 or more.
+// Returns the position of the default Alarm's verdict, with no branches.
 inline fn usual_verdict(rate: F64, sigma: F64, silence: Duration) -> Int {
+  spec band = Band { value: rate, sigma }
+
+  tested claim sigma < 0.0
+    or result == Int(Alarm {}.verdict(Estimate { tilt: band, rate: band, silence }))
+
   usual = Alarm {}
   (speed, reach) = (rate.abs(), usual.sigmas * sigma)
   if_heard = if speed + reach <= usual.max_rate { Int(Verdict.steady) } else { Int(Verdict.unsure) }

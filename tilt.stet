@@ -57,8 +57,8 @@ pub fn Tracker.add_sensor(edit self, settings: Settings = Settings {}) -> Int {
 
 // Takes one step, with a reading or none for each sensor.
 pub fn Tracker.step(edit self, readings: [F64?]) fails WrongShape {
-  tested claim fails == (readings.size != old @sensor_count())
-  tested claim if fails { identical(self, old self) } else { @steps == old @steps + 1 }
+  claim fails == (readings.size != old @sensor_count())
+  claim if fails { identical(self, old self) } else { @steps == old @steps + 1 }
 
   if readings.size != @bank.size {
     fail WrongShape { sensors: @bank.size, values: readings.size, flags: readings.size }
@@ -75,9 +75,9 @@ pub fn Tracker.feed(edit self, values: [F64], present: [Bool]) fails WrongShape 
   spec sensors = old @sensor_count()
   spec is_whole_rows = if sensors == 0 { values.is_empty() } else { values.size % sensors == 0 }
 
-  tested claim succeeds == (is_whole_rows and present.size == values.size)
-  tested claim if fails { identical(self, old self) }
-  tested claim if succeeds and sensors > 0 { @steps == old @steps + values.size / sensors }
+  claim succeeds == (is_whole_rows and present.size == values.size)
+  claim if fails { identical(self, old self) }
+  claim if succeeds and sensors > 0 { @steps == old @steps + values.size / sensors }
 
   width = @bank.size
   rows = if width == 0 { 0 } else { values.size / width }
