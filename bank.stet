@@ -250,14 +250,14 @@ inline fn Block.step(edit self, tuning: Tuning, values: [F64], flags: [Int; lane
     precision = 1.0 / (tilt_variance + tuning.noise_variance[k])
     pull = (values[k] - tilt) * precision
     corrected_rate_variance = (rate_variance * tuning.noise_variance[k] + determinant) * precision
-    shrink = tuning.noise_variance[k] * precision
+    shrink = if is_used { tuning.noise_variance[k] * precision } else { 1.0 }
 
     @tilt[k] = if is_used { tilt + tilt_variance * pull } else { tilt }
     @rate[k] = if is_used { @rate[k] + covariance * pull } else { @rate[k] }
     @rate_variance[k] = if is_used { corrected_rate_variance } else { rate_variance }
-    @tilt_variance[k] = if is_used { tilt_variance * shrink } else { tilt_variance }
-    @covariance[k] = if is_used { covariance * shrink } else { covariance }
-    @determinant[k] = if is_used { determinant * shrink } else { determinant }
+    @tilt_variance[k] = tilt_variance * shrink
+    @covariance[k] = covariance * shrink
+    @determinant[k] = determinant * shrink
     @last_heard[k] = if is_used { now } else { @last_heard[k] }
 
     // This never wraps, since it's at most the number of steps.
