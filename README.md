@@ -56,18 +56,34 @@ A band reaches four standard deviations each way, or as many as you pass to `low
 ## The demo
     stet build demo/main.stet -o tmp/demo && tmp/demo
 
-It invents five years of hourly readings for 500 sensors, with outages, a power cut and junk, and finds the six walls that lean. On one core of a Xeon, it runs in about 0.3 s. Filtering the 21.9 million readings takes about 35 ms of that with AVX-512, or 55 ms with AVX2, where the plain version takes 280 ms.
+It invents five years of hourly readings for 500 sensors, with outages, a power cut and junk, and finds the six walls that lean. On a Xeon it runs in about 0.3 s, most of which is spent inventing the readings.
+
+## Speed
+    stet build bench/main.stet -o tmp/bench && tmp/bench
+
+That works through the demo's 21.9 million readings in three ways. The plain version takes about 300 ms just to filter them. These are the times on a Xeon:
+
+| Way | AVX-512, four cores | AVX-512, one core | AVX2, four cores |
+|-|-|-|-|
+| One batch, with every estimate and verdict read at the end | 6 ms | 26 ms | 15 ms |
+| A day at a time, with them all read and the state saved after each | 26 ms | 37 ms | 38 ms |
+| A row at a time, with them all read after each | 97 ms | 97 ms | 170 ms |
+
+- `step`, `feed` and `skip` each end by working out every estimate, and its verdict by the default Alarm, so reading one costs next to nothing. If you won't read them after each row, feed several rows in one call.
+- A batch of 10,000 readings or more, in several rows of over 128 sensors, is shared among the cores. The answers are the same on any number of them, and `STET_CORES=1` keeps a program to one.
+- A tracker takes 105 bytes for each sensor, and saves 64. Each is up to 32 more if the sensors' settings differ.
 
 ## What's proved, and what's tested
 Proved:
 - `step` and `feed` refuse exactly the input that has the wrong shape, and then change nothing. Otherwise the count of steps goes up by one for each row.
-- Given an estimate, an Alarm only says `steady` if the rate's whole band is within the limit and the silence isn't too long. It says `drifting` if the band lies wholly beyond the limit, and never if any of it is within. Working out the estimate and its band is only tested.
+- Given an estimate, an Alarm only says `steady` if the rate's whole band is within the limit and the silence isn't too long. It says `drifting` if the band lies wholly beyond the limit, and never if any of it is within. Working out the estimate and its band is only tested. With the default Alarm, a tracker uses a quicker copy of this rule, and it's only tested that the two agree.
 
 Only tested:
-- The filters agree to the last bit with the plain version in tests/plain.stet, for any mix of single rows, batches, skips, new sensors and restores. Optimized builds are compared with it on all of the demo's data.
+- The filters, estimates and verdicts agree to the last bit with the plain version in tests/plain.stet, for any mix of single rows, batches, skips, new sensors and restores. Optimized builds are compared with it after every row of the demo's data.
+- The quick square root and division in arithmetic.stet give the same bits as the ordinary ones.
 - Junk in a gap has no effect, and one sensor's readings never alter another's estimates.
 - The plain version agrees with the textbook's Kalman filter, and the bands match the real errors of simulated walls.
 - Extreme settings and readings leave every number finite, and no variance negative.
-- `restore` refuses saved bytes with a flipped bit or a missing end.
+- `restore` reads what this version and the first one saved, and refuses bytes with a flipped bit or a missing end.
 
 Checked at run time: a sensor's number, and the ranges of the settings, where a mistake panics. For a setting from outside, `Amount.of(x)` and `PositiveAmount.of(x)` return none if it's out of range.
