@@ -1,6 +1,5 @@
 // Every sensor's estimate and usual verdict, worked out by vectors whenever the filters have moved.
 // That's several times faster than working out each one when it's asked for.
-import hint
 import ./alarm { Alarm, Verdict }
 import ./arithmetic { Divisor, largest, smallest }
 import ./bank { Block, lanes }
@@ -152,11 +151,7 @@ inline fn Figures.quickly(block: Block, years: Divisor, roots: Roots) -> Figures
     sure |= if is_sure { u8(1) << k } else { 0 }
   }
 
-  if sure != 0xff {
-    hint.cold_path()
-    out = Figures.slowly(block, years)
-  }
-
+  if sure != 0xff { out = Figures.slowly(block, years) }
   out
 }
 
