@@ -42,6 +42,24 @@ pub fn Alarm.verdict(self, estimate: Estimate?) -> Verdict {
     result is :drifting
   }
 
+  // A sensor is silent just when it's been quiet for too long, and its wall isn't flagged.
+  claim (result is :silent) == match estimate {
+    some(e) => e.silence > @max_silence and result is not :drifting
+    none => true
+  }
+
+  // A wall that was heard from lately, and whose whole band is safe, is always called steady.
+  claim if estimate is some(e)
+      and e.silence <= @max_silence
+      and -@max_rate <= e.rate.low(@sigmas) <= e.rate.high(@sigmas) <= @max_rate {
+    result is :steady
+  }
+
+  // A band with a NaN in it has no rates for the claims above to speak of, and vouches for nothing.
+  claim if estimate is some(e) and (e.rate.value.is_nan() or e.rate.sigma.is_nan()) {
+    result is :unsure | :silent
+  }
+
   found = estimate else return :silent
   (low, high) = (found.rate.low(@sigmas), found.rate.high(@sigmas))
   if low > @max_rate or high < -@max_rate { return :drifting }

@@ -7,9 +7,17 @@ pub const default_sigmas = 4.0
 // An estimated number, and the standard deviation of its error.
 pub data Band { value: F64, sigma: F64 }
 
-pub fn Band.low(self, sigmas: PositiveAmount = default_sigmas) -> F64 { @value - sigmas * @sigma }
+pub fn Band.low(self, sigmas: PositiveAmount = default_sigmas) -> F64 {
+  claim if @value.is_finite() and @sigma >= 0.0 { result <= @value }
 
-pub fn Band.high(self, sigmas: PositiveAmount = default_sigmas) -> F64 { @value + sigmas * @sigma }
+  @value - sigmas * @sigma
+}
+
+pub fn Band.high(self, sigmas: PositiveAmount = default_sigmas) -> F64 {
+  claim if @value.is_finite() and @sigma >= 0.0 { result >= @value }
+
+  @value + sigmas * @sigma
+}
 
 pub data Estimate {
   // In the readings' unit.
