@@ -39,6 +39,10 @@ pub type Readout {
     rate.size == silence.size,
     rate_sigma.size == silence.size,
     verdict.size == silence.size
+  // A kept verdict is the default Alarm's, for the estimate that's kept beside it.
+  claim every i in 0..@silence.size {
+    @verdict[i] == usual_verdict(@rate[i], @rate_sigma[i], @silence[i])
+  }
 
 pub fn Readout.of(blocks: [Block], now: Size, interval: Interval) -> Readout {
   micros = interval.micros()
@@ -86,6 +90,8 @@ pub inline fn Readout.estimate(self, i: Int) -> Estimate? {
 
 pub inline fn Readout.verdict_by(self, limits: Alarm, i: Int) -> Verdict {
   require 0 <= i < @size()
+
+  claim result == limits.verdict(@estimate(i))
 
   if limits == Alarm {} { Verdict.all[@verdict[i]] } else { limits.verdict(@estimate(i)) }
 }
@@ -164,8 +170,7 @@ inline fn Readout.fill(edit self, block: Block, at: Size, now: Size, figures: Fi
     gap = now - block.last_heard[k]
     time = (min(gap, @max_gap) *% @micros) * 1us
     silence = if block.last_heard[k] == 0 { unheard } else { time }
-    code = usual_verdict(figures.rate[k], figures.rate_sigma[k], silence)
-    codes[k] = if block.last_heard[k] == 0 { Int(Verdict.silent) } else { code }
+    codes[k] = usual_verdict(figures.rate[k], figures.rate_sigma[k], silence)
 
     @tilt[at + k] = block.tilt[k]
     @tilt_sigma[at + k] = figures.tilt_sigma[k]
@@ -181,12 +186,17 @@ inline fn Readout.fill(edit self, block: Block, at: Size, now: Size, figures: Fi
 inline fn usual_verdict(rate: F64, sigma: F64, silence: Duration) -> Int {
   spec band = Band { value: rate, sigma }
 
-  tested claim sigma < 0.0
-    or result == Int(Alarm {}.verdict(Estimate { tilt: band, rate: band, silence }))
+  claim if silence < 0s { result == Int(Verdict.silent) }
+  claim if silence >= 0s {
+    result == Int(Alarm {}.verdict(Estimate { tilt: band, rate: band, silence }))
+  }
 
   usual = Alarm {}
-  (speed, reach) = (rate.abs(), usual.sigmas * sigma)
-  if_heard = if speed + reach <= usual.max_rate { Int(Verdict.steady) } else { Int(Verdict.unsure) }
+  (low, high) = (rate - usual.sigmas * sigma, rate + usual.sigmas * sigma)
+  is_within = (-usual.max_rate <= low) & (high <= usual.max_rate)
+  is_beyond = (low > usual.max_rate) | (high < -usual.max_rate)
+  if_heard = if is_within { Int(Verdict.steady) } else { Int(Verdict.unsure) }
   if_not_drifting = if silence > usual.max_silence { Int(Verdict.silent) } else { if_heard }
-  if speed - reach > usual.max_rate { Int(Verdict.drifting) } else { if_not_drifting }
+  if_known = if is_beyond { Int(Verdict.drifting) } else { if_not_drifting }
+  if silence < 0s { Int(Verdict.silent) } else { if_known }
 }

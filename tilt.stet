@@ -113,6 +113,9 @@ pub inline fn Tracker.estimate(self, sensor: Int) -> Estimate? {
 pub inline fn Tracker.verdict(self, sensor: Int, limits: Alarm = Alarm {}) -> Verdict {
   require 0 <= sensor < @sensor_count()
 
+  // So all that's claimed of an Alarm holds here, though the default one's verdicts are kept.
+  claim result == limits.verdict(@estimate(sensor))
+
   @readout.verdict_by(limits, sensor)
 }
 
