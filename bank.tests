@@ -20,10 +20,10 @@ fn expect_same_as_plain(sensors: [Settings], interval: Interval, readings: Readi
   (stepped, by_row) = (run_bank(filters, readings), run_bank_by_row(filters, readings))
   expect stepped.size == sensors.size
   for sensor, settings in sensors {
-    var filter = plain.Filter(settings, interval)
+    var filter = plain.new_filter(settings, interval)
     plain.run(edit filter, sensor, sensors.size, readings.values, readings.present)
-    expect samples.bits(stepped[sensor]) == plain.bits(filter)
-    expect samples.bits(by_row[sensor]) == plain.bits(filter)
+    expect plain.bits(stepped[sensor]) == plain.bits(filter)
+    expect plain.bits(by_row[sensor]) == plain.bits(filter)
   }
 }
 

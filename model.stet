@@ -2,6 +2,7 @@
 //
 // Each wall has a tilt and a rate. In each step the tilt moves by the rate, both wander a little at
 // random, and the sensor may report the tilt plus noise.
+import ./tests/plain
 
 // The bounds on these two keep every product of variances far inside an F64's range, however long
 // the interval or the outage.
@@ -53,6 +54,8 @@ pub data Filter {
 
 // Returns a filter that only knows that the tilt is somewhere in the sensor's range.
 pub fn Filter.new(settings: Settings, interval: Interval) -> Filter {
+  claim identical(result, plain.new_filter(settings, interval))
+
   years = in_years(interval)
   tilt_variance = square(settings.range)
   rate_variance = square(settings.initial_rate_spread * years)

@@ -22,19 +22,6 @@ fn any_filter(edit rng: Rng, now: Size, interval: Interval) -> Filter {
   }
 }
 
-fn plain_estimate(f: Filter, now: Size, interval: Interval) -> Estimate? {
-  same = plain.Filter {
-    ..plain.Filter(Settings {}, interval),
-    tilt: f.tilt,
-    rate: f.rate,
-    tilt_variance: f.tilt_variance,
-    rate_variance: f.rate_variance,
-    last_heard: f.last_heard,
-  }
-
-  plain.estimate(same, now, interval)
-}
-
 test "any filters give the plain version's estimates, and Alarm's verdicts" (seed: u32) {
   var rng = random.new(seed)
   intervals: [Interval; 4] = [1us, 1h, 240h, 300_000_000h]
@@ -44,7 +31,7 @@ test "any filters give the plain version's estimates, and Alarm's verdicts" (see
     filters = List.filled_by(rng.below(60), _ => any_filter(edit rng, now, interval))
     readout = Readout.of(Bank.of(filters).blocks, now, interval)
     for i, filter in filters {
-      expected = plain_estimate(filter, now, interval)
+      expected = plain.estimate(filter, now, interval)
       expect plain.estimate_bits(readout.estimate(i)) == plain.estimate_bits(expected)
       for limits in [
         Alarm {},

@@ -3,7 +3,7 @@ import random { Rng }
 import ./tests/plain
 import ./tests/samples { any_junk, any_readings, any_settings }
 
-fn Tracker.bits(self) -> List<List<u64>> { @bank.filters().map(samples.bits) }
+fn Tracker.bits(self) -> List<List<u64>> { @bank.filters().map(plain.bits) }
 
 fn Tracker.known(self, sensor: Int) -> Estimate { @estimate(sensor) else panic("no estimate") }
 
@@ -19,7 +19,7 @@ type Calls = List<Call> where it.size <= 20
 
 test "any mix of calls agrees with plain filters run one by one" (calls: Calls, seed: u32) {
   var rng = random.new(seed), tracker = Tracker(3, interval: 240h)
-  var filters = List.filled(3, plain.Filter(Settings {}, 240h)), now = 0
+  var filters = List.filled(3, plain.new_filter(Settings {}, 240h)), now = 0
   for call in calls {
     width = filters.size
     var readings = List<F64?>()
@@ -27,7 +27,7 @@ test "any mix of calls agrees with plain filters run one by one" (calls: Calls, 
       :add_sensors(count) => for _ in 0..count {
         settings = any_settings(edit rng)
         expect tracker.add_sensor(settings) == filters.size
-        filters.push(plain.Filter(settings, 240h))
+        filters.push(plain.new_filter(settings, 240h))
       }
       :step => {
         readings = any_readings(edit rng, width).optionals()

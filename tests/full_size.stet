@@ -12,7 +12,7 @@ fn main() -> u8 {
   var tracker = Tracker(sensor_count)
   tracker.feed(batch.values, batch.present)
   middle = Clock.monotonic()
-  var filters = List.filled(sensor_count, plain.Filter(Settings {}, 1h))
+  var filters = List.filled(sensor_count, plain.new_filter(Settings {}, 1h))
   for sensor in 0..sensor_count {
     plain.run(edit filters[sensor], sensor, sensor_count, batch.values, batch.present)
   }
@@ -38,7 +38,7 @@ fn main() -> u8 {
 // Compares every estimate and verdict after every row, and the saved state after every day.
 fn agrees_by_row_and_day(batch: Batch, saved_at_end: [u8]) -> Bool {
   var by_row = Tracker(sensor_count), by_day = Tracker(sensor_count)
-  var filters = List.filled(sensor_count, plain.Filter(Settings {}, 1h))
+  var filters = List.filled(sensor_count, plain.new_filter(Settings {}, 1h))
   for now in 1..=total_hours {
     (start, end) = ((now - 1) * sensor_count, now * sensor_count)
     row = List.filled_by(sensor_count, i => if batch.present[start + i] {

@@ -1,32 +1,23 @@
 // The plain version, which runs one filter by itself. The package has to agree with it to the last
 // bit, so don't share this arithmetic with the package, or change its order in just one of them.
-import ../tilt { Band, Estimate, Interval, Settings }
+// Only claims and tests call it.
+import ../estimate { Band, Estimate }
+import ../model { Filter, Interval, Settings }
 
 const seconds_per_year = 365.25 * 86_400.0
 
-// model.stet says what the fields mean.
-pub data Filter {
-  tilt: F64 = 0.0,
-  rate: F64 = 0.0,
-  tilt_variance: F64,
-  covariance: F64 = 0.0,
-  rate_variance: F64,
-  determinant: F64,
-  last_heard: Int = 0,
-  rejected: Int = 0,
-  range: F64,
-  noise_variance: F64,
-  tilt_wander_variance: F64,
-  rate_wander_variance: F64,
-}
-
-pub fn Filter.new(settings: Settings, interval: Interval) -> Filter {
+pub fn new_filter(settings: Settings, interval: Interval) -> Filter {
   years = interval.float_seconds() / seconds_per_year
   (rate_spread, rate_wander) = (settings.initial_rate_spread * years, settings.rate_wander * years)
   Filter {
+    tilt: 0.0,
+    rate: 0.0,
     tilt_variance: settings.range * settings.range,
+    covariance: 0.0,
     rate_variance: rate_spread * rate_spread,
     determinant: (settings.range * settings.range) * (rate_spread * rate_spread),
+    last_heard: 0,
+    rejected: 0,
     range: settings.range,
     noise_variance: settings.noise * settings.noise,
     tilt_wander_variance: settings.tilt_wander * settings.tilt_wander * years,
@@ -88,10 +79,11 @@ pub fn estimate(f: Filter, now: Int, interval: Interval) -> Estimate? {
   }
 }
 
-// Returns the bits of a filter's state, to compare. `==` on floats would take -0.0 for 0.0.
+// Returns the bits of a filter, to compare. `==` on floats would take -0.0 for 0.0.
 pub fn bits(f: Filter) -> List<u64> {
   state = [f.tilt, f.rate, f.tilt_variance, f.covariance, f.rate_variance, f.determinant]
-  state.map(x => x.bits()) + [u64(f.last_heard), u64(f.rejected)]
+  tuning = [f.range, f.noise_variance, f.tilt_wander_variance, f.rate_wander_variance]
+  state.map(x => x.bits()) + tuning.map(x => x.bits()) + [u64(f.last_heard), u64(f.rejected)]
 }
 
 // The same for an estimate, where `==` would also fail on a NaN.

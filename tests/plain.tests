@@ -25,7 +25,7 @@ test "the plain version agrees with the textbook's matrices" (seed: u32) {
 
   // The textbook's filter works in years, and takes ten steps in each.
   dt = 0.1
-  var filter = Filter(settings, 31_557_600s / 10), rng = random.new(seed)
+  var filter = new_filter(settings, 31_557_600s / 10), rng = random.new(seed)
   var tilt = 0.0, rate = 0.0, p: Matrix = [[400.0, 0.0], [0.0, 9.0]]
   for now in 1..=60 {
     reading = if rng.chance(0.6) { some(5.0 + rng.normal()) } else { none }
@@ -51,7 +51,7 @@ test "the plain version agrees with the textbook's matrices" (seed: u32) {
 // The textbook's subtraction loses every digit here, since the variance falls by 30 powers of ten.
 test "two precise readings a long way apart give the rate that geometry does" {
   settings = Settings { noise: 1e-9, tilt_wander: 0.0, rate_wander: 0.0, initial_rate_spread: 1e3 }
-  var filter = Filter(settings, 8766h)
+  var filter = new_filter(settings, 8766h)
   for now in 1..=1001 {
     step(edit filter, if now == 1 { 2.0 } else if now == 1001 { 5.0 } else { none }, now)
   }

@@ -1,6 +1,6 @@
-// Random sensors and readings, for the other tests, and a way to compare filters.
+// Random sensors and readings, for the other tests.
 import random { Rng }
-import ../model { Filter, Settings }
+import ../model { Settings }
 
 // Rows of readings, one after another.
 pub data Readings { values: List<F64>, present: List<Bool> }
@@ -36,10 +36,4 @@ pub fn any_readings(edit rng: Rng, count: Size) -> Readings {
     }),
     present: List.filled_by(count, _ => rng.float() < share_present),
   }
-}
-
-// Lists the same bits of the package's filter as `plain.bits` does of a plain one.
-pub fn bits(f: Filter) -> List<u64> {
-  state = [f.tilt, f.rate, f.tilt_variance, f.covariance, f.rate_variance, f.determinant]
-  state.map(x => x.bits()) + [u64(f.last_heard), u64(f.rejected)]
 }
