@@ -1,5 +1,6 @@
 // Holds many filters side by side, one in each lane, and steps them all together.
 import ./model { Filter }
+import ./tests/plain
 
 // Eight F64s fill one AVX-512 vector, or two of AVX2's.
 pub const lanes = 8
@@ -82,21 +83,7 @@ pub fn Bank.push(edit self, filter: Filter) {
 pub fn Bank.get(self, i: Int) -> Filter {
   require 0 <= i < @size
 
-  (block, tuning, k) = (@blocks[i / lanes], tuning_of(@tunings, i / lanes), i % lanes)
-  Filter {
-    tilt: block.tilt[k],
-    rate: block.rate[k],
-    tilt_variance: block.tilt_variance[k],
-    covariance: block.covariance[k],
-    rate_variance: block.rate_variance[k],
-    determinant: block.determinant[k],
-    last_heard: block.last_heard[k],
-    rejected: block.rejected[k],
-    range: tuning.range[k],
-    noise_variance: tuning.noise_variance[k],
-    tilt_wander_variance: tuning.tilt_wander_variance[k],
-    rate_wander_variance: tuning.rate_wander_variance[k],
-  }
+  @blocks[i / lanes].get(tuning_of(@tunings, i / lanes), i % lanes)
 }
 
 pub fn Bank.filters(self) -> List<Filter> { List.filled_by(@size, i => @get(i)) }
@@ -109,6 +96,11 @@ inline fn tuning_of(tunings: [Tuning], block: Size) -> read Tuning {
 pub fn Bank.step(edit self, readings: [F64?], now: Size) {
   require readings.size == @size
 
+  claim @size == old @size
+  claim every i in 0..@size {
+    identical(@get(i), plain.stepped((old self).get(i), readings[i], now))
+  }
+
   if @size == 0 { return }
   step_blocks(edit @blocks[..], @tunings, readings, now)
 }
@@ -118,8 +110,19 @@ pub fn Bank.step(edit self, readings: [F64?], now: Size) {
 simd fn step_blocks(edit blocks: [Block], tunings: [Tuning], readings: [F64?], now: Size) {
   require blocks.size == (readings.size + lanes - 1) / lanes, tunings.size > 0
 
+  claim every b in 0..blocks.size {
+    has_stepped(blocks[b], (old blocks)[b], tuning_of(tunings, b), readings, b, now)
+  }
+
   var ring = [[missing; lanes]; ring_size]
   for i in 0..blocks.size + lead {
+    invariant every b in 0..max(i - lead, 0) {
+      has_stepped(blocks[b], (old blocks)[b], tuning_of(tunings, b), readings, b, now)
+    }
+
+    invariant every b in max(i - lead, 0)..blocks.size { identical(blocks[b], (old blocks)[b]) }
+    invariant every b in max(i - lead, 0)..i { holds_words(ring[b % ring_size], readings, b) }
+
     at = i * lanes
     if at + lanes <= readings.size {
       readings.prefetch(at + readings_ahead)
@@ -127,7 +130,12 @@ simd fn step_blocks(edit blocks: [Block], tunings: [Tuning], readings: [F64?], n
       for k in 0..lanes { ring[i % ring_size][k] = word_of(readings[at + k]) }
     } else if at < readings.size {
       var words = [missing; lanes]
-      for j in 0..readings.size - at { set_lane(edit words, j, word_of(readings[at + j])) }
+      for j in 0..readings.size - at {
+        invariant every k in 0..j { words[k] == word_of(readings[at + k]) }
+
+        set_lane(edit words, j, word_of(readings[at + j]))
+      }
+
       ring[i % ring_size] = words
     }
 
@@ -140,12 +148,45 @@ simd fn step_blocks(edit blocks: [Block], tunings: [Tuning], readings: [F64?], n
       flags[k] = if word == missing { 0 } else { 1 }
     }
 
+    prove every k in 0..lanes {
+      if ready * lanes + k < readings.size {
+        identical(plain.reading_of(values[k], flags[k] == 1), readings[ready * lanes + k])
+      }
+    }
+
     blocks[ready].step(tuning_of(tunings, ready), values, flags, now)
+  }
+}
+
+// Says that block number `b` has taken its part of the row. Its spare lanes may hold anything.
+spec fn has_stepped(
+  block: Block,
+  before: Block,
+  tuning: Tuning,
+  readings: [F64?],
+  b: Size,
+  now: Size,
+) -> Bool {
+  every k in 0..lanes {
+    if b * lanes + k < readings.size {
+      identical(
+        block.get(tuning, k),
+        plain.stepped(before.get(tuning, k), readings[b * lanes + k], now),
+      )
+    }
+  }
+}
+
+spec fn holds_words(words: [u64; lanes], readings: [F64?], b: Size) -> Bool {
+  every k in 0..lanes {
+    if b * lanes + k < readings.size { words[k] == word_of(readings[b * lanes + k]) }
   }
 }
 
 // Choosing between integers takes no branch, which would be mispredicted at each dropout.
 inline fn word_of(reading: F64?) -> u64 {
+  claim identical(plain.reading_of(F64.from_bits(result), result != missing), reading)
+
   if reading is some(x) { x.bits() } else { missing }
 }
 
@@ -233,6 +274,11 @@ inline fn widen(present: [Bool]) -> [Int; lanes] {
 // tests/plain.stet has the same arithmetic in the same order, and is easier to read.
 inline fn Block.step(edit self, tuning: Tuning, values: [F64], flags: [Int; lanes], now: Size) {
   require values.size == lanes
+  proved require every flag in flags { flag == 0 or flag == 1 }
+
+  claim every k in 0..lanes {
+    is_stepped(@get(tuning, k), (old self).get(tuning, k), values[k], flags[k] == 1, now)
+  }
 
   for k in 0..lanes {
     // Predict.
@@ -262,7 +308,23 @@ inline fn Block.step(edit self, tuning: Tuning, values: [F64], flags: [Int; lane
 
     // This never wraps, since it's at most the number of steps.
     @rejected[k] = @rejected[k] +% (if is_used { 0 } else { flags[k] })
+
+    // A lane that kept no correction was only multiplied by 1.
+    proof times_one(tilt_variance, shrink)
+    proof times_one(covariance, shrink)
+    proof times_one(determinant, shrink)
+    prove is_stepped(@get(tuning, k), (old self).get(tuning, k), values[k], flags[k] == 1, now)
   }
+}
+
+spec fn is_stepped(after: Filter, before: Filter, value: F64, is_present: Bool, now: Int) -> Bool {
+  identical(after, plain.stepped(before, plain.reading_of(value, is_present), now))
+}
+
+proof fn times_one(x: F64, factor: F64) {
+  claim if identical(factor, 1.0) { identical(x * factor, x) }
+
+  prove identical(x * 1.0, x)
 }
 
 fn Block.of(filter: Filter) -> Block {
@@ -275,6 +337,23 @@ fn Block.of(filter: Filter) -> Block {
     determinant: [filter.determinant; lanes],
     last_heard: [Size(filter.last_heard); lanes],
     rejected: [filter.rejected; lanes],
+  }
+}
+
+pub inline fn Block.get(self, tuning: Tuning, k: Lane) -> Filter {
+  Filter {
+    tilt: @tilt[k],
+    rate: @rate[k],
+    tilt_variance: @tilt_variance[k],
+    covariance: @covariance[k],
+    rate_variance: @rate_variance[k],
+    determinant: @determinant[k],
+    last_heard: @last_heard[k],
+    rejected: @rejected[k],
+    range: tuning.range[k],
+    noise_variance: tuning.noise_variance[k],
+    tilt_wander_variance: tuning.tilt_wander_variance[k],
+    rate_wander_variance: tuning.rate_wander_variance[k],
   }
 }
 

@@ -8,6 +8,7 @@ import ./estimate
 import ./model { Filter }
 import ./readout { Readout }
 import ./snapshot
+import ./tests/plain
 
 pub type Settings = model.Settings
 pub type Amount = model.Amount
@@ -59,6 +60,12 @@ pub fn Tracker.add_sensor(edit self, settings: Settings = Settings {}) -> Int {
 pub fn Tracker.step(edit self, readings: [F64?]) fails WrongShape {
   claim fails == (readings.size != old @sensor_count())
   claim if fails { identical(self, old self) } else { @steps == old @steps + 1 }
+  claim @sensor_count() == old @sensor_count()
+  claim if succeeds {
+    every i in 0..@sensor_count() {
+      identical(@bank.get(i), plain.stepped((old @bank).get(i), readings[i], @steps))
+    }
+  }
 
   if readings.size != @bank.size {
     fail WrongShape { sensors: @bank.size, values: readings.size, flags: readings.size }

@@ -33,8 +33,15 @@ pub fn step(edit filter: Filter, reading: F64?, now: Int) {
     correct(edit filter, value)
     filter.last_heard = now
   } else {
-    filter.rejected += 1
+    filter.rejected +%= 1  // This never wraps, since it's at most the number of steps.
   }
+}
+
+// The same, in a form that a claim can call.
+pub fn stepped(filter: Filter, reading: F64?, now: Int) -> Filter {
+  var next = filter
+  step(edit next, reading, now)
+  next
 }
 
 fn predict(edit f: Filter) {
@@ -60,11 +67,15 @@ fn correct(edit f: Filter, value: F64) {
   f.determinant *= shrink
 }
 
+pub fn reading_of(value: F64, is_present: Bool) -> F64? {
+  if is_present { value } else { none }
+}
+
 // Runs one sensor's filter from the first step through all the rows, which have `width` readings.
 pub fn run(edit filter: Filter, sensor: Size, width: Size, values: [F64], present: [Bool]) {
   for row in 0..values.size / width {
     at = row * width + sensor
-    step(edit filter, if present[at] { values[at] } else { none }, row + 1)
+    step(edit filter, reading_of(values[at], present[at]), row + 1)
   }
 }
 
