@@ -56,22 +56,35 @@ pub type Bank {
     min(blocks.size, 1) <= tunings.size <= blocks.size
 
 pub fn Bank.filled(size: Size, filter: Filter) -> Bank {
+  claim result.size == size and every i in 0..size { identical(result.get(i), filter) }
+
   blocks = List.filled((size + lanes - 1) / lanes, Block.of(filter))
   Bank { blocks, tunings: List.filled(min(size, 1), Tuning.of(filter)), size }
 }
 
 pub fn Bank.of(filters: [Filter]) -> Bank {
+  claim result.size == filters.size
+  claim every i, filter in filters { identical(result.get(i), filter) }
+
   var bank = Bank {}
   bank.blocks.reserve_exact(filters.size.ceil_div(lanes))
-  for filter in filters { bank.push(filter) }
+  for at, filter in filters {
+    invariant bank.size == at and every i in 0..at { identical(bank.get(i), filters[i]) }
+
+    bank.push(filter)
+  }
+
   bank
 }
 
 pub fn Bank.push(edit self, filter: Filter) {
+  claim @size == old @size + 1 and identical(@get(old @size), filter)
+  claim every i in 0..old @size { identical(@get(i), (old self).get(i)) }
+
   (i, k) = (@size / lanes, @size % lanes)
   if @size == 0 { @tunings.push(Tuning.of(filter)) }
   shared = tuning_of(@tunings, i)
-  if not (if k == 0 { shared == Tuning.of(filter) } else { shared.suits(k, filter) }) {
+  if not (if k == 0 { shared.suits_all(filter) } else { shared.suits(k, filter) }) {
     @tunings.grow_to(i + 1, shared)
     @tunings[i].set_from(k, filter)
   }
@@ -377,11 +390,20 @@ fn Tuning.of(filter: Filter) -> Tuning {
   }
 }
 
-fn Tuning.suits(self, k: Lane, filter: Filter) -> Bool {
-  @range[k] == filter.range
-    and @noise_variance[k] == filter.noise_variance
-    and @tilt_wander_variance[k] == filter.tilt_wander_variance
-    and @rate_wander_variance[k] == filter.rate_wander_variance
+// This compares bits, since `==` would give a sensor its neighbor's 0.0 in place of its own -0.0.
+inline fn Tuning.suits(self, k: Lane, filter: Filter) -> Bool {
+  @range[k].bits() == filter.range.bits()
+    and @noise_variance[k].bits() == filter.noise_variance.bits()
+    and @tilt_wander_variance[k].bits() == filter.tilt_wander_variance.bits()
+    and @rate_wander_variance[k].bits() == filter.rate_wander_variance.bits()
+}
+
+fn Tuning.suits_all(self, filter: Filter) -> Bool {
+  for k in 0..lanes {
+    if not @suits(k, filter) { return false }
+  }
+
+  true
 }
 
 // Sets the lane `first`, and the spare ones after it.

@@ -44,6 +44,12 @@ test "sensors keep their own settings when runs of them share a tuning" (seed: u
   expect_same_as_plain(sensors, 240h, any_readings(edit rng, sensors.size * 3))
 }
 
+test "a setting of -0.0 isn't taken for its neighbor's 0.0" {
+  filter = Filter(Settings { tilt_wander: 0.0 }, 1h)
+  filters = List.filled(each(1, lanes), filter) + [Filter { ..filter, tilt_wander_variance: -0.0 }]
+  expect Bank.of(filters).filters().map(plain.bits) == filters.map(plain.bits)
+}
+
 test "like sensors share one tuning, however the bank was made" {
   (size, filter) = (each(0, 1, lanes, 100), Filter(Settings {}, 1h))
   expect Bank.filled(size, filter) == Bank.of(List.filled(size, filter))

@@ -43,6 +43,11 @@ pub fn Tracker.new(
   settings: Settings = Settings {},
   interval: Interval = 1h,
 ) -> Tracker {
+  claim result.sensor_count() == sensors and result.interval == interval and result.steps == 0
+  claim every i in 0..sensors {
+    identical(result.bank.get(i), plain.new_filter(settings, interval))
+  }
+
   Tracker.of(Bank.filled(sensors, Filter(settings, interval)), interval, 0)
 }
 
@@ -50,6 +55,10 @@ pub fn Tracker.sensor_count(self) -> Size { @bank.size }
 
 // Adds a sensor at the end of each later row, and returns its number.
 pub fn Tracker.add_sensor(edit self, settings: Settings = Settings {}) -> Int {
+  claim result == old @sensor_count() and @sensor_count() == result + 1 and @steps == old @steps
+  claim identical(@bank.get(result), plain.new_filter(settings, @interval))
+  claim every i in 0..result { identical(@bank.get(i), (old @bank).get(i)) }
+
   @bank.push(Filter(settings, @interval))
   @readout.grow_to(@bank.blocks.size * lanes)
   @readout.forget(@bank.size - 1)
