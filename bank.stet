@@ -2,6 +2,8 @@
 import ./model { Filter }
 import ./tests/plain
 
+part proofs/bank
+
 // Eight F64s fill one AVX-512 vector, or two of AVX2's.
 pub const lanes = 8
 
@@ -102,6 +104,8 @@ pub fn Bank.get(self, i: Int) -> Filter {
 pub fn Bank.filters(self) -> List<Filter> { List.filled_by(@size, i => @get(i)) }
 
 inline fn tuning_of(tunings: [Tuning], block: Size) -> read Tuning {
+  require tunings.size > 0
+
   tunings[min(block, tunings.size - 1)]
 }
 
@@ -171,31 +175,6 @@ simd fn step_blocks(edit blocks: [Block], tunings: [Tuning], readings: [F64?], n
   }
 }
 
-// Says that block number `b` has taken its part of the row. Its spare lanes may hold anything.
-spec fn has_stepped(
-  block: Block,
-  before: Block,
-  tuning: Tuning,
-  readings: [F64?],
-  b: Size,
-  now: Size,
-) -> Bool {
-  every k in 0..lanes {
-    if b * lanes + k < readings.size {
-      identical(
-        block.get(tuning, k),
-        plain.stepped(before.get(tuning, k), readings[b * lanes + k], now),
-      )
-    }
-  }
-}
-
-spec fn holds_words(words: [u64; lanes], readings: [F64?], b: Size) -> Bool {
-  every k in 0..lanes {
-    if b * lanes + k < readings.size { words[k] == word_of(readings[b * lanes + k]) }
-  }
-}
-
 // Choosing between integers takes no branch, which would be mispredicted at each dropout.
 inline fn word_of(reading: F64?) -> u64 {
   claim identical(plain.reading_of(F64.from_bits(result), result != missing), reading)
@@ -203,23 +182,56 @@ inline fn word_of(reading: F64?) -> u64 {
   if reading is some(x) { x.bits() } else { missing }
 }
 
+// Whole rows of `width` readings, which follow the `steps` that have been taken already.
+type Batch { values: [F64], present: [Bool], width: Size, steps: Size }
+  where values.size == present.size,
+    width > 0,
+    values.size % width == 0,
+    steps + values.size / width <= Size.largest()
+
+inline fn Batch.rows(self) -> Size { @values.size / @width }
+
 // Takes a step for each row of `values`, after the `steps` that have been taken already.
 pub fn Bank.feed(edit self, values: [F64], present: [Bool], steps: Size) {
   require values.size == present.size
+  require @size == 0 or (values.size % @size == 0 and steps + values.size / @size <= Size.largest())
 
-  if @size == 0 { return }
-  if @blocks.size <= strip_size or values.size < min_for_threads or values.size == @size {
-    feed_blocks(edit @blocks[..], 0, @tunings, values, present, @size, steps)
-    return
+  claim @size == old @size
+  claim every i in 0..@size {
+    identical(
+      @get(i),
+      plain.after_all((old self).get(i), plain.column(values, present, i, @size), steps),
+    )
   }
 
-  (tunings, width) = (@tunings[..], @size)
-  @blocks.parallel_chunks(strip_size, (first, edit strip) => {
+  if @size == 0 { return }
+  (batch, tunings) = (Batch { values, present, width: @size, steps }, @tunings[..])
+  if @blocks.size <= strip_size or values.size < min_for_threads or values.size == @size {
+    feed_blocks(edit @blocks[..], 0, tunings, batch)
+  } else {
+    feed_strips(edit @blocks[..], tunings, batch)
+  }
+}
+
+fn feed_strips(edit blocks: [Block], tunings: [Tuning], batch: Batch) {
+  require blocks.size == (batch.width + lanes - 1) / lanes, tunings.size > 0
+
+  claim every b in 0..blocks.size {
+    has_fed(blocks[b], (old blocks)[b], tunings, b, batch, batch.rows())
+  }
+
+  blocks.parallel_chunks(strip_size, (first, edit strip) => {
+    invariant every b in 0..min(first, blocks.size) {
+      has_fed(blocks[b], (old blocks)[b], tunings, b, batch, batch.rows())
+    }
+
+    invariant every b in first..blocks.size { identical(blocks[b], (old blocks)[b]) }
+
     // A core fetches past the end of what it's working on. In the list, that would take the next
     // strip's blocks from their own core in every row, and more than double the time.
     var own = [strip[0]; strip_size]
     own[..strip.size].copy_from(strip)
-    feed_blocks(edit own[..strip.size], first, tunings, values, present, width, steps)
+    feed_blocks(edit own[..strip.size], first, tunings, batch)
     strip.copy_from(own[..strip.size])
   })
 }
@@ -228,41 +240,72 @@ pub fn Bank.feed(edit self, values: [F64], present: [Bool], steps: Size) {
 //
 // Taking one step in every block is faster than keeping one block in registers for several steps.
 // The blocks don't wait for each other's divisions, and the readings are read in order.
-simd fn feed_blocks(
-  edit blocks: [Block],
-  first: Size,
-  tunings: [Tuning],
-  values: [F64],
-  present: [Bool],
-  width: Size,
-  steps: Size,
-) {
-  require values.size == present.size, tunings.size > 0, width > 0
+simd fn feed_blocks(edit blocks: [Block], first: Size, tunings: [Tuning], batch: Batch) {
+  require tunings.size > 0
+  proved require blocks.size > 0, (first + blocks.size - 1) * lanes < batch.width
 
-  var now: Size = steps
-  for start in first * lanes..values.size by width {
-    now += 1
+  claim every b in 0..blocks.size {
+    has_fed(blocks[b], (old blocks)[b], tunings, first + b, batch, batch.rows())
+  }
 
-    // Spare lanes run on into the next row, so only the end of the batch needs padding.
-    whole = min(blocks.size, (values.size - start) / lanes)
-    for i in 0..whole {
-      at = start + i * lanes
-      values.prefetch(at + rows_ahead * width)
-      present.prefetch(at + rows_ahead * width)
-      flags = widen(present[at..at + lanes])
-      blocks[i].step(tuning_of(tunings, first + i), values[at..at + lanes], flags, now)
+  for row in 0..batch.rows() {
+    invariant every b in 0..blocks.size {
+      has_fed(blocks[b], (old blocks)[b], tunings, first + b, batch, row)
     }
 
-    if whole < blocks.size {
-      at = start + whole * lanes
-      var last_values = [0.0; lanes], flags = [0; lanes]
-      for j in 0..values.size - at {
-        set_lane(edit last_values, j, values[at + j])
-        set_lane(edit flags, j, Int(present[at + j]))
+    spec before = blocks
+    prove row * batch.width + batch.width <= batch.values.size
+    feed_row(edit blocks, first, tunings, batch, row)
+    prove every b in 0..blocks.size {
+      has_fed(blocks[b], (old blocks)[b], tunings, first + b, batch, row + 1)
+    } by {
+      one_more_row(blocks[b], before[b], (old blocks)[b], tunings, first + b, batch, row)
+    }
+  }
+}
+
+inline fn feed_row(edit blocks: [Block], first: Size, tunings: [Tuning], batch: Batch, row: Size) {
+  require tunings.size > 0, row < batch.rows()
+  proved require blocks.size > 0, (first + blocks.size - 1) * lanes < batch.width
+
+  claim every b in 0..blocks.size {
+    has_taken_row(blocks[b], (old blocks)[b], tunings, first + b, batch, row)
+  }
+
+  Batch { values, present, width, steps } = batch
+  (start, now) = (row * width + first * lanes, steps + row + 1)
+  prove row * width + width <= values.size
+
+  // Spare lanes run on into the next row, so only the end of the batch needs padding.
+  whole = min(blocks.size, (values.size - start) / lanes)
+  for i in 0..whole {
+    invariant every b in 0..i {
+      has_taken_row(blocks[b], (old blocks)[b], tunings, first + b, batch, row)
+    }
+
+    invariant every b in i..blocks.size { identical(blocks[b], (old blocks)[b]) }
+
+    at = start + i * lanes
+    values.prefetch(at + rows_ahead * width)
+    present.prefetch(at + rows_ahead * width)
+    flags = widen(present[at..at + lanes])
+    blocks[i].step(tuning_of(tunings, first + i), values[at..at + lanes], flags, now)
+  }
+
+  if whole < blocks.size {
+    at = start + whole * lanes
+    var last_values = [0.0; lanes], flags = [0; lanes]
+    for j in 0..values.size - at {
+      invariant every k in 0..j { identical(last_values[k], values[at + k]) }
+      invariant every k in 0..lanes {
+        flags[k] == if k < j { Int(present[at + k]) } else { 0 }
       }
 
-      blocks[whole].step(tuning_of(tunings, first + whole), last_values, flags, now)
+      set_lane(edit last_values, j, values[at + j])
+      set_lane(edit flags, j, Int(present[at + j]))
     }
+
+    blocks[whole].step(tuning_of(tunings, first + whole), last_values, flags, now)
   }
 }
 
@@ -328,16 +371,6 @@ inline fn Block.step(edit self, tuning: Tuning, values: [F64], flags: [Int; lane
     proof times_one(determinant, shrink)
     prove is_stepped(@get(tuning, k), (old self).get(tuning, k), values[k], flags[k] == 1, now)
   }
-}
-
-spec fn is_stepped(after: Filter, before: Filter, value: F64, is_present: Bool, now: Int) -> Bool {
-  identical(after, plain.stepped(before, plain.reading_of(value, is_present), now))
-}
-
-proof fn times_one(x: F64, factor: F64) {
-  claim if identical(factor, 1.0) { identical(x * factor, x) }
-
-  prove identical(x * 1.0, x)
 }
 
 fn Block.of(filter: Filter) -> Block {

@@ -94,6 +94,15 @@ pub fn Tracker.feed(edit self, values: [F64], present: [Bool]) fails WrongShape 
   claim succeeds == (is_whole_rows and present.size == values.size)
   claim if fails { identical(self, old self) }
   claim if succeeds and sensors > 0 { @steps == old @steps + values.size / sensors }
+  claim @sensor_count() == sensors
+  claim if succeeds {
+    every i in 0..sensors {
+      identical(
+        @bank.get(i),
+        plain.after_all((old @bank).get(i), plain.column(values, present, i, sensors), old @steps),
+      )
+    }
+  }
 
   width = @bank.size
   rows = if width == 0 { 0 } else { values.size / width }
@@ -109,9 +118,19 @@ pub fn Tracker.feed(edit self, values: [F64], present: [Bool]) fails WrongShape 
 // Takes steps in which no sensor gave a reading, as when the logger was off. It costs as much as
 // feeding that many rows, since a shortcut would round differently.
 pub fn Tracker.skip(edit self, steps: Size) {
+  claim @sensor_count() == old @sensor_count() and @steps == old @steps + steps
+  claim every i in 0..@sensor_count() {
+    identical(@bank.get(i), plain.after_all((old @bank).get(i), plain.outage(steps), old @steps))
+  }
+
   values = List.filled(@bank.size, F64.nan())
   present = List.filled(@bank.size, false)
-  for _ in 0..steps {
+  for done in 0..steps {
+    invariant @bank.size == old @bank.size and @steps == old @steps + done
+    invariant every i in 0..@bank.size {
+      identical(@bank.get(i), plain.after_all((old @bank).get(i), plain.outage(done), old @steps))
+    }
+
     @bank.feed(values, present, @steps)
     @steps += 1
   }

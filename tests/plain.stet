@@ -71,6 +71,27 @@ pub fn reading_of(value: F64, is_present: Bool) -> F64? {
   if is_present { value } else { none }
 }
 
+// The filter after a step for each of `readings`, when `steps` have been taken already.
+pub spec fn after_all(filter: Filter, readings: [F64?], steps: Int) -> Filter {
+  require 0 <= steps, steps + readings.size <= Size.largest()
+
+  if readings.size == 0 { return filter }
+  last = readings.size - 1
+  stepped(after_all(filter, readings[..last], steps), readings[last], steps + readings.size)
+}
+
+// One sensor's readings in a batch, whose rows have `width` values.
+pub spec fn column(values: [F64], present: [Bool], sensor: Int, width: Int) -> [F64?] {
+  require 0 <= sensor < width, values.size == present.size
+
+  claim result.size == values.size / width
+
+  range_list(0, values.size / width)
+    .map(row => reading_of(values[row * width + sensor], present[row * width + sensor]))
+}
+
+pub spec fn outage(steps: Size) -> [F64?] { range_list(0, steps).map(_ => none) }
+
 // Runs one sensor's filter from the first step through all the rows, which have `width` readings.
 pub fn run(edit filter: Filter, sensor: Size, width: Size, values: [F64], present: [Bool]) {
   for row in 0..values.size / width {

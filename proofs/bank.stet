@@ -1,0 +1,109 @@
+// What each of the bank's loops has done so far, in terms of the plain version.
+part of bank
+
+spec fn is_stepped(after: Filter, before: Filter, value: F64, is_present: Bool, now: Int) -> Bool {
+  identical(after, plain.stepped(before, plain.reading_of(value, is_present), now))
+}
+
+proof fn times_one(x: F64, factor: F64) {
+  claim if identical(factor, 1.0) { identical(x * factor, x) }
+
+  prove identical(x * 1.0, x)
+}
+
+// Block number `b` has taken its part of a single row.
+spec fn has_stepped(
+  block: Block,
+  before: Block,
+  tuning: Tuning,
+  readings: [F64?],
+  b: Size,
+  now: Size,
+) -> Bool {
+  every k in 0..lanes {
+    if b * lanes + k < readings.size {
+      identical(
+        block.get(tuning, k),
+        plain.stepped(before.get(tuning, k), readings[b * lanes + k], now),
+      )
+    }
+  }
+}
+
+// The words are that part, unpacked.
+spec fn holds_words(words: [u64; lanes], readings: [F64?], b: Size) -> Bool {
+  every k in 0..lanes {
+    if b * lanes + k < readings.size { words[k] == word_of(readings[b * lanes + k]) }
+  }
+}
+
+// Block number `b` has taken its part of one of the batch's rows.
+spec fn has_taken_row(
+  block: Block,
+  before: Block,
+  tunings: [Tuning],
+  b: Size,
+  batch: Batch,
+  row: Size,
+) -> Bool {
+  require tunings.size > 0, row < batch.rows()
+
+  (tuning, at, now) = (tuning_of(tunings, b), row * batch.width + b * lanes, batch.steps + row + 1)
+  every k in 0..lanes {
+    if at + k < batch.values.size {
+      is_stepped(
+        block.get(tuning, k),
+        before.get(tuning, k),
+        batch.values[at + k],
+        batch.present[at + k],
+        now,
+      )
+    }
+  }
+}
+
+// Block number `b` has taken its part of the batch's first rows.
+spec fn has_fed(
+  block: Block,
+  before: Block,
+  tunings: [Tuning],
+  b: Size,
+  batch: Batch,
+  rows: Size,
+) -> Bool {
+  require tunings.size > 0, rows <= batch.rows()
+
+  tuning = tuning_of(tunings, b)
+  every k in 0..lanes {
+    if b * lanes + k < batch.width {
+      identical(
+        block.get(tuning, k),
+        plain.after_all(before.get(tuning, k), batch.column(b * lanes + k)[..rows], batch.steps),
+      )
+    }
+  }
+}
+
+spec fn Batch.column(self, sensor: Int) -> [F64?] {
+  require 0 <= sensor < @width
+
+  plain.column(@values, @present, sensor, @width)
+}
+
+proof fn one_more_row(
+  block: Block,
+  before: Block,
+  origin: Block,
+  tunings: [Tuning],
+  b: Size,
+  batch: Batch,
+  row: Size,
+) {
+  require tunings.size > 0, row < batch.rows()
+  require has_fed(before, origin, tunings, b, batch, row)
+  require has_taken_row(block, before, tunings, b, batch, row)
+
+  claim has_fed(block, origin, tunings, b, batch, row + 1)
+
+  prove row * batch.width + batch.width <= batch.values.size
+}
