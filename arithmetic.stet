@@ -4,25 +4,27 @@
 // Each function here says when its answer can't be trusted.
 
 // Between these, nothing below overflows or loses bits to underflow.
-pub const smallest = 1e-200
-pub const largest = 1e200
+const smallest = 1e-200
+const largest = 1e200
+
+pub type Moderate = F64 where 1e-50 <= it <= 1e50
 
 // A number to divide by, with its reciprocal to twice the usual precision.
-pub type Divisor { pub readonly value: F64, high: F64, low: F64 }
+pub type Divisor { pub readonly value: Moderate, high: F64, low: F64 }
 
-pub fn Divisor.new(value: F64) -> Divisor {
+pub fn Divisor.new(value: Moderate) -> Divisor {
   high = 1.0 / value
   Divisor { value, high, low: high.mul_add(-value, 1.0) / value }
 }
 
-// Returns `x / value`, if the result's size is from `smallest` to `largest`, and the divisor's is
-// from 1e-50 to 1e50.
+// Returns a quotient, and whether it's sure to be `x / value`.
 //
 // The guess is one of the two floats around the true quotient, so its remainder is exact, and by
 // Markstein's theorem, one correction then rounds it properly.
-pub inline fn Divisor.divide(self, x: F64) -> F64 {
+pub inline fn Divisor.divide(self, x: F64) -> (F64, Bool) {
   guess = x.mul_add(@high, x * @low)
-  guess.mul_add(-@value, x).mul_add(@high, guess)
+  quotient = guess.mul_add(-@value, x).mul_add(@high, guess)
+  (quotient, (quotient.abs() >= smallest) & (quotient.abs() <= largest))
 }
 
 // Takes what `rough_root(x)` returned. Returns a root, and whether it's sure to be `x.sqrt()`,
@@ -54,4 +56,20 @@ inline fn refine(root: F64, slope: F64, aim: F64) -> (F64, F64) {
 
 inline fn correct(root: F64, slope: F64, x: F64) -> F64 {
   root.mul_add(-root, x).mul_add(slope, root)
+}
+
+// These two always return true. That's beyond the prover, so the claims on estimates suppose it.
+pub fn is_quotient_right(x: F64, value: Moderate) -> Bool {
+  tested claim result
+
+  (quotient, is_sure) = Divisor(value).divide(x)
+  not is_sure or quotient.bits() == (x / value).bits()
+}
+
+pub fn is_root_right(x: F64) -> Bool {
+  tested claim result
+
+  (rough, slope) = rough_root(x)
+  (root, is_sure) = exact_root(x, rough, slope)
+  not is_sure or root.bits() == x.sqrt().bits()
 }

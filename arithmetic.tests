@@ -13,7 +13,7 @@ test "a quotient has the bits of a division" (seed: u32) {
     y = any_significand(edit rng).ldexp(rng.between(-160, 160))
     quotient = any_significand(edit rng).ldexp(rng.between(-660, 660))
     for x in [quotient * y, -quotient * y, any_significand(edit rng), 0.0] {
-      expect Divisor(y).divide(x).bits() == (x / y).bits()
+      expect Divisor(y).divide(x).0.bits() == (x / y).bits()
     }
   }
 }
@@ -28,8 +28,30 @@ test "a quotient that's all but halfway between two floats is rounded properly" 
     for _ in 0..5 { inverse = inverse *% (2 -% y *% inverse) }
     for m in [inverse % (1 << 54), (0 -% inverse) % (1 << 54)] {
       x = F64(Int((i128(m) * i128(y) + 1) / (1 << 54)))
-      expect Divisor(F64(y)).divide(x) == x / F64(y)
+      expect Divisor(F64(y)).divide(x) == (x / F64(y), true)
     }
+  }
+}
+
+test "a quotient that's sure is right, for numbers of every size" (seed: u32) {
+  var rng = random.new(seed)
+  for _ in 0..200 {
+    divisors = [1e-50, 1e50, any_significand(edit rng).ldexp(rng.between(-166, 165))]
+    for y in divisors {
+      expect is_quotient_right(F64.from_bits(rng.next()), y)
+      expect is_quotient_right(any_significand(edit rng).ldexp(rng.between(-1074, 1023)), y)
+      for edge in [smallest, -smallest, largest, -largest] {
+        expect is_quotient_right(edge * y * any_significand(edit rng) / 1.5, y)
+      }
+    }
+  }
+}
+
+test "a quotient is sure just if its size is within the limits" {
+  for x in [smallest, -smallest, 1.0, largest, -largest] { expect Divisor(1.0).divide(x).1 }
+  beyond = [smallest.nextafter(0.0), largest.nextafter(F64.infinity())]
+  for x in beyond[..] + [0.0, -0.0, 5e-324, F64.infinity(), F64.nan()] {
+    expect not Divisor(1.0).divide(x).1
   }
 }
 
@@ -38,28 +60,23 @@ fn square_root(x: F64) -> (F64, Bool) {
   exact_root(x, rough, slope)
 }
 
-fn expect_right_if_sure(x: F64) {
-  (root, is_sure) = square_root(x)
-  expect not is_sure or root.bits() == x.sqrt().bits()
-}
-
 test "a root that's sure has the bits of sqrt" (seed: u32) {
   var rng = random.new(seed)
   for _ in 0..200 {
-    expect_right_if_sure(F64.from_bits(rng.next()))
-    expect_right_if_sure(any_significand(edit rng).ldexp(rng.between(-1074, 1023)))
+    expect is_root_right(F64.from_bits(rng.next()))
+    expect is_root_right(any_significand(edit rng).ldexp(rng.between(-1074, 1023)))
 
     // The root of this is close to halfway between two floats.
     root = any_significand(edit rng)
-    expect_right_if_sure(root * root.nextafter(2.0))
+    expect is_root_right(root * root.nextafter(2.0))
   }
 }
 
 test "the roots next to powers of two, and of odd values, are right if they're sure" {
-  for x in [0.0, -0.0, -1.0, F64.nan(), F64.infinity(), F64.max_value()] { expect_right_if_sure(x) }
+  for x in [0.0, -0.0, -1.0, F64.nan(), F64.infinity(), F64.max_value()] { expect is_root_right(x) }
   for exponent in -1074..=1023 {
     x = F64(1).ldexp(exponent)
-    for near in [x.nextafter(0.0), x, x.nextafter(F64.infinity())] { expect_right_if_sure(near) }
+    for near in [x.nextafter(0.0), x, x.nextafter(F64.infinity())] { expect is_root_right(near) }
   }
 }
 

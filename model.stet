@@ -75,6 +75,11 @@ pub fn Filter.new(settings: Settings, interval: Interval) -> Filter {
   }
 }
 
-pub fn in_years(time: Duration) -> F64 { time.float_seconds() / year.float_seconds() }
+pub fn in_years(time: Duration) -> F64 {
+  // So any interval can be a Divisor.
+  claim if time > 0s { 1e-14 <= result <= 1e5 }
+
+  time.float_seconds() / year.float_seconds()
+}
 
 fn square(x: F64) -> F64 { x * x }

@@ -1,7 +1,7 @@
 // Every sensor's estimate and usual verdict, worked out by vectors whenever the filters have moved.
 // That's several times faster than working out each one when it's asked for.
 import ./alarm { Alarm, Verdict }
-import ./arithmetic { Divisor, largest, smallest }
+import ./arithmetic { Divisor }
 import ./bank { Block, lanes }
 import ./estimate { Band, Estimate }
 import ./model { Interval }
@@ -147,13 +147,11 @@ inline fn Figures.quickly(block: Block, years: Divisor, roots: Roots) -> Figures
   var out = Figures {}, sure: u8 = 0
   for k in 0..lanes {
     (root, is_exact) = arithmetic.exact_root(block.tilt_variance[k], roots.rough[k], roots.slope[k])
-    out.tilt_sigma[k] = root
-    out.rate[k] = years.divide(block.rate[k])
-    out.rate_sigma[k] = years.divide(roots.of_rate_variance[k])
+    (rate, is_rate_exact) = years.divide(block.rate[k])
+    (rate_sigma, is_sigma_exact) = years.divide(roots.of_rate_variance[k])
+    (out.tilt_sigma[k], out.rate[k], out.rate_sigma[k]) = (root, rate, rate_sigma)
 
-    // A sigma is never too small, since it comes from 0 or the root of a float.
-    speed = out.rate[k].abs()
-    is_sure = is_exact & (speed >= smallest) & (speed + out.rate_sigma[k] <= largest)
+    is_sure = is_exact & is_rate_exact & is_sigma_exact
     sure |= if is_sure { u8(1) << k } else { 0 }
   }
 

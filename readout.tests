@@ -45,6 +45,13 @@ test "any filters give the plain version's estimates, and Alarm's verdicts" (see
   }
 }
 
+// `restore` takes -0.0 for a variance, and the quick division would lose its sign.
+test "a variance of -0.0 gives the plain version's sigma" {
+  filter = Filter { ..Filter(Settings {}, 1h), rate: 1.0, rate_variance: -0.0, last_heard: 1 }
+  found = Readout.of(Bank.filled(2 * lanes, filter).blocks, 1, 1h).estimate(0)
+  expect plain.estimate_bits(found) == plain.estimate_bits(plain.estimate(filter, 1, 1h))
+}
+
 test "the usual verdict is Alarm's at the very edges of the limits" {
   sigma = each(0.0, 0.01, 0.025, 0.3, F64.infinity(), F64.nan())
   silence = each(0s, 168h, 168h + 1us)
