@@ -1,10 +1,12 @@
 // Every sensor's estimate and usual verdict, worked out by vectors whenever the filters have moved.
 // That's several times faster than working out each one when it's asked for.
 import ./alarm { Alarm, Verdict }
-import ./arithmetic { Divisor }
-import ./bank { Block, lanes }
+import ./arithmetic { Divisor, Moderate }
+import ./bank { Block, Lane, lanes }
 import ./estimate { Band, Estimate }
 import ./model { Interval }
+
+part proofs/readout
 
 type Row = [F64; lanes]
 
@@ -30,8 +32,8 @@ pub type Readout {
   verdict: List<VerdictCode> = [],
 
   // The interval in two units, and the fewest steps that take over `longest`.
+  pub readonly interval: Interval,
   years: Divisor,
-  micros: Int,
   max_gap: Int,
 }
   where tilt.size == silence.size,
@@ -43,13 +45,36 @@ pub type Readout {
   claim every i in 0..@silence.size {
     @verdict[i] == usual_verdict(@rate[i], @rate_sigma[i], @silence[i])
   }
+  claim identical(@years, Divisor(model.in_years(@interval)))
+  claim @max_gap == longest / @interval.micros() + 1
+
+// Says that lane `i` has the estimate that its filter gives at step `now`.
+pub spec fn Readout.is_current(self, i: Int, blocks: [Block], now: Size) -> Bool {
+  require 0 <= i < @size(), i < blocks.size * lanes
+
+  is_estimate_of(@estimate(i), blocks[i / lanes], i % lanes, now, @interval)
+}
+
+// Always true, though that's only tested. Nothing else is supposed of the kept estimates.
+pub spec fn is_arithmetic_right(
+  tilt_variance: F64,
+  rate: F64,
+  rate_variance: F64,
+  years: Moderate,
+) -> Bool {
+  arithmetic.is_root_right(tilt_variance)
+    and arithmetic.is_quotient_right(rate, years)
+    and arithmetic.is_quotient_right(rate_variance.sqrt(), years)
+}
 
 pub fn Readout.of(blocks: [Block], now: Size, interval: Interval) -> Readout {
-  micros = interval.micros()
+  claim result.size() == blocks.size * lanes and result.interval == interval
+  claim every i in 0..result.size() { result.is_current(i, blocks, now) }
+
   var readout = Readout {
+    interval,
     years: Divisor(model.in_years(interval)),
-    micros,
-    max_gap: longest / micros + 1,
+    max_gap: longest / interval.micros() + 1,
   }
 
   readout.grow_to(blocks.size * lanes)
@@ -99,6 +124,9 @@ pub inline fn Readout.verdict_by(self, limits: Alarm, i: Int) -> Verdict {
 pub simd fn Readout.update(edit self, blocks: [Block], now: Size) {
   require @size() == blocks.size * lanes
 
+  claim @size() == old @size() and @interval == old @interval
+  claim every i in 0..@size() { @is_current(i, blocks, now) }
+
   // The last block goes straight to the divider. That's sooner done for a small tracker, and its
   // spare lanes may have rates of 0, which the quick way can't vouch for.
   if blocks.is_empty() { return }
@@ -109,6 +137,12 @@ pub simd fn Readout.update(edit self, blocks: [Block], now: Size) {
   // The roots are started a block ahead, so that the rest doesn't wait for them.
   var roots = Roots.of(blocks[0])
   for i in 0..last {
+    invariant @size() == old @size() and @interval == old @interval
+    invariant roots.are_of(blocks[i])
+    invariant every j in 0..@size() {
+      if j < i * lanes or j >= last * lanes { @is_current(j, blocks, now) }
+    }
+
     next = Roots.of(blocks[i + 1])
     @fill(blocks[i], i * lanes, now, Figures.quickly(blocks[i], @years, roots))
     roots = next
@@ -119,6 +153,8 @@ pub simd fn Readout.update(edit self, blocks: [Block], now: Size) {
 type Roots { of_rate_variance: Row = zeros, rough: Row = zeros, slope: Row = zeros }
 
 inline fn Roots.of(block: Block) -> Roots {
+  claim result.are_of(block)
+
   var roots = Roots {}
   for k in 0..lanes {
     roots.of_rate_variance[k] = block.rate_variance[k].sqrt()
@@ -132,6 +168,8 @@ inline fn Roots.of(block: Block) -> Roots {
 type Figures { tilt_sigma: Row = zeros, rate: Row = zeros, rate_sigma: Row = zeros }
 
 inline fn Figures.slowly(block: Block, years: Divisor) -> Figures {
+  claim result.are_of(block, years.value)
+
   var out = Figures {}
   for k in 0..lanes {
     out.rate[k] = block.rate[k] / years.value
@@ -144,8 +182,17 @@ inline fn Figures.slowly(block: Block, years: Divisor) -> Figures {
 
 // Returns the same bits as `slowly`, which it falls back on if it isn't sure of every lane.
 inline fn Figures.quickly(block: Block, years: Divisor, roots: Roots) -> Figures {
+  proved require roots.are_of(block), identical(years, Divisor(years.value))
+
+  claim result.are_of(block, years.value)
+
   var out = Figures {}, sure: u8 = 0
   for k in 0..lanes {
+    invariant Int(sure) < 1 << k
+    invariant every j in 0..k {
+      if (sure >> j) & 1 == 1 { out.are_of_lane(block, j, years.value) }
+    }
+
     (root, is_exact) = arithmetic.exact_root(block.tilt_variance[k], roots.rough[k], roots.slope[k])
     (rate, is_rate_exact) = years.divide(block.rate[k])
     (rate_sigma, is_sigma_exact) = years.divide(roots.of_rate_variance[k])
@@ -161,12 +208,19 @@ inline fn Figures.quickly(block: Block, years: Divisor, roots: Roots) -> Figures
 
 inline fn Readout.fill(edit self, block: Block, at: Size, now: Size, figures: Figures) {
   require at + lanes <= @size()
+  proved require figures.are_of(block, @years.value)
+
+  claim @size() == old @size() and @interval == old @interval
+  claim every i in at..at + lanes { is_estimate_of(@estimate(i), block, i - at, now, @interval) }
+  claim every i in 0..@size() {
+    if i < at or i >= at + lanes { identical(@estimate(i), (old self).estimate(i)) }
+  }
 
   var codes = [0; lanes]
   for k in 0..lanes {
     // This is `interval * gap`. The product never wraps, since it's at most twice `longest`.
     gap = now - block.last_heard[k]
-    time = (min(gap, @max_gap) *% @micros) * 1us
+    time = (min(gap, @max_gap) *% @interval.micros()) * 1us
     silence = if block.last_heard[k] == 0 { unheard } else { time }
     codes[k] = usual_verdict(figures.rate[k], figures.rate_sigma[k], silence)
 

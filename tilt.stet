@@ -32,11 +32,13 @@ WrongShape is Shown {
 // A filter for each sensor. Sensors are numbered from 0, and time moves one interval in each step.
 pub type Tracker {
   bank: Bank,
-  // Each method that steps the bank has to update this.
   readout: Readout,
   pub readonly interval: Interval,
   pub readonly steps: Size,
 } where readout.size() == bank.blocks.size * lanes
+  // The kept estimates are never stale.
+  claim @readout.interval == @interval
+  claim every i in 0..@bank.size { @readout.is_current(i, @bank.blocks, @steps) }
 
 pub fn Tracker.new(
   sensors: Size,
@@ -82,7 +84,7 @@ pub fn Tracker.step(edit self, readings: [F64?]) fails WrongShape {
 
   @steps += 1
   @bank.step(readings, @steps)
-  @update_readout()
+  @readout.update(@bank.blocks, @steps)
 }
 
 // Takes a step for each row of `values`, oldest first. A row has a value for each sensor, and
@@ -112,7 +114,7 @@ pub fn Tracker.feed(edit self, values: [F64], present: [Bool]) fails WrongShape 
 
   @bank.feed(values, present, @steps)
   @steps += rows
-  @update_readout()
+  @readout.update(@bank.blocks, @steps)
 }
 
 // Takes steps in which no sensor gave a reading, as when the logger was off. It costs as much as
@@ -135,7 +137,7 @@ pub fn Tracker.skip(edit self, steps: Size) {
     @steps += 1
   }
 
-  @update_readout()
+  @readout.update(@bank.blocks, @steps)
 }
 
 // Returns a sensor's estimate as of the last step, or none if it has never given a usable reading.
@@ -174,5 +176,3 @@ pub fn Tracker.restore(saved: [u8]) -> Tracker fails RestoreError {
 fn Tracker.of(take filters: Bank, interval: Interval, steps: Size) -> Tracker {
   Tracker { readout: Readout.of(filters.blocks, steps, interval), bank: filters, interval, steps }
 }
-
-fn Tracker.update_readout(edit self) { @readout.update(@bank.blocks, @steps) }
