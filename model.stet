@@ -52,9 +52,21 @@ pub data Filter {
   rate_wander_variance: F64,
 }
 
+// After any number of steps, no variance is negative, and no count is beyond the steps.
+// It's only tested that the numbers stay finite, so this allows a NaN.
+pub spec fn Filter.is_sound(self, steps: Int) -> Bool {
+  not (@tilt_variance < 0.0 or @covariance < 0.0 or @rate_variance < 0.0 or @determinant < 0.0)
+    and @noise_variance > 0.0
+    and @tilt_wander_variance >= 0.0
+    and @rate_wander_variance >= 0.0
+    and 0 <= @last_heard <= steps
+    and 0 <= @rejected <= steps
+}
+
 // Returns a filter that only knows that the tilt is somewhere in the sensor's range.
 pub fn Filter.new(settings: Settings, interval: Interval) -> Filter {
   claim identical(result, plain.new_filter(settings, interval))
+  claim result.is_sound(0)
 
   years = in_years(interval)
   tilt_variance = square(settings.range)

@@ -89,6 +89,10 @@ inline fn write_column<T: Plain>(edit out: [u8], groups: [T], word: fn(T, Lane) 
 }
 
 pub fn decode(saved: [u8]) -> Snapshot fails RestoreError {
+  claim if succeeds {
+    every f in result.filters { f.is_sound(result.steps) }
+  }
+
   checksum = saved.le32(saved.size - 4) else fail :damaged
   body = saved[..saved.size - 4]
   if crc.crc32(0, body) != checksum { fail :damaged }

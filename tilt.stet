@@ -36,6 +36,7 @@ pub type Tracker {
   pub readonly interval: Interval,
   pub readonly steps: Size,
 } where readout.size() == bank.blocks.size * lanes
+  claim every i in 0..@bank.size { @bank.get(i).is_sound(@steps) }
   // The kept estimates are never stale.
   claim @readout.interval == @interval
   claim every i in 0..@bank.size { @readout.is_current(i, @bank.blocks, @steps) }
@@ -144,6 +145,23 @@ pub fn Tracker.skip(edit self, steps: Size) {
 pub inline fn Tracker.estimate(self, sensor: Int) -> Estimate? {
   require 0 <= sensor < @sensor_count()
 
+  spec f = @bank.get(sensor)
+  spec expected = plain.estimate(f, @steps, @interval)
+
+  claim (result is none) == (expected is none)
+  claim if result is some(e) and expected is some(p) {
+    identical(e.tilt.value, p.tilt.value) and e.silence == p.silence
+  }
+
+  claim if readout.is_arithmetic_right(
+    f.tilt_variance,
+    f.rate,
+    f.rate_variance,
+    model.in_years(@interval),
+  ) {
+    identical(result, expected)
+  }
+
   @readout.estimate(sensor)
 }
 
@@ -161,6 +179,8 @@ pub inline fn Tracker.verdict(self, sensor: Int, limits: Alarm = Alarm {}) -> Ve
 pub fn Tracker.rejected_count(self, sensor: Int) -> Int {
   require 0 <= sensor < @sensor_count()
 
+  claim 0 <= result <= @steps
+
   @bank.get(sensor).rejected
 }
 
@@ -174,5 +194,7 @@ pub fn Tracker.restore(saved: [u8]) -> Tracker fails RestoreError {
 }
 
 fn Tracker.of(take filters: Bank, interval: Interval, steps: Size) -> Tracker {
+  proved require every i in 0..filters.size { filters.get(i).is_sound(steps) }
+
   Tracker { readout: Readout.of(filters.blocks, steps, interval), bank: filters, interval, steps }
 }

@@ -33,12 +33,14 @@ pub fn step(edit filter: Filter, reading: F64?, now: Int) {
     correct(edit filter, value)
     filter.last_heard = now
   } else {
-    filter.rejected +%= 1  // This never wraps, since it's at most the number of steps.
+    filter.rejected +%= 1  // This never wraps, as `is_sound` shows.
   }
 }
 
 // The same, in a form that a claim can call.
 pub fn stepped(filter: Filter, reading: F64?, now: Int) -> Filter {
+  claim if filter.is_sound(now - 1) { result.is_sound(now) }
+
   var next = filter
   step(edit next, reading, now)
   next
@@ -75,6 +77,8 @@ pub fn reading_of(value: F64, is_present: Bool) -> F64? {
 pub spec fn after_all(filter: Filter, readings: [F64?], steps: Int) -> Filter {
   require 0 <= steps, steps + readings.size <= Size.largest()
 
+  claim if filter.is_sound(steps) { result.is_sound(steps + readings.size) }
+
   if readings.size == 0 { return filter }
   last = readings.size - 1
   stepped(after_all(filter, readings[..last], steps), readings[last], steps + readings.size)
@@ -101,6 +105,8 @@ pub fn run(edit filter: Filter, sensor: Size, width: Size, values: [F64], presen
 }
 
 pub fn estimate(f: Filter, now: Int, interval: Interval) -> Estimate? {
+  require 0 <= f.last_heard <= now
+
   if f.last_heard == 0 { return none }
 
   years = interval.float_seconds() / seconds_per_year
