@@ -48,7 +48,7 @@ pub fn Tracker.new(
 ) -> Tracker {
   claim result.sensor_count() == sensors and result.interval == interval and result.steps == 0
   claim every i in 0..sensors {
-    identical(result.bank.get(i), plain.new_filter(settings, interval))
+    identical(result.filter(i), plain.new_filter(settings, interval))
   }
 
   Tracker.of(Bank.filled(sensors, Filter(settings, interval)), interval, 0)
@@ -56,11 +56,18 @@ pub fn Tracker.new(
 
 pub fn Tracker.sensor_count(self) -> Size { @bank.size }
 
+// All that's remembered of a sensor, which its estimate is worked out from.
+internal spec fn Tracker.filter(self, sensor: Int) -> Filter {
+  require 0 <= sensor < @sensor_count()
+
+  @bank.get(sensor)
+}
+
 // Adds a sensor at the end of each later row, and returns its number.
 pub fn Tracker.add_sensor(edit self, settings: Settings = Settings {}) -> Int {
   claim result == old @sensor_count() and @sensor_count() == result + 1 and @steps == old @steps
-  claim identical(@bank.get(result), plain.new_filter(settings, @interval))
-  claim every i in 0..result { identical(@bank.get(i), (old @bank).get(i)) }
+  claim identical(@filter(result), plain.new_filter(settings, @interval))
+  claim every i in 0..result { identical(@filter(i), (old self).filter(i)) }
 
   @bank.push(Filter(settings, @interval))
   @readout.grow_to(@bank.blocks.size * lanes)
@@ -75,7 +82,7 @@ pub fn Tracker.step(edit self, readings: [F64?]) fails WrongShape {
   claim @sensor_count() == old @sensor_count()
   claim if succeeds {
     every i in 0..@sensor_count() {
-      identical(@bank.get(i), plain.stepped((old @bank).get(i), readings[i], @steps))
+      identical(@filter(i), plain.stepped((old self).filter(i), readings[i], @steps))
     }
   }
 
@@ -101,8 +108,12 @@ pub fn Tracker.feed(edit self, values: [F64], present: [Bool]) fails WrongShape 
   claim if succeeds {
     every i in 0..sensors {
       identical(
-        @bank.get(i),
-        plain.after_all((old @bank).get(i), plain.column(values, present, i, sensors), old @steps),
+        @filter(i),
+        plain.after_all(
+          (old self).filter(i),
+          plain.column(values, present, i, sensors),
+          old @steps,
+        ),
       )
     }
   }
@@ -123,7 +134,7 @@ pub fn Tracker.feed(edit self, values: [F64], present: [Bool]) fails WrongShape 
 pub fn Tracker.skip(edit self, steps: Size) {
   claim @sensor_count() == old @sensor_count() and @steps == old @steps + steps
   claim every i in 0..@sensor_count() {
-    identical(@bank.get(i), plain.after_all((old @bank).get(i), plain.outage(steps), old @steps))
+    identical(@filter(i), plain.after_all((old self).filter(i), plain.outage(steps), old @steps))
   }
 
   values = List.filled(@bank.size, F64.nan())
@@ -131,7 +142,7 @@ pub fn Tracker.skip(edit self, steps: Size) {
   for done in 0..steps {
     invariant @bank.size == old @bank.size and @steps == old @steps + done
     invariant every i in 0..@bank.size {
-      identical(@bank.get(i), plain.after_all((old @bank).get(i), plain.outage(done), old @steps))
+      identical(@filter(i), plain.after_all((old self).filter(i), plain.outage(done), old @steps))
     }
 
     @bank.feed(values, present, @steps)
@@ -145,7 +156,7 @@ pub fn Tracker.skip(edit self, steps: Size) {
 pub inline fn Tracker.estimate(self, sensor: Int) -> Estimate? {
   require 0 <= sensor < @sensor_count()
 
-  spec f = @bank.get(sensor)
+  spec f = @filter(sensor)
   spec expected = plain.estimate(f, @steps, @interval)
 
   claim (result is none) == (expected is none)

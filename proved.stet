@@ -1,0 +1,170 @@
+// The rules that compare calls, proved of the real Tracker. Nothing runs this.
+// None of their claims names the plain version, so a slip in that can't hide a breach of one.
+import ./model { Filter }
+import ./tests/plain
+import ./tilt { Tracker }
+
+pub fn a_gap_carries_the_prediction(
+  tracker: Tracker,
+  readings: [F64?],
+  sensor: Size,
+) -> ProofOnly<Bool> {
+  require readings.size == tracker.sensor_count(), sensor < readings.size
+  require readings[sensor] is none
+
+  claim succeeds and result
+
+  var next = tracker
+  next.step(readings)
+  spec before = tracker.filter(sensor)
+  spec after = next.filter(sensor)
+  proof a_gap_never_narrows_a_band(before, tracker.steps)
+  proof_only(
+    identical(after.tilt, before.tilt + before.rate)
+      and identical(after.rate, before.rate)
+      and not (after.tilt_variance < before.tilt_variance
+        or after.rate_variance < before.rate_variance)
+      and after.last_heard == before.last_heard
+      and after.rejected == before.rejected
+  )
+}
+
+proof fn a_gap_never_narrows_a_band(f: Filter, steps: Size) {
+  require f.is_sound(steps)
+
+  spec after = plain.stepped(f, none, steps + 1)
+
+  claim not (after.tilt_variance < f.tilt_variance or after.rate_variance < f.rate_variance)
+
+  spec covariance = f.covariance + f.rate_variance
+  prove not (covariance < 0.0)
+  never_less(f.tilt_variance, f.tilt_variance, f.covariance)
+  never_less(f.tilt_variance, f.tilt_variance + f.covariance, covariance)
+  never_less(f.tilt_variance, f.tilt_variance + f.covariance + covariance, f.tilt_wander_variance)
+  never_less(f.rate_variance, f.rate_variance, f.rate_wander_variance)
+}
+
+proof fn never_less(floor: F64, x: F64, more: F64) {
+  require not (x < floor), not (more < 0.0)
+
+  claim not (x + more < floor)
+}
+
+pub fn junk_has_no_effect(
+  tracker: Tracker,
+  clean: [F64],
+  dirty: [F64],
+  present: [Bool],
+  sensor: Size,
+) -> ProofOnly<Bool> {
+  require sensor < tracker.sensor_count(), present.size % tracker.sensor_count() == 0
+  require clean.size == present.size, dirty.size == present.size
+  proved require every i in 0..present.size {
+    if present[i] { identical(clean[i], dirty[i]) }
+  }
+
+  claim succeeds and result
+
+  var a = tracker, b = tracker
+  a.feed(clean, present)
+  b.feed(dirty, present)
+  spec width = tracker.sensor_count()
+  prove identical(
+    plain.column(clean, present, sensor, width),
+    plain.column(dirty, present, sensor, width),
+  )
+  proof_only(identical(a.filter(sensor), b.filter(sensor)))
+}
+
+// The other sensors may differ in their number, settings, history and readings.
+pub fn other_sensors_have_no_effect(
+  take a: Tracker,
+  i: Size,
+  a_values: [F64],
+  a_present: [Bool],
+  take b: Tracker,
+  j: Size,
+  b_values: [F64],
+  b_present: [Bool],
+  rows: Size,
+) -> ProofOnly<Bool> {
+  require i < a.sensor_count(), j < b.sensor_count(), a.steps == b.steps
+  require a_values.size == rows * a.sensor_count(), a_present.size == a_values.size
+  require b_values.size == rows * b.sensor_count(), b_present.size == b_values.size
+  proved require identical(a.filter(i), b.filter(j))
+  proved require every row in 0..rows {
+    identical(a_values[row * a.sensor_count() + i], b_values[row * b.sensor_count() + j])
+      and a_present[row * a.sensor_count() + i] == b_present[row * b.sensor_count() + j]
+  }
+
+  claim succeeds and result
+
+  prove identical(
+    plain.column(a_values, a_present, i, a.sensor_count()),
+    plain.column(b_values, b_present, j, b.sensor_count()),
+  )
+  a.feed(a_values, a_present)
+  b.feed(b_values, b_present)
+  proof_only(identical(a.filter(i), b.filter(j)))
+}
+
+pub fn a_batch_can_be_split(
+  tracker: Tracker,
+  values: [F64],
+  present: [Bool],
+  rows: Size,
+  sensor: Size,
+) -> ProofOnly<Bool> {
+  require sensor < tracker.sensor_count(), values.size % tracker.sensor_count() == 0
+  require present.size == values.size, rows * tracker.sensor_count() <= values.size
+
+  claim succeeds and result
+
+  width = tracker.sensor_count()
+  cut = rows * width
+  var whole = tracker, split = tracker
+  whole.feed(values, present)
+  split.feed(values[..cut], present[..cut])
+  split.feed(values[cut..], present[cut..])
+
+  spec all = plain.column(values, present, sensor, width)
+  prove identical(plain.column(values[..cut], present[..cut], sensor, width), all[..rows])
+  prove identical(plain.column(values[cut..], present[cut..], sensor, width), all[rows..])
+  proof readings_can_be_split(tracker.filter(sensor), all, rows, tracker.steps)
+  proof_only(identical(whole.filter(sensor), split.filter(sensor)) and whole.steps == split.steps)
+}
+
+proof fn readings_can_be_split(filter: Filter, readings: [F64?], cut: Int, steps: Int) {
+  require 0 <= cut <= readings.size, 0 <= steps, steps + readings.size <= Size.largest()
+
+  claim identical(
+    plain.after_all(plain.after_all(filter, readings[..cut], steps), readings[cut..], steps + cut),
+    plain.after_all(filter, readings, steps),
+  )
+
+  if cut < readings.size {
+    readings_can_be_split(filter, readings[..readings.size - 1], cut, steps)
+  }
+}
+
+pub fn a_step_is_a_batch_of_one_row(
+  tracker: Tracker,
+  readings: [F64?],
+  values: [F64],
+  present: [Bool],
+  sensor: Size,
+) -> ProofOnly<Bool> {
+  require readings.size == tracker.sensor_count(), sensor < readings.size
+  require values.size == readings.size, present.size == readings.size
+  proved require identical(
+    readings[sensor],
+    if present[sensor] { some(values[sensor]) } else { none },
+  )
+
+  claim succeeds and result
+
+  var stepped = tracker, fed = tracker
+  stepped.step(readings)
+  fed.feed(values, present)
+  proof_only(identical(stepped.filter(sensor), fed.filter(sensor)) and stepped.steps == fed.steps)
+}
