@@ -5,10 +5,12 @@ set -e
 out=$(mktemp -d)
 trap 'rm -rf "$out"' EXIT
 
-stet build tests/full_size.stet -o "$out/widest"
-"$out/widest"
-stet build tests/full_size.stet --no-avx512 -o "$out/avx2"
-"$out/avx2"
+for program in full_size mixed; do
+  stet build "tests/$program.stet" -o "$out/widest"
+  "$out/widest"
+  stet build "tests/$program.stet" --no-avx512 -o "$out/avx2"
+  "$out/avx2"
+done
 
 stet build demo/main.stet -o "$out/demo"
 "$out/demo" > "$out/report"

@@ -2,7 +2,10 @@
 // bit, so don't share this arithmetic with the package, or change its order in just one of them.
 // Only claims and tests call it.
 import ../estimate { Band, Estimate }
-import ../model { Filter, Interval, Settings }
+import ../model { Interval, Settings }
+
+// Only the record is shared.
+pub type Filter = model.Filter
 
 const seconds_per_year = 365.25 * 86_400.0
 
