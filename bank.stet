@@ -56,6 +56,16 @@ pub type Bank {
 }
   where blocks.size == (size + lanes - 1) / lanes,
     min(blocks.size, 1) <= tunings.size <= blocks.size
+  claim @tunings.size == @blocks.size or @tunings[@tunings.size - 1].is_uniform()
+
+pub spec fn Tuning.is_uniform(self) -> Bool {
+  every k in 0..lanes {
+    identical(@range[k], @range[0])
+      and identical(@noise_variance[k], @noise_variance[0])
+      and identical(@tilt_wander_variance[k], @tilt_wander_variance[0])
+      and identical(@rate_wander_variance[k], @rate_wander_variance[0])
+  }
+}
 
 pub fn Bank.filled(size: Size, filter: Filter) -> Bank {
   claim result.size == size and every i in 0..size { identical(result.get(i), filter) }

@@ -56,11 +56,18 @@ pub data Filter {
 // It's only tested that the numbers stay finite, so this allows a NaN.
 pub spec fn Filter.is_sound(self, steps: Int) -> Bool {
   not (@tilt_variance < 0.0 or @covariance < 0.0 or @rate_variance < 0.0 or @determinant < 0.0)
+    and @range > 0.0
     and @noise_variance > 0.0
     and @tilt_wander_variance >= 0.0
     and @rate_wander_variance >= 0.0
     and 0 <= @last_heard <= steps
     and 0 <= @rejected <= steps
+}
+
+pub spec fn Filter.is_finite(self) -> Bool {
+  state = [@tilt, @rate, @tilt_variance, @covariance, @rate_variance, @determinant]
+  tuning = [@range, @noise_variance, @tilt_wander_variance, @rate_wander_variance]
+  state.all(x => x.is_finite()) and tuning.all(x => x.is_finite())
 }
 
 // Returns a filter that only knows that the tilt is somewhere in the sensor's range.

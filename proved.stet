@@ -168,3 +168,20 @@ pub fn a_step_is_a_batch_of_one_row(
   fed.feed(values, present)
   proof_only(identical(stepped.filter(sensor), fed.filter(sensor)) and stepped.steps == fed.steps)
 }
+
+// A save is only refused if some number wasn't finite, and it's tested that they all stay so.
+pub fn a_restored_tracker_is_the_same(tracker: Tracker) -> ProofOnly<Bool> {
+  claim result
+
+  sensors = tracker.sensor_count()
+  restored = Tracker.restore(tracker.save()) catch _ {
+    return proof_only(any i in 0..sensors { not tracker.filter(i).is_finite() })
+  }
+
+  proof_only(
+    restored.sensor_count() == sensors
+      and restored.steps == tracker.steps
+      and restored.interval == tracker.interval
+      and every i in 0..sensors { identical(restored.filter(i), tracker.filter(i)) }
+  )
+}

@@ -11,6 +11,8 @@ import crc
 import ./bank { Bank, Lane, lanes }
 import ./model { Filter, Interval }
 
+part proofs/snapshot
+
 const tag = "tilt v2\n"
 const header_size = 8 + 4 * 8
 
@@ -30,6 +32,13 @@ RestoreError is Shown {
 }
 
 pub fn encode(interval: Interval, steps: Size, filters: Bank) -> List<u8> {
+  claim if decode(result) returns found { found.is_of(interval, steps, filters) }
+  claim if every i in 0..filters.size {
+    filters.get(i).is_sound(steps) and filters.get(i).is_finite()
+  } {
+    decode(result) succeeds
+  }
+
   settings = min(filters.size, filters.tunings.size * lanes)
   size = header_size + 8 * (8 * filters.size + 4 * settings)
   var out = List.filled(size + 4, u8(0))
@@ -38,12 +47,26 @@ pub fn encode(interval: Interval, steps: Size, filters: Bank) -> List<u8> {
     out.store_le64(tag.size + 8 * i, u64(n))
   }
 
+  prove has_header(out[..header_size], interval, steps, filters.size, settings)
+  spec header = out[..header_size]
   write_columns(edit out[header_size..size], filters, settings)
+  prove out[..size][..header_size] == header
+  prove out[..size][header_size..] == out[header_size..size]
+  spec body = out[..size]
+  prove is_saved_in(body, interval, steps, filters)
   out.store_le32(size, crc.crc32(0, out[..size]))
+  prove out[..size] == body
+  prove has_checksum(out)
+  proof columns_read_back(out[..size], interval, steps, filters)
   out
 }
 
 simd fn write_columns(edit out: [u8], filters: Bank, settings: Size) {
+  proved require settings == min(filters.size, filters.tunings.size * lanes)
+  proved require out.size == 64 * filters.size + 32 * settings
+
+  claim has_columns(out, filters, settings)
+
   (blocks, tunings, size) = (filters.blocks[..], filters.tunings[..], 8 * filters.size)
   write_column(edit out.chunk(0, size), blocks, (block, k) => block.tilt[k].bits())
   write_column(edit out.chunk(1, size), blocks, (block, k) => block.rate[k].bits())
@@ -76,19 +99,40 @@ simd fn write_columns(edit out: [u8], filters: Bank, settings: Size) {
 inline fn write_column<T: Plain>(edit out: [u8], groups: [T], word: fn(T, Lane) -> u64) {
   require out.size <= groups.size * lanes * 8
 
+  claim every j in 0..out.size / 8 { out.load_le64(8 * j) == word(groups[j / lanes], j % lanes) }
+
   whole = out.size / (8 * lanes)
   for i in 0..whole {
+    invariant every j in 0..i * lanes { out.load_le64(8 * j) == word(groups[j / lanes], j % lanes) }
+
     var words = [u64(0); lanes]
     for k in 0..lanes { words[k] = word(groups[i], k) }
-    for k in 0..lanes { out.store_le64(8 * (i * lanes + k), words[k]) }
+    for k in 0..lanes {
+      invariant every j in 0..i * lanes + k {
+        out.load_le64(8 * j) == word(groups[j / lanes], j % lanes)
+      }
+
+      out.store_le64(8 * (i * lanes + k), words[k])
+    }
   }
 
   for k in 0..out.size / 8 % lanes {
+    invariant every j in 0..whole * lanes + k {
+      out.load_le64(8 * j) == word(groups[j / lanes], j % lanes)
+    }
+
     out.store_le64(8 * (whole * lanes + k), word(groups[whole], k))
   }
 }
 
 pub fn decode(saved: [u8]) -> Snapshot fails RestoreError {
+  claim if has_checksum(saved)
+      and saved[..saved.size - 4].starts_with(tag)
+      and read_columns(saved[..saved.size - 4]) is some(found) {
+    succeeds == every f in found.filters { f.is_sound(found.steps) and f.is_finite() }
+  }
+
+  claim if not has_checksum(saved) { fails :damaged }
   claim if succeeds {
     every f in result.filters { f.is_sound(result.steps) }
   }
@@ -113,30 +157,40 @@ fn read_columns(body: [u8]) -> Snapshot? {
   columns = body[header_size..]
   if columns.size % 8 != 0 or columns.size / 8 != 8 * sensors + 4 * settings { return none }
 
-  filters = List.filled_by(sensors, i => {
-    shared = 8 * sensors + min(i, settings - 1)
-    Filter {
-      tilt: float_at(columns, i),
-      rate: float_at(columns, sensors + i),
-      tilt_variance: float_at(columns, 2 * sensors + i),
-      covariance: float_at(columns, 3 * sensors + i),
-      rate_variance: float_at(columns, 4 * sensors + i),
-      determinant: float_at(columns, 5 * sensors + i),
-      last_heard: Int.wrap(columns.load_le64(8 * (6 * sensors + i))),
-      rejected: Int.wrap(columns.load_le64(8 * (7 * sensors + i))),
-      range: float_at(columns, shared),
-      noise_variance: float_at(columns, shared + settings),
-      tilt_wander_variance: float_at(columns, shared + 2 * settings),
-      rate_wander_variance: float_at(columns, shared + 3 * settings),
-    }
-  })
-
+  (states, tunings) = (columns[..64 * sensors], columns[64 * sensors..])
+  filters = List.filled_by(sensors, i => read_filter(states, tunings, i, sensors, settings))
   Snapshot { interval, steps, filters }
 }
 
-fn float_at(columns: [u8], word: Int) -> F64 { F64.from_bits(columns.load_le64(8 * word)) }
+fn read_filter(states: [u8], tunings: [u8], i: Int, sensors: Size, settings: Size) -> Filter {
+  require states.size == 64 * sensors, tunings.size == 32 * settings, 0 <= i < sensors, settings > 0
+
+  shared = min(i, settings - 1)
+  Filter {
+    tilt: F64.from_bits(word_at(states, 0, sensors, i)),
+    rate: F64.from_bits(word_at(states, 1, sensors, i)),
+    tilt_variance: F64.from_bits(word_at(states, 2, sensors, i)),
+    covariance: F64.from_bits(word_at(states, 3, sensors, i)),
+    rate_variance: F64.from_bits(word_at(states, 4, sensors, i)),
+    determinant: F64.from_bits(word_at(states, 5, sensors, i)),
+    last_heard: Int.wrap(word_at(states, 6, sensors, i)),
+    rejected: Int.wrap(word_at(states, 7, sensors, i)),
+    range: F64.from_bits(word_at(tunings, 0, settings, shared)),
+    noise_variance: F64.from_bits(word_at(tunings, 1, settings, shared)),
+    tilt_wander_variance: F64.from_bits(word_at(tunings, 2, settings, shared)),
+    rate_wander_variance: F64.from_bits(word_at(tunings, 3, settings, shared)),
+  }
+}
+
+inline fn word_at(columns: [u8], column: Size, height: Size, i: Int) -> u64 {
+  require 0 <= i < height, (column + 1) * 8 * height <= columns.size
+
+  columns.chunk(column, 8 * height).load_le64(8 * i)
+}
 
 fn is_plausible(f: Filter, steps: Size) -> Bool {
+  claim result == (f.is_sound(steps) and f.is_finite())
+
   spreads = [f.tilt_variance, f.covariance, f.rate_variance, f.determinant]
   wanders = [f.tilt_wander_variance, f.rate_wander_variance]
   [f.tilt, f.rate].all(x => x.is_finite())
