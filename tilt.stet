@@ -40,6 +40,7 @@ pub type Tracker {
   // The kept estimates are never stale.
   claim @readout.interval == @interval
   claim every i in 0..@bank.size { @readout.is_current(i, @bank.blocks, @steps) }
+  claim every method { @interval == old @interval }
 
 pub fn Tracker.new(
   sensors: Size,

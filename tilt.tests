@@ -187,6 +187,27 @@ test "a tracker can be restored whatever its settings" (
   expect restored.bits() == tracker.bits() and restored.estimate(0) == tracker.estimate(0)
 }
 
+fn small_tracker() -> Tracker {
+  var tracker = Tracker(1, interval: 6h)
+  _ = tracker.add_sensor(Settings { noise: 0.5, range: 20.0 })
+  tracker.step([4.0, 21.0])
+  tracker.step([4.25, -1.5])
+  tracker.step([4.5, none])
+  tracker
+}
+
+// The proof that a save reads back would still hold if the writer and the reader changed together.
+test "a save has the bytes that callers already hold" {
+  saved = codec.from_base64(concat([
+    "dGlsdCB2MgoA2HUHBQAAAAMAAAAAAAAAAgAAAAAAAAACAAAAAAAAAF5H2pIGABFAx1vkkyn89798WWNU",
+    "VY/4PipqjtbQKS6+v8HJlpFPaz+4Qdec5vrPP8QAWT/Ib58+vB9+r6V6nz78UoL812+fPlkJJQSZcJ8+",
+    "cdpeUJLTGj5llOmbkmt/PgMAAAAAAAAAAgAAAAAAAAAAAAAAAAAAAAEAAAAAAAAAAAAAAABAf0AAAAAA",
+    "AAA0QHwUrkfheoQ/AAAAAAAA0D8NPJ6Cl19yPg08noKXX3I+G9+35uZOVD0b37fm5k5UPbUi9Q4=",
+  ]))
+
+  expect saved == small_tracker().save()
+}
+
 test "a tracker that the first version saved is restored" {
   saved = codec.from_base64(concat([
     "g5oVpUsBnaIMPAIMCDUg5DK+QEFOO104nqCf9a63uw724l5H2pIGABFA4g08noKXX3I+4hvft+bmTlQ9",
@@ -195,11 +216,7 @@ test "a tracker that the first version saved is restored" {
     "AAAAAAAA0D8BAuK8H36vpXqfPuJZCSUEmXCfPuIAAAAAAAA0QBwA2HUHBQOkAVs+",
   ]))
 
-  var tracker = Tracker(1, interval: 6h)
-  _ = tracker.add_sensor(Settings { noise: 0.5, range: 20.0 })
-  tracker.step([4.0, 21.0])
-  tracker.step([4.25, -1.5])
-  tracker.step([4.5, none])
+  tracker = small_tracker()
   restored = Tracker.restore(saved else panic("it's base64"))
   expect restored.save() == tracker.save() and restored.estimate(1) == tracker.estimate(1)
 }
