@@ -80,12 +80,7 @@ pub fn Bank.of(filters: [Filter]) -> Bank {
 
   var bank = Bank {}
   bank.blocks.reserve_exact(filters.size.ceil_div(lanes))
-  for at, filter in filters {
-    invariant bank.size == at and every i in 0..at { identical(bank.get(i), filters[i]) }
-
-    bank.push(filter)
-  }
-
+  for filter in filters { bank.push(filter) }
   bank
 }
 
@@ -143,11 +138,11 @@ simd fn step_blocks(edit blocks: [Block], tunings: [Tuning], readings: [F64?], n
 
   var ring = [[missing; lanes]; ring_size]
   for i in 0..blocks.size + lead {
+    // The last `lead` blocks before `i` wait in the ring, and those before them have stepped.
     invariant every b in 0..max(i - lead, 0) {
       has_stepped(blocks[b], (old blocks)[b], tuning_of(tunings, b), readings, b, now)
     }
 
-    invariant every b in max(i - lead, 0)..blocks.size { identical(blocks[b], (old blocks)[b]) }
     invariant every b in max(i - lead, 0)..i { holds_words(ring[b % ring_size], readings, b) }
 
     at = i * lanes
@@ -173,12 +168,6 @@ simd fn step_blocks(edit blocks: [Block], tunings: [Tuning], readings: [F64?], n
       word = ring[ready % ring_size][k]
       values[k] = F64.from_bits(word)
       flags[k] = if word == missing { 0 } else { 1 }
-    }
-
-    prove every k in 0..lanes {
-      if ready * lanes + k < readings.size {
-        identical(plain.reading_of(values[k], flags[k] == 1), readings[ready * lanes + k])
-      }
     }
 
     blocks[ready].step(tuning_of(tunings, ready), values, flags, now)
@@ -263,14 +252,7 @@ simd fn feed_blocks(edit blocks: [Block], first: Size, tunings: [Tuning], batch:
       has_fed(blocks[b], (old blocks)[b], tunings, first + b, batch, row)
     }
 
-    spec before = blocks
-    prove row * batch.width + batch.width <= batch.values.size
     feed_row(edit blocks, first, tunings, batch, row)
-    prove every b in 0..blocks.size {
-      has_fed(blocks[b], (old blocks)[b], tunings, first + b, batch, row + 1)
-    } by {
-      one_more_row(blocks[b], before[b], (old blocks)[b], tunings, first + b, batch, row)
-    }
   }
 }
 
@@ -284,7 +266,6 @@ inline fn feed_row(edit blocks: [Block], first: Size, tunings: [Tuning], batch: 
 
   Batch { values, present, width, steps } = batch
   (start, now) = (row * width + first * lanes, steps + row + 1)
-  prove row * width + width <= values.size
 
   // Spare lanes run on into the next row, so only the end of the batch needs padding.
   whole = min(blocks.size, (values.size - start) / lanes)
@@ -292,8 +273,6 @@ inline fn feed_row(edit blocks: [Block], first: Size, tunings: [Tuning], batch: 
     invariant every b in 0..i {
       has_taken_row(blocks[b], (old blocks)[b], tunings, first + b, batch, row)
     }
-
-    invariant every b in i..blocks.size { identical(blocks[b], (old blocks)[b]) }
 
     at = start + i * lanes
     values.prefetch(at + rows_ahead * width)

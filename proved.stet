@@ -1,5 +1,5 @@
 // The rules that compare calls, proved of the real Tracker. Nothing runs this.
-// None of their claims names the plain version, so a slip in that can't hide a breach of one.
+// They're stated without the plain version, so a slip in that can't hide a breach of one.
 import ./model { Filter }
 import ./tests/plain
 import ./tilt { Tracker }
@@ -37,9 +37,6 @@ proof fn a_gap_never_narrows_a_band(f: Filter, steps: Size) {
   claim not (after.tilt_variance < f.tilt_variance or after.rate_variance < f.rate_variance)
 
   spec covariance = f.covariance + f.rate_variance
-  prove not (covariance < 0.0)
-  never_less(f.tilt_variance, f.tilt_variance, f.covariance)
-  never_less(f.tilt_variance, f.tilt_variance + f.covariance, covariance)
   never_less(f.tilt_variance, f.tilt_variance + f.covariance + covariance, f.tilt_wander_variance)
   never_less(f.rate_variance, f.rate_variance, f.rate_wander_variance)
 }
@@ -68,11 +65,6 @@ pub fn junk_has_no_effect(
   var a = tracker, b = tracker
   a.feed(clean, present)
   b.feed(dirty, present)
-  spec width = tracker.sensor_count()
-  prove identical(
-    plain.column(clean, present, sensor, width),
-    plain.column(dirty, present, sensor, width),
-  )
   proof_only(identical(a.filter(sensor), b.filter(sensor)))
 }
 

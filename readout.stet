@@ -137,8 +137,7 @@ pub simd fn Readout.update(edit self, blocks: [Block], now: Size) {
   // The roots are started a block ahead, so that the rest doesn't wait for them.
   var roots = Roots.of(blocks[0])
   for i in 0..last {
-    invariant @size() == old @size() and @interval == old @interval
-    invariant roots.are_of(blocks[i])
+    invariant roots.are_of(blocks[i])  // They were started in the pass before.
     invariant every j in 0..@size() {
       if j < i * lanes or j >= last * lanes { @is_current(j, blocks, now) }
     }

@@ -51,11 +51,9 @@ pub fn encode(interval: Interval, steps: Size, filters: Bank) -> List<u8> {
   spec header = out[..header_size]
   write_columns(edit out[header_size..size], filters, settings)
   prove out[..size][..header_size] == header
-  prove out[..size][header_size..] == out[header_size..size]
   spec body = out[..size]
   prove is_saved_in(body, interval, steps, filters)
   out.store_le32(size, crc.crc32(0, out[..size]))
-  prove out[..size] == body
   prove has_checksum(out)
   proof columns_read_back(out[..size], interval, steps, filters)
   out
@@ -103,8 +101,6 @@ inline fn write_column<T: Plain>(edit out: [u8], groups: [T], word: fn(T, Lane) 
 
   whole = out.size / (8 * lanes)
   for i in 0..whole {
-    invariant every j in 0..i * lanes { out.load_le64(8 * j) == word(groups[j / lanes], j % lanes) }
-
     var words = [u64(0); lanes]
     for k in 0..lanes { words[k] = word(groups[i], k) }
     for k in 0..lanes {

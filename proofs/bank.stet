@@ -89,21 +89,3 @@ spec fn Batch.column(self, sensor: Int) -> [F64?] {
 
   plain.column(@values, @present, sensor, @width)
 }
-
-proof fn one_more_row(
-  block: Block,
-  before: Block,
-  origin: Block,
-  tunings: [Tuning],
-  b: Size,
-  batch: Batch,
-  row: Size,
-) {
-  require tunings.size > 0, row < batch.rows()
-  require has_fed(before, origin, tunings, b, batch, row)
-  require has_taken_row(block, before, tunings, b, batch, row)
-
-  claim has_fed(block, origin, tunings, b, batch, row + 1)
-
-  prove row * batch.width + batch.width <= batch.values.size
-}

@@ -53,9 +53,4 @@ proof fn columns_read_back(body: [u8], interval: Interval, steps: Size, filters:
 
   claim body.starts_with(tag)
   claim read_columns(body) is some(found) and found.is_of(interval, steps, filters)
-
-  prove body.le_i64(tag.size) == interval.micros()
-  prove body.le_i64(tag.size + 8) == steps
-  prove body.le_i64(tag.size + 16) == filters.size
-  prove body.le_i64(tag.size + 24) == min(filters.size, filters.tunings.size * lanes)
 }
