@@ -145,6 +145,9 @@ simd fn step_blocks(edit blocks: [Block], tunings: [Tuning], readings: [F64?], n
 
     invariant every b in max(i - lead, 0)..i { holds_words(ring[b % ring_size], readings, b) }
 
+    // A block is untouched until it leaves the ring. Without this, the proof needs a long search.
+    invariant every b in max(i - lead, 0)..blocks.size { identical(blocks[b], (old blocks)[b]) }
+
     at = i * lanes
     if at + lanes <= readings.size {
       readings.prefetch(at + readings_ahead)
