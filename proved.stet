@@ -47,6 +47,45 @@ proof fn never_less(floor: F64, x: F64, more: F64) {
   claim not (x + more < floor)
 }
 
+// A tracker that ignored every reading would keep most of the other rules here.
+pub fn a_real_reading_is_used(tracker: Tracker, readings: [F64?], sensor: Size) -> ProofOnly<Bool> {
+  require readings.size == tracker.sensor_count(), sensor < readings.size
+  proved require readings[sensor] is some(x) and x.abs() <= tracker.filter(sensor).range
+
+  claim succeeds and result
+
+  var next = tracker
+  next.step(readings)
+  proof_only(
+    next.estimate(sensor) is some(found)
+      and found.silence == 0s
+      and next.rejected_count(sensor) == tracker.rejected_count(sensor)
+  )
+}
+
+pub fn an_unreal_reading_is_a_counted_gap(
+  tracker: Tracker,
+  readings: [F64?],
+  gaps: [F64?],
+  sensor: Size,
+) -> ProofOnly<Bool> {
+  require readings.size == tracker.sensor_count(), gaps.size == readings.size, sensor < gaps.size
+  require gaps[sensor] is none
+  proved require readings[sensor] is some(x)
+    and (x.is_nan() or x.abs() > tracker.filter(sensor).range)
+
+  claim succeeds and result
+
+  var given = tracker, missed = tracker
+  given.step(readings)
+  missed.step(gaps)
+  spec after_gap = missed.filter(sensor)
+  proof_only(
+    identical(Filter { ..given.filter(sensor), rejected: after_gap.rejected }, after_gap)
+      and given.rejected_count(sensor) == tracker.rejected_count(sensor) + 1
+  )
+}
+
 pub fn junk_has_no_effect(
   tracker: Tracker,
   clean: [F64],

@@ -191,7 +191,7 @@ pub inline fn Tracker.verdict(self, sensor: Int, limits: Alarm = Alarm {}) -> Ve
 pub fn Tracker.rejected_count(self, sensor: Int) -> Int {
   require 0 <= sensor < @sensor_count()
 
-  claim 0 <= result <= @steps
+  claim result == @filter(sensor).rejected and 0 <= result <= @steps
 
   @bank.get(sensor).rejected
 }
