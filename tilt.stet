@@ -104,7 +104,10 @@ pub fn Tracker.feed(edit self, values: [F64], present: [Bool]) fails WrongShape 
 
   claim succeeds == (is_whole_rows and present.size == values.size)
   claim if fails { identical(self, old self) }
-  claim if succeeds and sensors > 0 { @steps == old @steps + values.size / sensors }
+  claim if succeeds {
+    @steps == old @steps + (if sensors == 0 { 0 } else { values.size / sensors })
+  }
+
   claim @sensor_count() == sensors
   claim if succeeds {
     every i in 0..sensors {

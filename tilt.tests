@@ -131,6 +131,16 @@ test "readings that aren't whole rows are refused, and change nothing" {
   expect empty.feed([1.0], [true]) fails WrongShape { .. }
 }
 
+test "a tracker with no sensors still counts its rows and skips" {
+  var tracker = Tracker(0)
+  tracker.feed([], [])
+  expect tracker.steps == 0
+  tracker.step([])
+  expect tracker.steps == 1
+  tracker.skip(3)
+  expect tracker.steps == 4
+}
+
 test "the bands are as wide as the real errors, for walls that move as the settings say" {
   settings = Settings { noise: 0.2, tilt_wander: 0.05, rate_wander: 0.3, initial_rate_spread: 1.0 }
   (sensors, years) = (1000, 1.0 / 36.0)
