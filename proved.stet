@@ -2,7 +2,7 @@
 // They're stated without the plain version, so a slip in that can't hide a breach of one.
 import ./model { Filter }
 import ./tests/plain
-import ./tilt { Tracker }
+import ./tilt { Alarm, Tracker }
 
 pub fn a_gap_carries_the_prediction(
   tracker: Tracker,
@@ -198,6 +198,49 @@ pub fn a_step_is_a_batch_of_one_row(
   stepped.step(readings)
   fed.feed(values, present)
   proof_only(identical(stepped.filter(sensor), fed.filter(sensor)) and stepped.steps == fed.steps)
+}
+
+pub fn a_skip_is_a_batch_of_gaps(
+  tracker: Tracker,
+  values: [F64],
+  present: [Bool],
+  rows: Size,
+  sensor: Size,
+) -> ProofOnly<Bool> {
+  require sensor < tracker.sensor_count(), values.size == rows * tracker.sensor_count()
+  require present.size == values.size
+  proved require every flag in present { not flag }
+
+  claim succeeds and result
+
+  var skipped = tracker, fed = tracker
+  skipped.skip(rows)
+  fed.feed(values, present)
+  proof_only(identical(skipped.filter(sensor), fed.filter(sensor)) and skipped.steps == fed.steps)
+}
+
+// However sure of its wall a sensor was, it can't vouch for it once the logger's been off too long.
+pub fn no_wall_is_steady_after_a_long_outage(
+  take tracker: Tracker,
+  steps: Size,
+  limits: Alarm,
+  sensor: Size,
+) -> Bool {
+  require sensor < tracker.sensor_count(), tracker.interval * steps > limits.max_silence
+
+  claim result
+
+  proof an_outage_is_unheard(tracker.filter(sensor), steps, tracker.steps)
+  tracker.skip(steps)
+  tracker.verdict(sensor, limits) is not :steady
+}
+
+proof fn an_outage_is_unheard(filter: Filter, gaps: Size, steps: Size) {
+  claim if steps + gaps <= Size.largest() {
+    plain.after_all(filter, plain.outage(gaps), steps).last_heard == filter.last_heard
+  }
+
+  if gaps > 0 { an_outage_is_unheard(filter, gaps - 1, steps) }
 }
 
 // A save is only refused if some number wasn't finite, and it's tested that they all stay so.
