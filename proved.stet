@@ -259,3 +259,20 @@ pub fn a_restored_tracker_is_the_same(tracker: Tracker) -> ProofOnly<Bool> {
       and every i in 0..sensors { identical(restored.filter(i), tracker.filter(i)) }
   )
 }
+
+// The other claims only speak of calls that return. A count of steps stops at 2^56.
+pub fn no_readings_cause_a_panic(
+  edit tracker: Tracker,
+  readings: [F64?],
+  values: [F64],
+  present: [Bool],
+  gaps: Size,
+) {
+  require tracker.steps + 1 + values.size + gaps <= Size.largest()
+
+  claim never panics
+
+  tracker.step(readings) catch _ {}
+  tracker.feed(values, present) catch _ {}
+  tracker.skip(gaps)
+}

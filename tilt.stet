@@ -163,6 +163,7 @@ pub inline fn Tracker.estimate(self, sensor: Int) -> Estimate? {
   spec f = @filter(sensor)
   spec expected = plain.estimate(f, @steps, @interval)
 
+  claim never panics
   claim (result is none) == (expected is none)
   claim if result is some(e) and expected is some(p) {
     identical(e.tilt.value, p.tilt.value) and e.silence == p.silence
@@ -185,6 +186,7 @@ pub inline fn Tracker.verdict(self, sensor: Int, limits: Alarm = Alarm {}) -> Ve
 
   // So all that's claimed of an Alarm holds here, though the default one's verdicts are kept.
   claim result == limits.verdict(@estimate(sensor))
+  claim never panics
 
   @readout.verdict_by(limits, sensor)
 }
@@ -204,6 +206,8 @@ pub fn Tracker.save(self) -> List<u8> { snapshot.encode(@interval, @steps, @bank
 
 // Returns a tracker that goes on exactly as the one that was saved would have.
 pub fn Tracker.restore(saved: [u8]) -> Tracker fails RestoreError {
+  claim never panics
+
   state = snapshot.decode(saved)
   Tracker.of(Bank.of(state.filters), state.interval, state.steps)
 }
