@@ -25,3 +25,6 @@ test verdict_for {
 
 expect verdict_for(F64.nan(), 0s) == :unsure
 expect Alarm {}.verdict(none) == :silent
+
+// The claims hold whatever the defaults are, and README.md promises these.
+expect Alarm {} == Alarm { max_rate: 0.1, sigmas: 4.0, max_silence: 168h }
