@@ -74,16 +74,29 @@ That works through the demo's 21.9 million readings in three ways. The plain ver
 - A tracker takes 105 bytes for each sensor, and saves 64. Each is up to 32 more if the sensors' settings differ.
 
 ## What's proved, and what's tested
-Proved:
-- `step` and `feed` refuse exactly the input that has the wrong shape, and then change nothing. Otherwise the count of steps goes up by one for each row.
-- Given an estimate, an Alarm only says `steady` if the rate's whole band is within the limit and the silence isn't too long. It says `drifting` if the band lies wholly beyond the limit, and never if any of it is within. Working out the estimate and its band is only tested. With the default Alarm, a tracker uses a quicker copy of this rule, and it's only tested that the two agree.
+A sensor's *filter* is all that the tracker remembers of it, and its estimate is worked out from that. The *plain version*, in tests/plain.stet, runs one filter by itself. `stet prove --list-claims` lists the claims, and proved.stet has those that compare calls.
+
+Proved, for any number of sensors and any settings:
+- **The plain version's results.** A new sensor, and every sensor after `step`, `feed` or `skip`, has the plain version's filter to the last bit. Adding a sensor alters no other.
+- **Gaps.** With no reading, the tilt moves by the rate, the rate stays, and neither's variance shrinks. The junk in a gap has no effect on the filter.
+- **Readings.** One that's within range is used. A NaN, or one that's out of range, acts as a gap, and is counted.
+- **Neighbors.** A sensor's filter doesn't depend on the other sensors' number, settings or readings.
+- **Batches.** The filters are the same however the rows are split among `feed`, `step` and `skip`. `step` and `feed` refuse exactly the input that has the wrong shape, and then change nothing. Otherwise the count of steps goes up by one for each row.
+- **Estimates.** The kept estimates and verdicts are never stale, and a new method has to prove that too. Whether a sensor has an estimate, its tilt and its silence are the plain version's. For its rate and its two sigmas, see below.
+- **Verdicts.** With any Alarm, the default one included, `verdict` follows the table above for the estimate that `estimate` returns. No wall is steady after a `skip` that's longer than `max_silence`.
+- **Saving.** Restoring a save gives the same filters, interval and count of steps. It's refused only if a filter held a NaN or an infinity.
+- **No variance is ever negative.**
+- **No panics.** No readings make `step`, `feed` or `skip` panic, and no bytes make `restore` panic. Nor do `estimate` and `verdict`, for a sensor that exists.
+
+Where the proofs stop:
+- An estimate's rate and sigmas are proved to be the plain version's only if the quick square root and division in arithmetic.stet give the ordinary ones' bits whenever they say that they're sure. That's only tested. So the rules above on gaps, neighbors, batches and saving are proved outright of the filters, but rest on those tests for these three numbers.
+- A band is proved to hold its value, if that's finite and its sigma is a number of at least 0. How far it reaches is only tested.
+- The proofs are about the source, and take it as given that work shared among cores has a plain loop's result.
 
 Only tested:
-- The filters, estimates and verdicts agree to the last bit with the plain version in tests/plain.stet, for any mix of single rows, batches, skips, new sensors and restores. Optimized builds are compared with it after every row of the demo's data.
-- The quick square root and division in arithmetic.stet give the same bits as the ordinary ones.
-- Junk in a gap has no effect, and one sensor's readings never alter another's estimates.
+- Every number stays finite, with extreme settings and readings, and outages of up to 10,000 steps. `restore` takes any finite state that has a good checksum, so a hand-made save with huge numbers can overflow later.
 - The plain version agrees with the textbook's Kalman filter, and the bands match the real errors of simulated walls.
-- Extreme settings and readings leave every number finite, and no variance negative.
-- `restore` reads what this version and the first one saved, and refuses bytes with a flipped bit or a missing end.
+- The real vector instructions, with AVX-512 and without, agree with the plain version. test/full_size.sh compares them after every row of the demo's data, and on trackers that start with 0 to 515 sensors, with mixed and extreme settings, odd readings, added sensors, skips and restores.
+- A save keeps its layout, the first version's saves can be restored, and bytes with a flipped bit or a missing end are refused.
 
-Checked at run time: a sensor's number, and the ranges of the settings, where a mistake panics. For a setting from outside, `Amount.of(x)` and `PositiveAmount.of(x)` return none if it's out of range.
+Checked at run time, where a mistake panics: a sensor's number, the ranges of the settings, and that the count of steps stays within 2^56. For a setting from outside, `Amount.of(x)` and `PositiveAmount.of(x)` return none if it's out of range.
