@@ -246,3 +246,16 @@ test "in the first month, the defaults flag a fast drift and none of 500 still w
     }
   }
 }
+
+test "a save whose numbers would overflow is refused" {
+  good = Filter { ..Filter(Settings { tilt_wander: 0.0, rate_wander: 0.0 }, 1h), last_heard: 1 }
+  bad = each(
+    Filter { ..good, rate: 1e308 },
+    Filter { ..good, tilt_variance: 0.0, determinant: 1e307 },
+    Filter { ..good, rate_wander_variance: 1e160 },
+    Filter { ..good, tilt_variance: 0.0, rate_variance: 0.0, noise_variance: 5e-324 },
+  )
+
+  expect Tracker.restore(snapshot.encode(1h, 1, Bank.of([good]))) succeeds
+  expect Tracker.restore(snapshot.encode(1h, 1, Bank.of([bad]))) fails :not_a_tracker
+}
