@@ -18,4 +18,5 @@
 - A sensor's settings and the tracker's interval are fixed once they're given, and are saved with the state. An Alarm isn't saved.
 - State is saved in a second format, which the first version refuses as `not_a_tracker`. The first version's format can still be restored.
 - Settings go up to 1e12, and `noise`, `range` and `sigmas` are at least 1e-12, so that the variances can't overflow or vanish.
+- `restore` refuses, as `not_a_tracker`, a save whose numbers are far beyond any that a tracker can reach, even if its checksum is good.
 - A tracker with no sensors takes an empty batch as no steps, and an empty row as one.

@@ -84,7 +84,7 @@ Proved, for any number of sensors and any settings:
 - **Batches.** The filters are the same however the rows are split among `feed`, `step` and `skip`. `step` and `feed` refuse exactly the input that has the wrong shape, and then change nothing. Otherwise the count of steps goes up by one for each row.
 - **Estimates.** The kept estimates and verdicts are never stale, and a new method has to prove that too. Whether a sensor has an estimate, its tilt and its silence are the plain version's. For its rate and its two sigmas, see below.
 - **Verdicts.** With any Alarm, the default one included, `verdict` follows the table above for the estimate that `estimate` returns. No wall is steady after a `skip` that's longer than `max_silence`.
-- **Saving.** Restoring a save gives the same filters, interval and count of steps. It's refused only if a filter held a NaN or an infinity.
+- **Saving.** Restoring a save gives the same filters, interval and count of steps. It's refused only if a filter held a NaN, or a number beyond 1e100.
 - **No variance is ever negative.**
 - **No panics.** No readings make `step`, `feed` or `skip` panic, and no bytes make `restore` panic. Nor do `estimate` and `verdict`, for a sensor that exists.
 
@@ -94,7 +94,7 @@ Where the proofs stop:
 - The proofs are about the source, and take it as given that work shared among cores has a plain loop's result.
 
 Only tested:
-- Every number stays finite, with extreme settings and readings, and outages of up to 10,000 steps. `restore` takes any finite state that has a good checksum, so a hand-made save with huge numbers can overflow later.
+- Every number stays finite, and small enough to be restored, with extreme settings, readings and outages. The numbers of a hand-made save that `restore` takes stay finite too. Outages of up to 10,000 steps are stepped through, and longer ones, up to 2^56, are worked out by a formula.
 - The plain version agrees with the textbook's Kalman filter, and the bands match the real errors of simulated walls.
 - The real vector instructions, with AVX-512 and without, agree with the plain version. test/full_size.sh compares them after every row of the demo's data, and on trackers that start with 0 to 515 sensors, with mixed and extreme settings, odd readings, added sensors, skips and restores.
 - A save keeps its layout, the first version's saves can be restored, and bytes with a flipped bit or a missing end are refused.

@@ -52,22 +52,26 @@ pub data Filter {
   rate_wander_variance: F64,
 }
 
-// After any number of steps, no variance is negative, and no count is beyond the steps.
-// It's only tested that the numbers stay finite, so this allows a NaN.
+// After any number of steps, no variance is negative, the settings' numbers are about as limited as
+// Settings are, and no count is beyond the steps. This allows a NaN, which `is_bounded` doesn't.
 pub spec fn Filter.is_sound(self, steps: Int) -> Bool {
   not (@tilt_variance < 0.0 or @covariance < 0.0 or @rate_variance < 0.0 or @determinant < 0.0)
-    and @range > 0.0
-    and @noise_variance > 0.0
-    and @tilt_wander_variance >= 0.0
-    and @rate_wander_variance >= 0.0
+    and 1e-12 <= @range <= 1e12
+    and 1e-25 <= @noise_variance <= 1e25
+    and 0.0 <= @tilt_wander_variance <= 1e40
+    and 0.0 <= @rate_wander_variance <= 1e40
     and 0 <= @last_heard <= steps
     and 0 <= @rejected <= steps
 }
 
-pub spec fn Filter.is_finite(self) -> Bool {
-  state = [@tilt, @rate, @tilt_variance, @covariance, @rate_variance, @determinant]
-  tuning = [@range, @noise_variance, @tilt_wander_variance, @rate_wander_variance]
-  state.all(x => x.is_finite()) and tuning.all(x => x.is_finite())
+// The most extreme settings take a variance to 1e88 in 2^56 steps, and the determinant to 1e142.
+// It's tested that no filter gets from its settings to these, or from these to an overflow.
+pub const max_state = 1e100
+pub const max_determinant = 1e150
+
+pub spec fn Filter.is_bounded(self) -> Bool {
+  state = [@tilt, @rate, @tilt_variance, @covariance, @rate_variance]
+  state.all(x => x.abs() <= max_state) and @determinant.abs() <= max_determinant
 }
 
 // Returns a filter that only knows that the tilt is somewhere in the sensor's range.

@@ -118,3 +118,47 @@ test "whatever restore takes stays finite" (seed: u32) {
     for (filter, now) in any_future(edit rng, start, 1) { expect_finite(filter, now, interval) }
   }
 }
+
+// Refusing one of these would lose a real building's history.
+fn expect_restorable(filter: Filter, now: Size, interval: Interval) {
+  expect can_restore(filter, now, interval)
+  expect_finite(filter, now, interval)
+}
+
+test "the most extreme settings can be restored after the longest outage" {
+  settings = Settings {
+    noise: each(1e-12, 1e12),
+    range: each(1e-12, 1e12),
+    tilt_wander: each(0.0, 1e12),
+    rate_wander: each(0.0, 1e12),
+    initial_rate_spread: each(0.0, 1e12),
+  }
+
+  for interval in intervals {
+    filter = after_outage(plain.new_filter(settings, interval), Size.largest())
+    expect_restorable(filter, Size.largest(), interval)
+  }
+}
+
+// Returns a setting at either end of its range, or of any size between.
+fn any_amount(edit rng: Rng, least: F64) -> F64 {
+  sizes = [0.0, 1e12, 1e12 * F64(10).pow(-24.0 * rng.float()), F64(10).pow(-170.0 * rng.float())]
+  max(sizes[rng.below(sizes.size)], least)
+}
+
+test "whatever settings, readings and outages lead to can be restored" (seed: u32) {
+  var rng = random.new(seed)
+  settings = Settings {
+    noise: any_amount(edit rng, 1e-12),
+    range: any_amount(edit rng, 1e-12),
+    tilt_wander: any_amount(edit rng, 0.0),
+    rate_wander: any_amount(edit rng, 0.0),
+    initial_rate_spread: any_amount(edit rng, 0.0),
+  }
+
+  for interval in intervals {
+    for (filter, now) in any_future(edit rng, plain.new_filter(settings, interval), 0) {
+      expect_restorable(filter, now, interval)
+    }
+  }
+}

@@ -243,13 +243,13 @@ proof fn an_outage_is_unheard(filter: Filter, gaps: Size, steps: Size) {
   if gaps > 0 { an_outage_is_unheard(filter, gaps - 1, steps) }
 }
 
-// A save is only refused if some number wasn't finite, and it's tested that they all stay so.
+// A save is only refused if some number was a NaN or vast, and it's tested that none becomes so.
 pub fn a_restored_tracker_is_the_same(tracker: Tracker) -> ProofOnly<Bool> {
   claim result
 
   sensors = tracker.sensor_count()
   restored = Tracker.restore(tracker.save()) catch _ {
-    return proof_only(any i in 0..sensors { not tracker.filter(i).is_finite() })
+    return proof_only(any i in 0..sensors { not tracker.filter(i).is_bounded() })
   }
 
   proof_only(

@@ -34,7 +34,7 @@ RestoreError is Shown {
 pub fn encode(interval: Interval, steps: Size, filters: Bank) -> List<u8> {
   claim if decode(result) returns found { found.is_of(interval, steps, filters) }
   claim if every i in 0..filters.size {
-    filters.get(i).is_sound(steps) and filters.get(i).is_finite()
+    filters.get(i).is_sound(steps) and filters.get(i).is_bounded()
   } {
     decode(result) succeeds
   }
@@ -125,7 +125,7 @@ pub fn decode(saved: [u8]) -> Snapshot fails RestoreError {
   claim if has_checksum(saved)
       and saved[..saved.size - 4].starts_with(tag)
       and read_columns(saved[..saved.size - 4]) is some(found) {
-    succeeds == every f in found.filters { f.is_sound(found.steps) and f.is_finite() }
+    succeeds == every f in found.filters { f.is_sound(found.steps) and f.is_bounded() }
   }
 
   claim if not has_checksum(saved) { fails :damaged }
@@ -184,14 +184,16 @@ inline fn word_at(columns: [u8], column: Size, height: Size, i: Int) -> u64 {
   columns.chunk(column, 8 * height).load_le64(8 * i)
 }
 
+// A checksum doesn't show that a tracker wrote the bytes, and an absurd number would overflow
+// later.
 fn is_plausible(f: Filter, steps: Size) -> Bool {
-  claim result == (f.is_sound(steps) and f.is_finite())
+  claim result == (f.is_sound(steps) and f.is_bounded())
 
-  spreads = [f.tilt_variance, f.covariance, f.rate_variance, f.determinant]
-  wanders = [f.tilt_wander_variance, f.rate_wander_variance]
-  [f.tilt, f.rate].all(x => x.is_finite())
-    and spreads.all(x => 0.0 <= x < F64.infinity())
-    and wanders.all(x => 0.0 <= x < F64.infinity())
-    and [f.range, f.noise_variance].all(x => 0.0 < x < F64.infinity())
+  [f.tilt, f.rate].all(x => x.abs() <= model.max_state)
+    and [f.tilt_variance, f.covariance, f.rate_variance].all(x => 0.0 <= x <= model.max_state)
+    and 0.0 <= f.determinant <= model.max_determinant
+    and 1e-12 <= f.range <= 1e12
+    and 1e-25 <= f.noise_variance <= 1e25
+    and [f.tilt_wander_variance, f.rate_wander_variance].all(x => 0.0 <= x <= 1e40)
     and [f.last_heard, f.rejected].all(n => 0 <= n <= steps)
 }
