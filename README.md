@@ -86,7 +86,7 @@ Proved, for any number of sensors and any settings:
 - **Verdicts.** With any Alarm, the default one included, `verdict` follows the table above for the estimate that `estimate` returns. No wall is steady after a `skip` that's longer than `max_silence`.
 - **Saving.** Restoring a save gives the same filters, interval and count of steps. It's refused only if a filter held a NaN, or a number beyond 1e100.
 - **No variance is ever negative.**
-- **No panics.** No readings make `step`, `feed` or `skip` panic, and no bytes make `restore` panic. Nor do `estimate` and `verdict`, for a sensor that exists.
+- **No panics.** No readings make `step`, `feed` or `skip` panic within 2^56 steps, and no bytes make `restore` panic. Nor does making a tracker, adding a sensor or saving, while memory lasts, nor `estimate`, `verdict` or `rejected_count`, for a sensor that exists.
 
 Where the proofs stop:
 - An estimate's rate and sigmas are proved to be the plain version's only if the quick square root and division in arithmetic.stet give the ordinary ones' bits whenever they say that they're sure. That's only tested. So the rules above on gaps, neighbors, batches and saving are proved outright of the filters, but rest on those tests for these three numbers.

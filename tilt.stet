@@ -47,6 +47,7 @@ pub fn Tracker.new(
   settings: Settings = Settings {},
   interval: Interval = 1h,
 ) -> Tracker {
+  claim never panics
   claim result.sensor_count() == sensors and result.interval == interval and result.steps == 0
   claim every i in 0..sensors {
     identical(result.filter(i), plain.new_filter(settings, interval))
@@ -69,6 +70,7 @@ pub fn Tracker.add_sensor(edit self, settings: Settings = Settings {}) -> Int {
   claim result == old @sensor_count() and @sensor_count() == result + 1 and @steps == old @steps
   claim identical(@filter(result), plain.new_filter(settings, @interval))
   claim every i in 0..result { identical(@filter(i), (old self).filter(i)) }
+  claim never panics
 
   @bank.push(Filter(settings, @interval))
   @readout.grow_to(@bank.blocks.size * lanes)
@@ -197,12 +199,17 @@ pub fn Tracker.rejected_count(self, sensor: Int) -> Int {
   require 0 <= sensor < @sensor_count()
 
   claim result == @filter(sensor).rejected and 0 <= result <= @steps
+  claim never panics
 
   @bank.get(sensor).rejected
 }
 
 // Returns the whole state, settings included, for the caller to keep wherever it likes.
-pub fn Tracker.save(self) -> List<u8> { snapshot.encode(@interval, @steps, @bank) }
+pub fn Tracker.save(self) -> List<u8> {
+  claim never panics
+
+  snapshot.encode(@interval, @steps, @bank)
+}
 
 // Returns a tracker that goes on exactly as the one that was saved would have.
 pub fn Tracker.restore(saved: [u8]) -> Tracker fails RestoreError {
