@@ -84,7 +84,7 @@ Proved, for any number of sensors and any settings:
 - **Batches.** The filters are the same however the rows are split among `feed`, `step` and `skip`. `step` and `feed` refuse exactly the input that has the wrong shape, and then change nothing. Otherwise the count of steps goes up by one for each row.
 - **Estimates.** The kept estimates and verdicts are never stale, and a new method has to prove that too. Whether a sensor has an estimate, its tilt and its silence are the plain version's. For its rate and its two sigmas, see below.
 - **Verdicts.** With any Alarm, the default one included, `verdict` follows the table above for the estimate that `estimate` returns. No wall is steady after a `skip` that's longer than `max_silence`.
-- **Saving.** Restoring a save gives the same filters, interval and count of steps. It's refused only if a filter held a NaN, or a number beyond 1e100.
+- **Saving.** Restoring a save gives the same filters, interval and count of steps. It's refused only if a filter held a NaN, or a number beyond 1e100. Bytes are refused as `damaged` just when their checksum is wrong or missing.
 - **No variance is ever negative.**
 - **No panics.** No readings make `step`, `feed` or `skip` panic within 2^56 steps, and no bytes make `restore` panic. Nor does making a tracker, adding a sensor or saving, while memory lasts, nor `estimate`, `verdict` or `rejected_count`, for a sensor that exists.
 

@@ -128,7 +128,7 @@ pub fn decode(saved: [u8]) -> Snapshot fails RestoreError {
     succeeds == every f in found.filters { f.is_sound(found.steps) and f.is_bounded() }
   }
 
-  claim if not has_checksum(saved) { fails :damaged }
+  claim (fails :damaged) == not has_checksum(saved)
   claim if succeeds {
     every f in result.filters { f.is_sound(result.steps) }
   }

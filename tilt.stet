@@ -213,6 +213,7 @@ pub fn Tracker.save(self) -> List<u8> {
 
 // Returns a tracker that goes on exactly as the one that was saved would have.
 pub fn Tracker.restore(saved: [u8]) -> Tracker fails RestoreError {
+  claim (fails :damaged) == not snapshot.has_checksum(saved)
   claim never panics
 
   state = snapshot.decode(saved)

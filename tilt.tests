@@ -259,3 +259,8 @@ test "a save whose numbers would overflow is refused" {
   expect Tracker.restore(snapshot.encode(1h, 1, Bank.of([good]))) succeeds
   expect Tracker.restore(snapshot.encode(1h, 1, Bank.of([bad]))) fails :not_a_tracker
 }
+
+test "an empty or cut-off save is refused as damaged" {
+  saved = small_tracker().save()
+  expect Tracker.restore(saved[..each(0, 3, 100, saved.size - 1)]) fails :damaged
+}

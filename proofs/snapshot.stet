@@ -1,7 +1,7 @@
 // Shows that what `encode` writes, `decode` reads back.
 part of snapshot
 
-spec fn has_checksum(saved: [u8]) -> Bool {
+pub spec fn has_checksum(saved: [u8]) -> Bool {
   4 <= saved.size <= Size.max_items()
     and saved.le32(saved.size - 4) == crc.crc32(0, saved[..saved.size - 4])
 }
