@@ -72,6 +72,22 @@ test "a root that's sure has the bits of sqrt" (seed: u32) {
   }
 }
 
+// An odd m of 54 bits is halfway between two floats. If its square is just a small k away from a
+// multiple of 2^54, that multiple's root misses m by as little as any root can.
+test "a root that's all but halfway between two floats is right if it's sure" {
+  for k in -3999..4000 by 8 {
+    var root = u64(1)
+    for bit in 3..57 {
+      if ((root *% root -% u64.wrap(k)) >> bit) & 1 == 1 { root += u64(1) << (bit - 1) }
+    }
+
+    for low_bits in [root, 0 -% root] {
+      m = i128((low_bits % (1 << 53)) | (1 << 53))
+      expect is_root_right(F64(Int((m * m - k) / (1 << 54))))
+    }
+  }
+}
+
 test "the roots next to powers of two, and of odd values, are right if they're sure" {
   for x in [0.0, -0.0, -1.0, F64.nan(), F64.infinity(), F64.max_value()] { expect is_root_right(x) }
   for exponent in -1074..=1023 {
