@@ -2,7 +2,9 @@
 
 ## Open questions
 - SPEC.md doesn't say what to do with a reading that's marked present but can't be real, such as a NaN. It's treated as missing, and counted. Refusing its batch would let one broken sensor hold back the estimates of all the others.
-- SPEC.md speaks of daily noise, but not of seasons. The filter follows a tilt and a rate, so a wall that sways with the seasons can be flagged as drifting, unless the caller corrects the readings for temperature first.
+- SPEC.md speaks of daily noise, but not of seasons. The filter follows a tilt and a rate, so a wall that sways with the seasons can be flagged as drifting, unless the caller corrects the readings for temperature first. With the defaults, a yearly sway of 0.1 mm/m each way is flagged nearly half the time. The alternative is a seasonal term in each filter.
+- Should a sudden move be flagged at once? SPEC.md only speaks of slow leaning, so it isn't. With the defaults, a wall that jumps by 0.5 mm/m stays `steady` for 13 hours, and is flagged after five days. One that jumps out of its sensor's range stays `steady` for a week, and is then `silent`. Equally, one junk reading of 400 is believed, and flags a still wall for six weeks. The alternative is a verdict for readings that are far from the prediction.
+- Should the defaults depend on the interval? They don't, so a wall that's read weekly is never `steady` by them.
 
 ## Rules that must always hold
 1. When a reading is missing, its sensor's prediction is carried forward, and the junk in the gap has no effect.

@@ -42,7 +42,7 @@ Each row is one interval after the last, so give a step to every interval, even 
 | `rate_wander` | 0.03 | The same for a year's change in the rate. More reacts sooner, with wider bands |
 | `initial_rate_spread` | 1 | The same for the yearly rate, before any reading |
 
-A band reaches four standard deviations each way, or as many as you pass to `low` and `high`. It's only as honest as the settings. The filter averages out a daily swing, but takes a seasonal one for drift, so correct the readings for temperature first.
+A band reaches four standard deviations each way, or as many as you pass to `low` and `high`. It's only as honest as the settings. The filter averages out a daily swing of up to a few times `noise`, but takes a seasonal one for drift, so correct the readings for temperature first. It expects slow change: after a sudden move, the estimate lags for days, and its band doesn't widen.
 
 `verdict(sensor, Alarm { max_rate: 0.1, sigmas: 4.0, max_silence: 168h })`, whose defaults those are, returns the first of these that fits:
 
@@ -52,6 +52,8 @@ A band reaches four standard deviations each way, or as many as you pass to `low
 | `silent` | The sensor has had no usable reading for over `max_silence`, or ever |
 | `steady` | The whole band is within `max_rate` |
 | `unsure` | The band straddles the limit, as it does for the first few months |
+
+The defaults suit hourly readings. With daily ones, most still walls stay `unsure` for good, and with weekly ones all do, unless you raise `max_rate` or lower `rate_wander`.
 
 ## The demo
     stet build demo/main.stet -o tmp/demo && tmp/demo
@@ -79,7 +81,7 @@ A sensor's *filter* is all that the tracker remembers of it, and its estimate is
 Proved, for any number of sensors and any settings:
 - **The plain version's results.** A new sensor, and every sensor after `step`, `feed` or `skip`, has the plain version's filter to the last bit. Adding a sensor alters no other.
 - **Gaps.** With no reading, the tilt moves by the rate, the rate stays, and neither's variance shrinks. The junk in a gap has no effect on the filter.
-- **Readings.** One that's within range is used. A NaN, or one that's out of range, acts as a gap, and is counted.
+- **Readings.** One that's within range is used, as the plain version uses it, and ends the sensor's silence. A NaN, or one that's out of range, acts as a gap, and is counted.
 - **Neighbors.** A sensor's filter doesn't depend on the other sensors' number, settings or readings.
 - **Batches.** The filters are the same however the rows are split among `feed`, `step` and `skip`. `step` and `feed` refuse exactly the input that has the wrong shape, and then change nothing. Otherwise the count of steps goes up by one for each row.
 - **Estimates.** The kept estimates and verdicts are never stale, and a new method has to prove that too. Whether a sensor has an estimate, its tilt and its silence are the plain version's. For its rate and its two sigmas, see below.
