@@ -1,0 +1,28 @@
+// What a caller sees when a sensor gives junk, or its wall moves suddenly.
+import tilt { Settings, Tracker, Verdict }
+
+// Returns a tracker of one sensor, which has read exactly 0 every hour for two years.
+fn still_wall(settings: Settings = Settings {}) -> Tracker {
+  var tracker = Tracker(1, settings)
+  tracker.feed(List.filled(17_532, 0.0), List.filled(17_532, true))
+  expect tracker.verdict(0) == :steady
+  tracker
+}
+
+// Takes a step for each reading, and returns the verdict after each.
+fn verdicts(edit wall: Tracker, readings: [F64?]) -> List<Verdict> {
+  var found = List<Verdict>()
+  for reading in readings {
+    wall.step([reading])
+    found.push(wall.verdict(0))
+  }
+
+  found
+}
+
+test "a wall that reads beyond its range is unsure, and then silent" {
+  var wall = still_wall()
+  expect verdicts(edit wall, List.filled(168, some(600.0))) == List.filled(168, Verdict.unsure)
+  expect verdicts(edit wall, List.filled(32, some(600.0))) == List.filled(32, Verdict.silent)
+  expect wall.rejected_count(0) == 200
+}
