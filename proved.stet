@@ -243,6 +243,28 @@ proof fn an_outage_is_unheard(filter: Filter, gaps: Size, steps: Size) {
   if gaps > 0 { an_outage_is_unheard(filter, gaps - 1, steps) }
 }
 
+// A sensor whose reading was thrown away, for whatever reason, can't vouch for its wall until it
+// gives another.
+pub fn no_wall_is_steady_after_a_rejected_reading(
+  take tracker: Tracker,
+  readings: [F64?],
+  gaps: Size,
+  limits: Alarm,
+  sensor: Size,
+) -> Bool {
+  require readings.size == tracker.sensor_count(), sensor < readings.size
+
+  claim succeeds and result
+
+  before = tracker.rejected_count(sensor)
+  tracker.step(readings)
+  if tracker.rejected_count(sensor) == before { return true }
+
+  proof an_outage_is_unheard(tracker.filter(sensor), gaps, tracker.steps)
+  tracker.skip(gaps)
+  tracker.verdict(sensor, limits) is not :steady
+}
+
 // A save is only refused if some number was a NaN or vast, and it's tested that none becomes so.
 pub fn a_restored_tracker_is_the_same(tracker: Tracker) -> ProofOnly<Bool> {
   claim result
