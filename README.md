@@ -50,8 +50,8 @@ A band reaches four standard deviations each way, or as many as you pass to `low
 |-|-|
 | `drifting` | The rate's whole band is beyond `max_rate`, in either direction |
 | `silent` | The sensor has had no usable reading for over `max_silence`, or ever |
-| `steady` | The whole band is within `max_rate` |
-| `unsure` | The band straddles the limit, as it does for the first few months |
+| `steady` | The whole band is within `max_rate`, and the latest present reading wasn't rejected |
+| `unsure` | The band straddles the limit, as it does for the first few months, or that reading was rejected |
 
 The defaults suit hourly readings. With daily ones, most still walls stay `unsure` for good, and with weekly ones all do, unless you raise `max_rate` or lower `rate_wander`.
 

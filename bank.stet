@@ -1,5 +1,6 @@
 // Holds many filters side by side, one in each lane, and steps them all together.
 import ./model { Filter }
+import ./status { Status, StatusWord, rejected_bit }
 import ./tests/plain
 
 part proofs/bank
@@ -34,6 +35,7 @@ pub data Block {
   determinant: [F64; lanes],
   last_heard: [Size; lanes],
   rejected: [Int; lanes],
+  status: [StatusWord; lanes],
 }
 
 // Their other fields, which come from the settings.
@@ -104,6 +106,12 @@ pub fn Bank.get(self, i: Int) -> Filter {
   require 0 <= i < @size
 
   @blocks[i / lanes].get(tuning_of(@tunings, i / lanes), i % lanes)
+}
+
+pub inline fn Bank.status(self, i: Int) -> Status {
+  require 0 <= i < @size
+
+  Status.of(@blocks[i / lanes].status[i % lanes])
 }
 
 pub fn Bank.filters(self) -> List<Filter> { List.filled_by(@size, i => @get(i)) }
@@ -353,6 +361,7 @@ inline fn Block.step(edit self, tuning: Tuning, values: [F64], flags: [Int; lane
     @covariance[k] = covariance * shrink
     @determinant[k] = determinant * shrink
     @last_heard[k] = if is_used { now } else { @last_heard[k] }
+    @status[k] = if is_used { 0 } else { @status[k] | (flags[k] * rejected_bit) }
 
     // This never wraps, since it's at most the number of steps.
     @rejected[k] = @rejected[k] +% (if is_used { 0 } else { flags[k] })
@@ -375,6 +384,7 @@ fn Block.of(filter: Filter) -> Block {
     determinant: [filter.determinant; lanes],
     last_heard: [Size(filter.last_heard); lanes],
     rejected: [filter.rejected; lanes],
+    status: [filter.status.word(); lanes],
   }
 }
 
@@ -388,6 +398,7 @@ pub inline fn Block.get(self, tuning: Tuning, k: Lane) -> Filter {
     determinant: @determinant[k],
     last_heard: @last_heard[k],
     rejected: @rejected[k],
+    status: Status.of(@status[k]),
     range: tuning.range[k],
     noise_variance: tuning.noise_variance[k],
     tilt_wander_variance: tuning.tilt_wander_variance[k],
@@ -404,6 +415,7 @@ fn Block.set(edit self, k: Lane, filter: Filter) {
   @determinant[k] = filter.determinant
   @last_heard[k] = filter.last_heard
   @rejected[k] = filter.rejected
+  @status[k] = filter.status.word()
 }
 
 fn Tuning.of(filter: Filter) -> Tuning {

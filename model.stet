@@ -2,6 +2,7 @@
 //
 // Each wall has a tilt and a rate. In each step the tilt moves by the rate, both wander a little at
 // random, and the sensor may report the tilt plus noise.
+import ./status { Status }
 import ./tests/plain
 
 // The bounds on these two keep every product of variances far inside an F64's range, however long
@@ -30,7 +31,8 @@ pub data Settings {
   initial_rate_spread: Amount = 1.0,
 }
 
-// One sensor's Kalman filter. Its unit of time is the step.
+// One sensor's Kalman filter. Its unit of time is the step. The fields that have defaults are
+// missing from older saves.
 pub data Filter {
   tilt: F64,
   rate: F64,
@@ -44,6 +46,7 @@ pub data Filter {
   last_heard: Int,
   // How many readings were marked present but were out of range, or not numbers.
   rejected: Int,
+  status: Status = Status {},
 
   // These come from the settings, and never change.
   range: F64,

@@ -26,6 +26,7 @@ pub fn a_gap_carries_the_prediction(
         or after.rate_variance < before.rate_variance)
       and after.last_heard == before.last_heard
       and after.rejected == before.rejected
+      and after.status == before.status
   )
 }
 
@@ -81,8 +82,10 @@ pub fn an_unreal_reading_is_a_counted_gap(
   missed.step(gaps)
   spec after_gap = missed.filter(sensor)
   proof_only(
-    identical(Filter { ..given.filter(sensor), rejected: after_gap.rejected }, after_gap)
-      and given.rejected_count(sensor) == tracker.rejected_count(sensor) + 1
+    identical(
+      Filter { ..given.filter(sensor), rejected: after_gap.rejected, status: after_gap.status },
+      after_gap,
+    ) and given.rejected_count(sensor) == tracker.rejected_count(sensor) + 1
   )
 }
 
@@ -238,6 +241,7 @@ pub fn no_wall_is_steady_after_a_long_outage(
 proof fn an_outage_is_unheard(filter: Filter, gaps: Size, steps: Size) {
   claim if steps + gaps <= Size.largest() {
     plain.after_all(filter, plain.outage(gaps), steps).last_heard == filter.last_heard
+      and plain.after_all(filter, plain.outage(gaps), steps).status == filter.status
   }
 
   if gaps > 0 { an_outage_is_unheard(filter, gaps - 1, steps) }

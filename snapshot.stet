@@ -1,6 +1,6 @@
 // A tracker's state as bytes. After a tag, they're all little-endian words of 64 bits:
 // - the interval in microseconds, and the counts of steps, sensors and settings
-// - a column for each of the first eight fields of a Filter, with a word for each sensor
+// - a column for each of the first nine fields of a Filter, with a word for each sensor
 // - a column for each of the other four, with a word for each of the settings. Any sensors beyond
 //   those have the same settings as the last of them.
 //
@@ -10,13 +10,20 @@ import bytes { Bytes }
 import crc
 import ./bank { Bank, Lane, lanes }
 import ./model { Filter, Interval }
+import ./status { Status, StatusWord }
 
 part proofs/snapshot
 
-const tag = "tilt v2\n"
-const header_size = 8 + 4 * 8
+// The second version had no column for the status.
+table Layout | tag: Str    | state_columns: Size | setting_columns: Size {
+  second     | "tilt v2\n" | 8                   | 4
+  latest     | "tilt v3\n" | 9                   | 4
+}
 
-// The first version saved this in Stet's own format, which never starts with the tag.
+const tag_size = 8
+const header_size = tag_size + 4 * 8
+
+// The first version saved this in Stet's own format, which never starts with a tag.
 pub data Snapshot { interval: Interval, steps: Size, filters: List<Filter> }
 Snapshot is Bytes
 
@@ -40,11 +47,11 @@ pub fn encode(interval: Interval, steps: Size, filters: Bank) -> List<u8> {
   }
 
   settings = min(filters.size, filters.tunings.size * lanes)
-  size = header_size + 8 * (8 * filters.size + 4 * settings)
+  size = header_size + 8 * (9 * filters.size + 4 * settings)
   var out = List.filled(size + 4, u8(0))
-  out[..tag.size].copy_from(tag)
+  out[..tag_size].copy_from(Layout.latest.tag)
   for i, n in [interval.micros(), steps, filters.size, settings] {
-    out.store_le64(tag.size + 8 * i, u64(n))
+    out.store_le64(tag_size + 8 * i, u64(n))
   }
 
   prove has_header(out[..header_size], interval, steps, filters.size, settings)
@@ -61,7 +68,7 @@ pub fn encode(interval: Interval, steps: Size, filters: Bank) -> List<u8> {
 
 simd fn write_columns(edit out: [u8], filters: Bank, settings: Size) {
   proved require settings == min(filters.size, filters.tunings.size * lanes)
-  proved require out.size == 64 * filters.size + 32 * settings
+  proved require out.size == 72 * filters.size + 32 * settings
 
   claim has_columns(out, filters, settings)
 
@@ -74,8 +81,9 @@ simd fn write_columns(edit out: [u8], filters: Bank, settings: Size) {
   write_column(edit out.chunk(5, size), blocks, (block, k) => block.determinant[k].bits())
   write_column(edit out.chunk(6, size), blocks, (block, k) => u64.wrap(block.last_heard[k]))
   write_column(edit out.chunk(7, size), blocks, (block, k) => u64.wrap(block.rejected[k]))
+  write_column(edit out.chunk(8, size), blocks, (block, k) => u64(block.status[k]))
 
-  edit rest = out[8 * size..]
+  edit rest = out[9 * size..]
   write_column(edit rest.chunk(0, 8 * settings), tunings, (tuning, k) => tuning.range[k].bits())
   write_column(
     edit rest.chunk(1, 8 * settings),
@@ -123,8 +131,8 @@ inline fn write_column<T: Plain>(edit out: [u8], groups: [T], word: fn(T, Lane) 
 
 pub fn decode(saved: [u8]) -> Snapshot fails RestoreError {
   claim if has_checksum(saved)
-      and saved[..saved.size - 4].starts_with(tag)
-      and read_columns(saved[..saved.size - 4]) is some(found) {
+      and saved[..saved.size - 4].starts_with(Layout.latest.tag)
+      and read_columns(saved[..saved.size - 4], :latest) is some(found) {
     succeeds == every f in found.filters { f.is_sound(found.steps) and f.is_bounded() }
   }
 
@@ -137,32 +145,53 @@ pub fn decode(saved: [u8]) -> Snapshot fails RestoreError {
   body = saved[..saved.size - 4]
   if crc.crc32(0, body) != checksum { fail :damaged }
 
-  found = if body.starts_with(tag) { read_columns(body) } else { bytes.try_decode<Snapshot>(body) }
+  found = if body.starts_with(Layout.latest.tag) {
+    read_columns(body, :latest)
+  } else if body.starts_with(Layout.second.tag) {
+    read_columns(body, :second)
+  } else {
+    bytes.try_decode<Snapshot>(body)
+  }
+
   snapshot = found else fail :not_a_tracker
   if not snapshot.filters.all(f => is_plausible(f, snapshot.steps)) { fail :not_a_tracker }
   snapshot
 }
 
-fn read_columns(body: [u8]) -> Snapshot? {
-  interval = try Interval.of(try Duration.checked_from_micros(try body.le_i64(tag.size)))
-  steps = try Size.of(try body.le_i64(tag.size + 8))
-  sensors = try Size.of(try body.le_i64(tag.size + 16))
-  settings = try Size.of(try body.le_i64(tag.size + 24))
+fn read_columns(body: [u8], layout: Layout) -> Snapshot? {
+  interval = try Interval.of(try Duration.checked_from_micros(try body.le_i64(tag_size)))
+  steps = try Size.of(try body.le_i64(tag_size + 8))
+  sensors = try Size.of(try body.le_i64(tag_size + 16))
+  settings = try Size.of(try body.le_i64(tag_size + 24))
   if not (min(sensors, 1) <= settings <= sensors) { return none }
 
   columns = body[header_size..]
-  if columns.size % 8 != 0 or columns.size / 8 != 8 * sensors + 4 * settings { return none }
+  (state_words, setting_words) = (layout.state_columns * sensors, layout.setting_columns * settings)
+  if columns.size % 8 != 0 or columns.size / 8 != state_words + setting_words { return none }
 
-  (states, tunings) = (columns[..64 * sensors], columns[64 * sensors..])
-  filters = List.filled_by(sensors, i => read_filter(states, tunings, i, sensors, settings))
+  (states, tunings) = (columns[..8 * state_words], columns[8 * state_words..])
+  var filters = List<Filter>()
+  filters.reserve_exact(sensors)
+  for i in 0..sensors {
+    filters.push(try read_filter(layout, states, tunings, i, sensors, settings))
+  }
+
   Snapshot { interval, steps, filters }
 }
 
-fn read_filter(states: [u8], tunings: [u8], i: Int, sensors: Size, settings: Size) -> Filter {
-  require states.size == 64 * sensors, tunings.size == 32 * settings, 0 <= i < sensors, settings > 0
+fn read_filter(
+  layout: Layout,
+  states: [u8],
+  tunings: [u8],
+  i: Int,
+  sensors: Size,
+  settings: Size,
+) -> Filter? {
+  require states.size == 8 * layout.state_columns * sensors, 0 <= i < sensors
+  require tunings.size == 8 * layout.setting_columns * settings, settings > 0
 
   shared = min(i, settings - 1)
-  Filter {
+  var filter = Filter {
     tilt: F64.from_bits(word_at(states, 0, sensors, i)),
     rate: F64.from_bits(word_at(states, 1, sensors, i)),
     tilt_variance: F64.from_bits(word_at(states, 2, sensors, i)),
@@ -176,6 +205,12 @@ fn read_filter(states: [u8], tunings: [u8], i: Int, sensors: Size, settings: Siz
     tilt_wander_variance: F64.from_bits(word_at(tunings, 2, settings, shared)),
     rate_wander_variance: F64.from_bits(word_at(tunings, 3, settings, shared)),
   }
+
+  if layout is :latest {
+    filter.status = Status.of(try StatusWord.of(Int.wrap(word_at(states, 8, sensors, i))))
+  }
+
+  filter
 }
 
 inline fn word_at(columns: [u8], column: Size, height: Size, i: Int) -> u64 {

@@ -61,7 +61,7 @@ test "a good checksum on the wrong size, or on an impossible header, is refused"
   // The words are the interval, and the counts of steps, sensors and settings.
   for (word, n) in [(0, 0), (0, -1), (1, -1), (2, 0), (2, 10), (2, 1 << 56), (3, 0), (3, 1 << 61)] {
     var changed = copy body
-    changed.store_le64(tag.size + 8 * word, u64.wrap(n))
+    changed.store_le64(tag_size + 8 * word, u64.wrap(n))
     expect decode(with_checksum(changed)) fails :not_a_tracker
   }
 }
@@ -81,4 +81,11 @@ test "a filter that no tracker could hold is refused" {
     expect decode(with_filter(filter)) fails :not_a_tracker
     expect decode(with_filter_as_before(filter)) fails :not_a_tracker
   }
+}
+
+test "a status that no tracker could hold is refused" {
+  saved = with_filter(Filter(Settings {}, 1h))
+  var body = copy saved[..saved.size - 4]
+  body.store_le64(header_size + 8 * 8, each(2, 1 << 32, ~u64(0)))
+  expect decode(with_checksum(body)) fails :not_a_tracker
 }

@@ -186,11 +186,17 @@ pub inline fn Tracker.estimate(self, sensor: Int) -> Estimate? {
 pub inline fn Tracker.verdict(self, sensor: Int, limits: Alarm = Alarm {}) -> Verdict {
   require 0 <= sensor < @sensor_count()
 
-  // So all that's claimed of an Alarm holds here, though the default one's verdicts are kept.
-  claim result == limits.verdict(@estimate(sensor))
+  spec status = @filter(sensor).status
+  spec by_estimate = limits.verdict(@estimate(sensor))
+
+  // Apart from this exception, all that's claimed of an Alarm holds here, though the default one's
+  // verdicts are kept.
+  claim result
+    == if status.is_latest_rejected and by_estimate is :steady { :unsure } else { by_estimate }
+
   claim never panics
 
-  @readout.verdict_by(limits, sensor)
+  @bank.status(sensor).overrule(@readout.verdict_by(limits, sensor))
 }
 
 // Counts a sensor's readings that were marked present, but were outside its range or not numbers.

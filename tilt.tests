@@ -55,7 +55,7 @@ test "any mix of calls agrees with plain filters run one by one" (calls: Calls, 
     expect tracker.bits() == filters.map(plain.bits)
     for sensor, filter in filters {
       expect tracker.estimate(sensor) == plain.estimate(filter, now, 240h)
-      expect tracker.verdict(sensor) == Alarm {}.verdict(plain.estimate(filter, now, 240h))
+      expect tracker.verdict(sensor) == plain.verdict(filter, now, 240h)
     }
   }
 }
@@ -209,13 +209,29 @@ fn small_tracker() -> Tracker {
 // The proof that a save reads back would still hold if the writer and the reader changed together.
 test "a save has the bytes that callers already hold" {
   saved = codec.from_base64(concat([
+    "dGlsdCB2MwoA2HUHBQAAAAQAAAAAAAAAAgAAAAAAAAACAAAAAAAAAHecr7YMABFATqrVlCn89798WWNU",
+    "VY/4PipqjtbQKS6+nqA80ahSaz8xipD88vrPP+Cp7R3Qb68+ipTRWZ91rz5nwXBB2W+fPsR3E0macJ8+",
+    "bxt0f7fTGj4Nww5xlGt/PgMAAAAAAAAAAgAAAAAAAAAAAAAAAAAAAAIAAAAAAAAAAAAAAAAAAAABAAAA",
+    "AAAAAAAAAAAAQH9AAAAAAAAANEB8FK5H4XqEPwAAAAAAANA/DTyegpdfcj4NPJ6Cl19yPhvft+bmTlQ9",
+    "G9+35uZOVD0Lv4pq",
+  ]))
+
+  var tracker = small_tracker()
+  tracker.step([none, 21.0])
+  expect saved == tracker.save()
+}
+
+test "a tracker that the second version saved is restored" {
+  saved = codec.from_base64(concat([
     "dGlsdCB2MgoA2HUHBQAAAAMAAAAAAAAAAgAAAAAAAAACAAAAAAAAAF5H2pIGABFAx1vkkyn89798WWNU",
     "VY/4PipqjtbQKS6+v8HJlpFPaz+4Qdec5vrPP8QAWT/Ib58+vB9+r6V6nz78UoL812+fPlkJJQSZcJ8+",
     "cdpeUJLTGj5llOmbkmt/PgMAAAAAAAAAAgAAAAAAAAAAAAAAAAAAAAEAAAAAAAAAAAAAAABAf0AAAAAA",
     "AAA0QHwUrkfheoQ/AAAAAAAA0D8NPJ6Cl19yPg08noKXX3I+G9+35uZOVD0b37fm5k5UPbUi9Q4=",
   ]))
 
-  expect saved == small_tracker().save()
+  tracker = small_tracker()
+  restored = Tracker.restore(saved else panic("it's base64"))
+  expect restored.save() == tracker.save() and restored.estimate(1) == tracker.estimate(1)
 }
 
 test "a tracker that the first version saved is restored" {

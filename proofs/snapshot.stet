@@ -14,22 +14,22 @@ spec fn has_header(
   settings: Size,
 ) -> Bool {
   header.size == header_size
-    and header[..tag.size] == tag.bytes
-    and header.load_le64(tag.size) == interval.micros()
-    and header.load_le64(tag.size + 8) == steps
-    and header.load_le64(tag.size + 16) == sensors
-    and header.load_le64(tag.size + 24) == settings
+    and header[..tag_size] == Layout.latest.tag.bytes
+    and header.load_le64(tag_size) == interval.micros()
+    and header.load_le64(tag_size + 8) == steps
+    and header.load_le64(tag_size + 16) == sensors
+    and header.load_le64(tag_size + 24) == settings
 }
 
 spec fn has_columns(columns: [u8], filters: Bank, settings: Size) -> Bool {
-  size = 64 * filters.size
+  size = 72 * filters.size
   columns.size == size + 32 * settings
     and columns.size <= Size.max_items()
     and min(filters.size, 1) <= settings
     and every i in 0..filters.size {
       identical(
-        read_filter(columns[..size], columns[size..], i, filters.size, settings),
-        filters.get(i),
+        read_filter(:latest, columns[..size], columns[size..], i, filters.size, settings),
+        some(filters.get(i)),
       )
     }
 }
@@ -51,6 +51,6 @@ spec fn Snapshot.is_of(self, interval: Interval, steps: Size, filters: Bank) -> 
 proof fn columns_read_back(body: [u8], interval: Interval, steps: Size, filters: Bank) {
   require is_saved_in(body, interval, steps, filters), body.size <= Size.max_items()
 
-  claim body.starts_with(tag)
-  claim read_columns(body) is some(found) and found.is_of(interval, steps, filters)
+  claim body.starts_with(Layout.latest.tag)
+  claim read_columns(body, :latest) is some(found) and found.is_of(interval, steps, filters)
 }

@@ -1,6 +1,6 @@
 // Compares the built package with the plain version, on all five years of the demo's readings.
 // test/full_size.sh builds and runs it.
-import tilt { Alarm, Settings, Tracker }
+import tilt { Settings, Tracker }
 import ../demo/building { Batch, Building, sensor_count, total_hours }
 import ./plain
 
@@ -52,7 +52,7 @@ fn agrees_by_row_and_day(batch: Batch, saved_at_end: [u8]) -> Bool {
       plain.step(edit filters[sensor], reading, now)
       expected = plain.estimate(filters[sensor], now, 1h)
       if plain.estimate_bits(by_row.estimate(sensor)) != plain.estimate_bits(expected)
-          or by_row.verdict(sensor) != Alarm {}.verdict(expected) {
+          or by_row.verdict(sensor) != plain.verdict(filters[sensor], now, 1h) {
         Log.line("the package and the plain version disagree on sensor {sensor} at step {now}")
         return false
       }

@@ -1,5 +1,5 @@
 // What a caller sees when a sensor gives junk, or its wall moves suddenly.
-import tilt { Settings, Tracker, Verdict }
+import tilt { Alarm, Settings, Tracker, Verdict }
 
 // Returns a tracker of one sensor, which has read exactly 0 every hour for two years.
 fn still_wall(settings: Settings = Settings {}) -> Tracker {
@@ -25,4 +25,12 @@ test "a wall that reads beyond its range is unsure, and then silent" {
   expect verdicts(edit wall, List.filled(168, some(600.0))) == List.filled(168, Verdict.unsure)
   expect verdicts(edit wall, List.filled(32, some(600.0))) == List.filled(32, Verdict.silent)
   expect wall.rejected_count(0) == 200
+}
+
+test "a rejected reading leaves a wall unsure until one is used, even after a restore" {
+  var wall = still_wall()
+  expect verdicts(edit wall, [each(F64.nan(), -600.0), none]) == [:unsure, :unsure]
+  wall = Tracker.restore(wall.save())
+  expect wall.verdict(0, Alarm { max_rate: 1e6 }) == :unsure
+  expect verdicts(edit wall, [none, 0.0, none]) == [:unsure, :steady, :steady]
 }

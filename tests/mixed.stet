@@ -98,7 +98,8 @@ fn Trial.compare(self) {
     }
 
     for limits in [Alarm {}, Alarm { max_rate: 2.0, sigmas: 1.0, max_silence: 0s }] {
-      if @tracker.verdict(sensor, limits) != limits.verdict(expected) {
+      if @tracker.verdict(sensor, limits)
+          != plain.verdict(filter, @steps, @tracker.interval, limits) {
         @fail_at("verdict", sensor)
       }
     }

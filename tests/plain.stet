@@ -1,6 +1,7 @@
 // The plain version, which runs one filter by itself. The package has to agree with it to the last
 // bit, so don't share this arithmetic with the package, or change its order in just one of them.
 // Only claims and tests call it.
+import ../alarm { Alarm, Verdict }
 import ../estimate { Band, Estimate }
 import ../model { Interval, Settings }
 
@@ -35,8 +36,10 @@ pub fn step(edit filter: Filter, reading: F64?, now: Int) {
   if -filter.range <= value <= filter.range {
     correct(edit filter, value)
     filter.last_heard = now
+    filter.status.is_latest_rejected = false
   } else {
     filter.rejected +%= 1  // This never wraps, as `is_sound` shows.
+    filter.status.is_latest_rejected = true
   }
 }
 
@@ -120,11 +123,19 @@ pub fn estimate(f: Filter, now: Int, interval: Interval) -> Estimate? {
   }
 }
 
+pub fn verdict(f: Filter, now: Int, interval: Interval, limits: Alarm = Alarm {}) -> Verdict {
+  require 0 <= f.last_heard <= now
+
+  found = limits.verdict(estimate(f, now, interval))
+  if found is :steady and f.status.is_latest_rejected { :unsure } else { found }
+}
+
 // Returns the bits of a filter, to compare. `==` on floats would take -0.0 for 0.0.
 pub fn bits(f: Filter) -> List<u64> {
   state = [f.tilt, f.rate, f.tilt_variance, f.covariance, f.rate_variance, f.determinant]
   tuning = [f.range, f.noise_variance, f.tilt_wander_variance, f.rate_wander_variance]
-  state.map(x => x.bits()) + tuning.map(x => x.bits()) + [u64(f.last_heard), u64(f.rejected)]
+  counts = [f.last_heard, f.rejected, Int(f.status.is_latest_rejected)]
+  state.map(x => x.bits()) + tuning.map(x => x.bits()) + counts.map(n => u64(n))
 }
 
 // The same for an estimate, where `==` would also fail on a NaN.
