@@ -34,3 +34,11 @@ test "a rejected reading leaves a wall unsure until one is used, even after a re
   expect wall.verdict(0, Alarm { max_rate: 1e6 }) == :unsure
   expect verdicts(edit wall, [none, 0.0, none]) == [:unsure, :steady, :steady]
 }
+
+test "one wild reading acts as a gap, and the wall is steady again after it" {
+  var wall = still_wall(), twin = still_wall()
+  expect verdicts(edit wall, [400.0]) == [:unsure] and wall.rejected_count(0) == 1
+  twin.step([none])
+  expect wall.estimate(0) == twin.estimate(0)
+  expect verdicts(edit wall, List.filled(8766, some(0.0))).all(verdict => verdict is :steady)
+}
