@@ -1,5 +1,6 @@
 // What a caller sees when a sensor gives junk, or its wall moves suddenly.
-import tilt { Alarm, Settings, Tracker, Verdict }
+import random
+import tilt { Alarm, Estimate, Settings, Tracker, Verdict }
 
 // Returns a tracker of one sensor, which has read exactly 0 every hour for two years.
 fn still_wall(settings: Settings = Settings {}) -> Tracker {
@@ -7,6 +8,10 @@ fn still_wall(settings: Settings = Settings {}) -> Tracker {
   tracker.feed(List.filled(17_532, 0.0), List.filled(17_532, true))
   expect tracker.verdict(0) == :steady
   tracker
+}
+
+fn known(tracker: Tracker, sensor: Int = 0) -> Estimate {
+  tracker.estimate(sensor) else panic("no estimate")
 }
 
 // Takes a step for each reading, and returns the verdict after each.
@@ -41,4 +46,23 @@ test "one wild reading acts as a gap, and the wall is steady again after it" {
   twin.step([none])
   expect wall.estimate(0) == twin.estimate(0)
   expect verdicts(edit wall, List.filled(8766, some(0.0))).all(verdict => verdict is :steady)
+}
+
+// The junk is of any size, up to ten times the range. The twin has gaps in its place.
+test "one or two junk readings barely move a settled wall's estimate" (seed: u32) {
+  var rng = random.new(seed), pair = Tracker(2)
+  tilt = 100.0 * rng.normal()
+  for _ in 0..2000 { pair.step([some(tilt + 0.1 * rng.normal()); 2]) }
+
+  for _ in 0..rng.between(1, 2) {
+    junk = tilt + rng.normal().sign() * F64(10).pow(4.7 * rng.float() - 1.0)
+    pair.step([junk, none])
+  }
+
+  for _ in 0..100 {
+    (found, twin) = (known(pair, 0), known(pair, 1))
+    expect twin.tilt.low() <= found.tilt.value <= twin.tilt.high()
+    expect twin.rate.low() <= found.rate.value <= twin.rate.high()
+    pair.step([some(tilt + 0.1 * rng.normal()); 2])
+  }
 }
