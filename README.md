@@ -37,10 +37,11 @@ Each row is one interval after the last, so give a step to every interval, even 
 | Setting | Default | Meaning |
 |-|-|-|
 | `noise` | 0.1 | The standard deviation of a reading's error |
-| `range` | 500 | How far from zero a real reading can be. Junk inside it is believed, so keep it tight |
+| `range` | 500 | How far from zero a real reading can be. Junk inside it can be believed, so keep it tight |
 | `tilt_wander` | 0.01 | The standard deviation of a year's random settling |
 | `rate_wander` | 0.03 | The same for a year's change in the rate. More reacts sooner, with wider bands |
 | `initial_rate_spread` | 1 | The same for the yearly rate, before any reading |
+| `jump_sigmas` | 10 | How many standard deviations from the prediction a reading can be before it's *far* |
 
 A band reaches four standard deviations each way, or as many as you pass to `low` and `high`. It's only as honest as the settings. The filter averages out a daily swing of up to a few times `noise`, but takes a seasonal one for drift, so correct the readings for temperature first. It expects slow change: after a sudden move, the estimate lags for days, and its band doesn't widen.
 

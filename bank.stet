@@ -1,6 +1,6 @@
 // Holds many filters side by side, one in each lane, and steps them all together.
 import ./model { Filter }
-import ./status { Status, StatusWord, rejected_bit }
+import ./status { Status, StatusWord, far_unit, max_far_run, rejected_bit }
 import ./tests/plain
 
 part proofs/bank
@@ -44,6 +44,7 @@ pub data Tuning {
   noise_variance: [F64; lanes],
   tilt_wander_variance: [F64; lanes],
   rate_wander_variance: [F64; lanes],
+  jump_sigmas: [F64; lanes],
 }
 
 // The last block may have spare lanes, which are stepped like the others, and never looked at.
@@ -66,6 +67,7 @@ pub spec fn Tuning.is_uniform(self) -> Bool {
       and identical(@noise_variance[k], @noise_variance[0])
       and identical(@tilt_wander_variance[k], @tilt_wander_variance[0])
       and identical(@rate_wander_variance[k], @rate_wander_variance[0])
+      and identical(@jump_sigmas[k], @jump_sigmas[0])
   }
 }
 
@@ -348,20 +350,41 @@ inline fn Block.step(edit self, tuning: Tuning, values: [F64], flags: [Int; lane
 
     // Every lane works out a correction, even from junk, and the mask chooses which ones keep it.
     // Multiplying by the mask wouldn't do, since 0 times a NaN is a NaN.
-    is_used = (flags[k] != 0) & (values[k].abs() <= tuning.range[k])
-    precision = 1.0 / (tilt_variance + tuning.noise_variance[k])
-    pull = (values[k] - tilt) * precision
-    corrected_rate_variance = (rate_variance * tuning.noise_variance[k] + determinant) * precision
-    shrink = if is_used { tuning.noise_variance[k] * precision } else { 1.0 }
+    is_real = (flags[k] != 0) & (values[k].abs() <= tuning.range[k])
+    (error, error_variance) = (values[k] - tilt, tilt_variance + tuning.noise_variance[k])
+    limit = tuning.jump_sigmas[k] * error_variance.sqrt()
+    is_far = is_real & (@last_heard[k] != 0) & (error.abs() > limit)
+    is_near = is_real & (not is_far)
+    is_jump = is_far & (@status[k] >= max_far_run * far_unit)
+    is_used = is_near | is_jump
 
-    @tilt[k] = if is_used { tilt + tilt_variance * pull } else { tilt }
-    @rate[k] = if is_used { @rate[k] + covariance * pull } else { @rate[k] }
-    @rate_variance[k] = if is_used { corrected_rate_variance } else { rate_variance }
-    @tilt_variance[k] = tilt_variance * shrink
-    @covariance[k] = covariance * shrink
-    @determinant[k] = determinant * shrink
+    precision = 1.0 / error_variance
+    pull = error * precision
+    corrected_rate_variance = (rate_variance * tuning.noise_variance[k] + determinant) * precision
+    shrink = if is_near { tuning.noise_variance[k] * precision } else { 1.0 }
+
+    @tilt[k] = if is_jump {
+      values[k]
+    } else if is_near {
+      tilt + tilt_variance * pull
+    } else {
+      tilt
+    }
+
+    @rate[k] = if is_near { @rate[k] + covariance * pull } else { @rate[k] }
+    @rate_variance[k] = if is_near { corrected_rate_variance } else { rate_variance }
+    @tilt_variance[k] = if is_jump { tuning.noise_variance[k] } else { tilt_variance * shrink }
+    @covariance[k] = if is_jump { 0.0 } else { covariance * shrink }
+    @determinant[k] = if is_jump {
+      tuning.noise_variance[k] * rate_variance
+    } else {
+      determinant * shrink
+    }
+
     @last_heard[k] = if is_used { now } else { @last_heard[k] }
-    @status[k] = if is_used { 0 } else { @status[k] | (flags[k] * rejected_bit) }
+
+    if_unused = (@status[k] | (flags[k] * rejected_bit)) + (if is_far { far_unit } else { 0 })
+    @status[k] = if is_used { 0 } else { if_unused }
 
     // This never wraps, since it's at most the number of steps.
     @rejected[k] = @rejected[k] +% (if is_used { 0 } else { flags[k] })
@@ -403,6 +426,7 @@ pub inline fn Block.get(self, tuning: Tuning, k: Lane) -> Filter {
     noise_variance: tuning.noise_variance[k],
     tilt_wander_variance: tuning.tilt_wander_variance[k],
     rate_wander_variance: tuning.rate_wander_variance[k],
+    jump_sigmas: tuning.jump_sigmas[k],
   }
 }
 
@@ -424,6 +448,7 @@ fn Tuning.of(filter: Filter) -> Tuning {
     noise_variance: [filter.noise_variance; lanes],
     tilt_wander_variance: [filter.tilt_wander_variance; lanes],
     rate_wander_variance: [filter.rate_wander_variance; lanes],
+    jump_sigmas: [filter.jump_sigmas; lanes],
   }
 }
 
@@ -433,6 +458,7 @@ inline fn Tuning.suits(self, k: Lane, filter: Filter) -> Bool {
     and @noise_variance[k].bits() == filter.noise_variance.bits()
     and @tilt_wander_variance[k].bits() == filter.tilt_wander_variance.bits()
     and @rate_wander_variance[k].bits() == filter.rate_wander_variance.bits()
+    and @jump_sigmas[k].bits() == filter.jump_sigmas.bits()
 }
 
 fn Tuning.suits_all(self, filter: Filter) -> Bool {
@@ -449,4 +475,5 @@ fn Tuning.set_from(edit self, first: Lane, filter: Filter) {
   @noise_variance[first..].fill(filter.noise_variance)
   @tilt_wander_variance[first..].fill(filter.tilt_wander_variance)
   @rate_wander_variance[first..].fill(filter.rate_wander_variance)
+  @jump_sigmas[first..].fill(filter.jump_sigmas)
 }

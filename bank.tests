@@ -44,6 +44,12 @@ test "sensors keep their own settings when runs of them share a tuning" (seed: u
   expect_same_as_plain(sensors, 240h, any_readings(edit rng, sensors.size * 3))
 }
 
+test "sensors that differ only in jump_sigmas keep their own" {
+  filter = Filter(Settings {}, 1h)
+  filters = List.filled(each(1, lanes), filter) + [Filter { ..filter, jump_sigmas: 30.0 }]
+  expect Bank.of(filters).filters() == filters
+}
+
 test "a setting of -0.0 isn't taken for its neighbor's 0.0" {
   filter = Filter(Settings { tilt_wander: 0.0 }, 1h)
   filters = List.filled(each(1, lanes), filter) + [Filter { ..filter, tilt_wander_variance: -0.0 }]
@@ -79,16 +85,17 @@ test "the most extreme settings, readings and gaps keep a filter's numbers sound
   intervals: [Interval; 3] = [1us, 1h, 300_000_000h]
   positives: [PositiveAmount; 2] = [1e-12, 1e12]
   amounts: [Amount; 3] = [0.0, 1e-12, 1e12]
-  for i in 0..3 * 4 * 27 {
+  for i in 0..2 * 3 * 4 * 27 {
     settings = Settings {
       noise: positives[i % 2],
       range: positives[i / 2 % 2],
       tilt_wander: amounts[i / 4 % 3],
       rate_wander: amounts[i / 12 % 3],
       initial_rate_spread: amounts[i / 36 % 3],
+      jump_sigmas: positives[i / 324],
     }
 
-    filters.push(Filter(settings, intervals[i / 108]))
+    filters.push(Filter(settings, intervals[i / 108 % 3]))
   }
 
   var bank = Bank.of(filters)
@@ -96,7 +103,11 @@ test "the most extreme settings, readings and gaps keep a filter's numbers sound
     values = filters.map(f => if now % 2 == 0 { f.range } else { -f.range })
     bank.feed(values, List.filled(bank.size, now % 100 < 4), now - 1)
     for f in bank.filters() {
-      expect f.tilt.is_finite() and f.rate.is_finite() and f.rejected == 0
+      expect f.tilt.is_finite() and f.rate.is_finite() and f.last_heard > 0
+
+      // Each reading is at the edge of the range, so it can only be rejected for being far.
+      can_be_far = f.jump_sigmas == 1e-12 or f.noise_variance < f.range * f.range
+      expect f.rejected == 0 or can_be_far
       spreads = [f.tilt_variance, f.covariance, f.rate_variance, f.determinant]
       expect spreads.all(x => 0.0 <= x < 1e100)
     }

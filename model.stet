@@ -15,6 +15,8 @@ pub type Interval = Duration where it > 0s
 
 pub const year = 8766h
 
+const default_jump_sigmas = 10.0
+
 // Describes one sensor and its wall. The defaults are for tilts in mm/m, but any unit will do.
 pub data Settings {
   // The standard deviation of one reading's error.
@@ -29,6 +31,9 @@ pub data Settings {
   // The standard deviation of the yearly rate before any reading. With more, the first weeks' noise
   // is more easily taken for drift. With less, a fast drift is underestimated for longer.
   initial_rate_spread: Amount = 1.0,
+  // A reading is far if it's more than this many standard deviations from the predicted tilt. Two
+  // far readings in a run are rejected, and a third is a jump.
+  jump_sigmas: PositiveAmount = default_jump_sigmas,
 }
 
 // One sensor's Kalman filter. Its unit of time is the step. The fields that have defaults are
@@ -44,7 +49,7 @@ pub data Filter {
   determinant: F64,
   // The step of the last reading that was used. Steps count from 1, so 0 means that none was.
   last_heard: Int,
-  // How many readings were marked present but were out of range, or not numbers.
+  // How many readings were marked present but weren't used.
   rejected: Int,
   status: Status = Status {},
 
@@ -53,6 +58,7 @@ pub data Filter {
   noise_variance: F64,
   tilt_wander_variance: F64,
   rate_wander_variance: F64,
+  jump_sigmas: F64 = default_jump_sigmas,
 }
 
 // After any number of steps, no variance is negative, the settings' numbers are about as limited as
@@ -63,6 +69,7 @@ pub spec fn Filter.is_sound(self, steps: Int) -> Bool {
     and 1e-25 <= @noise_variance <= 1e25
     and 0.0 <= @tilt_wander_variance <= 1e40
     and 0.0 <= @rate_wander_variance <= 1e40
+    and 1e-12 <= @jump_sigmas <= 1e12
     and 0 <= @last_heard <= steps
     and 0 <= @rejected <= steps
 }
@@ -98,6 +105,7 @@ pub fn Filter.new(settings: Settings, interval: Interval) -> Filter {
     noise_variance: square(settings.noise),
     tilt_wander_variance: square(settings.tilt_wander) * years,
     rate_wander_variance: square(settings.rate_wander * years) * years,
+    jump_sigmas: settings.jump_sigmas,
   }
 }
 

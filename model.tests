@@ -83,7 +83,8 @@ fn with_number(f: Filter, field: Int, x: F64) -> Filter {
     6 => Filter { ..f, range: x }
     7 => Filter { ..f, noise_variance: x }
     8 => Filter { ..f, tilt_wander_variance: x }
-    else => Filter { ..f, rate_wander_variance: x }
+    9 => Filter { ..f, rate_wander_variance: x }
+    else => Filter { ..f, jump_sigmas: x }
   }
 }
 
@@ -91,7 +92,7 @@ fn with_number(f: Filter, field: Int, x: F64) -> Filter {
 // by halving, so it knows nothing of the limits that it's there to test.
 fn any_hand_made_filter(edit rng: Rng, interval: Interval) -> Filter {
   var filter = plain.stepped(plain.new_filter(Settings {}, interval), 1.0, 1)
-  for field in 0..10 {
+  for field in 0..11 {
     if rng.chance(0.2) { continue }
     sign = if rng.chance(0.2) { -1.0 } else { 1.0 }
     var taken = Int(F64(1).bits())
@@ -132,6 +133,7 @@ test "the most extreme settings can be restored after the longest outage" {
     tilt_wander: each(0.0, 1e12),
     rate_wander: each(0.0, 1e12),
     initial_rate_spread: each(0.0, 1e12),
+    jump_sigmas: each(1e-12, 1e12),
   }
 
   for interval in intervals {
@@ -154,6 +156,7 @@ test "whatever settings, readings and outages lead to can be restored" (seed: u3
     tilt_wander: any_amount(edit rng, 0.0),
     rate_wander: any_amount(edit rng, 0.0),
     initial_rate_spread: any_amount(edit rng, 0.0),
+    jump_sigmas: any_amount(edit rng, 1e-12),
   }
 
   for interval in intervals {

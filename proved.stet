@@ -1,6 +1,7 @@
 // The rules that compare calls, proved of the real Tracker. Nothing runs this.
 // They're stated without the plain version, so a slip in that can't hide a breach of one.
 import ./model { Filter }
+import ./status { Status }
 import ./tests/plain
 import ./tilt { Alarm, Tracker }
 
@@ -49,9 +50,11 @@ proof fn never_less(floor: F64, x: F64, more: F64) {
 }
 
 // A tracker that ignored every reading would keep most of the other rules here.
-pub fn a_real_reading_is_used(tracker: Tracker, readings: [F64?], sensor: Size) -> ProofOnly<Bool> {
+pub fn a_near_reading_is_used(tracker: Tracker, readings: [F64?], sensor: Size) -> ProofOnly<Bool> {
   require readings.size == tracker.sensor_count(), sensor < readings.size
-  proved require readings[sensor] is some(x) and x.abs() <= tracker.filter(sensor).range
+  proved require readings[sensor] is some(x)
+    and x.abs() <= tracker.filter(sensor).range
+    and not is_far(x, tracker.filter(sensor))
 
   claim succeeds and result
 
@@ -61,7 +64,16 @@ pub fn a_real_reading_is_used(tracker: Tracker, readings: [F64?], sensor: Size) 
     next.estimate(sensor) is some(found)
       and found.silence == 0s
       and next.rejected_count(sensor) == tracker.rejected_count(sensor)
+      and next.filter(sensor).status == Status {}
   )
+}
+
+// Whether a reading is too far from the prediction for the filter's next step.
+spec fn is_far(reading: F64, f: Filter) -> Bool {
+  variance =
+    f.tilt_variance + f.covariance + (f.covariance + f.rate_variance) + f.tilt_wander_variance
+  limit = f.jump_sigmas * (variance + f.noise_variance).sqrt()
+  f.last_heard > 0 and (reading - (f.tilt + f.rate)).abs() > limit
 }
 
 pub fn an_unreal_reading_is_a_counted_gap(
@@ -85,7 +97,52 @@ pub fn an_unreal_reading_is_a_counted_gap(
     identical(
       Filter { ..given.filter(sensor), rejected: after_gap.rejected, status: after_gap.status },
       after_gap,
-    ) and given.rejected_count(sensor) == tracker.rejected_count(sensor) + 1
+    )
+      and given.rejected_count(sensor) == tracker.rejected_count(sensor) + 1
+      and given.filter(sensor).status == Status { ..after_gap.status, is_latest_rejected: true }
+  )
+}
+
+pub fn a_far_reading_is_a_counted_gap_or_a_jump(
+  tracker: Tracker,
+  readings: [F64?],
+  gaps: [F64?],
+  sensor: Size,
+) -> ProofOnly<Bool> {
+  require readings.size == tracker.sensor_count(), gaps.size == readings.size, sensor < gaps.size
+  require gaps[sensor] is none
+  proved require readings[sensor] is some(x)
+    and x.abs() <= tracker.filter(sensor).range
+    and is_far(x, tracker.filter(sensor))
+
+  claim succeeds and result
+
+  var given = tracker, missed = tracker
+  given.step(readings)
+  missed.step(gaps)
+  spec gap = missed.filter(sensor)
+  spec if_rejected = Filter {
+    ..gap,
+    rejected: gap.rejected + 1,
+    status: Status {
+      ..gap.status,
+      is_latest_rejected: true,
+      far_run: min(gap.status.far_run + 1, 2),
+    },
+  }
+
+  spec if_jump = Filter {
+    ..gap,
+    tilt: readings[sensor] else 0.0,
+    tilt_variance: gap.noise_variance,
+    covariance: 0.0,
+    determinant: gap.noise_variance * gap.rate_variance,
+    last_heard: given.steps,
+    status: Status {},
+  }
+
+  proof_only(
+    identical(given.filter(sensor), if gap.status.far_run < 2 { if_rejected } else { if_jump })
   )
 }
 

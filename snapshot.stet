@@ -1,7 +1,7 @@
 // A tracker's state as bytes. After a tag, they're all little-endian words of 64 bits:
 // - the interval in microseconds, and the counts of steps, sensors and settings
 // - a column for each of the first nine fields of a Filter, with a word for each sensor
-// - a column for each of the other four, with a word for each of the settings. Any sensors beyond
+// - a column for each of the other five, with a word for each of the settings. Any sensors beyond
 //   those have the same settings as the last of them.
 //
 // A checksum goes at the end, since a flipped bit in a float would otherwise still read as a
@@ -14,10 +14,10 @@ import ./status { Status, StatusWord }
 
 part proofs/snapshot
 
-// The second version had no column for the status.
+// The second version had no columns for `status` and `jump_sigmas`.
 table Layout | tag: Str    | state_columns: Size | setting_columns: Size {
   second     | "tilt v2\n" | 8                   | 4
-  latest     | "tilt v3\n" | 9                   | 4
+  latest     | "tilt v3\n" | 9                   | 5
 }
 
 const tag_size = 8
@@ -47,7 +47,7 @@ pub fn encode(interval: Interval, steps: Size, filters: Bank) -> List<u8> {
   }
 
   settings = min(filters.size, filters.tunings.size * lanes)
-  size = header_size + 8 * (9 * filters.size + 4 * settings)
+  size = header_size + 8 * (9 * filters.size + 5 * settings)
   var out = List.filled(size + 4, u8(0))
   out[..tag_size].copy_from(Layout.latest.tag)
   for i, n in [interval.micros(), steps, filters.size, settings] {
@@ -68,7 +68,7 @@ pub fn encode(interval: Interval, steps: Size, filters: Bank) -> List<u8> {
 
 simd fn write_columns(edit out: [u8], filters: Bank, settings: Size) {
   proved require settings == min(filters.size, filters.tunings.size * lanes)
-  proved require out.size == 72 * filters.size + 32 * settings
+  proved require out.size == 72 * filters.size + 40 * settings
 
   claim has_columns(out, filters, settings)
 
@@ -99,6 +99,11 @@ simd fn write_columns(edit out: [u8], filters: Bank, settings: Size) {
     edit rest.chunk(3, 8 * settings),
     tunings,
     (tuning, k) => tuning.rate_wander_variance[k].bits(),
+  )
+  write_column(
+    edit rest.chunk(4, 8 * settings),
+    tunings,
+    (tuning, k) => tuning.jump_sigmas[k].bits(),
   )
 }
 
@@ -208,6 +213,7 @@ fn read_filter(
 
   if layout is :latest {
     filter.status = Status.of(try StatusWord.of(Int.wrap(word_at(states, 8, sensors, i))))
+    filter.jump_sigmas = F64.from_bits(word_at(tunings, 4, settings, shared))
   }
 
   filter
@@ -227,7 +233,7 @@ fn is_plausible(f: Filter, steps: Size) -> Bool {
   [f.tilt, f.rate].all(x => x.abs() <= model.max_state)
     and [f.tilt_variance, f.covariance, f.rate_variance].all(x => 0.0 <= x <= model.max_state)
     and 0.0 <= f.determinant <= model.max_determinant
-    and 1e-12 <= f.range <= 1e12
+    and [f.range, f.jump_sigmas].all(x => 1e-12 <= x <= 1e12)
     and 1e-25 <= f.noise_variance <= 1e25
     and [f.tilt_wander_variance, f.rate_wander_variance].all(x => 0.0 <= x <= 1e40)
     and [f.last_heard, f.rejected].all(n => 0 <= n <= steps)

@@ -73,6 +73,9 @@ test "a filter that no tracker could hold is refused" {
     Filter { ..good, rate_variance: -1.0 },
     Filter { ..good, tilt_wander_variance: F64.infinity() },
     Filter { ..good, noise_variance: 0.0 },
+    Filter { ..good, jump_sigmas: 0.0 },
+    Filter { ..good, jump_sigmas: F64.nan() },
+    Filter { ..good, jump_sigmas: 2e12 },
     Filter { ..good, last_heard: 6 },
     Filter { ..good, rejected: -1 },
   ]
@@ -86,6 +89,6 @@ test "a filter that no tracker could hold is refused" {
 test "a status that no tracker could hold is refused" {
   saved = with_filter(Filter(Settings {}, 1h))
   var body = copy saved[..saved.size - 4]
-  body.store_le64(header_size + 8 * 8, each(2, 1 << 32, ~u64(0)))
+  body.store_le64(header_size + 8 * 8, each(6, 1 << 32, ~u64(0)))
   expect decode(with_checksum(body)) fails :not_a_tracker
 }

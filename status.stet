@@ -1,9 +1,16 @@
 // What a sensor's readings have shown, that its estimate doesn't.
 import ./alarm { Verdict }
 
+// This many far readings in a run are rejected, and the next is a jump.
+pub const max_far_run = 2
+
+pub type FarRun = Int where 0 <= it <= max_far_run
+
 pub data Status {
   // The latest reading that was present wasn't used.
   is_latest_rejected: Bool = false,
+  // How many far readings there have been since one was last used.
+  far_run: FarRun = 0,
 }
 
 // Takes the verdict on a sensor's estimate, and returns the one on its wall.
@@ -12,16 +19,17 @@ pub inline fn Status.overrule(self, verdict: Verdict) -> Verdict {
 }
 
 // A Status as one number, which is how vectors and saves hold it.
-pub type StatusWord = Int where 0 <= it < 2
+pub type StatusWord = Int where 0 <= it < (max_far_run + 1) * far_unit
 
 pub const rejected_bit = 1
+pub const far_unit = 2
 
 pub inline fn Status.of(word: StatusWord) -> Status {
-  Status { is_latest_rejected: word & rejected_bit != 0 }
+  Status { is_latest_rejected: word & rejected_bit != 0, far_run: word / far_unit }
 }
 
 pub fn Status.word(self) -> StatusWord {
   claim Status.of(result) == self
 
-  Int(@is_latest_rejected) * rejected_bit
+  Int(@is_latest_rejected) * rejected_bit + @far_run * far_unit
 }

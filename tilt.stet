@@ -199,8 +199,8 @@ pub inline fn Tracker.verdict(self, sensor: Int, limits: Alarm = Alarm {}) -> Ve
   @bank.status(sensor).overrule(@readout.verdict_by(limits, sensor))
 }
 
-// Counts a sensor's readings that were marked present, but were outside its range or not numbers.
-// Each was treated as missing.
+// Counts a sensor's readings that were marked present, but were outside its range, not numbers, or
+// far from the prediction and not a jump. Each acted as a gap.
 pub fn Tracker.rejected_count(self, sensor: Int) -> Int {
   require 0 <= sensor < @sensor_count()
 

@@ -209,15 +209,19 @@ fn small_tracker() -> Tracker {
 // The proof that a save reads back would still hold if the writer and the reader changed together.
 test "a save has the bytes that callers already hold" {
   saved = codec.from_base64(concat([
-    "dGlsdCB2MwoA2HUHBQAAAAQAAAAAAAAAAgAAAAAAAAACAAAAAAAAAHecr7YMABFATqrVlCn89798WWNU",
-    "VY/4PipqjtbQKS6+nqA80ahSaz8xipD88vrPP+Cp7R3Qb68+ipTRWZ91rz5nwXBB2W+fPsR3E0macJ8+",
-    "bxt0f7fTGj4Nww5xlGt/PgMAAAAAAAAAAgAAAAAAAAAAAAAAAAAAAAIAAAAAAAAAAAAAAAAAAAABAAAA",
-    "AAAAAAAAAAAAQH9AAAAAAAAANEB8FK5H4XqEPwAAAAAAANA/DTyegpdfcj4NPJ6Cl19yPhvft+bmTlQ9",
-    "G9+35uZOVD0Lv4pq",
+    "dGlsdCB2MwoA2HUHBQAAAAcAAAAAAAAAAwAAAAAAAAADAAAAAAAAAAAAAAAAACJA45Wplyn8978AAAAA",
+    "AAAAAHxZY1RVj/g+KmqO1tApLr4AAAAAAAAAAHwUrkfheoQ/dSKkREf7zz/fPz4e73uEPwAAAAAAAAAA",
+    "dBu1K6Knwz4XA8Qpl3CvPqgMPBDdb58+BcPeF55wnz69AJ0GmXCfPt396PWhHjQ+/oGE8Jlrfz7j/nhB",
+    "LB80PgcAAAAAAAAAAgAAAAAAAAAFAAAAAAAAAAIAAAAAAAAAAgAAAAAAAAACAAAAAAAAAAAAAAAAAAAA",
+    "AQAAAAAAAAAFAAAAAAAAAAAAAAAAQH9AAAAAAAAANEAAAAAAAEB/QHwUrkfheoQ/AAAAAAAA0D98FK5H",
+    "4XqEPw08noKXX3I+DTyegpdfcj4NPJ6Cl19yPhvft+bmTlQ9G9+35uZOVD0b37fm5k5UPQAAAAAAACRA",
+    "AAAAAAAAJEAAAAAAAAAIQHFvcnY=",
   ]))
 
   var tracker = small_tracker()
   tracker.step([none, 21.0])
+  _ = tracker.add_sensor(Settings { jump_sigmas: 3.0 })
+  for third in [0.0, 1.0, 1.0] { tracker.step([9.0, none, third]) }
   expect saved == tracker.save()
 }
 

@@ -23,7 +23,7 @@ spec fn has_header(
 
 spec fn has_columns(columns: [u8], filters: Bank, settings: Size) -> Bool {
   size = 72 * filters.size
-  columns.size == size + 32 * settings
+  columns.size == size + 40 * settings
     and columns.size <= Size.max_items()
     and min(filters.size, 1) <= settings
     and every i in 0..filters.size {

@@ -1,6 +1,6 @@
 // What a caller sees when a sensor gives junk, or its wall moves suddenly.
 import random
-import tilt { Alarm, Estimate, Settings, Tracker, Verdict }
+import tilt { Alarm, Band, Estimate, Settings, Tracker, Verdict }
 
 // Returns a tracker of one sensor, which has read exactly 0 every hour for two years.
 fn still_wall(settings: Settings = Settings {}) -> Tracker {
@@ -65,4 +65,55 @@ test "one or two junk readings barely move a settled wall's estimate" (seed: u32
     expect twin.rate.low() <= found.rate.value <= twin.rate.high()
     pair.step([some(tilt + 0.1 * rng.normal()); 2])
   }
+}
+
+test "a reading is used within jump_sigmas of the prediction, and rejected beyond" {
+  var near = still_wall(), far = still_wall(), lenient = still_wall(Settings { jump_sigmas: 30.0 })
+  expect verdicts(edit near, [1.0]) == [:steady]
+    and known(near).tilt.value.to_fixed(6) == "0.001367"
+  expect verdicts(edit far, [1.01]) == [:unsure] and known(far).tilt.value == 0.0
+  lenient.step([2.0])
+  expect known(lenient).tilt.value.to_fixed(6) == "0.002734" and lenient.rejected_count(0) == 0
+}
+
+// The first reading leaves a variance of 1/2, so the next has one of 3/2. The limit's square is
+// often rounded, and that mustn't matter.
+test "a reading exactly at the limit isn't far, and the next number is" {
+  (sigmas, sign) = (F64(each(1..=16)) / 20.0, each(-1.0, 1.0))
+  settings = Settings {
+    noise: 1.0,
+    range: 1.0,
+    tilt_wander: 0.0,
+    rate_wander: 0.0,
+    initial_rate_spread: 0.0,
+    jump_sigmas: sigmas,
+  }
+
+  var pair = Tracker(2, settings)
+  pair.step([0.0, 0.0])
+  limit = sigmas * F64(1.5).sqrt()
+  pair.step([sign * limit, sign * limit.nextafter(1.0)])
+  expect pair.rejected_count(0) == 0 and pair.rejected_count(1) == 1
+}
+
+test "a reading that's used ends a run" {
+  var wall = still_wall()
+  expect verdicts(edit wall, [2.0, 2.0, 0.0, 2.0, 2.0])
+    == [:unsure, :unsure, :steady, :unsure, :unsure]
+  expect known(wall).tilt.value == 0.0 and wall.rejected_count(0) == 4
+}
+
+test "the third far reading becomes the tilt, whichever sides the three fell on" {
+  var wall = still_wall(), twin = still_wall()
+  _ = verdicts(edit wall, [each(2.0, -2.0), each(2.0, -300.0), 2.0])
+  twin.skip(3)
+  expect known(wall)
+    == Estimate { tilt: Band { value: 2.0, sigma: 0.1 }, rate: known(twin).rate, silence: 0s }
+  expect wall.rejected_count(0) == 2
+}
+
+test "a sensor's first usable reading is never far" {
+  var tracker = Tracker(1, Settings { jump_sigmas: 1e-12 })
+  _ = verdicts(edit tracker, [none, F64.nan(), 600.0, 400.0])
+  expect known(tracker).tilt.value.is_near(400.0, 1e-3) and tracker.rejected_count(0) == 2
 }

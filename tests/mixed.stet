@@ -125,6 +125,7 @@ fn any_odd_settings(edit rng: Rng) -> Settings {
     tilt_wander: amounts[rng.below(6)],
     rate_wander: amounts[rng.below(6)],
     initial_rate_spread: amounts[rng.below(6)],
+    jump_sigmas: positives[rng.below(3)],
   }
 }
 

@@ -26,6 +26,7 @@ pub fn new_filter(settings: Settings, interval: Interval) -> Filter {
     noise_variance: settings.noise * settings.noise,
     tilt_wander_variance: settings.tilt_wander * settings.tilt_wander * years,
     rate_wander_variance: rate_wander * rate_wander * years,
+    jump_sigmas: settings.jump_sigmas,
   }
 }
 
@@ -33,13 +34,17 @@ pub fn new_filter(settings: Settings, interval: Interval) -> Filter {
 pub fn step(edit filter: Filter, reading: F64?, now: Int) {
   predict(edit filter)
   value = reading else return
-  if -filter.range <= value <= filter.range {
+  if not (-filter.range <= value <= filter.range) {
+    reject(edit filter)
+  } else if not is_far(filter, value) {
     correct(edit filter, value)
-    filter.last_heard = now
-    filter.status.is_latest_rejected = false
+    hear(edit filter, now)
+  } else if filter.status.far_run < 2 {
+    reject(edit filter)
+    filter.status.far_run += 1
   } else {
-    filter.rejected +%= 1  // This never wraps, as `is_sound` shows.
-    filter.status.is_latest_rejected = true
+    jump(edit filter, value)
+    hear(edit filter, now)
   }
 }
 
@@ -62,6 +67,11 @@ fn predict(edit f: Filter) {
   f.rate_variance += f.rate_wander_variance
 }
 
+fn is_far(f: Filter, value: F64) -> Bool {
+  sigma = (f.tilt_variance + f.noise_variance).sqrt()
+  f.last_heard != 0 and (value - f.tilt).abs() > f.jump_sigmas * sigma
+}
+
 fn correct(edit f: Filter, value: F64) {
   precision = 1.0 / (f.tilt_variance + f.noise_variance)
   pull = (value - f.tilt) * precision
@@ -73,6 +83,24 @@ fn correct(edit f: Filter, value: F64) {
   f.tilt_variance *= shrink
   f.covariance *= shrink
   f.determinant *= shrink
+}
+
+fn jump(edit f: Filter, value: F64) {
+  f.tilt = value
+  f.tilt_variance = f.noise_variance
+  f.covariance = 0.0
+  f.determinant = f.noise_variance * f.rate_variance
+}
+
+fn hear(edit f: Filter, now: Int) {
+  f.last_heard = now
+  f.status.is_latest_rejected = false
+  f.status.far_run = 0
+}
+
+fn reject(edit f: Filter) {
+  f.rejected +%= 1  // This never wraps, as `is_sound` shows.
+  f.status.is_latest_rejected = true
 }
 
 pub fn reading_of(value: F64, is_present: Bool) -> F64? {
@@ -133,8 +161,14 @@ pub fn verdict(f: Filter, now: Int, interval: Interval, limits: Alarm = Alarm {}
 // Returns the bits of a filter, to compare. `==` on floats would take -0.0 for 0.0.
 pub fn bits(f: Filter) -> List<u64> {
   state = [f.tilt, f.rate, f.tilt_variance, f.covariance, f.rate_variance, f.determinant]
-  tuning = [f.range, f.noise_variance, f.tilt_wander_variance, f.rate_wander_variance]
-  counts = [f.last_heard, f.rejected, Int(f.status.is_latest_rejected)]
+  tuning = [
+    f.range,
+    f.noise_variance,
+    f.tilt_wander_variance,
+    f.rate_wander_variance,
+    f.jump_sigmas,
+  ]
+  counts = [f.last_heard, f.rejected, Int(f.status.is_latest_rejected), f.status.far_run]
   state.map(x => x.bits()) + tuning.map(x => x.bits()) + counts.map(n => u64(n))
 }
 

@@ -21,6 +21,7 @@ test "the plain version agrees with the textbook's matrices" (seed: u32) {
     tilt_wander: 0.2,
     rate_wander: 0.7,
     initial_rate_spread: 3.0,
+    jump_sigmas: 1e12,  // The textbook uses every reading.
   }
 
   // The textbook's filter works in years, and takes ten steps in each.

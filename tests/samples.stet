@@ -16,6 +16,7 @@ pub fn any_settings(edit rng: Rng) -> Settings {
     tilt_wander: rng.float(),
     rate_wander: rng.float(),
     initial_rate_spread: 20.0 * rng.float(),
+    jump_sigmas: [0.1, 1.0, 3.0, 10.0, 1e12][rng.below(5)],
   }
 }
 
