@@ -117,3 +117,8 @@ test "a sensor's first usable reading is never far" {
   _ = verdicts(edit tracker, [none, F64.nan(), 600.0, 400.0])
   expect known(tracker).tilt.value.is_near(400.0, 1e-3) and tracker.rejected_count(0) == 2
 }
+
+test "a wall that starts to read 2.0 isn't steady after three readings" {
+  var wall = still_wall()
+  expect not verdicts(edit wall, [2.0, 2.0, 2.0]).has(:steady)
+}
