@@ -122,3 +122,23 @@ test "a wall that starts to read 2.0 isn't steady after three readings" {
   var wall = still_wall()
   expect not verdicts(edit wall, [2.0, 2.0, 2.0]).has(:steady)
 }
+
+// The move is of any size from just over the limit, and may be undone before the caller looks.
+test "a wall that has moved suddenly never becomes steady by itself" (seed: u32) {
+  var rng = random.new(seed), wall = Tracker(1)
+  wall.feed(List.filled(100, 0.0), List.filled(100, true))
+  lenient = Alarm { max_rate: 1e6, max_silence: 8766h }
+  expect wall.verdict(0, lenient) == :steady
+
+  moved = rng.normal().sign() * 1.1 * F64(400).pow(rng.float())
+  values = List.filled(rng.between(3, 50), moved) + List.filled(rng.below(2) * 50, 0.0)
+  wall.feed(values, values.map(_ => true))
+  for _ in 0..20 {
+    expect wall.verdict(0, lenient) != :steady
+    match rng.below(3) {
+      0 => wall.step([values.last()])
+      1 => wall.skip(rng.below(50))
+      else => wall = Tracker.restore(wall.save())
+    }
+  }
+}
