@@ -2,7 +2,6 @@
 
 ## Open questions
 - SPEC.md speaks of daily noise, but not of seasons. The filter follows a tilt and a rate, so a wall that sways with the seasons can be flagged as drifting, unless the caller corrects the readings for temperature first. With the defaults, a yearly sway of 0.1 mm/m each way is flagged nearly half the time. The alternative is a seasonal term in each filter.
-- Should a sudden move be flagged at once? SPEC.md only speaks of slow leaning, so it isn't. With the defaults, a wall that jumps by 0.5 mm/m stays `steady` for 13 hours, and is flagged after five days. The alternative is a verdict for readings that are far from the prediction.
 - Should the defaults depend on the interval? They don't, so a wall that's read weekly is never `steady` by them.
 
 ## Rules that must always hold
@@ -12,14 +11,15 @@
 4. The estimates are the same however the readings are split into batches, and whether or not the tracker was saved and restored on the way. A batch that's refused changes nothing.
 5. No reading and no outage can turn an estimate into a NaN or an infinity, or a variance negative.
 6. A wall is only called steady, or drifting, if its whole band says so, and a sensor that has gone silent is never called steady.
-7. A wall is never called steady while its latest present reading was rejected.
+7. A wall is never called steady while it has a jump that nobody has acknowledged, or while its latest present reading was rejected.
 8. A rejected reading leaves that step's tilt, rate and bands exactly as a gap would.
+9. Rejections and jumps are exactly the plain version's, whatever the other sensors read, however the rows are batched, and across a save and restore at any point.
 
 ## Other rules
 - A year is 365.25 days.
 - A reading exactly at the edge of its sensor's range is used.
 - A sensor's settings and the tracker's interval are fixed once they're given, and are saved with the state. An Alarm isn't saved.
-- State is saved in a third format, which earlier versions refuse as `not_a_tracker`. Both older formats can still be restored, with the default `jump_sigmas`, no run and no latest reading rejected.
+- State is saved in a third format, which earlier versions refuse as `not_a_tracker`. Both older formats can still be restored, with the default `jump_sigmas`, no run, no mark and no latest reading rejected.
 - Settings go up to 1e12, and `noise`, `range`, `jump_sigmas` and `sigmas` are at least 1e-12, so that the variances can't overflow or vanish.
 - `restore` refuses, as `not_a_tracker`, a save whose numbers are far beyond any that a tracker can reach, even if its checksum is good.
 - A tracker with no sensors takes an empty batch as no steps, and an empty row as one.

@@ -49,6 +49,7 @@ A band reaches four standard deviations each way, or as many as you pass to `low
 
 | Verdict | When |
 |-|-|
+| `jumped` | The sensor has had a jump since you last called `acknowledge(sensor)` |
 | `drifting` | The rate's whole band is beyond `max_rate`, in either direction |
 | `silent` | The sensor has had no usable reading for over `max_silence`, or ever |
 | `steady` | The whole band is within `max_rate`, and the latest present reading wasn't rejected |

@@ -12,15 +12,19 @@ pub data Alarm {
 }
 
 pub type Verdict =
-  // The rate's whole band is within the limit.
+  // The rate's whole band is within the limit, and the sensor's latest reading was used.
   | steady
-  // The band is partly within the limit, and partly beyond it.
+  // The band is partly within the limit, and partly beyond it, or the latest reading was rejected.
   | unsure
   // The whole band is beyond the limit.
   | drifting
   // The sensor has had no reading for too long, or never had one.
   | silent
+  // The wall has moved suddenly, and the caller hasn't acknowledged it.
+  | jumped
 
+// Judges an estimate alone, which doesn't show jumps or rejected readings. For the verdict on a
+// wall, call `Tracker.verdict`.
 pub fn Alarm.verdict(self, estimate: Estimate?) -> Verdict {
   // Any rate that's in the band of a steady wall is safe, and its sensor was heard from lately.
   claim if result is :steady {
@@ -59,6 +63,8 @@ pub fn Alarm.verdict(self, estimate: Estimate?) -> Verdict {
   claim if estimate is some(e) and (e.rate.value.is_nan() or e.rate.sigma.is_nan()) {
     result is :unsure | :silent
   }
+
+  claim result is not :jumped
 
   found = estimate else return :silent
   (low, high) = (found.rate.low(@sigmas), found.rate.high(@sigmas))

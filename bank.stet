@@ -1,6 +1,6 @@
 // Holds many filters side by side, one in each lane, and steps them all together.
 import ./model { Filter }
-import ./status { Status, StatusWord, far_unit, max_far_run, rejected_bit }
+import ./status { Status, StatusWord, far_unit, jumped_bit, max_far_run, rejected_bit }
 import ./tests/plain
 
 part proofs/bank
@@ -114,6 +114,15 @@ pub inline fn Bank.status(self, i: Int) -> Status {
   require 0 <= i < @size
 
   Status.of(@blocks[i / lanes].status[i % lanes])
+}
+
+pub fn Bank.acknowledge(edit self, i: Int) {
+  require 0 <= i < @size
+
+  claim @size == old @size and identical(@get(i), plain.acknowledged((old self).get(i)))
+  claim every j in 0..@size { j == i or identical(@get(j), (old self).get(j)) }
+
+  @blocks[i / lanes].status[i % lanes] = Status { ..@status(i), has_jumped: false }.word()
 }
 
 pub fn Bank.filters(self) -> List<Filter> { List.filled_by(@size, i => @get(i)) }
@@ -384,7 +393,13 @@ inline fn Block.step(edit self, tuning: Tuning, values: [F64], flags: [Int; lane
     @last_heard[k] = if is_used { now } else { @last_heard[k] }
 
     if_unused = (@status[k] | (flags[k] * rejected_bit)) + (if is_far { far_unit } else { 0 })
-    @status[k] = if is_used { 0 } else { if_unused }
+    @status[k] = if is_jump {
+      jumped_bit
+    } else if is_near {
+      @status[k] & jumped_bit
+    } else {
+      if_unused
+    }
 
     // This never wraps, since it's at most the number of steps.
     @rejected[k] = @rejected[k] +% (if is_used { 0 } else { flags[k] })

@@ -64,7 +64,8 @@ pub fn a_near_reading_is_used(tracker: Tracker, readings: [F64?], sensor: Size) 
     next.estimate(sensor) is some(found)
       and found.silence == 0s
       and next.rejected_count(sensor) == tracker.rejected_count(sensor)
-      and next.filter(sensor).status == Status {}
+      and next.filter(sensor).status
+        == Status { has_jumped: tracker.filter(sensor).status.has_jumped }
   )
 }
 
@@ -138,7 +139,7 @@ pub fn a_far_reading_is_a_counted_gap_or_a_jump(
     covariance: 0.0,
     determinant: gap.noise_variance * gap.rate_variance,
     last_heard: given.steps,
-    status: Status {},
+    status: Status { has_jumped: true },
   }
 
   proof_only(
@@ -324,6 +325,35 @@ pub fn no_wall_is_steady_after_a_rejected_reading(
   proof an_outage_is_unheard(tracker.filter(sensor), gaps, tracker.steps)
   tracker.skip(gaps)
   tracker.verdict(sensor, limits) is not :steady
+}
+
+// So a jump in the middle of a batch, or before a later call, is never missed.
+pub fn a_jump_is_reported_whatever_follows(
+  take tracker: Tracker,
+  values: [F64],
+  present: [Bool],
+  limits: Alarm,
+  sensor: Size,
+) -> Bool {
+  require sensor < tracker.sensor_count(), tracker.verdict(sensor) is :jumped
+  require values.size % tracker.sensor_count() == 0, present.size == values.size
+
+  claim succeeds and result
+
+  spec readings = plain.column(values, present, sensor, tracker.sensor_count())
+  proof a_mark_stays(tracker.filter(sensor), readings, tracker.steps)
+  tracker.feed(values, present)
+  tracker.verdict(sensor, limits) is :jumped
+}
+
+proof fn a_mark_stays(filter: Filter, readings: [F64?], steps: Size) {
+  require filter.status.has_jumped
+
+  claim if steps + readings.size <= Size.largest() {
+    plain.after_all(filter, readings, steps).status.has_jumped
+  }
+
+  if readings.size > 0 { a_mark_stays(filter, readings[..readings.size - 1], steps) }
 }
 
 // A save is only refused if some number was a NaN or vast, and it's tested that none becomes so.

@@ -89,6 +89,6 @@ test "a filter that no tracker could hold is refused" {
 test "a status that no tracker could hold is refused" {
   saved = with_filter(Filter(Settings {}, 1h))
   var body = copy saved[..saved.size - 4]
-  body.store_le64(header_size + 8 * 8, each(6, 1 << 32, ~u64(0)))
+  body.store_le64(header_size + 8 * 8, each(12, 1 << 32, ~u64(0)))
   expect decode(with_checksum(body)) fails :not_a_tracker
 }

@@ -189,14 +189,32 @@ pub inline fn Tracker.verdict(self, sensor: Int, limits: Alarm = Alarm {}) -> Ve
   spec status = @filter(sensor).status
   spec by_estimate = limits.verdict(@estimate(sensor))
 
-  // Apart from this exception, all that's claimed of an Alarm holds here, though the default one's
-  // verdicts are kept.
-  claim result
-    == if status.is_latest_rejected and by_estimate is :steady { :unsure } else { by_estimate }
+  claim (result is :jumped) == status.has_jumped
+  claim if status.is_latest_rejected { result is not :steady }
+
+  // Otherwise all that's claimed of an Alarm holds here, though the default one's verdicts are
+  // kept.
+  claim if not status.has_jumped {
+    result
+      == if status.is_latest_rejected and by_estimate is :steady { :unsure } else { by_estimate }
+  }
 
   claim never panics
 
   @bank.status(sensor).overrule(@readout.verdict_by(limits, sensor))
+}
+
+// Clears the mark that a jump left on a sensor, if there is one. A later jump marks it again.
+pub fn Tracker.acknowledge(edit self, sensor: Int) {
+  require 0 <= sensor < @sensor_count()
+
+  claim @sensor_count() == old @sensor_count() and @steps == old @steps
+  claim identical(@filter(sensor), plain.acknowledged((old self).filter(sensor)))
+  claim every i in 0..@sensor_count() { i == sensor or identical(@filter(i), (old self).filter(i)) }
+  claim every i in 0..@sensor_count() { identical(@estimate(i), (old self).estimate(i)) }
+  claim never panics
+
+  @bank.acknowledge(sensor)
 }
 
 // Counts a sensor's readings that were marked present, but were outside its range, not numbers, or

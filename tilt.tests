@@ -14,7 +14,7 @@ fn any_tracker(edit rng: Rng, sensors: Size) -> Tracker {
 }
 
 type Few = Int where 0 <= it <= 5
-type Call = add_sensors(Few) | step | feed(Few) | skip(Few) | restart
+type Call = add_sensors(Few) | step | feed(Few) | skip(Few) | acknowledge | restart
 type Calls = List<Call> where it.size <= 20
 
 test "any mix of calls agrees with plain filters run one by one" (calls: Calls, seed: u32) {
@@ -41,6 +41,11 @@ test "any mix of calls agrees with plain filters run one by one" (calls: Calls, 
       :skip(rows) => {
         readings.grow_by(rows * width, none)
         tracker.skip(rows)
+      }
+      :acknowledge => {
+        sensor = rng.below(width)
+        tracker.acknowledge(sensor)
+        filters[sensor] = plain.acknowledged(filters[sensor])
       }
       :restart => tracker = Tracker.restore(tracker.save())
     }
@@ -117,6 +122,14 @@ test "a new sensor has nothing of the readings that its lane saw while it was sp
     expect tracker.estimate(sensor) is none and tracker.verdict(sensor) == :silent
     expect tracker.bits()[sensor] == Tracker(1).bits()[0]
   }
+}
+
+test "a new sensor has no mark from a jump that its lane saw while it was spare" {
+  var tracker = Tracker(1)
+  tracker.feed([0.0, 0.0, 0.0, 9.0, 9.0, 9.0], [true; 6])
+  expect tracker.add_sensor() == 1
+  expect tracker.verdict(1) == :silent
+  expect tracker.bits()[1] == Tracker(1).bits()[0]
 }
 
 test "readings that aren't whole rows are refused, and change nothing" {
@@ -212,10 +225,10 @@ test "a save has the bytes that callers already hold" {
     "dGlsdCB2MwoA2HUHBQAAAAcAAAAAAAAAAwAAAAAAAAADAAAAAAAAAAAAAAAAACJA45Wplyn8978AAAAA",
     "AAAAAHxZY1RVj/g+KmqO1tApLr4AAAAAAAAAAHwUrkfheoQ/dSKkREf7zz/fPz4e73uEPwAAAAAAAAAA",
     "dBu1K6Knwz4XA8Qpl3CvPqgMPBDdb58+BcPeF55wnz69AJ0GmXCfPt396PWhHjQ+/oGE8Jlrfz7j/nhB",
-    "LB80PgcAAAAAAAAAAgAAAAAAAAAFAAAAAAAAAAIAAAAAAAAAAgAAAAAAAAACAAAAAAAAAAAAAAAAAAAA",
-    "AQAAAAAAAAAFAAAAAAAAAAAAAAAAQH9AAAAAAAAANEAAAAAAAEB/QHwUrkfheoQ/AAAAAAAA0D98FK5H",
+    "LB80PgcAAAAAAAAAAgAAAAAAAAAFAAAAAAAAAAIAAAAAAAAAAgAAAAAAAAACAAAAAAAAAAIAAAAAAAAA",
+    "AQAAAAAAAAAJAAAAAAAAAAAAAAAAQH9AAAAAAAAANEAAAAAAAEB/QHwUrkfheoQ/AAAAAAAA0D98FK5H",
     "4XqEPw08noKXX3I+DTyegpdfcj4NPJ6Cl19yPhvft+bmTlQ9G9+35uZOVD0b37fm5k5UPQAAAAAAACRA",
-    "AAAAAAAAJEAAAAAAAAAIQHFvcnY=",
+    "AAAAAAAAJEAAAAAAAAAIQB4MbbA=",
   ]))
 
   var tracker = small_tracker()

@@ -118,9 +118,16 @@ test "a sensor's first usable reading is never far" {
   expect known(tracker).tilt.value.is_near(400.0, 1e-3) and tracker.rejected_count(0) == 2
 }
 
-test "a wall that starts to read 2.0 isn't steady after three readings" {
+test "a wall that starts to read 2.0 has jumped after three readings, until it's acknowledged" {
   var wall = still_wall()
-  expect not verdicts(edit wall, [2.0, 2.0, 2.0]).has(:steady)
+  expect verdicts(edit wall, [2.0, 2.0, 2.0]) == [:unsure, :unsure, :jumped]
+  found = known(wall)
+  expect found.tilt == Band { value: 2.0, sigma: 0.1 } and wall.rejected_count(0) == 2
+  expect found.rate.value == 0.0 and found.rate.sigma.to_fixed(6) == "0.019611"
+
+  wall.acknowledge(0)
+  expect wall.verdict(0) == :steady and known(wall) == found
+  expect verdicts(edit wall, [0.0, 0.0, 0.0]) == [:unsure, :unsure, :jumped]
 }
 
 // The move is of any size from just over the limit, and may be undone before the caller looks.
@@ -141,4 +148,51 @@ test "a wall that has moved suddenly never becomes steady by itself" (seed: u32)
       else => wall = Tracker.restore(wall.save())
     }
   }
+}
+
+test "a jump in a long batch isn't missed, and comes ahead of silence" {
+  var wall = still_wall()
+  wall.feed(List.filled(8766, 2.0), List.filled(8766, true))
+  expect wall.verdict(0) == :jumped and wall.rejected_count(0) == 2
+  expect known(wall).tilt.value == 2.0 and known(wall).rate.value == 0.0
+
+  wall.skip(200)
+  expect wall.verdict(0) == :jumped and wall.verdict(0, Alarm { max_silence: 0s }) == :jumped
+  wall.acknowledge(0)
+  expect wall.verdict(0) == :silent
+}
+
+test "a jump comes ahead of drift, and acknowledging one sensor leaves the others marked" {
+  var pair = Tracker(2)
+  for hour in 0..1000 { pair.step([some(F64(hour) / 100.0); 2]) }
+  pair.feed([50.0; 6], [true; 6])
+  pair.acknowledge(1)
+  expect pair.verdict(0) == :jumped and pair.verdict(1) == :drifting
+}
+
+type Interruption = nothing | restore | acknowledge
+
+test "a run goes on through gaps, unreal readings, restores and acknowledgments" {
+  var wall = still_wall()
+  interruption = each(Interruption.all)
+  for reading in [some(2.0), none, F64.nan(), 2.0, 600.0] {
+    expect verdicts(edit wall, [reading]) == [:unsure]
+    saved = wall.save()
+    match interruption {
+      :nothing => {}
+      :restore => wall = Tracker.restore(saved)
+      :acknowledge => wall.acknowledge(0)
+    }
+
+    expect wall.verdict(0) == :unsure and wall.save() == saved
+  }
+
+  expect verdicts(edit wall, [2.0]) == [:jumped]
+  expect known(wall).tilt.value == 2.0 and wall.rejected_count(0) == 4
+}
+
+test "a junk first reading is undone by a jump" {
+  var tracker = Tracker(1)
+  expect verdicts(edit tracker, [400.0, 0.0, 0.0, 0.0]) == [:unsure, :unsure, :unsure, :jumped]
+  expect known(tracker).tilt == Band { value: 0.0, sigma: 0.1 } and tracker.rejected_count(0) == 2
 }

@@ -1,5 +1,5 @@
 // Compares the built package with the plain version on what the demo's data lacks: any width, mixed
-// and extreme settings, odd readings, added sensors, skips and restores.
+// and extreme settings, odd readings, jumps, acknowledgments, added sensors, skips and restores.
 // test/full_size.sh builds and runs it.
 import random { Rng }
 import tilt { Alarm, Amount, Interval, PositiveAmount, Settings, Tracker }
@@ -47,7 +47,7 @@ fn run(seed: Size) {
 
 fn Trial.make_any_call(edit self) {
   width = @filters.size
-  match @rng.below(10) {
+  match @rng.below(11) {
     0 => @add_sensors(@rng.between(1, 9))
     1 => @tracker = Tracker.restore(@tracker.save()) catch _ { @fail_at("saved state", 0) }
     2 => {
@@ -60,6 +60,11 @@ fn Trial.make_any_call(edit self) {
       batch = @any_rows([0, 1, 2, 7, 100][@rng.below(5)])
       @tracker.feed(batch.values, batch.present) catch _ { @fail_at("shape", 0) }
       for row in batch.optionals().chunks(width) { @step_plainly(row) }
+    }
+    6 => for sensor in 0..width {
+      if @rng.chance(0.5) { continue }
+      @tracker.acknowledge(sensor)
+      @filters[sensor] = plain.acknowledged(@filters[sensor])
     }
     else => {
       row = @any_rows(1).optionals()

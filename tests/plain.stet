@@ -4,8 +4,9 @@
 import ../alarm { Alarm, Verdict }
 import ../estimate { Band, Estimate }
 import ../model { Interval, Settings }
+import ../status { Status }
 
-// Only the record is shared.
+// Only the records are shared.
 pub type Filter = model.Filter
 
 const seconds_per_year = 365.25 * 86_400.0
@@ -90,6 +91,7 @@ fn jump(edit f: Filter, value: F64) {
   f.tilt_variance = f.noise_variance
   f.covariance = 0.0
   f.determinant = f.noise_variance * f.rate_variance
+  f.status.has_jumped = true
 }
 
 fn hear(edit f: Filter, now: Int) {
@@ -101,6 +103,10 @@ fn hear(edit f: Filter, now: Int) {
 fn reject(edit f: Filter) {
   f.rejected +%= 1  // This never wraps, as `is_sound` shows.
   f.status.is_latest_rejected = true
+}
+
+pub fn acknowledged(f: Filter) -> Filter {
+  Filter { ..f, status: Status { ..f.status, has_jumped: false } }
 }
 
 pub fn reading_of(value: F64, is_present: Bool) -> F64? {
@@ -154,6 +160,7 @@ pub fn estimate(f: Filter, now: Int, interval: Interval) -> Estimate? {
 pub fn verdict(f: Filter, now: Int, interval: Interval, limits: Alarm = Alarm {}) -> Verdict {
   require 0 <= f.last_heard <= now
 
+  if f.status.has_jumped { return :jumped }
   found = limits.verdict(estimate(f, now, interval))
   if found is :steady and f.status.is_latest_rejected { :unsure } else { found }
 }
@@ -168,7 +175,8 @@ pub fn bits(f: Filter) -> List<u64> {
     f.rate_wander_variance,
     f.jump_sigmas,
   ]
-  counts = [f.last_heard, f.rejected, Int(f.status.is_latest_rejected), f.status.far_run]
+  Status { is_latest_rejected, has_jumped, far_run } = f.status
+  counts = [f.last_heard, f.rejected, Int(is_latest_rejected), Int(has_jumped), far_run]
   state.map(x => x.bits()) + tuning.map(x => x.bits()) + counts.map(n => u64(n))
 }
 
