@@ -39,13 +39,18 @@ pub data Block {
 }
 
 // Their other fields, which come from the settings.
-pub data Tuning {
-  range: [F64; lanes],
-  noise_variance: [F64; lanes],
-  tilt_wander_variance: [F64; lanes],
-  rate_wander_variance: [F64; lanes],
-  jump_sigmas: [F64; lanes],
+pub type Tuning {
+  pub readonly range: [F64; lanes],
+  pub readonly noise_variance: [F64; lanes],
+  pub readonly tilt_wander_variance: [F64; lanes],
+  pub readonly rate_wander_variance: [F64; lanes],
+  pub readonly jump_sigmas: [F64; lanes],
+  // A reading that's closer than this to the prediction isn't far, however sure the filter is.
+  least_limit: [F64; lanes],
 }
+  claim every k in 0..lanes {
+    identical(@least_limit[k], @jump_sigmas[k] * @noise_variance[k].sqrt())
+  }
 
 // The last block may have spare lanes, which are stepped like the others, and never looked at.
 //
@@ -79,6 +84,9 @@ pub fn Bank.filled(size: Size, filter: Filter) -> Bank {
 }
 
 pub fn Bank.of(filters: [Filter]) -> Bank {
+  proved require every filter in filters { 0 <= filter.last_heard <= Size.largest() }
+
+  claim never panics
   claim result.size == filters.size
   claim every i, filter in filters { identical(result.get(i), filter) }
 
@@ -337,8 +345,6 @@ inline fn widen(present: [Bool]) -> [Int; lanes] {
 }
 
 // A flag is 1 if its lane has a reading, and 0 if not.
-//
-// tests/plain.stet has the same arithmetic in the same order, and is easier to read.
 inline fn Block.step(edit self, tuning: Tuning, values: [F64], flags: [Int; lanes], now: Size) {
   require values.size == lanes
   proved require every flag in flags { flag == 0 or flag == 1 }
@@ -347,11 +353,67 @@ inline fn Block.step(edit self, tuning: Tuning, values: [F64], flags: [Int; lane
     is_stepped(@get(tuning, k), (old self).get(tuning, k), values[k], flags[k] == 1, now)
   }
 
+  // Far readings are rare, and the square root that finds them would nearly double the time. Each
+  // of these calls is compiled by itself, so the second has none of that work.
+  if @may_have_far(tuning, values, flags) {
+    @step_lanes(tuning, values, flags, now, may_be_far: true)
+  } else {
+    @step_lanes(tuning, values, flags, now, may_be_far: false)
+  }
+}
+
+// Returns false if it's plain, with no square root, that none of the readings is far.
+inline fn Block.may_have_far(self, tuning: Tuning, values: [F64], flags: [Int; lanes]) -> Bool {
+  require values.size == lanes
+
+  claim result
+    or every k in 0..lanes { flags[k] == 0 or not is_far_from(@get(tuning, k), values[k]) }
+
+  var doubts: u8 = 0
+  for k in 0..lanes {
+    invariant doubts != 0
+      or every j in 0..k { flags[j] == 0 or not is_far_from(@get(tuning, j), values[j]) }
+
+    (tilt, tilt_variance) = @predicted_tilt(tuning, k)
+    is_real = (flags[k] != 0) & (values[k].abs() <= tuning.range[k])
+    is_close = ((values[k] - tilt).abs() < tuning.least_limit[k]) & (tilt_variance >= 0.0)
+    doubts |= if is_real & (not is_close) { u8(1) << k } else { 0 }
+
+    proof close_is_not_far(@get(tuning, k), values[k])
+  }
+
+  doubts != 0
+}
+
+// Returns a lane's tilt after the next step, and its variance, before any reading corrects them.
+inline fn Block.predicted_tilt(self, tuning: Tuning, k: Lane) -> (F64, F64) {
+  covariance = @covariance[k] + @rate_variance[k]
+  variance = @tilt_variance[k] + @covariance[k] + covariance + tuning.tilt_wander_variance[k]
+  (@tilt[k] + @rate[k], variance)
+}
+
+// tests/plain.stet has the same arithmetic in the same order, and is easier to read.
+inline fn Block.step_lanes(
+  edit self,
+  tuning: Tuning,
+  values: [F64],
+  flags: [Int; lanes],
+  now: Size,
+  may_be_far: Bool,
+) {
+  require values.size == lanes
+  proved require may_be_far
+    or every k in 0..lanes { flags[k] == 0 or not is_far_from(@get(tuning, k), values[k]) }
+  proved require every flag in flags { flag == 0 or flag == 1 }
+
+  claim every k in 0..lanes {
+    is_stepped(@get(tuning, k), (old self).get(tuning, k), values[k], flags[k] == 1, now)
+  }
+
   for k in 0..lanes {
     // Predict.
-    tilt = @tilt[k] + @rate[k]
+    (tilt, tilt_variance) = @predicted_tilt(tuning, k)
     covariance = @covariance[k] + @rate_variance[k]
-    tilt_variance = @tilt_variance[k] + @covariance[k] + covariance + tuning.tilt_wander_variance[k]
     rate_variance = @rate_variance[k] + tuning.rate_wander_variance[k]
     determinant = @determinant[k]
       + tuning.tilt_wander_variance[k] * @rate_variance[k]
@@ -362,7 +424,7 @@ inline fn Block.step(edit self, tuning: Tuning, values: [F64], flags: [Int; lane
     is_real = (flags[k] != 0) & (values[k].abs() <= tuning.range[k])
     (error, error_variance) = (values[k] - tilt, tilt_variance + tuning.noise_variance[k])
     limit = tuning.jump_sigmas[k] * error_variance.sqrt()
-    is_far = is_real & (@last_heard[k] != 0) & (error.abs() > limit)
+    is_far = may_be_far & is_real & (@last_heard[k] != 0) & (error.abs() > limit)
     is_near = is_real & (not is_far)
     is_jump = is_far & (@status[k] >= max_far_run * far_unit)
     is_used = is_near | is_jump
@@ -464,6 +526,7 @@ fn Tuning.of(filter: Filter) -> Tuning {
     tilt_wander_variance: [filter.tilt_wander_variance; lanes],
     rate_wander_variance: [filter.rate_wander_variance; lanes],
     jump_sigmas: [filter.jump_sigmas; lanes],
+    least_limit: [filter.jump_sigmas * filter.noise_variance.sqrt(); lanes],
   }
 }
 
@@ -491,4 +554,5 @@ fn Tuning.set_from(edit self, first: Lane, filter: Filter) {
   @tilt_wander_variance[first..].fill(filter.tilt_wander_variance)
   @rate_wander_variance[first..].fill(filter.rate_wander_variance)
   @jump_sigmas[first..].fill(filter.jump_sigmas)
+  @least_limit[first..].fill(filter.jump_sigmas * filter.noise_variance.sqrt())
 }

@@ -93,14 +93,11 @@ pub fn an_unreal_reading_is_a_counted_gap(
   var given = tracker, missed = tracker
   given.step(readings)
   missed.step(gaps)
-  spec after_gap = missed.filter(sensor)
+  spec gap = missed.filter(sensor)
+  spec status = Status { ..gap.status, is_latest_rejected: true }
   proof_only(
-    identical(
-      Filter { ..given.filter(sensor), rejected: after_gap.rejected, status: after_gap.status },
-      after_gap,
-    )
+    identical(given.filter(sensor), Filter { ..gap, rejected: gap.rejected + 1, status })
       and given.rejected_count(sensor) == tracker.rejected_count(sensor) + 1
-      and given.filter(sensor).status == Status { ..after_gap.status, is_latest_rejected: true }
   )
 }
 

@@ -1,10 +1,12 @@
 // Every sensor's estimate and usual verdict, worked out by vectors whenever the filters have moved.
 // That's several times faster than working out each one when it's asked for.
+import arrays
 import ./alarm { Alarm, Verdict }
 import ./arithmetic { Divisor, Moderate }
 import ./bank { Block, Lane, lanes }
 import ./estimate { Band, Estimate }
 import ./model { Interval }
+import ./status { Status, status_count }
 
 part proofs/readout
 
@@ -12,8 +14,16 @@ type Row = [F64; lanes]
 
 const zeros = [0.0; lanes]
 
-// A Verdict's position, since vectors can't hold variants.
-type VerdictCode = u8 where it < 4
+// Two things in a byte, since vectors can't hold variants or records: the position of the default
+// Alarm's verdict on an estimate, plus `status_unit` times the sensor's StatusWord.
+type Code = u8 where it < code_count
+
+const status_unit = 4
+const code_count = status_count * status_unit
+
+// The verdict on a wall for each Code. Looking it up is quicker than testing the status.
+const verdicts: [Verdict; code_count] =
+  arrays.filled_by(code => Status.of(code / status_unit).overrule(Verdict.all[code % status_unit]))
 
 // The silence of a sensor that has had no reading.
 const unheard = -1us
@@ -28,8 +38,7 @@ pub type Readout {
   rate: List<F64> = [],
   rate_sigma: List<F64> = [],
   silence: List<Duration> = [],
-  // By the default Alarm.
-  verdict: List<VerdictCode> = [],
+  code: List<Code> = [],
 
   // The interval in two units, and the fewest steps that take over `longest`.
   pub readonly interval: Interval,
@@ -40,19 +49,20 @@ pub type Readout {
     tilt_sigma.size == silence.size,
     rate.size == silence.size,
     rate_sigma.size == silence.size,
-    verdict.size == silence.size
+    code.size == silence.size
   // A kept verdict is the default Alarm's, for the estimate that's kept beside it.
   claim every i in 0..@silence.size {
-    @verdict[i] == usual_verdict(@rate[i], @rate_sigma[i], @silence[i])
+    @code[i] % status_unit == usual_verdict(@rate[i], @rate_sigma[i], @silence[i])
   }
   claim identical(@years, Divisor(model.in_years(@interval)))
   claim @max_gap == longest / @interval.micros() + 1
 
-// Says that lane `i` has the estimate that its filter gives at step `now`.
+// Says that lane `i` has the estimate and status that its filter gives at step `now`.
 pub spec fn Readout.is_current(self, i: Int, blocks: [Block], now: Size) -> Bool {
   require 0 <= i < @size(), i < blocks.size * lanes
 
   is_estimate_of(@estimate(i), blocks[i / lanes], i % lanes, now, @interval)
+    and @status(i) == Status.of(blocks[i / lanes].status[i % lanes])
 }
 
 // Always true, though that's only tested. Nothing else is supposed of the kept estimates.
@@ -91,14 +101,14 @@ pub fn Readout.grow_to(edit self, size: Size) {
   @rate.grow_to(size, 0.0)
   @rate_sigma.grow_to(size, 0.0)
   @silence.grow_to(size, unheard)
-  @verdict.grow_to(size, u8(Int(Verdict.silent)))
+  @code.grow_to(size, u8(Int(Verdict.silent)))
 }
 
 // Marks a lane as having had no reading. A spare one may have had some of the next row's.
 pub fn Readout.forget(edit self, i: Int) {
   require 0 <= i < @size()
 
-  (@silence[i], @verdict[i]) = (unheard, u8(Int(Verdict.silent)))
+  (@silence[i], @code[i]) = (unheard, u8(Int(Verdict.silent)))
 }
 
 // Returns none if the sensor has had no reading, since its tilt of 0 would then be made up.
@@ -113,12 +123,26 @@ pub inline fn Readout.estimate(self, i: Int) -> Estimate? {
   }
 }
 
+pub inline fn Readout.status(self, i: Int) -> Status {
+  require 0 <= i < @size()
+
+  Status.of(@code[i] / status_unit)
+}
+
+// Updates a lane whose filter has changed only in its status.
+pub fn Readout.set_status(edit self, i: Int, status: Status) {
+  require 0 <= i < @size()
+
+  @code[i] = @code[i] % status_unit + u8(status.word() * status_unit)
+}
+
 pub inline fn Readout.verdict_by(self, limits: Alarm, i: Int) -> Verdict {
   require 0 <= i < @size()
 
-  claim result == limits.verdict(@estimate(i))
+  claim result == @status(i).overrule(limits.verdict(@estimate(i)))
 
-  if limits == Alarm {} { Verdict.all[@verdict[i]] } else { limits.verdict(@estimate(i)) }
+  if limits == Alarm {} { return verdicts[@code[i]] }
+  verdicts[@code[i] / status_unit * status_unit + Int(limits.verdict(@estimate(i)))]
 }
 
 pub simd fn Readout.update(edit self, blocks: [Block], now: Size) {
@@ -211,8 +235,11 @@ inline fn Readout.fill(edit self, block: Block, at: Size, now: Size, figures: Fi
 
   claim @size() == old @size() and @interval == old @interval
   claim every i in at..at + lanes { is_estimate_of(@estimate(i), block, i - at, now, @interval) }
+  claim every i in at..at + lanes { @status(i) == Status.of(block.status[i - at]) }
   claim every i in 0..@size() {
-    if i < at or i >= at + lanes { identical(@estimate(i), (old self).estimate(i)) }
+    if i < at or i >= at + lanes {
+      identical(@estimate(i), (old self).estimate(i)) and @status(i) == (old self).status(i)
+    }
   }
 
   var codes = [0; lanes]
@@ -221,7 +248,8 @@ inline fn Readout.fill(edit self, block: Block, at: Size, now: Size, figures: Fi
     gap = now - block.last_heard[k]
     time = (min(gap, @max_gap) *% @interval.micros()) * 1us
     silence = if block.last_heard[k] == 0 { unheard } else { time }
-    codes[k] = usual_verdict(figures.rate[k], figures.rate_sigma[k], silence)
+    codes[k] =
+      usual_verdict(figures.rate[k], figures.rate_sigma[k], silence) + block.status[k] * status_unit
 
     @tilt[at + k] = block.tilt[k]
     @tilt_sigma[at + k] = figures.tilt_sigma[k]
@@ -230,7 +258,7 @@ inline fn Readout.fill(edit self, block: Block, at: Size, now: Size, figures: Fi
     @silence[at + k] = silence
   }
 
-  for k in 0..lanes { @verdict[at + k] = u8(codes[k]) }
+  for k in 0..lanes { @code[at + k] = u8(codes[k]) }
 }
 
 // Returns the position of the default Alarm's verdict, with no branches.

@@ -19,10 +19,11 @@ fn any_filter(edit rng: Rng, now: Size, interval: Interval) -> Filter {
     tilt_variance: any_size(edit rng, 1.0),
     rate_variance: any_size(edit rng, 0.001 * years * years),
     last_heard: max(now - gap, 0),
+    status: if rng.chance(0.7) { Status {} } else { Status.of(rng.below(status_count)) },
   }
 }
 
-test "any filters give the plain version's estimates, and Alarm's verdicts" (seed: u32) {
+test "any filters give the plain version's estimates and verdicts" (seed: u32) {
   var rng = random.new(seed)
   intervals: [Interval; 4] = [1us, 1h, 240h, 300_000_000h]
   nows: [Size; 3] = [1, 1000, 1 << 56]
@@ -39,7 +40,7 @@ test "any filters give the plain version's estimates, and Alarm's verdicts" (see
         Alarm { sigmas: 1.0 },
         Alarm { max_silence: 0s },
       ] {
-        expect readout.verdict_by(limits, i) == limits.verdict(expected)
+        expect readout.verdict_by(limits, i) == plain.verdict(filter, now, interval, limits)
       }
     }
   }

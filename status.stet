@@ -22,11 +22,12 @@ pub inline fn Status.overrule(self, verdict: Verdict) -> Verdict {
 }
 
 // A Status as one number, which is how vectors and saves hold it.
-pub type StatusWord = Int where 0 <= it < (max_far_run + 1) * far_unit
+pub type StatusWord = Int where 0 <= it < status_count
 
 pub const rejected_bit = 1
 pub const jumped_bit = 2
 pub const far_unit = 4
+pub const status_count = (max_far_run + 1) * far_unit
 
 pub inline fn Status.of(word: StatusWord) -> Status {
   Status {

@@ -201,7 +201,7 @@ pub inline fn Tracker.verdict(self, sensor: Int, limits: Alarm = Alarm {}) -> Ve
 
   claim never panics
 
-  @bank.status(sensor).overrule(@readout.verdict_by(limits, sensor))
+  @readout.verdict_by(limits, sensor)
 }
 
 // Clears the mark that a jump left on a sensor, if there is one. A later jump marks it again.
@@ -215,6 +215,7 @@ pub fn Tracker.acknowledge(edit self, sensor: Int) {
   claim never panics
 
   @bank.acknowledge(sensor)
+  @readout.set_status(sensor, @bank.status(sensor))
 }
 
 // Counts a sensor's readings that were marked present, but were outside its range, not numbers, or

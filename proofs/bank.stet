@@ -11,6 +11,21 @@ proof fn times_one(x: F64, factor: F64) {
   prove identical(x * 1.0, x)
 }
 
+// The value is within range, and far from what the filter predicts for its next step.
+spec fn is_far_from(filter: Filter, value: F64) -> Bool {
+  value.abs() <= filter.range and plain.is_far(plain.stepped(filter, none, 0), value)
+}
+
+// The prediction's variance can only widen the limit, however the sum and the root are rounded.
+proof fn close_is_not_far(filter: Filter, value: F64) {
+  spec f = plain.stepped(filter, none, 0)
+
+  claim if (value - f.tilt).abs() < f.jump_sigmas * f.noise_variance.sqrt()
+      and f.tilt_variance >= 0.0 {
+    not plain.is_far(f, value)
+  }
+}
+
 // Block number `b` has taken its part of a single row.
 spec fn has_stepped(
   block: Block,

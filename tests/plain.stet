@@ -68,7 +68,8 @@ fn predict(edit f: Filter) {
   f.rate_variance += f.rate_wander_variance
 }
 
-fn is_far(f: Filter, value: F64) -> Bool {
+// Takes a filter that has made its prediction.
+pub fn is_far(f: Filter, value: F64) -> Bool {
   sigma = (f.tilt_variance + f.noise_variance).sqrt()
   f.last_heard != 0 and (value - f.tilt).abs() > f.jump_sigmas * sigma
 }
