@@ -183,6 +183,7 @@ simd fn step_blocks(edit blocks: [Block], tunings: [Tuning], readings: [F64?], n
     } else if at < readings.size {
       var words = [missing; lanes]
       for j in 0..readings.size - at {
+        // The lanes before `j` hold their readings.
         invariant every k in 0..j { words[k] == word_of(readings[at + k]) }
 
         set_lane(edit words, j, word_of(readings[at + j]))

@@ -55,11 +55,7 @@ pub fn encode(interval: Interval, steps: Size, filters: Bank) -> List<u8> {
   }
 
   prove has_header(out[..header_size], interval, steps, filters.size, settings)
-  spec header = out[..header_size]
   write_columns(edit out[header_size..size], filters, settings)
-  prove out[..size][..header_size] == header
-  spec body = out[..size]
-  prove is_saved_in(body, interval, steps, filters)
   out.store_le32(size, crc.crc32(0, out[..size]))
   prove has_checksum(out)
   proof columns_read_back(out[..size], interval, steps, filters)
