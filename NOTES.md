@@ -1,8 +1,7 @@
 # Notes
 
 ## Open questions
-- SPEC.md speaks of daily noise, but not of seasons. The filter follows a tilt and a rate, so a wall that sways with the seasons can be flagged as drifting, unless the caller corrects the readings for temperature first. With the defaults, a yearly sway of 0.1 mm/m each way is flagged nearly half the time. The alternative is a seasonal term in each filter.
-- Should the defaults depend on the interval? They don't, so a wall that's read weekly is never `steady` by them.
+- Should callers still be able to call `Alarm.verdict(estimate)`? An estimate doesn't show a jump or a rejected reading, since one after a rejection has to equal one after a gap. So that call can say `steady` where `Tracker.verdict` doesn't. It's kept for those who use it, and rule 7 is about `Tracker.verdict`.
 
 ## Rules that must always hold
 1. When a reading is missing, its sensor's prediction is carried forward, and the junk in the gap has no effect.
@@ -18,8 +17,9 @@
 ## Other rules
 - A year is 365.25 days.
 - A reading exactly at the edge of its sensor's range is used.
+- A sensor that never has a far reading has the same estimates, to the last bit, as in versions without `jump_sigmas`.
 - A sensor's settings and the tracker's interval are fixed once they're given, and are saved with the state. An Alarm isn't saved.
 - State is saved in a third format, which earlier versions refuse as `not_a_tracker`. Both older formats can still be restored, with the default `jump_sigmas`, no run, no mark and no latest reading rejected.
 - Settings go up to 1e12, and `noise`, `range`, `jump_sigmas` and `sigmas` are at least 1e-12, so that the variances can't overflow or vanish.
-- `restore` refuses, as `not_a_tracker`, a save whose numbers are far beyond any that a tracker can reach, even if its checksum is good.
+- `restore` refuses, as `not_a_tracker`, a save whose numbers are far beyond any that a tracker can reach, even if its checksum is good. A hand-made save that's within those limits is believed.
 - A tracker with no sensors takes an empty batch as no steps, and an empty row as one.

@@ -28,11 +28,14 @@ fn main() {
     found = tracker.estimate(sensor) else continue  // It has never given a reading.
     Console.print("{sensor}: {found.tilt.low().to_fixed(2)} to {found.tilt.high().to_fixed(2)} mm/m")
     Console.print("   {found.rate.value.to_fixed(2)} mm/m a year, {tracker.verdict(sensor)}")
+
+    // A jump is reported until you say that someone has seen it.
+    if tracker.verdict(sensor) is :jumped { tracker.acknowledge(sensor) }
   }
 }
 ```
 
-Each row is one interval after the last, so give a step to every interval, even one with no readings. `add_sensor(settings)` adds a sensor with its own settings at any time. A reading that's NaN or outside the sensor's `range` is treated as missing, and `rejected_count(sensor)` counts those.
+Each row is one interval after the last, so give a step to every interval, even one with no readings. `add_sensor(settings)` adds a sensor with its own settings at any time. A reading that's NaN or outside the sensor's `range` is *rejected*: it acts as a gap, and `rejected_count(sensor)` counts it.
 
 | Setting | Default | Meaning |
 |-|-|-|
@@ -43,7 +46,7 @@ Each row is one interval after the last, so give a step to every interval, even 
 | `initial_rate_spread` | 1 | The same for the yearly rate, before any reading |
 | `jump_sigmas` | 10 | How many standard deviations from the prediction a reading can be before it's *far* |
 
-A band reaches four standard deviations each way, or as many as you pass to `low` and `high`. It's only as honest as the settings. The filter averages out a daily swing of up to a few times `noise`, but takes a seasonal one for drift, so correct the readings for temperature first. It expects slow change: after a sudden move, the estimate lags for days, and its band doesn't widen.
+A band reaches four standard deviations each way, or as many as you pass to `low` and `high`. It's only as honest as the settings. The filter averages out a daily swing of up to a few times `noise`, but takes a seasonal one for drift, so correct the readings for temperature first.
 
 `verdict(sensor, Alarm { max_rate: 0.1, sigmas: 4.0, max_silence: 168h })`, whose defaults those are, returns the first of these that fits:
 
@@ -55,52 +58,70 @@ A band reaches four standard deviations each way, or as many as you pass to `low
 | `steady` | The whole band is within `max_rate`, and the latest present reading wasn't rejected |
 | `unsure` | The band straddles the limit, as it does for the first few months, or that reading was rejected |
 
-The defaults suit hourly readings. With daily ones, most still walls stay `unsure` for good, and with weekly ones all do, unless you raise `max_rate` or lower `rate_wander`.
+Ask the tracker for a wall's verdict. An Alarm's own `verdict` sees only an estimate, which doesn't show jumps or rejected readings.
+
+The defaults suit hourly readings, and don't follow the interval. With daily ones, most still walls stay `unsure` for good, and with weekly ones all do, unless you raise `max_rate` or lower `rate_wander`.
+
+## Wild readings and jumps
+A reading within range is *far* if it's more than `jump_sigmas` standard deviations from that step's predicted tilt, counting both the prediction's variance and the noise's. A sensor's first usable reading is never far.
+
+- The first and second far readings in a run are rejected. Any reading that's used ends the run. Gaps, NaNs and readings out of range neither end it nor add to it.
+- The third is a *jump*, whichever sides the three fell on. The tilt becomes that reading, with `noise` as its sigma, and the rate goes on as in a gap.
+- The verdict is then `jumped` until you call `acknowledge(sensor)`, which changes nothing else. The run, the mark and whether the latest reading was rejected are all saved.
+
+Readings can't always tell junk from a move, so these rules have limits:
+- A move within the limit, which is about 1 mm/m with the defaults, is still followed slowly. The estimate lags for days, and its band doesn't widen.
+- Three junk readings in a run look like a jump. So do the good readings that follow a junk first one.
+- A wall beyond its sensor's range looks like a broken sensor: it's `unsure`, and then `silent`.
+- A wall that keeps jumping has its rate understated, since a jump adds nothing to the rate.
 
 ## The demo
     stet build demo/main.stet -o tmp/demo && tmp/demo
 
-It invents five years of hourly readings for 500 sensors, with outages, a power cut and junk, and finds the six walls that lean. On a Xeon it runs in about 0.3 s, most of which is spent inventing the readings.
+It invents five years of hourly readings for 500 sensors, with outages, a power cut and junk, and finds the six walls that lean. On a Xeon it runs in about 0.35 s, most of which is spent inventing the readings.
 
 ## Speed
     stet build bench/main.stet -o tmp/bench && tmp/bench
 
-That works through the demo's 21.9 million readings in three ways. The plain version takes about 300 ms just to filter them. These are the times on a Xeon:
+That works through the demo's 21.9 million readings in three ways. The plain version takes about 430 ms just to filter them. These are the times on a Xeon:
 
 | Way | AVX-512, four cores | AVX-512, one core | AVX2, four cores |
 |-|-|-|-|
-| One batch, with every estimate and verdict read at the end | 6 ms | 26 ms | 15 ms |
-| A day at a time, with them all read and the state saved after each | 26 ms | 37 ms | 38 ms |
-| A row at a time, with them all read after each | 97 ms | 97 ms | 170 ms |
+| One batch, with every estimate and verdict read at the end | 9 ms | 29 ms | 17 ms |
+| A day at a time, with them all read and the state saved after each | 29 ms | 39 ms | 44 ms |
+| A row at a time, with them all read after each | 99 ms | 100 ms | 180 ms |
 
 - `step`, `feed` and `skip` each end by working out every estimate, and its verdict by the default Alarm, so reading one costs next to nothing. If you won't read them after each row, feed several rows in one call.
 - A batch of 10,000 readings or more, in several rows of over 128 sensors, is shared among the cores. The answers are the same on any number of them, and `STET_CORES=1` keeps a program to one.
-- A tracker takes 105 bytes for each sensor, and saves 64. Each is up to 32 more if the sensors' settings differ.
+- A reading that's `jump_sigmas` times `noise` or more from its prediction needs a closer look. If most are, filtering takes about 60% longer.
+- A tracker takes 113 bytes for each sensor, and saves 72. If the sensors' settings differ, it takes up to 48 more, and saves up to 40 more.
 
 ## What's proved, and what's tested
-A sensor's *filter* is all that the tracker remembers of it, and its estimate is worked out from that. The *plain version*, in tests/plain.stet, runs one filter by itself. `stet prove --list-claims` lists the claims, and proved.stet has those that compare calls.
+A sensor's *filter* is all that the tracker remembers of it, including its rejections, its run and its mark, and its estimate is worked out from that. The *plain version*, in tests/plain.stet, runs one filter by itself. `stet prove --list-claims` lists the claims, and proved.stet has those that compare calls.
 
 Proved, for any number of sensors and any settings:
-- **The plain version's results.** A new sensor, and every sensor after `step`, `feed` or `skip`, has the plain version's filter to the last bit. Adding a sensor alters no other.
+- **The plain version's results.** A new sensor, and every sensor after `step`, `feed`, `skip` or `acknowledge`, has the plain version's filter to the last bit. Adding a sensor alters no other.
 - **Gaps.** With no reading, the tilt moves by the rate, the rate stays, and neither's variance shrinks. The junk in a gap has no effect on the filter.
-- **Readings.** One that's within range is used, as the plain version uses it, and ends the sensor's silence. A NaN, or one that's out of range, acts as a gap, and is counted.
+- **Readings.** One that's within range and isn't far is used, as the plain version uses it, and ends the sensor's silence and its run. A NaN, one that's out of range, and the first two far ones in a run each act as a gap, and are counted.
+- **Jumps.** The third far reading in a run restarts the tilt as described above, and marks the sensor. Nothing else does, and no readings clear the mark. `acknowledge` clears it, and changes no estimate, no run and no other sensor.
 - **Neighbors.** A sensor's filter doesn't depend on the other sensors' number, settings or readings.
 - **Batches.** The filters are the same however the rows are split among `feed`, `step` and `skip`. `step` and `feed` refuse exactly the input that has the wrong shape, and then change nothing. Otherwise the count of steps goes up by one for each row.
 - **Estimates.** The kept estimates and verdicts are never stale, and a new method has to prove that too. Whether a sensor has an estimate, its tilt and its silence are the plain version's. For its rate and its two sigmas, see below.
-- **Verdicts.** With any Alarm, the default one included, `verdict` follows the table above for the estimate that `estimate` returns. No wall is steady after a `skip` that's longer than `max_silence`.
+- **Verdicts.** With any Alarm, the default one included, `verdict` follows the table above for the sensor's filter and the estimate that `estimate` returns. No wall is steady while it's marked, or after a rejected reading and any number of gaps, or after a `skip` that's longer than `max_silence`.
 - **Saving.** Restoring a save gives the same filters, interval and count of steps. It's refused only if a filter held a NaN, or a number beyond 1e100. Bytes are refused as `damaged` just when their checksum is wrong or missing.
 - **No variance is ever negative.**
-- **No panics.** No readings make `step`, `feed` or `skip` panic within 2^56 steps, and no bytes make `restore` panic. Nor does making a tracker, adding a sensor or saving, while memory lasts, nor `estimate`, `verdict` or `rejected_count`, for a sensor that exists.
+- **No panics.** No readings make `step`, `feed` or `skip` panic within 2^56 steps, and no bytes make `restore` panic. Nor does making a tracker, adding a sensor or saving, while memory lasts, nor `estimate`, `verdict`, `acknowledge` or `rejected_count`, for a sensor that exists.
 
 Where the proofs stop:
-- An estimate's rate and sigmas are proved to be the plain version's only if the quick square root and division in arithmetic.stet give the ordinary ones' bits whenever they say that they're sure. That's only tested. So the rules above on gaps, neighbors, batches and saving are proved outright of the filters, but rest on those tests for these three numbers.
+- An estimate's rate and sigmas are proved to be the plain version's only if the quick square root and division in arithmetic.stet give the ordinary ones' bits whenever they say that they're sure. That's only tested. So the rules above on gaps, rejections, jumps, neighbors, batches and saving are proved outright of the filters, but rest on those tests for these three numbers.
 - A band is proved to hold its value, if that's finite and its sigma is a number of at least 0. How far it reaches is only tested.
 - The proofs are about the source, and take it as given that work shared among cores has a plain loop's result.
 
 Only tested:
 - Every number stays finite, and small enough to be restored, with extreme settings, readings and outages. The numbers of a hand-made save that `restore` takes stay finite too. Outages of up to 10,000 steps are stepped through, and longer ones, up to 2^56, are worked out by a formula.
-- The plain version agrees with the textbook's Kalman filter, and the bands match the real errors of simulated walls.
-- The real vector instructions, with AVX-512 and without, agree with the plain version. test/full_size.sh compares them after every row of the demo's data, and on trackers that start with 0 to 515 sensors, with mixed and extreme settings, odd readings, added sensors, skips and restores.
-- A save keeps its layout, the first version's saves can be restored, and bytes with a flipped bit or a missing end are refused.
+- One or two junk readings leave a settled wall's tilt and rate within the bands that gaps would have given.
+- While no reading is far, the plain version agrees with the textbook's Kalman filter, and the bands match the real errors of simulated walls.
+- The real vector instructions, with AVX-512 and without, agree with the plain version. test/full_size.sh compares them after every row of the demo's data, and on trackers that start with 0 to 515 sensors, with mixed and extreme settings, odd readings, jumps, acknowledgments, added sensors, skips and restores.
+- A save keeps its layout, saves in both older formats can be restored, and bytes with a flipped bit or a missing end are refused.
 
 Checked at run time, where a mistake panics: a sensor's number, the ranges of the settings, and that the count of steps stays within 2^56. For a setting from outside, `Amount.of(x)` and `PositiveAmount.of(x)` return none if it's out of range.

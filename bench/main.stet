@@ -88,7 +88,8 @@ fn run(way: Str, batch: Batch, readings: [F64?]) -> Totals {
     "batch" => one_batch(batch, sensor_count)
     "days" => by_day(batch, Tracker(sensor_count))
     "rows" => by_row(readings, sensor_count)
-    // The rest are there to show that other uses haven't paid for those three.
+    // The rest are there to show that other uses haven't paid for those three. Those with
+    // another width mix several walls in each sensor, so many of their readings are far.
     "rows-own-alarm" => by_row(readings, sensor_count, Alarm { max_rate: 0.2 })
     "rows-of-3" => by_row(readings[..3_000_000], 3)
     "rows-of-1" => by_row(readings[..1_000_000], 1)
