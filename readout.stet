@@ -1,6 +1,5 @@
 // Every sensor's estimate and usual verdict, worked out by vectors whenever the filters have moved.
 // That's several times faster than working out each one when it's asked for.
-import arrays
 import ./alarm { Alarm, Verdict }
 import ./arithmetic { Divisor, Moderate }
 import ./bank { Block, Lane, lanes }
@@ -22,8 +21,10 @@ const status_unit = 4
 const code_count = status_count * status_unit
 
 // The verdict on a wall for each Code. Looking it up is quicker than testing the status.
-const verdicts: [Verdict; code_count] =
-  arrays.filled_by(code => Status.of(code / status_unit).overrule(Verdict.all[code % status_unit]))
+const verdicts: List<Verdict> = List.filled_by(
+  code_count,
+  code => Status.of(code / status_unit).overrule(Verdict.all[code % status_unit]),
+)
 
 // The silence of a sensor that has had no reading.
 const unheard = -1us
