@@ -1,7 +1,7 @@
 # Notes
 
 ## Open questions
-- Should callers still be able to call `Alarm.verdict(estimate)`? An estimate doesn't show a jump or a rejected reading, since one after a rejection has to equal one after a gap. So that call can say `steady` where `Tracker.verdict` doesn't. It's kept for those who use it, and rule 7 is about `Tracker.verdict`.
+None.
 
 ## Rules that must always hold
 1. When a reading is missing, its sensor's prediction is carried forward, and the junk in the gap has no effect.
@@ -13,13 +13,20 @@
 7. A wall is never called steady while it has a jump that nobody has acknowledged, or while its latest present reading was rejected.
 8. A rejected reading leaves that step's tilt, rate and bands exactly as a gap would.
 9. Rejections and jumps are exactly the plain version's, whatever the other sensors read, however the rows are batched, and across a save and restore at any point.
+10. An uncorrected sensor has the estimates and verdicts, to the last bit, of versions without sway, whatever temperatures it's given.
+11. A corrected sensor never uses a reading without a usable temperature that's at most its lag old, and the junk in an unusable temperature has no effect.
+12. Rules 1 to 9 also hold for corrected sensors, their temperatures and their sway.
 
 ## Other rules
 - A year is 365.25 days.
 - A reading exactly at the edge of its sensor's range is used.
-- A sensor that never has a far reading has the same estimates, to the last bit, as in versions without `jump_sigmas`.
+- An uncorrected sensor that never has a far reading has the same estimates, to the last bit, as in versions without `jump_sigmas`.
 - A sensor's settings and the tracker's interval are fixed once they're given, and are saved with the state. An Alarm isn't saved.
-- State is saved in a third format, which earlier versions refuse as `not_a_tracker`. Both older formats can still be restored, with the default `jump_sigmas`, no run, no mark and no latest reading rejected.
-- Settings go up to 1e12, and `noise`, `range`, `jump_sigmas` and `sigmas` are at least 1e-12, so that the variances can't overflow or vanish.
+- A tracker with a corrected sensor is saved in a fourth format, which earlier versions refuse as `not_a_tracker`. Any other is saved in the third.
+- Saves in the first three formats are restored with their sensors uncorrected. Those in the first two also get the default `jump_sigmas`, no run, no mark and no latest reading rejected.
+- A sensor is corrected however little its `sway_spread` is above 0, even if the square of that rounds to 0.
+- A temperature's age is a whole number of intervals. So if the lag is less than the interval, a reading needs a temperature in its own step.
+- An empty list of temperatures is the wrong number, unless there are no readings either. That's checked even if no sensor is corrected, and after the readings' own shape.
+- Settings other than `lag` go up to 1e12, and `noise`, `range`, `jump_sigmas` and `sigmas` are at least 1e-12, so that the variances can't overflow or vanish.
 - `restore` refuses, as `not_a_tracker`, a save whose numbers are far beyond any that a tracker can reach, even if its checksum is good. A hand-made save that's within those limits is believed.
 - A tracker with no sensors takes an empty batch as no steps, and an empty row as one.
