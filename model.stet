@@ -1,7 +1,8 @@
 // What a filter assumes about its sensor, and what it remembers.
 //
 // Each wall has a tilt and a rate. In each step the tilt moves by the rate, both wander a little at
-// random, and the sensor may report the tilt plus noise.
+// random, and the sensor may report the tilt plus noise. A corrected sensor also reports its wall's
+// sway, which is constant, times how far the wall is above the reference temperature.
 import ./status { Status }
 import ./tests/plain
 
@@ -13,7 +14,14 @@ pub type PositiveAmount = F64 where 1e-12 <= it <= 1e12
 // The time from one row of readings to the next.
 pub type Interval = Duration where it > 0s
 
+pub type Lag = Duration where it >= 0s
+
 pub const year = 8766h
+
+// In °C. A temperature is usable if it's from the lowest to the highest.
+pub const reference_temperature = 10.0
+pub const lowest_temperature = -60.0
+pub const highest_temperature = 80.0
 
 const default_jump_sigmas = 10.0
 
@@ -34,10 +42,19 @@ pub data Settings {
   // A reading is far if it's more than this many standard deviations from the predicted tilt. Two
   // far readings in a run are rejected, and a third is a jump.
   jump_sigmas: PositiveAmount = default_jump_sigmas,
+  // The standard deviation of the wall's sway, which is its tilt per °C, before any reading. If
+  // it's above 0, the sensor is corrected: it learns the sway, and needs temperatures.
+  sway_spread: Amount = 0.0,
+  // How slowly the masonry follows the thermometer. A corrected sensor's reading is rejected if its
+  // latest usable temperature is older than this.
+  lag: Lag = 24h,
 }
 
 // One sensor's Kalman filter. Its unit of time is the step. The fields that have defaults are
 // missing from older saves.
+//
+// A corrected sensor's variances, covariance and determinant are what they'd be if its sway were
+// known, so they're updated just as another sensor's are. Its Sway holds the rest of the doubt.
 pub data Filter {
   tilt: F64,
   rate: F64,
@@ -52,6 +69,8 @@ pub data Filter {
   // How many readings were marked present but weren't used.
   rejected: Int,
   status: Status = Status {},
+  // This is none just if the sensor isn't corrected.
+  sway: Sway? = none,
 
   // These come from the settings, and never change.
   range: F64,
@@ -59,6 +78,27 @@ pub data Filter {
   tilt_wander_variance: F64,
   rate_wander_variance: F64,
   jump_sigmas: F64 = default_jump_sigmas,
+}
+
+pub type Age = Int where it >= 0
+
+// What a corrected sensor's filter knows of its wall's temperature and sway.
+pub data Sway {
+  value: F64,
+  variance: F64,
+  // If the true sway is 1 more than `value`, the best guesses at the tilt and the rate are this
+  // much more than the filter's. So each one's whole variance has its slope^2 * variance on top of
+  // the filter's, and it never takes a subtraction to update one.
+  tilt_slope: F64,
+  rate_slope: F64,
+  // This means nothing until there's been a usable temperature.
+  wall_temperature: F64,
+  // The step of the last usable temperature, or 0 if there's been none.
+  last_measured: Size,
+
+  // These never change. They're the lag in steps, and the same rounded down exactly.
+  lag: F64,
+  max_age: Age,
 }
 
 // After any number of steps, no variance is negative, the settings' numbers are about as limited as
@@ -72,6 +112,11 @@ pub spec fn Filter.is_sound(self, steps: Int) -> Bool {
     and 1e-12 <= @jump_sigmas <= 1e12
     and 0 <= @last_heard <= steps
     and 0 <= @rejected <= steps
+    and (if @sway is some(sway) { sway.is_sound(steps) })
+}
+
+pub spec fn Sway.is_sound(self, steps: Int) -> Bool {
+  not (@variance < 0.0) and @last_measured <= steps and 0.0 <= @lag <= 1e25
 }
 
 // The most extreme settings take a variance to 1e88 in 2^56 steps, and the determinant to 1e142.
@@ -79,9 +124,20 @@ pub spec fn Filter.is_sound(self, steps: Int) -> Bool {
 pub const max_state = 1e100
 pub const max_determinant = 1e150
 
+// The same for a sway's slopes, which reach about 1e19 and get squared, and for its variance and
+// its wall's temperature, which never grow beyond the first variance and the usable temperatures.
+pub const max_sway_factor = 1e40
+
 pub spec fn Filter.is_bounded(self) -> Bool {
   state = [@tilt, @rate, @tilt_variance, @covariance, @rate_variance]
-  state.all(x => x.abs() <= max_state) and @determinant.abs() <= max_determinant
+  state.all(x => x.abs() <= max_state)
+    and @determinant.abs() <= max_determinant
+    and (if @sway is some(sway) { sway.is_bounded() })
+}
+
+pub spec fn Sway.is_bounded(self) -> Bool {
+  factors = [@variance, @tilt_slope, @rate_slope, @wall_temperature]
+  @value.abs() <= max_state and factors.all(x => x.abs() <= max_sway_factor)
 }
 
 // Returns a filter that only knows that the tilt is somewhere in the sensor's range.
@@ -101,11 +157,25 @@ pub fn Filter.new(settings: Settings, interval: Interval) -> Filter {
     determinant: tilt_variance * rate_variance,
     last_heard: 0,
     rejected: 0,
+    sway: if settings.sway_spread > 0.0 { Sway(settings, interval) } else { none },
     range: settings.range,
     noise_variance: square(settings.noise),
     tilt_wander_variance: square(settings.tilt_wander) * years,
     rate_wander_variance: square(settings.rate_wander * years) * years,
     jump_sigmas: settings.jump_sigmas,
+  }
+}
+
+fn Sway.new(settings: Settings, interval: Interval) -> Sway {
+  Sway {
+    value: 0.0,
+    variance: square(settings.sway_spread),
+    tilt_slope: 0.0,
+    rate_slope: 0.0,
+    wall_temperature: 0.0,
+    last_measured: 0,
+    lag: F64(settings.lag.micros()) / F64(interval.micros()),
+    max_age: settings.lag / interval,
   }
 }
 

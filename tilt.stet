@@ -10,6 +10,8 @@ import ./readout { Readout }
 import ./snapshot
 import ./tests/plain
 
+pub type Lag = model.Lag
+
 pub type Settings = model.Settings
 pub type Amount = model.Amount
 pub type PositiveAmount = model.PositiveAmount

@@ -1,7 +1,7 @@
 // What each of the bank's loops has done so far, in terms of the plain version.
 part of bank
 
-spec fn is_stepped(after: Filter, before: Filter, value: F64, is_present: Bool, now: Int) -> Bool {
+spec fn is_stepped(after: Filter, before: Filter, value: F64, is_present: Bool, now: Size) -> Bool {
   identical(after, plain.stepped(before, plain.reading_of(value, is_present), now))
 }
 

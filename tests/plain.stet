@@ -3,7 +3,7 @@
 // Only claims and tests call it.
 import ../alarm { Alarm, Verdict }
 import ../estimate { Band, Estimate }
-import ../model { Interval, Settings }
+import ../model { Interval, Settings, Sway }
 import ../status { Status }
 
 // Only the records are shared.
@@ -23,6 +23,7 @@ pub fn new_filter(settings: Settings, interval: Interval) -> Filter {
     determinant: (settings.range * settings.range) * (rate_spread * rate_spread),
     last_heard: 0,
     rejected: 0,
+    sway: new_sway(settings, interval),
     range: settings.range,
     noise_variance: settings.noise * settings.noise,
     tilt_wander_variance: settings.tilt_wander * settings.tilt_wander * years,
@@ -31,11 +32,30 @@ pub fn new_filter(settings: Settings, interval: Interval) -> Filter {
   }
 }
 
-// Takes step number `now`, in which the sensor may have given a reading.
-pub fn step(edit filter: Filter, reading: F64?, now: Int) {
+fn new_sway(settings: Settings, interval: Interval) -> Sway? {
+  if not (settings.sway_spread > 0.0) { return none }
+
+  Sway {
+    value: 0.0,
+    variance: settings.sway_spread * settings.sway_spread,
+    tilt_slope: 0.0,
+    rate_slope: 0.0,
+    wall_temperature: 0.0,
+    last_measured: 0,
+    lag: F64(settings.lag.micros()) / F64(interval.micros()),
+    max_age: settings.lag.micros() / interval.micros(),
+  }
+}
+
+// Takes step number `now`, in which the sensor may have given a reading, a temperature or both.
+pub fn step(edit filter: Filter, reading: F64?, now: Size, temperature: F64? = none) {
   predict(edit filter)
+  if edit filter.sway is some(sway) and temperature is some(degrees) and -60.0 <= degrees <= 80.0 {
+    warm(edit sway, degrees, now)
+  }
+
   value = reading else return
-  if not (-filter.range <= value <= filter.range) {
+  if not (-filter.range <= value <= filter.range) or lacks_temperature(filter, now) {
     reject(edit filter)
   } else if not is_far(filter, value) {
     correct(edit filter, value)
@@ -50,11 +70,11 @@ pub fn step(edit filter: Filter, reading: F64?, now: Int) {
 }
 
 // The same, in a form that a claim can call.
-pub fn stepped(filter: Filter, reading: F64?, now: Int) -> Filter {
+pub fn stepped(filter: Filter, reading: F64?, now: Size, temperature: F64? = none) -> Filter {
   claim if filter.is_sound(now - 1) { result.is_sound(now) }
 
   var next = filter
-  step(edit next, reading, now)
+  step(edit next, reading, now, temperature)
   next
 }
 
@@ -66,19 +86,69 @@ fn predict(edit f: Filter) {
   f.determinant += f.tilt_wander_variance * f.rate_variance
   f.determinant += f.rate_wander_variance * f.tilt_variance
   f.rate_variance += f.rate_wander_variance
+  if edit f.sway is some(sway) { sway.tilt_slope += sway.rate_slope }
+}
+
+fn warm(edit sway: Sway, degrees: F64, now: Size) {
+  elapsed = F64(now - sway.last_measured)
+  share = elapsed / (elapsed + sway.lag)
+
+  // Going the whole way by the sum could miss by a rounding.
+  if sway.last_measured == 0 or share == 1.0 {
+    sway.wall_temperature = degrees
+  } else {
+    sway.wall_temperature += (degrees - sway.wall_temperature) * share
+  }
+
+  sway.last_measured = now
+}
+
+fn lacks_temperature(f: Filter, now: Size) -> Bool {
+  sway = f.sway else return false
+  sway.last_measured == 0 or now - sway.last_measured > sway.max_age
+}
+
+fn less_sway(f: Filter, value: F64) -> F64 {
+  sway = f.sway else return value
+  value - sway.value * (sway.wall_temperature - 10.0)
+}
+
+// How much higher the reading would be predicted, if the sway were 1 more.
+fn reading_slope(sway: Sway) -> F64 { sway.tilt_slope + (sway.wall_temperature - 10.0) }
+
+// The variance of the difference between a reading and its prediction.
+fn error_variance(f: Filter) -> F64 {
+  if_known = f.tilt_variance + f.noise_variance
+  sway = f.sway else return if_known
+  if_known + reading_slope(sway) * reading_slope(sway) * sway.variance
 }
 
 // Takes a filter that has made its prediction.
 pub fn is_far(f: Filter, value: F64) -> Bool {
-  sigma = (f.tilt_variance + f.noise_variance).sqrt()
-  f.last_heard != 0 and (value - f.tilt).abs() > f.jump_sigmas * sigma
+  sigma = error_variance(f).sqrt()
+  f.last_heard != 0 and (less_sway(f, value) - f.tilt).abs() > f.jump_sigmas * sigma
 }
 
 fn correct(edit f: Filter, value: F64) {
+  (error, whole_precision) = (less_sway(f, value) - f.tilt, 1.0 / error_variance(f))
+
+  // Correct the tilt and the rate as if the sway were known.
   precision = 1.0 / (f.tilt_variance + f.noise_variance)
-  pull = (value - f.tilt) * precision
+  pull = error * precision
   f.tilt += f.tilt_variance * pull
   f.rate += f.covariance * pull
+
+  // Then correct the sway, and move those two along with it.
+  if edit f.sway is some(sway) {
+    slope = reading_slope(sway)
+    change = sway.variance * slope * whole_precision * error
+    sway.value += change
+    sway.variance *= (f.tilt_variance + f.noise_variance) * whole_precision
+    sway.tilt_slope -= f.tilt_variance * (slope * precision)
+    sway.rate_slope -= f.covariance * (slope * precision)
+    f.tilt += sway.tilt_slope * change
+    f.rate += sway.rate_slope * change
+  }
 
   shrink = f.noise_variance * precision
   f.rate_variance = (f.rate_variance * f.noise_variance + f.determinant) * precision
@@ -88,7 +158,8 @@ fn correct(edit f: Filter, value: F64) {
 }
 
 fn jump(edit f: Filter, value: F64) {
-  f.tilt = value
+  f.tilt = less_sway(f, value)
+  if edit f.sway is some(sway) { sway.tilt_slope = -(sway.wall_temperature - 10.0) }
   f.tilt_variance = f.noise_variance
   f.covariance = 0.0
   f.determinant = f.noise_variance * f.rate_variance
@@ -151,11 +222,21 @@ pub fn estimate(f: Filter, now: Int, interval: Interval) -> Estimate? {
   if f.last_heard == 0 { return none }
 
   years = interval.float_seconds() / seconds_per_year
+  (tilt_variance, rate_variance) = whole_variances(f)
   Estimate {
-    tilt: Band { value: f.tilt, sigma: f.tilt_variance.sqrt() },
-    rate: Band { value: f.rate / years, sigma: f.rate_variance.sqrt() / years },
+    tilt: Band { value: f.tilt, sigma: tilt_variance.sqrt() },
+    rate: Band { value: f.rate / years, sigma: rate_variance.sqrt() / years },
     silence: interval * (now - f.last_heard),
   }
+}
+
+// Returns the variances of the tilt and the rate, with what the doubt about the sway adds to them.
+pub fn whole_variances(f: Filter) -> (F64, F64) {
+  sway = f.sway else return (f.tilt_variance, f.rate_variance)
+  (
+    f.tilt_variance + sway.tilt_slope * sway.tilt_slope * sway.variance,
+    f.rate_variance + sway.rate_slope * sway.rate_slope * sway.variance,
+  )
 }
 
 pub fn verdict(f: Filter, now: Int, interval: Interval, limits: Alarm = Alarm {}) -> Verdict {
@@ -178,7 +259,10 @@ pub fn bits(f: Filter) -> List<u64> {
   ]
   Status { is_latest_rejected, has_jumped, far_run } = f.status
   counts = [f.last_heard, f.rejected, Int(is_latest_rejected), Int(has_jumped), far_run]
-  state.map(x => x.bits()) + tuning.map(x => x.bits()) + counts.map(n => u64(n))
+  own = state.map(x => x.bits()) + tuning.map(x => x.bits()) + counts.map(n => u64(n))
+  s = f.sway else return own
+  numbers = [s.value, s.variance, s.tilt_slope, s.rate_slope, s.wall_temperature, s.lag]
+  own + numbers.map(x => x.bits()) + [u64(s.last_measured), u64(s.max_age)]
 }
 
 // The same for an estimate, where `==` would also fail on a NaN.
