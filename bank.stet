@@ -1,9 +1,9 @@
 // Holds many filters side by side, one in each lane, and steps them all together.
-import ./model { Filter }
+import ./model { Filter, Sway }
 import ./status { Status, StatusWord, far_unit, jumped_bit, max_far_run, rejected_bit }
 import ./tests/plain
 
-part proofs/bank
+part corrected, proofs/bank
 
 // Eight F64s fill one AVX-512 vector, or two of AVX2's.
 pub const lanes = 8
@@ -25,7 +25,7 @@ const missing = ~u64(0)
 
 pub type Lane = Int where 0 <= it < lanes
 
-// The fields of eight Filters that change as they step.
+// The fields of eight Filters that change as they step, apart from their sways.
 pub data Block {
   tilt: [F64; lanes],
   rate: [F64; lanes],
@@ -57,13 +57,17 @@ pub type Tuning {
 // Each block has the tuning with its own number. If the tunings run out, the last one is the same
 // in every lane, and serves the rest. That lets 500 like sensors fit in the processor's nearest
 // cache.
+//
+// There are no sways until there's a corrected sensor, and then each block has its own.
 pub type Bank {
   pub readonly blocks: List<Block> = [],
   pub readonly tunings: List<Tuning> = [],
+  pub readonly sways: List<SwayBlock> = [],
   pub readonly size: Size = 0,
 }
   where blocks.size == (size + lanes - 1) / lanes,
-    min(blocks.size, 1) <= tunings.size <= blocks.size
+    min(blocks.size, 1) <= tunings.size <= blocks.size,
+    sways.size == 0 or sways.size == blocks.size
   claim @tunings.size == @blocks.size or @tunings[@tunings.size - 1].is_uniform()
 
 pub spec fn Tuning.is_uniform(self) -> Bool {
@@ -80,7 +84,8 @@ pub fn Bank.filled(size: Size, filter: Filter) -> Bank {
   claim result.size == size and every i in 0..size { identical(result.get(i), filter) }
 
   blocks = List.filled((size + lanes - 1) / lanes, Block.of(filter))
-  Bank { blocks, tunings: List.filled(min(size, 1), Tuning.of(filter)), size }
+  sways = if filter.sway is some(sway) { List.filled(blocks.size, SwayBlock.of(sway)) } else { [] }
+  Bank { blocks, tunings: List.filled(min(size, 1), Tuning.of(filter)), sways, size }
 }
 
 pub fn Bank.of(filters: [Filter]) -> Bank {
@@ -109,13 +114,24 @@ pub fn Bank.push(edit self, filter: Filter) {
   }
 
   if k == 0 { @blocks.push(Block.of(filter)) } else { @blocks[i].set(k, filter) }
+  if filter.sway is not none or @sways.size > 0 {
+    @sways.grow_to(i + 1, SwayBlock {})
+    @sways[i].set(k, filter.sway)
+  }
+
   @size += 1
 }
 
 pub fn Bank.get(self, i: Int) -> Filter {
   require 0 <= i < @size
 
-  @blocks[i / lanes].get(tuning_of(@tunings, i / lanes), i % lanes)
+  Filter { ..@blocks[i / lanes].get(tuning_of(@tunings, i / lanes), i % lanes), sway: @sway(i) }
+}
+
+pub inline fn Bank.sway(self, i: Int) -> Sway? {
+  require 0 <= i < @size
+
+  if @sways.is_empty() { none } else { @sways[i / lanes].get(i % lanes) }
 }
 
 pub inline fn Bank.status(self, i: Int) -> Status {
@@ -489,6 +505,7 @@ fn Block.of(filter: Filter) -> Block {
   }
 }
 
+// Returns a lane's filter, without any sway.
 pub inline fn Block.get(self, tuning: Tuning, k: Lane) -> Filter {
   Filter {
     tilt: @tilt[k],

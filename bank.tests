@@ -1,7 +1,7 @@
 import random
 import ./model { Amount, Interval, PositiveAmount, Settings }
 import ./tests/plain
-import ./tests/samples { Readings, any_readings, any_settings }
+import ./tests/samples { Readings, any_mixed_settings, any_readings, any_settings }
 
 fn run_bank(filters: [Filter], readings: Readings) -> List<Filter> {
   var bank = Bank.of(filters)
@@ -60,6 +60,19 @@ test "like sensors share one tuning, however the bank was made" {
   (size, filter) = (each(0, 1, lanes, 100), Filter(Settings {}, 1h))
   expect Bank.filled(size, filter) == Bank.of(List.filled(size, filter))
   expect Bank.filled(size, filter).tunings.size <= 1
+}
+
+test "sensors keep their own sways, wherever the first corrected one comes" (seed: u32) {
+  var rng = random.new(seed), filters = List.filled(rng.below(20), Filter(Settings {}, 1h))
+  expect Bank.of(filters).sways.is_empty()
+  for _ in 0..20 { filters.push(Filter(any_mixed_settings(edit rng), 1h)) }
+  expect Bank.of(filters).filters() == filters
+}
+
+test "an uncorrected sensor that joins corrected ones has no sway" {
+  var bank = Bank.filled(each(1, lanes), Filter(Settings { sway_spread: 0.1 }, 1h))
+  bank.push(Filter(Settings {}, 1h))
+  expect bank.sway(0) is not none and bank.sway(bank.size - 1) is none
 }
 
 test "a batch that's cut into strips agrees with the plain version" {

@@ -1,23 +1,37 @@
 // A tracker's state as bytes. After a tag, they're all little-endian words of 64 bits:
 // - the interval in microseconds, and the counts of steps, sensors and settings
 // - a column for each of the first nine fields of a Filter, with a word for each sensor
-// - a column for each of the other five, with a word for each of the settings. Any sensors beyond
+// - a column for each of its last five, with a word for each of the settings. Any sensors beyond
 //   those have the same settings as the last of them.
+// - if any sensor is corrected, a column for each field of a Sway, with a word for each sensor. One
+//   that isn't corrected has a `max_age` of -1.
 //
 // A checksum goes at the end, since a flipped bit in a float would otherwise still read as a
 // number, and bend that sensor's estimates for years.
 import bytes { Bytes }
 import crc
-import ./bank { Bank, Lane, lanes }
-import ./model { Filter, Interval }
+import ./bank { Bank, Lane, SwayBlock, lanes, uncorrected }
+import ./model { Age, Filter, Interval, Sway }
 import ./status { Status, StatusWord }
 
 part proofs/snapshot
 
-// The second version had no columns for `status` and `jump_sigmas`.
-table Layout | tag: Str    | state_columns: Size | setting_columns: Size {
-  second     | "tilt v2\n" | 8                   | 4
-  latest     | "tilt v3\n" | 9                   | 5
+// The second version had no columns for `status` and `jump_sigmas`. The third is still written for
+// a tracker with no corrected sensor.
+table Layout | tag: Str    | state_columns: Size | setting_columns: Size | sway_columns: Size {
+  second     | "tilt v2\n" | 8                   | 4                     | 0
+  third      | "tilt v3\n" | 9                   | 5                     | 0
+  fourth     | "tilt v4\n" | 9                   | 5                     | 8
+}
+
+fn layout_for(filters: Bank) -> Layout {
+  if filters.sways.is_empty() { :third } else { :fourth }
+}
+
+fn layout_of(body: [u8]) -> Layout? {
+  if body.starts_with(Layout.fourth.tag) { return :fourth }
+  if body.starts_with(Layout.third.tag) { return :third }
+  if body.starts_with(Layout.second.tag) { :second } else { none }
 }
 
 const tag_size = 8
@@ -47,15 +61,21 @@ pub fn encode(interval: Interval, steps: Size, filters: Bank) -> List<u8> {
   }
 
   settings = min(filters.size, filters.tunings.size * lanes)
-  size = header_size + 8 * (9 * filters.size + 5 * settings)
+  layout = layout_for(filters)
+  sways_start = header_size + 8 * (9 * filters.size + 5 * settings)
+  size = sways_start + 8 * layout.sway_columns * filters.size
   var out = List.filled(size + 4, u8(0))
-  out[..tag_size].copy_from(Layout.latest.tag)
+  out[..tag_size].copy_from(layout.tag)
   for i, n in [interval.micros(), steps, filters.size, settings] {
     out.store_le64(tag_size + 8 * i, u64(n))
   }
 
-  prove has_header(out[..header_size], interval, steps, filters.size, settings)
-  write_columns(edit out[header_size..size], filters, settings)
+  prove has_header(out[..header_size], layout, interval, steps, filters.size, settings)
+  write_columns(edit out[header_size..sways_start], filters, settings)
+  if layout is :fourth {
+    write_sways(edit out[sways_start..size], filters.sways, filters.size)
+  }
+
   out.store_le32(size, crc.crc32(0, out[..size]))
   prove has_checksum(out)
   proof columns_read_back(out[..size], interval, steps, filters)
@@ -103,6 +123,22 @@ simd fn write_columns(edit out: [u8], filters: Bank, settings: Size) {
   )
 }
 
+simd fn write_sways(edit out: [u8], sways: [SwayBlock], sensors: Size) {
+  proved require out.size == 64 * sensors, sensors <= sways.size * lanes
+
+  claim has_sways(out, sways, sensors)
+
+  size = 8 * sensors
+  write_column(edit out.chunk(0, size), sways, (sway, k) => sway.value[k].bits())
+  write_column(edit out.chunk(1, size), sways, (sway, k) => sway.variance[k].bits())
+  write_column(edit out.chunk(2, size), sways, (sway, k) => sway.tilt_slope[k].bits())
+  write_column(edit out.chunk(3, size), sways, (sway, k) => sway.rate_slope[k].bits())
+  write_column(edit out.chunk(4, size), sways, (sway, k) => sway.wall_temperature[k].bits())
+  write_column(edit out.chunk(5, size), sways, (sway, k) => u64(sway.last_measured[k]))
+  write_column(edit out.chunk(6, size), sways, (sway, k) => sway.lag[k].bits())
+  write_column(edit out.chunk(7, size), sways, (sway, k) => u64.wrap(sway.max_age[k]))
+}
+
 inline fn write_column<T: Plain>(edit out: [u8], groups: [T], word: fn(T, Lane) -> u64) {
   require out.size <= groups.size * lanes * 8
 
@@ -132,8 +168,8 @@ inline fn write_column<T: Plain>(edit out: [u8], groups: [T], word: fn(T, Lane) 
 
 pub fn decode(saved: [u8]) -> Snapshot fails RestoreError {
   claim if has_checksum(saved)
-      and saved[..saved.size - 4].starts_with(Layout.latest.tag)
-      and read_columns(saved[..saved.size - 4], :latest) is some(found) {
+      and layout_of(saved[..saved.size - 4]) is some(layout)
+      and read_columns(saved[..saved.size - 4], layout) is some(found) {
     succeeds == every f in found.filters { f.is_sound(found.steps) and f.is_bounded() }
   }
 
@@ -146,10 +182,8 @@ pub fn decode(saved: [u8]) -> Snapshot fails RestoreError {
   body = saved[..saved.size - 4]
   if crc.crc32(0, body) != checksum { fail :damaged }
 
-  found = if body.starts_with(Layout.latest.tag) {
-    read_columns(body, :latest)
-  } else if body.starts_with(Layout.second.tag) {
-    read_columns(body, :second)
+  found = if layout_of(body) is some(layout) {
+    read_columns(body, layout)
   } else {
     bytes.try_decode<Snapshot>(body)
   }
@@ -167,14 +201,23 @@ fn read_columns(body: [u8], layout: Layout) -> Snapshot? {
   if not (min(sensors, 1) <= settings <= sensors) { return none }
 
   columns = body[header_size..]
-  (state_words, setting_words) = (layout.state_columns * sensors, layout.setting_columns * settings)
-  if columns.size % 8 != 0 or columns.size / 8 != state_words + setting_words { return none }
+  state_words = layout.state_columns * sensors
+  filter_words = state_words + layout.setting_columns * settings
+  if columns.size % 8 != 0 or columns.size / 8 != filter_words + layout.sway_columns * sensors {
+    return none
+  }
 
-  (states, tunings) = (columns[..8 * state_words], columns[8 * state_words..])
+  (states, tunings) = (columns[..8 * state_words], columns[8 * state_words..8 * filter_words])
+  sways = columns[8 * filter_words..]
   var filters = List<Filter>()
   filters.reserve_exact(sensors)
   for i in 0..sensors {
-    filters.push(try read_filter(layout, states, tunings, i, sensors, settings))
+    var filter = try read_filter(layout, states, tunings, i, sensors, settings)
+    if layout is :fourth and is_corrected(sways, i, sensors) {
+      filter.sway = some(try read_sway(sways, i, sensors))
+    }
+
+    filters.push(filter)
   }
 
   Snapshot { interval, steps, filters }
@@ -207,12 +250,33 @@ fn read_filter(
     rate_wander_variance: F64.from_bits(word_at(tunings, 3, settings, shared)),
   }
 
-  if layout is :latest {
+  if layout is not :second {
     filter.status = Status.of(try StatusWord.of(Int.wrap(word_at(states, 8, sensors, i))))
     filter.jump_sigmas = F64.from_bits(word_at(tunings, 4, settings, shared))
   }
 
   filter
+}
+
+fn is_corrected(sways: [u8], i: Int, sensors: Size) -> Bool {
+  require sways.size == 64 * sensors, 0 <= i < sensors
+
+  Int.wrap(word_at(sways, 7, sensors, i)) != uncorrected
+}
+
+fn read_sway(sways: [u8], i: Int, sensors: Size) -> Sway? {
+  require sways.size == 64 * sensors, 0 <= i < sensors
+
+  Sway {
+    value: F64.from_bits(word_at(sways, 0, sensors, i)),
+    variance: F64.from_bits(word_at(sways, 1, sensors, i)),
+    tilt_slope: F64.from_bits(word_at(sways, 2, sensors, i)),
+    rate_slope: F64.from_bits(word_at(sways, 3, sensors, i)),
+    wall_temperature: F64.from_bits(word_at(sways, 4, sensors, i)),
+    last_measured: try Size.of(Int.wrap(word_at(sways, 5, sensors, i))),
+    lag: F64.from_bits(word_at(sways, 6, sensors, i)),
+    max_age: try Age.of(Int.wrap(word_at(sways, 7, sensors, i))),
+  }
 }
 
 inline fn word_at(columns: [u8], column: Size, height: Size, i: Int) -> u64 {
@@ -233,4 +297,15 @@ fn is_plausible(f: Filter, steps: Size) -> Bool {
     and 1e-25 <= f.noise_variance <= 1e25
     and [f.tilt_wander_variance, f.rate_wander_variance].all(x => 0.0 <= x <= 1e40)
     and [f.last_heard, f.rejected].all(n => 0 <= n <= steps)
+    and (if f.sway is some(sway) { is_plausible_sway(sway, steps) } else { true })
+}
+
+fn is_plausible_sway(s: Sway, steps: Size) -> Bool {
+  claim result == (s.is_sound(steps) and s.is_bounded())
+
+  s.value.abs() <= model.max_state
+    and 0.0 <= s.variance <= model.max_sway_factor
+    and [s.tilt_slope, s.rate_slope, s.wall_temperature].all(x => x.abs() <= model.max_sway_factor)
+    and s.last_measured <= steps
+    and 0.0 <= s.lag <= 1e25
 }

@@ -1,6 +1,6 @@
 import random
 import ./model { Settings }
-import ./tests/samples { any_readings, any_settings }
+import ./tests/samples { any_mixed_settings, any_readings, any_settings }
 
 fn with_filter(filter: Filter) -> List<u8> { encode(1h, 5, Bank.of([filter])) }
 
@@ -31,9 +31,24 @@ test "what was encoded is decoded, however the settings are shared" (seed: u32) 
   expect encode(2h, 3, Bank.of(expected.filters)) == encode(2h, 3, stepped)
 }
 
+const corrected = Settings { sway_spread: 0.1 }
+
+test "every field of a sway is decoded, among sensors that have none" (seed: u32) {
+  var rng = random.new(seed)
+  var filters = List.filled_by(rng.below(30), _ => Filter(any_mixed_settings(edit rng), 2h))
+  for edit filter in filters {
+    edit sway = filter.sway else continue
+    (sway.value, sway.tilt_slope, sway.rate_slope) = (rng.normal(), rng.normal(), rng.normal())
+    (sway.wall_temperature, sway.last_measured) = (rng.normal(), rng.below(4))
+  }
+
+  expect decode(encode(2h, 3, Bank.of(filters))) == Snapshot { interval: 2h, steps: 3, filters }
+}
+
 test "a flipped bit or a missing end is noticed anywhere" {
   filter = Filter(Settings {}, 1h)
-  saved = each(with_filter(filter), with_filter_as_before(filter))
+  saved =
+    each(with_filter(filter), with_filter_as_before(filter), with_filter(Filter(corrected, 1h)))
   expect decode(saved) succeeds
   for at in 0..saved.size {
     expect decode(saved[..at]) fails :damaged
@@ -50,7 +65,7 @@ test "a good checksum on something else is refused" {
 }
 
 test "a good checksum on the wrong size, or on an impossible header, is refused" {
-  saved = encode(1h, 5, Bank.of(List.filled(9, Filter(Settings {}, 1h))))
+  saved = encode(1h, 5, Bank.of(List.filled(9, Filter(each(Settings {}, corrected), 1h))))
   body = saved[..saved.size - 4]
   for size in 0..body.size {
     expect decode(with_checksum(body[..size])) fails :not_a_tracker
@@ -90,5 +105,30 @@ test "a status that no tracker could hold is refused" {
   saved = with_filter(Filter(Settings {}, 1h))
   var body = copy saved[..saved.size - 4]
   body.store_le64(header_size + 8 * 8, each(12, 1 << 32, ~u64(0)))
+  expect decode(with_checksum(body)) fails :not_a_tracker
+}
+
+test "a sway that no tracker could hold is refused" {
+  filter = Filter(corrected, 1h)
+  good = filter.sway else panic("it's corrected")
+  bad = each(
+    Sway { ..good, value: F64.nan() },
+    Sway { ..good, variance: -1.0 },
+    Sway { ..good, variance: 1e100 },
+    Sway { ..good, tilt_slope: -1e100 },
+    Sway { ..good, rate_slope: 1e100 },
+    Sway { ..good, wall_temperature: F64.infinity() },
+    Sway { ..good, last_measured: 6 },
+    Sway { ..good, lag: -1.0 },
+    Sway { ..good, lag: F64.nan() },
+  )
+
+  expect decode(with_filter(Filter { ..filter, sway: bad })) fails :not_a_tracker
+}
+
+test "a negative step or age in a sway is refused" {
+  saved = with_filter(Filter(corrected, 1h))
+  var body = copy saved[..saved.size - 4]
+  body.store_le64(header_size + 8 * (14 + each(5, 7)), u64.wrap(-2))
   expect decode(with_checksum(body)) fails :not_a_tracker
 }

@@ -8,13 +8,14 @@ pub spec fn has_checksum(saved: [u8]) -> Bool {
 
 spec fn has_header(
   header: [u8],
+  layout: Layout,
   interval: Interval,
   steps: Size,
   sensors: Size,
   settings: Size,
 ) -> Bool {
   header.size == header_size
-    and header[..tag_size] == Layout.latest.tag.bytes
+    and header[..tag_size] == layout.tag.bytes
     and header.load_le64(tag_size) == interval.micros()
     and header.load_le64(tag_size + 8) == steps
     and header.load_le64(tag_size + 16) == sensors
@@ -28,17 +29,37 @@ spec fn has_columns(columns: [u8], filters: Bank, settings: Size) -> Bool {
     and min(filters.size, 1) <= settings
     and every i in 0..filters.size {
       identical(
-        read_filter(:latest, columns[..size], columns[size..], i, filters.size, settings),
-        some(filters.get(i)),
+        read_filter(:third, columns[..size], columns[size..], i, filters.size, settings),
+        some(Filter { ..filters.get(i), sway: none }),
       )
+    }
+}
+
+spec fn has_sways(columns: [u8], sways: [SwayBlock], sensors: Size) -> Bool {
+  columns.size == 64 * sensors
+    and columns.size <= Size.max_items()
+    and sensors <= sways.size * lanes
+    and every i in 0..sensors {
+      spec sway = sways[i / lanes].get(i % lanes)
+      is_corrected(columns, i, sensors) == (sway is not none)
+        and (sway is none or identical(read_sway(columns, i, sensors), sway))
     }
 }
 
 spec fn is_saved_in(body: [u8], interval: Interval, steps: Size, filters: Bank) -> Bool {
   settings = min(filters.size, filters.tunings.size * lanes)
-  body.size >= header_size
-    and has_header(body[..header_size], interval, steps, filters.size, settings)
-    and has_columns(body[header_size..], filters, settings)
+  sways_start = header_size + 72 * filters.size + 40 * settings
+  body.size == sways_start + 8 * layout_for(filters).sway_columns * filters.size
+    and has_header(
+      body[..header_size],
+      layout_for(filters),
+      interval,
+      steps,
+      filters.size,
+      settings,
+    )
+    and has_columns(body[header_size..sways_start], filters, settings)
+    and (filters.sways.is_empty() or has_sways(body[sways_start..], filters.sways, filters.size))
 }
 
 spec fn Snapshot.is_of(self, interval: Interval, steps: Size, filters: Bank) -> Bool {
@@ -51,6 +72,7 @@ spec fn Snapshot.is_of(self, interval: Interval, steps: Size, filters: Bank) -> 
 proof fn columns_read_back(body: [u8], interval: Interval, steps: Size, filters: Bank) {
   require is_saved_in(body, interval, steps, filters), body.size <= Size.max_items()
 
-  claim body.starts_with(Layout.latest.tag)
-  claim read_columns(body, :latest) is some(found) and found.is_of(interval, steps, filters)
+  claim layout_of(body) == layout_for(filters)
+  claim read_columns(body, layout_for(filters)) is some(found)
+    and found.is_of(interval, steps, filters)
 }

@@ -1,6 +1,6 @@
 // Random sensors and readings, for the other tests.
 import random { Rng }
-import ../model { Settings }
+import ../model { Lag, Settings }
 
 // Rows of readings, one after another.
 pub data Readings { values: List<F64>, present: List<Bool> }
@@ -18,6 +18,16 @@ pub fn any_settings(edit rng: Rng) -> Settings {
     initial_rate_spread: 20.0 * rng.float(),
     jump_sigmas: [0.1, 1.0, 3.0, 10.0, 1e12][rng.below(5)],
   }
+}
+
+// The lags are around the other tests' interval of 240h.
+pub fn any_corrected_settings(edit rng: Rng) -> Settings {
+  lags: [Lag; 5] = [0s, 24h, 240h, 700h, 100_000h]
+  Settings { ..any_settings(edit rng), sway_spread: 0.01 + rng.float(), lag: lags[rng.below(5)] }
+}
+
+pub fn any_mixed_settings(edit rng: Rng) -> Settings {
+  if rng.chance(0.5) { any_corrected_settings(edit rng) } else { any_settings(edit rng) }
 }
 
 // Some of these are in a sensor's range, or right on its edge.
