@@ -1,5 +1,6 @@
 // Holds many filters side by side, one in each lane, and steps them all together.
-import ./model { Filter, Sway }
+import parallel
+import ./model { Filter, Sway, highest_temperature, lowest_temperature, reference_temperature }
 import ./status { Status, StatusWord, far_unit, jumped_bit, max_far_run, rejected_bit }
 import ./tests/plain
 
@@ -157,17 +158,22 @@ inline fn tuning_of(tunings: [Tuning], block: Size) -> read Tuning {
   tunings[min(block, tunings.size - 1)]
 }
 
-// Takes step number `now`, with a reading or none for each filter.
-pub fn Bank.step(edit self, readings: [F64?], now: Size) {
-  require readings.size == @size
+// Takes step number `now`, with a reading or none for each filter. There's a temperature or none
+// for each too, or else no temperatures.
+pub fn Bank.step(edit self, readings: [F64?], now: Size, temperatures: [F64?] = []) {
+  require readings.size == @size, temperatures.size == 0 or temperatures.size == @size
 
   claim @size == old @size
   claim every i in 0..@size {
-    identical(@get(i), plain.stepped((old self).get(i), readings[i], now))
+    identical(@get(i), plain.stepped((old self).get(i), readings[i], now, item(temperatures, i)))
   }
 
   if @size == 0 { return }
-  step_blocks(edit @blocks[..], @tunings, readings, now)
+  if @sways.is_empty() {
+    step_blocks(edit @blocks[..], @tunings, readings, now)
+  } else {
+    step_with_sways(edit @blocks[..], edit @sways[..], @tunings, readings, temperatures, now)
+  }
 }
 
 // Vectors can't load optionals, so each block's readings are first copied out one by one. Doing
@@ -229,33 +235,58 @@ inline fn word_of(reading: F64?) -> u64 {
 }
 
 // Whole rows of `width` readings, which follow the `steps` that have been taken already.
-type Batch { values: [F64], present: [Bool], width: Size, steps: Size }
+type Batch {
+  values: [F64],
+  present: [Bool],
+  temperatures: [F64],
+  measured: [Bool],
+  width: Size,
+  steps: Size,
+}
   where values.size == present.size,
+    temperatures.size == measured.size,
+    temperatures.size == 0 or temperatures.size == values.size,
     width > 0,
     values.size % width == 0,
     steps + values.size / width <= Size.largest()
 
 inline fn Batch.rows(self) -> Size { @values.size / @width }
 
-// Takes a step for each row of `values`, after the `steps` that have been taken already.
-pub fn Bank.feed(edit self, values: [F64], present: [Bool], steps: Size) {
-  require values.size == present.size
+// Takes a step for each row of `values`, after the `steps` that have been taken already. There's a
+// temperature and its flag for each value, or else no temperatures.
+pub fn Bank.feed(
+  edit self,
+  values: [F64],
+  present: [Bool],
+  steps: Size,
+  temperatures: [F64] = [],
+  measured: [Bool] = [],
+) {
+  require values.size == present.size, temperatures.size == measured.size
+  require temperatures.size == 0 or temperatures.size == values.size
   require @size == 0 or (values.size % @size == 0 and steps + values.size / @size <= Size.largest())
 
   claim @size == old @size
   claim every i in 0..@size {
     identical(
       @get(i),
-      plain.after_all((old self).get(i), plain.column(values, present, i, @size), steps),
+      plain.after_all(
+        (old self).get(i),
+        plain.column(values, present, i, @size),
+        plain.column_or_outage(temperatures, measured, i, @size, values.size / @size),
+        steps,
+      ),
     )
   }
 
   if @size == 0 { return }
-  (batch, tunings) = (Batch { values, present, width: @size, steps }, @tunings[..])
-  if @blocks.size <= strip_size or values.size < min_for_threads or values.size == @size {
-    feed_blocks(edit @blocks[..], 0, tunings, batch)
-  } else {
-    feed_strips(edit @blocks[..], tunings, batch)
+  batch = Batch { values, present, temperatures, measured, width: @size, steps }
+  is_small = @blocks.size <= strip_size or values.size < min_for_threads or values.size == @size
+  match (@sways.is_empty(), is_small) {
+    (true, true) => feed_blocks(edit @blocks[..], 0, @tunings, batch)
+    (true, false) => feed_strips(edit @blocks[..], @tunings, batch)
+    (false, true) => feed_with_sways(edit @blocks[..], edit @sways[..], 0, @tunings, batch)
+    (false, false) => feed_strips_with_sways(edit @blocks[..], edit @sways[..], @tunings, batch)
   }
 }
 
@@ -311,7 +342,7 @@ inline fn feed_row(edit blocks: [Block], first: Size, tunings: [Tuning], batch: 
     has_taken_row(blocks[b], (old blocks)[b], tunings, first + b, batch, row)
   }
 
-  Batch { values, present, width, steps } = batch
+  Batch { values, present, width, steps, .. } = batch
   (start, now) = (row * width + first * lanes, steps + row + 1)
 
   // Spare lanes run on into the next row, so only the end of the batch needs padding.
@@ -428,67 +459,79 @@ inline fn Block.step_lanes(
   }
 
   for k in 0..lanes {
-    // Predict.
     (tilt, tilt_variance) = @predicted_tilt(tuning, k)
-    covariance = @covariance[k] + @rate_variance[k]
-    rate_variance = @rate_variance[k] + tuning.rate_wander_variance[k]
-    determinant = @determinant[k]
-      + tuning.tilt_wander_variance[k] * @rate_variance[k]
-      + tuning.rate_wander_variance[k] * tilt_variance
-
-    // Every lane works out a correction, even from junk, and the mask chooses which ones keep it.
-    // Multiplying by the mask wouldn't do, since 0 times a NaN is a NaN.
     is_real = (flags[k] != 0) & (values[k].abs() <= tuning.range[k])
-    (error, error_variance) = (values[k] - tilt, tilt_variance + tuning.noise_variance[k])
-    limit = tuning.jump_sigmas[k] * error_variance.sqrt()
-    is_far = may_be_far & is_real & (@last_heard[k] != 0) & (error.abs() > limit)
-    is_near = is_real & (not is_far)
-    is_jump = is_far & (@status[k] >= max_far_run * far_unit)
-    is_used = is_near | is_jump
+    limit = tuning.jump_sigmas[k] * (tilt_variance + tuning.noise_variance[k]).sqrt()
+    is_far = may_be_far & is_real & (@last_heard[k] != 0) & ((values[k] - tilt).abs() > limit)
+    _ = @step_lane(tuning, k, values[k], flags[k], is_real, is_far, now)
 
-    precision = 1.0 / error_variance
-    pull = error * precision
-    corrected_rate_variance = (rate_variance * tuning.noise_variance[k] + determinant) * precision
-    shrink = if is_near { tuning.noise_variance[k] * precision } else { 1.0 }
-
-    @tilt[k] = if is_jump {
-      values[k]
-    } else if is_near {
-      tilt + tilt_variance * pull
-    } else {
-      tilt
-    }
-
-    @rate[k] = if is_near { @rate[k] + covariance * pull } else { @rate[k] }
-    @rate_variance[k] = if is_near { corrected_rate_variance } else { rate_variance }
-    @tilt_variance[k] = if is_jump { tuning.noise_variance[k] } else { tilt_variance * shrink }
-    @covariance[k] = if is_jump { 0.0 } else { covariance * shrink }
-    @determinant[k] = if is_jump {
-      tuning.noise_variance[k] * rate_variance
-    } else {
-      determinant * shrink
-    }
-
-    @last_heard[k] = if is_used { now } else { @last_heard[k] }
-
-    if_unused = (@status[k] | (flags[k] * rejected_bit)) + (if is_far { far_unit } else { 0 })
-    @status[k] = if is_jump {
-      jumped_bit
-    } else if is_near {
-      @status[k] & jumped_bit
-    } else {
-      if_unused
-    }
-
-    // This never wraps, since it's at most the number of steps.
-    @rejected[k] = @rejected[k] +% (if is_used { 0 } else { flags[k] })
-
-    // A lane that kept no correction was only multiplied by 1.
-    proof times_one(tilt_variance, shrink)
-    proof times_one(covariance, shrink)
-    proof times_one(determinant, shrink)
     prove is_stepped(@get(tuning, k), (old self).get(tuning, k), values[k], flags[k] == 1, now)
   }
+}
+
+// Steps a lane whose reading has been judged. Returns whether it was near, and whether it was a
+// jump.
+inline fn Block.step_lane(
+  edit self,
+  tuning: Tuning,
+  k: Lane,
+  value: F64,
+  flag: Int,
+  is_real: Bool,
+  is_far: Bool,
+  now: Size,
+) -> (Bool, Bool) {
+  proved require flag == 0 or flag == 1
+
+  // Predict.
+  (tilt, tilt_variance) = @predicted_tilt(tuning, k)
+  covariance = @covariance[k] + @rate_variance[k]
+  rate_variance = @rate_variance[k] + tuning.rate_wander_variance[k]
+  determinant = @determinant[k]
+    + tuning.tilt_wander_variance[k] * @rate_variance[k]
+    + tuning.rate_wander_variance[k] * tilt_variance
+
+  // Every lane works out a correction, even from junk, and the mask chooses which ones keep it.
+  // Multiplying by the mask wouldn't do, since 0 times a NaN is a NaN.
+  is_near = is_real & (not is_far)
+  is_jump = is_far & (@status[k] >= max_far_run * far_unit)
+  is_used = is_near | is_jump
+
+  precision = 1.0 / (tilt_variance + tuning.noise_variance[k])
+  pull = (value - tilt) * precision
+  corrected_rate_variance = (rate_variance * tuning.noise_variance[k] + determinant) * precision
+  shrink = if is_near { tuning.noise_variance[k] * precision } else { 1.0 }
+
+  @tilt[k] = if is_jump { value } else if is_near { tilt + tilt_variance * pull } else { tilt }
+  @rate[k] = if is_near { @rate[k] + covariance * pull } else { @rate[k] }
+  @rate_variance[k] = if is_near { corrected_rate_variance } else { rate_variance }
+  @tilt_variance[k] = if is_jump { tuning.noise_variance[k] } else { tilt_variance * shrink }
+  @covariance[k] = if is_jump { 0.0 } else { covariance * shrink }
+  @determinant[k] = if is_jump {
+    tuning.noise_variance[k] * rate_variance
+  } else {
+    determinant * shrink
+  }
+
+  @last_heard[k] = if is_used { now } else { @last_heard[k] }
+
+  if_unused = (@status[k] | (flag * rejected_bit)) + (if is_far { far_unit } else { 0 })
+  @status[k] = if is_jump {
+    jumped_bit
+  } else if is_near {
+    @status[k] & jumped_bit
+  } else {
+    if_unused
+  }
+
+  // This never wraps, since it's at most the number of steps.
+  @rejected[k] = @rejected[k] +% (if is_used { 0 } else { flag })
+
+  // A lane that kept no correction was only multiplied by 1.
+  proof times_one(tilt_variance, shrink)
+  proof times_one(covariance, shrink)
+  proof times_one(determinant, shrink)
+  (is_near, is_jump)
 }
 
 fn Block.of(filter: Filter) -> Block {

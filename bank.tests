@@ -1,27 +1,49 @@
 import random
 import ./model { Amount, Interval, PositiveAmount, Settings }
 import ./tests/plain
-import ./tests/samples { Readings, any_mixed_settings, any_readings, any_settings }
+import ./tests/samples {
+  Readings, any_mixed_settings, any_readings, any_settings, any_temperatures,
+}
 
-fn run_bank(filters: [Filter], readings: Readings) -> List<Filter> {
+const no_temperatures = Readings { values: [], present: [] }
+
+fn run_bank(filters: [Filter], readings: Readings, temperatures: Readings) -> List<Filter> {
   var bank = Bank.of(filters)
-  bank.feed(readings.values, readings.present, 0)
+  bank.feed(readings.values, readings.present, 0, temperatures.values, temperatures.present)
   bank.filters()
 }
 
-fn run_bank_by_row(filters: [Filter], readings: Readings) -> List<Filter> {
+fn run_bank_by_row(filters: [Filter], readings: Readings, temperatures: Readings) -> List<Filter> {
   var bank = Bank.of(filters)
-  for i, row in readings.optionals().chunks(bank.size).list() { bank.step(row, i + 1) }
+  (degrees, width) = (temperatures.optionals(), temperatures.values.size.sign() * bank.size)
+  for i, row in readings.optionals().chunks(bank.size).list() {
+    bank.step(row, i + 1, degrees[i * width..(i + 1) * width])
+  }
+
   bank.filters()
 }
 
-fn expect_same_as_plain(sensors: [Settings], interval: Interval, readings: Readings) {
+fn expect_same_as_plain(
+  sensors: [Settings],
+  interval: Interval,
+  readings: Readings,
+  temperatures: Readings = no_temperatures,
+) {
   filters = sensors.map(settings => Filter(settings, interval))
-  (stepped, by_row) = (run_bank(filters, readings), run_bank_by_row(filters, readings))
+  stepped = run_bank(filters, readings, temperatures)
+  by_row = run_bank_by_row(filters, readings, temperatures)
   expect stepped.size == sensors.size
   for sensor, settings in sensors {
     var filter = plain.new_filter(settings, interval)
-    plain.run(edit filter, sensor, sensors.size, readings.values, readings.present)
+    plain.run(
+      edit filter,
+      sensor,
+      sensors.size,
+      readings.values,
+      readings.present,
+      temperatures.values,
+      temperatures.present,
+    )
     expect plain.bits(stepped[sensor]) == plain.bits(filter)
     expect plain.bits(by_row[sensor]) == plain.bits(filter)
   }
@@ -32,6 +54,15 @@ test "every lane agrees with the plain version, whatever the number of sensors" 
   for size in 1..=2 * lanes + 1 {
     sensors = List.filled_by(size, _ => any_settings(edit rng))
     expect_same_as_plain(sensors, 240h, any_readings(edit rng, size * 12))
+  }
+}
+
+test "lanes of both kinds agree with the plain version, with temperatures or without" (seed: u32) {
+  var rng = random.new(seed)
+  for size in 1..=2 * lanes + 1 {
+    sensors = List.filled_by(size, _ => any_mixed_settings(edit rng))
+    temperatures = any_temperatures(edit rng, if rng.chance(0.9) { size * 12 } else { 0 })
+    expect_same_as_plain(sensors, 240h, any_readings(edit rng, size * 12), temperatures)
   }
 }
 
@@ -80,6 +111,19 @@ test "a batch that's cut into strips agrees with the plain version" {
   size = strip_size * lanes + each(1, lanes, strip_size * lanes + 3)
   sensors = List.filled_by(size, _ => any_settings(edit rng))
   expect_same_as_plain(sensors, 240h, any_readings(edit rng, min_for_threads.round_up(size)))
+}
+
+test "a batch with temperatures that's cut into strips agrees with the plain version" {
+  var rng = random.new(2)
+  size = strip_size * lanes + each(1, lanes, strip_size * lanes + 3)
+  sensors = List.filled_by(size, _ => any_mixed_settings(edit rng))
+  count = min_for_threads.round_up(size)
+  expect_same_as_plain(
+    sensors,
+    240h,
+    any_readings(edit rng, count),
+    any_temperatures(edit rng, count),
+  )
 }
 
 // A reading with those very bits is still a reading, to be rejected.

@@ -1,4 +1,5 @@
-// Holds the sways of a bank that has corrected sensors.
+// Holds the sways of a bank that has corrected sensors, and steps it. Its lanes can be of either
+// kind. A bank with no corrected sensor runs none of this.
 part of bank
 
 // The `max_age` of a lane that isn't corrected, whose other numbers all stay 0.
@@ -59,4 +60,215 @@ fn SwayBlock.set(edit self, k: Lane, sway: Sway?) {
   @last_measured[k] = from.last_measured[k]
   @lag[k] = from.lag[k]
   @max_age[k] = from.max_age[k]
+}
+
+// A block's readings or temperatures in one step. A flag is 1 if its lane has one, and 0 if not.
+type Row { values: [F64; lanes] = [0.0; lanes], flags: [Int; lanes] = [0; lanes] }
+
+// Returns the items from `at` on. Any that are past the end are missing.
+inline fn Row.of(items: [F64?], at: Size) -> Row {
+  claim result.has_flags()
+  claim every k in 0..lanes { identical(result.get(k), item(items, at + k)) }
+
+  var words = [missing; lanes]
+  if at + lanes <= items.size {
+    for k in 0..lanes { words[k] = word_of(items[at + k]) }
+  } else {
+    for j in 0..items.size - at {
+      invariant every k in 0..lanes {
+        words[k] == if k < j { word_of(items[at + k]) } else { missing }
+      }
+
+      set_lane(edit words, j, word_of(items[at + j]))
+    }
+  }
+
+  var row = Row {}
+  for k in 0..lanes {
+    row.values[k] = F64.from_bits(words[k])
+    row.flags[k] = if words[k] == missing { 0 } else { 1 }
+  }
+
+  row
+}
+
+// The same for a batch.
+inline fn Row.of_flagged(values: [F64], present: [Bool], at: Size) -> Row {
+  require values.size == present.size
+
+  claim result.has_flags()
+  claim every k in 0..lanes {
+    identical(result.get(k), flagged_item(values, present, at + k))
+  }
+
+  var row = Row {}
+  if at + lanes <= values.size {
+    for k in 0..lanes { row.values[k] = values[at + k] }
+    row.flags = widen(present[at..at + lanes])
+  } else {
+    for j in 0..values.size - at {
+      invariant every k in 0..j { identical(row.values[k], values[at + k]) }
+      invariant every k in 0..lanes {
+        row.flags[k] == if k < j { Int(present[at + k]) } else { 0 }
+      }
+
+      set_lane(edit row.values, j, values[at + j])
+      set_lane(edit row.flags, j, Int(present[at + j]))
+    }
+  }
+
+  row
+}
+
+simd fn step_with_sways(
+  edit blocks: [Block],
+  edit sways: [SwayBlock],
+  tunings: [Tuning],
+  readings: [F64?],
+  temperatures: [F64?],
+  now: Size,
+) {
+  require blocks.size == (readings.size + lanes - 1) / lanes, sways.size == blocks.size
+  require tunings.size > 0
+
+  for i in 0..blocks.size {
+    (row, warmth) = (Row.of(readings, i * lanes), Row.of(temperatures, i * lanes))
+    sways[i].step(edit blocks[i], tuning_of(tunings, i), row, warmth, now)
+  }
+}
+
+fn feed_strips_with_sways(
+  edit blocks: [Block],
+  edit sways: [SwayBlock],
+  tunings: [Tuning],
+  batch: Batch,
+) {
+  require blocks.size == (batch.width + lanes - 1) / lanes, sways.size == blocks.size
+  require tunings.size > 0
+
+  parallel.each_index(blocks.size.ceil_div(strip_size), n => {
+    edit strip = blocks.chunk_up_to(n, strip_size)
+    edit its_sways = sways.chunk_up_to(n, strip_size)
+
+    // The core works on copies, for the reason that `feed_strips` gives.
+    size = strip.size
+    var own = [strip[0]; strip_size], own_sways = [its_sways[0]; strip_size]
+    own[..size].copy_from(strip)
+    own_sways[..size].copy_from(its_sways)
+    feed_with_sways(edit own[..size], edit own_sways[..size], n * strip_size, tunings, batch)
+    strip.copy_from(own[..size])
+    its_sways.copy_from(own_sways[..size])
+  })
+}
+
+// Feeds the blocks that start at number `first` their part of each row. Spare lanes aren't looked
+// at, so they can run on into the next row.
+simd fn feed_with_sways(
+  edit blocks: [Block],
+  edit sways: [SwayBlock],
+  first: Size,
+  tunings: [Tuning],
+  batch: Batch,
+) {
+  require sways.size == blocks.size, tunings.size > 0
+  proved require (first + blocks.size - 1) * lanes < batch.width
+
+  Batch { values, present, temperatures, measured, width, steps } = batch
+  for row in 0..batch.rows() {
+    for i in 0..blocks.size {
+      at = row * width + (first + i) * lanes
+      values.prefetch(at + rows_ahead * width)
+      present.prefetch(at + rows_ahead * width)
+      temperatures.prefetch(at + rows_ahead * width)
+      measured.prefetch(at + rows_ahead * width)
+      readings = Row.of_flagged(values, present, at)
+      warmth = Row.of_flagged(temperatures, measured, at)
+      sways[i].step(
+        edit blocks[i],
+        tuning_of(tunings, first + i),
+        readings,
+        warmth,
+        steps + row + 1,
+      )
+    }
+  }
+}
+
+// Steps a block and its sways. tests/plain.stet has the same arithmetic in the same order.
+inline fn SwayBlock.step(
+  edit self,
+  edit block: Block,
+  tuning: Tuning,
+  readings: Row,
+  temperatures: Row,
+  now: Size,
+) {
+  proved require readings.has_flags(), temperatures.has_flags()
+
+  for k in 0..lanes {
+    @warm(k, temperatures.values[k], temperatures.flags[k] != 0, now)
+  }
+
+  for k in 0..lanes {
+    @step_lane(edit block, tuning, k, readings.values[k], readings.flags[k], now)
+  }
+}
+
+inline fn SwayBlock.warm(edit self, k: Lane, degrees: F64, is_present: Bool, now: Size) {
+  is_usable = is_present & (lowest_temperature <= degrees) & (degrees <= highest_temperature)
+  is_used = is_usable & (@max_age[k] != uncorrected)
+  elapsed = F64(now - @last_measured[k])
+  share = elapsed / (elapsed + @lag[k])
+  wall = @wall_temperature[k]
+  is_whole_way = (@last_measured[k] == 0) | (share == 1.0)
+  moved = if is_whole_way { degrees } else { wall + (degrees - wall) * share }
+  @wall_temperature[k] = if is_used { moved } else { wall }
+  @last_measured[k] = if is_used { now } else { @last_measured[k] }
+}
+
+// An uncorrected lane is masked out of each sum, since even adding 0 would lose the sign of a -0.0.
+inline fn SwayBlock.step_lane(
+  edit self,
+  edit block: Block,
+  tuning: Tuning,
+  k: Lane,
+  reading: F64,
+  flag: Int,
+  now: Size,
+) {
+  proved require flag == 0 or flag == 1
+
+  // Predict the reading, and judge it.
+  is_corrected = @max_age[k] != uncorrected
+  (tilt, tilt_variance) = block.predicted_tilt(tuning, k)
+  covariance = block.covariance[k] + block.rate_variance[k]
+  tilt_slope = @tilt_slope[k] + @rate_slope[k]
+  warmth = @wall_temperature[k] - reference_temperature
+  slope = tilt_slope + warmth
+  value = if is_corrected { reading - @value[k] * warmth } else { reading }
+  if_known = tilt_variance + tuning.noise_variance[k]
+  error_variance = if is_corrected { if_known + slope * slope * @variance[k] } else { if_known }
+
+  is_fresh = (@last_measured[k] != 0) & (now - @last_measured[k] <= @max_age[k])
+  is_real = (flag != 0) & (reading.abs() <= tuning.range[k]) & (is_fresh | (not is_corrected))
+  limit = tuning.jump_sigmas[k] * error_variance.sqrt()
+  is_far = is_real & (block.last_heard[k] != 0) & ((value - tilt).abs() > limit)
+
+  // Step the tilt and the rate as if the sway were known.
+  (is_near, is_jump) = block.step_lane(tuning, k, value, flag, is_real, is_far, now)
+
+  // Then correct the sway, and move those two along with it.
+  learns = is_near & is_corrected
+  (precision, whole_precision) = (1.0 / if_known, 1.0 / error_variance)
+  change = @variance[k] * slope * whole_precision * (value - tilt)
+  new_tilt_slope = tilt_slope - tilt_variance * (slope * precision)
+  new_rate_slope = @rate_slope[k] - covariance * (slope * precision)
+  if_unlearned = if is_jump & is_corrected { -warmth } else { tilt_slope }
+
+  @value[k] = if learns { @value[k] + change } else { @value[k] }
+  @variance[k] = if learns { @variance[k] * (if_known * whole_precision) } else { @variance[k] }
+  @tilt_slope[k] = if learns { new_tilt_slope } else { if_unlearned }
+  @rate_slope[k] = if learns { new_rate_slope } else { @rate_slope[k] }
+  block.tilt[k] = if learns { block.tilt[k] + new_tilt_slope * change } else { block.tilt[k] }
+  block.rate[k] = if learns { block.rate[k] + new_rate_slope * change } else { block.rate[k] }
 }

@@ -219,20 +219,36 @@ pub fn a_batch_can_be_split(
   spec all = plain.column(values, present, sensor, width)
   prove identical(plain.column(values[..cut], present[..cut], sensor, width), all[..rows])
   prove identical(plain.column(values[cut..], present[cut..], sensor, width), all[rows..])
-  proof readings_can_be_split(tracker.filter(sensor), all, rows, tracker.steps)
+  proof readings_can_be_split(
+    tracker.filter(sensor),
+    all,
+    plain.outage(all.size),
+    rows,
+    tracker.steps,
+  )
   proof_only(identical(whole.filter(sensor), split.filter(sensor)) and whole.steps == split.steps)
 }
 
-proof fn readings_can_be_split(filter: Filter, readings: [F64?], cut: Int, steps: Int) {
+proof fn readings_can_be_split(
+  filter: Filter,
+  readings: [F64?],
+  temperatures: [F64?],
+  cut: Int,
+  steps: Int,
+) {
   require 0 <= cut <= readings.size, 0 <= steps, steps + readings.size <= Size.largest()
+  require temperatures.size == readings.size
+
+  spec at_cut = plain.after_all(filter, readings[..cut], temperatures[..cut], steps)
 
   claim identical(
-    plain.after_all(plain.after_all(filter, readings[..cut], steps), readings[cut..], steps + cut),
-    plain.after_all(filter, readings, steps),
+    plain.after_all(at_cut, readings[cut..], temperatures[cut..], steps + cut),
+    plain.after_all(filter, readings, temperatures, steps),
   )
 
-  if cut < readings.size {
-    readings_can_be_split(filter, readings[..readings.size - 1], cut, steps)
+  last = readings.size - 1
+  if cut <= last {
+    readings_can_be_split(filter, readings[..last], temperatures[..last], cut, steps)
   }
 }
 
@@ -295,8 +311,10 @@ pub fn no_wall_is_steady_after_a_long_outage(
 
 proof fn an_outage_is_unheard(filter: Filter, gaps: Size, steps: Size) {
   claim if steps + gaps <= Size.largest() {
-    plain.after_all(filter, plain.outage(gaps), steps).last_heard == filter.last_heard
-      and plain.after_all(filter, plain.outage(gaps), steps).status == filter.status
+    plain.after_all(filter, plain.outage(gaps), plain.outage(gaps), steps).last_heard
+        == filter.last_heard
+      and plain.after_all(filter, plain.outage(gaps), plain.outage(gaps), steps).status
+        == filter.status
   }
 
   if gaps > 0 { an_outage_is_unheard(filter, gaps - 1, steps) }
@@ -338,19 +356,22 @@ pub fn a_jump_is_reported_whatever_follows(
   claim succeeds and result
 
   spec readings = plain.column(values, present, sensor, tracker.sensor_count())
-  proof a_mark_stays(tracker.filter(sensor), readings, tracker.steps)
+  proof a_mark_stays(tracker.filter(sensor), readings, plain.outage(readings.size), tracker.steps)
   tracker.feed(values, present)
   tracker.verdict(sensor, limits) is :jumped
 }
 
-proof fn a_mark_stays(filter: Filter, readings: [F64?], steps: Size) {
-  require filter.status.has_jumped
+proof fn a_mark_stays(filter: Filter, readings: [F64?], temperatures: [F64?], steps: Size) {
+  require filter.status.has_jumped, temperatures.size == readings.size
 
   claim if steps + readings.size <= Size.largest() {
-    plain.after_all(filter, readings, steps).status.has_jumped
+    plain.after_all(filter, readings, temperatures, steps).status.has_jumped
   }
 
-  if readings.size > 0 { a_mark_stays(filter, readings[..readings.size - 1], steps) }
+  last = readings.size - 1
+  if last >= 0 {
+    a_mark_stays(filter, readings[..last], temperatures[..last], steps)
+  }
 }
 
 // A save is only refused if some number was a NaN or vast, and it's tested that none becomes so.

@@ -120,6 +120,7 @@ pub fn Tracker.feed(edit self, values: [F64], present: [Bool]) fails WrongShape 
         plain.after_all(
           (old self).filter(i),
           plain.column(values, present, i, sensors),
+          plain.outage(values.size / sensors),
           old @steps,
         ),
       )
@@ -142,7 +143,10 @@ pub fn Tracker.feed(edit self, values: [F64], present: [Bool]) fails WrongShape 
 pub fn Tracker.skip(edit self, steps: Size) {
   claim @sensor_count() == old @sensor_count() and @steps == old @steps + steps
   claim every i in 0..@sensor_count() {
-    identical(@filter(i), plain.after_all((old self).filter(i), plain.outage(steps), old @steps))
+    identical(
+      @filter(i),
+      plain.after_all((old self).filter(i), plain.outage(steps), plain.outage(steps), old @steps),
+    )
   }
 
   values = List.filled(@bank.size, F64.nan())
@@ -150,7 +154,10 @@ pub fn Tracker.skip(edit self, steps: Size) {
   for done in 0..steps {
     invariant @bank.size == old @bank.size and @steps == old @steps + done
     invariant every i in 0..@bank.size {
-      identical(@filter(i), plain.after_all((old self).filter(i), plain.outage(done), old @steps))
+      identical(
+        @filter(i),
+        plain.after_all((old self).filter(i), plain.outage(done), plain.outage(done), old @steps),
+      )
     }
 
     @bank.feed(values, present, @steps)

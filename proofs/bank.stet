@@ -91,16 +91,32 @@ spec fn has_fed(
   tuning = tuning_of(tunings, b)
   every k in 0..lanes {
     if b * lanes + k < batch.width {
-      identical(
-        block.get(tuning, k),
-        plain.after_all(before.get(tuning, k), batch.column(b * lanes + k)[..rows], batch.steps),
-      )
+      identical(block.get(tuning, k), batch.after_rows(before.get(tuning, k), b * lanes + k, rows))
     }
   }
 }
 
-spec fn Batch.column(self, sensor: Int) -> [F64?] {
-  require 0 <= sensor < @width
+// A sensor's filter after the batch's first rows.
+spec fn Batch.after_rows(self, filter: Filter, sensor: Int, rows: Size) -> Filter {
+  require 0 <= sensor < @width, rows <= @rows()
 
-  plain.column(@values, @present, sensor, @width)
+  readings = plain.column(@values, @present, sensor, @width)
+  temperatures = plain.column_or_outage(@temperatures, @measured, sensor, @width, @rows())
+  plain.after_all(filter, readings[..rows], temperatures[..rows], @steps)
 }
+
+pub spec fn item(items: [F64?], i: Int) -> F64? {
+  if 0 <= i < items.size { items[i] } else { none }
+}
+
+spec fn flagged_item(values: [F64], present: [Bool], i: Int) -> F64? {
+  require values.size == present.size
+
+  if 0 <= i < values.size { plain.reading_of(values[i], present[i]) } else { none }
+}
+
+spec fn Row.has_flags(self) -> Bool {
+  every flag in @flags { flag == 0 or flag == 1 }
+}
+
+spec fn Row.get(self, k: Lane) -> F64? { plain.reading_of(@values[k], @flags[k] == 1) }

@@ -186,17 +186,23 @@ pub fn reading_of(value: F64, is_present: Bool) -> F64? {
 }
 
 // The filter after a step for each of `readings`, when `steps` have been taken already.
-pub spec fn after_all(filter: Filter, readings: [F64?], steps: Int) -> Filter {
-  require 0 <= steps, steps + readings.size <= Size.largest()
+pub spec fn after_all(
+  filter: Filter,
+  readings: [F64?],
+  temperatures: [F64?],
+  steps: Int,
+) -> Filter {
+  require 0 <= steps, steps + readings.size <= Size.largest(), temperatures.size == readings.size
 
   claim if filter.is_sound(steps) { result.is_sound(steps + readings.size) }
 
   if readings.size == 0 { return filter }
   last = readings.size - 1
-  stepped(after_all(filter, readings[..last], steps), readings[last], steps + readings.size)
+  before = after_all(filter, readings[..last], temperatures[..last], steps)
+  stepped(before, readings[last], steps + readings.size, temperatures[last])
 }
 
-// One sensor's readings in a batch, whose rows have `width` values.
+// One sensor's readings or temperatures in a batch, whose rows have `width` values.
 pub spec fn column(values: [F64], present: [Bool], sensor: Int, width: Int) -> [F64?] {
   require 0 <= sensor < width, values.size == present.size
 
@@ -208,11 +214,38 @@ pub spec fn column(values: [F64], present: [Bool], sensor: Int, width: Int) -> [
 
 pub spec fn outage(steps: Size) -> [F64?] { range_list(0, steps).map(_ => none) }
 
+// The same as `column`, for a batch that may have no temperatures.
+pub spec fn column_or_outage(
+  values: [F64],
+  present: [Bool],
+  sensor: Int,
+  width: Int,
+  rows: Size,
+) -> [F64?] {
+  require 0 <= sensor < width, values.size == present.size
+
+  if values.size == 0 { outage(rows) } else { column(values, present, sensor, width) }
+}
+
 // Runs one sensor's filter from the first step through all the rows, which have `width` readings.
-pub fn run(edit filter: Filter, sensor: Size, width: Size, values: [F64], present: [Bool]) {
+pub fn run(
+  edit filter: Filter,
+  sensor: Size,
+  width: Size,
+  values: [F64],
+  present: [Bool],
+  temperatures: [F64] = [],
+  measured: [Bool] = [],
+) {
   for row in 0..values.size / width {
     at = row * width + sensor
-    step(edit filter, reading_of(values[at], present[at]), row + 1)
+    temperature = if measured.is_empty() {
+      none
+    } else {
+      reading_of(temperatures[at], measured[at])
+    }
+
+    step(edit filter, reading_of(values[at], present[at]), row + 1, temperature)
   }
 }
 

@@ -48,3 +48,14 @@ pub fn any_readings(edit rng: Rng, count: Size) -> Readings {
     present: List.filled_by(count, _ => rng.float() < share_present),
   }
 }
+
+// The same for temperatures, some of which are at the edges of what's usable.
+pub fn any_temperatures(edit rng: Rng, count: Size) -> Readings {
+  edges = [-60.0, 80.0, F64(-60).nextafter(-99.0), F64(80).nextafter(99.0)]
+  var found = any_readings(edit rng, count)
+  for edit value in found.values {
+    value = if rng.chance(0.1) { edges[rng.below(4)] } else { 10.0 + 5.0 * value }
+  }
+
+  found
+}
