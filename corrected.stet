@@ -32,8 +32,10 @@ fn SwayBlock.of(sway: Sway) -> SwayBlock {
   }
 }
 
+pub inline fn SwayBlock.is_corrected(self, k: Lane) -> Bool { @max_age[k] != uncorrected }
+
 pub inline fn SwayBlock.get(self, k: Lane) -> Sway? {
-  if @max_age[k] == uncorrected { return none }
+  if not @is_corrected(k) { return none }
 
   Sway {
     value: @value[k],
@@ -216,7 +218,7 @@ inline fn SwayBlock.step(
 
 inline fn SwayBlock.warm(edit self, k: Lane, degrees: F64, is_present: Bool, now: Size) {
   is_usable = is_present & (lowest_temperature <= degrees) & (degrees <= highest_temperature)
-  is_used = is_usable & (@max_age[k] != uncorrected)
+  is_used = is_usable & @is_corrected(k)
   elapsed = F64(now - @last_measured[k])
   share = elapsed / (elapsed + @lag[k])
   wall = @wall_temperature[k]
@@ -239,7 +241,7 @@ inline fn SwayBlock.step_lane(
   proved require flag == 0 or flag == 1
 
   // Predict the reading, and judge it.
-  is_corrected = @max_age[k] != uncorrected
+  is_corrected = @is_corrected(k)
   (tilt, tilt_variance) = block.predicted_tilt(tuning, k)
   covariance = block.covariance[k] + block.rate_variance[k]
   tilt_slope = @tilt_slope[k] + @rate_slope[k]

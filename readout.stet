@@ -2,10 +2,11 @@
 // That's several times faster than working out each one when it's asked for.
 import ./alarm { Alarm, Verdict }
 import ./arithmetic { Divisor, Moderate }
-import ./bank { Block, Lane, lanes }
+import ./bank { Bank, Block, Lane, SwayBlock, lanes }
 import ./estimate { Band, Estimate }
-import ./model { Interval }
+import ./model { Filter, Interval }
 import ./status { Status, status_count }
+import ./tests/plain
 
 part proofs/readout
 
@@ -59,11 +60,19 @@ pub type Readout {
   claim @max_gap == longest / @interval.micros() + 1
 
 // Says that lane `i` has the estimate and status that its filter gives at step `now`.
-pub spec fn Readout.is_current(self, i: Int, blocks: [Block], now: Size) -> Bool {
-  require 0 <= i < @size(), i < blocks.size * lanes
+pub spec fn Readout.is_current(self, i: Int, f: Filter, now: Size) -> Bool {
+  require 0 <= i < @size()
 
-  is_estimate_of(@estimate(i), blocks[i / lanes], i % lanes, now, @interval)
-    and @status(i) == Status.of(blocks[i / lanes].status[i % lanes])
+  (tilt_variance, rate_variance) = plain.whole_variances(f)
+  known = Known {
+    tilt: f.tilt,
+    rate: f.rate,
+    tilt_variance,
+    rate_variance,
+    last_heard: f.last_heard,
+  }
+
+  is_estimate_of(@estimate(i), known, now, @interval) and @status(i) == f.status
 }
 
 // Always true, though that's only tested. Nothing else is supposed of the kept estimates.
@@ -78,9 +87,9 @@ pub spec fn is_arithmetic_right(
     and arithmetic.is_quotient_right(rate_variance.sqrt(), years)
 }
 
-pub fn Readout.of(blocks: [Block], now: Size, interval: Interval) -> Readout {
-  claim result.size() == blocks.size * lanes and result.interval == interval
-  claim every i in 0..result.size() { result.is_current(i, blocks, now) }
+pub fn Readout.of(filters: Bank, now: Size, interval: Interval) -> Readout {
+  claim result.size() == filters.blocks.size * lanes and result.interval == interval
+  claim every i in 0..filters.size { result.is_current(i, filters.get(i), now) }
 
   var readout = Readout {
     interval,
@@ -88,8 +97,8 @@ pub fn Readout.of(blocks: [Block], now: Size, interval: Interval) -> Readout {
     max_gap: longest / interval.micros() + 1,
   }
 
-  readout.grow_to(blocks.size * lanes)
-  readout.update(blocks, now)
+  readout.grow_to(filters.blocks.size * lanes)
+  readout.update(filters, now)
   readout
 }
 
@@ -146,11 +155,63 @@ pub inline fn Readout.verdict_by(self, limits: Alarm, i: Int) -> Verdict {
   verdicts[@code[i] / status_unit * status_unit + Int(limits.verdict(@estimate(i)))]
 }
 
-pub simd fn Readout.update(edit self, blocks: [Block], now: Size) {
+pub fn Readout.update(edit self, filters: Bank, now: Size) {
+  require @size() == filters.blocks.size * lanes
+
+  claim @size() == old @size() and @interval == old @interval
+  claim every i in 0..filters.size { @is_current(i, filters.get(i), now) }
+
+  if filters.sways.is_empty() {
+    @update_blocks(filters.blocks, now)
+  } else {
+    @update_with_sways(filters.blocks, filters.sways, now)
+  }
+}
+
+simd fn Readout.update_with_sways(edit self, blocks: [Block], sways: [SwayBlock], now: Size) {
+  require @size() == blocks.size * lanes, sways.size == blocks.size
+
+  claim @size() == old @size() and @interval == old @interval
+  claim every i in 0..@size() { @shows(i, widened(blocks[i / lanes], sways[i / lanes]), now) }
+
+  for i in 0..blocks.size {
+    invariant every j in 0..i * lanes {
+      @shows(j, widened(blocks[j / lanes], sways[j / lanes]), now)
+    }
+
+    block = widened(blocks[i], sways[i])
+    @fill(block, i * lanes, now, Figures.slowly(block, @years))
+  }
+}
+
+// Returns a block with the whole variances of its tilts and rates, which allow for their sways.
+inline fn widened(block: Block, sways: SwayBlock) -> Block {
+  var whole = copy block
+  for k in 0..lanes {
+    (tilt_slope, rate_slope) = (sways.tilt_slope[k], sways.rate_slope[k])
+    tilt_variance = block.tilt_variance[k] + tilt_slope * tilt_slope * sways.variance[k]
+    rate_variance = block.rate_variance[k] + rate_slope * rate_slope * sways.variance[k]
+    whole.tilt_variance[k] = if sways.is_corrected(k) {
+      tilt_variance
+    } else {
+      block.tilt_variance[k]
+    }
+
+    whole.rate_variance[k] = if sways.is_corrected(k) {
+      rate_variance
+    } else {
+      block.rate_variance[k]
+    }
+  }
+
+  whole
+}
+
+simd fn Readout.update_blocks(edit self, blocks: [Block], now: Size) {
   require @size() == blocks.size * lanes
 
   claim @size() == old @size() and @interval == old @interval
-  claim every i in 0..@size() { @is_current(i, blocks, now) }
+  claim every i in 0..@size() { @shows(i, blocks[i / lanes], now) }
 
   // The last block goes straight to the divider. That's sooner done for a small tracker, and its
   // spare lanes may have rates of 0, which the quick way can't vouch for.
@@ -164,7 +225,7 @@ pub simd fn Readout.update(edit self, blocks: [Block], now: Size) {
   for i in 0..last {
     invariant roots.are_of(blocks[i])  // They were started in the pass before.
     invariant every j in 0..@size() {
-      if j < i * lanes or j >= last * lanes { @is_current(j, blocks, now) }
+      if j < i * lanes or j >= last * lanes { @shows(j, blocks[j / lanes], now) }
     }
 
     next = Roots.of(blocks[i + 1])
@@ -235,7 +296,10 @@ inline fn Readout.fill(edit self, block: Block, at: Size, now: Size, figures: Fi
   proved require figures.are_of(block, @years.value)
 
   claim @size() == old @size() and @interval == old @interval
-  claim every i in at..at + lanes { is_estimate_of(@estimate(i), block, i - at, now, @interval) }
+  claim every i in at..at + lanes {
+    is_estimate_of(@estimate(i), Known.of(block, i - at), now, @interval)
+  }
+
   claim every i in at..at + lanes { @status(i) == Status.of(block.status[i - at]) }
   claim every i in 0..@size() {
     if i < at or i >= at + lanes {

@@ -1,6 +1,6 @@
 import random { Rng }
 import ./bank { Bank }
-import ./model { Filter, Settings }
+import ./model { Filter, Settings, Sway }
 import ./tests/plain
 
 // Returns 0, an infinity, a NaN or any float at all now and then, and otherwise one near `usual`.
@@ -23,14 +23,29 @@ fn any_filter(edit rng: Rng, now: Size, interval: Interval) -> Filter {
   }
 }
 
+fn any_sway(edit rng: Rng, interval: Interval) -> Sway {
+  fresh = Filter(Settings { sway_spread: 1.0 }, interval).sway else panic("it's corrected")
+  Sway {
+    ..fresh,
+    variance: any_size(edit rng, 0.01),
+    tilt_slope: any_size(edit rng, 10.0) * rng.normal().sign(),
+    rate_slope: any_size(edit rng, model.in_years(interval)) * rng.normal().sign(),
+  }
+}
+
 test "any filters give the plain version's estimates and verdicts" (seed: u32) {
   var rng = random.new(seed)
   intervals: [Interval; 4] = [1us, 1h, 240h, 300_000_000h]
   nows: [Size; 3] = [1, 1000, 1 << 56]
   for interval in intervals {
     now = nows[rng.below(3)]
-    filters = List.filled_by(rng.below(60), _ => any_filter(edit rng, now, interval))
-    readout = Readout.of(Bank.of(filters).blocks, now, interval)
+    var filters = List.filled_by(rng.below(60), _ => any_filter(edit rng, now, interval))
+    share_corrected = if rng.chance(0.5) { 0.0 } else { rng.float() }
+    for edit filter in filters {
+      if rng.chance(share_corrected) { filter.sway = any_sway(edit rng, interval) }
+    }
+
+    readout = Readout.of(Bank.of(filters), now, interval)
     for i, filter in filters {
       expected = plain.estimate(filter, now, interval)
       expect plain.estimate_bits(readout.estimate(i)) == plain.estimate_bits(expected)
@@ -49,7 +64,7 @@ test "any filters give the plain version's estimates and verdicts" (seed: u32) {
 // `restore` takes -0.0 for a variance, and the quick division would lose its sign.
 test "a variance of -0.0 gives the plain version's sigma" {
   filter = Filter { ..Filter(Settings {}, 1h), rate: 1.0, rate_variance: -0.0, last_heard: 1 }
-  found = Readout.of(Bank.filled(2 * lanes, filter).blocks, 1, 1h).estimate(0)
+  found = Readout.of(Bank.filled(2 * lanes, filter), 1, 1h).estimate(0)
   expect plain.estimate_bits(found) == plain.estimate_bits(plain.estimate(filter, 1, 1h))
 }
 

@@ -41,7 +41,7 @@ pub type Tracker {
   claim every i in 0..@bank.size { @bank.get(i).is_sound(@steps) }
   // The kept estimates are never stale.
   claim @readout.interval == @interval
-  claim every i in 0..@bank.size { @readout.is_current(i, @bank.blocks, @steps) }
+  claim every i in 0..@bank.size { @readout.is_current(i, @bank.get(i), @steps) }
   claim every method { @interval == old @interval }
 
 pub fn Tracker.new(
@@ -97,7 +97,7 @@ pub fn Tracker.step(edit self, readings: [F64?]) fails WrongShape {
 
   @steps += 1
   @bank.step(readings, @steps)
-  @readout.update(@bank.blocks, @steps)
+  @readout.update(@bank, @steps)
 }
 
 // Takes a step for each row of `values`, oldest first. A row has a value for each sensor, and
@@ -135,7 +135,7 @@ pub fn Tracker.feed(edit self, values: [F64], present: [Bool]) fails WrongShape 
 
   @bank.feed(values, present, @steps)
   @steps += rows
-  @readout.update(@bank.blocks, @steps)
+  @readout.update(@bank, @steps)
 }
 
 // Takes steps in which no sensor gave a reading, as when the logger was off. It costs as much as
@@ -164,7 +164,7 @@ pub fn Tracker.skip(edit self, steps: Size) {
     @steps += 1
   }
 
-  @readout.update(@bank.blocks, @steps)
+  @readout.update(@bank, @steps)
 }
 
 // Returns a sensor's estimate as of the last step, or none if it has never given a usable reading.
@@ -181,9 +181,9 @@ pub inline fn Tracker.estimate(self, sensor: Int) -> Estimate? {
   }
 
   claim if readout.is_arithmetic_right(
-    f.tilt_variance,
+    plain.whole_variances(f).0,
     f.rate,
-    f.rate_variance,
+    plain.whole_variances(f).1,
     model.in_years(@interval),
   ) {
     identical(result, expected)
@@ -257,5 +257,5 @@ pub fn Tracker.restore(saved: [u8]) -> Tracker fails RestoreError {
 fn Tracker.of(take filters: Bank, interval: Interval, steps: Size) -> Tracker {
   proved require every i in 0..filters.size { filters.get(i).is_sound(steps) }
 
-  Tracker { readout: Readout.of(filters.blocks, steps, interval), bank: filters, interval, steps }
+  Tracker { readout: Readout.of(filters, steps, interval), bank: filters, interval, steps }
 }

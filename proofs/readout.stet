@@ -13,35 +13,45 @@ spec fn Figures.are_of(self, block: Block, years: Moderate) -> Bool {
 }
 
 spec fn Figures.are_of_lane(self, block: Block, k: Lane, years: Moderate) -> Bool {
-  are_figures_of(@tilt_sigma[k], Band { value: @rate[k], sigma: @rate_sigma[k] }, block, k, years)
+  rate = Band { value: @rate[k], sigma: @rate_sigma[k] }
+  are_figures_of(@tilt_sigma[k], rate, Known.of(block, k), years)
 }
 
-spec fn are_figures_of(
-  tilt_sigma: F64,
-  rate: Band,
-  block: Block,
-  k: Lane,
-  years: Moderate,
-) -> Bool {
-  not is_arithmetic_right(block.tilt_variance[k], block.rate[k], block.rate_variance[k], years)
-    or (identical(tilt_sigma, block.tilt_variance[k].sqrt())
-      and identical(rate.value, block.rate[k] / years)
-      and identical(rate.sigma, block.rate_variance[k].sqrt() / years))
+// The numbers that an estimate is worked out from.
+spec data Known { tilt: F64, rate: F64, tilt_variance: F64, rate_variance: F64, last_heard: Int }
+
+spec fn Known.of(block: Block, k: Lane) -> Known {
+  Known {
+    tilt: block.tilt[k],
+    rate: block.rate[k],
+    tilt_variance: block.tilt_variance[k],
+    rate_variance: block.rate_variance[k],
+    last_heard: block.last_heard[k],
+  }
 }
 
-spec fn is_estimate_of(
-  found: Estimate?,
-  block: Block,
-  k: Lane,
-  now: Size,
-  interval: Interval,
-) -> Bool {
-  // No tracker has heard from the future.
-  if block.last_heard[k] > now { return true }
+spec fn are_figures_of(tilt_sigma: F64, rate: Band, known: Known, years: Moderate) -> Bool {
+  not is_arithmetic_right(known.tilt_variance, known.rate, known.rate_variance, years)
+    or (identical(tilt_sigma, known.tilt_variance.sqrt())
+      and identical(rate.value, known.rate / years)
+      and identical(rate.sigma, known.rate_variance.sqrt() / years))
+}
 
-  e = found else return block.last_heard[k] == 0
-  block.last_heard[k] != 0
-    and identical(e.tilt.value, block.tilt[k])
-    and e.silence == interval * (now - block.last_heard[k])
-    and are_figures_of(e.tilt.sigma, e.rate, block, k, model.in_years(interval))
+spec fn is_estimate_of(found: Estimate?, known: Known, now: Size, interval: Interval) -> Bool {
+  // No tracker has heard from the future, or from before its first step.
+  if not (0 <= known.last_heard <= now) { return true }
+
+  e = found else return known.last_heard == 0
+  known.last_heard != 0
+    and identical(e.tilt.value, known.tilt)
+    and e.silence == interval * (now - known.last_heard)
+    and are_figures_of(e.tilt.sigma, e.rate, known, model.in_years(interval))
+}
+
+// Lane `i` of the readout has the estimate and status of its lane in the block.
+spec fn Readout.shows(self, i: Int, block: Block, now: Size) -> Bool {
+  require 0 <= i < @size()
+
+  is_estimate_of(@estimate(i), Known.of(block, i % lanes), now, @interval)
+    and @status(i) == Status.of(block.status[i % lanes])
 }
