@@ -31,6 +31,15 @@ WrongShape is Shown {
   }
 }
 
+// There wasn't one temperature, and one flag for it, for each reading.
+pub data WrongTemperatures { readings: Size, temperatures: Size, flags: Size }
+
+WrongTemperatures is Shown {
+  fn text(self) -> Text {
+    "{@temperatures} temperatures and {@flags} flags aren't the right number for {@readings} readings"
+  }
+}
+
 // A filter for each sensor. Sensors are numbered from 0, and time moves one interval in each step.
 pub type Tracker {
   bank: Bank,
@@ -91,12 +100,31 @@ pub fn Tracker.step(edit self, readings: [F64?]) fails WrongShape {
     }
   }
 
-  if readings.size != @bank.size {
-    fail WrongShape { sensors: @bank.size, values: readings.size, flags: readings.size }
-  }
-
+  check_row(readings.size, @bank.size)
   @steps += 1
   @bank.step(readings, @steps)
+  @readout.update(@bank, @steps)
+}
+
+// The same, with a temperature in °C or none for each sensor too. Only corrected sensors use them.
+pub fn Tracker.step_with_temperatures(edit self, readings: [F64?], temperatures: [F64?])
+    fails WrongShape | WrongTemperatures {
+  claim succeeds == (readings.size == old @sensor_count() and temperatures.size == readings.size)
+  claim if fails { identical(self, old self) } else { @steps == old @steps + 1 }
+  claim @sensor_count() == old @sensor_count()
+  claim if succeeds {
+    every i in 0..@sensor_count() {
+      identical(
+        @filter(i),
+        plain.stepped((old self).filter(i), readings[i], @steps, temperatures[i]),
+      )
+    }
+  }
+
+  check_row(readings.size, @bank.size)
+  check_temperatures(readings.size, temperatures.size, temperatures.size)
+  @steps += 1
+  @bank.step(readings, @steps, temperatures)
   @readout.update(@bank, @steps)
 }
 
@@ -127,15 +155,69 @@ pub fn Tracker.feed(edit self, values: [F64], present: [Bool]) fails WrongShape 
     }
   }
 
-  width = @bank.size
-  rows = if width == 0 { 0 } else { values.size / width }
-  if values.size != rows * width or present.size != values.size {
-    fail WrongShape { sensors: width, values: values.size, flags: present.size }
-  }
-
+  rows = count_rows(values.size, present.size, @bank.size)
   @bank.feed(values, present, @steps)
   @steps += rows
   @readout.update(@bank, @steps)
+}
+
+// The same, with a temperature in °C for each value, and in `measured` a flag for each of those.
+// Where that's false, the temperature can be anything. Only corrected sensors use them.
+pub fn Tracker.feed_with_temperatures(
+  edit self,
+  values: [F64],
+  present: [Bool],
+  temperatures: [F64],
+  measured: [Bool],
+) fails WrongShape | WrongTemperatures {
+  spec sensors = old @sensor_count()
+  spec is_whole_rows = if sensors == 0 { values.is_empty() } else { values.size % sensors == 0 }
+  spec has_temperatures = temperatures.size == values.size and measured.size == values.size
+
+  claim succeeds == (is_whole_rows and present.size == values.size and has_temperatures)
+  claim if fails { identical(self, old self) }
+  claim if succeeds {
+    @steps == old @steps + (if sensors == 0 { 0 } else { values.size / sensors })
+  }
+
+  claim @sensor_count() == sensors
+  claim if succeeds {
+    every i in 0..sensors {
+      identical(
+        @filter(i),
+        plain.after_all(
+          (old self).filter(i),
+          plain.column(values, present, i, sensors),
+          plain.column(temperatures, measured, i, sensors),
+          old @steps,
+        ),
+      )
+    }
+  }
+
+  rows = count_rows(values.size, present.size, @bank.size)
+  check_temperatures(values.size, temperatures.size, measured.size)
+  @bank.feed(values, present, @steps, temperatures, measured)
+  @steps += rows
+  @readout.update(@bank, @steps)
+}
+
+fn check_row(readings: Size, sensors: Size) fails WrongShape {
+  if readings != sensors {
+    fail WrongShape { sensors, values: readings, flags: readings }
+  }
+}
+
+fn count_rows(values: Size, flags: Size, sensors: Size) -> Size fails WrongShape {
+  rows = if sensors == 0 { 0 } else { values / sensors }
+  if values != rows * sensors or flags != values { fail WrongShape { sensors, values, flags } }
+  rows
+}
+
+fn check_temperatures(readings: Size, temperatures: Size, flags: Size) fails WrongTemperatures {
+  if temperatures != readings or flags != readings {
+    fail WrongTemperatures { readings, temperatures, flags }
+  }
 }
 
 // Takes steps in which no sensor gave a reading, as when the logger was off. It costs as much as
@@ -168,6 +250,7 @@ pub fn Tracker.skip(edit self, steps: Size) {
 }
 
 // Returns a sensor's estimate as of the last step, or none if it has never given a usable reading.
+// A corrected sensor's tilt is the tilt at 10 °C.
 pub inline fn Tracker.estimate(self, sensor: Int) -> Estimate? {
   require 0 <= sensor < @sensor_count()
 
@@ -190,6 +273,30 @@ pub inline fn Tracker.estimate(self, sensor: Int) -> Estimate? {
   }
 
   @readout.estimate(sensor)
+}
+
+// Returns the tilt per °C of a corrected sensor's wall, once the sensor has an estimate.
+pub fn Tracker.sway(self, sensor: Int) -> Band? {
+  require 0 <= sensor < @sensor_count()
+
+  claim identical(result, plain.sway(@filter(sensor)))
+  claim (result is none) == (@filter(sensor).sway is none or @estimate(sensor) is none)
+  claim never panics
+
+  found = try @bank.sway(sensor)
+  if @estimate(sensor) is none { return none }
+  Band { value: found.value, sigma: found.variance.sqrt() }
+}
+
+// Returns the temperature in °C of a corrected sensor's wall, once it has had a usable one.
+pub fn Tracker.wall_temperature(self, sensor: Int) -> F64? {
+  require 0 <= sensor < @sensor_count()
+
+  claim identical(result, plain.wall_temperature(@filter(sensor)))
+  claim never panics
+
+  found = try @bank.sway(sensor)
+  if found.last_measured == 0 { none } else { found.wall_temperature }
 }
 
 pub inline fn Tracker.verdict(self, sensor: Int, limits: Alarm = Alarm {}) -> Verdict {
@@ -227,8 +334,8 @@ pub fn Tracker.acknowledge(edit self, sensor: Int) {
   @readout.set_status(sensor, @bank.status(sensor))
 }
 
-// Counts a sensor's readings that were marked present, but were outside its range, not numbers, or
-// far from the prediction and not a jump. Each acted as a gap.
+// Counts a sensor's readings that were marked present, but were outside its range, not numbers, far
+// from the prediction and not a jump, or lacked a fresh temperature. Each acted as a gap.
 pub fn Tracker.rejected_count(self, sensor: Int) -> Int {
   require 0 <= sensor < @sensor_count()
 

@@ -272,6 +272,16 @@ pub fn whole_variances(f: Filter) -> (F64, F64) {
   )
 }
 
+pub fn sway(f: Filter) -> Band? {
+  s = try f.sway
+  if f.last_heard == 0 { none } else { Band { value: s.value, sigma: s.variance.sqrt() } }
+}
+
+pub fn wall_temperature(f: Filter) -> F64? {
+  s = try f.sway
+  if s.last_measured == 0 { none } else { s.wall_temperature }
+}
+
 pub fn verdict(f: Filter, now: Int, interval: Interval, limits: Alarm = Alarm {}) -> Verdict {
   require 0 <= f.last_heard <= now
 
