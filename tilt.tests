@@ -1,7 +1,9 @@
 import codec
 import random { Rng }
 import ./tests/plain
-import ./tests/samples { any_junk, any_readings, any_settings }
+import ./tests/samples {
+  any_junk, any_mixed_settings, any_readings, any_settings, any_temperatures,
+}
 
 fn Tracker.bits(self) -> List<List<u64>> { @bank.filters().map(plain.bits) }
 
@@ -13,19 +15,39 @@ fn any_tracker(edit rng: Rng, sensors: Size) -> Tracker {
   tracker
 }
 
+fn any_mixed_tracker(edit rng: Rng, sensors: Size) -> Tracker {
+  var tracker = Tracker(0, interval: 240h)
+  for _ in 0..sensors { _ = tracker.add_sensor(any_mixed_settings(edit rng)) }
+  tracker
+}
+
 type Few = Int where 0 <= it <= 5
-type Call = add_sensors(Few) | step | feed(Few) | skip(Few) | acknowledge | restart
+
+type Call =
+  | add_sensors(Few)
+  | step
+  | step_with_temperatures
+  | feed(Few)
+  | feed_with_temperatures(Few)
+  | skip(Few)
+  | acknowledge
+  | restart
+
 type Calls = List<Call> where it.size <= 20
 
-test "any mix of calls agrees with plain filters run one by one" (calls: Calls, seed: u32) {
+test "any mix of calls agrees with plain filters run one by one" (
+  calls: Calls,
+  seed: u32,
+  has_sway: Bool,
+) {
   var rng = random.new(seed), tracker = Tracker(3, interval: 240h)
   var filters = List.filled(3, plain.new_filter(Settings {}, 240h)), now = 0
   for call in calls {
     width = filters.size
-    var readings = List<F64?>()
+    var readings = List<F64?>(), temperatures = List<F64?>()
     match call {
       :add_sensors(count) => for _ in 0..count {
-        settings = any_settings(edit rng)
+        settings = if has_sway { any_mixed_settings(edit rng) } else { any_settings(edit rng) }
         expect tracker.add_sensor(settings) == filters.size
         filters.push(plain.new_filter(settings, 240h))
       }
@@ -37,6 +59,17 @@ test "any mix of calls agrees with plain filters run one by one" (calls: Calls, 
         batch = any_readings(edit rng, rows * width)
         readings = batch.optionals()
         tracker.feed(batch.values, batch.present)
+      }
+      :step_with_temperatures => {
+        readings = any_readings(edit rng, width).optionals()
+        temperatures = any_temperatures(edit rng, width).optionals()
+        tracker.step_with_temperatures(readings, temperatures)
+      }
+      :feed_with_temperatures(rows) => {
+        batch = any_readings(edit rng, rows * width)
+        degrees = any_temperatures(edit rng, rows * width)
+        (readings, temperatures) = (batch.optionals(), degrees.optionals())
+        tracker.feed_with_temperatures(batch.values, batch.present, degrees.values, degrees.present)
       }
       :skip(rows) => {
         readings.grow_by(rows * width, none)
@@ -50,8 +83,9 @@ test "any mix of calls agrees with plain filters run one by one" (calls: Calls, 
       :restart => tracker = Tracker.restore(tracker.save())
     }
 
+    temperatures.grow_to(readings.size, none)
     for i, reading in readings {
-      plain.step(edit filters[i % width], reading, now + i / width + 1)
+      plain.step(edit filters[i % width], reading, now + i / width + 1, temperatures[i])
     }
 
     now += readings.size / width
@@ -61,6 +95,8 @@ test "any mix of calls agrees with plain filters run one by one" (calls: Calls, 
     for sensor, filter in filters {
       expect tracker.estimate(sensor) == plain.estimate(filter, now, 240h)
       expect tracker.verdict(sensor) == plain.verdict(filter, now, 240h)
+      expect tracker.sway(sensor) == plain.sway(filter)
+      expect tracker.wall_temperature(sensor) == plain.wall_temperature(filter)
     }
   }
 }
@@ -84,6 +120,35 @@ test "a sensor gets the same estimate among others as it does alone" (seed: u32)
     alone.step([row[sensor]])
     expect crowd.bits()[sensor] == alone.bits()[0]
     expect crowd.estimate(sensor) == alone.estimate(0)
+  }
+}
+
+test "an unusable temperature acts as a missing one, whatever junk it holds" (seed: u32) {
+  var rng = random.new(seed)
+  var clean = any_mixed_tracker(edit rng, 11), dirty = copy clean
+  (batch, degrees) = (any_readings(edit rng, 11 * 20), any_temperatures(edit rng, 11 * 20))
+  usable = degrees.optionals().map(t => t is some(x) and -60.0 <= x <= 80.0)
+  zeroed = List.filled_by(usable.size, i => if usable[i] { degrees.values[i] } else { 0.0 })
+  clean.feed_with_temperatures(batch.values, batch.present, zeroed, usable)
+  dirty.feed_with_temperatures(batch.values, batch.present, degrees.values, degrees.present)
+  expect clean.save() == dirty.save()
+}
+
+// Alone, an uncorrected sensor is stepped by the loops that know nothing of sway.
+test "no sensor is altered by its neighbors, nor an uncorrected one by temperatures" (seed: u32) {
+  var rng = random.new(seed), crowd = Tracker(0, interval: 240h)
+  sensors = List.filled_by(11, _ => any_mixed_settings(edit rng))
+  for settings in sensors { _ = crowd.add_sensor(settings) }
+  sensor = rng.below(11)
+  var alone = Tracker(1, sensors[sensor], 240h)
+  for _ in 0..20 {
+    row = any_readings(edit rng, 11).optionals()
+    degrees = any_temperatures(edit rng, 11).optionals()
+    crowd.step_with_temperatures(row, degrees)
+    own = if sensors[sensor].sway_spread > 0.0 { degrees[sensor] } else { none }
+    alone.step_with_temperatures([row[sensor]], [own])
+    expect crowd.bits()[sensor] == alone.bits()[0] and crowd.verdict(sensor) == alone.verdict(0)
+    expect plain.estimate_bits(crowd.estimate(sensor)) == plain.estimate_bits(alone.estimate(0))
   }
 }
 
@@ -182,6 +247,39 @@ test "the bands are as wide as the real errors, for walls that move as the setti
   expect 0.87 < rate_sum / F64(sensors) < 1.13
 }
 
+test "so are a corrected sensor's, for walls that also sway as the settings say" {
+  settings = Settings { noise: 0.2, tilt_wander: 0.05, rate_wander: 0.3, sway_spread: 0.1, lag: 0s }
+  (sensors, years) = (1000, 1.0 / 36.0)
+  var rng = random.new(7), tracker = Tracker(sensors, settings, 8766h / 36)
+  var tilts = List.filled_by(sensors, _ => 20.0 * rng.normal())
+  var rates = List.filled_by(sensors, _ => rng.normal())
+  sways = List.filled_by(sensors, _ => 0.1 * rng.normal())
+
+  // In a spring that only gets warmer, a sway looks much like a drift.
+  for step in 0..18 {
+    for i in 0..sensors {
+      tilts[i] += rates[i] * years + 0.05 * years.sqrt() * rng.normal()
+      rates[i] += 0.3 * years.sqrt() * rng.normal()
+    }
+
+    degrees = tilts.map(_ => F64(step) + 10.0 + rng.normal())
+    values =
+      List.filled_by(sensors, i => tilts[i] + sways[i] * (degrees[i] - 10.0) + 0.2 * rng.normal())
+    (present, measured) = (values.map(_ => rng.chance(0.8)), values.map(_ => rng.chance(0.9)))
+    tracker.feed_with_temperatures(values, present, degrees, measured)
+  }
+
+  var sums = [0.0; 3]
+  for i in 0..sensors {
+    bands = [tracker.known(i).tilt, tracker.known(i).rate, tracker.sway(i) else panic("no sway")]
+    for j, truth in [tilts[i], rates[i], sways[i]] {
+      sums[j] += ((bands[j].value - truth) / bands[j].sigma).powi(2)
+    }
+  }
+
+  expect sums.all(sum => 0.87 < sum / F64(sensors) < 1.13)
+}
+
 test "a year of noisy readings sorts still, leaning, dead and new sensors" {
   var rng = random.new(3), tracker = Tracker(4)
   for hour in 0..8766 {
@@ -236,6 +334,29 @@ test "a save has the bytes that callers already hold" {
   _ = tracker.add_sensor(Settings { jump_sigmas: 3.0 })
   for third in [0.0, 1.0, 1.0] { tracker.step([9.0, none, third]) }
   expect saved == tracker.save()
+}
+
+fn small_swaying_tracker() -> Tracker {
+  var tracker = Tracker(1, interval: 6h)
+  _ = tracker.add_sensor(Settings { sway_spread: 0.1, lag: 15h })
+  tracker.step_with_temperatures([4.0, 2.0], [15.0, 15.0])
+  tracker.step_with_temperatures([4.25, 2.5], [none, 30.0])
+  tracker.step([4.5, 2.25])
+  tracker
+}
+
+test "a save with a corrected sensor has the bytes that callers already hold" {
+  saved = codec.from_base64(concat([
+    "dGlsdCB2NAoA2HUHBQAAAAMAAAAAAAAAAgAAAAAAAAACAAAAAAAAAF5H2pIGABFA8D42D4rU+T98WWNU",
+    "VY/4Pp1oNxCR/9K+v8HJlpFPaz+/wcmWkU9rP8QAWT/Ib58+xABZP8hvnz78UoL812+fPvxSgvzXb58+",
+    "cdpeUJLTGj5x2l5QktMaPgMAAAAAAAAAAwAAAAAAAAAAAAAAAAAAAAAAAAAAAAAAAAAAAAAAAAAAAAAA",
+    "AAAAAAAAAAAAQH9AAAAAAABAf0B8FK5H4XqEP3wUrkfheoQ/DTyegpdfcj4NPJ6Cl19yPhvft+bmTlQ9",
+    "G9+35uZOVD0AAAAAAAAkQAAAAAAAACRAAAAAAAAAAAA8B1L7jLW0PwAAAAAAAAAAmw6KR+i9SD8AAAAA",
+    "AAAAADBREuDubR/AAAAAAAAAAADoWw+dbFAqvwAAAAAAAAAAkiRJkiRJM0AAAAAAAAAAAAIAAAAAAAAA",
+    "AAAAAAAAAAAAAAAAAAAEQP//////////AgAAAAAAAACO9Zkb",
+  ]))
+
+  expect saved == small_swaying_tracker().save()
 }
 
 test "a tracker that the second version saved is restored" {

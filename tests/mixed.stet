@@ -1,22 +1,28 @@
 // Compares the built package with the plain version on what the demo's data lacks: any width, mixed
-// and extreme settings, odd readings, jumps, acknowledgments, added sensors, skips and restores.
-// test/full_size.sh builds and runs it.
+// and extreme settings, odd readings and temperatures, jumps, acknowledgments, added sensors, skips
+// and restores. test/full_size.sh builds and runs it.
 import random { Rng }
-import tilt { Alarm, Amount, Interval, PositiveAmount, Settings, Tracker }
+import tilt { Alarm, Amount, Interval, Lag, PositiveAmount, Settings, Tracker }
 import ./plain
-import ./samples { Readings, any_junk, any_settings }
+import ./samples { Readings, any_junk, any_settings, any_temperatures }
 
 // The wider ones are at the edges of the ring for single rows, and of the strips that cores share.
 const widths: List<Size> = List.filled_by(42, i => Size(i)) + [64, 65, 127, 128, 129, 136, 257, 515]
 const intervals: [Interval; 5] = [1us, 1h, 240h, 8766h, 300_000_000h]
 
 // A tracker, and a plain filter for each of its sensors.
-type Trial { tracker: Tracker, filters: List<plain.Filter> = [], steps: Size = 0, rng: Rng }
+type Trial {
+  tracker: Tracker,
+  filters: List<plain.Filter> = [],
+  steps: Size = 0,
+  share_corrected: F64,
+  rng: Rng,
+}
 
 type Mismatch { what: Text, sensor: Int, step: Size }
 
 fn main() -> u8 {
-  for seed in 0..20 * widths.size {
+  for seed in 0..40 * widths.size {
     run(seed) catch e {
       Log.line("with seed {seed}, sensor {e.sensor} has the wrong {e.what} at step {e.step}")
       return 1
@@ -31,10 +37,15 @@ fn run(seed: Size) {
   (width, interval) = (widths[seed % widths.size], intervals[rng.below(intervals.size)])
 
   // Some trackers start with like sensors, which share their settings, and the rest are mixed.
-  (alike, settings) = (if rng.chance(0.5) { width } else { 0 }, any_odd_settings(edit rng))
+  alike = if rng.chance(0.5) { width } else { 0 }
+
+  // Half of them never have a corrected sensor, and so keep to the loops without sways.
+  share_corrected = [0.0, 0.0, 0.0, 0.05, 0.5, 1.0][rng.below(6)]
+  settings = any_odd_settings(edit rng, share_corrected)
   var trial = Trial {
     tracker: Tracker(alike, settings, interval),
     filters: List.filled(alike, plain.new_filter(settings, interval)),
+    share_corrected,
     rng,
   }
 
@@ -58,13 +69,33 @@ fn Trial.make_any_call(edit self) {
     3..=5 if width > 0 => {
       // A hundred rows of a wide tracker are shared among the cores.
       batch = @any_rows([0, 1, 2, 7, 100][@rng.below(5)])
-      @tracker.feed(batch.values, batch.present) catch _ { @fail_at("shape", 0) }
-      for row in batch.optionals().chunks(width) { @step_plainly(row) }
+      if @rng.chance(0.3) {
+        @tracker.feed(batch.values, batch.present) catch _ { @fail_at("shape", 0) }
+        for row in batch.optionals().chunks(width) { @step_plainly(row) }
+        return
+      }
+
+      degrees = any_temperatures(edit @rng, batch.values.size)
+      @tracker.feed_with_temperatures(
+        batch.values, batch.present, degrees.values, degrees.present,
+      ) catch _ {
+        @fail_at("shape", 0)
+      }
+
+      (readings, temperatures) = (batch.optionals(), degrees.optionals())
+      for at in 0..readings.size by width {
+        @step_plainly(readings[at..at + width], temperatures[at..at + width])
+      }
     }
     6 => for sensor in 0..width {
       if @rng.chance(0.5) { continue }
       @tracker.acknowledge(sensor)
       @filters[sensor] = plain.acknowledged(@filters[sensor])
+    }
+    7..=9 => {
+      (row, degrees) = (@any_rows(1).optionals(), any_temperatures(edit @rng, width).optionals())
+      @tracker.step_with_temperatures(row, degrees) catch _ { @fail_at("shape", 0) }
+      @step_plainly(row, degrees)
     }
     else => {
       row = @any_rows(1).optionals()
@@ -76,17 +107,20 @@ fn Trial.make_any_call(edit self) {
 
 // Adds them in runs that have the same settings.
 fn Trial.add_sensors(edit self, count: Size) {
-  var settings = any_odd_settings(edit @rng)
+  var settings = any_odd_settings(edit @rng, @share_corrected)
   for _ in 0..count {
-    if @rng.chance(0.2) { settings = any_odd_settings(edit @rng) }
+    if @rng.chance(0.2) { settings = any_odd_settings(edit @rng, @share_corrected) }
     _ = @tracker.add_sensor(settings)
     @filters.push(plain.new_filter(settings, @tracker.interval))
   }
 }
 
-fn Trial.step_plainly(edit self, row: [F64?]) {
+fn Trial.step_plainly(edit self, row: [F64?], temperatures: [F64?] = []) {
   @steps += 1
-  for sensor, reading in row { plain.step(edit @filters[sensor], reading, @steps) }
+  for sensor, reading in row {
+    temperature = if temperatures.is_empty() { none } else { temperatures[sensor] }
+    plain.step(edit @filters[sensor], reading, @steps, temperature)
+  }
 }
 
 fn Trial.compare(self) {
@@ -110,6 +144,12 @@ fn Trial.compare(self) {
     }
 
     if @tracker.rejected_count(sensor) != filter.rejected { @fail_at("rejected count", sensor) }
+
+    // `==` also fails on a NaN.
+    if @tracker.sway(sensor) != plain.sway(filter) { @fail_at("sway", sensor) }
+    if @tracker.wall_temperature(sensor) != plain.wall_temperature(filter) {
+      @fail_at("wall temperature", sensor)
+    }
   }
 }
 
@@ -117,8 +157,17 @@ fn Trial.fail_at(self, what: Str, sensor: Int) -> never {
   fail Mismatch { what, sensor, step: @steps }
 }
 
+fn any_odd_settings(edit rng: Rng, share_corrected: F64) -> Settings {
+  settings = any_odd_uncorrected_settings(edit rng)
+  if not rng.chance(share_corrected) { return settings }
+
+  spreads: [Amount; 6] = [5e-324, 1e-150, 0.01, 0.1, 1.0, 1e12]
+  lags: [Lag; 5] = [0s, 1us, 24h, 20_000h, (1 << 60) * 1us]
+  Settings { ..settings, sway_spread: spreads[rng.below(6)], lag: lags[rng.below(5)] }
+}
+
 // Returns ordinary settings, the defaults, or ones at the ends of their ranges.
-fn any_odd_settings(edit rng: Rng) -> Settings {
+fn any_odd_uncorrected_settings(edit rng: Rng) -> Settings {
   if rng.chance(0.4) { return any_settings(edit rng) }
   if rng.chance(0.4) { return Settings {} }
 
