@@ -106,7 +106,7 @@ fn main() {
   var ways = Env.args().map(arg => "{arg}")
   if ways.is_empty() { ways = ["batch", "days", "rows"] }
 
-  var site = Building(seed: 1173)
+  var site = Building(seed: 1173, has_sway: false)
   batch = site.read(total_hours)
   readings = List.filled_by(batch.values.size, i => if batch.present[i] {
     some(batch.values[i])

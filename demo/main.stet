@@ -1,19 +1,19 @@
 // Tracks an invented building for five years, and sets what was found beside the truth.
-import tilt { Band, Tracker, Verdict }
+import tilt { Band, Settings, Tracker, Verdict }
 import ./building { Building, Wall, sensor_count, total_hours }
 
 const hours_per_batch = 24
 
 fn main() {
   start = Clock.monotonic()
-  var site = Building(seed: 1173), tracker = Tracker(sensor_count)
+  var site = Building(seed: 1173), tracker = Tracker(sensor_count, Settings { sway_spread: 0.1 })
   var flagged_at = Map<Int, Int>(), missing = 0, filtering = 0s
   for hour in 0..total_hours by hours_per_batch {
     batch = site.read(min(hours_per_batch, total_hours - hour))
     missing += batch.present.count(is_present => not is_present)
 
     before = Clock.monotonic()
-    tracker.feed(batch.values, batch.present)
+    tracker.feed_with_temperatures(batch.values, batch.present, batch.temperatures, batch.measured)
     filtering += Clock.monotonic() - before
 
     for sensor in 0..sensor_count {
@@ -25,10 +25,11 @@ fn main() {
   rejected = List.filled_by(sensor_count, sensor => tracker.rejected_count(sensor)).sum()
   Console.print("Five years of hourly readings from {sensor_count} sensors: {readings} in all,")
   Console.print(
-    "of which {missing.with_commas()} were missing and {rejected.with_commas()} garbled."
+    "of which {missing.with_commas()} were missing and {rejected.with_commas()} rejected."
   )
-  Console.print("\nWalls that were ever flagged, with tilts in mm/m and rates in mm/m a year:")
-  print_row(["sensor", "tilt", "truth", "rate", "truth", "leans from", "flagged"])
+  Console.print("\nWalls that were ever flagged. Tilts are in mm/m at 10 °C, rates are per year,")
+  Console.print("and sways are per °C.")
+  print_row(["sensor", "tilt", "truth", "rate", "truth", "sway", "truth", "leans from", "flagged"])
   for sensor, hour in flagged_at { print_wall(tracker, sensor, site.walls[sensor], hour) }
 
   print_summary(tracker, site.walls)
@@ -37,12 +38,15 @@ fn main() {
 
 fn print_wall(tracker: Tracker, sensor: Int, wall: Wall, flagged_at: Int) {
   found = tracker.estimate(sensor) else panic("a flagged sensor has an estimate")
+  sway = tracker.sway(sensor) else panic("every sensor is corrected")
   print_row([
     "{sensor}",
     band_text(found.tilt),
     wall.tilt_at(total_hours - 1).to_fixed(3),
     band_text(found.rate),
     wall.rate.to_fixed(3),
+    band_text(sway, places: 4),
+    wall.sway.to_fixed(4),
     if wall.rate == 0.0 { "never" } else { "day {wall.leans_from / 24}" },
     "day {flagged_at / 24}",
   ])
@@ -53,20 +57,24 @@ fn print_summary(tracker: Tracker, walls: [Wall]) {
   counts = Verdict.all.map(verdict => "{verdicts.count(v => v == verdict)} {verdict.name}")
   Console.print("\nAt the end: {counts.join(", ")}.")
 
-  var inside = 0
+  var inside = 0, sways_inside = 0
   for sensor, wall in walls {
     found = tracker.estimate(sensor) else continue
     if found.tilt.low() <= wall.tilt_at(total_hours - 1) <= found.tilt.high() { inside += 1 }
+    if tracker.sway(sensor) is some(sway) and sway.low() <= wall.sway <= sway.high() {
+      sways_inside += 1
+    }
   }
 
   Console.print("The true tilt is inside its band for {inside} of {walls.size} walls.")
+  Console.print("The true sway is inside its band for {sways_inside} of them.")
 }
 
-fn band_text(band: Band) -> Text {
-  "{band.value.to_fixed(3)} +- {(band.high() - band.value).to_fixed(3)}"
+fn band_text(band: Band, places: Size = 3) -> Text {
+  "{band.value.to_fixed(places)} +- {(band.high() - band.value).to_fixed(places)}"
 }
 
-fn print_row(cells: [Text; 7]) {
-  widths = [6, 19, 9, 18, 8, 12, 10]
-  Console.print(List.filled_by(7, i => cells[i].pad_start(widths[i])).join(""))
+fn print_row(cells: [Text; 9]) {
+  widths = [6, 18, 9, 17, 8, 19, 9, 12, 10]
+  Console.print(List.filled_by(9, i => cells[i].pad_start(widths[i])).join(""))
 }

@@ -16,3 +16,7 @@ stet build demo/main.stet -o "$out/demo"
 "$out/demo" > "$out/report"
 grep ' 6 drifting' "$out/report"
 grep 'inside its band for 500 of 500 walls' "$out/report"
+grep 'sway is inside its band for 500 of them' "$out/report"
+
+# No wall that stands still was ever flagged.
+if grep ' never ' "$out/report"; then exit 1; fi
