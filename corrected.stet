@@ -103,23 +103,24 @@ inline fn Row.of_flagged(values: [F64], present: [Bool], at: Size) -> Row {
     identical(result.get(k), flagged_item(values, present, at + k))
   }
 
-  var row = Row {}
+  // With a Row in place of these two arrays, the build makes no version for AVX-512.
+  var found = [0.0; lanes], flags = [0; lanes]
   if at + lanes <= values.size {
-    for k in 0..lanes { row.values[k] = values[at + k] }
-    row.flags = widen(present[at..at + lanes])
+    for k in 0..lanes { found[k] = values[at + k] }
+    flags = widen(present[at..at + lanes])
   } else {
     for j in 0..values.size - at {
-      invariant every k in 0..j { identical(row.values[k], values[at + k]) }
+      invariant every k in 0..j { identical(found[k], values[at + k]) }
       invariant every k in 0..lanes {
-        row.flags[k] == if k < j { Int(present[at + k]) } else { 0 }
+        flags[k] == if k < j { Int(present[at + k]) } else { 0 }
       }
 
-      set_lane(edit row.values, j, values[at + j])
-      set_lane(edit row.flags, j, Int(present[at + j]))
+      set_lane(edit found, j, values[at + j])
+      set_lane(edit flags, j, Int(present[at + j]))
     }
   }
 
-  row
+  Row { values: found, flags }
 }
 
 simd fn step_with_sways(

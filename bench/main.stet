@@ -83,12 +83,47 @@ fn mixed_tracker() -> Tracker {
   tracker
 }
 
-fn run(way: Str, batch: Batch, readings: [F64?]) -> Totals {
+fn corrected_tracker() -> Tracker { Tracker(sensor_count, Settings { sway_spread: 0.1 }) }
+
+// Feeds corrected sensors a number of rows at a time.
+fn corrected_batches(batch: Batch, rows: Size) -> Totals {
+  var tracker = corrected_tracker(), totals = Totals {}
+  Batch { values, present, temperatures, measured } = batch
+  for start in 0..values.size by rows * sensor_count {
+    end = min(start + rows * sensor_count, values.size)
+    tracker.feed_with_temperatures(
+      values[start..end],
+      present[start..end],
+      temperatures[start..end],
+      measured[start..end],
+    )
+    totals.read(tracker)
+    totals.saved_bytes += tracker.save().size
+  }
+
+  totals
+}
+
+fn corrected_rows(readings: [F64?], temperatures: [F64?]) -> Totals {
+  var tracker = corrected_tracker(), totals = Totals {}
+  for start in 0..readings.size by sensor_count {
+    end = start + sensor_count
+    tracker.step_with_temperatures(readings[start..end], temperatures[start..end])
+    totals.read(tracker)
+  }
+
+  totals
+}
+
+fn run(way: Str, batch: Batch, readings: [F64?], temperatures: [F64?]) -> Totals {
   match way {
     "batch" => one_batch(batch, sensor_count)
     "days" => by_day(batch, Tracker(sensor_count))
     "rows" => by_row(readings, sensor_count)
-    // The rest are there to show that other uses haven't paid for those three. Those with
+    "batch-corrected" => corrected_batches(batch, total_hours)
+    "days-corrected" => corrected_batches(batch, 24)
+    "rows-corrected" => corrected_rows(readings, temperatures)
+    // The rest are there to show that other uses haven't paid for the first three. Those with
     // another width mix several walls in each sensor, so many of their readings are far.
     "rows-own-alarm" => by_row(readings, sensor_count, Alarm { max_rate: 0.2 })
     "rows-of-3" => by_row(readings[..3_000_000], 3)
@@ -108,23 +143,24 @@ fn main() {
 
   var site = Building(seed: 1173, has_sway: false)
   batch = site.read(total_hours)
-  readings = List.filled_by(batch.values.size, i => if batch.present[i] {
-    some(batch.values[i])
-  } else {
-    none
-  })
+  readings = optionals(batch.values, batch.present)
+  temperatures = optionals(batch.temperatures, batch.measured)
 
   for way in ways {
     var times = List<Duration>(), totals = Totals {}
     for _ in 0..repeats {
       start = Clock.monotonic()
-      totals = run(way, batch, readings)
+      totals = run(way, batch, readings, temperatures)
       times.push(Clock.monotonic() - start)
     }
 
     times.sort()
     Console.print("{way}: median {in_ms(times[repeats / 2])}, best {in_ms(times[0])}, {totals}")
   }
+}
+
+fn optionals(values: [F64], present: [Bool]) -> List<F64?> {
+  List.filled_by(values.size, i => if present[i] { some(values[i]) } else { none })
 }
 
 fn in_ms(time: Duration) -> Text { "{(time.float_seconds() * 1e3).to_fixed(1)} ms" }
