@@ -281,6 +281,25 @@ pub fn Bank.feed(
 
   if @size == 0 { return }
   batch = Batch { values, present, temperatures, measured, width: @size, steps }
+  prove every i in 0..@size {
+    if @sways.is_empty() {
+      identical(
+        plain.after_all(@get(i), batch.column(i), batch.temperature_column(i), steps),
+        plain.after_all(@get(i), batch.column(i), plain.outage(batch.rows()), steps),
+      )
+    }
+  } by {
+    if @sways.is_empty() {
+      plain.temperatures_are_ignored(
+        @get(i),
+        batch.column(i),
+        batch.temperature_column(i),
+        plain.outage(batch.rows()),
+        steps,
+      )
+    }
+  }
+
   is_small = @blocks.size <= strip_size or values.size < min_for_threads or values.size == @size
   match (@sways.is_empty(), is_small) {
     (true, true) => feed_blocks(edit @blocks[..], 0, @tunings, batch)

@@ -134,9 +134,33 @@ simd fn step_with_sways(
   require blocks.size == (readings.size + lanes - 1) / lanes, sways.size == blocks.size
   require tunings.size > 0
 
+  claim every b in 0..blocks.size {
+    have_stepped(
+      (blocks[b], sways[b]),
+      ((old blocks)[b], (old sways)[b]),
+      tunings,
+      readings,
+      temperatures,
+      b,
+      now,
+    )
+  }
+
   for i in 0..blocks.size {
-    (row, warmth) = (Row.of(readings, i * lanes), Row.of(temperatures, i * lanes))
-    sways[i].step(edit blocks[i], tuning_of(tunings, i), row, warmth, now)
+    invariant every b in 0..i {
+      have_stepped(
+        (blocks[b], sways[b]),
+        ((old blocks)[b], (old sways)[b]),
+        tunings,
+        readings,
+        temperatures,
+        b,
+        now,
+      )
+    }
+
+    (row, degrees) = (Row.of(readings, i * lanes), Row.of(temperatures, i * lanes))
+    sways[i].step(edit blocks[i], tuning_of(tunings, i), row, degrees, now)
   }
 }
 
@@ -149,7 +173,33 @@ fn feed_strips_with_sways(
   require blocks.size == (batch.width + lanes - 1) / lanes, sways.size == blocks.size
   require tunings.size > 0
 
+  claim every b in 0..blocks.size {
+    have_fed(
+      (blocks[b], sways[b]),
+      ((old blocks)[b], (old sways)[b]),
+      tunings,
+      b,
+      batch,
+      batch.rows(),
+    )
+  }
+
   parallel.each_index(blocks.size.ceil_div(strip_size), n => {
+    invariant every b in 0..min(n * strip_size, blocks.size) {
+      have_fed(
+        (blocks[b], sways[b]),
+        ((old blocks)[b], (old sways)[b]),
+        tunings,
+        b,
+        batch,
+        batch.rows(),
+      )
+    }
+
+    invariant every b in n * strip_size..blocks.size {
+      identical(blocks[b], (old blocks)[b]) and identical(sways[b], (old sways)[b])
+    }
+
     edit strip = blocks.chunk_up_to(n, strip_size)
     edit its_sways = sways.chunk_up_to(n, strip_size)
 
@@ -164,8 +214,7 @@ fn feed_strips_with_sways(
   })
 }
 
-// Feeds the blocks that start at number `first` their part of each row. Spare lanes aren't looked
-// at, so they can run on into the next row.
+// Feeds the blocks that start at number `first` their part of each row.
 simd fn feed_with_sways(
   edit blocks: [Block],
   edit sways: [SwayBlock],
@@ -174,26 +223,80 @@ simd fn feed_with_sways(
   batch: Batch,
 ) {
   require sways.size == blocks.size, tunings.size > 0
-  proved require (first + blocks.size - 1) * lanes < batch.width
+  proved require blocks.size > 0, (first + blocks.size - 1) * lanes < batch.width
 
-  Batch { values, present, temperatures, measured, width, steps } = batch
+  claim every b in 0..blocks.size {
+    have_fed(
+      (blocks[b], sways[b]),
+      ((old blocks)[b], (old sways)[b]),
+      tunings,
+      first + b,
+      batch,
+      batch.rows(),
+    )
+  }
+
   for row in 0..batch.rows() {
-    for i in 0..blocks.size {
-      at = row * width + (first + i) * lanes
-      values.prefetch(at + rows_ahead * width)
-      present.prefetch(at + rows_ahead * width)
-      temperatures.prefetch(at + rows_ahead * width)
-      measured.prefetch(at + rows_ahead * width)
-      readings = Row.of_flagged(values, present, at)
-      warmth = Row.of_flagged(temperatures, measured, at)
-      sways[i].step(
-        edit blocks[i],
-        tuning_of(tunings, first + i),
-        readings,
-        warmth,
-        steps + row + 1,
+    invariant every b in 0..blocks.size {
+      have_fed(
+        (blocks[b], sways[b]),
+        ((old blocks)[b], (old sways)[b]),
+        tunings,
+        first + b,
+        batch,
+        row,
       )
     }
+
+    feed_row_with_sways(edit blocks, edit sways, first, tunings, batch, row)
+  }
+}
+
+// Spare lanes aren't looked at, so they can run on into the next row.
+inline fn feed_row_with_sways(
+  edit blocks: [Block],
+  edit sways: [SwayBlock],
+  first: Size,
+  tunings: [Tuning],
+  batch: Batch,
+  row: Size,
+) {
+  require sways.size == blocks.size, tunings.size > 0, row < batch.rows()
+  proved require blocks.size > 0, (first + blocks.size - 1) * lanes < batch.width
+
+  claim every b in 0..blocks.size {
+    have_taken_row(
+      (blocks[b], sways[b]),
+      ((old blocks)[b], (old sways)[b]),
+      tunings,
+      first + b,
+      batch,
+      row,
+    )
+  }
+
+  Batch { values, present, temperatures, measured, width, steps } = batch
+  (start, now) = (row * width + first * lanes, steps + row + 1)
+  for i in 0..blocks.size {
+    invariant every b in 0..i {
+      have_taken_row(
+        (blocks[b], sways[b]),
+        ((old blocks)[b], (old sways)[b]),
+        tunings,
+        first + b,
+        batch,
+        row,
+      )
+    }
+
+    at = start + i * lanes
+    values.prefetch(at + rows_ahead * width)
+    present.prefetch(at + rows_ahead * width)
+    temperatures.prefetch(at + rows_ahead * width)
+    measured.prefetch(at + rows_ahead * width)
+    readings = Row.of_flagged(values, present, at)
+    degrees = Row.of_flagged(temperatures, measured, at)
+    sways[i].step(edit blocks[i], tuning_of(tunings, first + i), readings, degrees, now)
   }
 }
 
@@ -208,12 +311,32 @@ inline fn SwayBlock.step(
 ) {
   proved require readings.has_flags(), temperatures.has_flags()
 
-  for k in 0..lanes {
-    @warm(k, temperatures.values[k], temperatures.flags[k] != 0, now)
+  claim every k in 0..lanes {
+    identical(
+      filter_of((block, self), tuning, k),
+      plain.stepped(
+        filter_of((old block, old self), tuning, k),
+        readings.get(k),
+        now,
+        temperatures.get(k),
+      ),
+    )
   }
 
   for k in 0..lanes {
-    @step_lane(edit block, tuning, k, readings.values[k], readings.flags[k], now)
+    invariant every j in 0..lanes {
+      spec before = filter_of((old block, old self), tuning, j)
+      identical(
+        filter_of((block, self), tuning, j),
+        if j < k {
+          plain.stepped(before, readings.get(j), now, temperatures.get(j))
+        } else {
+          before
+        },
+      )
+    }
+
+    @step_lane(edit block, tuning, k, readings, temperatures, now)
   }
 }
 
@@ -235,13 +358,27 @@ inline fn SwayBlock.step_lane(
   edit block: Block,
   tuning: Tuning,
   k: Lane,
-  reading: F64,
-  flag: Int,
+  readings: Row,
+  temperatures: Row,
   now: Size,
 ) {
-  proved require flag == 0 or flag == 1
+  proved require readings.has_flags(), temperatures.has_flags()
+
+  spec before = filter_of((old block, old self), tuning, k)
+
+  claim identical(
+    filter_of((block, self), tuning, k),
+    plain.stepped(before, readings.get(k), now, temperatures.get(k)),
+  )
+  claim every j in 0..lanes {
+    j == k
+      or identical(filter_of((block, self), tuning, j), filter_of((old block, old self), tuning, j))
+  }
+
+  @warm(k, temperatures.values[k], temperatures.flags[k] != 0, now)
 
   // Predict the reading, and judge it.
+  (reading, flag) = (readings.values[k], readings.flags[k])
   is_corrected = @is_corrected(k)
   (tilt, tilt_variance) = block.predicted_tilt(tuning, k)
   covariance = block.covariance[k] + block.rate_variance[k]

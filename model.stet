@@ -167,6 +167,10 @@ pub fn Filter.new(settings: Settings, interval: Interval) -> Filter {
 }
 
 fn Sway.new(settings: Settings, interval: Interval) -> Sway {
+  claim every age: Size {
+    (age <= result.max_age) == (age * interval.micros() <= settings.lag.micros())
+  }
+
   Sway {
     value: 0.0,
     variance: square(settings.sway_spread),

@@ -1,6 +1,8 @@
 // The rules that compare calls, proved of the real Tracker. Nothing runs this.
 // They're stated without the plain version, so a slip in that can't hide a breach of one.
-import ./model { Filter }
+// Most use the calls that take temperatures, and the last few show that the others are the same
+// calls with every temperature missing.
+import ./model { Filter, Sway }
 import ./status { Status }
 import ./tests/plain
 import ./tilt { Alarm, Tracker }
@@ -8,21 +10,23 @@ import ./tilt { Alarm, Tracker }
 pub fn a_gap_carries_the_prediction(
   tracker: Tracker,
   readings: [F64?],
+  temperatures: [F64?],
   sensor: Size,
 ) -> ProofOnly<Bool> {
   require readings.size == tracker.sensor_count(), sensor < readings.size
-  require readings[sensor] is none
+  require temperatures.size == readings.size, readings[sensor] is none
 
   claim succeeds and result
 
   var next = tracker
-  next.step(readings)
+  next.step_with_temperatures(readings, temperatures)
   spec before = tracker.filter(sensor)
   spec after = next.filter(sensor)
-  proof a_gap_never_narrows_a_band(before, tracker.steps)
+  proof a_gap_shrinks_no_variance(before, temperatures[sensor], tracker.steps)
   proof_only(
     identical(after.tilt, before.tilt + before.rate)
       and identical(after.rate, before.rate)
+      and identical(next.sway(sensor), tracker.sway(sensor))
       and not (after.tilt_variance < before.tilt_variance
         or after.rate_variance < before.rate_variance)
       and after.last_heard == before.last_heard
@@ -31,10 +35,12 @@ pub fn a_gap_carries_the_prediction(
   )
 }
 
-proof fn a_gap_never_narrows_a_band(f: Filter, steps: Size) {
-  require f.is_sound(steps)
+// A corrected sensor's tilt band can still narrow, if a wrong sway would mislead its tilt and its
+// rate in opposite directions.
+proof fn a_gap_shrinks_no_variance(f: Filter, temperature: F64?, steps: Size) {
+  require f.is_sound(steps), steps < Size.largest()
 
-  spec after = plain.stepped(f, none, steps + 1)
+  spec after = plain.stepped(f, none, steps + 1, temperature)
 
   claim not (after.tilt_variance < f.tilt_variance or after.rate_variance < f.rate_variance)
 
@@ -49,17 +55,94 @@ proof fn never_less(floor: F64, x: F64, more: F64) {
   claim not (x + more < floor)
 }
 
-// A tracker that ignored every reading would keep most of the other rules here.
-pub fn a_near_reading_is_used(tracker: Tracker, readings: [F64?], sensor: Size) -> ProofOnly<Bool> {
+// Returns the temperature if it's usable.
+spec fn usable(temperature: F64?) -> F64? {
+  if temperature is some(x) and -60.0 <= x <= 80.0 { temperature } else { none }
+}
+
+// Whatever the reading is, a usable temperature moves the wall's, and nothing else does.
+pub fn a_wall_follows_its_thermometer(
+  tracker: Tracker,
+  readings: [F64?],
+  temperatures: [F64?],
+  sensor: Size,
+) -> ProofOnly<Bool> {
   require readings.size == tracker.sensor_count(), sensor < readings.size
-  proved require readings[sensor] is some(x)
-    and x.abs() <= tracker.filter(sensor).range
-    and not is_far(x, tracker.filter(sensor))
+  require temperatures.size == readings.size
 
   claim succeeds and result
 
   var next = tracker
-  next.step(readings)
+  next.step_with_temperatures(readings, temperatures)
+  spec f = tracker.filter(sensor)
+  proof_only(
+    match (f.sway, next.filter(sensor).sway) {
+      (some(before), some(after)) => identical(
+        next.wall_temperature(sensor),
+        wall_after(before, temperatures[sensor], next.steps),
+      )
+        and after.last_measured
+          == (if usable(temperatures[sensor]) is none { before.last_measured } else { next.steps })
+        and identical((after.lag, after.max_age), (before.lag, before.max_age))
+      (none, none) => next.wall_temperature(sensor) is none and next.sway(sensor) is none
+      else => false
+    }
+  )
+}
+
+// The wall's temperature in step `now`.
+spec fn wall_after(sway: Sway, temperature: F64?, now: Size) -> F64? {
+  if sway.last_measured == 0 { return usable(temperature) }
+  degrees = usable(temperature) else return sway.wall_temperature
+  elapsed = F64(now - sway.last_measured)
+  share = elapsed / (elapsed + sway.lag)
+  if share == 1.0 {
+    degrees
+  } else {
+    sway.wall_temperature + (degrees - sway.wall_temperature) * share
+  }
+}
+
+// Whether a reading in step `now` is within range, and has any temperature that it needs.
+spec fn is_real(reading: F64, temperature: F64?, f: Filter, now: Int) -> Bool {
+  if not (reading.abs() <= f.range) { return false }
+  sway = f.sway else return true
+  usable(temperature) is not none
+    or (sway.last_measured > 0 and now - sway.last_measured <= sway.max_age)
+}
+
+// Whether a reading is too far from the prediction for the filter's next step, which is `now`.
+spec fn is_far(reading: F64, temperature: F64?, f: Filter, now: Size) -> Bool {
+  variance =
+    f.tilt_variance + f.covariance + (f.covariance + f.rate_variance) + f.tilt_wander_variance
+  sway = f.sway else {
+    limit = f.jump_sigmas * (variance + f.noise_variance).sqrt()
+    return f.last_heard > 0 and (reading - (f.tilt + f.rate)).abs() > limit
+  }
+
+  warmth = (wall_after(sway, temperature, now) else sway.wall_temperature) - 10.0
+  slope = sway.tilt_slope + sway.rate_slope + warmth
+  limit = f.jump_sigmas * (variance + f.noise_variance + slope * slope * sway.variance).sqrt()
+  f.last_heard > 0 and (reading - sway.value * warmth - (f.tilt + f.rate)).abs() > limit
+}
+
+// A tracker that ignored every reading would keep most of the other rules here.
+pub fn a_near_reading_is_used(
+  tracker: Tracker,
+  readings: [F64?],
+  temperatures: [F64?],
+  sensor: Size,
+) -> ProofOnly<Bool> {
+  require readings.size == tracker.sensor_count(), sensor < readings.size
+  require temperatures.size == readings.size, tracker.steps < Size.largest()
+  proved require readings[sensor] is some(x)
+    and is_real(x, temperatures[sensor], tracker.filter(sensor), tracker.steps + 1)
+    and not is_far(x, temperatures[sensor], tracker.filter(sensor), tracker.steps + 1)
+
+  claim succeeds and result
+
+  var next = tracker
+  next.step_with_temperatures(readings, temperatures)
   proof_only(
     next.estimate(sensor) is some(found)
       and found.silence == 0s
@@ -69,55 +152,69 @@ pub fn a_near_reading_is_used(tracker: Tracker, readings: [F64?], sensor: Size) 
   )
 }
 
-// Whether a reading is too far from the prediction for the filter's next step.
-spec fn is_far(reading: F64, f: Filter) -> Bool {
-  variance =
-    f.tilt_variance + f.covariance + (f.covariance + f.rate_variance) + f.tilt_wander_variance
-  limit = f.jump_sigmas * (variance + f.noise_variance).sqrt()
-  f.last_heard > 0 and (reading - (f.tilt + f.rate)).abs() > limit
-}
-
 pub fn an_unreal_reading_is_a_counted_gap(
   tracker: Tracker,
   readings: [F64?],
   gaps: [F64?],
+  temperatures: [F64?],
   sensor: Size,
 ) -> ProofOnly<Bool> {
   require readings.size == tracker.sensor_count(), gaps.size == readings.size, sensor < gaps.size
-  require gaps[sensor] is none
+  require temperatures.size == readings.size, gaps[sensor] is none
   proved require readings[sensor] is some(x)
-    and (x.is_nan() or x.abs() > tracker.filter(sensor).range)
+    and not is_real(x, temperatures[sensor], tracker.filter(sensor), tracker.steps + 1)
 
   claim succeeds and result
 
   var given = tracker, missed = tracker
-  given.step(readings)
-  missed.step(gaps)
+  given.step_with_temperatures(readings, temperatures)
+  missed.step_with_temperatures(gaps, temperatures)
   spec gap = missed.filter(sensor)
   spec status = Status { ..gap.status, is_latest_rejected: true }
+  proof an_unreal_reading_is_rejected(
+    tracker.filter(sensor),
+    readings[sensor],
+    temperatures[sensor],
+    given.steps,
+  )
   proof_only(
     identical(given.filter(sensor), Filter { ..gap, rejected: gap.rejected + 1, status })
       and given.rejected_count(sensor) == tracker.rejected_count(sensor) + 1
   )
 }
 
+proof fn an_unreal_reading_is_rejected(f: Filter, reading: F64?, temperature: F64?, now: Size) {
+  require f.is_sound(now - 1), reading is some(x) and not is_real(x, temperature, f, now)
+
+  spec gap = plain.stepped(f, none, now, temperature)
+  spec status = Status { ..gap.status, is_latest_rejected: true }
+
+  claim gap.rejected == f.rejected
+  claim identical(plain.stepped(f, reading, now, temperature), Filter {
+    ..gap,
+    rejected: gap.rejected + 1,
+    status,
+  })
+}
+
 pub fn a_far_reading_is_a_counted_gap_or_a_jump(
   tracker: Tracker,
   readings: [F64?],
   gaps: [F64?],
+  temperatures: [F64?],
   sensor: Size,
 ) -> ProofOnly<Bool> {
   require readings.size == tracker.sensor_count(), gaps.size == readings.size, sensor < gaps.size
-  require gaps[sensor] is none
+  require temperatures.size == readings.size, gaps[sensor] is none, tracker.steps < Size.largest()
   proved require readings[sensor] is some(x)
-    and x.abs() <= tracker.filter(sensor).range
-    and is_far(x, tracker.filter(sensor))
+    and is_real(x, temperatures[sensor], tracker.filter(sensor), tracker.steps + 1)
+    and is_far(x, temperatures[sensor], tracker.filter(sensor), tracker.steps + 1)
 
   claim succeeds and result
 
   var given = tracker, missed = tracker
-  given.step(readings)
-  missed.step(gaps)
+  given.step_with_temperatures(readings, temperatures)
+  missed.step_with_temperatures(gaps, temperatures)
   spec gap = missed.filter(sensor)
   spec if_rejected = Filter {
     ..gap,
@@ -130,8 +227,7 @@ pub fn a_far_reading_is_a_counted_gap_or_a_jump(
   }
 
   spec if_jump = Filter {
-    ..gap,
-    tilt: readings[sensor] else 0.0,
+    ..restarted(gap, readings[sensor] else 0.0),
     tilt_variance: gap.noise_variance,
     covariance: 0.0,
     determinant: gap.noise_variance * gap.rate_variance,
@@ -144,89 +240,169 @@ pub fn a_far_reading_is_a_counted_gap_or_a_jump(
   )
 }
 
+// The tilt is the reading less any sway, and so it's as wrong as that sway is.
+spec fn restarted(f: Filter, reading: F64) -> Filter {
+  sway = f.sway else return Filter { ..f, tilt: reading }
+  warmth = sway.wall_temperature - 10.0
+  Filter { ..f, tilt: reading - sway.value * warmth, sway: Sway { ..sway, tilt_slope: -warmth } }
+}
+
+// The arguments of `feed_with_temperatures`.
+pub data Batch { values: [F64], present: [Bool], temperatures: [F64], measured: [Bool] }
+  where present.size == values.size, temperatures.size == values.size, measured.size == values.size
+
+fn feed(edit tracker: Tracker, batch: Batch) {
+  tracker.feed_with_temperatures(batch.values, batch.present, batch.temperatures, batch.measured)
+}
+
+spec fn Batch.reading(self, i: Int) -> F64? {
+  require 0 <= i < @values.size
+
+  if @present[i] { @values[i] } else { none }
+}
+
+spec fn Batch.temperature(self, i: Int) -> F64? {
+  require 0 <= i < @values.size
+
+  if @measured[i] { @temperatures[i] } else { none }
+}
+
+// The junk can be in gaps, or in temperatures that are missing or can't be used.
 pub fn junk_has_no_effect(
   tracker: Tracker,
-  clean: [F64],
-  dirty: [F64],
-  present: [Bool],
+  clean: Batch,
+  dirty: Batch,
   sensor: Size,
 ) -> ProofOnly<Bool> {
-  require sensor < tracker.sensor_count(), present.size % tracker.sensor_count() == 0
-  require clean.size == present.size, dirty.size == present.size
-  proved require every i in 0..present.size {
-    if present[i] { identical(clean[i], dirty[i]) }
+  require sensor < tracker.sensor_count(), clean.values.size % tracker.sensor_count() == 0
+  require dirty.values.size == clean.values.size
+  proved require every i in 0..clean.values.size {
+    identical(clean.reading(i), dirty.reading(i))
+      and identical(usable(clean.temperature(i)), usable(dirty.temperature(i)))
   }
 
   claim succeeds and result
 
   var a = tracker, b = tracker
-  a.feed(clean, present)
-  b.feed(dirty, present)
+  feed(edit a, clean)
+  feed(edit b, dirty)
+
+  spec width = tracker.sensor_count()
+  spec readings = plain.column(clean.values, clean.present, sensor, width)
+  prove identical(plain.column(dirty.values, dirty.present, sensor, width), readings)
+  proof only_usable_temperatures_count(
+    tracker.filter(sensor),
+    readings,
+    plain.column(clean.temperatures, clean.measured, sensor, width),
+    plain.column(dirty.temperatures, dirty.measured, sensor, width),
+    tracker.steps,
+  )
   proof_only(identical(a.filter(sensor), b.filter(sensor)))
 }
 
-// The other sensors may differ in their number, settings, history and readings.
+proof fn only_usable_temperatures_count(
+  filter: Filter,
+  readings: [F64?],
+  a: [F64?],
+  b: [F64?],
+  steps: Size,
+) {
+  require steps + readings.size <= Size.largest(), a.size == readings.size, b.size == readings.size
+  require every i in 0..a.size { identical(usable(a[i]), usable(b[i])) }
+
+  claim identical(
+    plain.after_all(filter, readings, a, steps),
+    plain.after_all(filter, readings, b, steps),
+  )
+
+  last = readings.size - 1
+  if last >= 0 {
+    only_usable_temperatures_count(filter, readings[..last], a[..last], b[..last], steps)
+  }
+}
+
+// The other sensors may differ in their number, settings, history, readings and temperatures.
 pub fn other_sensors_have_no_effect(
   take a: Tracker,
   i: Size,
-  a_values: [F64],
-  a_present: [Bool],
+  a_batch: Batch,
   take b: Tracker,
   j: Size,
-  b_values: [F64],
-  b_present: [Bool],
+  b_batch: Batch,
   rows: Size,
 ) -> ProofOnly<Bool> {
   require i < a.sensor_count(), j < b.sensor_count(), a.steps == b.steps
-  require a_values.size == rows * a.sensor_count(), a_present.size == a_values.size
-  require b_values.size == rows * b.sensor_count(), b_present.size == b_values.size
+  require a_batch.values.size == rows * a.sensor_count()
+  require b_batch.values.size == rows * b.sensor_count()
   proved require identical(a.filter(i), b.filter(j))
   proved require every row in 0..rows {
-    identical(a_values[row * a.sensor_count() + i], b_values[row * b.sensor_count() + j])
-      and a_present[row * a.sensor_count() + i] == b_present[row * b.sensor_count() + j]
+    (a_at, b_at) = (row * a.sensor_count() + i, row * b.sensor_count() + j)
+    identical(a_batch.reading(a_at), b_batch.reading(b_at))
+      and identical(a_batch.temperature(a_at), b_batch.temperature(b_at))
   }
 
   claim succeeds and result
 
   prove identical(
-    plain.column(a_values, a_present, i, a.sensor_count()),
-    plain.column(b_values, b_present, j, b.sensor_count()),
+    plain.column(a_batch.values, a_batch.present, i, a.sensor_count()),
+    plain.column(b_batch.values, b_batch.present, j, b.sensor_count()),
   )
-  a.feed(a_values, a_present)
-  b.feed(b_values, b_present)
+  prove identical(
+    plain.column(a_batch.temperatures, a_batch.measured, i, a.sensor_count()),
+    plain.column(b_batch.temperatures, b_batch.measured, j, b.sensor_count()),
+  )
+  feed(edit a, a_batch)
+  feed(edit b, b_batch)
   proof_only(identical(a.filter(i), b.filter(j)))
 }
 
 pub fn a_batch_can_be_split(
   tracker: Tracker,
-  values: [F64],
-  present: [Bool],
+  batch: Batch,
   rows: Size,
   sensor: Size,
 ) -> ProofOnly<Bool> {
-  require sensor < tracker.sensor_count(), values.size % tracker.sensor_count() == 0
-  require present.size == values.size, rows * tracker.sensor_count() <= values.size
+  require sensor < tracker.sensor_count(), batch.values.size % tracker.sensor_count() == 0
+  require rows * tracker.sensor_count() <= batch.values.size
 
   claim succeeds and result
 
+  Batch { values, present, temperatures, measured } = batch
   width = tracker.sensor_count()
   cut = rows * width
   var whole = tracker, split = tracker
-  whole.feed(values, present)
-  split.feed(values[..cut], present[..cut])
-  split.feed(values[cut..], present[cut..])
+  feed(edit whole, batch)
+  split.feed_with_temperatures(values[..cut], present[..cut], temperatures[..cut], measured[..cut])
+  split.feed_with_temperatures(values[cut..], present[cut..], temperatures[cut..], measured[cut..])
 
-  spec all = plain.column(values, present, sensor, width)
-  prove identical(plain.column(values[..cut], present[..cut], sensor, width), all[..rows])
-  prove identical(plain.column(values[cut..], present[cut..], sensor, width), all[rows..])
+  proof a_column_can_be_split(values, present, sensor, width, rows)
+  proof a_column_can_be_split(temperatures, measured, sensor, width, rows)
   proof readings_can_be_split(
     tracker.filter(sensor),
-    all,
-    plain.outage(all.size),
+    plain.column(values, present, sensor, width),
+    plain.column(temperatures, measured, sensor, width),
     rows,
     tracker.steps,
   )
   proof_only(identical(whole.filter(sensor), split.filter(sensor)) and whole.steps == split.steps)
+}
+
+proof fn a_column_can_be_split(
+  values: [F64],
+  present: [Bool],
+  sensor: Size,
+  width: Size,
+  rows: Size,
+) {
+  require sensor < width, values.size % width == 0, present.size == values.size
+  require rows * width <= values.size
+
+  spec cut = rows * width
+  spec all = plain.column(values, present, sensor, width)
+
+  claim rows <= all.size
+  claim identical(plain.column(values[..cut], present[..cut], sensor, width), all[..rows])
+  claim identical(plain.column(values[cut..], present[cut..], sensor, width), all[rows..])
 }
 
 proof fn readings_can_be_split(
@@ -255,22 +431,20 @@ proof fn readings_can_be_split(
 pub fn a_step_is_a_batch_of_one_row(
   tracker: Tracker,
   readings: [F64?],
-  values: [F64],
-  present: [Bool],
+  temperatures: [F64?],
+  batch: Batch,
   sensor: Size,
 ) -> ProofOnly<Bool> {
   require readings.size == tracker.sensor_count(), sensor < readings.size
-  require values.size == readings.size, present.size == readings.size
-  proved require identical(
-    readings[sensor],
-    if present[sensor] { some(values[sensor]) } else { none },
-  )
+  require temperatures.size == readings.size, batch.values.size == readings.size
+  proved require identical(readings[sensor], batch.reading(sensor))
+  proved require identical(temperatures[sensor], batch.temperature(sensor))
 
   claim succeeds and result
 
   var stepped = tracker, fed = tracker
-  stepped.step(readings)
-  fed.feed(values, present)
+  stepped.step_with_temperatures(readings, temperatures)
+  feed(edit fed, batch)
   proof_only(identical(stepped.filter(sensor), fed.filter(sensor)) and stepped.steps == fed.steps)
 }
 
@@ -325,16 +499,18 @@ proof fn an_outage_is_unheard(filter: Filter, gaps: Size, steps: Size) {
 pub fn no_wall_is_steady_after_a_rejected_reading(
   take tracker: Tracker,
   readings: [F64?],
+  temperatures: [F64?],
   gaps: Size,
   limits: Alarm,
   sensor: Size,
 ) -> Bool {
   require readings.size == tracker.sensor_count(), sensor < readings.size
+  require temperatures.size == readings.size
 
   claim succeeds and result
 
   before = tracker.rejected_count(sensor)
-  tracker.step(readings)
+  tracker.step_with_temperatures(readings, temperatures)
   if tracker.rejected_count(sensor) == before { return true }
 
   proof an_outage_is_unheard(tracker.filter(sensor), gaps, tracker.steps)
@@ -345,19 +521,19 @@ pub fn no_wall_is_steady_after_a_rejected_reading(
 // So a jump in the middle of a batch, or before a later call, is never missed.
 pub fn a_jump_is_reported_whatever_follows(
   take tracker: Tracker,
-  values: [F64],
-  present: [Bool],
+  batch: Batch,
   limits: Alarm,
   sensor: Size,
 ) -> Bool {
   require sensor < tracker.sensor_count(), tracker.verdict(sensor) is :jumped
-  require values.size % tracker.sensor_count() == 0, present.size == values.size
+  require batch.values.size % tracker.sensor_count() == 0
 
   claim succeeds and result
 
-  spec readings = plain.column(values, present, sensor, tracker.sensor_count())
-  proof a_mark_stays(tracker.filter(sensor), readings, plain.outage(readings.size), tracker.steps)
-  tracker.feed(values, present)
+  spec readings = plain.column(batch.values, batch.present, sensor, tracker.sensor_count())
+  spec degrees = plain.column(batch.temperatures, batch.measured, sensor, tracker.sensor_count())
+  proof a_mark_stays(tracker.filter(sensor), readings, degrees, tracker.steps)
+  feed(edit tracker, batch)
   tracker.verdict(sensor, limits) is :jumped
 }
 
@@ -406,4 +582,76 @@ pub fn no_readings_cause_a_panic(
   tracker.step(readings) catch _ {}
   tracker.feed(values, present) catch _ {}
   tracker.skip(gaps)
+}
+
+pub fn no_temperatures_cause_a_panic(
+  edit tracker: Tracker,
+  readings: [F64?],
+  degrees: [F64?],
+  values: [F64],
+  present: [Bool],
+  temperatures: [F64],
+  measured: [Bool],
+) {
+  require tracker.steps + 1 + values.size <= Size.largest()
+
+  claim never panics
+
+  tracker.step_with_temperatures(readings, degrees) catch _ {}
+  tracker.feed_with_temperatures(values, present, temperatures, measured) catch _ {}
+}
+
+// `step` gives no temperatures, and an uncorrected sensor ignores any that it's given.
+pub fn a_step_needs_no_temperatures(
+  tracker: Tracker,
+  readings: [F64?],
+  temperatures: [F64?],
+  sensor: Size,
+) -> ProofOnly<Bool> {
+  require readings.size == tracker.sensor_count(), sensor < readings.size
+  require temperatures.size == readings.size
+  proved require temperatures[sensor] is none or tracker.filter(sensor).sway is none
+
+  claim succeeds and result
+
+  var given = tracker, without = tracker
+  given.step_with_temperatures(readings, temperatures)
+  without.step(readings)
+  proof_only(
+    identical(given.filter(sensor), without.filter(sensor)) and given.steps == without.steps
+  )
+}
+
+// The same for `feed`.
+pub fn a_batch_needs_no_temperatures(
+  tracker: Tracker,
+  batch: Batch,
+  sensor: Size,
+) -> ProofOnly<Bool> {
+  require sensor < tracker.sensor_count(), batch.values.size % tracker.sensor_count() == 0
+  proved require tracker.filter(sensor).sway is none or every flag in batch.measured { not flag }
+
+  claim succeeds and result
+
+  var given = tracker, without = tracker
+  feed(edit given, batch)
+  without.feed(batch.values, batch.present)
+
+  spec f = tracker.filter(sensor)
+  spec readings = plain.column(batch.values, batch.present, sensor, tracker.sensor_count())
+  spec degrees = plain.column(batch.temperatures, batch.measured, sensor, tracker.sensor_count())
+  spec outage = plain.outage(readings.size)
+  prove f.sway is none or identical(degrees, outage)
+  prove if f.sway is none {
+    identical(
+      plain.after_all(f, readings, degrees, tracker.steps),
+      plain.after_all(f, readings, outage, tracker.steps),
+    )
+  } by {
+    plain.temperatures_are_ignored(f, readings, degrees, outage, tracker.steps)
+  }
+
+  proof_only(
+    identical(given.filter(sensor), without.filter(sensor)) and given.steps == without.steps
+  )
 }

@@ -212,17 +212,29 @@ fn read_columns(body: [u8], layout: Layout) -> Snapshot? {
   var filters = List<Filter>()
   filters.reserve_exact(sensors)
   for i in 0..sensors {
-    var filter = try read_filter(layout, states, tunings, i, sensors, settings)
-    if layout is :fourth and is_corrected(sways, i, sensors) {
-      filter.sway = some(try read_sway(sways, i, sensors))
-    }
-
-    filters.push(filter)
+    filters.push(try read_sensor(layout, states, tunings, sways, i, sensors, settings))
   }
 
   Snapshot { interval, steps, filters }
 }
 
+fn read_sensor(
+  layout: Layout,
+  states: [u8],
+  tunings: [u8],
+  sways: [u8],
+  i: Int,
+  sensors: Size,
+  settings: Size,
+) -> Filter? {
+  require sways.size == 8 * layout.sway_columns * sensors, 0 <= i < sensors
+
+  filter = try read_filter(layout, states, tunings, i, sensors, settings)
+  if layout is not :fourth or not is_corrected(sways, i, sensors) { return filter }
+  Filter { ..filter, sway: some(try read_sway(sways, i, sensors)) }
+}
+
+// Returns a filter without any sway.
 fn read_filter(
   layout: Layout,
   states: [u8],

@@ -20,7 +20,8 @@ spec fn is_far_from(filter: Filter, value: F64) -> Bool {
 proof fn close_is_not_far(filter: Filter, value: F64) {
   spec f = plain.stepped(filter, none, 0)
 
-  claim if (value - f.tilt).abs() < f.jump_sigmas * f.noise_variance.sqrt()
+  claim if f.sway is none
+      and (value - f.tilt).abs() < f.jump_sigmas * f.noise_variance.sqrt()
       and f.tilt_variance >= 0.0 {
     not plain.is_far(f, value)
   }
@@ -91,7 +92,15 @@ spec fn has_fed(
   tuning = tuning_of(tunings, b)
   every k in 0..lanes {
     if b * lanes + k < batch.width {
-      identical(block.get(tuning, k), batch.after_rows(before.get(tuning, k), b * lanes + k, rows))
+      identical(
+        block.get(tuning, k),
+        plain.after_all(
+          before.get(tuning, k),
+          batch.column(b * lanes + k)[..rows],
+          plain.outage(rows),
+          batch.steps,
+        ),
+      )
     }
   }
 }
@@ -100,9 +109,19 @@ spec fn has_fed(
 spec fn Batch.after_rows(self, filter: Filter, sensor: Int, rows: Size) -> Filter {
   require 0 <= sensor < @width, rows <= @rows()
 
-  readings = plain.column(@values, @present, sensor, @width)
-  temperatures = plain.column_or_outage(@temperatures, @measured, sensor, @width, @rows())
-  plain.after_all(filter, readings[..rows], temperatures[..rows], @steps)
+  plain.after_all(filter, @column(sensor)[..rows], @temperature_column(sensor)[..rows], @steps)
+}
+
+spec fn Batch.column(self, sensor: Int) -> [F64?] {
+  require 0 <= sensor < @width
+
+  plain.column(@values, @present, sensor, @width)
+}
+
+spec fn Batch.temperature_column(self, sensor: Int) -> [F64?] {
+  require 0 <= sensor < @width
+
+  plain.column_or_outage(@temperatures, @measured, sensor, @width, @rows())
 }
 
 pub spec fn item(items: [F64?], i: Int) -> F64? {
@@ -120,3 +139,80 @@ spec fn Row.has_flags(self) -> Bool {
 }
 
 spec fn Row.get(self, k: Lane) -> F64? { plain.reading_of(@values[k], @flags[k] == 1) }
+
+type Pair = (Block, SwayBlock)
+
+spec fn filter_of(pair: Pair, tuning: Tuning, k: Lane) -> Filter {
+  Filter { ..pair.0.get(tuning, k), sway: pair.1.get(k) }
+}
+
+// These three say of a block and its sways what those above say of a block alone.
+spec fn have_stepped(
+  pair: Pair,
+  before: Pair,
+  tunings: [Tuning],
+  readings: [F64?],
+  temperatures: [F64?],
+  b: Size,
+  now: Size,
+) -> Bool {
+  require tunings.size > 0
+
+  (tuning, at) = (tuning_of(tunings, b), b * lanes)
+  every k in 0..lanes {
+    identical(
+      filter_of(pair, tuning, k),
+      plain.stepped(
+        filter_of(before, tuning, k),
+        item(readings, at + k),
+        now,
+        item(temperatures, at + k),
+      ),
+    )
+  }
+}
+
+spec fn have_taken_row(
+  pair: Pair,
+  before: Pair,
+  tunings: [Tuning],
+  b: Size,
+  batch: Batch,
+  row: Size,
+) -> Bool {
+  require tunings.size > 0, row < batch.rows()
+
+  (tuning, at, now) = (tuning_of(tunings, b), row * batch.width + b * lanes, batch.steps + row + 1)
+  every k in 0..lanes {
+    identical(
+      filter_of(pair, tuning, k),
+      plain.stepped(
+        filter_of(before, tuning, k),
+        flagged_item(batch.values, batch.present, at + k),
+        now,
+        flagged_item(batch.temperatures, batch.measured, at + k),
+      ),
+    )
+  }
+}
+
+spec fn have_fed(
+  pair: Pair,
+  before: Pair,
+  tunings: [Tuning],
+  b: Size,
+  batch: Batch,
+  rows: Size,
+) -> Bool {
+  require tunings.size > 0, rows <= batch.rows()
+
+  tuning = tuning_of(tunings, b)
+  every k in 0..lanes {
+    if b * lanes + k < batch.width {
+      identical(
+        filter_of(pair, tuning, k),
+        batch.after_rows(filter_of(before, tuning, k), b * lanes + k, rows),
+      )
+    }
+  }
+}

@@ -75,4 +75,25 @@ proof fn columns_read_back(body: [u8], interval: Interval, steps: Size, filters:
   claim layout_of(body) == layout_for(filters)
   claim read_columns(body, layout_for(filters)) is some(found)
     and found.is_of(interval, steps, filters)
+
+  spec sensors = filters.size
+  spec settings = min(sensors, filters.tunings.size * lanes)
+  spec columns = body[header_size..]
+  spec sways_start = 72 * sensors + 40 * settings
+  spec states = columns[..72 * sensors]
+  spec tunings = columns[72 * sensors..sways_start]
+  spec sways = columns[sways_start..]
+  prove every i in 0..sensors {
+    identical(
+      read_filter(layout_for(filters), states, tunings, i, sensors, settings),
+      some(Filter { ..filters.get(i), sway: none }),
+    )
+  }
+
+  prove every i in 0..sensors {
+    identical(
+      read_sensor(layout_for(filters), states, tunings, sways, i, sensors, settings),
+      some(filters.get(i)),
+    )
+  }
 }

@@ -202,6 +202,25 @@ pub spec fn after_all(
   stepped(before, readings[last], steps + readings.size, temperatures[last])
 }
 
+pub proof fn temperatures_are_ignored(
+  filter: Filter,
+  readings: [F64?],
+  a: [F64?],
+  b: [F64?],
+  steps: Int,
+) {
+  require 0 <= steps, steps + readings.size <= Size.largest()
+  require filter.sway is none, a.size == readings.size, b.size == readings.size
+
+  claim identical(after_all(filter, readings, a, steps), after_all(filter, readings, b, steps))
+  claim after_all(filter, readings, a, steps).sway is none
+
+  last = readings.size - 1
+  if last >= 0 {
+    temperatures_are_ignored(filter, readings[..last], a[..last], b[..last], steps)
+  }
+}
+
 // One sensor's readings or temperatures in a batch, whose rows have `width` values.
 pub spec fn column(values: [F64], present: [Bool], sensor: Int, width: Int) -> [F64?] {
   require 0 <= sensor < width, values.size == present.size
@@ -265,6 +284,8 @@ pub fn estimate(f: Filter, now: Int, interval: Interval) -> Estimate? {
 
 // Returns the variances of the tilt and the rate, with what the doubt about the sway adds to them.
 pub fn whole_variances(f: Filter) -> (F64, F64) {
+  claim if f.is_sound(Size.largest()) { not (result.0 < 0.0 or result.1 < 0.0) }
+
   sway = f.sway else return (f.tilt_variance, f.rate_variance)
   (
     f.tilt_variance + sway.tilt_slope * sway.tilt_slope * sway.variance,
