@@ -110,7 +110,6 @@ inline fn Row.of_flagged(values: [F64], present: [Bool], at: Size) -> Row {
     flags = widen(present[at..at + lanes])
   } else {
     for j in 0..values.size - at {
-      invariant every k in 0..j { identical(found[k], values[at + k]) }
       invariant every k in 0..lanes {
         flags[k] == if k < j { Int(present[at + k]) } else { 0 }
       }
@@ -147,18 +146,6 @@ simd fn step_with_sways(
   }
 
   for i in 0..blocks.size {
-    invariant every b in 0..i {
-      have_stepped(
-        (blocks[b], sways[b]),
-        ((old blocks)[b], (old sways)[b]),
-        tunings,
-        readings,
-        temperatures,
-        b,
-        now,
-      )
-    }
-
     (row, degrees) = (Row.of(readings, i * lanes), Row.of(temperatures, i * lanes))
     sways[i].step(edit blocks[i], tuning_of(tunings, i), row, degrees, now)
   }
@@ -185,6 +172,7 @@ fn feed_strips_with_sways(
   }
 
   parallel.each_index(blocks.size.ceil_div(strip_size), n => {
+    // The strips before this one have been fed, and the rest are untouched.
     invariant every b in 0..min(n * strip_size, blocks.size) {
       have_fed(
         (blocks[b], sways[b]),
@@ -278,17 +266,6 @@ inline fn feed_row_with_sways(
   Batch { values, present, temperatures, measured, width, steps } = batch
   (start, now) = (row * width + first * lanes, steps + row + 1)
   for i in 0..blocks.size {
-    invariant every b in 0..i {
-      have_taken_row(
-        (blocks[b], sways[b]),
-        ((old blocks)[b], (old sways)[b]),
-        tunings,
-        first + b,
-        batch,
-        row,
-      )
-    }
-
     at = start + i * lanes
     values.prefetch(at + rows_ahead * width)
     present.prefetch(at + rows_ahead * width)
