@@ -1,7 +1,7 @@
 # Notes
 
 ## Open questions
-None.
+- Should a corrected sensor's readings wait after a long gap in its temperatures? By the rule, the next temperature takes the wall nearly all the way, so the wall can be some degrees out for a few lags, and its readings are used at once. If the demo's thermometers are made to go down with their sensors, that briefly flags one of its 494 still walls, on day 33. The rule is kept as it was given, and README.md lists this as a limit.
 
 ## Rules that must always hold
 1. When a reading is missing, its sensor's prediction is carried forward, and the junk in the gap has no effect.
@@ -26,6 +26,7 @@ None.
 - Saves in the first three formats are restored with their sensors uncorrected. Those in the first two also get the default `jump_sigmas`, no run, no mark and no latest reading rejected.
 - A sensor is corrected however little its `sway_spread` is above 0, even if the square of that rounds to 0.
 - A temperature's age is a whole number of intervals. So if the lag is less than the interval, a reading needs a temperature in its own step.
+- A corrected sensor's tilt band can narrow in a gap, since the tilt's error and the rate's can offset each other through the sway.
 - An empty list of temperatures is the wrong number, unless there are no readings either. That's checked even if no sensor is corrected, and after the readings' own shape.
 - Settings other than `lag` go up to 1e12, and `noise`, `range`, `jump_sigmas` and `sigmas` are at least 1e-12, so that the variances can't overflow or vanish.
 - `restore` refuses, as `not_a_tracker`, a save whose numbers are far beyond any that a tracker can reach, even if its checksum is good. A hand-made save that's within those limits is believed.

@@ -1,5 +1,5 @@
 # tilt
-A Stet package that turns noisy, gappy readings from wall sensors into each wall's tilt and rate of drift, with uncertainty bands. Each sensor has its own Kalman filter, and SIMD steps eight of them at a time.
+A Stet package that turns noisy, gappy readings from wall sensors into each wall's tilt and rate of drift, with uncertainty bands. Each sensor has its own Kalman filter, which can also learn how its wall sways with the temperature, and SIMD steps eight of them at a time.
 
 ## Using it
 In your project, run `stet add PATH/TO/THIS/FOLDER heritage/tilt`.
@@ -45,8 +45,10 @@ Each row is one interval after the last, so give a step to every interval, even 
 | `rate_wander` | 0.03 | The same for a year's change in the rate. More reacts sooner, with wider bands |
 | `initial_rate_spread` | 1 | The same for the yearly rate, before any reading |
 | `jump_sigmas` | 10 | How many standard deviations from the prediction a reading can be before it's *far* |
+| `sway_spread` | 0 | The standard deviation of the wall's tilt per °C, before any reading. Above 0, the sensor is *corrected* for temperature |
+| `lag` | 24h | How slowly a corrected sensor's masonry follows its thermometer |
 
-A band reaches four standard deviations each way, or as many as you pass to `low` and `high`. It's only as honest as the settings. The filter averages out a daily swing of up to a few times `noise`, but takes a seasonal one for drift, so correct the readings for temperature first.
+A band reaches four standard deviations each way, or as many as you pass to `low` and `high`. It's only as honest as the settings. The filter averages out a daily swing of up to a few times `noise`, but takes a seasonal one for drift, unless you correct the sensor for temperature, as below.
 
 `verdict(sensor, Alarm { max_rate: 0.1, sigmas: 4.0, max_silence: 168h })`, whose defaults those are, returns the first of these that fits:
 
@@ -62,11 +64,49 @@ Ask the tracker for a wall's verdict. An Alarm's own `verdict` sees only an esti
 
 The defaults suit hourly readings, and don't follow the interval. With daily ones, most still walls stay `unsure` for good, and with weekly ones all do, unless you raise `max_rate` or lower `rate_wander`.
 
-## Wild readings and jumps
-A reading within range is *far* if it's more than `jump_sigmas` standard deviations from that step's predicted tilt, counting both the prediction's variance and the noise's. A sensor's first usable reading is never far.
+## Correcting for temperature
+Give a sensor a `sway_spread`, and a temperature in °C with its readings. It then learns its wall's *sway*, which is the tilt per °C, and tells that from a lean.
 
-- The first and second far readings in a run are rejected. Any reading that's used ends the run. Gaps, NaNs and readings out of range neither end it nor add to it.
-- The third is a *jump*, whichever sides the three fell on. The tilt becomes that reading, with `noise` as its sigma, and the rate goes on as in a gap.
+```stet
+import heritage/tilt { Settings, Tracker }
+
+fn main() {
+  // The first sensor is corrected. The second isn't, and ignores its temperatures.
+  var tracker = Tracker(1, Settings { sway_spread: 0.1, lag: 24h })
+  _ = tracker.add_sensor()
+
+  // One hour's readings and temperatures. Either can be missing without the other.
+  tracker.step_with_temperatures([4.02, -1.37], [14.5, none])
+
+  // Two more hours. The temperatures have flags of their own.
+  (values, present) = ([3.98, -1.41, -999.0, -1.35], [true, true, false, true])
+  (temperatures, measured) = ([15.0, 0.0, 15.5, 0.0], [true, false, true, false])
+  tracker.feed_with_temperatures(values, present, temperatures, measured)
+
+  if tracker.sway(0) is some(sway) and tracker.wall_temperature(0) is some(degrees) {
+    Console.print("{sway.low().to_fixed(3)} to {sway.high().to_fixed(3)} mm/m per °C")
+    Console.print("The wall is at {degrees.to_fixed(1)} °C.")
+  }
+}
+```
+
+- `step`, `feed` and `skip` give no temperatures. The wrong number of them fails with `WrongTemperatures`, and changes nothing.
+- A temperature is *usable* if it's present and from -60 to 80 °C. Any other acts as a missing one, and isn't counted.
+- The first usable one becomes the *wall temperature*. Each later one moves that toward itself by elapsed / (elapsed + `lag`) of the way, before that step's reading, where elapsed is the time since the previous usable one.
+- A reading is taken to be tilt + sway × (wall temperature − 10) + noise, so the estimate is of the tilt at 10 °C. The tilt, the rate and the sway are estimated together, and each one's band allows for the others. The tilt's stays wide until the temperature has varied, unless the wall is near 10 °C.
+- A reading is rejected if the sensor has had no usable temperature, or the latest is more than `lag` old. `range` applies to the reading as it's given.
+- `wall_temperature(sensor)` is none until there's been a usable temperature, and `sway(sensor)` until there's an estimate. For an uncorrected sensor both are always none.
+
+The limits are:
+- The lag isn't learned, and a badly wrong one leaves false drift.
+- Settings are fixed, so to correct an existing sensor, feed its history again to a new tracker.
+- After a long gap in the temperatures, the wall temperature is mostly the next one, and can be some degrees out for a few lags. Readings are still used then, which can flag a still wall for a day or so, while its sensor is only weeks old.
+
+## Wild readings and jumps
+A reading within range is *far* if it's more than `jump_sigmas` standard deviations from that step's predicted reading, sway included, counting both the prediction's whole variance and the noise's. A sensor's first usable reading is never far.
+
+- The first and second far readings in a run are rejected. Any reading that's used ends the run. Gaps, NaNs, and readings that are out of range or lack a temperature neither end it nor add to it.
+- The third is a *jump*, whichever sides the three fell on. The tilt becomes that reading, with `noise` as its sigma, and the rate goes on as in a gap. For a corrected sensor it's the reading less the sway's part, with that part's doubt too, and the sway stays as it was.
 - The verdict is then `jumped` until you call `acknowledge(sensor)`, which changes nothing else. The run, the mark and whether the latest reading was rejected are all saved.
 
 Readings can't always tell junk from a move, so these rules have limits:
@@ -78,50 +118,56 @@ Readings can't always tell junk from a move, so these rules have limits:
 ## The demo
     stet build demo/main.stet -o tmp/demo && tmp/demo
 
-It invents five years of hourly readings for 500 sensors, with outages, a power cut and junk, and finds the six walls that lean. On a Xeon it runs in about 0.35 s, most of which is spent inventing the readings.
+It invents five years of hourly readings and temperatures for 500 corrected sensors, with outages, a power cut and junk. All the walls sway, and it finds the six that lean. On a Xeon it runs in about 0.7 s, most of which is spent inventing the readings.
 
 ## Speed
     stet build bench/main.stet -o tmp/bench && tmp/bench
 
-That works through the demo's 21.9 million readings in three ways. The plain version takes about 430 ms just to filter them. These are the times on a Xeon:
+That works through 21.9 million readings like the demo's in three ways, with no sensor corrected. The plain version takes about a second just to filter them. These are the times on a Xeon:
 
 | Way | AVX-512, four cores | AVX-512, one core | AVX2, four cores |
 |-|-|-|-|
 | One batch, with every estimate and verdict read at the end | 9 ms | 29 ms | 17 ms |
 | A day at a time, with them all read and the state saved after each | 29 ms | 39 ms | 44 ms |
 | A row at a time, with them all read after each | 99 ms | 100 ms | 180 ms |
+| The first with every sensor corrected (`tmp/bench batch-corrected`) | 33 ms | 111 ms | 75 ms |
+| The second (`days-corrected`) | 76 ms | 136 ms | 143 ms |
+| The third (`rows-corrected`) | 286 ms | 284 ms | 384 ms |
 
 - `step`, `feed` and `skip` each end by working out every estimate, and its verdict by the default Alarm, so reading one costs next to nothing. If you won't read them after each row, feed several rows in one call.
 - A batch of 10,000 readings or more, in several rows of over 128 sensors, is shared among the cores. The answers are the same on any number of them, and `STET_CORES=1` keeps a program to one.
 - A reading that's `jump_sigmas` times `noise` or more from its prediction needs a closer look. If most are, filtering takes about 60% longer.
 - A tracker takes 113 bytes for each sensor, and saves 72. If the sensors' settings differ, it takes up to 48 more, and saves up to 40 more.
+- Once a tracker has one corrected sensor, all its sensors are stepped at the corrected speed, and each takes and saves 64 bytes more.
 
 ## What's proved, and what's tested
-A sensor's *filter* is all that the tracker remembers of it, including its rejections, its run and its mark, and its estimate is worked out from that. The *plain version*, in tests/plain.stet, runs one filter by itself. `stet prove --list-claims` lists the claims, and proved.stet has those that compare calls.
+A sensor's *filter* is all that the tracker remembers of it, including its rejections, its run, its mark and any sway and wall temperature, and its estimate is worked out from that. The *plain version*, in tests/plain.stet, runs one filter by itself. `stet prove --list-claims` lists the claims, and proved.stet has those that compare calls.
 
-Proved, for any number of sensors and any settings:
+Proved, for any number of sensors, corrected or not, and any settings. `step` and `feed` stand for their versions with temperatures too.
 - **The plain version's results.** A new sensor, and every sensor after `step`, `feed`, `skip` or `acknowledge`, has the plain version's filter to the last bit. Adding a sensor alters no other.
-- **Gaps.** With no reading, the tilt moves by the rate, the rate stays, and neither's variance shrinks. The junk in a gap has no effect on the filter.
-- **Readings.** One that's within range and isn't far is used, as the plain version uses it, and ends the sensor's silence and its run. A NaN, one that's out of range, and the first two far ones in a run each act as a gap, and are counted.
+- **Gaps.** With no reading, the tilt moves by the rate, the rate and the sway stay, and neither of an uncorrected sensor's variances shrinks. The junk in a gap has no effect on the filter.
+- **Temperatures.** A usable one moves the wall temperature as described above, and nothing else in a step does. The junk in any other has no effect. An uncorrected sensor's filter is the same with any temperatures as with none.
+- **Readings.** One that's within range, has any temperature that it needs and isn't far is used, as the plain version uses it, and ends the sensor's silence and its run. A NaN, one that's out of range, a corrected sensor's with no fresh temperature, and the first two far ones in a run each act as a gap, and are counted.
 - **Jumps.** The third far reading in a run restarts the tilt as described above, and marks the sensor. Nothing else does, and no readings clear the mark. `acknowledge` clears it, and changes no estimate, no run and no other sensor.
-- **Neighbors.** A sensor's filter doesn't depend on the other sensors' number, settings or readings.
+- **Neighbors.** A sensor's filter doesn't depend on the other sensors' number, settings, readings or temperatures.
 - **Batches.** The filters are the same however the rows are split among `feed`, `step` and `skip`. `step` and `feed` refuse exactly the input that has the wrong shape, and then change nothing. Otherwise the count of steps goes up by one for each row.
-- **Estimates.** The kept estimates and verdicts are never stale, and a new method has to prove that too. Whether a sensor has an estimate, its tilt and its silence are the plain version's. For its rate and its two sigmas, see below.
+- **Estimates.** The kept estimates and verdicts are never stale, and a new method has to prove that too. Whether a sensor has an estimate, its tilt, its silence, its sway's band and its wall temperature are the plain version's. For its rate and its two sigmas, see below.
 - **Verdicts.** With any Alarm, the default one included, `verdict` follows the table above for the sensor's filter and the estimate that `estimate` returns. No wall is steady while it's marked, or after a rejected reading and any number of gaps, or after a `skip` that's longer than `max_silence`.
-- **Saving.** Restoring a save gives the same filters, interval and count of steps. It's refused only if a filter held a NaN, or a number beyond 1e100. Bytes are refused as `damaged` just when their checksum is wrong or missing.
+- **Saving.** Restoring a save gives the same filters, interval and count of steps. It's refused only if a filter held a NaN, or a number beyond 1e40. Bytes are refused as `damaged` just when their checksum is wrong or missing.
 - **No variance is ever negative.**
-- **No panics.** No readings make `step`, `feed` or `skip` panic within 2^56 steps, and no bytes make `restore` panic. Nor does making a tracker, adding a sensor or saving, while memory lasts, nor `estimate`, `verdict`, `acknowledge` or `rejected_count`, for a sensor that exists.
+- **No panics.** No readings or temperatures make `step`, `feed` or `skip` panic within 2^56 steps, and no bytes make `restore` panic. Nor does making a tracker, adding a sensor or saving, while memory lasts, nor `estimate`, `sway`, `wall_temperature`, `verdict`, `acknowledge` or `rejected_count`, for a sensor that exists.
 
 Where the proofs stop:
-- An estimate's rate and sigmas are proved to be the plain version's only if the quick square root and division in arithmetic.stet give the ordinary ones' bits whenever they say that they're sure. That's only tested. So the rules above on gaps, rejections, jumps, neighbors, batches and saving are proved outright of the filters, but rest on those tests for these three numbers.
+- An estimate's rate and sigmas are proved to be the plain version's only if the quick square root and division in arithmetic.stet give the ordinary ones' bits whenever they say that they're sure. That's only tested. So the rules above on gaps, temperatures, rejections, jumps, neighbors, batches and saving are proved outright of the filters, but rest on those tests for these three numbers.
 - A band is proved to hold its value, if that's finite and its sigma is a number of at least 0. How far it reaches is only tested.
 - The proofs are about the source, and take it as given that work shared among cores has a plain loop's result.
 
 Only tested:
-- Every number stays finite, and small enough to be restored, with extreme settings, readings and outages. The numbers of a hand-made save that `restore` takes stay finite too. Outages of up to 10,000 steps are stepped through, and longer ones, up to 2^56, are worked out by a formula.
-- One or two junk readings leave a settled wall's tilt and rate within the bands that gaps would have given.
-- While no reading is far, the plain version agrees with the textbook's Kalman filter, and the bands match the real errors of simulated walls.
-- The real vector instructions, with AVX-512 and without, agree with the plain version. test/full_size.sh compares them after every row of the demo's data, and on trackers that start with 0 to 515 sensors, with mixed and extreme settings, odd readings, jumps, acknowledgments, added sensors, skips and restores.
-- A save keeps its layout, saves in both older formats can be restored, and bytes with a flipped bit or a missing end are refused.
+- Every number stays finite, and small enough to be restored, with extreme settings, readings, temperatures and outages. The numbers of a hand-made save that `restore` takes stay finite too. Outages of up to 10,000 steps are stepped through, and longer ones, up to 2^56, are worked out by a formula.
+- One or two junk readings leave a settled, uncorrected wall's tilt and rate within the bands that gaps would have given.
+- While no reading is far, the plain version agrees with the textbook's Kalman filter, and the bands match the real errors of simulated walls. With a sway, it agrees with the textbook's filter of three states, through far readings and jumps too, and all three bands match.
+- An uncorrected sensor has the bits that it had before there was sway. The test is a small tracker's saved bytes.
+- The real vector instructions, with AVX-512 and without, agree with the plain version. test/full_size.sh compares them after every row of the demo's data, and on trackers that start with 0 to 515 sensors, with mixed and extreme settings, odd readings and temperatures, jumps, acknowledgments, added sensors, skips and restores.
+- A save keeps its layout, saves in all the older formats can be restored, and bytes with a flipped bit or a missing end are refused.
 
 Checked at run time, where a mistake panics: a sensor's number, the ranges of the settings, and that the count of steps stays within 2^56. For a setting from outside, `Amount.of(x)` and `PositiveAmount.of(x)` return none if it's out of range.
