@@ -36,7 +36,7 @@ pub data WrongTemperatures { readings: Size, temperatures: Size, flags: Size }
 
 WrongTemperatures is Shown {
   fn text(self) -> Text {
-    "{@temperatures} temperatures and {@flags} flags aren't the right number for {@readings} readings"
+    "{@temperatures} temperatures and {@flags} flags don't match {@readings} readings"
   }
 }
 
