@@ -1,7 +1,7 @@
 # Notes
 
 ## Open questions
-- Should a corrected sensor's readings wait after a long gap in its temperatures? By the rule, the next temperature takes the wall nearly all the way, so the wall can be some degrees out for a few lags, and its readings are used at once. If the demo's thermometers are made to go down with their sensors, that briefly flags one of its 494 still walls, on day 33. The rule is kept as it was given, and README.md lists this as a limit.
+- Should a new zero clear an earlier jump that nobody has acknowledged? The remount ticket gives the sensor a "clean slate", with the verdict of its rate's band, but that could call the wall steady against rule 7, and a routine refit would hide a real move. So the mark stays, and the verdict is `jumped` until `acknowledge`. A caller who knows that the refit caused the jump can make both calls.
 
 ## Rules that must always hold
 1. When a reading is missing, its sensor's prediction is carried forward, and the junk in the gap has no effect.
@@ -12,17 +12,21 @@
 6. A wall is only called steady, or drifting, if its whole band says so, and a sensor that has gone silent is never called steady.
 7. A wall is never called steady while it has a jump that nobody has acknowledged, or while its latest present reading was rejected.
 8. A rejected reading leaves that step's tilt, rate and bands exactly as a gap would.
-9. Rejections and jumps are exactly the plain version's, whatever the other sensors read, however the rows are batched, and across a save and restore at any point.
-10. An uncorrected sensor has the estimates and verdicts, to the last bit, of versions without sway, whatever temperatures it's given.
+9. Rejections, jumps and new zeros are exactly the plain version's, whatever the other sensors read, however the rows are batched, and across a save and restore at any point.
+10. An uncorrected sensor that's never remounted has the estimates and verdicts, to the last bit, of versions without sway, whatever temperatures it's given.
 11. A corrected sensor never uses a reading without a usable temperature that's at most its lag old, and the junk in an unusable temperature has no effect.
 12. Rules 1 to 9 also hold for corrected sensors, their temperatures and their sway.
+13. Whatever a new zero reads, it leaves the rate, the sway and their bands exactly as a gap would.
+14. A sensor that's never remounted has the estimates and verdicts, to the last bit, of versions without remounts, and every older save still opens.
 
 ## Other rules
 - A year is 365.25 days.
 - A reading exactly at the edge of its sensor's range is used.
-- An uncorrected sensor that never has a far reading has the same estimates, to the last bit, as in versions without `jump_sigmas`.
+- An uncorrected sensor that never has a far reading or a remount has the same estimates, to the last bit, as in versions without `jump_sigmas`.
 - A sensor's settings and the tracker's interval are fixed once they're given, and are saved with the state. An Alarm isn't saved.
 - A tracker with a corrected sensor is saved in a fourth format, which earlier versions refuse as `not_a_tracker`. Any other is saved in the third.
+- A waiting remount is saved in either of those formats, and versions without remounts refuse that save as `not_a_tracker`. With none waiting, they can read it.
+- A remount changes no verdict until its new zero is in. The new zero is a used reading, so it ends the sensor's silence.
 - Saves in the first three formats are restored with their sensors uncorrected. Those in the first two also get the default `jump_sigmas`, no run, no mark and no latest reading rejected.
 - A sensor is corrected however little its `sway_spread` is above 0, even if the square of that rounds to 0.
 - A temperature's age is a whole number of intervals. So if the lag is less than the interval, a reading needs a temperature in its own step.
