@@ -51,10 +51,12 @@ test "the shortcut through an outage agrees with stepping through it" {
 }
 
 // Returns the filter and its count of steps after each of many wild readings, wild temperatures and
-// vast outages.
+// vast outages. Half of the futures have remounts too.
 fn any_future(edit rng: Rng, take filter: Filter, take now: Size) -> List<(Filter, Size)> {
   var future: List<(Filter, Size)> = [(filter, now)]
+  share_remounted = if rng.chance(0.5) { 0.0 } else { rng.float() }
   for to_come in reverse 0..30 {
+    if rng.chance(share_remounted) { filter = plain.remounted(filter) }
     if rng.chance(0.4) {
       steps = (Size.largest() - now - to_come) >> [0, 1, rng.below(56)][rng.below(3)]
       filter = after_outage(filter, steps)

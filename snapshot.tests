@@ -101,10 +101,25 @@ test "a filter that no tracker could hold is refused" {
   }
 }
 
+test "every status is decoded" {
+  flags = (each(false, true), each(false, true), each(false, true))
+  filter = Filter {
+    ..Filter(each(Settings {}, corrected), 1h),
+    status: Status {
+      is_latest_rejected: flags.0,
+      has_jumped: flags.1,
+      far_run: each(0, 1, 2),
+      awaits_zero: flags.2,
+    },
+  }
+
+  expect decode(with_filter(filter)).filters == [filter]
+}
+
 test "a status that no tracker could hold is refused" {
   saved = with_filter(Filter(Settings {}, 1h))
   var body = copy saved[..saved.size - 4]
-  body.store_le64(header_size + 8 * 8, each(12, 1 << 32, ~u64(0)))
+  body.store_le64(header_size + 8 * 8, each(24, 1 << 32, ~u64(0)))
   expect decode(with_checksum(body)) fails :not_a_tracker
 }
 

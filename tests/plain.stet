@@ -57,6 +57,10 @@ pub fn step(edit filter: Filter, reading: F64?, now: Size, temperature: F64? = n
   value = reading else return
   if not (-filter.range <= value <= filter.range) or lacks_temperature(filter, now) {
     reject(edit filter)
+  } else if filter.status.awaits_zero {
+    restart(edit filter, value)
+    filter.status.awaits_zero = false
+    hear(edit filter, now)
   } else if not is_far(filter, value) {
     correct(edit filter, value)
     hear(edit filter, now)
@@ -64,7 +68,8 @@ pub fn step(edit filter: Filter, reading: F64?, now: Size, temperature: F64? = n
     reject(edit filter)
     filter.status.far_run += 1
   } else {
-    jump(edit filter, value)
+    restart(edit filter, value)
+    filter.status.has_jumped = true
     hear(edit filter, now)
   }
 }
@@ -157,13 +162,12 @@ fn correct(edit f: Filter, value: F64) {
   f.determinant *= shrink
 }
 
-fn jump(edit f: Filter, value: F64) {
+fn restart(edit f: Filter, value: F64) {
   f.tilt = less_sway(f, value)
   if edit f.sway is some(sway) { sway.tilt_slope = -(sway.wall_temperature - 10.0) }
   f.tilt_variance = f.noise_variance
   f.covariance = 0.0
   f.determinant = f.noise_variance * f.rate_variance
-  f.status.has_jumped = true
 }
 
 fn hear(edit f: Filter, now: Int) {
@@ -179,6 +183,11 @@ fn reject(edit f: Filter) {
 
 pub fn acknowledged(f: Filter) -> Filter {
   Filter { ..f, status: Status { ..f.status, has_jumped: false } }
+}
+
+pub fn remounted(f: Filter) -> Filter {
+  if f.last_heard == 0 { return f }
+  Filter { ..f, status: Status { ..f.status, awaits_zero: true } }
 }
 
 pub fn reading_of(value: F64, is_present: Bool) -> F64? {
@@ -321,8 +330,9 @@ pub fn bits(f: Filter) -> List<u64> {
     f.rate_wander_variance,
     f.jump_sigmas,
   ]
-  Status { is_latest_rejected, has_jumped, far_run } = f.status
-  counts = [f.last_heard, f.rejected, Int(is_latest_rejected), Int(has_jumped), far_run]
+  Status { is_latest_rejected, has_jumped, far_run, awaits_zero } = f.status
+  flags = [is_latest_rejected, has_jumped, awaits_zero]
+  counts = [f.last_heard, f.rejected, far_run] + flags.map(flag => Int(flag))
   own = state.map(x => x.bits()) + tuning.map(x => x.bits()) + counts.map(n => u64(n))
   s = f.sway else return own
   numbers = [s.value, s.variance, s.tilt_slope, s.rate_slope, s.wall_temperature, s.lag]

@@ -91,7 +91,7 @@ fn Textbook.observe(edit self, h: [F64; 3], value: F64, noise_variance: F64, sig
   true
 }
 
-test "with a sway, far readings and jumps, it agrees with the textbook's matrices" (seed: u32) {
+test "with a sway, jumps and remounts, it agrees with the textbook's matrices" (seed: u32) {
   // There are ten steps in a year, and the lag is two and a half of them.
   (dt, interval) = (0.1, 31_557_600s / 10)
   settings = Settings {
@@ -107,8 +107,14 @@ test "with a sway, far readings and jumps, it agrees with the textbook's matrice
 
   var filter = new_filter(settings, interval), rng = random.new(seed)
   var book = Textbook { p: [[400.0, 0.0, 0.0], [0.0, 9.0, 0.0], [0.0, 0.0, 0.25]] }
-  var wall: F64? = none, age = 0.0, is_first = true, run = 0
+  var wall: F64? = none, age = 0.0, is_first = true, run = 0, is_remounted = false
+  share_remounted = each(0.0, 0.1)
   for now in 1..=60 {
+    if rng.chance(share_remounted) {
+      filter = remounted(filter)
+      is_remounted = not is_first
+    }
+
     reading = if rng.chance(0.7) { some(5.0 + rng.normal()) } else { none }
     temperature = if rng.chance(0.6) { some(40.0 * rng.float()) } else { none }
     step(edit filter, reading, now, temperature)
@@ -123,15 +129,16 @@ test "with a sway, far readings and jumps, it agrees with the textbook's matrice
     }
 
     if reading is some(value) and wall is some(w) and age <= 2.5 {
-      is_used = book.observe([1.0, 0.0, w - 10.0], value, 0.09, if is_first { 1e9 } else { 1.0 })
+      is_used = not is_remounted
+        and book.observe([1.0, 0.0, w - 10.0], value, 0.09, if is_first { 1e9 } else { 1.0 })
       is_first = false
       run = if is_used { 0 } else { run + 1 }
-      if run == 3 {
+      if run == 3 or is_remounted {
         // The new tilt is the reading, less the sway's part and the noise.
         book.transform([[0.0, 0.0, 10.0 - w], [0.0, 1.0, 0.0], [0.0, 0.0, 1.0]])
         book.state[0] += value
         book.p[0][0] += 0.09
-        run = 0
+        (run, is_remounted) = (0, false)
       }
     }
 
