@@ -1,7 +1,9 @@
 // Holds many filters side by side, one in each lane, and steps them all together.
 import parallel
 import ./model { Filter, Sway, highest_temperature, lowest_temperature, reference_temperature }
-import ./status { Status, StatusWord, far_unit, jumped_bit, max_far_run, rejected_bit }
+import ./status {
+  Status, StatusWord, awaiting_unit, far_unit, jumped_bit, max_far_run, rejected_bit,
+}
 import ./tests/plain
 
 part corrected, proofs/bank
@@ -148,6 +150,16 @@ pub fn Bank.acknowledge(edit self, i: Int) {
   claim every j in 0..@size { j == i or identical(@get(j), (old self).get(j)) }
 
   @blocks[i / lanes].status[i % lanes] = Status { ..@status(i), has_jumped: false }.word()
+}
+
+pub fn Bank.remount(edit self, i: Int) {
+  require 0 <= i < @size
+
+  claim @size == old @size and identical(@get(i), plain.remounted((old self).get(i)))
+  claim every j in 0..@size { j == i or identical(@get(j), (old self).get(j)) }
+
+  if @blocks[i / lanes].last_heard[i % lanes] == 0 { return }
+  @blocks[i / lanes].status[i % lanes] = Status { ..@status(i), awaits_zero: true }.word()
 }
 
 pub fn Bank.filters(self) -> List<Filter> { List.filled_by(@size, i => @get(i)) }
@@ -420,37 +432,42 @@ inline fn Block.step(edit self, tuning: Tuning, values: [F64], flags: [Int; lane
     is_stepped(@get(tuning, k), (old self).get(tuning, k), values[k], flags[k] == 1, now)
   }
 
-  // Far readings are rare, and the square root that finds them would nearly double the time. Each
-  // of these calls is compiled by itself, so the second has none of that work.
-  if @may_have_far(tuning, values, flags) {
-    @step_lanes(tuning, values, flags, now, may_be_far: true)
+  // A reading is unusual if it's far or a new zero. Those are rare, and the square root that finds
+  // the far ones would nearly double the time. Each of these calls is compiled by itself, so the
+  // second has none of that work.
+  if @may_have_unusual(tuning, values, flags) {
+    @step_lanes(tuning, values, flags, now, may_be_unusual: true)
   } else {
-    @step_lanes(tuning, values, flags, now, may_be_far: false)
+    @step_lanes(tuning, values, flags, now, may_be_unusual: false)
   }
 }
 
-// Returns false if it's plain, with no square root, that none of the readings is far.
-inline fn Block.may_have_far(self, tuning: Tuning, values: [F64], flags: [Int; lanes]) -> Bool {
+// Returns false if it's plain, with no square root, that none of the readings is unusual.
+inline fn Block.may_have_unusual(self, tuning: Tuning, values: [F64], flags: [Int; lanes]) -> Bool {
   require values.size == lanes
 
-  claim result
-    or every k in 0..lanes { flags[k] == 0 or not is_far_from(@get(tuning, k), values[k]) }
+  claim result or every k in 0..lanes {
+    flags[k] == 0 or not is_unusual_for(@get(tuning, k), values[k])
+  }
 
   var doubts: u8 = 0
   for k in 0..lanes {
-    invariant doubts != 0
-      or every j in 0..k { flags[j] == 0 or not is_far_from(@get(tuning, j), values[j]) }
+    invariant doubts != 0 or every j in 0..k {
+      flags[j] == 0 or not is_unusual_for(@get(tuning, j), values[j])
+    }
 
     (tilt, tilt_variance) = @predicted_tilt(tuning, k)
     is_real = (flags[k] != 0) & (values[k].abs() <= tuning.range[k])
     is_close = ((values[k] - tilt).abs() < tuning.least_limit[k]) & (tilt_variance >= 0.0)
-    doubts |= if is_real & (not is_close) { u8(1) << k } else { 0 }
+    doubts |= if is_real & ((not is_close) | @awaits_zero(k)) { u8(1) << k } else { 0 }
 
     proof close_is_not_far(@get(tuning, k), values[k])
   }
 
   doubts != 0
 }
+
+inline fn Block.awaits_zero(self, k: Lane) -> Bool { @status[k] >= awaiting_unit }
 
 // Returns a lane's tilt after the next step, and its variance, before any reading corrects them.
 inline fn Block.predicted_tilt(self, tuning: Tuning, k: Lane) -> (F64, F64) {
@@ -466,11 +483,13 @@ inline fn Block.step_lanes(
   values: [F64],
   flags: [Int; lanes],
   now: Size,
-  may_be_far: Bool,
+  may_be_unusual: Bool,
 ) {
   require values.size == lanes
-  proved require may_be_far
-    or every k in 0..lanes { flags[k] == 0 or not is_far_from(@get(tuning, k), values[k]) }
+  proved require may_be_unusual or every k in 0..lanes {
+    flags[k] == 0 or not is_unusual_for(@get(tuning, k), values[k])
+  }
+
   proved require every flag in flags { flag == 0 or flag == 1 }
 
   claim every k in 0..lanes {
@@ -481,15 +500,16 @@ inline fn Block.step_lanes(
     (tilt, tilt_variance) = @predicted_tilt(tuning, k)
     is_real = (flags[k] != 0) & (values[k].abs() <= tuning.range[k])
     limit = tuning.jump_sigmas[k] * (tilt_variance + tuning.noise_variance[k]).sqrt()
-    is_far = may_be_far & is_real & (@last_heard[k] != 0) & ((values[k] - tilt).abs() > limit)
-    _ = @step_lane(tuning, k, values[k], flags[k], is_real, is_far, now)
+    is_far = (@last_heard[k] != 0) & ((values[k] - tilt).abs() > limit)
+    is_unusual = may_be_unusual & is_real & (is_far | @awaits_zero(k))
+    _ = @step_lane(tuning, k, values[k], flags[k], is_real, is_unusual, now)
 
     prove is_stepped(@get(tuning, k), (old self).get(tuning, k), values[k], flags[k] == 1, now)
   }
 }
 
-// Steps a lane whose reading has been judged. Returns whether it was near, and whether it was a
-// jump.
+// Steps a lane whose reading has been judged. Returns whether it was near, and whether it
+// restarted the tilt, as a jump or a new zero does.
 inline fn Block.step_lane(
   edit self,
   tuning: Tuning,
@@ -497,7 +517,7 @@ inline fn Block.step_lane(
   value: F64,
   flag: Int,
   is_real: Bool,
-  is_far: Bool,
+  is_unusual: Bool,
   now: Size,
 ) -> (Bool, Bool) {
   proved require flag == 0 or flag == 1
@@ -512,21 +532,22 @@ inline fn Block.step_lane(
 
   // Every lane works out a correction, even from junk, and the mask chooses which ones keep it.
   // Multiplying by the mask wouldn't do, since 0 times a NaN is a NaN.
-  is_near = is_real & (not is_far)
-  is_jump = is_far & (@status[k] >= max_far_run * far_unit)
-  is_used = is_near | is_jump
+  is_near = is_real & (not is_unusual)
+  is_restart = is_unusual & (@awaits_zero(k) | (@status[k] >= max_far_run * far_unit))
+  is_jump = is_restart & (not @awaits_zero(k))
+  is_used = is_near | is_restart
 
   precision = 1.0 / (tilt_variance + tuning.noise_variance[k])
   pull = (value - tilt) * precision
   corrected_rate_variance = (rate_variance * tuning.noise_variance[k] + determinant) * precision
   shrink = if is_near { tuning.noise_variance[k] * precision } else { 1.0 }
 
-  @tilt[k] = if is_jump { value } else if is_near { tilt + tilt_variance * pull } else { tilt }
+  @tilt[k] = if is_restart { value } else if is_near { tilt + tilt_variance * pull } else { tilt }
   @rate[k] = if is_near { @rate[k] + covariance * pull } else { @rate[k] }
   @rate_variance[k] = if is_near { corrected_rate_variance } else { rate_variance }
-  @tilt_variance[k] = if is_jump { tuning.noise_variance[k] } else { tilt_variance * shrink }
-  @covariance[k] = if is_jump { 0.0 } else { covariance * shrink }
-  @determinant[k] = if is_jump {
+  @tilt_variance[k] = if is_restart { tuning.noise_variance[k] } else { tilt_variance * shrink }
+  @covariance[k] = if is_restart { 0.0 } else { covariance * shrink }
+  @determinant[k] = if is_restart {
     tuning.noise_variance[k] * rate_variance
   } else {
     determinant * shrink
@@ -534,10 +555,10 @@ inline fn Block.step_lane(
 
   @last_heard[k] = if is_used { now } else { @last_heard[k] }
 
-  if_unused = (@status[k] | (flag * rejected_bit)) + (if is_far { far_unit } else { 0 })
+  if_unused = (@status[k] | (flag * rejected_bit)) + (if is_unusual { far_unit } else { 0 })
   @status[k] = if is_jump {
     jumped_bit
-  } else if is_near {
+  } else if is_used {
     @status[k] & jumped_bit
   } else {
     if_unused
@@ -550,7 +571,7 @@ inline fn Block.step_lane(
   proof times_one(tilt_variance, shrink)
   proof times_one(covariance, shrink)
   proof times_one(determinant, shrink)
-  (is_near, is_jump)
+  (is_near, is_restart)
 }
 
 fn Block.of(filter: Filter) -> Block {

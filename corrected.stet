@@ -369,10 +369,11 @@ inline fn SwayBlock.step_lane(
   is_fresh = (@last_measured[k] != 0) & (now - @last_measured[k] <= @max_age[k])
   is_real = (flag != 0) & (reading.abs() <= tuning.range[k]) & (is_fresh | (not is_corrected))
   limit = tuning.jump_sigmas[k] * error_variance.sqrt()
-  is_far = is_real & (block.last_heard[k] != 0) & ((value - tilt).abs() > limit)
+  is_far = (block.last_heard[k] != 0) & ((value - tilt).abs() > limit)
+  is_unusual = is_real & (is_far | block.awaits_zero(k))
 
   // Step the tilt and the rate as if the sway were known.
-  (is_near, is_jump) = block.step_lane(tuning, k, value, flag, is_real, is_far, now)
+  (is_near, is_restart) = block.step_lane(tuning, k, value, flag, is_real, is_unusual, now)
 
   // Then correct the sway, and move those two along with it.
   learns = is_near & is_corrected
@@ -380,7 +381,7 @@ inline fn SwayBlock.step_lane(
   change = @variance[k] * slope * whole_precision * (value - tilt)
   new_tilt_slope = tilt_slope - tilt_variance * (slope * precision)
   new_rate_slope = @rate_slope[k] - covariance * (slope * precision)
-  if_unlearned = if is_jump & is_corrected { -warmth } else { tilt_slope }
+  if_unlearned = if is_restart & is_corrected { -warmth } else { tilt_slope }
 
   @value[k] = if learns { @value[k] + change } else { @value[k] }
   @variance[k] = if learns { @variance[k] * (if_known * whole_precision) } else { @variance[k] }

@@ -334,6 +334,22 @@ pub fn Tracker.acknowledge(edit self, sensor: Int) {
   @readout.set_status(sensor, @bank.status(sensor))
 }
 
+// Says that a sensor was refitted, so its next usable reading is a new zero, and restarts its tilt.
+// It does nothing if the sensor has no estimate. The mark of an earlier jump stays until it's
+// acknowledged, since that move may have been real.
+pub fn Tracker.remount(edit self, sensor: Int) {
+  require 0 <= sensor < @sensor_count()
+
+  claim @sensor_count() == old @sensor_count() and @steps == old @steps
+  claim identical(@filter(sensor), plain.remounted((old self).filter(sensor)))
+  claim every i in 0..@sensor_count() { i == sensor or identical(@filter(i), (old self).filter(i)) }
+  claim every i in 0..@sensor_count() { identical(@estimate(i), (old self).estimate(i)) }
+  claim never panics
+
+  @bank.remount(sensor)
+  @readout.set_status(sensor, @bank.status(sensor))
+}
+
 // Counts a sensor's readings that were marked present, but were outside its range, not numbers, far
 // from the prediction and not a jump, or lacked a fresh temperature. Each acted as a gap.
 pub fn Tracker.rejected_count(self, sensor: Int) -> Int {

@@ -11,9 +11,10 @@ proof fn times_one(x: F64, factor: F64) {
   prove identical(x * 1.0, x)
 }
 
-// The value is within range, and far from what the filter predicts for its next step.
-spec fn is_far_from(filter: Filter, value: F64) -> Bool {
-  value.abs() <= filter.range and plain.is_far(plain.stepped(filter, none, 0), value)
+// The value is within range, and is a new zero, or far from the prediction for the next step.
+spec fn is_unusual_for(filter: Filter, value: F64) -> Bool {
+  value.abs() <= filter.range
+    and (filter.status.awaits_zero or plain.is_far(plain.stepped(filter, none, 0), value))
 }
 
 // The prediction's variance can only widen the limit, however the sum and the root are rounded.
