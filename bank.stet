@@ -459,7 +459,8 @@ inline fn Block.may_have_unusual(self, tuning: Tuning, values: [F64], flags: [In
     (tilt, tilt_variance) = @predicted_tilt(tuning, k)
     is_real = (flags[k] != 0) & (values[k].abs() <= tuning.range[k])
     is_close = ((values[k] - tilt).abs() < tuning.least_limit[k]) & (tilt_variance >= 0.0)
-    doubts |= if is_real & ((not is_close) | @awaits_zero(k)) { u8(1) << k } else { 0 }
+    is_usual = is_close & (not @awaits_zero(k))
+    doubts |= if is_real & (not is_usual) { u8(1) << k } else { 0 }
 
     proof close_is_not_far(@get(tuning, k), values[k])
   }
