@@ -31,6 +31,7 @@ type Call =
   | feed_with_temperatures(Few)
   | skip(Few)
   | acknowledge
+  | remount
   | restart
 
 type Calls = List<Call> where it.size <= 20
@@ -79,6 +80,11 @@ test "any mix of calls agrees with plain filters run one by one" (
         sensor = rng.below(width)
         tracker.acknowledge(sensor)
         filters[sensor] = plain.acknowledged(filters[sensor])
+      }
+      :remount => for sensor in 0..width {
+        if rng.chance(0.5) { continue }
+        tracker.remount(sensor)
+        filters[sensor] = plain.remounted(filters[sensor])
       }
       :restart => tracker = Tracker.restore(tracker.save())
     }
@@ -149,6 +155,37 @@ test "no sensor is altered by its neighbors, nor an uncorrected one by temperatu
     alone.step_with_temperatures([row[sensor]], [own])
     expect crowd.bits()[sensor] == alone.bits()[0] and crowd.verdict(sensor) == alone.verdict(0)
     expect plain.estimate_bits(crowd.estimate(sensor)) == plain.estimate_bits(alone.estimate(0))
+  }
+}
+
+// The twin has no remount, and a gap in place of each new zero.
+test "whatever a new zero reads, the rate and the sway are as after a gap" (seed: u32) {
+  var rng = random.new(seed)
+  var tracker = if each(false, true) {
+    any_mixed_tracker(edit rng, 11)
+  } else {
+    any_tracker(edit rng, 11)
+  }
+
+  for _ in 0..10 {
+    tracker.step_with_temperatures(
+      any_readings(edit rng, 11).optionals(),
+      any_temperatures(edit rng, 11).optionals(),
+    )
+  }
+
+  var twin = copy tracker
+  for sensor in 0..11 { tracker.remount(sensor) }
+  zeros = tracker.bank.filters().map(f => some(f.range * (2.0 * rng.float() - 1.0)))
+  degrees = zeros.map(_ => some(140.0 * rng.float() - 60.0))
+  tracker.step_with_temperatures(zeros, degrees)
+  twin.step_with_temperatures([none; 11], degrees)
+  for sensor in 0..11 {
+    gap = twin.estimate(sensor) else continue
+    expect tracker.known(sensor).rate == gap.rate and tracker.sway(sensor) == twin.sway(sensor)
+    expect tracker.known(sensor).silence == 0s
+    expect tracker.rejected_count(sensor) == twin.rejected_count(sensor)
+    expect (tracker.verdict(sensor) is :jumped) == (twin.verdict(sensor) is :jumped)
   }
 }
 
@@ -357,6 +394,15 @@ test "a save with a corrected sensor has the bytes that callers already hold" {
   ]))
 
   expect saved == small_swaying_tracker().save()
+}
+
+test "a waiting remount changes just its sensor's status in a save" {
+  var tracker = small_tracker()
+  before = tracker.save()
+  tracker.remount(1)
+  var expected = copy before[..before.size - 4]
+  expected[40 + 8 * (8 * 2 + 1)] = 12  // After the header, eight columns and the first sensor.
+  expect tracker.save()[..expected.size] == expected
 }
 
 test "a tracker that the second version saved is restored" {

@@ -142,9 +142,10 @@ test "a wall that has moved suddenly never becomes steady by itself" (seed: u32)
   wall.feed(values, values.map(_ => true))
   for _ in 0..20 {
     expect wall.verdict(0, lenient) != :steady
-    match rng.below(3) {
+    match rng.below(4) {
       0 => wall.step([values.last()])
       1 => wall.skip(rng.below(50))
+      2 => wall.remount(0)
       else => wall = Tracker.restore(wall.save())
     }
   }

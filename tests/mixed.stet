@@ -1,6 +1,6 @@
 // Compares the built package with the plain version on what the demo's data lacks: any width, mixed
-// and extreme settings, odd readings and temperatures, jumps, acknowledgments, added sensors, skips
-// and restores. test/full_size.sh builds and runs it.
+// and extreme settings, odd readings and temperatures, jumps, acknowledgments, remounts, added
+// sensors, skips and restores. test/full_size.sh builds and runs it.
 import random { Rng }
 import tilt { Alarm, Amount, Interval, Lag, PositiveAmount, Settings, Tracker }
 import ./plain
@@ -58,7 +58,7 @@ fn run(seed: Size) {
 
 fn Trial.make_any_call(edit self) {
   width = @filters.size
-  match @rng.below(11) {
+  match @rng.below(12) {
     0 => @add_sensors(@rng.between(1, 9))
     1 => @tracker = Tracker.restore(@tracker.save()) catch _ { @fail_at("saved state", 0) }
     2 => {
@@ -92,7 +92,12 @@ fn Trial.make_any_call(edit self) {
       @tracker.acknowledge(sensor)
       @filters[sensor] = plain.acknowledged(@filters[sensor])
     }
-    7..=9 => {
+    7 => for sensor in 0..width {
+      if @rng.chance(0.7) { continue }
+      @tracker.remount(sensor)
+      @filters[sensor] = plain.remounted(@filters[sensor])
+    }
+    8..=10 => {
       (row, degrees) = (@any_rows(1).optionals(), any_temperatures(edit @rng, width).optionals())
       @tracker.step_with_temperatures(row, degrees) catch _ { @fail_at("shape", 0) }
       @step_plainly(row, degrees)
