@@ -111,8 +111,11 @@ spec fn is_real(reading: F64, temperature: F64?, f: Filter, now: Int) -> Bool {
     or (sway.last_measured > 0 and now - sway.last_measured <= sway.max_age)
 }
 
-// Whether a reading is too far from the prediction for the filter's next step, which is `now`.
+// Whether a reading is too far from the prediction for the filter's next step, which is `now`. A
+// new zero never is.
 spec fn is_far(reading: F64, temperature: F64?, f: Filter, now: Size) -> Bool {
+  if f.status.awaits_zero { return false }
+
   variance =
     f.tilt_variance + f.covariance + (f.covariance + f.rate_variance) + f.tilt_wander_variance
   sway = f.sway else {
@@ -226,25 +229,89 @@ pub fn a_far_reading_is_a_counted_gap_or_a_jump(
     },
   }
 
-  spec if_jump = Filter {
-    ..restarted(gap, readings[sensor] else 0.0),
-    tilt_variance: gap.noise_variance,
-    covariance: 0.0,
-    determinant: gap.noise_variance * gap.rate_variance,
-    last_heard: given.steps,
-    status: Status { has_jumped: true },
-  }
+  spec if_jump = restarted(gap, readings[sensor] else 0.0, given.steps, has_jumped: true)
 
   proof_only(
     identical(given.filter(sensor), if gap.status.far_run < 2 { if_rejected } else { if_jump })
   )
 }
 
+// What a jump or a new zero in step `now` makes of the filter that a gap would have left.
+spec fn restarted(gap: Filter, reading: F64, now: Size, has_jumped: Bool) -> Filter {
+  Filter {
+    ..with_tilt_from(gap, reading),
+    tilt_variance: gap.noise_variance,
+    covariance: 0.0,
+    determinant: gap.noise_variance * gap.rate_variance,
+    last_heard: now,
+    status: Status { has_jumped },
+  }
+}
+
 // The tilt is the reading less any sway, and so it's as wrong as that sway is.
-spec fn restarted(f: Filter, reading: F64) -> Filter {
+spec fn with_tilt_from(f: Filter, reading: F64) -> Filter {
   sway = f.sway else return Filter { ..f, tilt: reading }
   warmth = sway.wall_temperature - 10.0
   Filter { ..f, tilt: reading - sway.value * warmth, sway: Sway { ..sway, tilt_slope: -warmth } }
+}
+
+// So saying it again does nothing more, and saying it of a sensor with no estimate does nothing.
+pub fn a_remount_only_starts_a_wait(
+  tracker: Tracker,
+  limits: Alarm,
+  sensor: Size,
+) -> ProofOnly<Bool> {
+  require sensor < tracker.sensor_count()
+
+  claim result
+
+  var next = tracker
+  next.remount(sensor)
+  spec f = tracker.filter(sensor)
+  spec waiting = Filter { ..f, status: Status { ..f.status, awaits_zero: true } }
+  proof_only(
+    identical(next.filter(sensor), if tracker.estimate(sensor) is none { f } else { waiting })
+      and next.verdict(sensor, limits) == tracker.verdict(sensor, limits)
+  )
+}
+
+// The rules for gaps and unreal readings show that the wait lasts until this.
+pub fn a_new_zero_restarts_only_the_tilt(
+  tracker: Tracker,
+  readings: [F64?],
+  gaps: [F64?],
+  temperatures: [F64?],
+  limits: Alarm,
+  sensor: Size,
+) -> ProofOnly<Bool> {
+  require readings.size == tracker.sensor_count(), gaps.size == readings.size, sensor < gaps.size
+  require temperatures.size == readings.size, gaps[sensor] is none, tracker.steps < Size.largest()
+  proved require tracker.filter(sensor).status.awaits_zero
+  proved require readings[sensor] is some(x)
+    and is_real(x, temperatures[sensor], tracker.filter(sensor), tracker.steps + 1)
+
+  claim succeeds and result
+
+  var given = tracker, missed = tracker
+  given.step_with_temperatures(readings, temperatures)
+  missed.step_with_temperatures(gaps, temperatures)
+  spec after = given.filter(sensor)
+  spec gap = missed.filter(sensor)
+  spec was_marked = tracker.verdict(sensor) is :jumped
+  proof_only(
+    identical(after, restarted(gap, readings[sensor] else 0.0, given.steps, was_marked))
+      // However wild it is, it can't make a wall seem to lean or to stand still.
+      and identical(drift_of(after), drift_of(gap))
+      // It leaves no alarm of its own, and hides no earlier jump.
+      and given.verdict(sensor, limits)
+        == (if was_marked { :jumped } else { limits.verdict(given.estimate(sensor)) })
+  )
+}
+
+// All that the bands of the rate and the sway are worked out from.
+spec fn drift_of(f: Filter) -> (F64, F64, (F64, F64, F64)?) {
+  sway = f.sway else return (f.rate, f.rate_variance, none)
+  (f.rate, f.rate_variance, some((sway.value, sway.variance, sway.rate_slope)))
 }
 
 // The arguments of `feed_with_temperatures`.
