@@ -242,8 +242,14 @@ pub fn Tracker.skip(edit self, steps: Size) {
       )
     }
 
+    spec before = @bank
     @bank.feed(values, present, @steps)
     @steps += 1
+
+    // Without this, the proof needs a long search.
+    prove every i in 0..@bank.size {
+      identical(@bank.get(i), plain.stepped(before.get(i), none, @steps))
+    }
   }
 
   @readout.update(@bank, @steps)
