@@ -100,10 +100,10 @@ fn main() {
 The limits are:
 - The lag isn't learned, and a badly wrong one leaves false drift.
 - Settings are fixed, so to correct an existing sensor, feed its history again to a new tracker.
-- After a long gap in the temperatures, the wall temperature is mostly the next one, and can be some degrees out for a few lags. Readings are still used then, which can flag a still wall for a day or so, while its sensor is only weeks old.
+- After a long gap in the temperatures, the wall temperature is mostly the next one, and can be some degrees out for a few lags. The same goes for the start. Readings are still used then, which can flag a young sensor's still wall: with a sway of 0.1, that happened in 10 trials of 60, for about a week on average. So hold back a sensor's readings for one lag, at the start and after such a gap, by giving its temperatures with the readings missing. That flagged none in those trials, though it's no guarantee, since a third or so of the wall's error is left after one lag.
 
 ## Wild readings and jumps
-A reading within range is *far* if it's more than `jump_sigmas` standard deviations from that step's predicted reading, sway included, counting both the prediction's whole variance and the noise's. A sensor's first usable reading is never far.
+A reading within range is *far* if it's more than `jump_sigmas` standard deviations from that step's predicted reading, sway included, counting both the prediction's whole variance and the noise's. A sensor's first usable reading is never far, nor is its first after a remount.
 
 - The first and second far readings in a run are rejected. Any reading that's used ends the run. Gaps, NaNs, and readings that are out of range or lack a temperature neither end it nor add to it.
 - The third is a *jump*, whichever sides the three fell on. The tilt becomes that reading, with `noise` as its sigma, and the rate goes on as in a gap. For a corrected sensor it's the reading less the sway's part, with that part's doubt too, and the sway stays as it was.
@@ -114,6 +114,36 @@ Readings can't always tell junk from a move, so these rules have limits:
 - Three junk readings in a run look like a jump. So do the good readings that follow a junk first one.
 - A wall beyond its sensor's range looks like a broken sensor: it's `unsure`, and then `silent`.
 - A wall that keeps jumping has its rate understated, since a jump adds nothing to the rate.
+
+## Remounting a sensor
+A sensor that's refitted never goes back with quite the same zero, and the shift can pass for drift, or hide it, for months. So call `remount(sensor)` between the old mounting's last reading and the new one's first.
+
+```stet
+import heritage/tilt { Tracker }
+
+fn main() {
+  var tracker = Tracker(2)
+  tracker.step([4.02, -1.37])
+
+  // The first sensor is off the wall for three hours, and goes back reading 0.3 more.
+  tracker.remount(0)
+  for _ in 0..3 { tracker.step([none, -1.39]) }
+  tracker.step([4.32, -1.41])
+
+  if tracker.estimate(0) is some(found) { Console.print(found.tilt.value.to_fixed(2)) }  // 4.32
+}
+```
+
+- The call takes no step, and changes no estimate or verdict. It does nothing for a sensor that has no estimate, or whose remount is already waiting.
+- The sensor's next reading that's within range, and has any temperature that it needs, is its *new zero*. Until then, gaps and rejected readings act as usual, and the remount waits, even across a save and restore.
+- The new zero restarts the tilt as a jump does, and ends any run of far readings. The rate, the sway and their bands go on as in a gap. Later readings are judged as usual.
+- It raises no alarm, so the verdict is then whatever the rate's band gives. But an earlier jump that nobody has acknowledged may have been a real move, so that's still `jumped` until you call `acknowledge(sensor)`.
+
+The limits are:
+- The call must come before the new mounting's readings, so split a batch at the refit. It doesn't undo readings that were already fed.
+- A junk new zero is believed, if it's within range. The good readings that follow then look like a jump, or like drift if they aren't far from it.
+- Any sudden move of the wall during the refit is lost, since it can't be told from the shift.
+- Tilts from then on are in the new mounting's terms, and can't be compared with earlier ones.
 
 ## The demo
     stet build demo/main.stet -o tmp/demo && tmp/demo
@@ -141,33 +171,34 @@ That works through 21.9 million readings like the demo's in three ways, with no 
 - Once a tracker has one corrected sensor, all its sensors are stepped at the corrected speed, and each takes and saves 64 bytes more.
 
 ## What's proved, and what's tested
-A sensor's *filter* is all that the tracker remembers of it, including its rejections, its run, its mark and any sway and wall temperature, and its estimate is worked out from that. The *plain version*, in tests/plain.stet, runs one filter by itself. `stet prove --list-claims` lists the claims, and proved.stet has those that compare calls.
+A sensor's *filter* is all that the tracker remembers of it, including its rejections, its run, its mark, a waiting remount and any sway and wall temperature, and its estimate is worked out from that. The *plain version*, in tests/plain.stet, runs one filter by itself. `stet prove --list-claims` lists the claims, and proved.stet has those that compare calls.
 
 Proved, for any number of sensors, corrected or not, and any settings. `step` and `feed` stand for their versions with temperatures too.
-- **The plain version's results.** A new sensor, and every sensor after `step`, `feed`, `skip` or `acknowledge`, has the plain version's filter to the last bit. Adding a sensor alters no other.
+- **The plain version's results.** A new sensor, and every sensor after `step`, `feed`, `skip`, `acknowledge` or `remount`, has the plain version's filter to the last bit. Adding a sensor alters no other.
 - **Gaps.** With no reading, the tilt moves by the rate, the rate and the sway stay, and neither of an uncorrected sensor's variances shrinks. The junk in a gap has no effect on the filter.
 - **Temperatures.** A usable one moves the wall temperature as described above, and nothing else in a step does. The junk in any other has no effect. An uncorrected sensor's filter is the same with any temperatures as with none.
 - **Readings.** One that's within range, has any temperature that it needs and isn't far is used, as the plain version uses it, and ends the sensor's silence and its run. A NaN, one that's out of range, a corrected sensor's with no fresh temperature, and the first two far ones in a run each act as a gap, and are counted.
-- **Jumps.** The third far reading in a run restarts the tilt as described above, and marks the sensor. Nothing else does, and no readings clear the mark. `acknowledge` clears it, and changes no estimate, no run and no other sensor.
+- **Jumps.** The third far reading in a run restarts the tilt as described above, and marks the sensor. Nothing else marks it, and no reading or remount clears the mark. `acknowledge` clears it, and changes no estimate, no run and no other sensor.
+- **Remounts.** `remount` starts a wait if the sensor has an estimate, and changes nothing else, in that sensor or any other. Only the next reading that's within range and has any temperature that it needs ends the wait. That reading restarts the tilt as a jump would, and leaves the rate, the sway and their variances as a gap would. The verdict is then the Alarm's for the estimate, unless the sensor was already marked.
 - **Neighbors.** A sensor's filter doesn't depend on the other sensors' number, settings, readings or temperatures.
 - **Batches.** The filters are the same however the rows are split among `feed`, `step` and `skip`. `step` and `feed` refuse exactly the input that has the wrong shape, and then change nothing. Otherwise the count of steps goes up by one for each row.
 - **Estimates.** The kept estimates and verdicts are never stale, and a new method has to prove that too. Whether a sensor has an estimate, its tilt, its silence, its sway's band and its wall temperature are the plain version's. For its rate and its two sigmas, see below.
 - **Verdicts.** With any Alarm, the default one included, `verdict` follows the table above for the sensor's filter and the estimate that `estimate` returns. No wall is steady while it's marked, or after a rejected reading and any number of gaps, or after a `skip` that's longer than `max_silence`.
 - **Saving.** Restoring a save gives the same filters, interval and count of steps. It's refused only if a filter held a NaN, or a number beyond 1e40. Bytes are refused as `damaged` just when their checksum is wrong or missing.
 - **No variance is ever negative.**
-- **No panics.** No readings or temperatures make `step`, `feed` or `skip` panic within 2^56 steps, and no bytes make `restore` panic. Nor does making a tracker, adding a sensor or saving, while memory lasts, nor `estimate`, `sway`, `wall_temperature`, `verdict`, `acknowledge` or `rejected_count`, for a sensor that exists.
+- **No panics.** No readings or temperatures make `step`, `feed` or `skip` panic within 2^56 steps, and no bytes make `restore` panic. Nor does making a tracker, adding a sensor or saving, while memory lasts, nor `estimate`, `sway`, `wall_temperature`, `verdict`, `acknowledge`, `remount` or `rejected_count`, for a sensor that exists.
 
 Where the proofs stop:
-- An estimate's rate and sigmas are proved to be the plain version's only if the quick square root and division in arithmetic.stet give the ordinary ones' bits whenever they say that they're sure. That's only tested. So the rules above on gaps, temperatures, rejections, jumps, neighbors, batches and saving are proved outright of the filters, but rest on those tests for these three numbers.
+- An estimate's rate and sigmas are proved to be the plain version's only if the quick square root and division in arithmetic.stet give the ordinary ones' bits whenever they say that they're sure. That's only tested. So the rules above on gaps, temperatures, rejections, jumps, remounts, neighbors, batches and saving are proved outright of the filters, but rest on those tests for these three numbers.
 - A band is proved to hold its value, if that's finite and its sigma is a number of at least 0. How far it reaches is only tested.
 - The proofs are about the source, and take it as given that work shared among cores has a plain loop's result.
 
 Only tested:
-- Every number stays finite, and small enough to be restored, with extreme settings, readings, temperatures and outages. The numbers of a hand-made save that `restore` takes stay finite too. Outages of up to 10,000 steps are stepped through, and longer ones, up to 2^56, are worked out by a formula.
+- Every number stays finite, and small enough to be restored, with extreme settings, readings, temperatures, remounts and outages. The numbers of a hand-made save that `restore` takes stay finite too. Outages of up to 10,000 steps are stepped through, and longer ones, up to 2^56, are worked out by a formula.
 - One or two junk readings leave a settled, uncorrected wall's tilt and rate within the bands that gaps would have given.
-- While no reading is far, the plain version agrees with the textbook's Kalman filter, and the bands match the real errors of simulated walls. With a sway, it agrees with the textbook's filter of three states, through far readings and jumps too, and all three bands match.
-- An uncorrected sensor has the bits that it had before there was sway. The test is a small tracker's saved bytes.
-- The real vector instructions, with AVX-512 and without, agree with the plain version. test/full_size.sh compares them after every row of the demo's data, and on trackers that start with 0 to 515 sensors, with mixed and extreme settings, odd readings and temperatures, jumps, acknowledgments, added sensors, skips and restores.
+- While no reading is far, the plain version agrees with the textbook's Kalman filter, and the bands match the real errors of simulated walls. With a sway, it agrees with the textbook's filter of three states, through far readings, jumps and remounts too, and all three bands match.
+- A sensor that's never remounted has the bits that it had before there were remounts, and if it's uncorrected, before there was sway. The tests are two small trackers' saved bytes.
+- The real vector instructions, with AVX-512 and without, agree with the plain version. test/full_size.sh compares them after every row of the demo's data, and on trackers that start with 0 to 515 sensors, with mixed and extreme settings, odd readings and temperatures, jumps, acknowledgments, remounts, added sensors, skips and restores.
 - A save keeps its layout, saves in all the older formats can be restored, and bytes with a flipped bit or a missing end are refused.
 
 Checked at run time, where a mistake panics: a sensor's number, the ranges of the settings, and that the count of steps stays within 2^56. For a setting from outside, `Amount.of(x)` and `PositiveAmount.of(x)` return none if it's out of range.
