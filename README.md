@@ -141,7 +141,7 @@ fn main() {
 
 The limits are:
 - The call must come before the new mounting's readings, so split a batch at the refit. It doesn't undo readings that were already fed.
-- A junk new zero is believed, if it's within range. The good readings that follow then look like a jump, or like drift if they aren't far from it.
+- A junk new zero is believed, if it's within range. If the good readings that follow are far from it, they look like a jump.
 - Any sudden move of the wall during the refit is lost, since it can't be told from the shift.
 - Tilts from then on are in the new mounting's terms, and can't be compared with earlier ones.
 
