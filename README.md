@@ -56,7 +56,7 @@ A band reaches four standard deviations each way, or as many as you pass to `low
 |-|-|
 | `jumped` | The sensor has had a jump since you last called `acknowledge(sensor)` |
 | `drifting` | The rate's whole band is beyond `max_rate`, in either direction |
-| `silent` | The sensor has had no usable reading for over `max_silence`, or ever |
+| `silent` | None of the sensor's readings has been used for over `max_silence`, or ever. Rejected ones don't count |
 | `steady` | The whole band is within `max_rate`, and the latest present reading wasn't rejected |
 | `unsure` | The band straddles the limit, as it does for the first few months, or that reading was rejected |
 
@@ -171,34 +171,35 @@ That works through 21.9 million readings like the demo's in three ways, with no 
 - Once a tracker has one corrected sensor, all its sensors are stepped at the corrected speed, and each takes and saves 64 bytes more.
 
 ## What's proved, and what's tested
-A sensor's *filter* is all that the tracker remembers of it, including its rejections, its run, its mark, a waiting remount and any sway and wall temperature, and its estimate is worked out from that. The *plain version*, in tests/plain.stet, runs one filter by itself. `stet prove --list-claims` lists the claims, and proved.stet has those that compare calls.
+A sensor's *filter* is all that the tracker remembers of it, and its estimate and verdict are worked out from that. A sensor is *marked* from a jump until you acknowledge it. The *plain version*, in tests/plain.stet, runs one filter by itself. `stet prove --list-claims` lists the claims, and proved.stet has those that compare calls.
 
 Proved, for any number of sensors, corrected or not, and any settings. `step` and `feed` stand for their versions with temperatures too.
 - **The plain version's results.** A new sensor, and every sensor after `step`, `feed`, `skip`, `acknowledge` or `remount`, has the plain version's filter to the last bit. Adding a sensor alters no other.
 - **Gaps.** With no reading, the tilt moves by the rate, the rate and the sway stay, and neither of an uncorrected sensor's variances shrinks. The junk in a gap has no effect on the filter.
-- **Temperatures.** A usable one moves the wall temperature as described above, and nothing else in a step does. The junk in any other has no effect. An uncorrected sensor's filter is the same with any temperatures as with none.
-- **Readings.** One that's within range, has any temperature that it needs and isn't far is used, as the plain version uses it, and ends the sensor's silence and its run. A NaN, one that's out of range, a corrected sensor's with no fresh temperature, and the first two far ones in a run each act as a gap, and are counted.
+- **Temperatures.** A usable one moves the wall temperature as described above, and nothing else in a step does. One that's missing, NaN or outside -60 to 80 °C has no effect. An uncorrected sensor's filter is the same with any temperatures as with none.
+- **Readings.** One that's within range, has any temperature that it needs and isn't far is used, as the plain version uses it, and ends the sensor's silence and any run of far readings. A reading acts as a gap, and is counted as rejected, if it's NaN, is out of range, lacks a temperature that it needs, or is the first or second far one in a run.
 - **Jumps.** The third far reading in a run restarts the tilt as described above, and marks the sensor. Nothing else marks it, and no reading or remount clears the mark. `acknowledge` clears it, and changes no estimate, no run and no other sensor.
-- **Remounts.** `remount` starts a wait if the sensor has an estimate, and changes nothing else, in that sensor or any other. Only the next reading that's within range and has any temperature that it needs ends the wait. That reading restarts the tilt as a jump would, and leaves the rate, the sway and their variances as a gap would. The verdict is then the Alarm's for the estimate, unless the sensor was already marked.
+- **Remounts.** `remount` starts a wait if the sensor has an estimate, and changes nothing else, in that sensor or any other. Only the next reading that's within range and has any temperature that it needs ends the wait. That reading restarts the tilt as a jump would, and leaves the rate, the sway and their variances as a gap would. The verdict is then whatever the rate's band gives, unless the sensor was already marked.
 - **Neighbors.** A sensor's filter doesn't depend on the other sensors' number, settings, readings or temperatures.
 - **Batches.** The filters are the same however the rows are split among `feed`, `step` and `skip`. `step` and `feed` refuse exactly the input that has the wrong shape, and then change nothing. Otherwise the count of steps goes up by one for each row.
-- **Estimates.** The kept estimates and verdicts are never stale, and a new method has to prove that too. Whether a sensor has an estimate, its tilt, its silence, its sway's band and its wall temperature are the plain version's. For its rate and its two sigmas, see below.
-- **Verdicts.** With any Alarm, the default one included, `verdict` follows the table above for the sensor's filter and the estimate that `estimate` returns. No wall is steady while it's marked, or after a rejected reading and any number of gaps, or after a `skip` that's longer than `max_silence`.
+- **Estimates.** Estimates and verdicts are up to date after every call. A sensor has an estimate just when the plain version does, with the same tilt, silence, sway and wall temperature. For the rate, and the sigmas of the tilt and the rate, see below.
+- **Verdicts.** With any Alarm, the default one included, `verdict` follows the table of verdicts, for the band that `estimate` returns. No wall is steady while it's marked, or while its latest present reading was rejected, or after a `skip` that's longer than `max_silence`.
 - **Saving.** Restoring a save gives the same filters, interval and count of steps. It's refused only if a filter held a NaN, or a number beyond 1e40. Bytes are refused as `damaged` just when their checksum is wrong or missing.
 - **No variance is ever negative.**
-- **No panics.** No readings or temperatures make `step`, `feed` or `skip` panic within 2^56 steps, and no bytes make `restore` panic. Nor does making a tracker, adding a sensor or saving, while memory lasts, nor `estimate`, `sway`, `wall_temperature`, `verdict`, `acknowledge`, `remount` or `rejected_count`, for a sensor that exists.
+- **No panics.** While memory lasts, no call of a tracker panics, whatever readings, temperatures or saved bytes it's given. The only exceptions are the caller's mistakes that are listed at the end.
 
 Where the proofs stop:
-- An estimate's rate and sigmas are proved to be the plain version's only if the quick square root and division in arithmetic.stet give the ordinary ones' bits whenever they say that they're sure. That's only tested. So the rules above on gaps, temperatures, rejections, jumps, remounts, neighbors, batches and saving are proved outright of the filters, but rest on those tests for these three numbers.
-- A band is proved to hold its value, if that's finite and its sigma is a number of at least 0. How far it reaches is only tested.
+- They show that the rules are followed, and not that a wall's true tilt or rate is inside its band. A wrong reading or temperature that passes the rules is believed, and can make a leaning wall `steady` or a still one `drifting`.
+- The rate, and the sigmas of the tilt and the rate, are read from the filter with a quick square root and division. It's only tested that those give the same bits as the ordinary ones. So what the rules above mean for these three numbers, and for the verdicts that come from them, rests on those tests.
+- A band is proved to contain its own estimate, if that's finite and its sigma is at least 0. That it reaches the number of sigmas that you ask for is only tested, and an Alarm of your own relies on that.
 - The proofs are about the source, and take it as given that work shared among cores has a plain loop's result.
 
 Only tested:
 - Every number stays finite, and small enough to be restored, with extreme settings, readings, temperatures, remounts and outages. The numbers of a hand-made save that `restore` takes stay finite too. Outages of up to 10,000 steps are stepped through, and longer ones, up to 2^56, are worked out by a formula.
 - One or two junk readings leave a settled, uncorrected wall's tilt and rate within the bands that gaps would have given.
-- While no reading is far, the plain version agrees with the textbook's Kalman filter, and the bands match the real errors of simulated walls. With a sway, it agrees with the textbook's filter of three states, through far readings, jumps and remounts too, and all three bands match.
+- The plain version is a correct Kalman filter. While no reading is far, it agrees with the textbook's, and the bands match the real errors of simulated walls. With a sway, it agrees with the textbook's filter of three states, through far readings, jumps and remounts too, and all three bands match.
 - A sensor that's never remounted has the bits that it had before there were remounts, and if it's uncorrected, before there was sway. The tests are two small trackers' saved bytes.
 - The real vector instructions, with AVX-512 and without, agree with the plain version. test/full_size.sh compares them after every row of the demo's data, and on trackers that start with 0 to 515 sensors, with mixed and extreme settings, odd readings and temperatures, jumps, acknowledgments, remounts, added sensors, skips and restores.
 - A save keeps its layout, saves in all the older formats can be restored, and bytes with a flipped bit or a missing end are refused.
 
-Checked at run time, where a mistake panics: a sensor's number, the ranges of the settings, and that the count of steps stays within 2^56. For a setting from outside, `Amount.of(x)` and `PositiveAmount.of(x)` return none if it's out of range.
+Checked at run time, where a mistake panics: that a sensor exists, that settings, an Alarm's limits and a band's sigmas are within their ranges, that the interval is above 0, that a count of sensors or of steps to skip isn't negative, and that the count of steps stays within 2^56. For a setting from outside, `Amount.of(x)` and `PositiveAmount.of(x)` return none if it's out of range.
