@@ -30,3 +30,30 @@ Each of these follows the rules as written, but could hurt a user. Readings are 
 - Saves that were cut short or doubled are refused. 120,000 that were altered and given a good checksum caused no panic, and no estimate that isn't finite.
 - A million sensors with different settings were added, stepped, remounted, saved and restored in 0.6 s. Skipping a month of seconds for 500 sensors takes 2 s, or 7 s if they're corrected. Subnormal junk in every gap makes a batch about six times slower.
 - README.md's three examples and the demo run, and print what they should.
+
+## 2027-01-07, again, at 02b53ff
+No new bug was found. The code is the same as in the review above, so this one looked elsewhere: at threads, other languages, and sensors and walls that change.
+
+### The bug above is still open, and stops more than a program's release
+- In the same project, with README.md's first example, plain `stet prove` exits with 3, and names the same three claims. It should pass, as it does with the package at edbfcc2. So an importer's own checks fail before they try to ship.
+- A small library that wraps a Tracker in `export fn`s can't be released either. `stet release --lib python` and `--lib js` fail at corrected.stet:346, tilt.stet:50 and tilt.stet:387, though `stet build --lib` works.
+- `stet publish` passes in the package's folder, so it doesn't catch this. It does warn that importers will have to prove the claims that they rely on, and names bank.stet:490, corrected.stet:289 and readout.stet:270.
+
+### For the owner to decide
+These follow the rules as written too. As above, readings are hourly, settings are the defaults, and a *settled* sensor has had 17,532 hours. There's no noise except in 12. The sensors in 7 and 8 have a sway spread of 0.1, and air at 10 + 10 sin(2π × hour / 8766) °C, which their walls follow with the default lag.
+
+7. **A sway that changes gives false verdicts for years, and a remount doesn't help.** A settled still wall sways by 0.02. Its sensor is remounted, and then sways by 0.04, as a replacement with its own response to heat might. It's `drifting` for 11,801 hours of the next five years, and its sway ends at 0.0347, with a sigma of 0.00012. If the wall leans by 0.2 a year, it's `steady` for 1,924 hours. With the sway unchanged, the still wall is `steady` throughout. README.md's limits don't say that the sway has to stay the same. Should a caller be able to have it learned again?
+8. **A refit that takes the thermometer down too can silence a real alarm for nine months.** Add 8 sin(2π × hour / 24) °C to the air. A settled wall sways by 0.1 and leans by 0.2 a year. It has no readings or temperatures for 77 hours, is remounted, and goes back with no shift at all. It's `unsure` for 6,771 hours of the next year, where with no `remount` it's `drifting` for them all. A still wall is `unsure` for just as long. Holding readings back for one lag, as README.md advises, leaves 1,346 hours, and three lags leave none. README.md gives that risk only for a young sensor, and not under remounts.
+9. **A wall that starts to lean fast can have its rate understated 40 times over, with a narrow band.** A settled still wall starts to lean smoothly by 100 a year, and each jump is acknowledged. After a year it has had 49, and its rate is 2.53, with a sigma of 0.035. At 365 a year, its rate is 0.67, and it's `unsure` for 3,386 hours. Jumps begin somewhere from 15 to 20 a year. It's flagged within days, but someone who reads the rate to judge the danger is misled. README.md gives this limit for a wall that "keeps jumping", and this one never does.
+10. **A stuck sensor vouches for its wall.** A settled wall leans by 0.2 a year, and its sensor then repeats its last reading for good. The verdict is `unsure` after 943 hours, and `steady` after 7,343. Nothing is rejected, and it's never `silent`. README.md doesn't mention it.
+11. **A batch that was laid out before `add_sensor` can be taken, with its sensors mixed up.** Three sensors have read 4.0, 0 and -1.4 for two years, and a fourth is added. The next day's 24 rows of three are taken as 18 rows of four, with no failure, and each sensor is given the others' readings. Should `feed` be told the width of a row?
+12. **A `noise` that's set too low flags many still walls.** Of 500 new sensors whose real noise is 0.2, 98 are `drifting` or `jumped` at some time in their first year, and with 0.3, 375 are. With 0.1, none is. README.md says that a band is only as honest as the settings, but a caller has no measure of how well they fit.
+
+### What else was tried
+- The package was built into libraries for Python, JavaScript and Wasm, and given 120 random runs of rows, batches, skips, junk, remounts and added sensors, with odd settings and intervals from 1us to a year. After each of the 1,680 calls, all three had the same saves, estimates and verdicts, to the last bit. So did the Python one with `STET_CORES` at 1, 2, 3, 4 and 64.
+- Batches that are shared among the cores give the same saves inside a caller's own parallel loop or tasks, from eight Python threads at once, and after a fork. Changing a copy of a tracker leaves the original alone.
+- The demo was run with 40 other seeds. Each ended with six walls `drifting`, and only one still wall in the 20,000 was ever flagged. Without optimizing, by `stet run`, the demo takes under 4 s.
+- A still wall with no noise is `steady` after two years at intervals from a minute to a day, and `unsure` at a week. A daily swing of two or three times `noise` flagged one of 200 new sensors in 2,000 hours, and five times flagged 39.
+- A thermometer that's dead or reads in kelvins leaves its sensor `silent`. Saves that are empty or all zeros are refused.
+- Readings or temperatures that stay at exactly 0 for years made a batch two or three times as slow, or about eight times with a `rate_wander` of 3,000.
+- Builds for ARM, macOS and Windows weren't tried, since this toolchain lacks their runtimes.
