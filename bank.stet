@@ -28,6 +28,11 @@ const missing = ~u64(0)
 
 pub type Lane = Int where 0 <= it < lanes
 
+// 1 if a lane has a reading or a temperature, and 0 if not.
+type Flag = Int where 0 <= it <= 1
+
+const no_flags: [Flag; lanes] = [0; lanes]
+
 // The fields of eight Filters that change as they step, apart from their sways.
 pub data Block {
   tilt: [F64; lanes],
@@ -92,7 +97,7 @@ pub fn Bank.filled(size: Size, filter: Filter) -> Bank {
 }
 
 pub fn Bank.of(filters: [Filter]) -> Bank {
-  proved require every filter in filters { 0 <= filter.last_heard <= Size.largest() }
+  require filters.all(filter => 0 <= filter.last_heard <= Size.largest())
 
   claim never panics
   claim result.size == filters.size
@@ -228,7 +233,7 @@ simd fn step_blocks(edit blocks: [Block], tunings: [Tuning], readings: [F64?], n
 
     if i < lead { continue }
     ready = i - lead
-    var values = [0.0; lanes], flags = [0; lanes]
+    var values = [0.0; lanes], flags = no_flags
     for k in 0..lanes {
       word = ring[ready % ring_size][k]
       values[k] = F64.from_bits(word)
@@ -350,7 +355,7 @@ fn feed_strips(edit blocks: [Block], tunings: [Tuning], batch: Batch) {
 // The blocks don't wait for each other's divisions, and the readings are read in order.
 simd fn feed_blocks(edit blocks: [Block], first: Size, tunings: [Tuning], batch: Batch) {
   require tunings.size > 0
-  proved require blocks.size > 0, (first + blocks.size - 1) * lanes < batch.width
+  require blocks.size > 0, (first + blocks.size - 1) * lanes < batch.width
 
   claim every b in 0..blocks.size {
     has_fed(blocks[b], (old blocks)[b], tunings, first + b, batch, batch.rows())
@@ -367,7 +372,7 @@ simd fn feed_blocks(edit blocks: [Block], first: Size, tunings: [Tuning], batch:
 
 inline fn feed_row(edit blocks: [Block], first: Size, tunings: [Tuning], batch: Batch, row: Size) {
   require tunings.size > 0, row < batch.rows()
-  proved require blocks.size > 0, (first + blocks.size - 1) * lanes < batch.width
+  require blocks.size > 0, (first + blocks.size - 1) * lanes < batch.width
 
   claim every b in 0..blocks.size {
     has_taken_row(blocks[b], (old blocks)[b], tunings, first + b, batch, row)
@@ -392,7 +397,7 @@ inline fn feed_row(edit blocks: [Block], first: Size, tunings: [Tuning], batch: 
 
   if whole < blocks.size {
     at = start + whole * lanes
-    var last_values = [0.0; lanes], flags = [0; lanes]
+    var last_values = [0.0; lanes], flags = no_flags
     for j in 0..values.size - at {
       invariant every k in 0..j { identical(last_values[k], values[at + k]) }
       invariant every k in 0..lanes {
@@ -415,18 +420,16 @@ inline fn set_lane<T: Plain>(edit row: [T; lanes], lane: Int, value: T) {
 }
 
 // Flags that are as wide as the readings stay in one mask, with no shuffling.
-inline fn widen(present: [Bool]) -> [Int; lanes] {
+inline fn widen(present: [Bool]) -> [Flag; lanes] {
   require present.size == lanes
 
-  var flags = [0; lanes]
+  var flags = no_flags
   for k in 0..lanes { flags[k] = Int(present[k]) }
   flags
 }
 
-// A flag is 1 if its lane has a reading, and 0 if not.
-inline fn Block.step(edit self, tuning: Tuning, values: [F64], flags: [Int; lanes], now: Size) {
+inline fn Block.step(edit self, tuning: Tuning, values: [F64], flags: [Flag; lanes], now: Size) {
   require values.size == lanes
-  proved require every flag in flags { flag == 0 or flag == 1 }
 
   claim every k in 0..lanes {
     is_stepped(@get(tuning, k), (old self).get(tuning, k), values[k], flags[k] == 1, now)
@@ -443,7 +446,12 @@ inline fn Block.step(edit self, tuning: Tuning, values: [F64], flags: [Int; lane
 }
 
 // Returns false if it's plain, with no square root, that none of the readings is unusual.
-inline fn Block.may_have_unusual(self, tuning: Tuning, values: [F64], flags: [Int; lanes]) -> Bool {
+inline fn Block.may_have_unusual(
+  self,
+  tuning: Tuning,
+  values: [F64],
+  flags: [Flag; lanes],
+) -> Bool {
   require values.size == lanes
 
   claim result or every k in 0..lanes {
@@ -482,19 +490,17 @@ inline fn Block.step_lanes(
   edit self,
   tuning: Tuning,
   values: [F64],
-  flags: [Int; lanes],
+  flags: [Flag; lanes],
   now: Size,
   may_be_unusual: Bool,
 ) {
   require values.size == lanes
-  proved require may_be_unusual or every k in 0..lanes {
-    flags[k] == 0 or not is_unusual_for(@get(tuning, k), values[k])
-  }
-
-  proved require every flag in flags { flag == 0 or flag == 1 }
 
   claim every k in 0..lanes {
-    is_stepped(@get(tuning, k), (old self).get(tuning, k), values[k], flags[k] == 1, now)
+    spec before = (old self).get(tuning, k)
+    if may_be_unusual or flags[k] == 0 or not is_unusual_for(before, values[k]) {
+      is_stepped(@get(tuning, k), before, values[k], flags[k] == 1, now)
+    }
   }
 
   for k in 0..lanes {
@@ -505,7 +511,10 @@ inline fn Block.step_lanes(
     is_unusual = may_be_unusual & is_real & (is_far | @awaits_zero(k))
     _ = @step_lane(tuning, k, values[k], flags[k], is_real, is_unusual, now)
 
-    prove is_stepped(@get(tuning, k), (old self).get(tuning, k), values[k], flags[k] == 1, now)
+    spec before = (old self).get(tuning, k)
+    prove if may_be_unusual or flags[k] == 0 or not is_unusual_for(before, values[k]) {
+      is_stepped(@get(tuning, k), before, values[k], flags[k] == 1, now)
+    }
   }
 }
 
@@ -516,13 +525,11 @@ inline fn Block.step_lane(
   tuning: Tuning,
   k: Lane,
   value: F64,
-  flag: Int,
+  flag: Flag,
   is_real: Bool,
   is_unusual: Bool,
   now: Size,
 ) -> (Bool, Bool) {
-  proved require flag == 0 or flag == 1
-
   // Predict.
   (tilt, tilt_variance) = @predicted_tilt(tuning, k)
   covariance = @covariance[k] + @rate_variance[k]

@@ -64,12 +64,11 @@ fn SwayBlock.set(edit self, k: Lane, sway: Sway?) {
   @max_age[k] = from.max_age[k]
 }
 
-// A block's readings or temperatures in one step. A flag is 1 if its lane has one, and 0 if not.
-type Row { values: [F64; lanes] = [0.0; lanes], flags: [Int; lanes] = [0; lanes] }
+// A block's readings or temperatures in one step.
+type Row { values: [F64; lanes] = [0.0; lanes], flags: [Flag; lanes] = no_flags }
 
 // Returns the items from `at` on. Any that are past the end are missing.
 inline fn Row.of(items: [F64?], at: Size) -> Row {
-  claim result.has_flags()
   claim every k in 0..lanes { identical(result.get(k), item(items, at + k)) }
 
   var words = [missing; lanes]
@@ -98,13 +97,12 @@ inline fn Row.of(items: [F64?], at: Size) -> Row {
 inline fn Row.of_flagged(values: [F64], present: [Bool], at: Size) -> Row {
   require values.size == present.size
 
-  claim result.has_flags()
   claim every k in 0..lanes {
     identical(result.get(k), flagged_item(values, present, at + k))
   }
 
   // With a Row in place of these two arrays, the build makes no version for AVX-512.
-  var found = [0.0; lanes], flags = [0; lanes]
+  var found = [0.0; lanes], flags = no_flags
   if at + lanes <= values.size {
     for k in 0..lanes { found[k] = values[at + k] }
     flags = widen(present[at..at + lanes])
@@ -211,7 +209,7 @@ simd fn feed_with_sways(
   batch: Batch,
 ) {
   require sways.size == blocks.size, tunings.size > 0
-  proved require blocks.size > 0, (first + blocks.size - 1) * lanes < batch.width
+  require blocks.size > 0, (first + blocks.size - 1) * lanes < batch.width
 
   claim every b in 0..blocks.size {
     have_fed(
@@ -250,7 +248,7 @@ inline fn feed_row_with_sways(
   row: Size,
 ) {
   require sways.size == blocks.size, tunings.size > 0, row < batch.rows()
-  proved require blocks.size > 0, (first + blocks.size - 1) * lanes < batch.width
+  require blocks.size > 0, (first + blocks.size - 1) * lanes < batch.width
 
   claim every b in 0..blocks.size {
     have_taken_row(
@@ -286,8 +284,6 @@ inline fn SwayBlock.step(
   temperatures: Row,
   now: Size,
 ) {
-  proved require readings.has_flags(), temperatures.has_flags()
-
   claim every k in 0..lanes {
     identical(
       filter_of((block, self), tuning, k),
@@ -339,8 +335,6 @@ inline fn SwayBlock.step_lane(
   temperatures: Row,
   now: Size,
 ) {
-  proved require readings.has_flags(), temperatures.has_flags()
-
   spec before = filter_of((old block, old self), tuning, k)
 
   claim identical(

@@ -267,15 +267,15 @@ inline fn Figures.slowly(block: Block, years: Divisor) -> Figures {
 
 // Returns the same bits as `slowly`, which it falls back on if it isn't sure of every lane.
 inline fn Figures.quickly(block: Block, years: Divisor, roots: Roots) -> Figures {
-  proved require roots.are_of(block), identical(years, Divisor(years.value))
+  spec is_prepared = roots.are_of(block) and identical(years, Divisor(years.value))
 
-  claim result.are_of(block, years.value)
+  claim if is_prepared { result.are_of(block, years.value) }
 
   var out = Figures {}, sure: u8 = 0
   for k in 0..lanes {
     invariant Int(sure) < 1 << k
     invariant every j in 0..k {
-      if (sure >> j) & 1 == 1 { out.are_of_lane(block, j, years.value) }
+      if is_prepared and (sure >> j) & 1 == 1 { out.are_of_lane(block, j, years.value) }
     }
 
     (root, is_exact) = arithmetic.exact_root(block.tilt_variance[k], roots.rough[k], roots.slope[k])
@@ -293,11 +293,12 @@ inline fn Figures.quickly(block: Block, years: Divisor, roots: Roots) -> Figures
 
 inline fn Readout.fill(edit self, block: Block, at: Size, now: Size, figures: Figures) {
   require at + lanes <= @size()
-  proved require figures.are_of(block, @years.value)
 
   claim @size() == old @size() and @interval == old @interval
-  claim every i in at..at + lanes {
-    is_estimate_of(@estimate(i), Known.of(block, i - at), now, @interval)
+  claim if figures.are_of(block, old @years.value) {
+    every i in at..at + lanes {
+      is_estimate_of(@estimate(i), Known.of(block, i - at), now, @interval)
+    }
   }
 
   claim every i in at..at + lanes { @status(i) == Status.of(block.status[i - at]) }

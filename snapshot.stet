@@ -83,8 +83,8 @@ pub fn encode(interval: Interval, steps: Size, filters: Bank) -> List<u8> {
 }
 
 simd fn write_columns(edit out: [u8], filters: Bank, settings: Size) {
-  proved require settings == min(filters.size, filters.tunings.size * lanes)
-  proved require out.size == 72 * filters.size + 40 * settings
+  require settings == min(filters.size, filters.tunings.size * lanes)
+  require out.size == 72 * filters.size + 40 * settings
 
   claim has_columns(out, filters, settings)
 
@@ -124,7 +124,7 @@ simd fn write_columns(edit out: [u8], filters: Bank, settings: Size) {
 }
 
 simd fn write_sways(edit out: [u8], sways: [SwayBlock], sensors: Size) {
-  proved require out.size == 64 * sensors, sensors <= sways.size * lanes
+  require out.size == 64 * sensors, sensors <= sways.size * lanes
 
   claim has_sways(out, sways, sensors)
 

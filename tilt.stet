@@ -64,7 +64,8 @@ pub fn Tracker.new(
     identical(result.filter(i), plain.new_filter(settings, interval))
   }
 
-  Tracker.of(Bank.filled(sensors, Filter(settings, interval)), interval, 0)
+  filters = Bank.filled(sensors, Filter(settings, interval))
+  Tracker { readout: Readout.of(filters, 0, interval), bank: filters, interval, steps: 0 }
 }
 
 pub fn Tracker.sensor_count(self) -> Size { @bank.size }
@@ -380,11 +381,6 @@ pub fn Tracker.restore(saved: [u8]) -> Tracker fails RestoreError {
   claim never panics
 
   state = snapshot.decode(saved)
-  Tracker.of(Bank.of(state.filters), state.interval, state.steps)
-}
-
-fn Tracker.of(take filters: Bank, interval: Interval, steps: Size) -> Tracker {
-  proved require every i in 0..filters.size { filters.get(i).is_sound(steps) }
-
+  (filters, interval, steps) = (Bank.of(state.filters), state.interval, state.steps)
   Tracker { readout: Readout.of(filters, steps, interval), bank: filters, interval, steps }
 }

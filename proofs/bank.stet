@@ -135,10 +135,6 @@ spec fn flagged_item(values: [F64], present: [Bool], i: Int) -> F64? {
   if 0 <= i < values.size { plain.reading_of(values[i], present[i]) } else { none }
 }
 
-spec fn Row.has_flags(self) -> Bool {
-  every flag in @flags { flag == 0 or flag == 1 }
-}
-
 spec fn Row.get(self, k: Lane) -> F64? { plain.reading_of(@values[k], @flags[k] == 1) }
 
 type Pair = (Block, SwayBlock)
