@@ -16,6 +16,8 @@ pub type Interval = Duration where it > 0s
 
 pub type Lag = Duration where it >= 0s
 
+pub type RepeatLimit = Int where it >= 0
+
 pub const year = 8766h
 
 // In °C. A temperature is usable if it's from the lowest to the highest.
@@ -48,6 +50,9 @@ pub data Settings {
   // How slowly the masonry follows the thermometer. A corrected sensor's reading is rejected if its
   // latest usable temperature is older than this.
   lag: Lag = 24h,
+  // How many times in a row the sensor may repeat a reading. Any more repeats are rejected, since
+  // it may be stuck. With none, there's no limit.
+  max_repeats: RepeatLimit? = none,
 }
 
 // One sensor's Kalman filter. Its unit of time is the step. The fields that have defaults are

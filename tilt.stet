@@ -11,6 +11,7 @@ import ./snapshot
 import ./tests/plain
 
 pub type Lag = model.Lag
+pub type RepeatLimit = model.RepeatLimit
 
 pub type Settings = model.Settings
 pub type Amount = model.Amount
