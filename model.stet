@@ -76,6 +76,8 @@ pub data Filter {
   status: Status = Status {},
   // This is none just if the sensor isn't corrected.
   sway: Sway? = none,
+  // This is none just if the sensor has no limit on repeats.
+  streak: Streak? = none,
 
   // These come from the settings, and never change.
   range: F64,
@@ -106,6 +108,15 @@ pub data Sway {
   max_age: Age,
 }
 
+// A sensor's latest reading within range, whether or not it was used, and how often it has come.
+pub data Streak {
+  reading: F64,
+  // This counts the first time too, so it's 0 until there's been such a reading.
+  length: Int,
+  // This never changes.
+  max_repeats: RepeatLimit,
+}
+
 // After any number of steps, no variance is negative, the settings' numbers are about as limited as
 // Settings are, and no count is beyond the steps. This allows a NaN, which `is_bounded` doesn't.
 pub spec fn Filter.is_sound(self, steps: Int) -> Bool {
@@ -118,6 +129,7 @@ pub spec fn Filter.is_sound(self, steps: Int) -> Bool {
     and 0 <= @last_heard <= steps
     and 0 <= @rejected <= steps
     and (if @sway is some(sway) { sway.is_sound(steps) })
+    and (if @streak is some(streak) { 0 <= streak.length <= steps })
 }
 
 pub spec fn Sway.is_sound(self, steps: Int) -> Bool {
@@ -138,6 +150,7 @@ pub spec fn Filter.is_bounded(self) -> Bool {
   state.all(x => x.abs() <= max_state)
     and @determinant.abs() <= max_determinant
     and (if @sway is some(sway) { sway.is_bounded() })
+    and (if @streak is some(streak) { streak.reading.abs() <= max_state })
 }
 
 pub spec fn Sway.is_bounded(self) -> Bool {
@@ -149,6 +162,7 @@ pub spec fn Sway.is_bounded(self) -> Bool {
 pub fn Filter.new(settings: Settings, interval: Interval) -> Filter {
   claim identical(result, plain.new_filter(settings, interval))
   claim result.is_sound(0)
+  claim result.streak?.max_repeats == settings.max_repeats
 
   years = in_years(interval)
   tilt_variance = square(settings.range)
@@ -163,6 +177,11 @@ pub fn Filter.new(settings: Settings, interval: Interval) -> Filter {
     last_heard: 0,
     rejected: 0,
     sway: if settings.sway_spread > 0.0 { Sway(settings, interval) } else { none },
+    streak: settings.max_repeats.map(limit => Streak {
+      reading: 0.0,
+      length: 0,
+      max_repeats: limit,
+    }),
     range: settings.range,
     noise_variance: square(settings.noise),
     tilt_wander_variance: square(settings.tilt_wander) * years,

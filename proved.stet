@@ -32,6 +32,7 @@ pub fn a_gap_carries_the_prediction(
       and after.last_heard == before.last_heard
       and after.rejected == before.rejected
       and after.status == before.status
+      and identical(after.streak, before.streak)
   )
 }
 
@@ -103,9 +104,38 @@ spec fn wall_after(sway: Sway, temperature: F64?, now: Size) -> F64? {
   }
 }
 
-// Whether a reading in step `now` is within range, and has any temperature that it needs.
+// Each reading within range adds to the streak or starts another, whatever else becomes of it.
+pub fn a_streak_counts_equal_readings(
+  tracker: Tracker,
+  readings: [F64?],
+  temperatures: [F64?],
+  sensor: Size,
+) -> ProofOnly<Bool> {
+  require readings.size == tracker.sensor_count(), sensor < readings.size
+  require temperatures.size == readings.size
+
+  claim succeeds and result
+
+  var next = tracker
+  next.step_with_temperatures(readings, temperatures)
+  spec f = tracker.filter(sensor)
+  proof_only(
+    if f.streak is some(before) and readings[sensor] is some(x) and x.abs() <= f.range {
+      next.filter(sensor).streak is some(after)
+        and identical(after.reading, x)
+        and after.length == (if x == before.reading { before.length + 1 } else { 1 })
+        and after.max_repeats == before.max_repeats
+    } else {
+      identical(next.filter(sensor).streak, f.streak)
+    }
+  )
+}
+
+// Whether a reading in step `now` is within range, isn't a repeat beyond the sensor's limit, and
+// has any temperature that it needs.
 spec fn is_real(reading: F64, temperature: F64?, f: Filter, now: Int) -> Bool {
   if not (reading.abs() <= f.range) { return false }
+  if f.streak is some(s) and reading == s.reading and s.length > s.max_repeats { return false }
   sway = f.sway else return true
   usable(temperature) is not none
     or (sway.last_measured > 0 and now - sway.last_measured <= sway.max_age)
@@ -155,6 +185,11 @@ pub fn a_near_reading_is_used(
   )
 }
 
+// The rules that compare a reading with a gap leave its streak to `a_streak_counts_equal_readings`.
+spec fn gap_beside(given: Filter, missed: Filter) -> Filter {
+  Filter { ..missed, streak: given.streak }
+}
+
 pub fn an_unreal_reading_is_a_counted_gap(
   tracker: Tracker,
   readings: [F64?],
@@ -172,7 +207,7 @@ pub fn an_unreal_reading_is_a_counted_gap(
   var given = tracker, missed = tracker
   given.step_with_temperatures(readings, temperatures)
   missed.step_with_temperatures(gaps, temperatures)
-  spec gap = missed.filter(sensor)
+  spec gap = gap_beside(given.filter(sensor), missed.filter(sensor))
   spec status = Status { ..gap.status, is_latest_rejected: true }
   proof an_unreal_reading_is_rejected(
     tracker.filter(sensor),
@@ -189,15 +224,12 @@ pub fn an_unreal_reading_is_a_counted_gap(
 proof fn an_unreal_reading_is_rejected(f: Filter, reading: F64?, temperature: F64?, now: Size) {
   require f.is_sound(now - 1), reading is some(x) and not is_real(x, temperature, f, now)
 
-  spec gap = plain.stepped(f, none, now, temperature)
+  spec given = plain.stepped(f, reading, now, temperature)
+  spec gap = gap_beside(given, plain.stepped(f, none, now, temperature))
   spec status = Status { ..gap.status, is_latest_rejected: true }
 
   claim gap.rejected == f.rejected
-  claim identical(plain.stepped(f, reading, now, temperature), Filter {
-    ..gap,
-    rejected: gap.rejected + 1,
-    status,
-  })
+  claim identical(given, Filter { ..gap, rejected: gap.rejected + 1, status })
 }
 
 pub fn a_far_reading_is_a_counted_gap_or_a_jump(
@@ -218,7 +250,7 @@ pub fn a_far_reading_is_a_counted_gap_or_a_jump(
   var given = tracker, missed = tracker
   given.step_with_temperatures(readings, temperatures)
   missed.step_with_temperatures(gaps, temperatures)
-  spec gap = missed.filter(sensor)
+  spec gap = gap_beside(given.filter(sensor), missed.filter(sensor))
   spec if_rejected = Filter {
     ..gap,
     rejected: gap.rejected + 1,
@@ -296,7 +328,7 @@ pub fn a_new_zero_restarts_only_the_tilt(
   given.step_with_temperatures(readings, temperatures)
   missed.step_with_temperatures(gaps, temperatures)
   spec after = given.filter(sensor)
-  spec gap = missed.filter(sensor)
+  spec gap = gap_beside(given.filter(sensor), missed.filter(sensor))
   spec was_marked = tracker.verdict(sensor) is :jumped
   proof_only(
     identical(after, restarted(gap, readings[sensor] else 0.0, given.steps, was_marked))
@@ -583,6 +615,65 @@ pub fn no_wall_is_steady_after_a_rejected_reading(
   proof an_outage_is_unheard(tracker.filter(sensor), gaps, tracker.steps)
   tracker.skip(gaps)
   tracker.verdict(sensor, limits) is not :steady
+}
+
+// Whatever a sensor with a limit has read before, it can't vouch for its wall once it has stuck.
+pub fn no_wall_is_steady_while_its_sensor_is_stuck(
+  tracker: Tracker,
+  batch: Batch,
+  stuck_at: F64,
+  limits: Alarm,
+  sensor: Size,
+) -> Bool {
+  require sensor < tracker.sensor_count(), batch.values.size % tracker.sensor_count() == 0
+
+  spec readings = plain.column(batch.values, batch.present, sensor, tracker.sensor_count())
+  spec degrees = plain.column(batch.temperatures, batch.measured, sensor, tracker.sensor_count())
+  proved require every reading in readings { reading is none or reading == stuck_at }
+  proved require tracker.filter(sensor).streak is some(streak)
+    and readings.count(reading => reading is not none) - 1 > streak.max_repeats
+
+  claim succeeds and result
+
+  proof a_stuck_reading_is_rejected(
+    tracker.filter(sensor),
+    readings,
+    degrees,
+    stuck_at,
+    tracker.steps,
+  )
+  var next = tracker
+  feed(edit next, batch)
+  next.verdict(sensor, limits) is not :steady
+}
+
+proof fn a_stuck_reading_is_rejected(
+  f: Filter,
+  readings: [F64?],
+  temperatures: [F64?],
+  stuck_at: F64,
+  steps: Size,
+) {
+  require f.is_sound(steps), temperatures.size == readings.size
+  require every reading in readings { reading is none or reading == stuck_at }
+
+  spec count = readings.count(reading => reading is not none)
+
+  claim if steps + readings.size <= Size.largest() and f.streak is some(before) {
+    spec after = plain.after_all(f, readings, temperatures, steps)
+    identical(after.range, f.range)
+      and after.streak is some(streak)
+      and streak.max_repeats == before.max_repeats
+      and (if count > 0 and stuck_at.abs() <= f.range {
+        streak.reading == stuck_at and streak.length >= count
+      })
+      and (if count - 1 > before.max_repeats { after.status.is_latest_rejected })
+  }
+
+  last = readings.size - 1
+  if last >= 0 {
+    a_stuck_reading_is_rejected(f, readings[..last], temperatures[..last], stuck_at, steps)
+  }
 }
 
 // So a jump in the middle of a batch, or before a later call, is never missed.

@@ -11,7 +11,7 @@
 import bytes { Bytes }
 import crc
 import ./bank { Bank, Lane, SwayBlock, lanes, uncorrected }
-import ./model { Age, Filter, Interval, Sway }
+import ./model { Age, Filter, Interval, Streak, Sway }
 import ./status { Status, StatusWord }
 
 part proofs/snapshot
@@ -310,6 +310,7 @@ fn is_plausible(f: Filter, steps: Size) -> Bool {
     and [f.tilt_wander_variance, f.rate_wander_variance].all(x => 0.0 <= x <= 1e40)
     and [f.last_heard, f.rejected].all(n => 0 <= n <= steps)
     and (if f.sway is some(sway) { is_plausible_sway(sway, steps) } else { true })
+    and (if f.streak is some(streak) { is_plausible_streak(streak, steps) } else { true })
 }
 
 fn is_plausible_sway(s: Sway, steps: Size) -> Bool {
@@ -320,4 +321,8 @@ fn is_plausible_sway(s: Sway, steps: Size) -> Bool {
     and [s.tilt_slope, s.rate_slope, s.wall_temperature].all(x => x.abs() <= model.max_sway_factor)
     and s.last_measured <= steps
     and 0.0 <= s.lag <= 1e25
+}
+
+fn is_plausible_streak(s: Streak, steps: Size) -> Bool {
+  s.reading.abs() <= model.max_state and 0 <= s.length <= steps
 }

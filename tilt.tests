@@ -2,7 +2,7 @@ import codec
 import random { Rng }
 import ./tests/plain
 import ./tests/samples {
-  any_junk, any_mixed_settings, any_readings, any_settings, any_temperatures,
+  any_junk, any_mixed_settings, any_readings, any_settings, any_temperatures, stick, with_any_limit,
 }
 
 fn Tracker.bits(self) -> List<List<u64>> { @bank.filters().map(plain.bits) }
@@ -34,40 +34,57 @@ type Call =
   | remount
   | restart
 
+// How many rows of readings it takes.
+fn Call.rows(self) -> Size {
+  match self {
+    :step | :step_with_temperatures => 1
+    :feed(rows) | :feed_with_temperatures(rows) => rows
+    else => 0
+  }
+}
+
 type Calls = List<Call> where it.size <= 20
+
+fn any_settings_with(edit rng: Rng, has_sway: Bool, has_limits: Bool) -> Settings {
+  settings = if has_sway { any_mixed_settings(edit rng) } else { any_settings(edit rng) }
+  if has_limits { with_any_limit(edit rng, settings) } else { settings }
+}
 
 test "any mix of calls agrees with plain filters run one by one" (
   calls: Calls,
   seed: u32,
   has_sway: Bool,
+  has_limits: Bool,
 ) {
   var rng = random.new(seed), tracker = Tracker(3, interval: 240h)
   var filters = List.filled(3, plain.new_filter(Settings {}, 240h)), now = 0
+  var latest = List<F64>()
   for call in calls {
     width = filters.size
+    latest.grow_to(width, 0.0)
+    var batch = any_readings(edit rng, call.rows() * width)
+    if has_limits { stick(edit rng, edit batch, edit latest) }
     var readings = List<F64?>(), temperatures = List<F64?>()
     match call {
       :add_sensors(count) => for _ in 0..count {
-        settings = if has_sway { any_mixed_settings(edit rng) } else { any_settings(edit rng) }
+        settings = any_settings_with(edit rng, has_sway, has_limits)
         expect tracker.add_sensor(settings) == filters.size
         filters.push(plain.new_filter(settings, 240h))
       }
       :step => {
-        readings = any_readings(edit rng, width).optionals()
+        readings = batch.optionals()
         tracker.step(readings)
       }
-      :feed(rows) => {
-        batch = any_readings(edit rng, rows * width)
+      :feed(_) => {
         readings = batch.optionals()
         tracker.feed(batch.values, batch.present)
       }
       :step_with_temperatures => {
-        readings = any_readings(edit rng, width).optionals()
+        readings = batch.optionals()
         temperatures = any_temperatures(edit rng, width).optionals()
         tracker.step_with_temperatures(readings, temperatures)
       }
       :feed_with_temperatures(rows) => {
-        batch = any_readings(edit rng, rows * width)
         degrees = any_temperatures(edit rng, rows * width)
         (readings, temperatures) = (batch.optionals(), degrees.optionals())
         tracker.feed_with_temperatures(batch.values, batch.present, degrees.values, degrees.present)

@@ -1,10 +1,10 @@
 // Compares the built package with the plain version on what the demo's data lacks: any width, mixed
-// and extreme settings, odd readings and temperatures, jumps, acknowledgments, remounts, added
-// sensors, skips and restores. test/full_size.sh builds and runs it.
+// and extreme settings, odd readings and temperatures, repeats, jumps, acknowledgments, remounts,
+// added sensors, skips and restores. test/full_size.sh builds and runs it.
 import random { Rng }
 import tilt { Alarm, Amount, Interval, Lag, PositiveAmount, Settings, Tracker }
 import ./plain
-import ./samples { Readings, any_junk, any_settings, any_temperatures }
+import ./samples { Readings, any_junk, any_settings, any_temperatures, stick, with_any_limit }
 
 // The wider ones are at the edges of the ring for single rows, and of the strips that cores share.
 const widths: List<Size> = List.filled_by(42, i => Size(i)) + [64, 65, 127, 128, 129, 136, 257, 515]
@@ -15,14 +15,18 @@ type Trial {
   tracker: Tracker,
   filters: List<plain.Filter> = [],
   steps: Size = 0,
-  share_corrected: F64,
+  kinds: Kinds,
+  latest: List<F64> = [],
   rng: Rng,
 }
+
+// How many of a trial's sensors are corrected, and how many may have a limit on repeats.
+type Kinds { share_corrected: F64, share_limited: F64 }
 
 type Mismatch { what: Text, sensor: Int, step: Size }
 
 fn main() -> u8 {
-  for seed in 0..40 * widths.size {
+  for seed in 0..80 * widths.size {
     run(seed) catch e {
       Log.line("with seed {seed}, sensor {e.sensor} has the wrong {e.what} at step {e.step}")
       return 1
@@ -39,13 +43,15 @@ fn run(seed: Size) {
   // Some trackers start with like sensors, which share their settings, and the rest are mixed.
   alike = if rng.chance(0.5) { width } else { 0 }
 
-  // Half of them never have a corrected sensor, and so keep to the loops without sways.
-  share_corrected = [0.0, 0.0, 0.0, 0.05, 0.5, 1.0][rng.below(6)]
-  settings = any_odd_settings(edit rng, share_corrected)
+  // Half of them never have a corrected sensor, and so keep to the loops without sways. The same
+  // goes for limits.
+  shares = [0.0, 0.0, 0.0, 0.05, 0.5, 1.0]
+  kinds = Kinds { share_corrected: shares[rng.below(6)], share_limited: shares[rng.below(6)] }
+  settings = any_odd_settings(edit rng, kinds)
   var trial = Trial {
     tracker: Tracker(alike, settings, interval),
     filters: List.filled(alike, plain.new_filter(settings, interval)),
-    share_corrected,
+    kinds,
     rng,
   }
 
@@ -112,9 +118,9 @@ fn Trial.make_any_call(edit self) {
 
 // Adds them in runs that have the same settings.
 fn Trial.add_sensors(edit self, count: Size) {
-  var settings = any_odd_settings(edit @rng, @share_corrected)
+  var settings = any_odd_settings(edit @rng, @kinds)
   for _ in 0..count {
-    if @rng.chance(0.2) { settings = any_odd_settings(edit @rng, @share_corrected) }
+    if @rng.chance(0.2) { settings = any_odd_settings(edit @rng, @kinds) }
     _ = @tracker.add_sensor(settings)
     @filters.push(plain.new_filter(settings, @tracker.interval))
   }
@@ -162,9 +168,10 @@ fn Trial.fail_at(self, what: Str, sensor: Int) -> never {
   fail Mismatch { what, sensor, step: @steps }
 }
 
-fn any_odd_settings(edit rng: Rng, share_corrected: F64) -> Settings {
-  settings = any_odd_uncorrected_settings(edit rng)
-  if not rng.chance(share_corrected) { return settings }
+fn any_odd_settings(edit rng: Rng, kinds: Kinds) -> Settings {
+  var settings = any_odd_uncorrected_settings(edit rng)
+  if rng.chance(kinds.share_limited) { settings = with_any_limit(edit rng, settings) }
+  if not rng.chance(kinds.share_corrected) { return settings }
 
   spreads: [Amount; 6] = [5e-324, 1e-150, 0.01, 0.1, 1.0, 1e12]
   lags: [Lag; 5] = [0s, 1us, 24h, 20_000h, (1 << 60) * 1us]
@@ -202,5 +209,7 @@ fn Trial.any_rows(edit self, rows: Size) -> Readings {
     }
   }
 
+  @latest.grow_to(@filters.size, 0.0)
+  if @rng.chance(@kinds.share_limited.sqrt()) { stick(edit @rng, edit batch, edit @latest) }
   batch
 }

@@ -3,7 +3,7 @@
 // Only claims and tests call it.
 import ../alarm { Alarm, Verdict }
 import ../estimate { Band, Estimate }
-import ../model { Interval, Settings, Sway }
+import ../model { Interval, Settings, Streak, Sway }
 import ../status { Status }
 
 // Only the records are shared.
@@ -24,6 +24,7 @@ pub fn new_filter(settings: Settings, interval: Interval) -> Filter {
     last_heard: 0,
     rejected: 0,
     sway: new_sway(settings, interval),
+    streak: new_streak(settings),
     range: settings.range,
     noise_variance: settings.noise * settings.noise,
     tilt_wander_variance: settings.tilt_wander * settings.tilt_wander * years,
@@ -47,6 +48,10 @@ fn new_sway(settings: Settings, interval: Interval) -> Sway? {
   }
 }
 
+fn new_streak(settings: Settings) -> Streak? {
+  Streak { reading: 0.0, length: 0, max_repeats: try settings.max_repeats }
+}
+
 // Takes step number `now`, in which the sensor may have given a reading, a temperature or both.
 pub fn step(edit filter: Filter, reading: F64?, now: Size, temperature: F64? = none) {
   predict(edit filter)
@@ -55,7 +60,10 @@ pub fn step(edit filter: Filter, reading: F64?, now: Size, temperature: F64? = n
   }
 
   value = reading else return
-  if not (-filter.range <= value <= filter.range) or lacks_temperature(filter, now) {
+  is_in_range = -filter.range <= value <= filter.range
+  if is_in_range and edit filter.streak is some(streak) { follow(edit streak, value) }
+
+  if not is_in_range or has_repeated_too_often(filter) or lacks_temperature(filter, now) {
     reject(edit filter)
   } else if filter.status.awaits_zero {
     restart(edit filter, value)
@@ -106,6 +114,18 @@ fn warm(edit sway: Sway, degrees: F64, now: Size) {
   }
 
   sway.last_measured = now
+}
+
+fn follow(edit streak: Streak, value: F64) {
+  if value != streak.reading { streak.length = 0 }
+  streak.reading = value
+  streak.length +%= 1  // This never wraps, as `is_sound` shows.
+}
+
+// A streak's first reading isn't a repeat.
+fn has_repeated_too_often(f: Filter) -> Bool {
+  streak = f.streak else return false
+  streak.length -% 1 > streak.max_repeats
 }
 
 fn lacks_temperature(f: Filter, now: Size) -> Bool {
@@ -333,7 +353,11 @@ pub fn bits(f: Filter) -> List<u64> {
   Status { is_latest_rejected, has_jumped, far_run, awaits_zero } = f.status
   flags = [is_latest_rejected, has_jumped, awaits_zero]
   counts = [f.last_heard, f.rejected, far_run] + flags.map(flag => Int(flag))
-  own = state.map(x => x.bits()) + tuning.map(x => x.bits()) + counts.map(n => u64(n))
+  var own = state.map(x => x.bits()) + tuning.map(x => x.bits()) + counts.map(n => u64(n))
+  if f.streak is some(streak) {
+    own.extend([streak.reading.bits(), u64(streak.length), u64(streak.max_repeats)])
+  }
+
   s = f.sway else return own
   numbers = [s.value, s.variance, s.tilt_slope, s.rate_slope, s.wall_temperature, s.lag]
   own + numbers.map(x => x.bits()) + [u64(s.last_measured), u64(s.max_age)]

@@ -1,6 +1,6 @@
 // Random sensors and readings, for the other tests.
 import random { Rng }
-import ../model { Lag, Settings }
+import ../model { Lag, RepeatLimit, Settings }
 
 // Rows of readings, one after another.
 pub data Readings { values: List<F64>, present: List<Bool> }
@@ -28,6 +28,20 @@ pub fn any_corrected_settings(edit rng: Rng) -> Settings {
 
 pub fn any_mixed_settings(edit rng: Rng) -> Settings {
   if rng.chance(0.5) { any_corrected_settings(edit rng) } else { any_settings(edit rng) }
+}
+
+pub fn with_any_limit(edit rng: Rng, settings: Settings) -> Settings {
+  limits: [RepeatLimit?; 6] = [none, 0, 1, 2, 5, Int.max_value()]
+  Settings { ..settings, max_repeats: limits[rng.below(6)] }
+}
+
+// Has sensors stick, by putting back much of what their `latest` values were.
+pub fn stick(edit rng: Rng, edit readings: Readings, edit latest: [F64]) {
+  share_stuck = rng.float()
+  for i in 0..readings.values.size {
+    if rng.chance(share_stuck) { readings.values[i] = latest[i % latest.size] }
+    if rng.chance(0.8) { latest[i % latest.size] = readings.values[i] }
+  }
 }
 
 // Some of these are in a sensor's range, or right on its edge.
