@@ -1,12 +1,14 @@
 // Holds many filters side by side, one in each lane, and steps them all together.
 import parallel
-import ./model { Filter, Sway, highest_temperature, lowest_temperature, reference_temperature }
+import ./model {
+  Filter, Streak, Sway, highest_temperature, lowest_temperature, reference_temperature,
+}
 import ./status {
   Status, StatusWord, awaiting_unit, far_unit, jumped_bit, max_far_run, rejected_bit,
 }
 import ./tests/plain
 
-part corrected, proofs/bank
+part corrected, streaks, proofs/bank
 
 // Eight F64s fill one AVX-512 vector, or two of AVX2's.
 pub const lanes = 8
@@ -33,7 +35,7 @@ type Flag = Int where 0 <= it <= 1
 
 const no_flags: [Flag; lanes] = [0; lanes]
 
-// The fields of eight Filters that change as they step, apart from their sways.
+// The fields of eight Filters that change as they step, apart from their sways and streaks.
 pub data Block {
   tilt: [F64; lanes],
   rate: [F64; lanes],
@@ -66,16 +68,19 @@ pub type Tuning {
 // in every lane, and serves the rest. That lets 500 like sensors fit in the processor's nearest
 // cache.
 //
-// There are no sways until there's a corrected sensor, and then each block has its own.
+// There are no sways until there's a corrected sensor, and then each block has its own. The same
+// goes for streaks, and a sensor with a limit on repeats.
 pub type Bank {
   pub readonly blocks: List<Block> = [],
   pub readonly tunings: List<Tuning> = [],
   pub readonly sways: List<SwayBlock> = [],
+  pub readonly streaks: List<StreakBlock> = [],
   pub readonly size: Size = 0,
 }
   where blocks.size == (size + lanes - 1) / lanes,
     min(blocks.size, 1) <= tunings.size <= blocks.size,
-    sways.size == 0 or sways.size == blocks.size
+    sways.size == 0 or sways.size == blocks.size,
+    streaks.size == 0 or streaks.size == blocks.size
   claim @tunings.size == @blocks.size or @tunings[@tunings.size - 1].is_uniform()
 
 pub spec fn Tuning.is_uniform(self) -> Bool {
@@ -93,7 +98,8 @@ pub fn Bank.filled(size: Size, filter: Filter) -> Bank {
 
   blocks = List.filled((size + lanes - 1) / lanes, Block.of(filter))
   sways = if filter.sway is some(sway) { List.filled(blocks.size, SwayBlock.of(sway)) } else { [] }
-  Bank { blocks, tunings: List.filled(min(size, 1), Tuning.of(filter)), sways, size }
+  streaks = if filter.streak is some(s) { List.filled(blocks.size, StreakBlock.of(s)) } else { [] }
+  Bank { blocks, tunings: List.filled(min(size, 1), Tuning.of(filter)), sways, streaks, size }
 }
 
 pub fn Bank.of(filters: [Filter]) -> Bank {
@@ -127,19 +133,31 @@ pub fn Bank.push(edit self, filter: Filter) {
     @sways[i].set(k, filter.sway)
   }
 
+  if filter.streak is not none or @streaks.size > 0 {
+    @streaks.grow_to(i + 1, StreakBlock {})
+    @streaks[i].set(k, filter.streak)
+  }
+
   @size += 1
 }
 
 pub fn Bank.get(self, i: Int) -> Filter {
   require 0 <= i < @size
 
-  Filter { ..@blocks[i / lanes].get(tuning_of(@tunings, i / lanes), i % lanes), sway: @sway(i) }
+  own = @blocks[i / lanes].get(tuning_of(@tunings, i / lanes), i % lanes)
+  Filter { ..own, sway: @sway(i), streak: @streak(i) }
 }
 
 pub inline fn Bank.sway(self, i: Int) -> Sway? {
   require 0 <= i < @size
 
   if @sways.is_empty() { none } else { @sways[i / lanes].get(i % lanes) }
+}
+
+inline fn Bank.streak(self, i: Int) -> Streak? {
+  require 0 <= i < @size
+
+  if @streaks.is_empty() { none } else { @streaks[i / lanes].get(i % lanes) }
 }
 
 pub inline fn Bank.status(self, i: Int) -> Status {
@@ -596,7 +614,7 @@ fn Block.of(filter: Filter) -> Block {
   }
 }
 
-// Returns a lane's filter, without any sway.
+// Returns a lane's filter, without any sway or streak.
 pub inline fn Block.get(self, tuning: Tuning, k: Lane) -> Filter {
   Filter {
     tilt: @tilt[k],

@@ -2,7 +2,7 @@ import random
 import ./model { Amount, Interval, PositiveAmount, Settings }
 import ./tests/plain
 import ./tests/samples {
-  Readings, any_mixed_settings, any_readings, any_settings, any_temperatures,
+  Readings, any_mixed_settings, any_readings, any_settings, any_temperatures, with_any_limit,
 }
 
 const no_temperatures = Readings { values: [], present: [] }
@@ -98,6 +98,19 @@ test "sensors keep their own sways, wherever the first corrected one comes" (see
   expect Bank.of(filters).sways.is_empty()
   for _ in 0..20 { filters.push(Filter(any_mixed_settings(edit rng), 1h)) }
   expect Bank.of(filters).filters() == filters
+}
+
+test "sensors keep their own streaks, wherever the first with a limit comes" (seed: u32) {
+  var rng = random.new(seed)
+  first = Filter(each(Settings {}, Settings { max_repeats: 3 }), 1h)
+  var bank = Bank.filled(rng.below(20), first), filters = List.filled(bank.size, first)
+  expect bank.streaks.is_empty() == (first.streak is none or bank.size == 0)
+  for _ in 0..20 {
+    filters.push(Filter(with_any_limit(edit rng, Settings {}), 1h))
+    bank.push(filters[bank.size])
+  }
+
+  expect bank.filters() == filters
 }
 
 test "an uncorrected sensor that joins corrected ones has no sway" {

@@ -5,30 +5,42 @@
 //   those have the same settings as the last of them.
 // - if any sensor is corrected, a column for each field of a Sway, with a word for each sensor. One
 //   that isn't corrected has a `max_age` of -1.
+// - if any sensor has a limit on repeats, the same for each field of a Streak. One that has no
+//   limit has a `max_repeats` of -1.
 //
 // A checksum goes at the end, since a flipped bit in a float would otherwise still read as a
 // number, and bend that sensor's estimates for years.
 import bytes { Bytes }
 import crc
-import ./bank { Bank, Lane, SwayBlock, lanes, uncorrected }
-import ./model { Age, Filter, Interval, Streak, Sway }
+import ./bank { Bank, Lane, StreakBlock, SwayBlock, lanes, uncorrected, unlimited }
+import ./model { Age, Filter, Interval, RepeatLimit, Streak, Sway }
 import ./status { Status, StatusWord }
 
 part proofs/snapshot
 
-// The second version had no columns for `status` and `jump_sigmas`. The third is still written for
-// a tracker with no corrected sensor.
-table Layout | tag: Str    | state_columns: Size | setting_columns: Size | sway_columns: Size {
-  second     | "tilt v2\n" | 8                   | 4                     | 0
-  third      | "tilt v3\n" | 9                   | 5                     | 0
-  fourth     | "tilt v4\n" | 9                   | 5                     | 8
+// How many columns each kind of save has. The second version had none for `status` and
+// `jump_sigmas`. A tracker is saved in the first of the others that has room for it.
+table Layout | tag: Str | state_columns: Size | setting_columns: Size | sway_columns: Size
+    | streak_columns: Size {
+  second | "tilt v2\n" | 8 | 4 | 0 | 0
+  third  | "tilt v3\n" | 9 | 5 | 0 | 0
+  fourth | "tilt v4\n" | 9 | 5 | 8 | 0
+  fifth  | "tilt v5\n" | 9 | 5 | 0 | 3
+  sixth  | "tilt v6\n" | 9 | 5 | 8 | 3
 }
 
 fn layout_for(filters: Bank) -> Layout {
-  if filters.sways.is_empty() { :third } else { :fourth }
+  match (filters.sways.is_empty(), filters.streaks.is_empty()) {
+    (true, true) => :third
+    (false, true) => :fourth
+    (true, false) => :fifth
+    (false, false) => :sixth
+  }
 }
 
 fn layout_of(body: [u8]) -> Layout? {
+  if body.starts_with(Layout.sixth.tag) { return :sixth }
+  if body.starts_with(Layout.fifth.tag) { return :fifth }
   if body.starts_with(Layout.fourth.tag) { return :fourth }
   if body.starts_with(Layout.third.tag) { return :third }
   if body.starts_with(Layout.second.tag) { :second } else { none }
@@ -63,7 +75,8 @@ pub fn encode(interval: Interval, steps: Size, filters: Bank) -> List<u8> {
   settings = min(filters.size, filters.tunings.size * lanes)
   layout = layout_for(filters)
   sways_start = header_size + 8 * (9 * filters.size + 5 * settings)
-  size = sways_start + 8 * layout.sway_columns * filters.size
+  streaks_start = sways_start + 8 * layout.sway_columns * filters.size
+  size = streaks_start + 8 * layout.streak_columns * filters.size
   var out = List.filled(size + 4, u8(0))
   out[..tag_size].copy_from(layout.tag)
   for i, n in [interval.micros(), steps, filters.size, settings] {
@@ -72,8 +85,12 @@ pub fn encode(interval: Interval, steps: Size, filters: Bank) -> List<u8> {
 
   prove has_header(out[..header_size], layout, interval, steps, filters.size, settings)
   write_columns(edit out[header_size..sways_start], filters, settings)
-  if layout is :fourth {
-    write_sways(edit out[sways_start..size], filters.sways, filters.size)
+  if layout.sway_columns > 0 {
+    write_sways(edit out[sways_start..streaks_start], filters.sways, filters.size)
+  }
+
+  if layout.streak_columns > 0 {
+    write_streaks(edit out[streaks_start..size], filters.streaks, filters.size)
   }
 
   out.store_le32(size, crc.crc32(0, out[..size]))
@@ -137,6 +154,17 @@ simd fn write_sways(edit out: [u8], sways: [SwayBlock], sensors: Size) {
   write_column(edit out.chunk(5, size), sways, (sway, k) => u64(sway.last_measured[k]))
   write_column(edit out.chunk(6, size), sways, (sway, k) => sway.lag[k].bits())
   write_column(edit out.chunk(7, size), sways, (sway, k) => u64.wrap(sway.max_age[k]))
+}
+
+simd fn write_streaks(edit out: [u8], streaks: [StreakBlock], sensors: Size) {
+  require out.size == 24 * sensors, sensors <= streaks.size * lanes
+
+  claim has_streaks(out, streaks, sensors)
+
+  size = 8 * sensors
+  write_column(edit out.chunk(0, size), streaks, (streak, k) => streak.reading[k].bits())
+  write_column(edit out.chunk(1, size), streaks, (streak, k) => u64.wrap(streak.length[k]))
+  write_column(edit out.chunk(2, size), streaks, (streak, k) => u64.wrap(streak.max_repeats[k]))
 }
 
 inline fn write_column<T: Plain>(edit out: [u8], groups: [T], word: fn(T, Lane) -> u64) {
@@ -203,16 +231,17 @@ fn read_columns(body: [u8], layout: Layout) -> Snapshot? {
   columns = body[header_size..]
   state_words = layout.state_columns * sensors
   filter_words = state_words + layout.setting_columns * settings
-  if columns.size % 8 != 0 or columns.size / 8 != filter_words + layout.sway_columns * sensors {
+  sways_end = filter_words + layout.sway_columns * sensors
+  if columns.size % 8 != 0 or columns.size / 8 != sways_end + layout.streak_columns * sensors {
     return none
   }
 
   (states, tunings) = (columns[..8 * state_words], columns[8 * state_words..8 * filter_words])
-  sways = columns[8 * filter_words..]
+  (sways, streaks) = (columns[8 * filter_words..8 * sways_end], columns[8 * sways_end..])
   var filters = List<Filter>()
   filters.reserve_exact(sensors)
   for i in 0..sensors {
-    filters.push(try read_sensor(layout, states, tunings, sways, i, sensors, settings))
+    filters.push(try read_sensor(layout, states, tunings, sways, streaks, i, sensors, settings))
   }
 
   Snapshot { interval, steps, filters }
@@ -223,18 +252,27 @@ fn read_sensor(
   states: [u8],
   tunings: [u8],
   sways: [u8],
+  streaks: [u8],
   i: Int,
   sensors: Size,
   settings: Size,
 ) -> Filter? {
   require sways.size == 8 * layout.sway_columns * sensors, 0 <= i < sensors
+  require streaks.size == 8 * layout.streak_columns * sensors
 
-  filter = try read_filter(layout, states, tunings, i, sensors, settings)
-  if layout is not :fourth or not is_corrected(sways, i, sensors) { return filter }
-  Filter { ..filter, sway: some(try read_sway(sways, i, sensors)) }
+  var filter = try read_filter(layout, states, tunings, i, sensors, settings)
+  if layout.sway_columns > 0 and is_corrected(sways, i, sensors) {
+    filter.sway = some(try read_sway(sways, i, sensors))
+  }
+
+  if layout.streak_columns > 0 and has_limit(streaks, i, sensors) {
+    filter.streak = some(try read_streak(streaks, i, sensors))
+  }
+
+  filter
 }
 
-// Returns a filter without any sway.
+// Returns a filter without any sway or streak.
 fn read_filter(
   layout: Layout,
   states: [u8],
@@ -288,6 +326,22 @@ fn read_sway(sways: [u8], i: Int, sensors: Size) -> Sway? {
     last_measured: try Size.of(Int.wrap(word_at(sways, 5, sensors, i))),
     lag: F64.from_bits(word_at(sways, 6, sensors, i)),
     max_age: try Age.of(Int.wrap(word_at(sways, 7, sensors, i))),
+  }
+}
+
+fn has_limit(streaks: [u8], i: Int, sensors: Size) -> Bool {
+  require streaks.size == 24 * sensors, 0 <= i < sensors
+
+  Int.wrap(word_at(streaks, 2, sensors, i)) != unlimited
+}
+
+fn read_streak(streaks: [u8], i: Int, sensors: Size) -> Streak? {
+  require streaks.size == 24 * sensors, 0 <= i < sensors
+
+  Streak {
+    reading: F64.from_bits(word_at(streaks, 0, sensors, i)),
+    length: Int.wrap(word_at(streaks, 1, sensors, i)),
+    max_repeats: try RepeatLimit.of(Int.wrap(word_at(streaks, 2, sensors, i))),
   }
 }
 

@@ -1,6 +1,6 @@
 import random
 import ./model { Settings }
-import ./tests/samples { any_mixed_settings, any_readings, any_settings }
+import ./tests/samples { any_mixed_settings, any_readings, any_settings, with_any_limit }
 
 fn with_filter(filter: Filter) -> List<u8> { encode(1h, 5, Bank.of([filter])) }
 
@@ -32,6 +32,8 @@ test "what was encoded is decoded, however the settings are shared" (seed: u32) 
 }
 
 const corrected = Settings { sway_spread: 0.1 }
+const limited = Settings { max_repeats: 24 }
+const both = Settings { ..corrected, max_repeats: 24 }
 
 test "every field of a sway is decoded, among sensors that have none" (seed: u32) {
   var rng = random.new(seed)
@@ -45,10 +47,27 @@ test "every field of a sway is decoded, among sensors that have none" (seed: u32
   expect decode(encode(2h, 3, Bank.of(filters))) == Snapshot { interval: 2h, steps: 3, filters }
 }
 
+test "every field of a streak is decoded, among sensors that have none" (seed: u32) {
+  var rng = random.new(seed), filters = List<Filter>()
+  has_sway = each(false, true)
+  for _ in 0..rng.below(30) {
+    settings = if has_sway { any_mixed_settings(edit rng) } else { any_settings(edit rng) }
+    var filter = Filter(with_any_limit(edit rng, settings), 2h)
+    if edit filter.streak is some(s) { (s.reading, s.length) = (rng.normal(), rng.below(4)) }
+    filters.push(filter)
+  }
+
+  expect decode(encode(2h, 3, Bank.of(filters))) == Snapshot { interval: 2h, steps: 3, filters }
+}
+
 test "a flipped bit or a missing end is noticed anywhere" {
   filter = Filter(Settings {}, 1h)
-  saved =
-    each(with_filter(filter), with_filter_as_before(filter), with_filter(Filter(corrected, 1h)))
+  saved = each(
+    with_filter(filter),
+    with_filter_as_before(filter),
+    with_filter(Filter(corrected, 1h)),
+    with_filter(Filter(both, 1h)),
+  )
   expect decode(saved) succeeds
   for at in 0..saved.size {
     expect decode(saved[..at]) fails :damaged
@@ -65,7 +84,8 @@ test "a good checksum on something else is refused" {
 }
 
 test "a good checksum on the wrong size, or on an impossible header, is refused" {
-  saved = encode(1h, 5, Bank.of(List.filled(9, Filter(each(Settings {}, corrected), 1h))))
+  saved =
+    encode(1h, 5, Bank.of(List.filled(9, Filter(each(Settings {}, corrected, limited, both), 1h))))
   body = saved[..saved.size - 4]
   for size in 0..body.size {
     expect decode(with_checksum(body[..size])) fails :not_a_tracker
@@ -145,5 +165,15 @@ test "a negative step or age in a sway is refused" {
   saved = with_filter(Filter(corrected, 1h))
   var body = copy saved[..saved.size - 4]
   body.store_le64(header_size + 8 * (14 + each(5, 7)), u64.wrap(-2))
+  expect decode(with_checksum(body)) fails :not_a_tracker
+}
+
+test "a streak that no tracker could hold is refused" {
+  saved = with_filter(Filter(limited, 1h))
+  var body = copy saved[..saved.size - 4]
+
+  // The columns are the reading, the length and the limit.
+  (column, word) = each((0, F64.nan().bits()), (1, 6), (1, u64.wrap(-1)), (2, u64.wrap(-2)))
+  body.store_le64(header_size + 8 * (14 + column), word)
   expect decode(with_checksum(body)) fails :not_a_tracker
 }

@@ -30,7 +30,7 @@ spec fn has_columns(columns: [u8], filters: Bank, settings: Size) -> Bool {
     and every i in 0..filters.size {
       identical(
         read_filter(:third, columns[..size], columns[size..], i, filters.size, settings),
-        some(Filter { ..filters.get(i), sway: none }),
+        some(Filter { ..filters.get(i), sway: none, streak: none }),
       )
     }
 }
@@ -46,10 +46,22 @@ spec fn has_sways(columns: [u8], sways: [SwayBlock], sensors: Size) -> Bool {
     }
 }
 
+spec fn has_streaks(columns: [u8], streaks: [StreakBlock], sensors: Size) -> Bool {
+  columns.size == 24 * sensors
+    and columns.size <= Size.max_items()
+    and sensors <= streaks.size * lanes
+    and every i in 0..sensors {
+      spec streak = streaks[i / lanes].get(i % lanes)
+      has_limit(columns, i, sensors) == (streak is not none)
+        and (streak is none or identical(read_streak(columns, i, sensors), streak))
+    }
+}
+
 spec fn is_saved_in(body: [u8], interval: Interval, steps: Size, filters: Bank) -> Bool {
   settings = min(filters.size, filters.tunings.size * lanes)
   sways_start = header_size + 72 * filters.size + 40 * settings
-  body.size == sways_start + 8 * layout_for(filters).sway_columns * filters.size
+  streaks_start = sways_start + (if filters.sways.is_empty() { 0 } else { 64 * filters.size })
+  body.size == streaks_start + (if filters.streaks.is_empty() { 0 } else { 24 * filters.size })
     and has_header(
       body[..header_size],
       layout_for(filters),
@@ -59,7 +71,10 @@ spec fn is_saved_in(body: [u8], interval: Interval, steps: Size, filters: Bank) 
       settings,
     )
     and has_columns(body[header_size..sways_start], filters, settings)
-    and (filters.sways.is_empty() or has_sways(body[sways_start..], filters.sways, filters.size))
+    and (filters.sways.is_empty()
+      or has_sways(body[sways_start..streaks_start], filters.sways, filters.size))
+    and (filters.streaks.is_empty()
+      or has_streaks(body[streaks_start..], filters.streaks, filters.size))
 }
 
 spec fn Snapshot.is_of(self, interval: Interval, steps: Size, filters: Bank) -> Bool {
@@ -82,17 +97,19 @@ proof fn columns_read_back(body: [u8], interval: Interval, steps: Size, filters:
   spec sways_start = 72 * sensors + 40 * settings
   spec states = columns[..72 * sensors]
   spec tunings = columns[72 * sensors..sways_start]
-  spec sways = columns[sways_start..]
+  spec streaks_start = sways_start + (if filters.sways.is_empty() { 0 } else { 64 * sensors })
+  spec sways = columns[sways_start..streaks_start]
+  spec streaks = columns[streaks_start..]
   prove every i in 0..sensors {
     identical(
       read_filter(layout_for(filters), states, tunings, i, sensors, settings),
-      some(Filter { ..filters.get(i), sway: none }),
+      some(Filter { ..filters.get(i), sway: none, streak: none }),
     )
   }
 
   prove every i in 0..sensors {
     identical(
-      read_sensor(layout_for(filters), states, tunings, sways, i, sensors, settings),
+      read_sensor(layout_for(filters), states, tunings, sways, streaks, i, sensors, settings),
       some(filters.get(i)),
     )
   }
