@@ -13,21 +13,25 @@
 7. A wall is never called steady while it has a jump that nobody has acknowledged, or while its latest present reading was rejected.
 8. A rejected reading leaves that step's tilt, rate and bands exactly as a gap would.
 9. Rejections, jumps and new zeros are exactly the plain version's, whatever the other sensors read, however the rows are batched, and across a save and restore at any point.
-10. An uncorrected sensor that's never remounted has the estimates and verdicts, to the last bit, of versions without sway, whatever temperatures it's given.
+10. An uncorrected sensor that has no limit on repeats and is never remounted has the estimates and verdicts, to the last bit, of versions without sway, whatever temperatures it's given.
 11. A corrected sensor never uses a reading without a usable temperature that's at most its lag old, and the junk in an unusable temperature has no effect.
 12. Rules 1 to 9 also hold for corrected sensors, their temperatures and their sway.
 13. Whatever a new zero reads, it leaves the rate, the sway and their bands exactly as a gap would.
-14. A sensor that's never remounted has the estimates and verdicts, to the last bit, of versions without remounts, and every older save still opens.
+14. A sensor that has no limit on repeats and is never remounted has the estimates and verdicts, to the last bit, of versions without remounts, and every older save still opens.
+15. A program that imports the package can be proved and released. An importer has to prove every `proved require` that it reaches, so only proved.stet has any.
+16. A repeat beyond its sensor's limit is rejected just as a reading out of range is, so rules 1 to 9 hold for it too.
+17. A sensor that has no limit on repeats has the estimates and verdicts, to the last bit, of versions without limits.
 
 ## Other rules
 - A year is 365.25 days.
 - A reading exactly at the edge of its sensor's range is used.
-- An uncorrected sensor that never has a far reading or a remount has the same estimates, to the last bit, as in versions without `jump_sigmas`.
+- An uncorrected sensor that never has a far reading, a remount or a rejected repeat has the same estimates, to the last bit, as in versions without `jump_sigmas`.
 - A sensor's settings and the tracker's interval are fixed once they're given, and are saved with the state. An Alarm isn't saved.
-- A tracker with a corrected sensor is saved in a fourth format, which earlier versions refuse as `not_a_tracker`. Any other is saved in the third.
-- A waiting remount is saved in either of those formats, and versions without remounts refuse that save as `not_a_tracker`. With none waiting, they can read it.
+- A tracker is saved in the third format, or in the fourth if it has a corrected sensor. If any sensor has a limit on repeats, those become the fifth and the sixth. Earlier versions refuse a format that they don't know as `not_a_tracker`.
+- A waiting remount is saved in any of those formats, and versions without remounts refuse that save as `not_a_tracker`. With none waiting, they can read it.
 - A remount changes no verdict until its new zero is in. The new zero is a used reading, so it ends the sensor's silence.
 - Saves in the first three formats are restored with their sensors uncorrected. Those in the first two also get the default `jump_sigmas`, no run, no mark and no latest reading rejected.
+- Repeats are found in the readings as they're given, before any correction for sway, and 0.0 equals -0.0.
 - A sensor is corrected however little its `sway_spread` is above 0, even if the square of that rounds to 0.
 - A temperature's age is a whole number of intervals. So if the lag is less than the interval, a reading needs a temperature in its own step.
 - A corrected sensor's tilt band can narrow in a gap, since the tilt's error and the rate's can offset each other through the sway.

@@ -47,6 +47,7 @@ Each row is one interval after the last, so give a step to every interval, even 
 | `jump_sigmas` | 10 | How many standard deviations from the prediction a reading can be before it's *far* |
 | `sway_spread` | 0 | The standard deviation of the wall's tilt per °C, before any reading. Above 0, the sensor is *corrected* for temperature |
 | `lag` | 24h | How slowly a corrected sensor's masonry follows its thermometer |
+| `max_repeats` | none | How many times in a row a sensor may repeat a reading, before it's taken to be stuck. With none, there's no limit |
 
 A band reaches four standard deviations each way, or as many as you pass to `low` and `high`. It's only as honest as the settings. The filter averages out a daily swing of up to a few times `noise`, but takes a seasonal one for drift, unless you correct the sensor for temperature, as below.
 
@@ -103,9 +104,9 @@ The limits are:
 - After a long gap in the temperatures, the wall temperature is mostly the next one, and can be some degrees out for a few lags. The same goes for the start. Readings are still used then, which can flag a young sensor's still wall: with a sway of 0.1, that happened in 10 trials of 60, for about a week on average. So hold back a sensor's readings for one lag, at the start and after such a gap, by giving its temperatures with the readings missing. That flagged none in those trials, though it's no guarantee, since a third or so of the wall's error is left after one lag.
 
 ## Wild readings and jumps
-A reading within range is *far* if it's more than `jump_sigmas` standard deviations from that step's predicted reading, sway included, counting both the prediction's whole variance and the noise's. A sensor's first usable reading is never far, nor is its first after a remount.
+A reading that passes the other rules is *far* if it's more than `jump_sigmas` standard deviations from that step's predicted reading, sway included, counting both the prediction's whole variance and the noise's. A sensor's first usable reading is never far, nor is its first after a remount.
 
-- The first and second far readings in a run are rejected. Any reading that's used ends the run. Gaps, NaNs, and readings that are out of range or lack a temperature neither end it nor add to it.
+- The first and second far readings in a run are rejected. Any reading that's used ends the run. Gaps, NaNs, and readings that are out of range, repeat too often or lack a temperature neither end it nor add to it.
 - The third is a *jump*, whichever sides the three fell on. The tilt becomes that reading, with `noise` as its sigma, and the rate goes on as in a gap. For a corrected sensor it's the reading less the sway's part, with that part's doubt too, and the sway stays as it was.
 - The verdict is then `jumped` until you call `acknowledge(sensor)`, which changes nothing else. The run, the mark and whether the latest reading was rejected are all saved.
 
@@ -114,6 +115,18 @@ Readings can't always tell junk from a move, so these rules have limits:
 - Three junk readings in a run look like a jump. So do the good readings that follow a junk first one.
 - A wall beyond its sensor's range looks like a broken sensor: it's `unsure`, and then `silent`.
 - A wall that keeps jumping has its rate understated, since a jump adds nothing to the rate.
+
+## Stuck sensors
+A sensor that sticks at its last reading looks like a wall that has stopped moving. **With no limit on repeats, a stuck sensor can be `steady`,** and one on a wall that leans by 0.2 a year is so after ten months. A coarse sensor on a still wall repeats too, so there's no limit unless you give one, as in `Settings { max_repeats: 24 }`. Choose more than a working sensor of that kind ever gives.
+
+- A *repeat* is a reading within range that equals the sensor's previous one within range, whether or not that was used.
+- A different reading within range ends the *streak*. Gaps, NaNs, readings out of range and remounts neither end it nor add to it.
+- Each repeat in a streak beyond the limit is rejected, just as a reading out of range is. So the wall isn't `steady` from then on, and in time it's `silent`, unless it's still `drifting` or `jumped`. The limit and the streak are saved.
+
+The limits are:
+- A stuck sensor that flickers, even in its last digit, isn't caught.
+- The repeats up to the limit are believed.
+- A real move isn't a jump until it has three far readings that aren't rejected as repeats. So with a limit of 0 or 1, a coarse sensor can show one as `unsure`, and then `silent`.
 
 ## Remounting a sensor
 A sensor that's refitted never goes back with quite the same zero, and the shift can pass for drift, or hide it, for months. So call `remount(sensor)` between the old mounting's last reading and the new one's first.
@@ -135,7 +148,7 @@ fn main() {
 ```
 
 - The call takes no step, and changes no estimate or verdict. It does nothing for a sensor that has no estimate, or whose remount is already waiting.
-- The sensor's next reading that's within range, and has any temperature that it needs, is its *new zero*. Until then, gaps and rejected readings act as usual, and the remount waits, even across a save and restore.
+- The sensor's next reading that's within range, isn't a repeat beyond its limit, and has any temperature that it needs, is its *new zero*. Until then, gaps and rejected readings act as usual, and the remount waits, even across a save and restore.
 - The new zero restarts the tilt as a jump does, and ends any run of far readings. The rate, the sway and their bands go on as in a gap. Later readings are judged as usual.
 - It raises no alarm, so the verdict is then whatever the rate's band gives. But an earlier jump that nobody has acknowledged may have been a real move, so that's still `jumped` until you call `acknowledge(sensor)`.
 

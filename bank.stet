@@ -197,6 +197,7 @@ inline fn tuning_of(tunings: [Tuning], block: Size) -> read Tuning {
 // for each too, or else no temperatures.
 pub fn Bank.step(edit self, readings: [F64?], now: Size, temperatures: [F64?] = []) {
   require readings.size == @size, temperatures.size == 0 or temperatures.size == @size
+  require now > 0
 
   claim @size == old @size
   claim every i in 0..@size {
@@ -204,11 +205,20 @@ pub fn Bank.step(edit self, readings: [F64?], now: Size, temperatures: [F64?] = 
   }
 
   if @size == 0 { return }
-  if @sways.is_empty() {
+  if not @streaks.is_empty() {
+    // Only batches are screened for repeats.
+    (values, present) = unpacked(readings)
+    (degrees, measured) = unpacked(temperatures)
+    @feed(values, present, now - 1, degrees, measured)
+  } else if @sways.is_empty() {
     step_blocks(edit @blocks[..], @tunings, readings, now)
   } else {
     step_with_sways(edit @blocks[..], edit @sways[..], @tunings, readings, temperatures, now)
   }
+}
+
+fn unpacked(items: [F64?]) -> (List<F64>, List<Bool>) {
+  (items.map(item => item else 0.0), items.map(item => item is not none))
 }
 
 // Vectors can't load optionals, so each block's readings are first copied out one by one. Doing
@@ -287,6 +297,22 @@ type Batch {
 
 inline fn Batch.rows(self) -> Size { @values.size / @width }
 
+// Returns one row, as a batch of its own.
+inline fn Batch.row(self, row: Size) -> Batch {
+  require row < @rows()
+
+  (start, end) = (row * @width, (row + 1) * @width)
+  (from, to) = if @temperatures.is_empty() { (0, 0) } else { (start, end) }
+  Batch {
+    values: @values[start..end],
+    present: @present[start..end],
+    temperatures: @temperatures[from..to],
+    measured: @measured[from..to],
+    width: @width,
+    steps: @steps + row,
+  }
+}
+
 // Takes a step for each row of `values`, after the `steps` that have been taken already. There's a
 // temperature and its flag for each value, or else no temperatures.
 pub fn Bank.feed(
@@ -316,26 +342,47 @@ pub fn Bank.feed(
 
   if @size == 0 { return }
   batch = Batch { values, present, temperatures, measured, width: @size, steps }
+  if @streaks.is_empty() { @feed_filters(batch) } else { @feed_screened(batch) }
+}
+
+// Takes the batch's steps, with no regard to streaks.
+fn Bank.feed_filters(edit self, batch: Batch) {
+  require batch.width == @size
+
+  claim @size == old @size and identical(@streaks, old @streaks)
+  claim every i in 0..@size {
+    identical(
+      without_streak(@get(i)),
+      batch.after_rows(without_streak((old self).get(i)), i, batch.rows()),
+    )
+  }
+
   prove every i in 0..@size {
     if @sways.is_empty() {
       identical(
-        plain.after_all(@get(i), batch.column(i), batch.temperature_column(i), steps),
-        plain.after_all(@get(i), batch.column(i), plain.outage(batch.rows()), steps),
+        batch.after_rows(without_streak(@get(i)), i, batch.rows()),
+        plain.after_all(
+          without_streak(@get(i)),
+          batch.column(i),
+          plain.outage(batch.rows()),
+          batch.steps,
+        ),
       )
     }
   } by {
     if @sways.is_empty() {
       plain.temperatures_are_ignored(
-        @get(i),
+        without_streak(@get(i)),
         batch.column(i),
         batch.temperature_column(i),
         plain.outage(batch.rows()),
-        steps,
+        batch.steps,
       )
     }
   }
 
-  is_small = @blocks.size <= strip_size or values.size < min_for_threads or values.size == @size
+  count = batch.values.size
+  is_small = @blocks.size <= strip_size or count < min_for_threads or count == @size
   match (@sways.is_empty(), is_small) {
     (true, true) => feed_blocks(edit @blocks[..], 0, @tunings, batch)
     (true, false) => feed_strips(edit @blocks[..], @tunings, batch)

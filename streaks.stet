@@ -39,3 +39,91 @@ fn StreakBlock.set(edit self, k: Lane, streak: Streak?) {
   @length[k] = from.length[k]
   @max_repeats[k] = from.max_repeats[k]
 }
+
+// Takes a step for each row, with a NaN in place of each repeat that's beyond its limit. The other
+// loops reject that as they do a reading out of range, so they needn't know about streaks.
+fn Bank.feed_screened(edit self, batch: Batch) {
+  require batch.width == @size, @streaks.size > 0
+
+  claim @size == old @size
+  claim every i in 0..@size {
+    identical(@get(i), batch.after_rows((old self).get(i), i, batch.rows()))
+  }
+
+  var screened = List.filled(@streaks.size * lanes, 0.0)
+  for row in 0..batch.rows() {
+    invariant @size == old @size and @streaks.size > 0
+    invariant every i in 0..@size {
+      identical(@get(i), batch.after_rows((old self).get(i), i, row))
+    }
+
+    @feed_screened_row(batch.row(row), edit screened[..])
+  }
+}
+
+inline fn Bank.feed_screened_row(edit self, row: Batch, edit screened: [F64]) {
+  require row.width == @size, row.values.size == @size, screened.size == @streaks.size * lanes
+  require @streaks.size > 0
+
+  claim @size == old @size and @streaks.size == old @streaks.size
+  claim every i in 0..@size {
+    identical(
+      @get(i),
+      plain.stepped(
+        (old self).get(i),
+        flagged_item(row.values, row.present, i),
+        row.steps + 1,
+        flagged_item(row.temperatures, row.measured, i),
+      ),
+    )
+  }
+
+  screen(edit @streaks[..], @tunings, row.values, row.present, edit screened)
+  @feed_filters(Batch { ..row, values: screened[..@size] })
+}
+
+// Has the streaks follow one row, and copies it to `screened` with those NaNs.
+simd fn screen(
+  edit streaks: [StreakBlock],
+  tunings: [Tuning],
+  values: [F64],
+  present: [Bool],
+  edit screened: [F64],
+) {
+  require values.size == present.size, screened.size == streaks.size * lanes, tunings.size > 0
+
+  claim every i in 0..screened.size {
+    is_screened(
+      (old streaks)[i / lanes].get(i % lanes),
+      tuning_of(tunings, i / lanes).range[i % lanes],
+      flagged_item(values, present, i),
+      (streaks[i / lanes].get(i % lanes), screened[i]),
+    )
+  }
+
+  for b in 0..streaks.size {
+    at = b * lanes
+    kept = streaks[b].screen(tuning_of(tunings, b), Row.of_flagged(values, present, at))
+    for k in 0..lanes { screened[at + k] = kept[k] }
+  }
+}
+
+inline fn StreakBlock.screen(edit self, tuning: Tuning, row: Row) -> [F64; lanes] {
+  claim every k in 0..lanes {
+    is_screened((old self).get(k), tuning.range[k], row.get(k), (@get(k), result[k]))
+  }
+
+  var kept = [0.0; lanes]
+  for k in 0..lanes {
+    value = row.values[k]
+    counts = (row.flags[k] != 0) & (value.abs() <= tuning.range[k]) & @has_limit(k)
+    repeats = if value == @reading[k] { @length[k] } else { 0 }
+    kept[k] = if counts & (repeats > @max_repeats[k]) { F64.nan() } else { value }
+    @reading[k] = if counts { value } else { @reading[k] }
+
+    // This never wraps, since it's at most the number of steps.
+    @length[k] = if counts { repeats +% 1 } else { @length[k] }
+  }
+
+  kept
+}

@@ -358,8 +358,9 @@ pub fn Tracker.remount(edit self, sensor: Int) {
   @readout.set_status(sensor, @bank.status(sensor))
 }
 
-// Counts a sensor's readings that were marked present, but were outside its range, not numbers, far
-// from the prediction and not a jump, or lacked a fresh temperature. Each acted as a gap.
+// Counts a sensor's readings that were marked present, but were outside its range, not numbers,
+// repeats beyond its limit, far from the prediction and not a jump, or lacked a fresh temperature.
+// Each acted as a gap.
 pub fn Tracker.rejected_count(self, sensor: Int) -> Int {
   require 0 <= sensor < @sensor_count()
 

@@ -422,6 +422,20 @@ test "a waiting remount changes just its sensor's status in a save" {
   expect tracker.save()[..expected.size] == expected
 }
 
+test "a save with a limit on repeats has another tag, and three more columns at its end" {
+  (sway_spread, tag) = each((Amount(0.0), "tilt v5\n"), (Amount(0.1), "tilt v6\n"))
+  var with_limit = Tracker(1, Settings { sway_spread, max_repeats: 7 })
+  var without = Tracker(1, Settings { sway_spread })
+  _ = (with_limit.add_sensor(), without.add_sensor())
+  with_limit.feed([4.0; 4], [true; 4])
+  without.feed([4.0; 4], [true; 4])
+
+  (saved, usual) = (with_limit.save(), without.save())
+  var expected = concat([tag, usual[8..usual.size - 4]])
+  for word in [F64(4).bits(), 0, 2, 0, 7, ~u64(0)] { expected.put_le64(word) }
+  expect saved[..saved.size - 4] == expected
+}
+
 test "a tracker that the second version saved is restored" {
   saved = codec.from_base64(concat([
     "dGlsdCB2MgoA2HUHBQAAAAMAAAAAAAAAAgAAAAAAAAACAAAAAAAAAF5H2pIGABFAx1vkkyn89798WWNU",

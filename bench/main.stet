@@ -4,6 +4,7 @@ import tilt { Alarm, Settings, Tracker, Verdict }
 import ../demo/building { Batch, Building, sensor_count, total_hours }
 
 const repeats = 10
+const limited = Settings { max_repeats: 24 }
 
 // Adds up all that was read, so that no work can be dropped, and two builds can be compared.
 data Totals { numbers: F64 = 0.0, silence: Int = 0, verdicts: Int = 0, saved_bytes: Int = 0 }
@@ -28,8 +29,8 @@ fn Totals.read_with(edit self, tracker: Tracker, verdict: fn(Int) -> Verdict) {
   @verdicts += verdicts
 }
 
-fn one_batch(batch: Batch, width: Size) -> Totals {
-  var tracker = Tracker(width), totals = Totals {}
+fn one_batch(batch: Batch, width: Size, settings: Settings = Settings {}) -> Totals {
+  var tracker = Tracker(width, settings), totals = Totals {}
   tracker.feed(batch.values, batch.present)
   totals.read(tracker)
   totals
@@ -48,8 +49,13 @@ fn by_day(batch: Batch, take tracker: Tracker) -> Totals {
   totals
 }
 
-fn by_row(readings: [F64?], width: Size, own_alarm: Alarm? = none) -> Totals {
-  var tracker = Tracker(width), totals = Totals {}
+fn by_row(
+  readings: [F64?],
+  width: Size,
+  own_alarm: Alarm? = none,
+  settings: Settings = Settings {},
+) -> Totals {
+  var tracker = Tracker(width, settings), totals = Totals {}
   for start in 0..readings.size by width {
     tracker.step(readings[start..start + width])
     if own_alarm is some(alarm) {
@@ -123,6 +129,9 @@ fn run(way: Str, batch: Batch, readings: [F64?], temperatures: [F64?]) -> Totals
     "batch-corrected" => corrected_batches(batch, total_hours)
     "days-corrected" => corrected_batches(batch, 24)
     "rows-corrected" => corrected_rows(readings, temperatures)
+    "batch-limited" => one_batch(batch, sensor_count, limited)
+    "days-limited" => by_day(batch, Tracker(sensor_count, limited))
+    "rows-limited" => by_row(readings, sensor_count, settings: limited)
     // The rest are there to show that other uses haven't paid for the first three. Those with
     // another width mix several walls in each sensor, so many of their readings are far.
     "rows-own-alarm" => by_row(readings, sensor_count, Alarm { max_rate: 0.2 })

@@ -213,3 +213,16 @@ spec fn have_fed(
     }
   }
 }
+
+spec fn without_streak(filter: Filter) -> Filter { Filter { ..filter, streak: none } }
+
+// `after` is the streak that a reading leaves, and the value that the filter gets in its place.
+spec fn is_screened(before: Streak?, range: F64, reading: F64?, after: (Streak?, F64)) -> Bool {
+  if before is some(streak) and reading is some(x) and x.abs() <= range {
+    repeats = if x == streak.reading { streak.length } else { 0 }
+    identical(after.0, some(Streak { ..streak, reading: x, length: repeats +% 1 }))
+      and (if repeats > streak.max_repeats { after.1.is_nan() } else { identical(after.1, x) })
+  } else {
+    identical(after.0, before) and (if reading is some(x) { identical(after.1, x) })
+  }
+}
