@@ -358,6 +358,13 @@ pub fn Tracker.remount(edit self, sensor: Int) {
   @readout.set_status(sensor, @bank.status(sensor))
 }
 
+// Until it's written, this is all that a caller could do for a sensor that was replaced.
+pub fn Tracker.replace(edit self, sensor: Int, _settings: Settings) {
+  require 0 <= sensor < @sensor_count()
+
+  @remount(sensor)
+}
+
 // Counts a sensor's readings that were marked present, but were outside its range, not numbers,
 // repeats beyond its limit, far from the prediction and not a jump, or lacked a fresh temperature.
 // Each acted as a gap.
