@@ -5,7 +5,7 @@
 import ./model { Filter, Sway }
 import ./status { Status }
 import ./tests/plain
-import ./tilt { Alarm, Tracker }
+import ./tilt { Alarm, Settings, Tracker }
 
 pub fn a_gap_carries_the_prediction(
   tracker: Tracker,
@@ -453,6 +453,68 @@ pub fn other_sensors_have_no_effect(
   feed(edit a, a_batch)
   feed(edit b, b_batch)
   proof_only(identical(a.filter(i), b.filter(j)))
+}
+
+// Nothing that the old sensor read, or that was learned from it, can mislead the new one. It goes
+// on just like one that's added at the same time, and is given the same readings.
+pub fn a_replaced_sensor_has_no_past(
+  take tracker: Tracker,
+  sensor: Size,
+  settings: Settings,
+  batch: Batch,
+  rows: Size,
+) -> ProofOnly<Bool> {
+  require sensor < tracker.sensor_count(), batch.values.size == rows * (tracker.sensor_count() + 1)
+  proved require every row in 0..rows {
+    (start, last) = (row * (tracker.sensor_count() + 1), tracker.sensor_count())
+    identical(batch.reading(start + sensor), batch.reading(start + last))
+      and identical(batch.temperature(start + sensor), batch.temperature(start + last))
+  }
+
+  claim succeeds and result
+
+  tracker.replace(sensor, settings)
+  added = tracker.add_sensor(settings)
+
+  spec readings = plain.column(batch.values, batch.present, sensor, added + 1)
+  spec degrees = plain.column(batch.temperatures, batch.measured, sensor, added + 1)
+  prove identical(plain.column(batch.values, batch.present, added, added + 1), readings)
+  prove identical(plain.column(batch.temperatures, batch.measured, added, added + 1), degrees)
+  proof a_mark_alters_nothing_else(
+    tracker.filter(sensor),
+    tracker.filter(added),
+    readings,
+    degrees,
+    tracker.steps,
+  )
+  feed(edit tracker, batch)
+  proof_only(identical(unmarked(tracker.filter(sensor)), unmarked(tracker.filter(added))))
+}
+
+spec fn unmarked(f: Filter) -> Filter {
+  Filter { ..f, status: Status { ..f.status, has_jumped: false } }
+}
+
+proof fn a_mark_alters_nothing_else(
+  a: Filter,
+  b: Filter,
+  readings: [F64?],
+  temperatures: [F64?],
+  steps: Size,
+) {
+  require identical(unmarked(a), unmarked(b)), temperatures.size == readings.size
+
+  claim if steps + readings.size <= Size.largest() {
+    identical(
+      unmarked(plain.after_all(a, readings, temperatures, steps)),
+      unmarked(plain.after_all(b, readings, temperatures, steps)),
+    )
+  }
+
+  last = readings.size - 1
+  if last >= 0 {
+    a_mark_alters_nothing_else(a, b, readings[..last], temperatures[..last], steps)
+  }
 }
 
 pub fn a_batch_can_be_split(

@@ -359,8 +359,19 @@ pub fn Tracker.remount(edit self, sensor: Int) {
 }
 
 // Until it's written, this is all that a caller could do for a sensor that was replaced.
-pub fn Tracker.replace(edit self, sensor: Int, _settings: Settings) {
+pub fn Tracker.replace(edit self, sensor: Int, settings: Settings) {
   require 0 <= sensor < @sensor_count()
+
+  claim @sensor_count() == old @sensor_count() and @steps == old @steps
+  claim identical(@filter(sensor), plain.replaced((old self).filter(sensor), settings, @interval))
+  claim @estimate(sensor) is none
+  claim @verdict(sensor) == if (old self).verdict(sensor) is :jumped { :jumped } else { :silent }
+  claim every i in 0..@sensor_count() { i == sensor or identical(@filter(i), (old self).filter(i)) }
+  claim every i in 0..@sensor_count() {
+    i == sensor or identical(@estimate(i), (old self).estimate(i))
+  }
+
+  claim never panics
 
   @remount(sensor)
 }

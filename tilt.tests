@@ -32,6 +32,7 @@ type Call =
   | skip(Few)
   | acknowledge
   | remount
+  | replace
   | restart
 
 // How many rows of readings it takes.
@@ -102,6 +103,12 @@ test "any mix of calls agrees with plain filters run one by one" (
         if rng.chance(0.5) { continue }
         tracker.remount(sensor)
         filters[sensor] = plain.remounted(filters[sensor])
+      }
+      :replace => for sensor in 0..width {
+        if rng.chance(0.5) { continue }
+        settings = any_settings_with(edit rng, has_sway, has_limits)
+        tracker.replace(sensor, settings)
+        filters[sensor] = plain.replaced(filters[sensor], settings, 240h)
       }
       :restart => tracker = Tracker.restore(tracker.save())
     }

@@ -53,6 +53,7 @@ fn visit(edit tracker: Tracker, readings: [F64?], values: [F64], present: [Bool]
   tracker.feed_with_temperatures(values, present, values, present)
   tracker.skip(24)
   tracker.remount(0)
+  tracker.replace(0, Settings { max_repeats: 24 })
 }
 
 fn is_sane(saved: [u8]) -> Bool {

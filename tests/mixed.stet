@@ -1,6 +1,6 @@
 // Compares the built package with the plain version on what the demo's data lacks: any width, mixed
 // and extreme settings, odd readings and temperatures, repeats, jumps, acknowledgments, remounts,
-// added sensors, skips and restores. test/full_size.sh builds and runs it.
+// added and replaced sensors, skips and restores. test/full_size.sh builds and runs it.
 import random { Rng }
 import tilt { Alarm, Amount, Interval, Lag, PositiveAmount, Settings, Tracker }
 import ./plain
@@ -64,7 +64,7 @@ fn run(seed: Size) {
 
 fn Trial.make_any_call(edit self) {
   width = @filters.size
-  match @rng.below(12) {
+  match @rng.below(13) {
     0 => @add_sensors(@rng.between(1, 9))
     1 => @tracker = Tracker.restore(@tracker.save()) catch _ { @fail_at("saved state", 0) }
     2 => {
@@ -103,7 +103,12 @@ fn Trial.make_any_call(edit self) {
       @tracker.remount(sensor)
       @filters[sensor] = plain.remounted(@filters[sensor])
     }
-    8..=10 => {
+    8 => for _ in 0..min(width, @rng.between(1, 9)) {
+      (sensor, settings) = (@rng.below(width), any_odd_settings(edit @rng, @kinds))
+      @tracker.replace(sensor, settings)
+      @filters[sensor] = plain.replaced(@filters[sensor], settings, @tracker.interval)
+    }
+    9..=11 => {
       (row, degrees) = (@any_rows(1).optionals(), any_temperatures(edit @rng, width).optionals())
       @tracker.step_with_temperatures(row, degrees) catch _ { @fail_at("shape", 0) }
       @step_plainly(row, degrees)

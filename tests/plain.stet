@@ -210,6 +210,10 @@ pub fn remounted(f: Filter) -> Filter {
   Filter { ..f, status: Status { ..f.status, awaits_zero: true } }
 }
 
+pub fn replaced(f: Filter, settings: Settings, interval: Interval) -> Filter {
+  Filter { ..new_filter(settings, interval), status: Status { has_jumped: f.status.has_jumped } }
+}
+
 pub fn reading_of(value: F64, is_present: Bool) -> F64? {
   if is_present { value } else { none }
 }
