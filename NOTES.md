@@ -1,8 +1,5 @@
 # Notes
 
-## Open questions
-- Should a new zero clear an earlier jump that nobody has acknowledged? The remount ticket gives the sensor a "clean slate", with the verdict of its rate's band, but that could call the wall steady against rule 7, and a routine refit would hide a real move. So the mark stays, and the verdict is `jumped` until `acknowledge`. A caller who knows that the refit caused the jump can make both calls.
-
 ## Rules that must always hold
 1. When a reading is missing, its sensor's prediction is carried forward, and the junk in the gap has no effect.
 2. One sensor's readings never alter another's estimates.
@@ -13,20 +10,22 @@
 7. A wall is never called steady while it has a jump that nobody has acknowledged, or while its latest present reading was rejected.
 8. A rejected reading leaves that step's tilt, rate and bands exactly as a gap would.
 9. Rejections, jumps and new zeros are exactly the plain version's, whatever the other sensors read, however the rows are batched, and across a save and restore at any point.
-10. An uncorrected sensor that has no limit on repeats and is never remounted has the estimates and verdicts, to the last bit, of versions without sway, whatever temperatures it's given.
+10. An uncorrected sensor that has no limit on repeats and is never remounted or replaced has the estimates and verdicts, to the last bit, of versions without sway, whatever temperatures it's given.
 11. A corrected sensor never uses a reading without a usable temperature that's at most its lag old, and the junk in an unusable temperature has no effect.
 12. Rules 1 to 9 also hold for corrected sensors, their temperatures and their sway.
 13. Whatever a new zero reads, it leaves the rate, the sway and their bands exactly as a gap would.
-14. A sensor that has no limit on repeats and is never remounted has the estimates and verdicts, to the last bit, of versions without remounts, and every older save still opens.
+14. A sensor that has no limit on repeats and is never remounted or replaced has the estimates and verdicts, to the last bit, of versions without remounts, and every older save still opens.
 15. A program that imports the package can be proved and released. An importer has to prove every `proved require` that it reaches, so only proved.stet has any.
 16. A repeat beyond its sensor's limit is rejected just as a reading out of range is, so rules 1 to 9 hold for it too.
-17. A sensor that has no limit on repeats has the estimates and verdicts, to the last bit, of versions without limits.
+17. A sensor that has no limit on repeats and is never replaced has the estimates and verdicts, to the last bit, of versions without limits and replacements.
+18. A replaced sensor's estimates are exactly a new one's, whatever its past, and no other sensor's change.
+19. Only `acknowledge` clears the mark of a jump. A remount and a replacement don't.
 
 ## Other rules
 - A year is 365.25 days.
 - A reading exactly at the edge of its sensor's range is used.
-- An uncorrected sensor that never has a far reading, a remount or a rejected repeat has the same estimates, to the last bit, as in versions without `jump_sigmas`.
-- A sensor's settings and the tracker's interval are fixed once they're given, and are saved with the state. An Alarm isn't saved.
+- An uncorrected sensor that never has a far reading, a remount, a replacement or a rejected repeat has the same estimates, to the last bit, as in versions without `jump_sigmas`.
+- A sensor's settings are fixed until it's replaced, and the tracker's interval for good. Both are saved with the state. An Alarm isn't saved.
 - A tracker is saved in the third format, or in the fourth if it has a corrected sensor. If any sensor has a limit on repeats, those become the fifth and the sixth. Earlier versions refuse a format that they don't know as `not_a_tracker`.
 - A waiting remount is saved in any of those formats, and versions without remounts refuse that save as `not_a_tracker`. With none waiting, they can read it.
 - A remount changes no verdict until its new zero is in. The new zero is a used reading, so it ends the sensor's silence.

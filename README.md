@@ -100,7 +100,8 @@ fn main() {
 
 The limits are:
 - The lag isn't learned, and a badly wrong one leaves false drift.
-- Settings are fixed, so to correct an existing sensor, feed its history again to a new tracker.
+- A wrong temperature that's usable is believed, and can spoil the sway for years. With a sway of 0.1, a first one of -40 °C left a still wall `drifting` for nearly half of five years. If you find one, replace the sensor, as below.
+- To correct an existing sensor, replace it, or feed its history again to a new tracker.
 - After a long gap in the temperatures, the wall temperature is mostly the next one, and can be some degrees out for a few lags. The same goes for the start. Readings are still used then, which can flag a young sensor's still wall: with a sway of 0.1, that happened in 10 trials of 60, for about a week on average. So hold back a sensor's readings for one lag, at the start and after such a gap, by giving its temperatures with the readings missing. That flagged none in those trials, though it's no guarantee, since a third or so of the wall's error is left after one lag.
 
 ## Wild readings and jumps
@@ -157,6 +158,32 @@ The limits are:
 - A junk new zero is believed, if it's within range. If the good readings that follow are far from it, they look like a jump.
 - Any sudden move of the wall during the refit is lost, since it can't be told from the shift.
 - Tilts from then on are in the new mounting's terms, and can't be compared with earlier ones.
+- The sway is kept. If it has changed, the verdicts can be wrong for years, so replace the sensor instead.
+
+## Replacing a sensor
+The tracker can't tell when what it has learned no longer holds. `replace(sensor, settings)` has it start that sensor afresh.
+
+- **Remount** if the same sensor goes back on the same wall, and only its zero has changed. The wall keeps its rate and its verdict.
+- **Replace** if the sway may have changed, as with another sensor or another place on the wall, if a wrong temperature was believed, or to change the settings. A still wall whose sway went from 0.02 to 0.04 was `drifting` for 11,770 hours of five years when it was only remounted, and for none when it was replaced.
+
+```stet
+import heritage/tilt { Settings, Tracker }
+
+fn main() {
+  var tracker = Tracker(2)
+  tracker.step([4.02, -1.37])
+
+  // The first sensor gives way to a finer one.
+  tracker.replace(0, Settings { noise: 0.02, max_repeats: 24 })
+  Console.print("{tracker.verdict(0)}")  // silent
+  tracker.step([0.31, -1.39])
+  Console.print("{tracker.verdict(0)}")  // unsure
+}
+```
+
+- The call takes no step, and alters no other sensor. As with a remount, split a batch at the change.
+- The sensor keeps its number, and any jump that nobody has acknowledged. In all else it's a newly added sensor with those settings: it has no estimate, sway, wall temperature, streak, waiting remount or rejected readings.
+- **A replaced sensor is `unsure` for months,** while the rate is learned again, even if its wall was `drifting`. For that still wall, it took five.
 
 ## The demo
     stet build demo/main.stet -o tmp/demo && tmp/demo

@@ -124,7 +124,7 @@ pub fn Bank.push(edit self, filter: Filter) {
   shared = tuning_of(@tunings, i)
   if not (if k == 0 { shared.suits_all(filter) } else { shared.suits(k, filter) }) {
     @tunings.grow_to(i + 1, shared)
-    @tunings[i].set_from(k, filter)
+    @tunings[i].set(k, lanes, filter)  // The spare lanes after it get the same.
   }
 
   if k == 0 { @blocks.push(Block.of(filter)) } else { @blocks[i].set(k, filter) }
@@ -139,6 +139,45 @@ pub fn Bank.push(edit self, filter: Filter) {
   }
 
   @size += 1
+}
+
+pub fn Bank.set(edit self, i: Int, filter: Filter) {
+  require 0 <= i < @size
+
+  claim @size == old @size and identical(@get(i), filter)
+  claim every j in 0..@size { j == i or identical(@get(j), (old self).get(j)) }
+
+  (b, k) = (i / lanes, i % lanes)
+  shared = tuning_of(@tunings, b)
+  if not shared.suits(k, filter) {
+    // The block gets a tuning of its own, and any later blocks keep the one that they shared.
+    @tunings.grow_to(min(b + 2, @blocks.size), shared)
+    @tunings[b].set(k, k + 1, filter)
+  }
+
+  @blocks[b].set(k, filter)
+  @set_sway(i, filter.sway)
+  @set_streak(i, filter.streak)
+}
+
+// A bank that loses its last sway goes back to the faster loops, and the smaller saves.
+fn Bank.set_sway(edit self, i: Int, sway: Sway?) {
+  require 0 <= i < @size
+
+  if sway is none and @sway(i) is none { return }
+  @sways.grow_to(@blocks.size, SwayBlock {})
+  @sways[i / lanes].set(i % lanes, sway)
+  if sway is none and every j in 0..@size { @sway(j) is none } { @sways = [] }
+}
+
+// So does one that loses its last streak.
+fn Bank.set_streak(edit self, i: Int, streak: Streak?) {
+  require 0 <= i < @size
+
+  if streak is none and @streak(i) is none { return }
+  @streaks.grow_to(@blocks.size, StreakBlock {})
+  @streaks[i / lanes].set(i % lanes, streak)
+  if streak is none and every j in 0..@size { @streak(j) is none } { @streaks = [] }
 }
 
 pub fn Bank.get(self, i: Int) -> Filter {
@@ -721,12 +760,14 @@ fn Tuning.suits_all(self, filter: Filter) -> Bool {
   true
 }
 
-// Sets the lane `first`, and the spare ones after it.
-fn Tuning.set_from(edit self, first: Lane, filter: Filter) {
-  @range[first..].fill(filter.range)
-  @noise_variance[first..].fill(filter.noise_variance)
-  @tilt_wander_variance[first..].fill(filter.tilt_wander_variance)
-  @rate_wander_variance[first..].fill(filter.rate_wander_variance)
-  @jump_sigmas[first..].fill(filter.jump_sigmas)
-  @least_limit[first..].fill(filter.jump_sigmas * filter.noise_variance.sqrt())
+// Sets the lanes from `first` up to `end`.
+fn Tuning.set(edit self, first: Lane, end: Int, filter: Filter) {
+  require first < end <= lanes
+
+  @range[first..end].fill(filter.range)
+  @noise_variance[first..end].fill(filter.noise_variance)
+  @tilt_wander_variance[first..end].fill(filter.tilt_wander_variance)
+  @rate_wander_variance[first..end].fill(filter.rate_wander_variance)
+  @jump_sigmas[first..end].fill(filter.jump_sigmas)
+  @least_limit[first..end].fill(filter.jump_sigmas * filter.noise_variance.sqrt())
 }

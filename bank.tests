@@ -113,6 +113,27 @@ test "sensors keep their own streaks, wherever the first with a limit comes" (se
   expect bank.filters() == filters
 }
 
+test "any filter can be set without altering another, however they share tunings" (seed: u32) {
+  var rng = random.new(seed)
+  kinds = List.filled_by(3, _ => Filter(with_any_limit(edit rng, any_mixed_settings(edit rng)), 1h))
+  var filters = List.filled(rng.between(1, 40), kinds[0])
+  var bank = Bank.filled(filters.size, kinds[0])
+  for _ in 0..10 {
+    (i, filter) = (rng.below(filters.size + 1), kinds[rng.below(3)])
+    if i == filters.size or rng.chance(0.2) {
+      filters.push(filter)
+      bank.push(filter)
+    } else {
+      filters[i] = filter
+      bank.set(i, filter)
+    }
+
+    expect bank.filters() == filters
+    expect bank.sways.is_empty() == filters.all(f => f.sway is none)
+    expect bank.streaks.is_empty() == filters.all(f => f.streak is none)
+  }
+}
+
 test "an uncorrected sensor that joins corrected ones has no sway" {
   var bank = Bank.filled(each(1, lanes), Filter(Settings { sway_spread: 0.1 }, 1h))
   bank.push(Filter(Settings {}, 1h))

@@ -8,6 +8,7 @@ import ./estimate
 import ./model { Filter }
 import ./readout { Readout }
 import ./snapshot
+import ./status { Status }
 import ./tests/plain
 
 pub type Lag = model.Lag
@@ -358,7 +359,8 @@ pub fn Tracker.remount(edit self, sensor: Int) {
   @readout.set_status(sensor, @bank.status(sensor))
 }
 
-// Until it's written, this is all that a caller could do for a sensor that was replaced.
+// Starts a sensor afresh, just like one that's added with these settings. It keeps only its number,
+// and the mark of a jump that nobody has acknowledged.
 pub fn Tracker.replace(edit self, sensor: Int, settings: Settings) {
   require 0 <= sensor < @sensor_count()
 
@@ -373,7 +375,10 @@ pub fn Tracker.replace(edit self, sensor: Int, settings: Settings) {
 
   claim never panics
 
-  @remount(sensor)
+  kept = Status { has_jumped: @bank.status(sensor).has_jumped }
+  @bank.set(sensor, Filter { ..Filter(settings, @interval), status: kept })
+  @readout.forget(sensor)
+  @readout.set_status(sensor, kept)
 }
 
 // Counts a sensor's readings that were marked present, but were outside its range, not numbers,
