@@ -133,7 +133,8 @@ pub fn Tracker.step_with_temperatures(edit self, readings: [F64?], temperatures:
 
 // Takes a step for each row of `values`, oldest first. A row has a value for each sensor, and
 // `present` has a flag for each value. Where that's false, the value can be anything.
-pub fn Tracker.feed(edit self, values: [F64], present: [Bool]) fails WrongShape {
+pub fn Tracker.feed(edit self, values: [F64], present: [Bool], width: Int? = none)
+    fails WrongShape {
   spec sensors = old @sensor_count()
   spec is_whole_rows = if sensors == 0 { values.is_empty() } else { values.size % sensors == 0 }
 
@@ -158,6 +159,7 @@ pub fn Tracker.feed(edit self, values: [F64], present: [Bool]) fails WrongShape 
     }
   }
 
+  _ = width
   rows = count_rows(values.size, present.size, @bank.size)
   @bank.feed(values, present, @steps)
   @steps += rows
@@ -172,6 +174,7 @@ pub fn Tracker.feed_with_temperatures(
   present: [Bool],
   temperatures: [F64],
   measured: [Bool],
+  width: Int? = none,
 ) fails WrongShape | WrongTemperatures {
   spec sensors = old @sensor_count()
   spec is_whole_rows = if sensors == 0 { values.is_empty() } else { values.size % sensors == 0 }
@@ -198,6 +201,7 @@ pub fn Tracker.feed_with_temperatures(
     }
   }
 
+  _ = width
   rows = count_rows(values.size, present.size, @bank.size)
   check_temperatures(values.size, temperatures.size, measured.size)
   @bank.feed(values, present, @steps, temperatures, measured)

@@ -270,6 +270,31 @@ test "readings that aren't whole rows are refused, and change nothing" {
   expect empty.feed([1.0], [true]) fails WrongShape { .. }
 }
 
+test "a batch that was laid out before a sensor was added is refused, if it states its width" {
+  var tracker = Tracker(3)
+  _ = tracker.add_sensor()
+  before = tracker.save()
+  values = [4.0, 0.0, -1.4].repeat(each(24, 0))
+  flags = values.map(_ => true)
+  expect tracker.feed(values, flags, width: 3) fails WrongShape { sensors: 4, .. }
+  expect tracker.feed_with_temperatures(values, flags, values, flags, width: 3) fails WrongShape {
+    sensors: 4,
+    ..,
+  }
+
+  expect tracker.save() == before
+}
+
+test "a batch with the right width, or with none, is taken as whole rows" {
+  var tracker = Tracker(3)
+  _ = tracker.add_sensor()
+  width = each(some(4), none)
+  tracker.feed([1.0; 72], [true; 72], width)
+  expect tracker.steps == 18
+  tracker.feed_with_temperatures([1.0; 72], [true; 72], [15.0; 72], [true; 72], width)
+  expect tracker.steps == 36
+}
+
 test "a tracker with no sensors still counts its rows and skips" {
   var tracker = Tracker(0)
   tracker.feed([], [])
