@@ -137,8 +137,9 @@ pub fn Tracker.feed(edit self, values: [F64], present: [Bool], width: Int? = non
     fails WrongShape {
   spec sensors = old @sensor_count()
   spec is_whole_rows = if sensors == 0 { values.is_empty() } else { values.size % sensors == 0 }
+  spec fits = is_whole_rows and present.size == values.size and (width is none or width == sensors)
 
-  claim succeeds == (is_whole_rows and present.size == values.size)
+  claim succeeds == fits
   claim if fails { identical(self, old self) }
   claim if succeeds {
     @steps == old @steps + (if sensors == 0 { 0 } else { values.size / sensors })
@@ -178,9 +179,11 @@ pub fn Tracker.feed_with_temperatures(
 ) fails WrongShape | WrongTemperatures {
   spec sensors = old @sensor_count()
   spec is_whole_rows = if sensors == 0 { values.is_empty() } else { values.size % sensors == 0 }
+  spec fits = is_whole_rows and present.size == values.size and (width is none or width == sensors)
   spec has_temperatures = temperatures.size == values.size and measured.size == values.size
 
-  claim succeeds == (is_whole_rows and present.size == values.size and has_temperatures)
+  claim succeeds == (fits and has_temperatures)
+  claim (fails WrongShape) == not fits
   claim if fails { identical(self, old self) }
   claim if succeeds {
     @steps == old @steps + (if sensors == 0 { 0 } else { values.size / sensors })
