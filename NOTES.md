@@ -20,6 +20,7 @@
 17. A sensor that has no limit on repeats and is never replaced has the estimates and verdicts, to the last bit, of versions without limits and replacements.
 18. A replaced sensor's estimates are exactly a new one's, whatever its past, and no other sensor's change.
 19. Only `acknowledge` clears the mark of a jump. A remount and a replacement don't.
+20. No batch is taken if its stated width isn't the number of sensors.
 
 ## Other rules
 - A year is 365.25 days.
@@ -35,6 +36,7 @@
 - A temperature's age is a whole number of intervals. So if the lag is less than the interval, a reading needs a temperature in its own step.
 - A corrected sensor's tilt band can narrow in a gap, since the tilt's error and the rate's can offset each other through the sway.
 - An empty list of temperatures is the wrong number, unless there are no readings either. That's checked even if no sensor is corrected, and after the readings' own shape.
-- Settings other than `lag` go up to 1e12, and `noise`, `range`, `jump_sigmas` and `sigmas` are at least 1e-12, so that the variances can't overflow or vanish.
+- Any wrong width, even a negative one, is refused as the wrong shape, ahead of the batch's other faults.
+- Settings other than `lag` and `max_repeats` go up to 1e12, and `noise`, `range`, `jump_sigmas` and `sigmas` are at least 1e-12, so that the variances can't overflow or vanish.
 - `restore` refuses, as `not_a_tracker`, a save whose numbers are far beyond any that a tracker can reach, even if its checksum is good. A hand-made save that's within those limits is believed.
 - A tracker with no sensors takes an empty batch as no steps, and an empty row as one.

@@ -14,8 +14,9 @@ fn main() {
   // One hour's readings, as they arrive. The second sensor gave none.
   tracker.step([4.02, none, -1.37])
 
-  // Two more hours in a batch. A value whose flag is false is ignored.
-  tracker.feed([3.98, -999.0, -1.41, 4.05, 0.66, -1.35], [true, false, true, true, true, true])
+  // Two more hours, in a batch of two rows of three. A value whose flag is false is ignored.
+  values = [3.98, -999.0, -1.41, 4.05, 0.66, -1.35]
+  tracker.feed(values, [true, false, true, true, true, true], width: 3)
 
   // The logger was off for a day.
   tracker.skip(24)
@@ -36,6 +37,8 @@ fn main() {
 ```
 
 Each row is one interval after the last, so give a step to every interval, even one with no readings. `add_sensor(settings)` adds a sensor with its own settings at any time. A reading that's NaN or outside the sensor's `range` is *rejected*: it acts as a gap, and `rejected_count(sensor)` counts it.
+
+State each batch's `width`, which is how many values you laid out in a row. If that isn't the number of sensors, the batch changes nothing, even if it's empty, and fails with the `WrongShape` that one row of that width would, which gives both numbers. With no width, only the total is checked, so after a fourth sensor is added, 24 rows of three are taken as 18 rows of four.
 
 | Setting | Default | Meaning |
 |-|-|-|
@@ -82,7 +85,7 @@ fn main() {
   // Two more hours. The temperatures have flags of their own.
   (values, present) = ([3.98, -1.41, -999.0, -1.35], [true, true, false, true])
   (temperatures, measured) = ([15.0, 0.0, 15.5, 0.0], [true, false, true, false])
-  tracker.feed_with_temperatures(values, present, temperatures, measured)
+  tracker.feed_with_temperatures(values, present, temperatures, measured, width: 2)
 
   if tracker.sway(0) is some(sway) and tracker.wall_temperature(0) is some(degrees) {
     Console.print("{sway.low().to_fixed(3)} to {sway.high().to_fixed(3)} mm/m per °C")

@@ -24,8 +24,9 @@ pub type Alarm = alarm.Alarm
 pub type Verdict = alarm.Verdict
 pub type RestoreError = snapshot.RestoreError
 
-// The readings weren't whole rows, with one value and one flag for each sensor.
-pub data WrongShape { sensors: Size, values: Size, flags: Size }
+// The readings weren't whole rows, with one value and one flag for each sensor. If a batch's stated
+// width was wrong, these are the values and flags in one of its rows.
+pub data WrongShape { sensors: Size, values: Int, flags: Int }
 
 WrongShape is Shown {
   fn text(self) -> Text {
@@ -133,6 +134,9 @@ pub fn Tracker.step_with_temperatures(edit self, readings: [F64?], temperatures:
 
 // Takes a step for each row of `values`, oldest first. A row has a value for each sensor, and
 // `present` has a flag for each value. Where that's false, the value can be anything.
+//
+// `width` is how many values the caller laid out in each row. Without it, rows that were meant for
+// another number of sensors are taken whenever the total happens to divide.
 pub fn Tracker.feed(edit self, values: [F64], present: [Bool], width: Int? = none)
     fails WrongShape {
   spec sensors = old @sensor_count()
@@ -160,8 +164,7 @@ pub fn Tracker.feed(edit self, values: [F64], present: [Bool], width: Int? = non
     }
   }
 
-  _ = width
-  rows = count_rows(values.size, present.size, @bank.size)
+  rows = count_rows(values.size, present.size, @bank.size, width)
   @bank.feed(values, present, @steps)
   @steps += rows
   @readout.update(@bank, @steps)
@@ -204,21 +207,21 @@ pub fn Tracker.feed_with_temperatures(
     }
   }
 
-  _ = width
-  rows = count_rows(values.size, present.size, @bank.size)
+  rows = count_rows(values.size, present.size, @bank.size, width)
   check_temperatures(values.size, temperatures.size, measured.size)
   @bank.feed(values, present, @steps, temperatures, measured)
   @steps += rows
   @readout.update(@bank, @steps)
 }
 
-fn check_row(readings: Size, sensors: Size) fails WrongShape {
+fn check_row(readings: Int, sensors: Size) fails WrongShape {
   if readings != sensors {
     fail WrongShape { sensors, values: readings, flags: readings }
   }
 }
 
-fn count_rows(values: Size, flags: Size, sensors: Size) -> Size fails WrongShape {
+fn count_rows(values: Size, flags: Size, sensors: Size, width: Int?) -> Size fails WrongShape {
+  if width is some(stated) { check_row(stated, sensors) }
   rows = if sensors == 0 { 0 } else { values / sensors }
   if values != rows * sensors or flags != values { fail WrongShape { sensors, values, flags } }
   rows

@@ -285,6 +285,18 @@ test "a batch that was laid out before a sensor was added is refused, if it stat
   expect tracker.save() == before
 }
 
+test "a wrong width is refused ahead of any other fault, and the failure gives both numbers" {
+  var tracker = Tracker(each(0, 4))
+  (count, width) = (tracker.sensor_count(), each(-1, 3, 8))
+  tracker.feed_with_temperatures([1.0; 7], [true; 8], [], [], width) catch e {
+    expect e is WrongShape(_)
+    expect "{e}" == "{width} values and {width} flags aren't the right number for {count} sensors"
+    return
+  }
+
+  expect false
+}
+
 test "a batch with the right width, or with none, is taken as whole rows" {
   var tracker = Tracker(3)
   _ = tracker.add_sensor()

@@ -1,6 +1,6 @@
 // Tracks an invented building for five years, and sets what was found beside the truth.
 import tilt { Band, Settings, Tracker, Verdict }
-import ./building { Building, Wall, sensor_count, total_hours }
+import ./building { Batch, Building, Wall, sensor_count, total_hours }
 
 const hours_per_batch = 24
 
@@ -13,7 +13,8 @@ fn main() {
     missing += batch.present.count(is_present => not is_present)
 
     before = Clock.monotonic()
-    tracker.feed_with_temperatures(batch.values, batch.present, batch.temperatures, batch.measured)
+    Batch { values, present, temperatures, measured } = batch
+    tracker.feed_with_temperatures(values, present, temperatures, measured, width: sensor_count)
     filtering += Clock.monotonic() - before
 
     for sensor in 0..sensor_count {
