@@ -1,0 +1,39 @@
+// Follows README.md's advice at a refit that takes the thermometer down too.
+import math { tau }
+import tilt { Settings, Tracker }
+
+// How long README.md says to hold readings back.
+const advised_lags = 1
+
+const settled = 17_532
+const year = 8766
+
+// A leaning wall that sways by 0.1 per °C, and follows the air with the default lag.
+data Wall { rate: F64 = 0.2, sway: F64 = 0.1, daily_swing: F64 = 8.0 }
+
+// The sensor is off for `gap` hours from `start`, and goes back with its readings held back for
+// `lags`. Returns how many hours of the next year its wall isn't drifting.
+fn hours_missed(wall: Wall, start: Int, gap: Int, lags: Int) -> Int {
+  var tracker = Tracker(1, Settings { sway_spread: 0.1 }), masonry = 10.0, missed = 0
+  for hour in 1..=start + gap + year {
+    years = F64(hour) / F64(year)
+    air = 10.0 + 10.0 * (tau * years).sin() + wall.daily_swing * (tau * F64(hour) / 24.0).sin()
+    masonry = if hour == 1 { air } else { masonry + (air - masonry) / 25.0 }
+    reading = wall.rate * years + wall.sway * (masonry - 10.0)
+
+    if hour == start + 1 { tracker.remount(0) }
+    is_off = start < hour <= start + gap
+    is_held = start < hour <= start + gap + 24 * lags
+    tracker.step_with_temperatures(
+      [if is_held { none } else { reading }],
+      [if is_off { none } else { air }],
+    )
+    if hour > start and tracker.verdict(0) is not :drifting { missed += 1 }
+  }
+
+  missed
+}
+
+test "a leaning wall stays drifting through a three-day refit, whatever hour it ends at" {
+  expect hours_missed(Wall {}, settled, each(72..96), advised_lags) == 0
+}
