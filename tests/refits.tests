@@ -1,5 +1,6 @@
 // Follows README.md's advice at a refit that takes the thermometer down too.
 import math { tau }
+import random
 import tilt { Settings, Tracker }
 
 // How long README.md says to hold readings back.
@@ -36,4 +37,15 @@ fn hours_missed(wall: Wall, start: Int, gap: Int, lags: Int) -> Int {
 
 test "a leaning wall stays drifting through a three-day refit, whatever hour it ends at" {
   expect hours_missed(Wall {}, settled, each(72..96), advised_lags) == 0
+}
+
+test "a leaning wall stays drifting through any refit of up to a month, in any season" (seed: u32) {
+  var rng = random.new(seed)
+  wall = Wall {
+    rate: [-0.2, 0.2][rng.below(2)],
+    sway: [-0.1, 0.1, 0.1 * rng.float()][rng.below(3)],
+    daily_swing: [8.0, 8.0 * rng.float()][rng.below(2)],
+  }
+
+  expect hours_missed(wall, settled + rng.below(year), rng.between(1, 720), advised_lags) == 0
 }
