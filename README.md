@@ -105,7 +105,7 @@ The limits are:
 - The lag isn't learned, and a badly wrong one leaves false drift.
 - A wrong temperature that's usable is believed, and can spoil the sway for years. With a sway of 0.1, a first one of -40 °C left a still wall `drifting` for nearly half of five years. If you find one, replace the sensor, as below.
 - To correct an existing sensor, replace it, or feed its history again to a new tracker.
-- After a long gap in the temperatures, the wall temperature is mostly the next one, and can be some degrees out for a few lags. The same goes for the start. Readings are still used then, which can flag a young sensor's still wall: with a sway of 0.1, that happened in 10 trials of 60, for about a week on average. So hold back a sensor's readings for one lag, at the start and after such a gap, by giving its temperatures with the readings missing. That flagged none in those trials, though it's no guarantee, since a third or so of the wall's error is left after one lag.
+- After a long gap in the temperatures, the wall temperature is mostly the next one, and can be some degrees out for a few lags. The same goes for the start. Readings are still used then, which can flag a young sensor's still wall: with a sway of 0.1, that happened in 10 trials of 60, for about a week on average. It can also hide a lean after a remount, as below. Readings don't wait by themselves, so **hold back a sensor's readings for three lags,** at the start and after such a gap, by giving its temperatures with the readings missing. That's no guarantee, since a twentieth or so of the wall's error is still left.
 
 ## Wild readings and jumps
 A reading that passes the other rules is *far* if it's more than `jump_sigmas` standard deviations from that step's predicted reading, sway included, counting both the prediction's whole variance and the noise's. A sensor's first usable reading is never far, nor is its first after a remount.
@@ -161,6 +161,7 @@ The limits are:
 - A junk new zero is believed, if it's within range. If the good readings that follow are far from it, they look like a jump.
 - Any sudden move of the wall during the refit is lost, since it can't be told from the shift.
 - Tilts from then on are in the new mounting's terms, and can't be compared with earlier ones.
+- If a corrected sensor's thermometer was down too, the new zero takes in the wall temperature's error, which then passes for a change in the rate. So hold its readings back for three lags once the temperatures return. Of 24 leaning walls with a sway of 0.1 and about three days without temperatures, nine stopped being `drifting`, for up to 284 days. Holding back for one lag left five, for up to 59 days, and three lags left none.
 - The sway is kept. If it has changed, the verdicts can be wrong for years, so replace the sensor instead.
 
 ## Replacing a sensor

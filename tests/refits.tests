@@ -4,7 +4,7 @@ import random
 import tilt { Settings, Tracker }
 
 // How long README.md says to hold readings back.
-const advised_lags = 1
+const advised_lags = 3
 
 const settled = 17_532
 const year = 8766
