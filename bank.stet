@@ -142,8 +142,9 @@ pub fn Bank.push(edit self, filter: Filter) {
 }
 
 pub fn Bank.set(edit self, i: Int, filter: Filter) {
-  require 0 <= i < @size
+  require 0 <= i < @size, 0 <= filter.last_heard <= Size.largest()
 
+  claim never panics
   claim @size == old @size and identical(@get(i), filter)
   claim every j in 0..@size { j == i or identical(@get(j), (old self).get(j)) }
 
@@ -156,6 +157,8 @@ pub fn Bank.set(edit self, i: Int, filter: Filter) {
   }
 
   @blocks[b].set(k, filter)
+  prove identical(@get(i), Filter { ..filter, sway: @sway(i), streak: @streak(i) })
+  prove every j in 0..@size { j == i or identical(@get(j), (old self).get(j)) }
   @set_sway(i, filter.sway)
   @set_streak(i, filter.streak)
 }
@@ -163,6 +166,9 @@ pub fn Bank.set(edit self, i: Int, filter: Filter) {
 // A bank that loses its last sway goes back to the faster loops, and the smaller saves.
 fn Bank.set_sway(edit self, i: Int, sway: Sway?) {
   require 0 <= i < @size
+
+  claim identical(self, Bank { ..old self, sways: @sways }) and identical(@sway(i), sway)
+  claim every j in 0..@size { j == i or identical(@sway(j), (old self).sway(j)) }
 
   if sway is none and @sway(i) is none { return }
   @sways.grow_to(@blocks.size, SwayBlock {})
@@ -173,6 +179,9 @@ fn Bank.set_sway(edit self, i: Int, sway: Sway?) {
 // So does one that loses its last streak.
 fn Bank.set_streak(edit self, i: Int, streak: Streak?) {
   require 0 <= i < @size
+
+  claim identical(self, Bank { ..old self, streaks: @streaks }) and identical(@streak(i), streak)
+  claim every j in 0..@size { j == i or identical(@streak(j), (old self).streak(j)) }
 
   if streak is none and @streak(i) is none { return }
   @streaks.grow_to(@blocks.size, StreakBlock {})

@@ -458,37 +458,36 @@ pub fn other_sensors_have_no_effect(
 // Nothing that the old sensor read, or that was learned from it, can mislead the new one. It goes
 // on just like one that's added at the same time, and is given the same readings.
 pub fn a_replaced_sensor_has_no_past(
-  take tracker: Tracker,
+  tracker: Tracker,
   sensor: Size,
   settings: Settings,
   batch: Batch,
-  rows: Size,
 ) -> ProofOnly<Bool> {
-  require sensor < tracker.sensor_count(), batch.values.size == rows * (tracker.sensor_count() + 1)
-  proved require every row in 0..rows {
-    (start, last) = (row * (tracker.sensor_count() + 1), tracker.sensor_count())
-    identical(batch.reading(start + sensor), batch.reading(start + last))
-      and identical(batch.temperature(start + sensor), batch.temperature(start + last))
-  }
+  require sensor < tracker.sensor_count(), batch.values.size % (tracker.sensor_count() + 1) == 0
+
+  spec last = tracker.sensor_count()
+  spec readings = plain.column(batch.values, batch.present, sensor, last + 1)
+  spec degrees = plain.column(batch.temperatures, batch.measured, sensor, last + 1)
+  proved require identical(plain.column(batch.values, batch.present, last, last + 1), readings)
+  proved require identical(
+    plain.column(batch.temperatures, batch.measured, last, last + 1),
+    degrees,
+  )
 
   claim succeeds and result
 
-  tracker.replace(sensor, settings)
-  added = tracker.add_sensor(settings)
-
-  spec readings = plain.column(batch.values, batch.present, sensor, added + 1)
-  spec degrees = plain.column(batch.temperatures, batch.measured, sensor, added + 1)
-  prove identical(plain.column(batch.values, batch.present, added, added + 1), readings)
-  prove identical(plain.column(batch.temperatures, batch.measured, added, added + 1), degrees)
+  var next = tracker
+  next.replace(sensor, settings)
+  added = next.add_sensor(settings)
   proof a_mark_alters_nothing_else(
-    tracker.filter(sensor),
-    tracker.filter(added),
+    next.filter(sensor),
+    next.filter(added),
     readings,
     degrees,
-    tracker.steps,
+    next.steps,
   )
-  feed(edit tracker, batch)
-  proof_only(identical(unmarked(tracker.filter(sensor)), unmarked(tracker.filter(added))))
+  feed(edit next, batch)
+  proof_only(identical(unmarked(next.filter(sensor)), unmarked(next.filter(added))))
 }
 
 spec fn unmarked(f: Filter) -> Filter {

@@ -226,3 +226,23 @@ spec fn is_screened(before: Streak?, range: F64, reading: F64?, after: (Streak?,
     identical(after.0, before) and (if reading is some(x) { identical(after.1, x) })
   }
 }
+
+// A filter that's stepped without its streak, on what screening left, ends as the plain one does.
+proof fn screening_is_enough(
+  before: Filter,
+  after: Filter,
+  reading: F64?,
+  screened: F64,
+  now: Size,
+  temperature: F64?,
+) {
+  spec kept = plain.reading_of(screened, reading is not none)
+
+  claim if is_screened(before.streak, before.range, reading, (after.streak, screened))
+      and identical(
+        without_streak(after),
+        plain.stepped(without_streak(before), kept, now, temperature),
+      ) {
+    identical(after, plain.stepped(before, reading, now, temperature))
+  }
+}
