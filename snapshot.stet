@@ -257,8 +257,12 @@ fn read_sensor(
   sensors: Size,
   settings: Size,
 ) -> Filter? {
-  require sways.size == 8 * layout.sway_columns * sensors, 0 <= i < sensors
+  require states.size == 8 * layout.state_columns * sensors, 0 <= i < sensors
+  require tunings.size == 8 * layout.setting_columns * settings, settings > 0
+  require sways.size == 8 * layout.sway_columns * sensors
   require streaks.size == 8 * layout.streak_columns * sensors
+
+  claim never panics
 
   var filter = try read_filter(layout, states, tunings, i, sensors, settings)
   if layout.sway_columns > 0 and is_corrected(sways, i, sensors) {

@@ -94,22 +94,30 @@ proof fn columns_read_back(body: [u8], interval: Interval, steps: Size, filters:
   spec sensors = filters.size
   spec settings = min(sensors, filters.tunings.size * lanes)
   spec columns = body[header_size..]
-  spec sways_start = 72 * sensors + 40 * settings
-  spec states = columns[..72 * sensors]
-  spec tunings = columns[72 * sensors..sways_start]
-  spec streaks_start = sways_start + (if filters.sways.is_empty() { 0 } else { 64 * sensors })
-  spec sways = columns[sways_start..streaks_start]
-  spec streaks = columns[streaks_start..]
+  spec layout = layout_for(filters)
+  spec state_words = layout.state_columns * sensors
+  spec filter_words = state_words + layout.setting_columns * settings
+  spec sways_end = filter_words + layout.sway_columns * sensors
+
+  // Without these, the proof needs a long search.
+  prove state_words == 9 * sensors and filter_words == 9 * sensors + 5 * settings
+  prove sways_end == filter_words + (if filters.sways.is_empty() { 0 } else { 8 * sensors })
+  prove columns.size == 8 * (sways_end + layout.streak_columns * sensors)
+
+  spec states = columns[..8 * state_words]
+  spec tunings = columns[8 * state_words..8 * filter_words]
+  spec sways = columns[8 * filter_words..8 * sways_end]
+  spec streaks = columns[8 * sways_end..]
   prove every i in 0..sensors {
     identical(
-      read_filter(layout_for(filters), states, tunings, i, sensors, settings),
+      read_filter(layout, states, tunings, i, sensors, settings),
       some(Filter { ..filters.get(i), sway: none, streak: none }),
     )
   }
 
   prove every i in 0..sensors {
     identical(
-      read_sensor(layout_for(filters), states, tunings, sways, streaks, i, sensors, settings),
+      read_sensor(layout, states, tunings, sways, streaks, i, sensors, settings),
       some(filters.get(i)),
     )
   }
