@@ -792,6 +792,7 @@ pub fn no_readings_cause_a_panic(
   readings: [F64?],
   values: [F64],
   present: [Bool],
+  width: Int?,
   gaps: Size,
 ) {
   require tracker.steps + 1 + values.size + gaps <= Size.largest()
@@ -799,7 +800,7 @@ pub fn no_readings_cause_a_panic(
   claim never panics
 
   tracker.step(readings) catch _ {}
-  tracker.feed(values, present) catch _ {}
+  tracker.feed(values, present, width) catch _ {}
   tracker.skip(gaps)
 }
 
@@ -811,13 +812,14 @@ pub fn no_temperatures_cause_a_panic(
   present: [Bool],
   temperatures: [F64],
   measured: [Bool],
+  width: Int?,
 ) {
   require tracker.steps + 1 + values.size <= Size.largest()
 
   claim never panics
 
   tracker.step_with_temperatures(readings, degrees) catch _ {}
-  tracker.feed_with_temperatures(values, present, temperatures, measured) catch _ {}
+  tracker.feed_with_temperatures(values, present, temperatures, measured, width) catch _ {}
 }
 
 // `step` gives no temperatures, and an uncorrected sensor ignores any that it's given.
