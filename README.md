@@ -2,7 +2,7 @@
 A Stet package that turns noisy, gappy readings from wall sensors into each wall's tilt and rate of drift, with uncertainty bands. Each sensor has its own Kalman filter, which can also learn how its wall sways with the temperature, and SIMD steps eight of them at a time.
 
 ## Using it
-In your project, run `stet add PATH/TO/THIS/FOLDER heritage/tilt`.
+In your project, run `stet add PATH/TO/THIS/FOLDER heritage/tilt`. There's nothing more to do before `stet prove` or `stet release`. If a claim of your own relies on this package's, your project proves those again, which takes about a minute the first time.
 
 ```stet
 import heritage/tilt { Settings, Tracker }
@@ -212,25 +212,29 @@ That works through 21.9 million readings like the demo's in three ways, with no 
 - A batch of 10,000 readings or more, in several rows of over 128 sensors, is shared among the cores. The answers are the same on any number of them, and `STET_CORES=1` keeps a program to one.
 - A reading that's `jump_sigmas` times `noise` or more from its prediction needs a closer look. If most are, filtering takes about 60% longer.
 - A tracker takes 113 bytes for each sensor, and saves 72. If the sensors' settings differ, it takes up to 48 more, and saves up to 40 more.
-- Once a tracker has one corrected sensor, all its sensors are stepped at the corrected speed, and each takes and saves 64 bytes more.
+- While a tracker has a corrected sensor, all its sensors are stepped at the corrected speed, and each takes and saves 64 bytes more.
+- While it has one with a limit on repeats, its batches stay on one core, and take about twice as long as they otherwise would there (`tmp/bench batch-limited days-limited rows-limited`). Each sensor takes and saves 24 bytes more.
+- `replace` is quick, but one that takes away a correction or a limit looks through the sensors for another that has one.
 
 ## What's proved, and what's tested
 A sensor's *filter* is all that the tracker remembers of it, and its estimate and verdict are worked out from that. A sensor is *marked* from a jump until you acknowledge it. The *plain version*, in tests/plain.stet, runs one filter by itself. `stet prove --list-claims` lists the claims, and proved.stet has those that compare calls.
 
 Proved, for any number of sensors, corrected or not, and any settings. `step` and `feed` stand for their versions with temperatures too.
-- **The plain version's results.** A new sensor, and every sensor after `step`, `feed`, `skip`, `acknowledge` or `remount`, has the plain version's filter to the last bit. Adding a sensor alters no other.
+- **The plain version's results.** A new sensor, and every sensor after `step`, `feed`, `skip`, `acknowledge`, `remount` or `replace`, has the plain version's filter to the last bit. Adding a sensor alters no other.
 - **Gaps.** With no reading, the tilt moves by the rate, the rate and the sway stay, and neither of an uncorrected sensor's variances shrinks. The junk in a gap has no effect on the filter.
 - **Temperatures.** A usable one moves the wall temperature as described above, and nothing else in a step does. One that's missing, NaN or outside -60 to 80 °C has no effect. An uncorrected sensor's filter is the same with any temperatures as with none.
-- **Readings.** One that's within range, has any temperature that it needs and isn't far is used, as the plain version uses it, and ends the sensor's silence and any run of far readings. A reading acts as a gap, and is counted as rejected, if it's NaN, is out of range, lacks a temperature that it needs, or is the first or second far one in a run.
-- **Jumps.** The third far reading in a run restarts the tilt as described above, and marks the sensor. Nothing else marks it, and no reading or remount clears the mark. `acknowledge` clears it, and changes no estimate, no run and no other sensor.
-- **Remounts.** `remount` starts a wait if the sensor has an estimate, and changes nothing else, in that sensor or any other. Only the next reading that's within range and has any temperature that it needs ends the wait. That reading restarts the tilt as a jump would, and leaves the rate, the sway and their variances as a gap would. The verdict is then whatever the rate's band gives, unless the sensor was already marked.
+- **Readings.** One that's within range, isn't a repeat beyond its limit, has any temperature that it needs and isn't far is used, as the plain version uses it, and ends the sensor's silence and any run of far readings. A reading acts as a gap, and is counted as rejected, if it's NaN, is out of range, is a repeat beyond its limit, lacks a temperature that it needs, or is the first or second far one in a run. Unlike a gap, one within range still counts for the streak.
+- **Repeats.** A sensor has the limit in its settings. Each reading within range adds to its streak or starts another, and nothing else in a step does either. After a batch in which all of a sensor's readings are the same, with more repeats among them than its limit, its wall isn't steady.
+- **Jumps.** The third far reading in a run restarts the tilt as described above, and marks the sensor. Nothing else marks it, and no reading, remount or replacement clears the mark. `acknowledge` clears it, and changes no estimate, no run and no other sensor.
+- **Remounts.** `remount` starts a wait if the sensor has an estimate, and changes nothing else, in that sensor or any other. Short of a replacement, only the next reading that's within range, isn't a repeat beyond its limit and has any temperature that it needs ends the wait. That reading restarts the tilt as a jump would, and leaves the rate, the sway and their variances as a gap would. The verdict is then whatever the rate's band gives, unless the sensor was already marked.
+- **Replacements.** `replace` takes no step, and changes no other sensor's filter or estimate. The sensor then has no estimate, and is `silent`, or `jumped` if it was. Given the same readings and temperatures, it has the same filter as a sensor that's added at that time, apart from the mark.
 - **Neighbors.** A sensor's filter doesn't depend on the other sensors' number, settings, readings or temperatures.
-- **Batches.** The filters are the same however the rows are split among `feed`, `step` and `skip`. `step` and `feed` refuse exactly the input that has the wrong shape, and then change nothing. Otherwise the count of steps goes up by one for each row.
+- **Batches.** The filters are the same however the rows are split among `feed`, `step` and `skip`. `step` and `feed` refuse exactly the input that has the wrong shape or states the wrong width, and then change nothing. Otherwise the count of steps goes up by one for each row.
 - **Estimates.** Estimates and verdicts are up to date after every call. A sensor has an estimate just when the plain version does, with the same tilt, silence, sway and wall temperature. For the rate, and the sigmas of the tilt and the rate, see below.
 - **Verdicts.** With any Alarm, the default one included, `verdict` follows the table of verdicts, for the band that `estimate` returns. No wall is steady while it's marked, or while its latest present reading was rejected, or after a `skip` that's longer than `max_silence`.
 - **Saving.** Restoring a save gives the same filters, interval and count of steps. It's refused only if a filter held a NaN, or a number beyond 1e40. Bytes are refused as `damaged` just when their checksum is wrong or missing.
 - **No variance is ever negative.**
-- **No panics.** While memory lasts, no call of a tracker panics, whatever readings, temperatures or saved bytes it's given. The only exceptions are the caller's mistakes that are listed at the end.
+- **No panics.** While memory lasts, no call of a tracker panics, whatever readings, temperatures, widths or saved bytes it's given. The only exceptions are the caller's mistakes that are listed at the end.
 
 Where the proofs stop:
 - They show that the rules are followed, and not that a wall's true tilt or rate is inside its band. A wrong reading or temperature that passes the rules is believed, and can make a leaning wall `steady` or a still one `drifting`.
@@ -242,8 +246,10 @@ Only tested:
 - Every number stays finite, and small enough to be restored, with extreme settings, readings, temperatures, remounts and outages. The numbers of a hand-made save that `restore` takes stay finite too. Outages of up to 10,000 steps are stepped through, and longer ones, up to 2^56, are worked out by a formula.
 - One or two junk readings leave a settled, uncorrected wall's tilt and rate within the bands that gaps would have given.
 - The plain version is a correct Kalman filter. While no reading is far, it agrees with the textbook's, and the bands match the real errors of simulated walls. With a sway, it agrees with the textbook's filter of three states, through far readings, jumps and remounts too, and all three bands match.
-- A sensor that's never remounted has the bits that it had before there were remounts, and if it's uncorrected, before there was sway. The tests are two small trackers' saved bytes.
-- The real vector instructions, with AVX-512 and without, agree with the plain version. test/full_size.sh compares them after every row of the demo's data, and on trackers that start with 0 to 515 sensors, with mixed and extreme settings, odd readings and temperatures, jumps, acknowledgments, remounts, added sensors, skips and restores.
+- A sensor that has no limit on repeats, and is never remounted or replaced, has the bits that it had before there were any of those, and if it's uncorrected, before there was sway. The tests are two small trackers' saved bytes.
+- The real vector instructions, with AVX-512 and without, agree with the plain version. test/full_size.sh compares them after every row of the demo's data, and on trackers that start with 0 to 515 sensors, with mixed and extreme settings, odd readings and temperatures, repeats, jumps, acknowledgments, remounts, added and replaced sensors, skips and restores.
+- Holding readings back for three lags keeps a settled wall that leans by 0.2 a year `drifting` through a refit of up to a month with no temperatures. Those walls have no noise, and sway by up to 0.1.
+- An importer can prove and release. test/importers.sh does both for each example above, and for a program whose claims rely on the package's. It also releases a library that wraps a tracker, for Python and JavaScript.
 - A save keeps its layout, saves in all the older formats can be restored, and bytes with a flipped bit or a missing end are refused.
 
 Checked at run time, where a mistake panics: that a sensor exists, that settings, an Alarm's limits and a band's sigmas are within their ranges, that the interval is above 0, that a count of sensors or of steps to skip isn't negative, and that the count of steps stays within 2^56. For a setting from outside, `Amount.of(x)` and `PositiveAmount.of(x)` return none if it's out of range.
