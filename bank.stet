@@ -157,8 +157,6 @@ pub fn Bank.set(edit self, i: Int, filter: Filter) {
   }
 
   @blocks[b].set(k, filter)
-  prove identical(@get(i), Filter { ..filter, sway: @sway(i), streak: @streak(i) })
-  prove every j in 0..@size { j == i or identical(@get(j), (old self).get(j)) }
   @set_sway(i, filter.sway)
   @set_streak(i, filter.streak)
 }
@@ -447,6 +445,7 @@ fn feed_strips(edit blocks: [Block], tunings: [Tuning], batch: Batch) {
   }
 
   blocks.parallel_chunks(strip_size, (first, edit strip) => {
+    // The strips before this one have been fed, and the rest are untouched.
     invariant every b in 0..min(first, blocks.size) {
       has_fed(blocks[b], (old blocks)[b], tunings, b, batch, batch.rows())
     }

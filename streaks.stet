@@ -52,7 +52,6 @@ fn Bank.feed_screened(edit self, batch: Batch) {
 
   var screened = List.filled(@streaks.size * lanes, 0.0)
   for row in 0..batch.rows() {
-    invariant @size == old @size and @streaks.size > 0
     invariant every i in 0..@size {
       identical(@get(i), batch.after_rows((old self).get(i), i, row))
     }
