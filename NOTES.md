@@ -28,7 +28,7 @@
 - An uncorrected sensor that never has a far reading, a remount, a replacement or a rejected repeat has the same estimates, to the last bit, as in versions without `jump_sigmas`.
 - A sensor's settings are fixed until it's replaced, and the tracker's interval for good. Both are saved with the state. An Alarm isn't saved.
 - A tracker is saved in the third format, or in the fourth if it has a corrected sensor. If any sensor has a limit on repeats, those become the fifth and the sixth. Earlier versions refuse a format that they don't know as `not_a_tracker`.
-- A waiting remount is saved in any of those formats, and versions without remounts refuse that save as `not_a_tracker`. With none waiting, they can read it.
+- A waiting remount is saved in any of those formats, and versions without remounts refuse that save as `not_a_tracker`. With none waiting, they can read the third and the fourth.
 - A remount changes no verdict until its new zero is in. The new zero is a used reading, so it ends the sensor's silence.
 - Saves in the first three formats are restored with their sensors uncorrected. Those in the first two also get the default `jump_sigmas`, no run, no mark and no latest reading rejected.
 - Repeats are found in the readings as they're given, before any correction for sway, and 0.0 equals -0.0.

@@ -65,62 +65,13 @@ inline fn Bank.feed_screened_row(edit self, row: Batch, edit screened: [F64]) {
   require @streaks.size > 0
 
   claim @size == old @size and @streaks.size == old @streaks.size
-  claim every i in 0..@size {
-    identical(
-      @get(i),
-      plain.stepped(
-        (old self).get(i),
-        flagged_item(row.values, row.present, i),
-        row.steps + 1,
-        flagged_item(row.temperatures, row.measured, i),
-      ),
-    )
-  }
+  claim every i in 0..@size { identical(@get(i), row.stepped((old self).get(i), i)) }
 
   screen(edit @streaks[..], @tunings, row.values, row.present, edit screened)
   @feed_filters(Batch { ..row, values: screened[..@size] })
 
-  prove every i in 0..@size {
-    spec before = (old self).get(i)
-    is_screened(
-      before.streak,
-      before.range,
-      flagged_item(row.values, row.present, i),
-      (@get(i).streak, screened[i]),
-    )
-  }
-
-  prove every i in 0..@size {
-    identical(
-      without_streak(@get(i)),
-      plain.stepped(
-        without_streak((old self).get(i)),
-        plain.reading_of(screened[i], row.present[i]),
-        row.steps + 1,
-        flagged_item(row.temperatures, row.measured, i),
-      ),
-    )
-  }
-
-  prove every i in 0..@size {
-    identical(
-      @get(i),
-      plain.stepped(
-        (old self).get(i),
-        flagged_item(row.values, row.present, i),
-        row.steps + 1,
-        flagged_item(row.temperatures, row.measured, i),
-      ),
-    )
-  } by {
-    screening_is_enough(
-      (old self).get(i),
-      @get(i),
-      flagged_item(row.values, row.present, i),
-      screened[i],
-      row.steps + 1,
-      flagged_item(row.temperatures, row.measured, i),
-    )
+  prove every i in 0..@size { identical(@get(i), row.stepped((old self).get(i), i)) } by {
+    screening_is_enough((old self).get(i), @get(i), row, i, screened[i])
   }
 }
 

@@ -231,18 +231,29 @@ spec fn is_screened(before: Streak?, range: F64, reading: F64?, after: (Streak?,
 proof fn screening_is_enough(
   before: Filter,
   after: Filter,
-  reading: F64?,
+  row: Batch,
+  sensor: Size,
   screened: F64,
-  now: Size,
-  temperature: F64?,
 ) {
-  spec kept = plain.reading_of(screened, reading is not none)
+  require sensor < row.width, row.values.size == row.width
 
-  claim if is_screened(before.streak, before.range, reading, (after.streak, screened))
-      and identical(
-        without_streak(after),
-        plain.stepped(without_streak(before), kept, now, temperature),
-      ) {
-    identical(after, plain.stepped(before, reading, now, temperature))
-  }
+  spec reading = flagged_item(row.values, row.present, sensor)
+  spec kept = plain.reading_of(screened, row.present[sensor])
+  spec degrees = flagged_item(row.temperatures, row.measured, sensor)
+
+  require is_screened(before.streak, before.range, reading, (after.streak, screened))
+  require identical(
+    without_streak(after),
+    plain.stepped(without_streak(before), kept, row.steps + 1, degrees),
+  )
+
+  claim identical(after, row.stepped(before, sensor))
+}
+
+// A sensor's filter after a batch of one row.
+spec fn Batch.stepped(self, filter: Filter, sensor: Int) -> Filter {
+  require @values.size == @width
+
+  reading = flagged_item(@values, @present, sensor)
+  plain.stepped(filter, reading, @steps + 1, flagged_item(@temperatures, @measured, sensor))
 }
