@@ -63,7 +63,7 @@ spec fn has_taken_row(
   batch: Batch,
   row: Size,
 ) -> Bool {
-  require tunings.size > 0, row < batch.rows()
+  require 0 < tunings.size <= Size.max_items(), row < batch.rows()
 
   (tuning, at, now) = (tuning_of(tunings, b), row * batch.width + b * lanes, batch.steps + row + 1)
   every k in 0..lanes {
@@ -88,7 +88,7 @@ spec fn has_fed(
   batch: Batch,
   rows: Size,
 ) -> Bool {
-  require tunings.size > 0, rows <= batch.rows()
+  require 0 < tunings.size <= Size.max_items(), rows <= batch.rows()
 
   tuning = tuning_of(tunings, b)
   every k in 0..lanes {
@@ -153,7 +153,7 @@ spec fn have_stepped(
   b: Size,
   now: Size,
 ) -> Bool {
-  require tunings.size > 0
+  require 0 < tunings.size <= Size.max_items()
 
   (tuning, at) = (tuning_of(tunings, b), b * lanes)
   every k in 0..lanes {
@@ -177,7 +177,7 @@ spec fn have_taken_row(
   batch: Batch,
   row: Size,
 ) -> Bool {
-  require tunings.size > 0, row < batch.rows()
+  require 0 < tunings.size <= Size.max_items(), row < batch.rows()
 
   (tuning, at, now) = (tuning_of(tunings, b), row * batch.width + b * lanes, batch.steps + row + 1)
   every k in 0..lanes {
@@ -201,7 +201,7 @@ spec fn have_fed(
   batch: Batch,
   rows: Size,
 ) -> Bool {
-  require tunings.size > 0, rows <= batch.rows()
+  require 0 < tunings.size <= Size.max_items(), rows <= batch.rows()
 
   tuning = tuning_of(tunings, b)
   every k in 0..lanes {
