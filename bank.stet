@@ -1,5 +1,7 @@
 // Holds many filters side by side, one in each lane, and steps them all together.
 import parallel
+import ./bank/inputs { Flag, InputBlock, are_words_of, flagged_item, item }
+import ./bank/lanes { Lane, lanes }
 import ./model {
   Filter, Streak, Sway, highest_temperature, lowest_temperature, reference_temperature,
 }
@@ -9,9 +11,6 @@ import ./status {
 import ./tests/plain
 
 part corrected, streaks, proofs/bank
-
-// Eight F64s fill one AVX-512 vector, or two of AVX2's.
-pub const lanes = 8
 
 // How far ahead a batch is fetched from memory.
 const rows_ahead = 4
@@ -24,16 +23,6 @@ const min_for_threads = 10_000
 const readings_ahead = 256
 const lead = 4
 const ring_size = 8
-
-// No reading has these bits. They're a NaN's, but `bits()` gives one other pattern for every NaN.
-const missing = ~u64(0)
-
-pub type Lane = Int where 0 <= it < lanes
-
-// 1 if a lane has a reading or a temperature, and 0 if not.
-type Flag = Int where 0 <= it <= 1
-
-const no_flags: [Flag; lanes] = [0; lanes]
 
 // The fields of eight Filters that change as they step, apart from their sways and streaks.
 pub data Block {
@@ -267,8 +256,8 @@ fn unpacked(items: [F64?]) -> (List<F64>, List<Bool>) {
   (items.map(item => item else 0.0), items.map(item => item is not none))
 }
 
-// Vectors can't load optionals, so each block's readings are first copied out one by one. Doing
-// that a few blocks ahead overlaps it with the arithmetic, and no load has to wait for the copies.
+// This takes the two halves of `InputBlock.of` apart. Copying a block's readings a few blocks ahead
+// overlaps that with the arithmetic, and no load has to wait for the copies.
 simd fn step_blocks(edit blocks: [Block], tunings: [Tuning], readings: [F64?], now: Size) {
   require blocks.size == (readings.size + lanes - 1) / lanes, tunings.size > 0
 
@@ -276,53 +265,31 @@ simd fn step_blocks(edit blocks: [Block], tunings: [Tuning], readings: [F64?], n
     has_stepped(blocks[b], (old blocks)[b], tuning_of(tunings, b), readings, b, now)
   }
 
-  var ring = [[missing; lanes]; ring_size]
+  var ring = [[inputs.missing; lanes]; ring_size]
   for i in 0..blocks.size + lead {
     // The last `lead` blocks before `i` wait in the ring, and those before them have stepped.
     invariant every b in 0..max(i - lead, 0) {
       has_stepped(blocks[b], (old blocks)[b], tuning_of(tunings, b), readings, b, now)
     }
 
-    invariant every b in max(i - lead, 0)..i { holds_words(ring[b % ring_size], readings, b) }
+    invariant every b in max(i - lead, 0)..i {
+      b >= blocks.size or are_words_of(ring[b % ring_size], readings, b * lanes)
+    }
 
     // A block is untouched until it leaves the ring. Without this, the proof needs a long search.
     invariant every b in max(i - lead, 0)..blocks.size { identical(blocks[b], (old blocks)[b]) }
 
     at = i * lanes
-    if at + lanes <= readings.size {
+    if at < readings.size {
       readings.prefetch(at + readings_ahead)
       readings.prefetch(at + readings_ahead + lanes / 2)
-      for k in 0..lanes { ring[i % ring_size][k] = word_of(readings[at + k]) }
-    } else if at < readings.size {
-      var words = [missing; lanes]
-      for j in 0..readings.size - at {
-        // The lanes before `j` hold their readings.
-        invariant every k in 0..j { words[k] == word_of(readings[at + k]) }
-
-        set_lane(edit words, j, word_of(readings[at + j]))
-      }
-
-      ring[i % ring_size] = words
+      inputs.copy_words(edit ring[i % ring_size], readings, at)
     }
 
     if i < lead { continue }
     ready = i - lead
-    var values = [0.0; lanes], flags = no_flags
-    for k in 0..lanes {
-      word = ring[ready % ring_size][k]
-      values[k] = F64.from_bits(word)
-      flags[k] = if word == missing { 0 } else { 1 }
-    }
-
-    blocks[ready].step(tuning_of(tunings, ready), values, flags, now)
+    blocks[ready].step(tuning_of(tunings, ready), InputBlock.of_words(ring[ready % ring_size]), now)
   }
-}
-
-// Choosing between integers takes no branch, which would be mispredicted at each dropout.
-inline fn word_of(reading: F64?) -> u64 {
-  claim identical(plain.reading_of(F64.from_bits(result), result != missing), reading)
-
-  if reading is some(x) { x.bits() } else { missing }
 }
 
 // Whole rows of `width` readings, which follow the `steps` that have been taken already.
@@ -493,7 +460,8 @@ inline fn feed_row(edit blocks: [Block], first: Size, tunings: [Tuning], batch: 
   Batch { values, present, width, steps, .. } = batch
   (start, now) = (row * width + first * lanes, steps + row + 1)
 
-  // Spare lanes run on into the next row, so only the end of the batch needs padding.
+  // Spare lanes run on into the next row, so only the end of the batch needs padding. Choosing for
+  // each block, as `InputBlock.of_flagged` does, is a little slower.
   whole = min(blocks.size, (values.size - start) / lanes)
   for i in 0..whole {
     invariant every b in 0..i {
@@ -503,86 +471,47 @@ inline fn feed_row(edit blocks: [Block], first: Size, tunings: [Tuning], batch: 
     at = start + i * lanes
     values.prefetch(at + rows_ahead * width)
     present.prefetch(at + rows_ahead * width)
-    flags = widen(present[at..at + lanes])
-    blocks[i].step(tuning_of(tunings, first + i), values[at..at + lanes], flags, now)
+    blocks[i].step(tuning_of(tunings, first + i), InputBlock.whole(values, present, at), now)
   }
 
   if whole < blocks.size {
-    at = start + whole * lanes
-    var last_values = [0.0; lanes], flags = no_flags
-    for j in 0..values.size - at {
-      invariant every k in 0..j { identical(last_values[k], values[at + k]) }
-      invariant every k in 0..lanes {
-        flags[k] == if k < j { Int(present[at + k]) } else { 0 }
-      }
-
-      set_lane(edit last_values, j, values[at + j])
-      set_lane(edit flags, j, Int(present[at + j]))
-    }
-
-    blocks[whole].step(tuning_of(tunings, first + whole), last_values, flags, now)
+    readings = InputBlock.padded(values, present, start + whole * lanes)
+    blocks[whole].step(tuning_of(tunings, first + whole), readings, now)
   }
 }
 
-// This keeps the row in a register. Loading a vector that was just stored a lane at a time stalls.
-inline fn set_lane<T: Plain>(edit row: [T; lanes], lane: Int, value: T) {
-  for k in 0..lanes {
-    row[k] = if k == lane { value } else { row[k] }
-  }
-}
-
-// Flags that are as wide as the readings stay in one mask, with no shuffling.
-inline fn widen(present: [Bool]) -> [Flag; lanes] {
-  require present.size == lanes
-
-  var flags = no_flags
-  for k in 0..lanes { flags[k] = Int(present[k]) }
-  flags
-}
-
-inline fn Block.step(edit self, tuning: Tuning, values: [F64], flags: [Flag; lanes], now: Size) {
-  require values.size == lanes
-
+inline fn Block.step(edit self, tuning: Tuning, readings: InputBlock, now: Size) {
   claim every k in 0..lanes {
-    is_stepped(@get(tuning, k), (old self).get(tuning, k), values[k], flags[k] == 1, now)
+    identical(@get(tuning, k), plain.stepped((old self).get(tuning, k), readings.get(k), now))
   }
 
   // A reading is unusual if it's far or a new zero. Those are rare, and the square root that finds
   // the far ones would nearly double the time. Each of these calls is compiled by itself, so the
   // second has none of that work.
-  if @may_have_unusual(tuning, values, flags) {
-    @step_lanes(tuning, values, flags, now, may_be_unusual: true)
+  if @may_have_unusual(tuning, readings) {
+    @step_lanes(tuning, readings, now, may_be_unusual: true)
   } else {
-    @step_lanes(tuning, values, flags, now, may_be_unusual: false)
+    @step_lanes(tuning, readings, now, may_be_unusual: false)
   }
 }
 
 // Returns false if it's plain, with no square root, that none of the readings is unusual.
-inline fn Block.may_have_unusual(
-  self,
-  tuning: Tuning,
-  values: [F64],
-  flags: [Flag; lanes],
-) -> Bool {
-  require values.size == lanes
-
-  claim result or every k in 0..lanes {
-    flags[k] == 0 or not is_unusual_for(@get(tuning, k), values[k])
-  }
+inline fn Block.may_have_unusual(self, tuning: Tuning, readings: InputBlock) -> Bool {
+  claim result or every k in 0..lanes { not is_unusual_for(@get(tuning, k), readings.get(k)) }
 
   var doubts: u8 = 0
   for k in 0..lanes {
-    invariant doubts != 0 or every j in 0..k {
-      flags[j] == 0 or not is_unusual_for(@get(tuning, j), values[j])
-    }
+    invariant doubts != 0
+      or every j in 0..k { not is_unusual_for(@get(tuning, j), readings.get(j)) }
 
+    (value, flag) = (readings.values[k], readings.flags[k])
     (tilt, tilt_variance) = @predicted_tilt(tuning, k)
-    is_real = (flags[k] != 0) & (values[k].abs() <= tuning.range[k])
-    is_close = ((values[k] - tilt).abs() < tuning.least_limit[k]) & (tilt_variance >= 0.0)
+    is_real = (flag != 0) & (value.abs() <= tuning.range[k])
+    is_close = ((value - tilt).abs() < tuning.least_limit[k]) & (tilt_variance >= 0.0)
     is_usual = is_close & (not @awaits_zero(k))
     doubts |= if is_real & (not is_usual) { u8(1) << k } else { 0 }
 
-    proof close_is_not_far(@get(tuning, k), values[k])
+    proof close_is_not_far(@get(tuning, k), value)
   }
 
   doubts != 0
@@ -601,31 +530,29 @@ inline fn Block.predicted_tilt(self, tuning: Tuning, k: Lane) -> (F64, F64) {
 inline fn Block.step_lanes(
   edit self,
   tuning: Tuning,
-  values: [F64],
-  flags: [Flag; lanes],
+  readings: InputBlock,
   now: Size,
   may_be_unusual: Bool,
 ) {
-  require values.size == lanes
-
   claim every k in 0..lanes {
     spec before = (old self).get(tuning, k)
-    if may_be_unusual or flags[k] == 0 or not is_unusual_for(before, values[k]) {
-      is_stepped(@get(tuning, k), before, values[k], flags[k] == 1, now)
+    if may_be_unusual or not is_unusual_for(before, readings.get(k)) {
+      identical(@get(tuning, k), plain.stepped(before, readings.get(k), now))
     }
   }
 
   for k in 0..lanes {
+    (value, flag) = (readings.values[k], readings.flags[k])
     (tilt, tilt_variance) = @predicted_tilt(tuning, k)
-    is_real = (flags[k] != 0) & (values[k].abs() <= tuning.range[k])
+    is_real = (flag != 0) & (value.abs() <= tuning.range[k])
     limit = tuning.jump_sigmas[k] * (tilt_variance + tuning.noise_variance[k]).sqrt()
-    is_far = (@last_heard[k] != 0) & ((values[k] - tilt).abs() > limit)
+    is_far = (@last_heard[k] != 0) & ((value - tilt).abs() > limit)
     is_unusual = may_be_unusual & is_real & (is_far | @awaits_zero(k))
-    _ = @step_lane(tuning, k, values[k], flags[k], is_real, is_unusual, now)
+    _ = @step_lane(tuning, k, value, flag, is_real, is_unusual, now)
 
     spec before = (old self).get(tuning, k)
-    prove if may_be_unusual or flags[k] == 0 or not is_unusual_for(before, values[k]) {
-      is_stepped(@get(tuning, k), before, values[k], flags[k] == 1, now)
+    prove if may_be_unusual or not is_unusual_for(before, readings.get(k)) {
+      identical(@get(tuning, k), plain.stepped(before, readings.get(k), now))
     }
   }
 }

@@ -160,9 +160,6 @@ test "a batch with temperatures that's cut into strips agrees with the plain ver
   )
 }
 
-// A reading with those very bits is still a reading, to be rejected.
-expect word_of(F64.from_bits(missing)) != missing
-
 test "every mask of a block agrees with the plain version" {
   var rng = random.new(1)
   sensors = List.filled_by(lanes, _ => any_settings(edit rng))

@@ -64,62 +64,6 @@ fn SwayBlock.set(edit self, k: Lane, sway: Sway?) {
   @max_age[k] = from.max_age[k]
 }
 
-// A block's readings or temperatures in one step.
-type Row { values: [F64; lanes] = [0.0; lanes], flags: [Flag; lanes] = no_flags }
-
-// Returns the items from `at` on. Any that are past the end are missing.
-inline fn Row.of(items: [F64?], at: Size) -> Row {
-  claim every k in 0..lanes { identical(result.get(k), item(items, at + k)) }
-
-  var words = [missing; lanes]
-  if at + lanes <= items.size {
-    for k in 0..lanes { words[k] = word_of(items[at + k]) }
-  } else {
-    for j in 0..items.size - at {
-      invariant every k in 0..lanes {
-        words[k] == if k < j { word_of(items[at + k]) } else { missing }
-      }
-
-      set_lane(edit words, j, word_of(items[at + j]))
-    }
-  }
-
-  var row = Row {}
-  for k in 0..lanes {
-    row.values[k] = F64.from_bits(words[k])
-    row.flags[k] = if words[k] == missing { 0 } else { 1 }
-  }
-
-  row
-}
-
-// The same for a batch.
-inline fn Row.of_flagged(values: [F64], present: [Bool], at: Size) -> Row {
-  require values.size == present.size
-
-  claim every k in 0..lanes {
-    identical(result.get(k), flagged_item(values, present, at + k))
-  }
-
-  // With a Row in place of these two arrays, the build makes no version for AVX-512.
-  var found = [0.0; lanes], flags = no_flags
-  if at + lanes <= values.size {
-    for k in 0..lanes { found[k] = values[at + k] }
-    flags = widen(present[at..at + lanes])
-  } else {
-    for j in 0..values.size - at {
-      invariant every k in 0..lanes {
-        flags[k] == if k < j { Int(present[at + k]) } else { 0 }
-      }
-
-      set_lane(edit found, j, values[at + j])
-      set_lane(edit flags, j, Int(present[at + j]))
-    }
-  }
-
-  Row { values: found, flags }
-}
-
 simd fn step_with_sways(
   edit blocks: [Block],
   edit sways: [SwayBlock],
@@ -144,8 +88,8 @@ simd fn step_with_sways(
   }
 
   for i in 0..blocks.size {
-    (row, degrees) = (Row.of(readings, i * lanes), Row.of(temperatures, i * lanes))
-    sways[i].step(edit blocks[i], tuning_of(tunings, i), row, degrees, now)
+    (own, degrees) = (InputBlock.of(readings, i * lanes), InputBlock.of(temperatures, i * lanes))
+    sways[i].step(edit blocks[i], tuning_of(tunings, i), own, degrees, now)
   }
 }
 
@@ -269,8 +213,8 @@ inline fn feed_row_with_sways(
     present.prefetch(at + rows_ahead * width)
     temperatures.prefetch(at + rows_ahead * width)
     measured.prefetch(at + rows_ahead * width)
-    readings = Row.of_flagged(values, present, at)
-    degrees = Row.of_flagged(temperatures, measured, at)
+    readings = InputBlock.of_flagged(values, present, at)
+    degrees = InputBlock.of_flagged(temperatures, measured, at)
     sways[i].step(edit blocks[i], tuning_of(tunings, first + i), readings, degrees, now)
   }
 }
@@ -280,8 +224,8 @@ inline fn SwayBlock.step(
   edit self,
   edit block: Block,
   tuning: Tuning,
-  readings: Row,
-  temperatures: Row,
+  readings: InputBlock,
+  temperatures: InputBlock,
   now: Size,
 ) {
   claim every k in 0..lanes {
@@ -331,8 +275,8 @@ inline fn SwayBlock.step_lane(
   edit block: Block,
   tuning: Tuning,
   k: Lane,
-  readings: Row,
-  temperatures: Row,
+  readings: InputBlock,
+  temperatures: InputBlock,
   now: Size,
 ) {
   spec before = filter_of((old block, old self), tuning, k)

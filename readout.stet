@@ -2,15 +2,14 @@
 // That's several times faster than working out each one when it's asked for.
 import ./alarm { Alarm, Verdict }
 import ./arithmetic { Divisor, Moderate }
-import ./bank { Bank, Block, Lane, SwayBlock, lanes }
+import ./bank { Bank, Block, SwayBlock }
+import ./bank/lanes { Lane, lanes }
 import ./estimate { Band, Estimate }
 import ./model { Filter, Interval }
 import ./status { Status, status_count }
 import ./tests/plain
 
 part proofs/readout
-
-type Row = [F64; lanes]
 
 const zeros = [0.0; lanes]
 
@@ -235,7 +234,11 @@ simd fn Readout.update_blocks(edit self, blocks: [Block], now: Size) {
 }
 
 // One of a block's roots goes to the divider and the other to the multipliers, to keep both busy.
-type Roots { of_rate_variance: Row = zeros, rough: Row = zeros, slope: Row = zeros }
+type Roots {
+  of_rate_variance: [F64; lanes] = zeros,
+  rough: [F64; lanes] = zeros,
+  slope: [F64; lanes] = zeros,
+}
 
 inline fn Roots.of(block: Block) -> Roots {
   claim result.are_of(block)
@@ -250,7 +253,11 @@ inline fn Roots.of(block: Block) -> Roots {
 }
 
 // The parts of a block's estimates that take a root or a division.
-type Figures { tilt_sigma: Row = zeros, rate: Row = zeros, rate_sigma: Row = zeros }
+type Figures {
+  tilt_sigma: [F64; lanes] = zeros,
+  rate: [F64; lanes] = zeros,
+  rate_sigma: [F64; lanes] = zeros,
+}
 
 inline fn Figures.slowly(block: Block, years: Divisor) -> Figures {
   claim result.are_of(block, years.value)

@@ -12,7 +12,8 @@
 // number, and bend that sensor's estimates for years.
 import bytes { Bytes }
 import crc
-import ./bank { Bank, Lane, StreakBlock, SwayBlock, lanes, uncorrected, unlimited }
+import ./bank { Bank, StreakBlock, SwayBlock, uncorrected, unlimited }
+import ./bank/lanes { Lane, lanes }
 import ./model { Age, Filter, Interval, RepeatLimit, Streak, Sway }
 import ./status { Status, StatusWord }
 

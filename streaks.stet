@@ -96,20 +96,20 @@ simd fn screen(
 
   for b in 0..streaks.size {
     at = b * lanes
-    kept = streaks[b].screen(tuning_of(tunings, b), Row.of_flagged(values, present, at))
+    kept = streaks[b].screen(tuning_of(tunings, b), InputBlock.of_flagged(values, present, at))
     for k in 0..lanes { screened[at + k] = kept[k] }
   }
 }
 
-inline fn StreakBlock.screen(edit self, tuning: Tuning, row: Row) -> [F64; lanes] {
+inline fn StreakBlock.screen(edit self, tuning: Tuning, readings: InputBlock) -> [F64; lanes] {
   claim every k in 0..lanes {
-    is_screened((old self).get(k), tuning.range[k], row.get(k), (@get(k), result[k]))
+    is_screened((old self).get(k), tuning.range[k], readings.get(k), (@get(k), result[k]))
   }
 
   var kept = [0.0; lanes]
   for k in 0..lanes {
-    value = row.values[k]
-    counts = (row.flags[k] != 0) & (value.abs() <= tuning.range[k]) & @has_limit(k)
+    value = readings.values[k]
+    counts = (readings.flags[k] != 0) & (value.abs() <= tuning.range[k]) & @has_limit(k)
     repeats = if value == @reading[k] { @length[k] } else { 0 }
     kept[k] = if counts & (repeats > @max_repeats[k]) { F64.nan() } else { value }
     @reading[k] = if counts { value } else { @reading[k] }

@@ -3,7 +3,8 @@
 pub module
 
 import ./alarm
-import ./bank { Bank, lanes }
+import ./bank { Bank }
+import ./bank/lanes { lanes }
 import ./estimate
 import ./model { Filter }
 import ./readout { Readout }

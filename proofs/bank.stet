@@ -1,18 +1,15 @@
 // What each of the bank's loops has done so far, in terms of the plain version.
 part of bank
 
-spec fn is_stepped(after: Filter, before: Filter, value: F64, is_present: Bool, now: Size) -> Bool {
-  identical(after, plain.stepped(before, plain.reading_of(value, is_present), now))
-}
-
 proof fn times_one(x: F64, factor: F64) {
   claim if identical(factor, 1.0) { identical(x * factor, x) }
 
   prove identical(x * 1.0, x)
 }
 
-// The value is within range, and is a new zero, or far from the prediction for the next step.
-spec fn is_unusual_for(filter: Filter, value: F64) -> Bool {
+// There's a reading within range, and it's a new zero, or far from the next step's prediction.
+spec fn is_unusual_for(filter: Filter, reading: F64?) -> Bool {
+  value = reading else return false
   value.abs() <= filter.range
     and (filter.status.awaits_zero or plain.is_far(plain.stepped(filter, none, 0), value))
 }
@@ -47,13 +44,6 @@ spec fn has_stepped(
   }
 }
 
-// The words are that part, unpacked.
-spec fn holds_words(words: [u64; lanes], readings: [F64?], b: Size) -> Bool {
-  every k in 0..lanes {
-    if b * lanes + k < readings.size { words[k] == word_of(readings[b * lanes + k]) }
-  }
-}
-
 // Block number `b` has taken its part of one of the batch's rows.
 spec fn has_taken_row(
   block: Block,
@@ -67,15 +57,10 @@ spec fn has_taken_row(
 
   (tuning, at, now) = (tuning_of(tunings, b), row * batch.width + b * lanes, batch.steps + row + 1)
   every k in 0..lanes {
-    if at + k < batch.values.size {
-      is_stepped(
-        block.get(tuning, k),
-        before.get(tuning, k),
-        batch.values[at + k],
-        batch.present[at + k],
-        now,
-      )
-    }
+    identical(
+      block.get(tuning, k),
+      plain.stepped(before.get(tuning, k), flagged_item(batch.values, batch.present, at + k), now),
+    )
   }
 }
 
@@ -124,18 +109,6 @@ spec fn Batch.temperature_column(self, sensor: Int) -> [F64?] {
 
   plain.column_or_outage(@temperatures, @measured, sensor, @width, @rows())
 }
-
-pub spec fn item(items: [F64?], i: Int) -> F64? {
-  if 0 <= i < items.size { items[i] } else { none }
-}
-
-spec fn flagged_item(values: [F64], present: [Bool], i: Int) -> F64? {
-  require values.size == present.size
-
-  if 0 <= i < values.size { plain.reading_of(values[i], present[i]) } else { none }
-}
-
-spec fn Row.get(self, k: Lane) -> F64? { plain.reading_of(@values[k], @flags[k] == 1) }
 
 type Pair = (Block, SwayBlock)
 

@@ -1,0 +1,6 @@
+// The shape of a vector. A *block* holds the same fields of this many sensors, one in each lane.
+
+// Eight F64s fill one AVX-512 vector, or two of AVX2's.
+pub const lanes = 8
+
+pub type Lane = Int where 0 <= it < lanes
