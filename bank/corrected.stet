@@ -64,161 +64,6 @@ fn SwayBlock.set(edit self, k: Lane, sway: Sway?) {
   @max_age[k] = from.max_age[k]
 }
 
-simd fn step_with_sways(
-  edit blocks: [Block],
-  edit sways: [SwayBlock],
-  tunings: [Tuning],
-  readings: [F64?],
-  temperatures: [F64?],
-  now: Size,
-) {
-  require blocks.size == (readings.size + lanes - 1) / lanes, sways.size == blocks.size
-  require tunings.size > 0
-
-  claim every b in 0..blocks.size {
-    have_stepped(
-      (blocks[b], sways[b]),
-      ((old blocks)[b], (old sways)[b]),
-      tunings,
-      readings,
-      temperatures,
-      b,
-      now,
-    )
-  }
-
-  for i in 0..blocks.size {
-    (own, degrees) = (InputBlock.of(readings, i * lanes), InputBlock.of(temperatures, i * lanes))
-    sways[i].step(edit blocks[i], tuning_of(tunings, i), own, degrees, now)
-  }
-}
-
-fn feed_strips_with_sways(
-  edit blocks: [Block],
-  edit sways: [SwayBlock],
-  tunings: [Tuning],
-  batch: Batch,
-) {
-  require blocks.size == (batch.width + lanes - 1) / lanes, sways.size == blocks.size
-  require tunings.size > 0
-
-  claim every b in 0..blocks.size {
-    have_fed(
-      (blocks[b], sways[b]),
-      ((old blocks)[b], (old sways)[b]),
-      tunings,
-      b,
-      batch,
-      batch.rows(),
-    )
-  }
-
-  parallel.each_index(blocks.size.ceil_div(strip_size), n => {
-    // The strips before this one have been fed, and the rest are untouched.
-    invariant every b in 0..min(n * strip_size, blocks.size) {
-      have_fed(
-        (blocks[b], sways[b]),
-        ((old blocks)[b], (old sways)[b]),
-        tunings,
-        b,
-        batch,
-        batch.rows(),
-      )
-    }
-
-    invariant every b in n * strip_size..blocks.size {
-      identical(blocks[b], (old blocks)[b]) and identical(sways[b], (old sways)[b])
-    }
-
-    edit strip = blocks.chunk_up_to(n, strip_size)
-    edit its_sways = sways.chunk_up_to(n, strip_size)
-
-    // The core works on copies, for the reason that `feed_strips` gives.
-    size = strip.size
-    var own = [strip[0]; strip_size], own_sways = [its_sways[0]; strip_size]
-    own[..size].copy_from(strip)
-    own_sways[..size].copy_from(its_sways)
-    feed_with_sways(edit own[..size], edit own_sways[..size], n * strip_size, tunings, batch)
-    strip.copy_from(own[..size])
-    its_sways.copy_from(own_sways[..size])
-  })
-}
-
-// Feeds the blocks that start at number `first` their part of each row.
-simd fn feed_with_sways(
-  edit blocks: [Block],
-  edit sways: [SwayBlock],
-  first: Size,
-  tunings: [Tuning],
-  batch: Batch,
-) {
-  require sways.size == blocks.size, tunings.size > 0
-  require blocks.size > 0, (first + blocks.size - 1) * lanes < batch.width
-
-  claim every b in 0..blocks.size {
-    have_fed(
-      (blocks[b], sways[b]),
-      ((old blocks)[b], (old sways)[b]),
-      tunings,
-      first + b,
-      batch,
-      batch.rows(),
-    )
-  }
-
-  for row in 0..batch.rows() {
-    invariant every b in 0..blocks.size {
-      have_fed(
-        (blocks[b], sways[b]),
-        ((old blocks)[b], (old sways)[b]),
-        tunings,
-        first + b,
-        batch,
-        row,
-      )
-    }
-
-    feed_row_with_sways(edit blocks, edit sways, first, tunings, batch, row)
-  }
-}
-
-// Spare lanes aren't looked at, so they can run on into the next row.
-inline fn feed_row_with_sways(
-  edit blocks: [Block],
-  edit sways: [SwayBlock],
-  first: Size,
-  tunings: [Tuning],
-  batch: Batch,
-  row: Size,
-) {
-  require sways.size == blocks.size, tunings.size > 0, row < batch.rows()
-  require blocks.size > 0, (first + blocks.size - 1) * lanes < batch.width
-
-  claim every b in 0..blocks.size {
-    have_taken_row(
-      (blocks[b], sways[b]),
-      ((old blocks)[b], (old sways)[b]),
-      tunings,
-      first + b,
-      batch,
-      row,
-    )
-  }
-
-  Batch { values, present, temperatures, measured, width, steps } = batch
-  (start, now) = (row * width + first * lanes, steps + row + 1)
-  for i in 0..blocks.size {
-    at = start + i * lanes
-    values.prefetch(at + rows_ahead * width)
-    present.prefetch(at + rows_ahead * width)
-    temperatures.prefetch(at + rows_ahead * width)
-    measured.prefetch(at + rows_ahead * width)
-    readings = InputBlock.of_flagged(values, present, at)
-    degrees = InputBlock.of_flagged(temperatures, measured, at)
-    sways[i].step(edit blocks[i], tuning_of(tunings, first + i), readings, degrees, now)
-  }
-}
-
 // Steps a block and its sways. tests/plain.stet has the same arithmetic in the same order.
 inline fn SwayBlock.step(
   edit self,
