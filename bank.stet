@@ -72,18 +72,17 @@ pub fn Bank.push(edit self, filter: Filter) {
     @tunings[i].set(k, lanes, filter)  // The spare lanes after it get the same.
   }
 
-  if k == 0 { @blocks.push(Block.of(filter)) } else { @blocks[i].set(k, filter) }
-  if filter.sway is not none or @sways.size > 0 {
-    @sways.grow_to(i + 1, SwayBlock {})
-    @sways[i].set(k, filter.sway)
-  }
-
-  if filter.streak is not none or @streaks.size > 0 {
-    @streaks.grow_to(i + 1, StreakBlock {})
-    @streaks[i].set(k, filter.streak)
+  if k == 0 {
+    @blocks.push(Block.of(filter))
+    if not @sways.is_empty() { @sways.push(SwayBlock {}) }
+    if not @streaks.is_empty() { @streaks.push(StreakBlock {}) }
+  } else {
+    @blocks[i].set(k, filter)
   }
 
   @size += 1
+  @set_sway(@size - 1, filter.sway)
+  @set_streak(@size - 1, filter.streak)
 }
 
 pub fn Bank.set(edit self, i: Int, filter: Filter) {
@@ -107,7 +106,7 @@ pub fn Bank.set(edit self, i: Int, filter: Filter) {
 }
 
 // A bank that loses its last sway goes back to the faster loops, and the smaller saves.
-fn Bank.set_sway(edit self, i: Int, sway: Sway?) {
+inline fn Bank.set_sway(edit self, i: Int, sway: Sway?) {
   require 0 <= i < @size
 
   claim identical(self, Bank { ..old self, sways: @sways }) and identical(@sway(i), sway)
@@ -120,7 +119,7 @@ fn Bank.set_sway(edit self, i: Int, sway: Sway?) {
 }
 
 // So does one that loses its last streak.
-fn Bank.set_streak(edit self, i: Int, streak: Streak?) {
+inline fn Bank.set_streak(edit self, i: Int, streak: Streak?) {
   require 0 <= i < @size
 
   claim identical(self, Bank { ..old self, streaks: @streaks }) and identical(@streak(i), streak)
