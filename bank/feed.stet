@@ -179,7 +179,7 @@ simd fn feed_with_sways(
   require blocks.size > 0, (first + blocks.size - 1) * lanes < batch.width
 
   claim every b in 0..blocks.size {
-    have_fed(
+    has_fed_with_sways(
       (blocks[b], sways[b]),
       ((old blocks)[b], (old sways)[b]),
       tunings,
@@ -191,7 +191,7 @@ simd fn feed_with_sways(
 
   for row in 0..batch.rows() {
     invariant every b in 0..blocks.size {
-      have_fed(
+      has_fed_with_sways(
         (blocks[b], sways[b]),
         ((old blocks)[b], (old sways)[b]),
         tunings,
@@ -218,7 +218,7 @@ inline fn feed_row_with_sways(
   require blocks.size > 0, (first + blocks.size - 1) * lanes < batch.width
 
   claim every b in 0..blocks.size {
-    have_taken_row(
+    has_taken_row_with_sways(
       (blocks[b], sways[b]),
       ((old blocks)[b], (old sways)[b]),
       tunings,

@@ -83,7 +83,7 @@ simd fn step_with_sways(
   require tunings.size > 0
 
   claim every b in 0..blocks.size {
-    have_stepped(
+    has_stepped_with_sways(
       (blocks[b], sways[b]),
       ((old blocks)[b], (old sways)[b]),
       tunings,

@@ -44,7 +44,7 @@ fn feed_strips_with_sways(
   require tunings.size > 0
 
   claim every b in 0..blocks.size {
-    have_fed(
+    has_fed_with_sways(
       (blocks[b], sways[b]),
       ((old blocks)[b], (old sways)[b]),
       tunings,
@@ -57,7 +57,7 @@ fn feed_strips_with_sways(
   parallel.each_index(blocks.size.ceil_div(strip_size), n => {
     // The strips before this one have been fed, and the rest are untouched.
     invariant every b in 0..min(n * strip_size, blocks.size) {
-      have_fed(
+      has_fed_with_sways(
         (blocks[b], sways[b]),
         ((old blocks)[b], (old sways)[b]),
         tunings,

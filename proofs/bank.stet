@@ -110,16 +110,16 @@ spec fn Batch.temperature_column(self, sensor: Int) -> [F64?] {
   plain.column_or_outage(@temperatures, @measured, sensor, @width, @rows())
 }
 
-type Pair = (Block, SwayBlock)
+type BlockWithSways = (Block, SwayBlock)
 
-spec fn filter_of(pair: Pair, tuning: Tuning, k: Lane) -> Filter {
+spec fn filter_of(pair: BlockWithSways, tuning: Tuning, k: Lane) -> Filter {
   Filter { ..pair.0.get(tuning, k), sway: pair.1.get(k) }
 }
 
 // These three say of a block and its sways what those above say of a block alone.
-spec fn have_stepped(
-  pair: Pair,
-  before: Pair,
+spec fn has_stepped_with_sways(
+  pair: BlockWithSways,
+  before: BlockWithSways,
   tunings: [Tuning],
   readings: [F64?],
   temperatures: [F64?],
@@ -142,9 +142,9 @@ spec fn have_stepped(
   }
 }
 
-spec fn have_taken_row(
-  pair: Pair,
-  before: Pair,
+spec fn has_taken_row_with_sways(
+  pair: BlockWithSways,
+  before: BlockWithSways,
   tunings: [Tuning],
   b: Size,
   batch: Batch,
@@ -166,9 +166,9 @@ spec fn have_taken_row(
   }
 }
 
-spec fn have_fed(
-  pair: Pair,
-  before: Pair,
+spec fn has_fed_with_sways(
+  pair: BlockWithSways,
+  before: BlockWithSways,
   tunings: [Tuning],
   b: Size,
   batch: Batch,
