@@ -86,9 +86,9 @@ pub spec fn is_arithmetic_right(
     and arithmetic.is_quotient_right(rate_variance.sqrt(), years)
 }
 
-pub fn Readout.of(filters: Bank, now: Size, interval: Interval) -> Readout {
-  claim result.size() == filters.blocks.size * lanes and result.interval == interval
-  claim every i in 0..filters.size { result.is_current(i, filters.get(i), now) }
+pub fn Readout.of(bank: Bank, now: Size, interval: Interval) -> Readout {
+  claim result.size() == bank.blocks.size * lanes and result.interval == interval
+  claim every i in 0..bank.size { result.is_current(i, bank.get(i), now) }
 
   var readout = Readout {
     interval,
@@ -96,8 +96,8 @@ pub fn Readout.of(filters: Bank, now: Size, interval: Interval) -> Readout {
     max_gap: longest / interval.micros() + 1,
   }
 
-  readout.grow_to(filters.blocks.size * lanes)
-  readout.update(filters, now)
+  readout.grow_to(bank.blocks.size * lanes)
+  readout.update(bank, now)
   readout
 }
 
@@ -154,16 +154,16 @@ pub inline fn Readout.verdict_by(self, limits: Alarm, i: Int) -> Verdict {
   verdicts[@code[i] / status_unit * status_unit + Int(limits.verdict(@estimate(i)))]
 }
 
-pub fn Readout.update(edit self, filters: Bank, now: Size) {
-  require @size() == filters.blocks.size * lanes
+pub fn Readout.update(edit self, bank: Bank, now: Size) {
+  require @size() == bank.blocks.size * lanes
 
   claim @size() == old @size() and @interval == old @interval
-  claim every i in 0..filters.size { @is_current(i, filters.get(i), now) }
+  claim every i in 0..bank.size { @is_current(i, bank.get(i), now) }
 
-  if filters.sways.is_empty() {
-    @update_blocks(filters.blocks, now)
+  if bank.sways.is_empty() {
+    @update_blocks(bank.blocks, now)
   } else {
-    @update_with_sways(filters.blocks, filters.sways, now)
+    @update_with_sways(bank.blocks, bank.sways, now)
   }
 }
 

@@ -93,7 +93,7 @@ test "a good checksum on the wrong size, or on an impossible header, is refused"
 
   expect decode(with_checksum(body + [0])) fails :not_a_tracker
 
-  // The words are the interval, and the counts of steps, sensors and settings.
+  // The words are the interval, and the counts of steps, sensors and tunings.
   for (word, n) in [(0, 0), (0, -1), (1, -1), (2, 0), (2, 10), (2, 1 << 56), (3, 0), (3, 1 << 61)] {
     var changed = copy body
     changed.store_le64(tag_size + 8 * word, u64.wrap(n))

@@ -68,8 +68,8 @@ pub fn Tracker.new(
     identical(result.filter(i), plain.new_filter(settings, interval))
   }
 
-  filters = Bank.filled(sensors, Filter(settings, interval))
-  Tracker { readout: Readout.of(filters, 0, interval), bank: filters, interval, steps: 0 }
+  bank = Bank.filled(sensors, Filter(settings, interval))
+  Tracker { readout: Readout.of(bank, 0, interval), bank, interval, steps: 0 }
 }
 
 pub fn Tracker.sensor_count(self) -> Size { @bank.size }
@@ -417,6 +417,6 @@ pub fn Tracker.restore(saved: [u8]) -> Tracker fails RestoreError {
   claim never panics
 
   state = snapshot.decode(saved)
-  (filters, interval, steps) = (Bank.of(state.filters), state.interval, state.steps)
-  Tracker { readout: Readout.of(filters, steps, interval), bank: filters, interval, steps }
+  (bank, interval, steps) = (Bank.of(state.filters), state.interval, state.steps)
+  Tracker { readout: Readout.of(bank, steps, interval), bank, interval, steps }
 }
