@@ -1,13 +1,12 @@
 import codec
 import random { Rng }
+import ./tests/helpers { known, known_sway }
 import ./tests/plain
 import ./tests/samples {
   any_junk, any_mixed_settings, any_readings, any_settings, any_temperatures, stick, with_any_limit,
 }
 
 fn Tracker.bits(self) -> List<List<u64>> { @bank.filters().map(plain.bits) }
-
-fn Tracker.known(self, sensor: Int) -> Estimate { @estimate(sensor) else panic("no estimate") }
 
 fn any_tracker(edit rng: Rng, sensors: Size) -> Tracker {
   var tracker = Tracker(0, interval: 240h)
@@ -206,8 +205,8 @@ test "whatever a new zero reads, the rate and the sway are as after a gap" (seed
   twin.step_with_temperatures([none; 11], degrees)
   for sensor in 0..11 {
     gap = twin.estimate(sensor) else continue
-    expect tracker.known(sensor).rate == gap.rate and tracker.sway(sensor) == twin.sway(sensor)
-    expect tracker.known(sensor).silence == 0s
+    expect known(tracker, sensor).rate == gap.rate and tracker.sway(sensor) == twin.sway(sensor)
+    expect known(tracker, sensor).silence == 0s
     expect tracker.rejected_count(sensor) == twin.rejected_count(sensor)
     expect (tracker.verdict(sensor) is :jumped) == (twin.verdict(sensor) is :jumped)
   }
@@ -216,12 +215,12 @@ test "whatever a new zero reads, the rate and the sway are as after a gap" (seed
 test "in a gap the tilt follows the rate, and the bands widen" {
   var tracker = Tracker(1, interval: 6h)
   for i in 1..=1461 { tracker.step([12.0 + 0.5 * F64(i) / 1461.0]) }
-  before = tracker.known(0)
+  before = known(tracker)
   expect before.tilt.value.is_near(12.5, 1e-4) and before.rate.value.is_near(0.5, 1e-3)
   expect before.silence == 0s
 
   tracker.skip(1461)
-  after = tracker.known(0)
+  after = known(tracker)
   expect after.tilt.value.is_near(before.tilt.value + before.rate.value, 1e-9)
   expect after.rate.value == before.rate.value and after.silence == 8766h
   expect after.tilt.sigma > before.tilt.sigma and after.rate.sigma > before.rate.sigma
@@ -235,7 +234,7 @@ test "a sensor has no estimate until its first usable reading" {
   expect tracker.rejected_count(0) == 0 and tracker.rejected_count(1) == 2
 
   tracker.step([none, 70.0])
-  first = tracker.known(1)
+  first = known(tracker, 1)
   expect first.tilt.low().is_near(69.6, 1e-4) and first.tilt.high(1.0).is_near(70.1, 1e-4)
   expect first.rate.sigma.is_near(1.0, 1e-4)
 }
@@ -336,7 +335,7 @@ test "the bands are as wide as the real errors, for walls that move as the setti
   // An error's square, in sigmas, averages 1. The mean of 1,000 has a standard deviation of 0.045.
   var tilt_sum = 0.0, rate_sum = 0.0
   for i in 0..sensors {
-    found = tracker.known(i)
+    found = known(tracker, i)
     tilt_sum += ((found.tilt.value - tilts[i]) / found.tilt.sigma).powi(2)
     rate_sum += ((found.rate.value - rates[i]) / found.rate.sigma).powi(2)
   }
@@ -369,7 +368,7 @@ test "so are a corrected sensor's, for walls that also sway as the settings say"
 
   var sums = [0.0; 3]
   for i in 0..sensors {
-    bands = [tracker.known(i).tilt, tracker.known(i).rate, tracker.sway(i) else panic("no sway")]
+    bands = [known(tracker, i).tilt, known(tracker, i).rate, known_sway(tracker, i)]
     for j, truth in [tilts[i], rates[i], sways[i]] {
       sums[j] += ((bands[j].value - truth) / bands[j].sigma).powi(2)
     }

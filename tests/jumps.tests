@@ -1,51 +1,29 @@
 // What a caller sees when a sensor gives junk, or its wall moves suddenly.
 import random
 import tilt { Alarm, Band, Estimate, Settings, Tracker, Verdict }
-
-// Returns a tracker of one sensor, which has read exactly 0 every hour for two years.
-fn still_wall(settings: Settings = Settings {}) -> Tracker {
-  var tracker = Tracker(1, settings)
-  tracker.feed(List.filled(17_532, 0.0), List.filled(17_532, true))
-  expect tracker.verdict(0) == :steady
-  tracker
-}
-
-fn known(tracker: Tracker, sensor: Int = 0) -> Estimate {
-  tracker.estimate(sensor) else panic("no estimate")
-}
-
-// Takes a step for each reading, and returns the verdict after each.
-fn verdicts(edit wall: Tracker, readings: [F64?]) -> List<Verdict> {
-  var found = List<Verdict>()
-  for reading in readings {
-    wall.step([reading])
-    found.push(wall.verdict(0))
-  }
-
-  found
-}
+import ./helpers { give, known, settled }
 
 test "a wall that reads beyond its range is unsure, and then silent" {
-  var wall = still_wall()
-  expect verdicts(edit wall, List.filled(168, some(600.0))) == List.filled(168, Verdict.unsure)
-  expect verdicts(edit wall, List.filled(32, some(600.0))) == List.filled(32, Verdict.silent)
+  var wall = settled()
+  expect give(edit wall, List.filled(168, some(600.0)))[0] == List.filled(168, Verdict.unsure)
+  expect give(edit wall, List.filled(32, some(600.0)))[0] == List.filled(32, Verdict.silent)
   expect wall.rejected_count(0) == 200
 }
 
 test "a rejected reading leaves a wall unsure until one is used, even after a restore" {
-  var wall = still_wall()
-  expect verdicts(edit wall, [each(F64.nan(), -600.0), none]) == [:unsure, :unsure]
+  var wall = settled()
+  expect give(edit wall, [each(F64.nan(), -600.0), none])[0] == [:unsure, :unsure]
   wall = Tracker.restore(wall.save())
   expect wall.verdict(0, Alarm { max_rate: 1e6 }) == :unsure
-  expect verdicts(edit wall, [none, 0.0, none]) == [:unsure, :steady, :steady]
+  expect give(edit wall, [none, 0.0, none])[0] == [:unsure, :steady, :steady]
 }
 
 test "one wild reading acts as a gap, and the wall is steady again after it" {
-  var wall = still_wall(), twin = still_wall()
-  expect verdicts(edit wall, [400.0]) == [:unsure] and wall.rejected_count(0) == 1
+  var wall = settled(), twin = settled()
+  expect give(edit wall, [400.0])[0] == [:unsure] and wall.rejected_count(0) == 1
   twin.step([none])
   expect wall.estimate(0) == twin.estimate(0)
-  expect verdicts(edit wall, List.filled(8766, some(0.0))).all(verdict => verdict is :steady)
+  expect give(edit wall, List.filled(8766, some(0.0)))[0].all(verdict => verdict is :steady)
 }
 
 // The junk is of any size, up to ten times the range. The twin has gaps in its place.
@@ -68,10 +46,9 @@ test "one or two junk readings barely move a settled wall's estimate" (seed: u32
 }
 
 test "a reading is used within jump_sigmas of the prediction, and rejected beyond" {
-  var near = still_wall(), far = still_wall(), lenient = still_wall(Settings { jump_sigmas: 30.0 })
-  expect verdicts(edit near, [1.0]) == [:steady]
-    and known(near).tilt.value.to_fixed(6) == "0.001367"
-  expect verdicts(edit far, [1.01]) == [:unsure] and known(far).tilt.value == 0.0
+  var near = settled(), far = settled(), lenient = settled(1, Settings { jump_sigmas: 30.0 })
+  expect give(edit near, [1.0])[0] == [:steady] and known(near).tilt.value.to_fixed(6) == "0.001367"
+  expect give(edit far, [1.01])[0] == [:unsure] and known(far).tilt.value == 0.0
   lenient.step([2.0])
   expect known(lenient).tilt.value.to_fixed(6) == "0.002734" and lenient.rejected_count(0) == 0
 }
@@ -97,15 +74,15 @@ test "a reading exactly at the limit isn't far, and the next number is" {
 }
 
 test "a reading that's used ends a run" {
-  var wall = still_wall()
-  expect verdicts(edit wall, [2.0, 2.0, 0.0, 2.0, 2.0])
+  var wall = settled()
+  expect give(edit wall, [2.0, 2.0, 0.0, 2.0, 2.0])[0]
     == [:unsure, :unsure, :steady, :unsure, :unsure]
   expect known(wall).tilt.value == 0.0 and wall.rejected_count(0) == 4
 }
 
 test "the third far reading becomes the tilt, whichever sides the three fell on" {
-  var wall = still_wall(), twin = still_wall()
-  _ = verdicts(edit wall, [each(2.0, -2.0), each(2.0, -300.0), 2.0])
+  var wall = settled(), twin = settled()
+  _ = give(edit wall, [each(2.0, -2.0), each(2.0, -300.0), 2.0])
   twin.skip(3)
   expect known(wall)
     == Estimate { tilt: Band { value: 2.0, sigma: 0.1 }, rate: known(twin).rate, silence: 0s }
@@ -114,20 +91,20 @@ test "the third far reading becomes the tilt, whichever sides the three fell on"
 
 test "a sensor's first usable reading is never far" {
   var tracker = Tracker(1, Settings { jump_sigmas: 1e-12 })
-  _ = verdicts(edit tracker, [none, F64.nan(), 600.0, 400.0])
+  _ = give(edit tracker, [none, F64.nan(), 600.0, 400.0])
   expect known(tracker).tilt.value.is_near(400.0, 1e-3) and tracker.rejected_count(0) == 2
 }
 
 test "a wall that starts to read 2.0 has jumped after three readings, until it's acknowledged" {
-  var wall = still_wall()
-  expect verdicts(edit wall, [2.0, 2.0, 2.0]) == [:unsure, :unsure, :jumped]
+  var wall = settled()
+  expect give(edit wall, [2.0, 2.0, 2.0])[0] == [:unsure, :unsure, :jumped]
   found = known(wall)
   expect found.tilt == Band { value: 2.0, sigma: 0.1 } and wall.rejected_count(0) == 2
   expect found.rate.value == 0.0 and found.rate.sigma.to_fixed(6) == "0.019611"
 
   wall.acknowledge(0)
   expect wall.verdict(0) == :steady and known(wall) == found
-  expect verdicts(edit wall, [0.0, 0.0, 0.0]) == [:unsure, :unsure, :jumped]
+  expect give(edit wall, [0.0, 0.0, 0.0])[0] == [:unsure, :unsure, :jumped]
 }
 
 // The move is of any size from just over the limit, and may be undone before the caller looks.
@@ -152,7 +129,7 @@ test "a wall that has moved suddenly never becomes steady by itself" (seed: u32)
 }
 
 test "a jump in a long batch isn't missed, and comes ahead of silence" {
-  var wall = still_wall()
+  var wall = settled()
   wall.feed(List.filled(8766, 2.0), List.filled(8766, true))
   expect wall.verdict(0) == :jumped and wall.rejected_count(0) == 2
   expect known(wall).tilt.value == 2.0 and known(wall).rate.value == 0.0
@@ -174,10 +151,10 @@ test "a jump comes ahead of drift, and acknowledging one sensor leaves the other
 type Interruption = nothing | restore | acknowledge
 
 test "a run goes on through gaps, unreal readings, restores and acknowledgments" {
-  var wall = still_wall()
+  var wall = settled()
   interruption = each(Interruption.all)
   for reading in [some(2.0), none, F64.nan(), 2.0, 600.0] {
-    expect verdicts(edit wall, [reading]) == [:unsure]
+    expect give(edit wall, [reading])[0] == [:unsure]
     saved = wall.save()
     match interruption {
       :nothing => {}
@@ -188,12 +165,12 @@ test "a run goes on through gaps, unreal readings, restores and acknowledgments"
     expect wall.verdict(0) == :unsure and wall.save() == saved
   }
 
-  expect verdicts(edit wall, [2.0]) == [:jumped]
+  expect give(edit wall, [2.0])[0] == [:jumped]
   expect known(wall).tilt.value == 2.0 and wall.rejected_count(0) == 4
 }
 
 test "a junk first reading is undone by a jump" {
   var tracker = Tracker(1)
-  expect verdicts(edit tracker, [400.0, 0.0, 0.0, 0.0]) == [:unsure, :unsure, :unsure, :jumped]
+  expect give(edit tracker, [400.0, 0.0, 0.0, 0.0])[0] == [:unsure, :unsure, :unsure, :jumped]
   expect known(tracker).tilt == Band { value: 0.0, sigma: 0.1 } and tracker.rejected_count(0) == 2
 }

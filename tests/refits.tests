@@ -2,12 +2,10 @@
 import math { tau }
 import random
 import tilt { Settings, Tracker }
+import ./helpers { lean, seasons, settling_time, year }
 
 // How long README.md says to hold readings back.
 const advised_lags = 3
-
-const settled = 17_532
-const year = 8766
 
 // A leaning wall that sways by 0.1 per °C, and follows the air with the default lag.
 data Wall { rate: F64 = 0.2, sway: F64 = 0.1, daily_swing: F64 = 8.0 }
@@ -17,10 +15,9 @@ data Wall { rate: F64 = 0.2, sway: F64 = 0.1, daily_swing: F64 = 8.0 }
 fn hours_missed(wall: Wall, start: Int, gap: Int, lags: Int) -> Int {
   var tracker = Tracker(1, Settings { sway_spread: 0.1 }), masonry = 10.0, missed = 0
   for hour in 1..=start + gap + year {
-    years = F64(hour) / F64(year)
-    air = 10.0 + 10.0 * (tau * years).sin() + wall.daily_swing * (tau * F64(hour) / 24.0).sin()
+    air = seasons(hour) + wall.daily_swing * (tau * F64(hour) / 24.0).sin()
     masonry = if hour == 1 { air } else { masonry + (air - masonry) / 25.0 }
-    reading = wall.rate * years + wall.sway * (masonry - 10.0)
+    reading = lean(wall.rate, hour) + wall.sway * (masonry - 10.0)
 
     if hour == start + 1 { tracker.remount(0) }
     is_off = start < hour <= start + gap
@@ -36,7 +33,7 @@ fn hours_missed(wall: Wall, start: Int, gap: Int, lags: Int) -> Int {
 }
 
 test "a leaning wall stays drifting through a three-day refit, whatever hour it ends at" {
-  expect hours_missed(Wall {}, settled, each(72..96), advised_lags) == 0
+  expect hours_missed(Wall {}, settling_time, each(72..96), advised_lags) == 0
 }
 
 test "a leaning wall stays drifting through any refit of up to a month, in any season" (seed: u32) {
@@ -47,5 +44,6 @@ test "a leaning wall stays drifting through any refit of up to a month, in any s
     daily_swing: [8.0, 8.0 * rng.float()][rng.below(2)],
   }
 
-  expect hours_missed(wall, settled + rng.below(year), rng.between(1, 720), advised_lags) == 0
+  start = settling_time + rng.below(year)
+  expect hours_missed(wall, start, rng.between(1, 720), advised_lags) == 0
 }

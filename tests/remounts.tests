@@ -1,32 +1,7 @@
 // What a caller sees when a sensor is refitted, and comes back with another zero.
-import math { tau }
-import tilt { Band, Estimate, Settings, Tracker, Verdict }
+import tilt { Band, Settings, Tracker, Verdict }
+import ./helpers { give, hourly, known, known_sway, lean, seasons, settled, settling_time, year }
 import ./plain
-
-const settling_hours = 17_532
-
-// Returns a tracker whose sensors have read exactly 0 every hour for two years.
-fn settled(sensors: Size = 1) -> Tracker {
-  var tracker = Tracker(sensors)
-  flags = List.filled(settling_hours * sensors, true)
-  tracker.feed(flags.map(_ => 0.0), flags)
-  tracker
-}
-
-fn known(tracker: Tracker, sensor: Int = 0) -> Estimate {
-  tracker.estimate(sensor) else panic("no estimate")
-}
-
-// Gives every sensor each reading in turn, and returns each sensor's verdict after each.
-fn give(edit tracker: Tracker, readings: [F64?]) -> List<List<Verdict>> {
-  var verdicts = List.filled(tracker.sensor_count(), List<Verdict>())
-  for reading in readings {
-    tracker.step(List.filled(verdicts.size, reading))
-    for sensor in 0..verdicts.size { verdicts[sensor].push(tracker.verdict(sensor)) }
-  }
-
-  verdicts
-}
 
 test "a still wall stays steady through a remount, and its neighbor with none is drifting" {
   var pair = settled(2)
@@ -51,10 +26,10 @@ test "a new zero is never far, and later readings are judged as usual" {
 
 test "a leaning wall stays drifting through a remount, and its neighbor with none is steady" {
   var pair = Tracker(2)
-  lean = List.filled_by(settling_hours + 8766, i => 0.2 * F64(i + 1) / 8766.0)
-  _ = give(edit pair, lean[..settling_hours].map(x => some(x)))
+  _ = give(edit pair, hourly(1, settling_time, hour => lean(0.2, hour)))
   pair.remount(0)
-  verdicts = give(edit pair, lean[settling_hours..].map(x => some(x - 0.4)))
+  shifted = hourly(settling_time + 1, settling_time + year, hour => lean(0.2, hour) - 0.4)
+  verdicts = give(edit pair, shifted)
   expect verdicts[0] == List.filled(8766, Verdict.drifting)
   expect known(pair).tilt.value.to_fixed(4) == "0.2000"
   expect known(pair).rate.value.to_fixed(4) == "0.2000"
@@ -97,7 +72,7 @@ test "a new zero ends a run of far readings, and isn't its third" {
 
 test "a corrected sensor's new zero needs a temperature, and keeps the sway" {
   var wall = Tracker(1, Settings { sway_spread: 0.1, lag: 0s })
-  degrees = List.filled_by(43_830, i => 10.0 + 10.0 * (tau * F64(i + 1) / 8766.0).sin())
+  degrees = List.filled_by(43_830, i => seasons(i + 1))
   flags = degrees.map(_ => true)
   wall.feed_with_temperatures(degrees.map(t => 0.02 * (t - 10.0)), flags, degrees, flags)
   before = copy wall
@@ -108,7 +83,7 @@ test "a corrected sensor's new zero needs a temperature, and keeps the sway" {
   expect wall.verdict(0) == :unsure
   wall.step_with_temperatures([2.2], [20.0])
   expect wall.verdict(0) == :steady and wall.rejected_count(0) == 1
-  (found, sway) = (known(wall).tilt, wall.sway(0) else panic("no sway"))
+  (found, sway) = (known(wall).tilt, known_sway(wall))
   expect found.value.to_fixed(4) == "2.0000" and found.sigma.to_fixed(6) == "0.100009"
   expect sway.value.to_fixed(5) == "0.02000" and sway.sigma.to_fixed(6) == "0.000135"
   expect wall.sway(0) == before.sway(0)

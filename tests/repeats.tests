@@ -1,6 +1,6 @@
 // What a caller sees when a sensor sticks, and repeats its last reading.
 import tilt { Band, Settings, Tracker }
-import ./calls { give, known }
+import ./helpers { give, hourly, known, lean, runs, settling_time, year }
 
 // Returns the first sensor's count of rejected readings after each.
 fn rejections(edit tracker: Tracker, readings: [F64?], temperature: F64? = none) -> List<Int> {
@@ -16,14 +16,14 @@ fn rejections(edit tracker: Tracker, readings: [F64?], temperature: F64? = none)
 test "a stuck sensor goes silent, and its neighbor with no limit calls a leaning wall steady" {
   var pair = Tracker(1, Settings { max_repeats: 24 })
   _ = pair.add_sensor()
-  lean = List.filled_by(17_532, i => some(0.2 * F64(i + 1) / 8766.0))
-  _ = give(edit pair, lean)
-  verdicts = give(edit pair, List.filled(8766, lean[lean.size - 1]))
-  expect verdicts[0] == [(:drifting, 2365), (:silent, 6401)]
+  leaning = hourly(1, settling_time, hour => lean(0.2, hour))
+  _ = give(edit pair, leaning)
+  verdicts = give(edit pair, List.filled(year, leaning[leaning.size - 1]))
+  expect runs(verdicts[0]) == [(:drifting, 2365), (:silent, 6401)]
   expect pair.rejected_count(0) == 8742
   expect known(pair).tilt.value.to_fixed(5) == "0.59997"
   expect known(pair).rate.value.to_fixed(5) == "0.19998"
-  expect verdicts[1] == [(:drifting, 943), (:unsure, 6399), (:steady, 1424)]
+  expect runs(verdicts[1]) == [(:drifting, 943), (:unsure, 6399), (:steady, 1424)]
   expect pair.rejected_count(1) == 0
 }
 

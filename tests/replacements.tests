@@ -1,16 +1,14 @@
 // What a caller sees when a sensor is replaced, and what was learned of the old one no longer
 // holds.
-import math { tau }
 import tilt { Settings, Tracker, Verdict }
-import ./calls { expect_alike, give, known }
+import ./helpers { expect_alike, give, hourly, known, known_sway, runs, seasons }
 
 const corrected = Settings { sway_spread: 0.1 }
 
 // Gives a wall that's still but for its sway the hours from `first` to `last`.
-fn sway_by(edit wall: Tracker, sway: F64, first: Size, last: Size) -> List<(Verdict, Int)> {
-  degrees =
-    List.filled_by(last - first + 1, i => 10.0 + 10.0 * (tau * F64(first + i) / 8766.0).sin())
-  give(edit wall, degrees.map(t => some(sway * (t - 10.0))), degrees.map(t => some(t)))[0]
+fn sway_by(edit wall: Tracker, sway: F64, first: Size, last: Size) -> List<Verdict> {
+  readings = hourly(first, last, hour => sway * (seasons(hour) - 10.0))
+  give(edit wall, readings, hourly(first, last, seasons))[0]
 }
 
 test "a still wall whose sway changes is never drifting if its sensor is replaced" {
@@ -19,14 +17,14 @@ test "a still wall whose sway changes is never drifting if its sensor is replace
   _ = sway_by(edit wall, 0.02, 1, 17_532)
   var remounted = copy wall
   remounted.remount(0)
-  runs = sway_by(edit remounted, 0.04, 17_533, 61_362)
-  expect runs.filter(run => run.0 is :drifting).sum(run => run.1) == 11_770
+  verdicts = sway_by(edit remounted, 0.04, 17_533, 61_362)
+  expect verdicts.count(verdict => verdict is :drifting) == 11_770
 
   wall.replace(0, settings)
   expect wall.steps == 17_532 and wall.verdict(0) == :silent
   expect wall.estimate(0) is none and wall.sway(0) is none and wall.wall_temperature(0) is none
-  expect sway_by(edit wall, 0.04, 17_533, 61_362) == [(:unsure, 3813), (:steady, 40_017)]
-  sway = wall.sway(0) else panic("no sway")
+  expect runs(sway_by(edit wall, 0.04, 17_533, 61_362)) == [(:unsure, 3813), (:steady, 40_017)]
+  sway = known_sway(wall)
   expect sway.value.to_fixed(5) == "0.04000" and sway.sigma.to_fixed(6) == "0.000135"
 }
 
@@ -64,7 +62,7 @@ test "a replaced sensor keeps a jump that nobody has acknowledged, and no waitin
   if each(false, true) { wall = Tracker.restore(wall.save()) }
   expect wall.verdict(0) == :jumped and wall.estimate(0) is none and wall.rejected_count(0) == 0
 
-  expect give(edit wall, [1.0, 1.2])[0] == [(:jumped, 2)]
+  expect give(edit wall, [1.0, 1.2])[0] == [:jumped, :jumped]
   found = known(wall).tilt
   expect found.value.to_fixed(4) == "1.1000" and found.sigma.to_fixed(6) == "0.141421"
   wall.acknowledge(0)

@@ -1,61 +1,32 @@
 // What a caller sees when a wall sways with the temperature.
-import math { tau }
-import tilt { Band, Estimate, Settings, Tracker, Verdict, WrongShape, WrongTemperatures }
+import tilt { Settings, Tracker, Verdict, WrongShape, WrongTemperatures }
+import ./helpers { give, hourly, known, known_sway, lean, seasons, settled }
 
 const corrected = Settings { sway_spread: 0.1 }
 const unlagged = Settings { sway_spread: 0.1, lag: 0s }
 
-fn seasons(hour: Int) -> F64 { 10.0 + 10.0 * (tau * F64(hour) / 8766.0).sin() }
-
-fn known(tracker: Tracker, sensor: Int = 0) -> Estimate {
-  tracker.estimate(sensor) else panic("no estimate")
-}
-
-fn known_sway(tracker: Tracker) -> Band { tracker.sway(0) else panic("no sway") }
-
-// Whether a number is right to the digits shown.
-fn shows(x: F64, digits: Str) -> Bool {
-  places = (digits.cut('.').1 else panic("it has a point")).size
-  x.is_near(digits.to_float() else panic("it's a number"), 0.5 / F64(10).powi(places))
-}
-
-// Gives every sensor the same reading and temperature, and returns the first one's verdict.
-fn give(edit tracker: Tracker, reading: F64?, temperature: F64?) -> Verdict {
-  sensors = tracker.sensor_count()
-  tracker.step_with_temperatures(List.filled(sensors, reading), List.filled(sensors, temperature))
-  tracker.verdict(0)
-}
-
 // A corrected sensor with no lag and an uncorrected neighbor, and their verdicts after each hour.
-type History { pair: Tracker, verdicts: List<Verdict> = [], neighbors: List<Verdict> = [] }
+type History { pair: Tracker, verdicts: List<Verdict>, neighbors: List<Verdict> }
 
 fn through_seasons(hours: Size, sway: F64, rate: F64 = 0.0) -> History {
-  var history = History { pair: Tracker(1, unlagged) }
-  _ = history.pair.add_sensor()
-  for hour in 1..=hours {
-    reading = sway * (seasons(hour) - 10.0) + rate * F64(hour) / 8766.0
-    history.verdicts.push(give(edit history.pair, reading, seasons(hour)))
-    history.neighbors.push(history.pair.verdict(1))
-  }
-
-  history
+  var pair = Tracker(1, unlagged)
+  _ = pair.add_sensor()
+  readings = hourly(1, hours, hour => sway * (seasons(hour) - 10.0) + lean(rate, hour))
+  verdicts = give(edit pair, readings, hourly(1, hours, seasons))
+  History { pair, verdicts: verdicts[0], neighbors: verdicts[1] }
 }
 
-// Returns a tracker of one sensor, which has read 0 at 20 °C every hour for two years.
-fn warm_wall() -> Tracker {
-  var tracker = Tracker(1, corrected)
-  flags = List.filled(17_532, true)
-  tracker.feed_with_temperatures(flags.map(_ => 0.0), flags, flags.map(_ => 20.0), flags)
-  tracker
-}
+fn warm_wall() -> Tracker { settled(1, corrected, temperature: 20.0) }
 
 test "a still wall that sways with the seasons is steady, unless it's uncorrected" {
   History { pair, verdicts, neighbors } = through_seasons(43_830, sway: 0.02)
   expect not verdicts.has(:drifting) and verdicts[3999..].all(verdict => verdict is :steady)
   (found, sway) = (known(pair), known_sway(pair))
-  expect shows(found.tilt.value, "0.0000") and shows(found.tilt.sigma, "0.00376")
-  expect shows(found.rate.value, "0.0000") and shows(found.rate.sigma, "0.019609")
-  expect shows(sway.value, "0.02000") and shows(sway.sigma, "0.000135")
+  expect found.tilt.value.abs().to_fixed(4) == "0.0000"
+    and found.tilt.sigma.to_fixed(5) == "0.00376"
+  expect found.rate.value.abs().to_fixed(4) == "0.0000"
+    and found.rate.sigma.to_fixed(6) == "0.019609"
+  expect sway.value.to_fixed(5) == "0.02000" and sway.sigma.to_fixed(6) == "0.000135"
 
   expect neighbors.count(verdict => verdict is :drifting) == 33_257
   expect pair.sway(1) is none and pair.wall_temperature(1) is none
@@ -64,18 +35,19 @@ test "a still wall that sways with the seasons is steady, unless it's uncorrecte
 test "a wall that leans as it sways is drifting" {
   History { pair, verdicts, .. } = through_seasons(43_830, sway: 0.02, rate: 0.2)
   expect not verdicts.has(:steady) and verdicts[3999..].all(verdict => verdict is :drifting)
-  expect shows(known(pair).tilt.value, "1.0000") and shows(known(pair).rate.value, "0.2000")
-  expect shows(known_sway(pair).value, "0.02000")
+  expect known(pair).tilt.value.to_fixed(4) == "1.0000"
+    and known(pair).rate.value.to_fixed(4) == "0.2000"
+  expect known_sway(pair).value.to_fixed(5) == "0.02000"
 }
 
 test "a wall follows the thermometer by the time since its last temperature" {
   var wall = Tracker(1, corrected)
   expect wall.wall_temperature(0) is none
-  for degrees in [10.0, 35.0] { _ = give(edit wall, none, degrees) }
+  for degrees in [10.0, 35.0] { _ = give(edit wall, [none], [degrees]) }
   expect wall.wall_temperature(0) == 11.0
   wall.skip(23)
   expect wall.wall_temperature(0) == 11.0
-  expect give(edit wall, none, 35.0) == :silent and wall.wall_temperature(0) == 23.0
+  expect give(edit wall, [none], [35.0])[0] == [:silent] and wall.wall_temperature(0) == 23.0
   expect wall.sway(0) is none and wall.rejected_count(0) == 0
 }
 
@@ -83,7 +55,7 @@ test "a first reading is only used with a temperature from -60 to 80" {
   for i, degrees in [some(-60.0), 80.0, 80.5, -60.5, none] {
     var wall = Tracker(1, corrected)
     is_used = i < 2
-    _ = give(edit wall, 1.0, degrees)
+    _ = give(edit wall, [1.0], [degrees])
     expect (wall.estimate(0) is not none) == is_used and (wall.sway(0) is not none) == is_used
     expect wall.rejected_count(0) == Int(not is_used)
   }
@@ -93,9 +65,9 @@ test "a temperature that never changes shows nothing of the sway, and the tilt's
   wall = warm_wall()
   (found, sway) = (known(wall), known_sway(wall))
   expect wall.verdict(0) == :steady
-  expect sway.value == 0.0 and shows(sway.sigma, "0.1000")
-  expect found.tilt.value == 0.0 and shows(found.tilt.sigma, "1.0000")
-  expect shows(found.rate.sigma, "0.019603")
+  expect sway.value == 0.0 and sway.sigma.to_fixed(4) == "0.1000"
+  expect found.tilt.value == 0.0 and found.tilt.sigma.to_fixed(4) == "1.0000"
+  expect found.rate.sigma.to_fixed(6) == "0.019603"
 }
 
 type Outage = missing | nan | too_hot | too_cold | restored | old_call
@@ -124,54 +96,59 @@ test "readings are rejected once the last temperature is older than the lag" {
       + List.filled(168, Verdict.unsure)
       + List.filled(8, Verdict.silent)
   expect wall.rejected_count(0) == 176
-  expect give(edit wall, 0.0, 20.0) == :steady
+  expect give(edit wall, [0.0], [20.0])[0] == [:steady]
 }
 
 test "a reading with no temperature doesn't end or add to a run, and a jump keeps the sway" {
   var pair = through_seasons(43_830, sway: 0.02).pair
   before = known_sway(pair)
-  for degrees in [some(20.0), none, 20.0] { expect give(edit pair, 2.2, degrees) == :unsure }
-  expect give(edit pair, 2.2, 20.0) == :jumped and pair.rejected_count(0) == 3
-  expect shows(known(pair).tilt.value, "2.0000") and shows(known(pair).tilt.sigma, "0.100009")
+  for degrees in [some(20.0), none, 20.0] {
+    expect give(edit pair, [2.2], [degrees])[0] == [:unsure]
+  }
+
+  expect give(edit pair, [2.2], [20.0])[0] == [:jumped] and pair.rejected_count(0) == 3
+  expect known(pair).tilt.value.to_fixed(4) == "2.0000"
+    and known(pair).tilt.sigma.to_fixed(6) == "0.100009"
   expect known_sway(pair) == before
 }
 
 test "a jump is found though the sway is unknown, and the new tilt is as doubtful" {
   var wall = warm_wall(), twin = warm_wall()
   for verdict in [Verdict.unsure, :unsure, :jumped] {
-    expect give(edit wall, 2.0, 20.0) == verdict
-    _ = give(edit twin, none, 20.0)
+    expect give(edit wall, [2.0], [20.0])[0] == [verdict]
+    _ = give(edit twin, [none], [20.0])
   }
 
-  expect shows(known(wall).tilt.value, "2.0000") and shows(known(wall).tilt.sigma, "1.00499")
+  expect known(wall).tilt.value.to_fixed(4) == "2.0000"
+    and known(wall).tilt.sigma.to_fixed(5) == "1.00499"
   expect known_sway(wall) == known_sway(warm_wall()) and known(wall).rate == known(twin).rate
 }
 
 test "a cold snap isn't a jump, unless the sensor is uncorrected" {
   var pair = through_seasons(17_532, sway: 0.1).pair
-  for _ in 0..3 { expect give(edit pair, -2.0, -10.0) == :steady }
-  expect pair.rejected_count(0) == 0 and shows(known(pair).tilt.value, "0.0000")
+  for _ in 0..3 { expect give(edit pair, [-2.0], [-10.0])[0] == [:steady] }
+  expect pair.rejected_count(0) == 0 and known(pair).tilt.value.abs().to_fixed(4) == "0.0000"
   expect pair.verdict(1) == :jumped
 }
 
 test "the range applies to a reading as it's given" {
   var wall = Tracker(1, Settings { ..unlagged, range: 3.0, sway_spread: 1.0 })
   for _ in 0..50 {
-    _ = give(edit wall, 0.0, 10.0)
-    _ = give(edit wall, 1.0, 20.0)
+    _ = give(edit wall, [0.0], [10.0])
+    _ = give(edit wall, [1.0], [20.0])
   }
 
   // Less its sway, the first is about 0, and the second is about 4, so it's a jump.
-  _ = give(edit wall, 4.0, 50.0)
+  _ = give(edit wall, [4.0], [50.0])
   expect wall.rejected_count(0) == 1
-  for _ in 0..3 { _ = give(edit wall, 2.0, -10.0) }
+  for _ in 0..3 { _ = give(edit wall, [2.0], [-10.0]) }
   expect wall.verdict(0) == :jumped and known(wall).tilt.value.is_near(4.0, 0.01)
 }
 
 test "a lag needn't be a whole number of steps" {
   for (lag, used) in [(0s, 1), (1h - 1us, 1), (1h, 2), (150m, 3)] {
     var wall = Tracker(1, Settings { ..corrected, lag })
-    _ = give(edit wall, 0.0, 20.0)
+    _ = give(edit wall, [0.0], [20.0])
     wall.feed([0.0; 9], [true; 9])
     expect wall.rejected_count(0) == 10 - used
   }
@@ -181,7 +158,7 @@ test "a lag needn't be a whole number of steps" {
 test "the longest lag and interval still move a wall half way" {
   longest = (1 << 60) * 1us
   var wall = Tracker(1, Settings { ..corrected, lag: longest }, interval: longest)
-  for degrees in [10.0, 30.0] { _ = give(edit wall, none, degrees) }
+  for degrees in [10.0, 30.0] { _ = give(edit wall, [none], [degrees]) }
   expect wall.wall_temperature(0) == 20.0
 }
 
