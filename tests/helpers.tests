@@ -46,11 +46,12 @@ pub fn hourly(first: Size, last: Size, at: fn(Int) -> F64) -> List<F64?> {
 
 // Gives every sensor each reading in turn, with any temperature for it. Returns each sensor's
 // verdict after each. Copies get the same in one batch, and with a restore after every step, and
-// they all have to agree.
+// they all have to agree. With `acknowledges`, each jump is acknowledged once its verdict is read.
 pub fn give(
   edit tracker: Tracker,
   readings: [F64?],
   temperatures: [F64?] = [],
+  acknowledges: Bool = false,
 ) -> List<List<Verdict>> {
   width = tracker.sensor_count()
   values = readings.flat_map(reading => List.filled(width, reading))
@@ -79,6 +80,11 @@ pub fn give(
     for sensor in 0..width {
       expect restored.verdict(sensor) == tracker.verdict(sensor)
       verdicts[sensor].push(tracker.verdict(sensor))
+      if acknowledges {
+        tracker.acknowledge(sensor)
+        restored.acknowledge(sensor)
+        batched.acknowledge(sensor)
+      }
     }
   }
 
@@ -93,6 +99,10 @@ pub fn give(
 // Returns each verdict with how many times in a row it came.
 pub fn runs(verdicts: [Verdict]) -> List<(Verdict, Int)> {
   verdicts.chunks_by(verdict => verdict).map(run => (run[0], Int(run.size)))
+}
+
+pub fn count(verdicts: [Verdict], wanted: Verdict) -> Int {
+  verdicts.count(verdict => verdict == wanted)
 }
 
 // Compares all that a caller can read of two sensors.

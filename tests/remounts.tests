@@ -1,6 +1,8 @@
 // What a caller sees when a sensor is refitted, and comes back with another zero.
 import tilt { Band, Settings, Tracker, Verdict }
-import ./helpers { give, hourly, known, known_sway, lean, seasons, settled, settling_time, year }
+import ./helpers {
+  count, give, hourly, known, known_sway, lean, seasons, settled, settling_time, year,
+}
 import ./plain
 
 test "a still wall stays steady through a remount, and its neighbor with none is drifting" {
@@ -13,7 +15,7 @@ test "a still wall stays steady through a remount, and its neighbor with none is
 
   rest = give(edit pair, List.filled(8765, some(0.3)))
   expect first[0] + rest[0] == List.filled(8766, Verdict.steady)
-  expect (first[1] + rest[1]).count(verdict => verdict is :drifting) == 5569
+  expect count(first[1] + rest[1], :drifting) == 5569
 }
 
 test "a new zero is never far, and later readings are judged as usual" {
@@ -33,7 +35,7 @@ test "a leaning wall stays drifting through a remount, and its neighbor with non
   expect verdicts[0] == List.filled(8766, Verdict.drifting)
   expect known(pair).tilt.value.to_fixed(4) == "0.2000"
   expect known(pair).rate.value.to_fixed(4) == "0.2000"
-  expect verdicts[1].count(verdict => verdict is :steady) == 658
+  expect count(verdicts[1], :steady) == 658
 }
 
 test "a remount waits through gaps, rejected readings and restores, and in a batch" {
@@ -133,4 +135,19 @@ test "a junk new zero is believed, until a jump undoes it" {
   wall.remount(0)
   expect give(edit wall, [400.0, 0.3, 0.3, 0.3])[0] == [:steady, :unsure, :unsure, :jumped]
   expect known(wall).tilt.value == 0.3 and known(wall).rate.value == 0.0
+}
+
+test "a new zero waits for a reading that isn't a repeat and has a temperature" {
+  var wall = Tracker(1, Settings { sway_spread: 0.1, max_repeats: 1 })
+  _ = give(edit wall, [1.0, 1.0], [15.0, 15.0])
+  wall.remount(0)
+  wall.skip(200)
+  expect give(edit wall, [1.0], [20.0])[0] == [:silent] and wall.rejected_count(0) == 1
+  wall.skip(24)
+  expect give(edit wall, [3.0], [none])[0] == [:silent] and wall.rejected_count(0) == 2
+  expect give(edit wall, [3.0], [20.0])[0] == [:unsure] and wall.rejected_count(0) == 2
+  expect give(edit wall, [3.0], [20.0])[0] == [:unsure] and wall.rejected_count(0) == 3
+  found = known(wall).tilt
+  expect found.value.to_fixed(4) == "3.0000" and found.sigma.to_fixed(4) == "0.9795"
+  expect wall.wall_temperature(0).map(degrees => degrees.to_fixed(3)) == "19.754"
 }

@@ -1,7 +1,7 @@
 // What a caller sees when a sensor is replaced, and what was learned of the old one no longer
 // holds.
 import tilt { Settings, Tracker, Verdict }
-import ./helpers { expect_alike, give, hourly, known, known_sway, runs, seasons }
+import ./helpers { count, expect_alike, give, hourly, known, known_sway, runs, seasons }
 
 const corrected = Settings { sway_spread: 0.1 }
 
@@ -18,7 +18,7 @@ test "a still wall whose sway changes is never drifting if its sensor is replace
   var remounted = copy wall
   remounted.remount(0)
   verdicts = sway_by(edit remounted, 0.04, 17_533, 61_362)
-  expect verdicts.count(verdict => verdict is :drifting) == 11_770
+  expect count(verdicts, :drifting) == 11_770
 
   wall.replace(0, settings)
   expect wall.steps == 17_532 and wall.verdict(0) == :silent

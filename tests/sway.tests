@@ -1,6 +1,6 @@
 // What a caller sees when a wall sways with the temperature.
 import tilt { Settings, Tracker, Verdict, WrongShape, WrongTemperatures }
-import ./helpers { give, hourly, known, known_sway, lean, seasons, settled }
+import ./helpers { count, give, hourly, known, known_sway, lean, seasons, settled }
 
 const corrected = Settings { sway_spread: 0.1 }
 const unlagged = Settings { sway_spread: 0.1, lag: 0s }
@@ -28,7 +28,7 @@ test "a still wall that sways with the seasons is steady, unless it's uncorrecte
     and found.rate.sigma.to_fixed(6) == "0.019609"
   expect sway.value.to_fixed(5) == "0.02000" and sway.sigma.to_fixed(6) == "0.000135"
 
-  expect neighbors.count(verdict => verdict is :drifting) == 33_257
+  expect count(neighbors, :drifting) == 33_257
   expect pair.sway(1) is none and pair.wall_temperature(1) is none
 }
 
