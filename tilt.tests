@@ -3,8 +3,9 @@ import random { Rng }
 import ./tests/helpers { known, known_sway }
 import ./tests/plain
 import ./tests/samples {
-  any_junk, any_mixed_settings, any_readings, any_settings, any_temperatures, stick, with_any_limit,
+  any_junk, any_mixed_settings, any_readings, any_settings, any_temperatures,
 }
+import ./tests/trial { Call, Mix, Trial }
 
 fn Tracker.bits(self) -> List<List<u64>> { @bank.filters().map(plain.bits) }
 
@@ -22,33 +23,7 @@ fn any_mixed_tracker(edit rng: Rng, sensors: Size) -> Tracker {
 
 type Few = Int where 0 <= it <= 5
 
-type Call =
-  | add_sensors(Few)
-  | step
-  | step_with_temperatures
-  | feed(Few)
-  | feed_with_temperatures(Few)
-  | skip(Few)
-  | acknowledge
-  | remount
-  | replace
-  | restart
-
-// How many rows of readings it takes.
-fn Call.rows(self) -> Size {
-  match self {
-    :step | :step_with_temperatures => 1
-    :feed(rows) | :feed_with_temperatures(rows) => rows
-    else => 0
-  }
-}
-
-type Calls = List<Call> where it.size <= 20
-
-fn any_settings_with(edit rng: Rng, has_sway: Bool, has_limits: Bool) -> Settings {
-  settings = if has_sway { any_mixed_settings(edit rng) } else { any_settings(edit rng) }
-  if has_limits { with_any_limit(edit rng, settings) } else { settings }
-}
+type Calls = List<(Call, Few)> where it.size <= 20
 
 test "any mix of calls agrees with plain filters run one by one" (
   calls: Calls,
@@ -56,77 +31,19 @@ test "any mix of calls agrees with plain filters run one by one" (
   has_sway: Bool,
   has_limits: Bool,
 ) {
-  var rng = random.new(seed), tracker = Tracker(3, interval: 240h)
-  var filters = List.filled(3, plain.new_filter(Settings {}, 240h)), now = 0
-  var latest = List<F64>()
-  for call in calls {
-    width = filters.size
-    latest.grow_to(width, 0.0)
-    var batch = any_readings(edit rng, call.rows() * width)
-    if has_limits { stick(edit rng, edit batch, edit latest) }
-    var readings = List<F64?>(), temperatures = List<F64?>()
-    match call {
-      :add_sensors(count) => for _ in 0..count {
-        settings = any_settings_with(edit rng, has_sway, has_limits)
-        expect tracker.add_sensor(settings) == filters.size
-        filters.push(plain.new_filter(settings, 240h))
-      }
-      :step => {
-        readings = batch.optionals()
-        tracker.step(readings)
-      }
-      :feed(_) => {
-        readings = batch.optionals()
-        tracker.feed(batch.values, batch.present)
-      }
-      :step_with_temperatures => {
-        readings = batch.optionals()
-        temperatures = any_temperatures(edit rng, width).optionals()
-        tracker.step_with_temperatures(readings, temperatures)
-      }
-      :feed_with_temperatures(rows) => {
-        degrees = any_temperatures(edit rng, rows * width)
-        (readings, temperatures) = (batch.optionals(), degrees.optionals())
-        tracker.feed_with_temperatures(batch.values, batch.present, degrees.values, degrees.present)
-      }
-      :skip(rows) => {
-        readings.grow_by(rows * width, none)
-        tracker.skip(rows)
-      }
-      :acknowledge => {
-        sensor = rng.below(width)
-        tracker.acknowledge(sensor)
-        filters[sensor] = plain.acknowledged(filters[sensor])
-      }
-      :remount => for sensor in 0..width {
-        if rng.chance(0.5) { continue }
-        tracker.remount(sensor)
-        filters[sensor] = plain.remounted(filters[sensor])
-      }
-      :replace => for sensor in 0..width {
-        if rng.chance(0.5) { continue }
-        settings = any_settings_with(edit rng, has_sway, has_limits)
-        tracker.replace(sensor, settings)
-        filters[sensor] = plain.replaced(filters[sensor], settings, 240h)
-      }
-      :restart => tracker = Tracker.restore(tracker.save())
-    }
+  mix = Mix {
+    share_corrected: if has_sway { 0.5 } else { 0.0 },
+    share_limited: if has_limits { 1.0 } else { 0.0 },
+    share_unlike: 1.0,
+    is_extreme: false,
+  }
 
-    temperatures.grow_to(readings.size, none)
-    for i, reading in readings {
-      plain.step(edit filters[i % width], reading, now + i / width + 1, temperatures[i])
-    }
+  var trial = Trial(3, Settings {}, 240h, mix, random.new(seed))
+  for (call, count) in calls {
+    trial.make(call, count)
 
-    now += readings.size / width
-    expect tracker.steps == now and tracker.sensor_count() == filters.size
-    expect tracker.interval == 240h
-    expect tracker.bits() == filters.map(plain.bits)
-    for sensor, filter in filters {
-      expect tracker.estimate(sensor) == plain.estimate(filter, now, 240h)
-      expect tracker.verdict(sensor) == plain.verdict(filter, now, 240h)
-      expect tracker.sway(sensor) == plain.sway(filter)
-      expect tracker.wall_temperature(sensor) == plain.wall_temperature(filter)
-    }
+    // A trial only compares what a caller can read.
+    expect trial.tracker.bits() == trial.filters.map(plain.bits)
   }
 }
 
