@@ -67,6 +67,19 @@ proof fn a_mark_stays(filter: Filter, readings: [F64?], temperatures: [F64?], st
   }
 }
 
+proof fn columns_are_plain(batch: Rows, sensor: Size, width: Int) {
+  require sensor < width
+
+  claim identical(
+    batch.readings_of(sensor, width),
+    plain.column(batch.values, batch.present, sensor, width),
+  )
+  claim identical(
+    batch.temperatures_of(sensor, width),
+    plain.column(batch.temperatures, batch.measured, sensor, width),
+  )
+}
+
 proof fn a_stuck_reading_is_rejected(
   f: Filter,
   readings: [F64?],

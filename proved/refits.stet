@@ -65,16 +65,15 @@ pub fn a_replaced_sensor_has_no_past(
   require sensor < tracker.sensor_count(), batch.values.size % (tracker.sensor_count() + 1) == 0
 
   spec last = tracker.sensor_count()
-  spec readings = plain.column(batch.values, batch.present, sensor, last + 1)
-  spec degrees = plain.column(batch.temperatures, batch.measured, sensor, last + 1)
-  proved require identical(plain.column(batch.values, batch.present, last, last + 1), readings)
-  proved require identical(
-    plain.column(batch.temperatures, batch.measured, last, last + 1),
-    degrees,
-  )
+  spec readings = batch.readings_of(sensor, last + 1)
+  spec degrees = batch.temperatures_of(sensor, last + 1)
+  proved require identical(batch.readings_of(last, last + 1), readings)
+  proved require identical(batch.temperatures_of(last, last + 1), degrees)
 
   claim succeeds and result
 
+  proof columns_are_plain(batch, sensor, last + 1)
+  proof columns_are_plain(batch, last, last + 1)
   var next = tracker
   next.replace(sensor, settings)
   added = next.add_sensor(settings)

@@ -38,14 +38,15 @@ pub fn no_wall_is_steady_while_its_sensor_is_stuck(
 ) -> Bool {
   require sensor < tracker.sensor_count(), batch.values.size % tracker.sensor_count() == 0
 
-  spec readings = plain.column(batch.values, batch.present, sensor, tracker.sensor_count())
-  spec degrees = plain.column(batch.temperatures, batch.measured, sensor, tracker.sensor_count())
+  spec readings = batch.readings_of(sensor, tracker.sensor_count())
   proved require every reading in readings { reading is none or reading == stuck_at }
   proved require tracker.filter(sensor).streak is some(streak)
     and readings.count(reading => reading is not none) - 1 > streak.max_repeats
 
   claim succeeds and result
 
+  spec degrees = batch.temperatures_of(sensor, tracker.sensor_count())
+  proof columns_are_plain(batch, sensor, tracker.sensor_count())
   proof a_stuck_reading_is_rejected(
     tracker.filter(sensor),
     readings,

@@ -21,6 +21,19 @@ spec fn Rows.temperature(self, i: Int) -> F64? {
   if @measured[i] { @temperatures[i] } else { none }
 }
 
+// One sensor's readings, in rows of `width`.
+spec fn Rows.readings_of(self, sensor: Int, width: Int) -> [F64?] {
+  require 0 <= sensor < width
+
+  range_list(0, @values.size / width).map(row => @reading(row * width + sensor))
+}
+
+spec fn Rows.temperatures_of(self, sensor: Int, width: Int) -> [F64?] {
+  require 0 <= sensor < width
+
+  range_list(0, @values.size / width).map(row => @temperature(row * width + sensor))
+}
+
 // Returns the temperature if it's usable.
 spec fn usable(temperature: F64?) -> F64? {
   if temperature is some(x) and -60.0 <= x <= 80.0 { temperature } else { none }
