@@ -20,7 +20,8 @@ pub type Verdict =
   | drifting
   // The sensor has had no reading for too long, or never had one.
   | silent
-  // The wall has moved suddenly, and the caller hasn't acknowledged it.
+  // The wall has moved suddenly, and the caller hasn't acknowledged it. This has to stay last,
+  // since readout.stet's Code only has room for those before it.
   | jumped
 
 // Judges an estimate alone, which doesn't show jumps or rejected readings. For the verdict on a

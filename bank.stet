@@ -4,14 +4,12 @@
 // - block, tuning, corrected and streaks each hold some of a Filter's fields, and work on those.
 // - step takes a single row, feed takes a batch, and strips shares a batch among the cores.
 import parallel
-import ./bank/inputs { Flag, InputBlock, are_words_of, flagged_item, item }
-import ./bank/lanes { Lane, lanes }
+import ./bank/inputs { InputBlock, are_words_of, flagged_item, item }
+import ./bank/lanes { Flag, Lane, lanes }
 import ./model {
   Filter, Streak, Sway, highest_temperature, lowest_temperature, reference_temperature,
 }
-import ./status {
-  Status, StatusWord, awaiting_unit, far_unit, jumped_bit, max_far_run, rejected_bit,
-}
+import ./status { Status, StatusWord }
 import ./tests/plain
 
 part bank/block, bank/tuning, bank/corrected, bank/streaks

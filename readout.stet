@@ -17,7 +17,11 @@ const zeros = [0.0; lanes]
 // Alarm's verdict on an estimate, plus `status_unit` times the sensor's StatusWord.
 type Code = u8 where it < code_count
 
+// An Alarm never says `jumped`, which is the last Verdict, so its positions are all below this.
 const status_unit = 4
+
+claim every verdict: Verdict { verdict is :jumped or Int(verdict) < status_unit }
+
 const code_count = status_count * status_unit
 
 // The verdict on a wall for each Code. Looking it up is quicker than testing the status.

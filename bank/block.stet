@@ -97,7 +97,7 @@ inline fn Block.may_have_unusual(self, tuning: Tuning, readings: InputBlock) -> 
   doubts != 0
 }
 
-inline fn Block.awaits_zero(self, k: Lane) -> Bool { @status[k] >= awaiting_unit }
+inline fn Block.awaits_zero(self, k: Lane) -> Bool { status.awaits_zero(@status[k]) }
 
 // Returns a lane's tilt after the next step, and its variance, before any reading corrects them.
 inline fn Block.predicted_tilt(self, tuning: Tuning, k: Lane) -> (F64, F64) {
@@ -160,8 +160,7 @@ inline fn Block.step_lane(
   // Every lane works out a correction, even from junk, and the mask chooses which ones keep it.
   // Multiplying by the mask wouldn't do, since 0 times a NaN is a NaN.
   is_near = is_real & (not is_unusual)
-  is_restart = is_unusual & (@awaits_zero(k) | (@status[k] >= max_far_run * far_unit))
-  is_jump = is_restart & (not @awaits_zero(k))
+  is_restart = is_unusual & status.is_ready_to_restart(@status[k])
   is_used = is_near | is_restart
 
   precision = 1.0 / (tilt_variance + tuning.noise_variance[k])
@@ -181,15 +180,7 @@ inline fn Block.step_lane(
   }
 
   @last_heard[k] = if is_used { now } else { @last_heard[k] }
-
-  if_unused = (@status[k] | (flag * rejected_bit)) + (if is_unusual { far_unit } else { 0 })
-  @status[k] = if is_jump {
-    jumped_bit
-  } else if is_used {
-    @status[k] & jumped_bit
-  } else {
-    if_unused
-  }
+  @status[k] = status.word_after(@status[k], flag, is_used, is_unusual)
 
   // This never wraps, since it's at most the number of steps.
   @rejected[k] = @rejected[k] +% (if is_used { 0 } else { flag })

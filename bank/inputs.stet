@@ -1,10 +1,6 @@
 // Unpacks a caller's readings or temperatures into the form that vectors can use.
 import ../tests/plain
-import ./lanes { Lane, lanes }
-
-// 1 if a lane has a reading or a temperature, and 0 if not. Flags that are as wide as the values
-// stay in one mask, with no shuffling.
-pub type Flag = Int where 0 <= it <= 1
+import ./lanes { Flag, Lane, lanes }
 
 const no_flags: [Flag; lanes] = [0; lanes]
 

@@ -4,3 +4,7 @@
 pub const lanes = 8
 
 pub type Lane = Int where 0 <= it < lanes
+
+// 1 if a lane has a reading or a temperature, and 0 if not. Flags that are as wide as the values
+// stay in one mask, with no shuffling.
+pub type Flag = Int where 0 <= it <= 1
