@@ -24,6 +24,7 @@ pub data Estimate {
   tilt: Band,
   // In the readings' unit per year.
   rate: Band,
-  // How long the prediction has been carried forward. It's 0s if the last step had a reading.
+  // How long the prediction has been carried forward. It's 0s just if the last step's reading was
+  // used, so a rejected reading doesn't end it.
   silence: Duration,
 }

@@ -41,8 +41,8 @@ pub data Settings {
   // The standard deviation of the yearly rate before any reading. With more, the first weeks' noise
   // is more easily taken for drift. With less, a fast drift is underestimated for longer.
   initial_rate_spread: Amount = 1.0,
-  // A reading is far if it's more than this many standard deviations from the predicted tilt. Two
-  // far readings in a run are rejected, and a third is a jump.
+  // A reading is far if it's more than this many standard deviations from the predicted reading,
+  // which includes any sway. Two far readings in a run are rejected, and a third is a jump.
   jump_sigmas: PositiveAmount = default_jump_sigmas,
   // The standard deviation of the wall's sway, which is its tilt per °C, before any reading. If
   // it's above 0, the sensor is corrected: it learns the sway, and needs temperatures.

@@ -277,6 +277,9 @@ inline fn Figures.slowly(block: Block, years: Divisor) -> Figures {
 }
 
 // Returns the same bits as `slowly`, which it falls back on if it isn't sure of every lane.
+//
+// The claim is conditional because a `proved require` would break importers, as the comment on
+// `Block.step_lanes` explains.
 inline fn Figures.quickly(block: Block, years: Divisor, roots: Roots) -> Figures {
   spec is_prepared = roots.are_of(block) and identical(years, Divisor(years.value))
 
@@ -302,6 +305,8 @@ inline fn Figures.quickly(block: Block, years: Divisor, roots: Roots) -> Figures
   out
 }
 
+// Writes a block's estimates and codes to the lanes from `at` on. The claim about the estimates is
+// conditional for the same reason as that of `Figures.quickly`.
 inline fn Readout.fill(edit self, block: Block, at: Size, now: Size, figures: Figures) {
   require at + lanes <= @size()
 

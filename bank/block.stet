@@ -107,6 +107,10 @@ inline fn Block.predicted_tilt(self, tuning: Tuning, k: Lane) -> (F64, F64) {
 }
 
 // tests/plain.stet has the same arithmetic in the same order, and is easier to read.
+//
+// Without `may_be_unusual`, it's only right if no reading is unusual. That's a condition in the
+// claim, and mustn't become a `proved require`: an importer has to prove each of those that it
+// reaches, with most of our claims and none of our saved proofs, and then couldn't release.
 inline fn Block.step_lanes(
   edit self,
   tuning: Tuning,

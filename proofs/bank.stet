@@ -1,4 +1,8 @@
 // What each of the bank's loops has done so far, in terms of the plain version.
+//
+// Keep the `require` lines that bound the tunings by `Size.max_items()`, though no real list is
+// longer. A spec function's lists have no limit, and `tuning_of` is ordinary code, which needs one.
+// Without them, the proofs can pass here and fail in an importer's project.
 part of bank
 
 proof fn times_one(x: F64, factor: F64) {
