@@ -1,8 +1,71 @@
 # tilt
-A Stet package that turns noisy, gappy readings from wall sensors into each wall's tilt and rate of drift, with uncertainty bands. Each sensor has its own Kalman filter, which can also learn how its wall sways with the temperature, and SIMD steps eight of them at a time.
+The walls of an old building can lean so slowly that the noise of their sensors hides it. This Stet package is for the software that watches them. You give it the readings, gaps and all, and it tells you each wall's tilt, how fast that's changing, how sure it is of both, and whether to worry.
 
-## Using it
-In your project, run `stet add PATH/TO/THIS/FOLDER heritage/tilt`. There's nothing more to do before `stet prove` or `stet release`. If a claim of your own relies on this package's, your project proves those again, which takes about a minute the first time.
+## A first example
+This program invents a year of noisy hourly readings for two walls. One stands still, and the other leans by 0.3 mm/m a year.
+
+```stet
+import random
+import heritage/tilt { Tracker }
+
+fn main() {
+  // By default, a tracker expects a reading every hour, with a noise of 0.1 mm/m.
+  var tracker = Tracker(2), rng = random.new(1)
+  for hour in 1..=8766 {
+    still = 4.0 + 0.1 * rng.normal()
+    leaning = 4.0 + 0.3 * F64(hour) / 8766.0 + 0.1 * rng.normal()
+
+    // Each step takes a reading from each sensor, or none if it gave none.
+    tracker.step([still, if hour % 10 == 0 { none } else { leaning }])
+  }
+
+  for wall in 0..tracker.sensor_count() {
+    found = tracker.estimate(wall) else continue  // Its sensor has never given a reading.
+    Console.print("Wall {wall} is {tracker.verdict(wall)}.")
+    Console.print("  Its tilt is {found.tilt.value.to_fixed(2)} mm/m.")
+    (low, high) = (found.rate.low().to_fixed(2), found.rate.high().to_fixed(2))
+    Console.print("  It moves by {low} to {high} mm/m a year.")
+  }
+}
+```
+
+It prints:
+
+```text
+Wall 0 is steady.
+  Its tilt is 3.99 mm/m.
+  It moves by -0.09 to 0.07 mm/m a year.
+Wall 1 is drifting.
+  Its tilt is 4.30 mm/m.
+  It moves by 0.22 to 0.38 mm/m a year.
+```
+
+The range from `low` to `high` is called a *band*. A wall is `steady` when its rate's whole band is within 0.1 a year of zero, and `drifting` when it's all beyond that. Until the readings can tell, which usually takes some months, the wall is `unsure`.
+
+To run it, make a project with `stet new walls tool empty`, and put the program in walls/src/main.stet. Then run these in that folder:
+
+    stet add PATH/TO/THIS/FOLDER heritage/tilt
+    stet check --fix
+    stet run
+
+There's nothing more to do before `stet prove` or `stet release`. If a claim of your own relies on this package's, your project proves those again, which takes about a minute the first time.
+
+## The demo
+    stet build demo/main.stet -o tmp/demo && tmp/demo
+
+Run that in this folder. It invents five years of hourly readings and temperatures for 500 sensors, with outages, a power cut and junk. All the walls sway with the weather, and it finds the six that lean. On a Xeon it runs in about 0.7 s, most of which is spent inventing the readings.
+
+## What you can rely on
+Each sensor has its own Kalman filter, and vector instructions step eight of them at a time.
+
+It's **proved** that each of those filters matches, to the last bit, a plain version that runs by itself. The junk in a gap has no effect, one sensor never alters another, and it makes no difference how you split the readings into batches. No reading or saved state can cause a panic, and a verdict always follows from its band by the rules below.
+
+It's **only tested** that the plain version is a correct Kalman filter, that the bands are as wide as the real errors, that the numbers stay finite, and that a quick square root and division give the same bits as the ordinary ones. Nothing proves that a wall's true tilt is inside its band, so read the limits in each section before you trust a verdict.
+
+The rest of this page gives the detailed rules, and ends with [the full list of what's proved and tested](#whats-proved-and-whats-tested).
+
+## Feeding a tracker
+Readings can come a row at a time or in batches, and a tracker can be saved and restored at any point.
 
 ```stet
 import heritage/tilt { Settings, Tracker }
@@ -24,15 +87,7 @@ fn main() {
   // Keep these bytes anywhere, and carry on from them later.
   saved = tracker.save()
   tracker = Tracker.restore(saved)
-
-  for sensor in 0..tracker.sensor_count() {
-    found = tracker.estimate(sensor) else continue  // It has never given a reading.
-    Console.print("{sensor}: {found.tilt.low().to_fixed(2)} to {found.tilt.high().to_fixed(2)} mm/m")
-    Console.print("   {found.rate.value.to_fixed(2)} mm/m a year, {tracker.verdict(sensor)}")
-
-    // A jump is reported until you say that someone has seen it.
-    if tracker.verdict(sensor) is :jumped { tracker.acknowledge(sensor) }
-  }
+  Console.print("{tracker.steps} hours")  // 27 hours
 }
 ```
 
@@ -40,6 +95,7 @@ Each row is one interval after the last, so give a step to every interval, even 
 
 State each batch's `width`, which is how many values you laid out in a row. If that isn't the number of sensors, the batch changes nothing, even if it's empty, and fails with the `WrongShape` that one row of that width would, which gives both numbers. With no width, only the total is checked, so after a fourth sensor is added, 24 rows of three are taken as 18 rows of four.
 
+## Settings
 | Setting | Default | Meaning |
 |-|-|-|
 | `noise` | 0.1 | The standard deviation of a reading's error |
@@ -52,8 +108,12 @@ State each batch's `width`, which is how many values you laid out in a row. If t
 | `lag` | 24h | How slowly a corrected sensor's masonry follows its thermometer |
 | `max_repeats` | none | How many times in a row a sensor may repeat a reading, before it's taken to be stuck. With none, there's no limit |
 
-A band reaches four standard deviations each way, or as many as you pass to `low` and `high`. It's only as honest as the settings. The filter averages out a daily swing of up to a few times `noise`, but takes a seasonal one for drift, unless you correct the sensor for temperature, as below.
+A band reaches four standard deviations each way, or as many as you pass to `low` and `high`. It's only as honest as the settings, which have these limits:
+- A `noise` that's set too low flags still walls. Of 500 new sensors with the default of 0.1, 117 were `drifting` or `jumped` at some time in their first year when their real noise was 0.2, and 386 when it was 0.3. When it was 0.1, none was.
+- The filter averages out a daily swing of up to a few times `noise`, but takes a seasonal one for drift, unless you correct the sensor for temperature, as below.
+- The defaults suit hourly readings, and don't follow the interval. With daily ones, most still walls stay `unsure` for good, and with weekly ones all do, unless you lower `rate_wander` or raise the Alarm's `max_rate`.
 
+## Verdicts
 `verdict(sensor, Alarm { max_rate: 0.1, sigmas: 4.0, max_silence: 168h })`, whose defaults those are, returns the first of these that fits:
 
 | Verdict | When |
@@ -65,8 +125,6 @@ A band reaches four standard deviations each way, or as many as you pass to `low
 | `unsure` | The band straddles the limit, as it does for the first few months, or that reading was rejected |
 
 Ask the tracker for a wall's verdict. An Alarm's own `verdict` sees only an estimate, which doesn't show jumps or rejected readings.
-
-The defaults suit hourly readings, and don't follow the interval. With daily ones, most still walls stay `unsure` for good, and with weekly ones all do, unless you raise `max_rate` or lower `rate_wander`.
 
 ## Correcting for temperature
 Give a sensor a `sway_spread`, and a temperature in °C with its readings. It then learns its wall's *sway*, which is the tilt per °C, and tells that from a lean.
@@ -102,7 +160,7 @@ fn main() {
 - `wall_temperature(sensor)` is none until there's been a usable temperature, and `sway(sensor)` until there's an estimate. For an uncorrected sensor both are always none.
 
 The limits are:
-- The lag isn't learned, and a badly wrong one leaves false drift.
+- The lag isn't learned, and a badly wrong one can leave false drift or hide a real lean. A wall that sways by 0.1 and leans by 0.2 a year was `steady` for 1,582 hours of five years with a lag of 240h, and never with its true lag of 24h.
 - A wrong temperature that's usable is believed, and can spoil the sway for years. With a sway of 0.1, a first one of -40 °C left a still wall `drifting` for nearly half of five years. If you find one, replace the sensor, as below.
 - To correct an existing sensor, replace it, or feed its history again to a new tracker.
 - After a long gap in the temperatures, the wall temperature is mostly the next one, and can be some degrees out for a few lags. The same goes for the start. Readings are still used then, which can flag a young sensor's still wall: with a sway of 0.1, that happened in 10 trials of 60, for about a week on average. It can also hide a lean after a remount, as below. Readings don't wait by themselves, so **hold back a sensor's readings for three lags,** at the start and after such a gap, by giving its temperatures with the readings missing. That's no guarantee, since a twentieth or so of the wall's error is still left.
@@ -115,10 +173,12 @@ A reading that passes the other rules is *far* if it's more than `jump_sigmas` s
 - The verdict is then `jumped` until you call `acknowledge(sensor)`, which changes nothing else. The run, the mark and whether the latest reading was rejected are all saved.
 
 Readings can't always tell junk from a move, so these rules have limits:
-- A move within the limit, which is about 1 mm/m with the defaults, is still followed slowly. The estimate lags for days, and its band doesn't widen.
+- A move within the limit, which is about 1 mm/m with the defaults, is still followed slowly. The estimate lags for months, and its band doesn't widen. After a settled wall moved by 0.3, its tilt's band left out the truth for 6,099 hours, and the wall was `drifting` for 5,569, though it never moved again.
 - Three junk readings in a run look like a jump. So do the good readings that follow a junk first one.
 - A wall beyond its sensor's range looks like a broken sensor: it's `unsure`, and then `silent`.
-- A wall that keeps jumping has its rate understated, since a jump adds nothing to the rate.
+- A jump adds nothing to the rate, so a wall that keeps jumping has its rate understated. If each jump is acknowledged, it can even be `steady`. One that slipped by 1.5 every month was `steady` for 2,644 hours of a year in which it moved by 18, so keep your own count of jumps.
+- A wall that starts to lean smoothly and fast has its rate understated too, since its readings outrun the prediction and are taken for jumps. A year after a settled wall began to lean by 100 a year, it had had 49 jumps. It was `drifting`, but its rate was only 2.5, with a sigma of 0.035.
+- Junk after an outage can spoil a young sensor's rate, since the prediction is then too doubtful for the junk to be far. One sensor read 0 for a week, nothing for 90 days, 2.0 once and then 0. The jump that followed mended only its tilt, and once that was acknowledged, it was `drifting` for 986 more hours.
 
 ## Stuck sensors
 A sensor that sticks at its last reading looks like a wall that has stopped moving. **With no limit on repeats, a stuck sensor can be `steady`,** and one on a wall that leans by 0.2 a year is so after ten months. A coarse sensor on a still wall repeats too, so there's no limit unless you give one, as in `Settings { max_repeats: 24 }`. Choose more than a working sensor of that kind ever gives.
@@ -189,11 +249,6 @@ fn main() {
 - The sensor keeps its number, and any jump that nobody has acknowledged. In all else it's a newly added sensor with those settings: it has no estimate, sway, wall temperature, streak, waiting remount or rejected readings.
 - **A replaced sensor is `unsure` for months,** while the rate is learned again, even if its wall was `drifting`. For that still wall, it took five.
 
-## The demo
-    stet build demo/main.stet -o tmp/demo && tmp/demo
-
-It invents five years of hourly readings and temperatures for 500 corrected sensors, with outages, a power cut and junk. All the walls sway, and it finds the six that lean. On a Xeon it runs in about 0.7 s, most of which is spent inventing the readings.
-
 ## Speed
     stet build bench/main.stet -o tmp/bench && tmp/bench
 
@@ -217,9 +272,9 @@ That works through 21.9 million readings like the demo's in three ways, with no 
 - `replace` is quick, but one that takes away a correction or a limit looks through the sensors for another that has one.
 
 ## What's proved, and what's tested
-A sensor's *filter* is all that the tracker remembers of it, and its estimate and verdict are worked out from that. A sensor is *marked* from a jump until you acknowledge it. The *plain version*, in tests/plain.stet, runs one filter by itself. `stet prove --list-claims` lists the claims, and proved.stet has those that compare calls.
+A sensor's *filter* is all that the tracker remembers of it, and its estimate and verdict are worked out from that. A sensor is *marked* from a jump until you acknowledge it. The *plain version*, in tests/plain.stet, runs one filter by itself. The top of proved.stet names the claims behind each heading below, and `stet prove --list-claims` prints them.
 
-Proved, for any number of sensors, corrected or not, and any settings. `step` and `feed` stand for their versions with temperatures too.
+These rules are proved for any number of sensors, corrected or not, and any settings. `step` and `feed` stand for their versions with temperatures too.
 - **The plain version's results.** A new sensor, and every sensor after `step`, `feed`, `skip`, `acknowledge`, `remount` or `replace`, has the plain version's filter to the last bit. Adding a sensor alters no other.
 - **Gaps.** With no reading, the tilt moves by the rate, the rate and the sway stay, and neither of an uncorrected sensor's variances shrinks. The junk in a gap has no effect on the filter.
 - **Temperatures.** A usable one moves the wall temperature as described above, and nothing else in a step does. One that's missing, NaN or outside -60 to 80 °C has no effect. An uncorrected sensor's filter is the same with any temperatures as with none.
@@ -236,20 +291,21 @@ Proved, for any number of sensors, corrected or not, and any settings. `step` an
 - **No variance is ever negative.**
 - **No panics.** While memory lasts, no call of a tracker panics, whatever readings, temperatures, widths or saved bytes it's given. The only exceptions are the caller's mistakes that are listed at the end.
 
-Where the proofs stop:
+The proofs stop here:
 - They show that the rules are followed, and not that a wall's true tilt or rate is inside its band. A wrong reading or temperature that passes the rules is believed, and can make a leaning wall `steady` or a still one `drifting`.
 - The rate, and the sigmas of the tilt and the rate, are read from the filter with a quick square root and division. It's only tested that those give the same bits as the ordinary ones. So what the rules above mean for these three numbers, and for the verdicts that come from them, rests on those tests.
 - A band is proved to contain its own estimate, if that's finite and its sigma is at least 0. That it reaches the number of sigmas that you ask for is only tested, and an Alarm of your own relies on that.
 - The proofs are about the source, and take it as given that work shared among cores has a plain loop's result.
 
-Only tested:
+These are only tested:
 - Every number stays finite, and small enough to be restored, with extreme settings, readings, temperatures, remounts and outages. The numbers of a hand-made save that `restore` takes stay finite too. Outages of up to 10,000 steps are stepped through, and longer ones, up to 2^56, are worked out by a formula.
 - One or two junk readings leave a settled, uncorrected wall's tilt and rate within the bands that gaps would have given.
 - The plain version is a correct Kalman filter. While no reading is far, it agrees with the textbook's, and the bands match the real errors of simulated walls. With a sway, it agrees with the textbook's filter of three states, through far readings, jumps and remounts too, and all three bands match.
 - A sensor that has no limit on repeats, and is never remounted or replaced, has the bits that it had before there were any of those, and if it's uncorrected, before there was sway. The tests are two small trackers' saved bytes.
 - The real vector instructions, with AVX-512 and without, agree with the plain version. test/full_size.sh compares them after every row of the demo's data, and on trackers that start with 0 to 515 sensors, with mixed and extreme settings, odd readings and temperatures, repeats, jumps, acknowledgments, remounts, added and replaced sensors, skips and restores.
 - Holding readings back for three lags keeps a settled wall that leans by 0.2 a year `drifting` through a refit of up to a month with no temperatures. Those walls have no noise, and sway by up to 0.1.
-- An importer can prove and release. test/importers.sh does both for each example above, and for a program whose claims rely on the package's. It also releases a library that wraps a tracker, for Python and JavaScript.
+- The figures in the limits on noise, lags, moves, jumps and junk after an outage are those of tests/limits.tests.
+- An importer can prove and release. test/importers.sh does both for each example above, and for a program whose claims rely on the package's. It also releases a library that wraps a tracker, for Python and JavaScript, and checks that the first example prints what's shown.
 - A save keeps its layout, saves in all the older formats can be restored, and bytes with a flipped bit or a missing end are refused.
 
-Checked at run time, where a mistake panics: that a sensor exists, that settings, an Alarm's limits and a band's sigmas are within their ranges, that the interval is above 0, that a count of sensors or of steps to skip isn't negative, and that the count of steps stays within 2^56. For a setting from outside, `Amount.of(x)` and `PositiveAmount.of(x)` return none if it's out of range.
+Some of a caller's mistakes panic. It's checked at run time that a sensor exists, that settings, an Alarm's limits and a band's sigmas are within their ranges, that the interval is above 0, that a count of sensors or of steps to skip isn't negative, and that the count of steps stays within 2^56. For a setting from outside, `Amount.of(x)` and `PositiveAmount.of(x)` return none if it's out of range.

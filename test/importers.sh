@@ -23,7 +23,9 @@ for n in $(seq "$(grep -c '^```stet' README.md)"); do
   awk -v n="$n" '/^```/ { is_on = /stet/ && ++count == n; next } is_on' README.md |
     ship_program "example$n"
 done
-grep '^0: .* mm/m$' "$work/example1/printed"
+
+# The first example prints just what README.md shows.
+awk '/^```/ { is_on = /text/; next } is_on' README.md | diff - "$work/example1/printed"
 
 ship_program small <<'END'
 import heritage/tilt { Tracker }
