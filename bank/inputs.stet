@@ -84,13 +84,7 @@ pub inline fn copy_words(edit words: Words, items: [F64?], at: Size) {
     for k in 0..lanes { words[k] = word_of(items[at + k]) }
   } else {
     var last = [missing; lanes]
-    for j in 0..items.size - at {
-      invariant every k in 0..lanes {
-        last[k] == if k < j { word_of(items[at + k]) } else { missing }
-      }
-
-      set_lane(edit last, j, word_of(items[at + j]))
-    }
+    for j in 0..items.size - at { set_lane(edit last, j, word_of(items[at + j])) }
 
     words = last
   }
