@@ -126,19 +126,46 @@ inline fn Block.step_lanes(
   }
 
   for k in 0..lanes {
-    (value, flag) = (readings.values[k], readings.flags[k])
-    (tilt, tilt_variance) = @predicted_tilt(tuning, k)
-    is_real = (flag != 0) & (value.abs() <= tuning.range[k])
-    limit = tuning.jump_sigmas[k] * (tilt_variance + tuning.noise_variance[k]).sqrt()
-    is_far = (@last_heard[k] != 0) & ((value - tilt).abs() > limit)
-    is_unusual = may_be_unusual & is_real & (is_far | @awaits_zero(k))
-    _ = @step_lane(tuning, k, value, flag, is_real, is_unusual, now)
-
-    spec before = (old self).get(tuning, k)
-    prove if may_be_unusual or not is_unusual_for(before, readings.get(k)) {
-      identical(@get(tuning, k), plain.stepped(before, readings.get(k), now))
+    // The lanes before `k` have stepped, and the rest are untouched.
+    invariant every j in 0..k {
+      spec before = (old self).get(tuning, j)
+      if may_be_unusual or not is_unusual_for(before, readings.get(j)) {
+        identical(@get(tuning, j), plain.stepped(before, readings.get(j), now))
+      }
     }
+
+    invariant every j in k..lanes { identical(@get(tuning, j), (old self).get(tuning, j)) }
+
+    @judge_and_step(tuning, k, readings, now, may_be_unusual)
   }
+}
+
+// This is one pass of that loop. With claims of its own, its proof is short enough for an importer.
+inline fn Block.judge_and_step(
+  edit self,
+  tuning: Tuning,
+  k: Lane,
+  readings: InputBlock,
+  now: Size,
+  may_be_unusual: Bool,
+) {
+  spec before = (old self).get(tuning, k)
+
+  claim if may_be_unusual or not is_unusual_for(before, readings.get(k)) {
+    identical(@get(tuning, k), plain.stepped(before, readings.get(k), now))
+  }
+
+  claim every j in 0..lanes {
+    j == k or identical(@get(tuning, j), (old self).get(tuning, j))
+  }
+
+  (value, flag) = (readings.values[k], readings.flags[k])
+  (tilt, tilt_variance) = @predicted_tilt(tuning, k)
+  is_real = (flag != 0) & (value.abs() <= tuning.range[k])
+  limit = tuning.jump_sigmas[k] * (tilt_variance + tuning.noise_variance[k]).sqrt()
+  is_far = (@last_heard[k] != 0) & ((value - tilt).abs() > limit)
+  is_unusual = may_be_unusual & is_real & (is_far | @awaits_zero(k))
+  _ = @step_lane(tuning, k, value, flag, is_real, is_unusual, now)
 }
 
 // Steps a lane whose reading has been judged. Returns whether it was near, and whether it
